@@ -24,8 +24,10 @@ pub fn all_trips(offer: Offer, window: Window) -> List<Trip> {
   var trips = List<Trip>()
   for leaves_on in window.season.first..=window.season.last {
     invariant has_all_before(trips, offer, window, leaves_on, leaves_on)
+
     for returns_on in leaves_on..=window.season.last {
       invariant has_all_before(trips, offer, window, leaves_on, returns_on)
+
       if offer.last_chance(leaves_on, returns_on, window.today) is some(trip) { trips.push(trip) }
     }
   }
@@ -63,10 +65,12 @@ pub fn first_trip(offer: Offer, window: Window, but_not: Offer? = none) -> Trip?
     invariant every trip: Trip {
       if trip.leaves_on < leaves_on { not is_wanted(trip, offer, window, but_not) }
     }
+
     for returns_on in leaves_on..=window.season.last {
       invariant every trip: Trip {
         if is_before(trip, leaves_on, returns_on) { not is_wanted(trip, offer, window, but_not) }
       }
+
       trip = offer.last_chance(leaves_on, returns_on, window.today) else continue
       if but_not is some(other) and other.allows(trip) { continue }
       return trip

@@ -1,0 +1,50 @@
+// Takes a fare's restrictions one at a time, to say which of them stand in a trip's way.
+import ./days { Trip, every_day }
+import ./fares { Fare, Stay }
+import ./offers { Offer }
+
+pub type Restriction =
+  | season
+  | blackout
+  | out_days
+  | home_days
+  | advance
+  | min_stay
+  | max_stay
+  | saturday
+
+// Gives the fare with only these restrictions. Its season always stays.
+pub fn keeping(fare: Fare, kept: [Restriction]) -> Fare {
+  Fare {
+    ..fare,
+    blackouts: if kept.has(:blackout) { fare.blackouts } else { [] },
+    out_days: if kept.has(:out_days) { fare.out_days } else { every_day },
+    home_days: if kept.has(:home_days) { fare.home_days } else { every_day },
+    advance_days: if kept.has(:advance) { fare.advance_days } else { 0 },
+    stay: Stay {
+      min_nights: if kept.has(:min_stay) { fare.stay.min_nights } else { 0 },
+      max_nights: if kept.has(:max_stay) { fare.stay.max_nights } else { none },
+      needs_saturday: kept.has(:saturday) and fare.stay.needs_saturday,
+    },
+  }
+}
+
+pub fn without(fare: Fare, dropped: Restriction) -> Fare {
+  keeping(fare, Restriction.all.filter(other => other != dropped))
+}
+
+// Lists the restrictions that a trip breaks. If it's out of season, the others don't matter.
+pub fn obstacles(offer: Offer, trip: Trip) -> List<Restriction> {
+  if offer.allows(trip) { return [] }
+  if breaks(trip, offer, :season) { return [:season] }
+  Restriction.all.filter(restriction => breaks(trip, offer, restriction))
+}
+
+fn breaks(trip: Trip, offer: Offer, restriction: Restriction) -> Bool {
+  reduced: Offer = match offer {
+    :single(fare) => :single(keeping(fare, [restriction]))
+    :pair(out, home) => :pair(keeping(out, [restriction]), keeping(home, [restriction]))
+  }
+
+  not reduced.allows(trip)
+}
