@@ -30,3 +30,38 @@ spec fn stays_as_required(trip: Trip, fare: Fare) -> Bool {
     and nights <= (fare.stay.max_nights else nights)
     and (has_saturday or not fare.stay.needs_saturday)
 }
+
+pub spec fn refund_terms_are_no_worse(offer: Offer, than: Offer) -> Bool {
+  if each_ticket(than, fare => fare.refund == :nonrefundable) { return true }
+  each_ticket(offer, fare => fare.refund != :nonrefundable)
+    and total(offer, fee_in_cents) <= total(than, fee_in_cents)
+    and cents_lost_by_canceling(offer) <= cents_lost_by_canceling(than)
+}
+
+pub spec fn cents_paid(offer: Offer) -> Int { total(offer, fare => fare.price.units) }
+
+pub spec fn cents_lost_by_canceling(offer: Offer) -> Int {
+  cents_paid(offer) - total(offer, cents_refunded)
+}
+
+pub spec fn each_ticket(offer: Offer, holds: fn(Fare) -> Bool) -> Bool {
+  match offer {
+    :single(fare) => holds(fare)
+    :pair(out, home) => holds(out) and holds(home)
+  }
+}
+
+spec fn total(offer: Offer, cents: fn(Fare) -> Int) -> Int {
+  match offer {
+    :single(fare) => cents(fare)
+    :pair(out, home) => cents(out) + cents(home)
+  }
+}
+
+spec fn fee_in_cents(fare: Fare) -> Int {
+  if fare.refund is :less_fee(fee) { fee.units } else { 0 }
+}
+
+spec fn cents_refunded(fare: Fare) -> Int {
+  if fare.refund == :nonrefundable { 0 } else { max(fare.price.units - fee_in_cents(fare), 0) }
+}

@@ -55,7 +55,7 @@ pub spec fn stands_for(found: Trip, trip: Trip) -> Bool {
 }
 
 // Finds a trip that the offer allows, and that `but_not` doesn't.
-pub fn first_trip(offer: Offer, window: Window, but_not: Offer? = none) -> Trip? {
+pub fn first_trip(offer: Offer, window: Window, but_not: read Offer? = none) -> Trip? {
   claim if result is some(trip) { is_wanted(trip, offer, window, but_not) }
   claim if result is none {
     every trip: Trip { not is_wanted(trip, offer, window, but_not) }

@@ -1,0 +1,130 @@
+// Compares the proposed fare with the existing ones, on the trips of the proposed season.
+import ./days { Day, Trip }
+import ./examples { Example }
+import ./fares { Fare }
+import ./offers { Offer }
+import ./refunds
+import ./restrictions { Restriction, obstacles }
+import ./rulebook {
+  cents_lost_by_canceling, cents_paid, each_ticket, refund_terms_are_no_worse, satisfies,
+}
+import ./search { Window, all_trips, first_trip, stands_for }
+
+// A proposed fare with its trips, which are found once and used for every comparison.
+pub type Proposal {
+  pub readonly offer: Offer,
+  pub readonly window: Window,
+  pub readonly trips: List<Trip>,
+}
+  claim every trip in @trips { @window.has(trip) and satisfies(trip, @offer) }
+  claim every trip: Trip {
+    if @window.has(trip) and satisfies(trip, @offer) {
+      any found in @trips { stands_for(found, trip) }
+    }
+  }
+
+pub fn Proposal.new(fare: Fare, today: Day) -> Proposal {
+  (offer, window) = (Offer.single(fare), Window { season: fare.season, today })
+  Proposal { offer, window, trips: all_trips(offer, window) }
+}
+
+// How far ahead the cheaper of two offers is.
+pub type Lead = in_every_way | on_some_trips(lacks: List<Restriction>) | on_price_alone
+
+// Where the proposed fare stands against a rival.
+pub type Standing = cheaper(Lead) | same_price | dearer(Lead)
+
+pub data Comparison { rival: Offer, standing: Standing, shared_dates: Int, example: Example }
+
+// There's nothing to compare if no trip satisfies both.
+pub fn Proposal.compare(self, rival: Offer) -> Comparison? {
+  claim (result is none) == every trip: Trip {
+    not (@window.has(trip) and satisfies(trip, @offer) and satisfies(trip, rival))
+  }
+
+  claim if result is some(found) {
+    found.rival == rival
+      and found.example.proposed == @offer
+      and found.example.rival == rival
+      and @window.has(found.example.trip)
+      and is_fair(found.standing, @offer, rival, @window)
+  }
+
+  var first: Trip? = none, shared_dates = 0
+  for at, trip in @trips {
+    invariant if first is none {
+      every tried in @trips[..at] {
+        not satisfies(Trip { ..tried, booked_on: @window.today }, rival)
+      }
+    }
+
+    theirs = rival.last_chance(trip.leaves_on, trip.returns_on, @window.today) else continue
+    shared_dates += 1
+    if first is none {
+      first = Trip { ..trip, booked_on: min(trip.booked_on, theirs.booked_on) }
+    }
+  }
+
+  example = Example(try first, @offer, copy rival)
+  Comparison { rival, standing: standing(@offer, rival, @window), shared_dates, example }
+}
+
+pub spec fn is_fair(standing: Standing, proposed: Offer, rival: Offer, window: Window) -> Bool {
+  (standing is :cheaper(_)) == (cents_paid(proposed) < cents_paid(rival))
+    and (standing is :dearer(_)) == (cents_paid(proposed) > cents_paid(rival))
+    and (standing is :cheaper(:in_every_way)) == is_better_in_every_way(proposed, rival, window)
+    and (standing is :dearer(:in_every_way)) == is_better_in_every_way(rival, proposed, window)
+}
+
+pub spec fn is_better_in_every_way(offer: Offer, than: Offer, window: Window) -> Bool {
+  cents_paid(offer) < cents_paid(than)
+    and refund_terms_are_no_worse(offer, than)
+    and every trip: Trip {
+      if window.has(trip) and satisfies(trip, than) { satisfies(trip, offer) }
+    }
+}
+
+// Whoever takes the offer that's better in every way, and then cancels, has no cause to regret it.
+pub proof fn better_never_hurts_on_canceling(offer: Offer, than: Offer, window: Window) {
+  require is_better_in_every_way(offer, than, window)
+  claim cents_lost_by_canceling(offer) <= cents_lost_by_canceling(than)
+  claim if each_ticket(than, fare => fare.refund == :in_full) {
+    each_ticket(offer, fare => fare.refund == :in_full)
+  }
+}
+
+fn standing(proposed: Offer, rival: Offer, window: Window) -> Standing {
+  claim is_fair(result, proposed, rival, window)
+
+  if proposed.price() < rival.price() { return :cheaper(lead(proposed, rival, window)) }
+  if proposed.price() > rival.price() { return :dearer(lead(rival, proposed, window)) }
+  :same_price
+}
+
+fn lead(cheaper: Offer, dearer: Offer, window: Window) -> Lead {
+  if not refunds.is_no_worse(cheaper, dearer) { return :on_price_alone }
+  match first_trip(dearer, window, but_not: cheaper) {
+    some(trip) => :on_some_trips(obstacles(cheaper, trip))
+    none => :in_every_way
+  }
+}
+
+// The proposal is pointless if each of its trips can be had for no more, with refund terms that are
+// no worse. That may take a different rival for each trip.
+pub fn Proposal.is_pointless(self, rivals: [Offer]) -> Bool {
+  claim result == every trip: Trip {
+    if @window.has(trip) and satisfies(trip, @offer) {
+      any rival in rivals { is_as_good(rival, @offer) and satisfies(trip, rival) }
+    }
+  }
+
+  as_good = rivals.filter(rival => is_as_good(rival, @offer))
+  @trips.all(trip => as_good.any(rival => rival.allows(trip)))
+}
+
+fn is_as_good(offer: Offer, as_this: Offer) -> Bool {
+  claim result
+    == (cents_paid(offer) <= cents_paid(as_this) and refund_terms_are_no_worse(offer, as_this))
+
+  offer.price() <= as_this.price() and refunds.is_no_worse(offer, as_this)
+}

@@ -1,0 +1,46 @@
+// Compares what happens when a traveler cancels the whole trip.
+import ./fares { Fare, Usd }
+import ./offers { Offer }
+import ./rulebook { refund_terms_are_no_worse }
+
+// An offer that refunds anything is only matched by one whose tickets are all refundable, with fees
+// that are no higher in all. Against a pair with mixed terms, neither may match the other.
+pub fn is_no_worse(offer: Offer, than: Offer) -> Bool {
+  claim result == refund_terms_are_no_worse(offer, than)
+
+  (mine, theirs) = (terms(offer), terms(than))
+  not theirs.refunds_some
+    or (mine.refunds_all and mine.fees <= theirs.fees and mine.loss <= theirs.loss)
+}
+
+pub fn is_refundable(offer: Offer) -> Bool {
+  found = terms(offer)
+  found.refunds_all and found.loss < offer.price()
+}
+
+// `loss` is what canceling costs. It's less than the fees if a fee is more than its ticket's price.
+data Terms { refunds_all: Bool, refunds_some: Bool, fees: Usd, loss: Usd }
+
+fn terms(offer: Offer) -> Terms {
+  match offer {
+    :single(fare) => ticket_terms(fare)
+    :pair(out, home) => {
+      (first, second) = (ticket_terms(out), ticket_terms(home))
+      Terms {
+        refunds_all: first.refunds_all and second.refunds_all,
+        refunds_some: first.refunds_some or second.refunds_some,
+        fees: first.fees + second.fees,
+        loss: first.loss + second.loss,
+      }
+    }
+  }
+}
+
+fn ticket_terms(fare: Fare) -> Terms {
+  refundable = Terms { refunds_all: true, refunds_some: true, fees: 0, loss: 0 }
+  match fare.refund {
+    :nonrefundable => Terms { refunds_all: false, refunds_some: false, fees: 0, loss: fare.price }
+    :less_fee(fee) => Terms { ..refundable, fees: fee, loss: min(fee, fare.price) }
+    :in_full => refundable
+  }
+}
