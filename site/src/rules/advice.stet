@@ -1,0 +1,65 @@
+// Suggests one change at a time that would keep business travelers off a fare.
+import ./days { Day, Weekday }
+import ./fares { DayCount, Fare }
+import ./offers { on_sale }
+import ./search { Window }
+import ./switching { Share, samples, share }
+
+const most_suggestions = 3
+
+pub type Change =
+  | require_saturday
+  | advance(DayCount)
+  | min_stay(DayCount)
+  | no_departures(Weekday)
+  | no_refund
+
+// Only the best change of each family is suggested.
+const families: List<List<Change>> = [
+  [:require_saturday],
+  [:advance(3), :advance(7), :advance(14), :advance(21), :advance(30), :advance(45)],
+  [:min_stay(2), :min_stay(3), :min_stay(4), :min_stay(5), :min_stay(7)],
+  [:no_departures(:monday), :no_departures(:tuesday), :no_departures(:wednesday)],
+  [:no_refund],
+]
+
+pub fn Change.apply(self, fare: Fare) -> Fare {
+  var changed = fare
+  match self {
+    :require_saturday => changed.stay.needs_saturday = true
+    :advance(days) => changed.advance_days = max(days, fare.advance_days)
+    :min_stay(nights) => changed.stay.min_nights = max(nights, fare.stay.min_nights)
+    :no_departures(day) => changed.out_days.ticked[Int(day)] = false
+    :no_refund => changed.refund = :nonrefundable
+  }
+
+  changed
+}
+
+// A change, and the sample trips that the fare would take after it.
+pub data Suggestion { change: Change, business: Share, vacation: Share }
+
+// The best suggestion comes first. It has the widest gap between the two kinds of trip.
+pub fn suggestions(fare: Fare, existing: [Fare], today: Day) -> List<Suggestion> {
+  sampled = samples(on_sale(existing), Window { season: fare.season, today })
+  leaked = share(sampled, :business, :single(fare)).taken
+  var found = List<Suggestion>()
+  for family in families {
+    tried = family.map(change => Suggestion {
+      change,
+      business: share(sampled, :business, :single(change.apply(fare))),
+      vacation: share(sampled, :vacation, :single(change.apply(fare))),
+    })
+
+    helpful = tried.filter(it => it.business.taken < leaked and it.vacation.taken > 0)
+    if helpful.min_by(rank) is some(best) { found.push(best) }
+  }
+
+  found.sort_by(rank)
+  found.truncate(most_suggestions)
+  found
+}
+
+fn rank(suggestion: Suggestion) -> (Int, Int) {
+  (suggestion.business.taken - suggestion.vacation.taken, suggestion.business.taken)
+}

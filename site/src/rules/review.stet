@@ -1,0 +1,109 @@
+// Gathers everything that's known about a proposed fare, and gives the verdict.
+import ./comparison { Comparison, Proposal, is_fair }
+import ./contradictions { Deadlock, EmptyTerm, deadlocks, empty_terms }
+import ./days { Day, Trip }
+import ./fares { Fare }
+import ./offers { Offer, on_sale }
+import ./rulebook { satisfies }
+import ./search { Window, can_be_used }
+import ./switching { Response, Share, response, samples, share }
+import ./travelers { Traveler }
+
+pub type Verdict = blocked | needs_reason | clear
+
+// Whoever approves a fare in spite of one of these has to say why.
+pub type Concern = pointless | business_switches | no_vacationers | replaces_a_fare | empty_terms
+
+pub data Review {
+  fare: Fare,
+  today: Day,
+  usable_dates: Int,
+  deadlocks: List<Deadlock>,
+  empty_terms: List<EmptyTerm>,
+  comparisons: List<Comparison>,
+  rival_count: Int,
+  is_pointless: Bool,
+  business: Share,
+  vacation: Share,
+  responses: List<Response>,
+}
+
+pub fn review(fare: Fare, existing: [Fare], today: Day) -> Review {
+  claim (result.verdict() == :blocked) == not can_be_used(fare, today)
+  claim every found in result.comparisons {
+    is_sound(found, :single(fare), Window { season: fare.season, today })
+  }
+
+  proposal = Proposal(fare, today)
+  rivals = on_sale(existing).sorted_by(rival => rival.price())
+  sampled = samples(rivals, proposal.window)
+  Review {
+    fare,
+    today,
+    usable_dates: proposal.trips.size,
+    deadlocks: deadlocks(fare, today),
+    empty_terms: empty_terms(fare, proposal.trips),
+    comparisons: compare_all(proposal, rivals),
+    rival_count: rivals.size,
+    is_pointless: proposal.is_pointless(rivals),
+    business: share(sampled, :business, proposal.offer),
+    vacation: share(sampled, :vacation, proposal.offer),
+    responses: Traveler.all.map(traveler => response(traveler, sampled, proposal.offer, rivals)),
+  }
+}
+
+fn compare_all(proposal: Proposal, rivals: [Offer]) -> List<Comparison> {
+  claim every found in result { is_sound(found, proposal.offer, proposal.window) }
+  claim every rival in rivals {
+    if shares_a_trip(proposal, rival) {
+      any found in result { found.rival == rival }
+    }
+  }
+
+  var comparisons = List<Comparison>()
+  for rival in rivals {
+    if proposal.compare(rival) is some(found) { comparisons.push(found) }
+  }
+
+  comparisons
+}
+
+spec fn is_sound(found: Comparison, proposed: Offer, window: Window) -> Bool {
+  is_fair(found.standing, proposed, found.rival, window)
+    and found.example.proposed == proposed
+    and found.example.rival == found.rival
+}
+
+spec fn shares_a_trip(proposal: Proposal, rival: Offer) -> Bool {
+  any trip: Trip {
+    proposal.window.has(trip) and satisfies(trip, proposal.offer) and satisfies(trip, rival)
+  }
+}
+
+pub fn Review.verdict(self) -> Verdict {
+  if not @deadlocks.is_empty() { return :blocked }
+  if @concerns().is_empty() { :clear } else { :needs_reason }
+}
+
+pub fn Review.concerns(self) -> List<Concern> {
+  Concern.all.filter(concern => match concern {
+    :pointless => @is_pointless
+    :business_switches => @business.taken > 0
+    :no_vacationers => @vacation.taken == 0
+    :replaces_a_fare => not @replaced().is_empty()
+    :empty_terms => not @empty_terms.is_empty()
+  })
+}
+
+pub fn Review.undercut(self) -> List<Comparison> {
+  @comparisons.filter(found => found.standing is :cheaper(_))
+}
+
+pub fn Review.replaced(self) -> List<Comparison> {
+  @comparisons.filter(found => found.standing is :cheaper(:in_every_way))
+}
+
+pub fn Review.tried_dates(self) -> Int {
+  days = @fare.season.size()
+  days * (days + 1) / 2
+}
