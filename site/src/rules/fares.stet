@@ -6,6 +6,9 @@ pub type Usd = Decimal(2)
 pub type Amount = Usd where 0.01 <= it <= 99_999, "Enter an amount from $0.01 to $99,999."
 pub type DayCount = Int where 0 <= it <= 365, "Enter a whole number from 0 to 365."
 
+// The work of a search grows with the square of the season, so there has to be a limit.
+pub type Season = Span where it.last - it.first < 366
+
 pub type Kind = round_trip | one_way
 pub Kind is Json
 
@@ -25,7 +28,7 @@ pub data Fare is Json {
   name: Text = "",
   kind: Kind = :round_trip,
   price: Amount,
-  season: Span,
+  season: Season,
   blackouts: List<Span> = [],
   out_days: Weekdays = every_day,
   home_days: Weekdays = every_day,

@@ -1,0 +1,53 @@
+import ./fares { Stay }
+import ./helpers { march, round_trip }
+
+fn stocked() -> Desk {
+  var desk = Desk("Here ⇄ There")
+  desk.file(round_trip("OLD", 500), march(-90)) catch _ { panic("the desk is empty") }
+  desk
+}
+
+fn signed(by: Str, reason: Str) -> Signature { Signature { by, reason, on: march(-90) } }
+
+test "a fare with concerns needs a name and a reason, and is approved only once" {
+  var desk = stocked()
+  fare = round_trip("NEW", 300)
+  expect desk.approve(fare, signed(" ", "Launch")) fails Refusal.no_name
+  expect desk.approve(fare, signed("Ada", " ")) fails Refusal.no_reason
+  desk.approve(fare, signed("Ada", "Launch"))
+  expect desk.approve(fare, signed("Ada", "Launch")) fails Refusal.code_taken
+  expect desk.fares.map(it => it.code) == ["OLD", "NEW"] and desk.approvals.size == 1
+}
+
+test "a clear fare needs no reason, and no reason lets a blocked one through" {
+  var desk = stocked()
+  fare = Fare { ..round_trip("NEW", 300), advance_days: 21, stay: Stay { needs_saturday: true } }
+  impossible = Fare { ..fare, stay: Stay { min_nights: 28 } }
+  expect desk.approve(impossible, signed("Ada", "Please")) fails Refusal.blocked
+  expect desk.file(impossible, march(-90)) fails Refusal.blocked
+  desk.approve(fare, signed("Ada", ""))
+}
+
+test "an edit keeps its place, and can't take another fare's code" {
+  var desk = stocked()
+  desk.file(round_trip("B", 100), march(0))
+  expect desk.file(round_trip("B", 1), march(0), replacing: "OLD") fails Refusal.code_taken
+  desk.file(round_trip("A", 450), march(0), replacing: "OLD")
+  expect desk.fares == [round_trip("A", 450), round_trip("B", 100)]
+}
+
+test "a record outlasts the fares in it, and a reload" {
+  var desk = stocked()
+  desk.approve(round_trip("NEW", 300), signed("Ada", "Launch"))
+  desk.withdraw("OLD")
+  desk.withdraw("NEW")
+  expect desk.approvals[0].existing == [round_trip("OLD", 500)]
+  expect json.try_decode<Desk>(json.encode(desk)) == desk
+}
+
+test "a saved approval of an unusable fare isn't loaded" {
+  var desk = stocked()
+  desk.approve(Fare { ..round_trip("NEW", 300), advance_days: 21 }, signed("Ada", "Launch"))
+  tampered = json.encode(desk).replace(`"advance_days":21`, `"advance_days":300`)
+  expect json.try_decode<Desk>(tampered) is none
+}
