@@ -1,0 +1,148 @@
+// What has been typed into a fare's form so far, and how it's read as a fare.
+import json { Json }
+import time { Date }
+import ./days { Span, Weekdays, every_day }
+import ./fares { Amount, DayCount, Fare, Kind, Refund, Season, Stay, Usd }
+
+pub table RefundChoice | title: Str {
+  nonrefundable        | "Nonrefundable"
+  less_fee             | "Refundable, less a fee"
+  in_full              | "Fully refundable"
+}
+
+pub RefundChoice is Json
+
+pub data Dates is Json { first: Date? = none, last: Date? = none }
+
+// Numbers are kept as they were typed, so that a mistake is never taken for a blank.
+pub data Draft is Json {
+  code: Text = "",
+  name: Text = "",
+  kind: Kind = :round_trip,
+  price: Text = "",
+  season: Dates = Dates {},
+  blackouts: List<Dates> = [],
+  out_days: Weekdays = every_day,
+  home_days: Weekdays = every_day,
+  advance_days: Text = "",
+  min_nights: Text = "",
+  max_nights: Text = "",
+  needs_saturday: Bool = false,
+  refund: RefundChoice = :nonrefundable,
+  fee: Text = "",
+}
+
+pub table Problem | advice: Str {
+  price           | "Enter a price from $0.01 to $99,999."
+  season          | "Enter the season's first and last days."
+  long_season     | "A season can last at most 366 days."
+  blackout        | "Give each blackout a first and a last day, in that order."
+  advance_days    | "The advance purchase has to be a whole number of days, up to 365."
+  min_nights      | "The minimum stay has to be a whole number of nights, up to 365."
+  max_nights      | "The maximum stay has to be a whole number of nights, up to 365."
+  fee             | "Enter a refund fee from $0.01 to $99,999."
+}
+
+pub fn Draft.problems(self) -> List<Problem> {
+  Problem.all.filter(problem => match problem {
+    :price => read_amount(@price) is none
+    :season => @season.span() is none
+    :long_season => @season.span() is some(span) and Season.of(span) is none
+    :blackout => @blackouts.any(dates => dates.blackout() is none)
+    :advance_days => read_count(@advance_days) is none
+    :min_nights => @kind == :round_trip and read_count(@min_nights) is none
+    :max_nights => @kind == :round_trip and read_count(@max_nights) is none
+    :fee => @read_refund() is none
+  })
+}
+
+// It's none if there are problems. Restrictions that contradict each other aren't among those,
+// since explaining them is the review's job.
+pub fn Draft.fare(self) -> Fare? {
+  var blackouts = List<Span>()
+  for dates in @blackouts { blackouts.push(try dates.blackout()) }
+  Fare {
+    code: @code.trim().upper_ascii(),
+    name: @name.trim(),
+    kind: @kind,
+    price: try read_amount(@price),
+    season: try Season.of(try @season.span()),
+    blackouts,
+    out_days: @out_days,
+    home_days: @home_days,
+    advance_days: try read_count(@advance_days),
+    stay: try @read_stay(),
+    refund: try @read_refund(),
+  }
+}
+
+fn Draft.read_stay(self) -> Stay? {
+  if @kind == :one_way { return Stay {} }
+  Stay {
+    min_nights: try read_count(@min_nights),
+    max_nights: if @max_nights.is_blank() { none } else { try read_count(@max_nights) },
+    needs_saturday: @needs_saturday,
+  }
+}
+
+fn Draft.read_refund(self) -> Refund? {
+  match @refund {
+    :nonrefundable => Refund.nonrefundable
+    :less_fee => Refund.less_fee(try read_amount(@fee))
+    :in_full => Refund.in_full
+  }
+}
+
+// A comma may only stand before three digits, so "289,50" is refused and not read as $28,950.
+fn read_amount(typed: Str) -> Amount? {
+  number = typed.trim().strip_prefix("$") else typed.trim()
+  if number.cut(',') is (_, some(rest)) and rest.cut('.').0.size != 3 { return none }
+  if number.count(",") > 1 { return none }
+  Amount.of(try Usd.read(number.replace(",", "")))
+}
+
+fn read_count(typed: Str) -> DayCount? {
+  if typed.is_blank() { 0 } else { DayCount.of(try typed.trim().to_int()) }
+}
+
+fn Dates.span(self) -> Span? {
+  Span { first: (try @first).day_number(), last: (try @last).day_number() }
+}
+
+fn Dates.blackout(self) -> Span? {
+  span = try @span()
+  if span.first <= span.last { span } else { none }
+}
+
+pub fn Dates.of(span: Span) -> Dates {
+  Dates { first: Date.from_day_number(span.first), last: Date.from_day_number(span.last) }
+}
+
+pub fn Draft.of(fare: Fare) -> Draft {
+  Draft {
+    code: fare.code,
+    name: fare.name,
+    kind: fare.kind,
+    price: write_amount(fare.price),
+    season: Dates.of(fare.season),
+    blackouts: fare.blackouts.map(span => Dates.of(span)),
+    out_days: fare.out_days,
+    home_days: fare.home_days,
+    advance_days: write_count(fare.advance_days),
+    min_nights: write_count(fare.stay.min_nights),
+    max_nights: fare.stay.max_nights.map(nights => "{nights}") else "",
+    needs_saturday: fare.stay.needs_saturday,
+    refund: match fare.refund {
+      :nonrefundable => :nonrefundable
+      :less_fee(_) => :less_fee
+      :in_full => :in_full
+    },
+    fee: if fare.refund is :less_fee(fee) { write_amount(fee) } else { "" },
+  }
+}
+
+fn write_amount(amount: Amount) -> Text { "{amount}".replace(".00", "") }
+
+fn write_count(count: DayCount) -> Text {
+  if count == 0 { "" } else { "{count}" }
+}

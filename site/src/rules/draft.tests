@@ -1,0 +1,42 @@
+import ./helpers { round_trip, span }
+
+fn filled() -> Draft { Draft.of(round_trip("NEW", 300)) }
+
+test "a fare comes back from its form unchanged" (any_fare: Fare) {
+  fare = Fare {
+    ..any_fare,
+    code: "NEW",
+    name: "New fare",
+    blackouts: any_fare.blackouts.filter(days => days.size() > 0),
+    stay: if any_fare.kind == :one_way { Stay {} } else { any_fare.stay },
+  }
+
+  expect Draft.of(fare).fare() == fare
+}
+
+test "a draft gives a fare exactly when it has no problems" {
+  draft = Draft {
+    ..filled(),
+    kind: each(Kind.round_trip, Kind.one_way),
+    price: each("10", ""),
+    season: each(Dates.of(span(1, 366)), Dates.of(span(1, 367)), Dates {}),
+    blackouts: [Dates.of(each(span(2, 2), span(2, 1)))],
+    advance_days: each("", "366"),
+    min_nights: each("2", "-1"),
+    max_nights: each("", "two"),
+    refund: each(RefundChoice.less_fee, RefundChoice.in_full),
+  }
+
+  expect (draft.fare() is none) == not draft.problems().is_empty()
+}
+
+test "prices are read as people write them" {
+  expect read_amount(" $1,180.50 ") == 1180.50 and read_amount("289") == 289
+  expect read_amount(each("289,50", "1,000,", "0", "-5", "1.005", "100000", "abc", "")) is none
+}
+
+test "a blank maximum stay is no limit, but 0 is a day trip" {
+  expect filled().fare()?.stay == Stay {}
+  expect Draft { ..filled(), max_nights: "0" }.fare()?.stay == Stay { max_nights: 0 }
+  expect Draft { ..filled(), max_nights: "1.5" }.problems() == [:max_nights]
+}
