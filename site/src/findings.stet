@@ -1,0 +1,108 @@
+// Puts what a review found into sentences, for the screen and for the approval record.
+import ./rules/advice { Change }
+import ./rules/contradictions { Deadlock, EmptyTerm }
+import ./rules/fares { Fare }
+import ./rules/restrictions { Restriction }
+import ./rules/review { Concern, Review }
+import ./wording { and_list, money }
+
+pub fn headline(review: Review) -> Text {
+  if review.verdict() == :blocked { return "No trip can use this fare" }
+  first = review.concerns().first() else return "Cheap for vacationers, and closed to business"
+  match first {
+    :pointless => "Existing fares make this one pointless"
+    :business_switches => "Business travelers would buy this fare"
+    :no_vacationers => "No sample vacationer would buy this fare"
+    :replaces_a_fare => "This fare makes another pointless"
+    :empty_terms => "Some of this fare's terms contradict the rest"
+  }
+}
+
+pub fn concern(review: Review, raised: Concern) -> Text {
+  match raised {
+    :pointless => "Every trip that it allows can already be had for no more, with refund terms that are no worse."
+    :business_switches =>
+      "It would take {review.business.taken} of the {review.business.trips} sample business trips."
+    :no_vacationers => "It would take none of the {review.vacation.trips} sample vacation trips."
+    :replaces_a_fare => {
+      replaced = and_list(review.replaced().map(found => wording.code(found.rival)))
+      "For trips in its season, it's better in every way than {replaced}."
+    }
+    :empty_terms =>
+      "It has {review.empty_terms.size.with_noun("term", "terms")} that the others contradict."
+  }
+}
+
+pub fn deadlock(review: Review, found: Deadlock) -> Text {
+  season = review.fare.season
+  if season.size() == 0 { return "The season ends before it begins." }
+  if found.restrictions.is_empty() { return "The season ended on {wording.date(season.last)}." }
+  needs = found.restrictions.map(restriction => demand(review.fare, restriction))
+  both = match needs.size {
+    1 => ""
+    2 => "both "
+    else => "at once "
+  }
+
+  booked = if found.restrictions.has(:advance) or season.first < review.today {
+    " that's booked from today on"
+  } else {
+    ""
+  }
+
+  "No trip in the season{booked} can {both}{and_list(needs)}."
+}
+
+fn demand(fare: Fare, restriction: Restriction) -> Text {
+  match restriction {
+    :season => "be flown {wording.span(fare.season)}"
+    :blackout => "fly outside the blackout dates"
+    :out_days => if fare.out_days.list().is_empty() {
+      "leave with no departure day ticked"
+    } else {
+      "leave {wording.weekdays(fare.out_days)}"
+    }
+    :home_days => if fare.home_days.list().is_empty() {
+      "return with no return day ticked"
+    } else {
+      "return {wording.weekdays(fare.home_days)}"
+    }
+    :advance => "be bought {wording.ahead(fare.advance_days)}"
+    :min_stay => "last at least {wording.nights(fare.stay.min_nights)}"
+    :max_stay => "last at most {wording.nights(fare.stay.max_nights else 0)}"
+    :saturday => "include a Saturday night"
+  }
+}
+
+pub table label(restriction: Restriction) -> Str {
+  :season    => "season"
+  :blackout  => "blackout dates"
+  :out_days  => "departure days"
+  :home_days => "return days"
+  :advance   => "advance purchase"
+  :min_stay  => "minimum stay"
+  :max_stay  => "maximum stay"
+  :saturday  => "Saturday-night rule"
+}
+
+pub fn empty_term(fare: Fare, term: EmptyTerm) -> Text {
+  match term {
+    :dead_days(leg, days) => {
+      flights = if leg == :out { "departures" } else { "returns" }
+      "{and_list(days.map(day => "{day.title}"))} {flights} are allowed, but the other restrictions rule them all out."
+    }
+    :idle_blackout(days) => "The blackout of {wording.span(days)} is outside the season."
+    :fee_eats_refund =>
+      "The fare is sold as refundable, but the fee takes the whole {money(fare.price)}."
+  }
+}
+
+pub fn advice(change: Change) -> Text {
+  match change {
+    :require_saturday => "Require a Saturday night"
+    :advance(days) => "Require booking {wording.ahead(days)}"
+    :min_stay(nights) => "Require {wording.nights(nights)} or more"
+    :no_departures(day) => "Close {day.title} departures"
+    :no_refund => "Make it nonrefundable"
+  }
+}
