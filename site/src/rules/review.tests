@@ -1,4 +1,3 @@
-import ./days { Weekdays }
 import ./fares { Refund, Stay }
 import ./helpers { march, round_trip, span }
 

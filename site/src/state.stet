@@ -1,0 +1,25 @@
+// What every screen shares: today's date, and the fares and records that this browser has saved.
+import locale
+import storage
+import time
+import ./rules/days { Day }
+import ./samples
+
+pub var today = read_today()
+
+live saved = storage.slot("desk", samples.desk(@today))
+
+pub live desk = @saved.value
+
+fn read_today() -> Day {
+  now = Clock.now()
+  (locale.local_date(now) else time.date(now)).day_number()
+}
+
+// A page that's left open overnight mustn't go on offering trips that were booked yesterday.
+task follow_the_calendar {
+  loop {
+    await sleep(1m)
+    @today = read_today()
+  }
+}

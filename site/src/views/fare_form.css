@@ -1,0 +1,28 @@
+.fields { display: grid; gap: 0.6rem; }
+fieldset { display: grid; gap: 0.6rem; min-width: 0; margin: 0.4rem 0 0; padding: 0; border: 0; }
+legend {
+  width: 100%; margin-bottom: 0.6rem; padding: 0.8rem 0 0; border-top: 1px solid var(--border);
+  font-size: 0.72rem; font-weight: 650; letter-spacing: 0.07em; text-transform: uppercase;
+  color: var(--muted-foreground);
+}
+input, select { min-width: 0; }
+input:not([type=checkbox]), select { width: 100%; }
+
+.field-row { display: grid; grid-auto-flow: column; grid-auto-columns: minmax(0, 1fr); gap: 0.5rem; }
+.identity { grid-template-columns: 6.3rem minmax(0, 1fr) 5.2rem; }
+.refund { grid-template-columns: minmax(0, 1fr); grid-auto-columns: 5.2rem; }
+.blackout { grid-template-columns: minmax(0, 1fr) minmax(0, 1fr) auto; align-items: center; }
+.code { font-family: var(--code-font); text-transform: uppercase; }
+.add-blackout { justify-self: start; display: inline-flex; gap: 0.4rem; align-items: center; }
+.mistake { margin: 0; font-size: 0.85rem; color: var(--blocked); }
+
+.day-picker { display: grid; grid-template-columns: 3.4rem repeat(7, 1fr); gap: 0.25rem; align-items: center; }
+.day-picker span { font-weight: 500; }
+.day-picker button {
+  padding: 0.4rem 0; border: 1px dashed var(--input); border-radius: var(--radius);
+  text-align: center; font-size: 0.85rem; color: var(--muted-foreground); text-decoration: line-through;
+}
+.day-picker button[aria-pressed=true] {
+  border: 1px solid transparent; background: color-mix(in srgb, var(--primary-text) 14%, transparent);
+  font-weight: 600; color: var(--primary-text); text-decoration: none;
+}

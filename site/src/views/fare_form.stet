@@ -1,0 +1,162 @@
+// The fields of a fare. Both the proposal and the existing fares are entered with these.
+import icons { Icon }
+import ../rules/days { Weekday, Weekdays }
+import ../rules/draft { Dates, Draft, Problem, RefundChoice }
+
+pub view FareFields(edit draft: Draft) {
+  live problems = @draft.problems()
+
+  <div class="fields">
+    <div class="field-row identity">
+      <label>
+        "Code" <input class="code" maxlength="8" autocomplete="off" value={edit @draft.code}/>
+      </label>
+      <label>"Name" <input maxlength="40" autocomplete="off" value={edit @draft.name}/></label>
+      <Number
+        label="Price, $"
+        mode="decimal"
+        text={edit @draft.price}
+        is_wrong={@problems.has(:price)}
+      />
+    </div>
+    <Mistakes found={@problems} among={[:price]}/>
+    <fieldset>
+      <legend>"When it flies"</legend>
+      <div class="field-row">
+        <label>"Season starts" <input type="date" value={edit @draft.season.first}/></label>
+        <label>"Season ends" <input type="date" value={edit @draft.season.last}/></label>
+      </div>
+      <Mistakes found={@problems} among={[:season, :long_season]}/>
+      <DayPicker verb="Leave" days={edit @draft.out_days}/>
+      <DayPicker verb="Return" days={edit @draft.home_days}/>
+      <Blackouts blackouts={edit @draft.blackouts} season={@draft.season}/>
+      <Mistakes found={@problems} among={[:blackout]}/>
+    </fieldset>
+    <Conditions draft={edit @draft} problems={@problems}/>
+    <Refunds draft={edit @draft} problems={@problems}/>
+  </div>
+}
+
+view Conditions(edit draft: Draft, problems: [Problem]) {
+  live has_stay = @draft.kind == :round_trip
+
+  <fieldset>
+    <legend>
+      if @has_stay { "Advance purchase and stay" } else { "Advance purchase" }
+    </legend>
+    <div class="field-row">
+      <Number
+        label="Days ahead"
+        blank="0"
+        text={edit @draft.advance_days}
+        is_wrong={problems.has(:advance_days)}
+      />
+      if @has_stay {
+        <Number
+          label="Min. nights"
+          blank="0"
+          text={edit @draft.min_nights}
+          is_wrong={problems.has(:min_nights)}
+        />
+        <Number
+          label="Max. nights"
+          blank="No limit"
+          text={edit @draft.max_nights}
+          is_wrong={problems.has(:max_nights)}
+        />
+      }
+    </div>
+    <Mistakes found={problems} among={[:advance_days, :min_nights, :max_nights]}/>
+    if @has_stay {
+      <label>
+        <input type="checkbox" role="switch" checked={edit @draft.needs_saturday}/>
+        "Must stay a Saturday night"
+      </label>
+    }
+  </fieldset>
+}
+
+view Refunds(edit draft: Draft, problems: [Problem]) {
+  <fieldset>
+    <legend>"If the trip is canceled"</legend>
+    <div class="field-row refund">
+      <label>
+        "Refund terms"
+        <select value={edit @draft.refund}>
+          for choice in RefundChoice.all { <option value={choice.name}>{choice.title}</option> }
+        </select>
+      </label>
+      if @draft.refund == :less_fee {
+        <Number label="Fee, $" mode="decimal" text={edit @draft.fee} is_wrong={problems.has(:fee)}/>
+      }
+    </div>
+    <Mistakes found={problems} among={[:fee]}/>
+  </fieldset>
+}
+
+view Number(
+  label: Str,
+  edit text: Text,
+  is_wrong: Bool,
+  blank: Str = "",
+  mode: Literal = "numeric",
+) {
+  <label>
+    {label}
+    <input
+      inputmode={mode}
+      autocomplete="off"
+      placeholder={blank}
+      aria-invalid={is_wrong}
+      value={edit @text}
+    />
+  </label>
+}
+
+view Mistakes(found: [Problem], among: [Problem]) {
+  for problem in found if among.has(problem) {
+    <p class="mistake">{problem.advice}</p>
+  }
+}
+
+view DayPicker(verb: Str, edit days: Weekdays) {
+  <div class="day-picker" role="group" aria-label="Days to {verb.lower_ascii()} on">
+    <span>{verb}</span>
+    for day in Weekday.all {
+      <button
+        type="button"
+        class="plain"
+        aria-label="{verb} on {day.title}"
+        aria-pressed={@days.has(day)}
+        on.click={@days.ticked[Int(day)] = not @days.has(day)}
+      >
+        {day.short.first_bytes(2)}
+      </button>
+    }
+  </div>
+}
+
+view Blackouts(edit blackouts: List<Dates>, season: Dates) {
+  for i, _ in @blackouts key i {
+    <div class="field-row blackout">
+      <input type="date" aria-label="Blackout {i + 1} starts" value={edit @blackouts[i].first}/>
+      <input type="date" aria-label="Blackout {i + 1} ends" value={edit @blackouts[i].last}/>
+      <button
+        type="button"
+        class="ghost icon small"
+        aria-label="Remove blackout {i + 1}"
+        on.click={_ = @blackouts.remove(i)}
+      >
+        <Icon name={icons.x}/>
+      </button>
+    </div>
+  }
+  <button
+    type="button"
+    class="link add-blackout"
+    on.click={@blackouts.push(Dates { first: season.first, last: season.first })}
+  >
+    <Icon name={icons.calendar_off}/>
+    "Add blackout dates"
+  </button>
+}

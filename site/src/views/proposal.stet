@@ -1,0 +1,48 @@
+// The main screen: the form for a new fare, beside everything that its review found.
+import icons { Icon }
+import storage
+import ../rules/advice { suggestions }
+import ../rules/draft { Draft }
+import ../rules/review { Review, review }
+import ../samples
+import ../state
+import ./fare_form { FareFields }
+import ./verdict { VerdictPanel }
+
+live saved_draft = storage.slot("draft", Draft.of(samples.proposal(state.today)))
+
+var draft = @saved_draft.value
+
+live reviewed = @draft.fare().map(fare => review(fare, state.desk.fares, state.today))
+
+task save_draft {
+  restart on @draft
+
+  if @draft != @saved_draft.value { @saved_draft.set(@draft) }
+}
+
+pub view ProposalScreen() {
+  <div class="proposal">
+    <section class="panel form" aria-label="Proposed fare">
+      <header><h2>"Proposed round trip"</h2></header>
+      <FareFields draft={edit @draft}/>
+    </section>
+    <div class="results">
+      if @reviewed is some(found) { <Results found={found}/> } else { <Unfinished/> }
+    </div>
+  </div>
+}
+
+view Results(found: Review) {
+  live advice = suggestions(found.fare, state.desk.fares, found.today)
+
+  <VerdictPanel review={found} suggestions={@advice} on.revise={@draft = Draft.of(value)}/>
+}
+
+view Unfinished() {
+  <section class="panel unfinished">
+    <Icon name={icons.tickets_plane}/>
+    <h2>"Finish the form to try this fare"</h2>
+    for problem in @draft.problems() { <p>{problem.advice}</p> }
+  </section>
+}
