@@ -1,5 +1,9 @@
 // Puts what a review found into sentences, for the screen and for the approval record.
 import ./rules/advice { Change }
+import ./rules/comparison { Comparison, Lead, Standing }
+import ./rules/offers { Offer }
+import ./rules/switching { Response }
+import ./rules/travelers { Traveler }
 import ./rules/contradictions { Deadlock, EmptyTerm }
 import ./rules/fares { Fare }
 import ./rules/restrictions { Restriction }
@@ -104,5 +108,77 @@ pub fn advice(change: Change) -> Text {
     :min_stay(nights) => "Require {wording.nights(nights)} or more"
     :no_departures(day) => "Close {day.title} departures"
     :no_refund => "Make it nonrefundable"
+  }
+}
+
+pub fn habit(traveler: Traveler) -> Text {
+  (first, last) = traveler.leaves
+  (least, most) = traveler.nights
+  leaves = if first == last { "on {first.title}" } else { "{first.title} to {last.title}" }
+  stays = if least == most { wording.nights(most) } else { "{least} or {wording.nights(most)}" }
+  refund = if traveler.needs_refund() { " Only buys refundable tickets." } else { "" }
+  "Leaves {leaves}, stays {stays} and books {wording.ahead(traveler.days_ahead)}.{refund}"
+}
+
+pub fn reaction(response: Response) -> Text {
+  if response.share.trips == 0 { return "Has no trip left to book in this season" }
+  if response.top_saving is some(saving) { return "Switches, and saves up to {money(saving)}" }
+  if response.share.taken > 0 { return "Buys it for trips that no other fare covers" }
+  match response.deterrents[0] {
+    :restricted(restriction) => "Kept out by the {label(restriction)}"
+    :no_refund => "Needs a refundable ticket"
+    :no_saving => "Already pays no more than this"
+  }
+}
+
+pub fn coverage(review: Review) -> Text {
+  if review.rival_count == 0 {
+    return "There's no existing round trip or pair of one-way tickets to compare it with."
+  }
+
+  "It shares trips with {review.comparisons.size} of the {review.rival_count} existing round trips and pairs of one-way tickets. Each example satisfies both sides."
+}
+
+// The badge is about the existing offer.
+pub fn standing(found: Standing) -> Str {
+  match found {
+    :cheaper(:in_every_way) => "Made pointless"
+    :cheaper(:on_some_trips(_)) => "Undercut"
+    :cheaper(:on_price_alone) => "Undercut on price only"
+    :same_price => "Same price"
+    :dearer(:in_every_way) => "Makes the new fare pointless"
+    :dearer(:on_some_trips(_)) => "Beats the new fare"
+    :dearer(:on_price_alone) => "Cheaper, with weaker refunds"
+  }
+}
+
+pub fn comparison(found: Comparison) -> Text {
+  (proposed, rival) = (found.example.proposed, found.rival)
+  pairs = if found.shared_dates == 1 { "pair" } else { "pairs" }
+  dates = "{found.shared_dates.with_commas()} {pairs} of dates"
+  match found.standing {
+    :cheaper(lead) => advantage(lead, proposed, rival, dates)
+    :dearer(lead) => advantage(lead, rival, proposed, dates)
+    :same_price => "Both cost {money(rival.price())} on {dates}."
+  }
+}
+
+fn advantage(lead: Lead, cheaper: Offer, dearer: Offer, dates: Str) -> Text {
+  (winner, loser) = (wording.code(cheaper), wording.code(dearer))
+  saving = "{winner} is {money(dearer.price() - cheaper.price())} less on {dates}"
+  match lead {
+    :in_every_way => {
+      why = "it allows every trip that {loser} does, and its refund terms are no worse"
+      "{saving}, and better in every way this season: {why}."
+    }
+    :on_some_trips(lacks) => {
+      broken = and_list(lacks.map(restriction => "{label(restriction)}"))
+      use = "{loser} still sells trips that break {winner}'s {broken}."
+      "{saving}, with refund terms no worse. {use}"
+    }
+    :on_price_alone => {
+      terms = "{wording.refunds(cheaper)}, against {wording.refunds(dearer)}".lower_ascii()
+      "{saving}, but its refund terms fall short: {terms}."
+    }
   }
 }

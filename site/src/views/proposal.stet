@@ -6,6 +6,8 @@ import ../rules/draft { Draft }
 import ../rules/review { Review, review }
 import ../samples
 import ../state
+import ./comparisons { ComparisonPanel }
+import ./switchers { Switchers }
 import ./fare_form { FareFields }
 import ./verdict { VerdictPanel }
 
@@ -37,6 +39,10 @@ view Results(found: Review) {
   live advice = suggestions(found.fare, state.desk.fares, found.today)
 
   <VerdictPanel review={found} suggestions={@advice} on.revise={@draft = Draft.of(value)}/>
+  if found.verdict() != :blocked {
+    <Switchers responses={found.responses}/>
+    <ComparisonPanel review={found}/>
+  }
 }
 
 view Unfinished() {

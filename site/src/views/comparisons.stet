@@ -1,0 +1,45 @@
+// How the proposal stands against each existing offer, with a trip that both of them allow.
+import ../findings
+import ../rules/comparison { Comparison, Standing }
+import ../rules/review { Review }
+import ../wording
+import ./ticket { Ticket }
+
+pub view ComparisonPanel(review: Review) {
+  <section class="panel">
+    <header>
+      <hgroup>
+        <h2>"Against the existing fares"</h2>
+        <p class="coverage">{findings.coverage(review)}</p>
+      </hgroup>
+    </header>
+    if not review.comparisons.is_empty() { <Comparisons comparisons={review.comparisons}/> }
+  </section>
+}
+
+pub view Comparisons(comparisons: [Comparison]) {
+  <ul class="comparisons">
+    for i, found in comparisons key i {
+      <li>
+        <div>
+          <p class="rival">
+            <code>{wording.code(found.rival)}</code>
+            <b>{wording.name(found.rival)}</b>
+            <span class="badge {tone(found.standing)}">{findings.standing(found.standing)}</span>
+          </p>
+          <p class="finding">{findings.comparison(found)}</p>
+        </div>
+        <Ticket example={found.example}/>
+      </li>
+    }
+  </ul>
+}
+
+fn tone(standing: Standing) -> Literal {
+  match standing {
+    :cheaper(:in_every_way) | :dearer(:in_every_way) => "danger"
+    :cheaper(:on_some_trips(_)) => "warning"
+    :dearer(_) => "primary"
+    else => "neutral"
+  }
+}

@@ -1,0 +1,48 @@
+// Who could switch: each sample traveler, with an example of a trip that they'd move to the fare.
+import icons { Icon }
+import ../findings
+import ../rules/switching { Response }
+import ../rules/travelers { Purpose }
+import ./ticket { Ticket }
+import ./verdict { Bar }
+
+pub view Switchers(responses: [Response]) {
+  <section class="panel">
+    <header>
+      <hgroup>
+        <h2>"Who could switch"</h2>
+        <p>
+          "Each sample traveler keeps their dates, and buys the cheapest ticket that suits. Open one for an example."
+        </p>
+      </hgroup>
+    </header>
+    <div class="groups">
+      for purpose in [Purpose.vacation, Purpose.business] {
+        <div class="group {purpose.name}">
+          <h3>"On {purpose.name}"</h3>
+          for response in responses if response.traveler.purpose == purpose key response.traveler {
+            <Switcher response={response}/>
+          }
+        </div>
+      }
+    </div>
+  </section>
+}
+
+view Switcher(response: Response) {
+  <details class="switcher" data-traveler={response.traveler.name}>
+    <summary>
+      <span class="who">
+        <b>{response.traveler.title}</b>
+        <small>{findings.reaction(response)}</small>
+      </span>
+      <span class="tally">
+        "{response.share.taken} of {response.share.trips}"
+        <Bar share={response.share}/>
+      </span>
+      <Icon name={icons.chevron_down}/>
+    </summary>
+    <p class="habit">{findings.habit(response.traveler)}</p>
+    if response.example is some(example) { <Ticket example={example}/> }
+  </details>
+}
