@@ -8,6 +8,8 @@ import ../samples
 import ../state
 import ./comparisons { ComparisonPanel }
 import ./switchers { Switchers }
+import ./season_map { SeasonMap }
+import ../rules/offers { on_sale }
 import ./fare_form { FareFields }
 import ./verdict { VerdictPanel }
 
@@ -36,10 +38,12 @@ pub view ProposalScreen() {
 }
 
 view Results(found: Review) {
+  live rivals = on_sale(state.desk.fares).sorted_by(rival => rival.price())
   live advice = suggestions(found.fare, state.desk.fares, found.today)
 
   <VerdictPanel review={found} suggestions={@advice} on.revise={@draft = Draft.of(value)}/>
   if found.verdict() != :blocked {
+    <SeasonMap fare={found.fare} rivals={@rivals} today={found.today}/>
     <Switchers responses={found.responses}/>
     <ComparisonPanel review={found}/>
   }
