@@ -41,3 +41,23 @@ h3 {
   margin: 0; font: 650 0.72rem var(--font-sans); letter-spacing: 0.07em; text-transform: uppercase;
   color: var(--muted-foreground);
 }
+
+/* A dialog whose body scrolls above a row of buttons that stays in sight. */
+dialog.sheet-dialog { display: flex; flex-direction: column; gap: 0; width: min(62rem, 96vw); max-width: none; max-height: 94dvh; padding: 0; overflow: hidden; background: var(--sheet); }
+.sheet-dialog > * { margin: 0; }
+.sheet-body { padding: clamp(0.9rem, 3vw, 2rem); overflow-y: auto; outline: none; }
+.sheet-foot {
+  display: flex; flex-flow: row wrap; flex: none; justify-content: end; align-items: end; gap: 0.6rem; max-width: none;
+  padding: 0.85rem clamp(0.9rem, 3vw, 2rem); border-top: 1px solid var(--border); background: var(--paper);
+}
+.sheet-foot .grow { flex: 1 1 14rem; }
+.sheet-foot button { align-self: end; }
+.sheet-foot p { align-self: center; margin: 0; }
+.refusal { flex-basis: 100%; font-weight: 600; color: var(--blocked); }
+
+@media print {
+  html, body { background: none; }
+  dialog.sheet-dialog { display: block; width: auto; max-height: none; overflow: visible; }
+  .sheet-body { padding: 0; overflow: visible; }
+  .sheet-foot { display: none; }
+}

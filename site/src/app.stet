@@ -1,4 +1,5 @@
 import icons { Icon }
+import widgets/toasts
 import ./state
 import ./views/proposal { ProposalScreen }
 
@@ -13,4 +14,5 @@ view Page() {
     </div>
   </header>
   <main><ProposalScreen/></main>
+  <toasts.ToastList/>
 }

@@ -2,9 +2,10 @@
 import ./rules/advice { Change }
 import ./rules/comparison { Comparison, Lead, Standing }
 import ./rules/offers { Offer }
-import ./rules/switching { Response }
-import ./rules/travelers { Traveler }
+import ./rules/switching { Response, Share }
+import ./rules/travelers { Purpose, Traveler }
 import ./rules/contradictions { Deadlock, EmptyTerm }
+import ./rules/desk { Refusal }
 import ./rules/fares { Fare }
 import ./rules/restrictions { Restriction }
 import ./rules/review { Concern, Review }
@@ -25,8 +26,7 @@ pub fn headline(review: Review) -> Text {
 pub fn concern(review: Review, raised: Concern) -> Text {
   match raised {
     :pointless => "Every trip that it allows can already be had for no more, with refund terms that are no worse."
-    :business_switches =>
-      "It would take {review.business.taken} of the {review.business.trips} sample business trips."
+    :business_switches => uptake(review.business, :business)
     :no_vacationers => "It would take none of the {review.vacation.trips} sample vacation trips."
     :replaces_a_fare => {
       replaced = and_list(review.replaced().map(found => wording.code(found.rival)))
@@ -180,5 +180,19 @@ fn advantage(lead: Lead, cheaper: Offer, dearer: Offer, dates: Str) -> Text {
       terms = "{wording.refunds(cheaper)}, against {wording.refunds(dearer)}".lower_ascii()
       "{saving}, but its refund terms fall short: {terms}."
     }
+  }
+}
+
+pub fn uptake(share: Share, purpose: Purpose) -> Text {
+  "It would take {share.taken} of the {share.trips} sample {purpose.name} trips."
+}
+
+pub fn refusal(refused: Refusal, fare: Fare) -> Text {
+  match refused {
+    :no_code => "Give the fare a code in its form."
+    :code_taken => "A fare with the code {fare.code} is already on sale. Choose another code."
+    :blocked => "No trip can use this fare, so it can't go on sale."
+    :no_name => "Enter the name of whoever approves it."
+    :no_reason => "Say why it should be approved in spite of the findings."
   }
 }

@@ -2,7 +2,10 @@
 import locale
 import storage
 import time
+import unicode
 import ./rules/days { Day }
+import ./rules/desk { Signature }
+import ./rules/fares { Fare }
 import ./samples
 
 pub var today = read_today()
@@ -22,4 +25,10 @@ task follow_the_calendar {
     await sleep(1m)
     @today = read_today()
   }
+}
+
+// The desk reviews the fare again, against whatever is saved by now, before it takes the approval.
+pub fn approve(fare: Fare, by: Str, reason: Str) {
+  signature = Signature { by: unicode.trim(by), reason: unicode.trim(reason), on: read_today() }
+  @saved.change(it => it.approve(fare, signature))
 }

@@ -89,6 +89,15 @@ pub fn restrictions(fare: Fare) -> List<Text> {
   terms
 }
 
+pub fn kind(fare: Fare) -> Str {
+  if fare.kind == :one_way { "One way" } else { "Round trip" }
+}
+
+pub fn all_terms(fare: Fare) -> Text {
+  opening: List<Text> = [kind(fare), span(fare.season)]
+  (opening + restrictions(fare) + [refund(fare.refund)]).join(" · ")
+}
+
 pub fn code(offer: Offer) -> Text {
   match offer {
     :single(fare) => if fare.code.is_empty() { "New fare" } else { fare.code }

@@ -1,6 +1,7 @@
 // The main screen: the form for a new fare, beside everything that its review found.
 import icons { Icon }
 import storage
+import widgets/toasts
 import ../rules/advice { suggestions }
 import ../rules/draft { Draft }
 import ../rules/review { Review, review }
@@ -10,6 +11,7 @@ import ./comparisons { ComparisonPanel }
 import ./switchers { Switchers }
 import ./season_map { SeasonMap }
 import ../rules/offers { on_sale }
+import ./signing { SigningDialog }
 import ./fare_form { FareFields }
 import ./verdict { VerdictPanel }
 
@@ -26,15 +28,34 @@ task save_draft {
 }
 
 pub view ProposalScreen() {
+  var is_signing = false
+
+  fn finish(code: Str) {
+    @is_signing = false
+    toasts.show("{code} is approved and on sale.", kind: :success)
+    @draft = Draft { season: @draft.season }
+  }
+
   <div class="proposal">
     <section class="panel form" aria-label="Proposed fare">
       <header><h2>"Proposed round trip"</h2></header>
       <FareFields draft={edit @draft}/>
+      <button class="primary" disabled={@reviewed is none} on.click={@is_signing = true}>
+        <Icon name={icons.stamp}/>
+        "Open the approval record"
+      </button>
     </section>
     <div class="results">
       if @reviewed is some(found) { <Results found={found}/> } else { <Unfinished/> }
     </div>
   </div>
+  if @is_signing and @reviewed is some(found) {
+    <SigningDialog
+      review={found}
+      on.close={@is_signing = false}
+      on.approve={finish(found.fare.code)}
+    />
+  }
 }
 
 view Results(found: Review) {

@@ -1,0 +1,110 @@
+// The approval record. The same sheet is shown before it's signed and afterward.
+import ../findings
+import ../rules/fares { Fare }
+import ../rules/offers { Offer }
+import ../rules/review { Review }
+import ../rules/switching { Response }
+import ../wording { money }
+import ./comparisons { Comparisons }
+import ./ticket { Ticket }
+
+pub view RecordSheet(route: Str, review: Review, existing: [Fare], children: view()) {
+  live offer = Offer.single(review.fare)
+
+  <article class="record">
+    <header>
+      <hgroup>
+        <p>"Approval record · {route} · as of {wording.date(review.today)}"</p>
+        <h2>"{wording.code(@offer)} · {wording.name(@offer)} · {money(review.fare.price)}"</h2>
+        <p class="terms">{wording.all_terms(review.fare)}</p>
+      </hgroup>
+      children()
+    </header>
+    <Summary review={review}/>
+    <Contradictions review={review}/>
+    if review.verdict() != :blocked {
+      <Rivals review={review}/>
+      <Switchers responses={review.responses}/>
+    }
+    <ComparedWith existing={existing}/>
+  </article>
+}
+
+view Summary(review: Review) {
+  <section class="summary">
+    <h3>"Finding"</h3>
+    <p class="headline">"{findings.headline(review)}."</p>
+    if review.verdict() != :blocked {
+      <ul>
+        if review.vacation.taken > 0 { <li>{findings.uptake(review.vacation, :vacation)}</li> }
+        for concern in review.concerns() { <li>{findings.concern(review, concern)}</li> }
+      </ul>
+    }
+  </section>
+}
+
+view Contradictions(review: Review) {
+  live sentences = review.deadlocks.map(deadlock => findings.deadlock(review, deadlock))
+    + review.empty_terms.map(term => findings.empty_term(review.fare, term))
+
+  <section class="contradictions">
+    <h3>"Contradictory restrictions"</h3>
+    if @sentences.is_empty() {
+      <p class="muted">"None were found."</p>
+    } else {
+      <ul>
+        for i, sentence in @sentences key i { <li>{sentence}</li> }
+      </ul>
+    }
+  </section>
+}
+
+view Rivals(review: Review) {
+  live others = review.comparisons.filter(found => found.standing is not :cheaper(_))
+
+  <section class="undercut">
+    <h3>"Fares that it undercuts"</h3>
+    if review.undercut().is_empty() {
+      <p class="muted">"It undercuts no existing fare."</p>
+    } else {
+      <Comparisons comparisons={review.undercut()}/>
+    }
+  </section>
+  if not @others.is_empty() {
+    <section class="as-cheap">
+      <h3>"Fares that cost no more"</h3>
+      <Comparisons comparisons={@others}/>
+    </section>
+  }
+}
+
+view Switchers(responses: [Response]) {
+  <section>
+    <h3>"Who could switch"</h3>
+    if responses.all(response => response.example is none) {
+      <p class="muted">"No sample traveler would."</p>
+    }
+    <div class="switchers">
+      for response in responses key response.traveler {
+        example = response.example else continue
+        <div class={response.traveler.purpose.name}>
+          <p>
+            <b>{response.traveler.title}</b>
+            " · {response.share.taken} of {response.share.trips} {response.traveler.purpose.name} trips"
+          </p>
+          <Ticket example={example}/>
+        </div>
+      }
+    </div>
+  </section>
+}
+
+view ComparedWith(existing: [Fare]) {
+  <section class="compared-with">
+    <h3>"Fares on sale at the time"</h3>
+    if existing.is_empty() { <p class="muted">"There were none."</p> }
+    for fare in existing key fare.code {
+      <p><b>"{fare.code} {money(fare.price)}"</b>" {wording.all_terms(fare)}"</p>
+    }
+  </section>
+}

@@ -1,0 +1,55 @@
+// Shows a proposal's record, and takes the signature that puts the fare on sale.
+import widgets/dialog
+import ../findings
+import ../rules/review { Review }
+import ../state
+import ./record { RecordSheet }
+import ./verdict { Stamp }
+
+// These outlast the dialog, so that going back to the form doesn't lose what was typed.
+var signed_by = ""
+var reason = ""
+
+pub view SigningDialog(review: Review, on.close, on.approve) {
+  var refusal: Text? = none
+
+  fn approve() {
+    state.approve(review.fare, @signed_by, @reason) catch refused {
+      @refusal = findings.refusal(refused, review.fare)
+      return
+    }
+
+    @reason = ""
+    on.approve()
+  }
+
+  <dialog.Dialog class="sheet-dialog" aria-label="Approval record" on.close={on.close()}>
+    <div class="sheet-body" tabindex="0" autofocus>
+      <RecordSheet route={state.desk.route} review={review} existing={state.desk.fares}>
+        <Stamp verdict={review.verdict()}/>
+      </RecordSheet>
+    </div>
+    <form class="sheet-foot" on.submit={approve()} on.input={@refusal = none}>
+      if @refusal is some(message) { <p class="refusal" role="alert">{message}</p> }
+      if review.verdict() == :blocked {
+        <p class="grow">"A fare that no trip can use can't be approved."</p>
+      } else {
+        <label>
+          "Approved by" <input autocomplete="name" maxlength="60" value={edit @signed_by}/>
+        </label>
+        <label class="grow">
+          if review.verdict() == :clear {
+            "Note (optional)"
+          } else {
+            "Reason for approving it anyway"
+          }
+          <input autocomplete="off" maxlength="500" value={edit @reason}/>
+        </label>
+      }
+      <button type="button" on.click={on.close()}>"Back to the form"</button>
+      <button class="primary" disabled={review.verdict() == :blocked}>
+        "Approve and put on sale"
+      </button>
+    </form>
+  </dialog.Dialog>
+}

@@ -1,0 +1,69 @@
+import test_tabs { BrowserTab, css, open_tab, role }
+
+with test_tabs
+
+fn sign(tab: BrowserTab) {
+  tab.click("Open the approval record")
+  tab.type("Approved by", "Ada")
+  tab.type("Reason for approving it anyway", "Matches a rival")
+  tab.click("Approve and put on sale")
+}
+
+test "the record lists the undercut fares, the contradictions and who could switch" {
+  tab = open_tab("/")
+  tab.click("Open the approval record")
+  expect tab.texts(css(".record .terms"))
+    == ["Round trip · Jun 1 – Aug 31, 2027 · Book 7 days ahead · 2 to 30 nights · Nonrefundable"]
+  expect tab.texts(css(".summary li")) == [
+    "It would take 152 of the 161 sample vacation trips.",
+    "It would take 98 of the 242 sample business trips.",
+    "For trips in its season, it's better in every way than STAY.",
+  ]
+  expect tab.texts(css(".undercut code"))
+    == ["STAY", "HALF + HOP", "HOP + HALF", "MAIN", "HALF + HALF", "BIZ", "FLEX"]
+  expect tab.texts(css(".as-cheap code")) == ["HOP + HOP"]
+  expect tab.count(css(".undercut .ticket")) == 7
+  expect tab.texts(css(".record .business > p"))[0] == "Sales rep · 38 of 77 business trips"
+  expect tab.texts(css(".contradictions p")) == ["None were found."]
+}
+
+test "a blocked fare's record says why, and can't be signed" {
+  tab = open_tab("/")
+  tab.type("Min. nights", "31")
+  tab.click("Open the approval record")
+  expect tab.texts(css(".contradictions li"))
+    == ["No trip in the season can both last at least 31 nights and last at most 30 nights."]
+  expect tab.is_disabled("Approve and put on sale") and tab.count(css(".record .ticket")) == 0
+}
+
+test "signing asks for a name and a reason, and keeps them through a visit to the form" {
+  tab = open_tab("/")
+  tab.click("Open the approval record")
+  tab.click("Approve and put on sale")
+  expect tab.texts(css(".refusal")) == ["Enter the name of whoever approves it."]
+  tab.type("Approved by", "Ada")
+  tab.press("escape")
+  tab.click("Open the approval record")
+  tab.click("Approve and put on sale")
+  expect tab.texts(css(".refusal")) == ["Say why it should be approved in spite of the findings."]
+}
+
+test "a code that's on sale, in any case of letters, is refused" {
+  tab = open_tab("/")
+  tab.type("Code", "flex")
+  sign(tab)
+  expect tab.texts(css(".refusal"))
+    == ["A fare with the code FLEX is already on sale. Choose another code."]
+}
+
+test "two tabs can't both approve one proposal" {
+  (first, second) = (open_tab("/"), open_tab("/"))
+  second.click("Open the approval record")
+  second.type("Approved by", "Bo")
+  second.type("Reason for approving it anyway", "Me too")
+  sign(first)
+  expect first.count(role(:dialog)) == 0 and first.has_text(css(".toasts"), "SUNNY is approved")
+  expect second.texts(css(".record .headline")) == ["Existing fares make this one pointless."]
+  second.click("Approve and put on sale")
+  expect second.has_text(css(".refusal"), "SUNNY is already on sale")
+}
