@@ -28,6 +28,11 @@ main { padding-block: 1.25rem 3rem; }
 .masthead hgroup { display: block; flex: 1; min-width: 14rem; padding-block: 0.75rem; }
 .masthead h1 { margin: 0; font-size: 1.3rem; }
 .masthead p { margin: 0; color: #b9c8e2; overflow-wrap: anywhere; }
+.masthead [role=tablist] { align-self: end; gap: 0.25rem; margin: 0; padding: 0; border: 0; box-shadow: none; }
+.masthead [role=tab] { margin: 0; padding: 0.7rem 1.1rem; border: 0; border-radius: 9px 9px 0 0; box-shadow: none; color: #d3def1; outline-offset: -3px; }
+.masthead [role=tab]:hover { color: #fff; }
+.masthead [role=tab][aria-selected=true] { background: var(--paper); color: var(--foreground); }
+main > [role=tabpanel] { margin: 0; padding: 0; }
 
 .panel {
   display: grid; grid-template-columns: minmax(0, 1fr); gap: 1.1rem; padding: clamp(0.8rem, 2vw, 1.35rem);

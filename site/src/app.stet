@@ -1,7 +1,9 @@
 import icons { Icon }
+import widgets/tabs
 import widgets/toasts
-import ./state
+import ./state { Screen }
 import ./views/proposal { ProposalScreen }
+import ./views/records { RecordsScreen }
 
 view Page() {
   <header class="masthead">
@@ -11,8 +13,24 @@ view Page() {
         <h1>"New Airfare Approval"</h1>
         <p>{state.desk.route}</p>
       </hgroup>
+      <tabs.Tabs
+        id="screens"
+        aria-label="Screens"
+        items={Screen.all}
+        selected={state.screen}
+        on.select={state.show(value)}
+      >
+        view label(screen) { {screen.title} }
+      </tabs.Tabs>
     </div>
   </header>
-  <main><ProposalScreen/></main>
+  <main>
+    <tabs.Panel id="screens">
+      match state.screen {
+        :proposal => <ProposalScreen/>
+        :records => <RecordsScreen/>
+      }
+    </tabs.Panel>
+  </main>
   <toasts.ToastList/>
 }

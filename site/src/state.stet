@@ -8,11 +8,20 @@ import ./rules/desk { Signature }
 import ./rules/fares { Fare }
 import ./samples
 
+pub table Screen | title: Str {
+  proposal       | "Proposal"
+  records        | "Records"
+}
+
+pub var screen = Screen.proposal
+
 pub var today = read_today()
 
 live saved = storage.slot("desk", samples.desk(@today))
 
 pub live desk = @saved.value
+
+pub fn show(chosen: Screen) { @screen = chosen }
 
 fn read_today() -> Day {
   now = Clock.now()

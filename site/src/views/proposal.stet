@@ -1,7 +1,6 @@
 // The main screen: the form for a new fare, beside everything that its review found.
 import icons { Icon }
 import storage
-import widgets/toasts
 import ../rules/advice { suggestions }
 import ../rules/draft { Draft }
 import ../rules/review { Review, review }
@@ -9,6 +8,7 @@ import ../samples
 import ../state
 import ./comparisons { ComparisonPanel }
 import ./switchers { Switchers }
+import ./records
 import ./season_map { SeasonMap }
 import ../rules/offers { on_sale }
 import ./signing { SigningDialog }
@@ -30,10 +30,10 @@ task save_draft {
 pub view ProposalScreen() {
   var is_signing = false
 
-  fn finish(code: Str) {
+  fn finish() {
     @is_signing = false
-    toasts.show("{code} is approved and on sale.", kind: :success)
     @draft = Draft { season: @draft.season }
+    records.open_newest()
   }
 
   <div class="proposal">
@@ -50,11 +50,7 @@ pub view ProposalScreen() {
     </div>
   </div>
   if @is_signing and @reviewed is some(found) {
-    <SigningDialog
-      review={found}
-      on.close={@is_signing = false}
-      on.approve={finish(found.fare.code)}
-    />
+    <SigningDialog review={found} on.close={@is_signing = false} on.approve={finish()}/>
   }
 }
 

@@ -62,7 +62,7 @@ test "two tabs can't both approve one proposal" {
   second.type("Approved by", "Bo")
   second.type("Reason for approving it anyway", "Me too")
   sign(first)
-  expect first.count(role(:dialog)) == 0 and first.has_text(css(".toasts"), "SUNNY is approved")
+  expect first.texts(css(".stamp")) == ["Approved"]
   expect second.texts(css(".record .headline")) == ["Existing fares make this one pointless."]
   second.click("Approve and put on sale")
   expect second.has_text(css(".refusal"), "SUNNY is already on sale")

@@ -18,6 +18,10 @@ pub view Stamp(verdict: Verdict) {
   <span class="stamp" data-verdict={verdict.name}>{stamp_text(verdict)}</span>
 }
 
+pub view ApprovedStamp() {
+  <span class="stamp" data-verdict="clear">"Approved"</span>
+}
+
 pub view VerdictPanel(review: Review, suggestions: [Suggestion], on.revise: Fare) {
   <section
     class="panel verdict"

@@ -1,0 +1,42 @@
+import test_tabs { BrowserTab, css, open_tab, role, wait }
+
+with test_tabs
+
+fn approve(tab: BrowserTab, reason: Str) {
+  tab.click("Open the approval record")
+  tab.type("Approved by", "Ada")
+  tab.type("Reason for approving it anyway", reason)
+  tab.click("Approve and put on sale")
+}
+
+test "an approval opens its signed record, which outlasts a reload" {
+  tab = open_tab("/")
+  tab.click("Records")
+  expect tab.has_text(css("main"), "Nothing has been approved yet.")
+  tab.click("Proposal")
+  approve(tab, "Matches a rival")
+  expect tab.texts(css(".signature")) == ["Approved by Ada on Mar 1, 2027. “Matches a rival”"]
+  tab.reload()
+  expect tab.value("Code") == "" and tab.value("Season starts") == "2027-06-01"
+  tab.click("Records")
+  expect tab.texts(css("tbody td"))
+    == ["SUNNY", "Beach Escape", "$289", "Mar 1, 2027", "Ada", "Matches a rival"]
+}
+
+test "the next proposal is compared with the approved fare, and the first record doesn't change" {
+  tab = open_tab("/")
+  approve(tab, "First")
+  tab.click("Close")
+  wait(24h)
+  tab.click("Proposal")
+  tab.type("Code", "LESS")
+  tab.type("Price, $", "250")
+  approve(tab, "Second")
+  expect tab.texts(css(".undercut code"))[0] == "SUNNY"
+  tab.click("Close")
+  expect tab.texts(css("tbody button")) == ["LESS", "SUNNY"]
+  tab.click("Open record 1, SUNNY")
+  expect tab.has_text(role(:dialog), "as of Mar 1, 2027")
+  expect tab.texts(css(".as-cheap code")) == ["HOP + HOP"]
+  expect tab.texts(css(".summary li"))[1] == "It would take 98 of the 242 sample business trips."
+}
