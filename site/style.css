@@ -49,6 +49,7 @@ h3 {
 
 /* A dialog whose body scrolls above a row of buttons that stays in sight. */
 dialog.sheet-dialog { display: flex; flex-direction: column; gap: 0; width: min(62rem, 96vw); max-width: none; max-height: 94dvh; padding: 0; overflow: hidden; background: var(--sheet); }
+dialog.sheet-dialog.narrow { width: min(29rem, 96vw); }
 .sheet-dialog > * { margin: 0; }
 .sheet-body { padding: clamp(0.9rem, 3vw, 2rem); overflow-y: auto; outline: none; }
 .sheet-foot {

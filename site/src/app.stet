@@ -1,7 +1,9 @@
 import icons { Icon }
 import widgets/tabs
 import widgets/toasts
+import widgets/tooltips
 import ./state { Screen }
+import ./views/existing { ExistingScreen }
 import ./views/proposal { ProposalScreen }
 import ./views/records { RecordsScreen }
 
@@ -28,9 +30,11 @@ view Page() {
     <tabs.Panel id="screens">
       match state.screen {
         :proposal => <ProposalScreen/>
+        :existing => <ExistingScreen/>
         :records => <RecordsScreen/>
       }
     </tabs.Panel>
   </main>
   <toasts.ToastList/>
+  <tooltips.Tooltips/>
 }

@@ -5,6 +5,7 @@ import ./rules/offers { Offer }
 import ./rules/switching { Response, Share }
 import ./rules/travelers { Purpose, Traveler }
 import ./rules/contradictions { Deadlock, EmptyTerm }
+import ./rules/days { Day }
 import ./rules/desk { Refusal }
 import ./rules/fares { Fare }
 import ./rules/restrictions { Restriction }
@@ -37,18 +38,18 @@ pub fn concern(review: Review, raised: Concern) -> Text {
   }
 }
 
-pub fn deadlock(review: Review, found: Deadlock) -> Text {
-  season = review.fare.season
+pub fn deadlock(fare: Fare, today: Day, found: Deadlock) -> Text {
+  season = fare.season
   if season.size() == 0 { return "The season ends before it begins." }
   if found.restrictions.is_empty() { return "The season ended on {wording.date(season.last)}." }
-  needs = found.restrictions.map(restriction => demand(review.fare, restriction))
+  needs = found.restrictions.map(restriction => demand(fare, restriction))
   both = match needs.size {
     1 => ""
     2 => "both "
     else => "at once "
   }
 
-  booked = if found.restrictions.has(:advance) or season.first < review.today {
+  booked = if found.restrictions.has(:advance) or season.first < today {
     " that's booked from today on"
   } else {
     ""

@@ -5,7 +5,7 @@ import ./rules/review as reviewing
 
 fn explain(fare: Fare, today: Int = 0) -> List<Text> {
   found = reviewing.review(fare, [], march(today))
-  found.deadlocks.map(cause => deadlock(found, cause))
+  found.deadlocks.map(cause => deadlock(fare, march(today), cause))
 }
 
 test "a blocked fare is explained in its own numbers" {

@@ -10,6 +10,7 @@ import ./samples
 
 pub table Screen | title: Str {
   proposal       | "Proposal"
+  existing       | "Existing fares"
   records        | "Records"
 }
 
@@ -41,3 +42,14 @@ pub fn approve(fare: Fare, by: Str, reason: Str) {
   signature = Signature { by: unicode.trim(by), reason: unicode.trim(reason), on: read_today() }
   @saved.change(it => it.approve(fare, signature))
 }
+
+pub fn file(fare: Fare, replacing: Text?) {
+  day = read_today()
+  @saved.change(it => it.file(fare, day, replacing: replacing))
+}
+
+pub fn withdraw(code: Str) { @saved.change(it => it.withdraw(code)) }
+
+pub fn put_back(fare: Fare) { @saved.change(it => it.put_back(fare)) }
+
+pub fn rename_route(route: Str) { @saved.change(it => it.route = route) }

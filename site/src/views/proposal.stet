@@ -1,6 +1,8 @@
 // The main screen: the form for a new fare, beside everything that its review found.
 import icons { Icon }
 import storage
+import widgets/toasts
+import ../rules/fares { Fare }
 import ../rules/advice { suggestions }
 import ../rules/draft { Draft }
 import ../rules/review { Review, review }
@@ -27,6 +29,14 @@ task save_draft {
   if @draft != @saved_draft.value { @saved_draft.set(@draft) }
 }
 
+pub action start_from(take fare: Fare) {
+  restart if running
+
+  before = replace(edit @draft, Draft.of(fare))
+  state.show(:proposal)
+  if await toasts.show_with_button("The form was filled in afresh.", "Undo") { @draft = before }
+}
+
 pub view ProposalScreen() {
   var is_signing = false
 
@@ -38,7 +48,12 @@ pub view ProposalScreen() {
 
   <div class="proposal">
     <section class="panel form" aria-label="Proposed fare">
-      <header><h2>"Proposed round trip"</h2></header>
+      <header>
+        <h2>"Proposed round trip"</h2>
+        <button class="ghost small" on.click={start_from(samples.proposal(state.today))}>
+          "Load the sample"
+        </button>
+      </header>
       <FareFields draft={edit @draft}/>
       <button class="primary" disabled={@reviewed is none} on.click={@is_signing = true}>
         <Icon name={icons.stamp}/>

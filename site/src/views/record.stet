@@ -44,8 +44,9 @@ view Summary(review: Review) {
 }
 
 view Contradictions(review: Review) {
-  live sentences = review.deadlocks.map(deadlock => findings.deadlock(review, deadlock))
-    + review.empty_terms.map(term => findings.empty_term(review.fare, term))
+  live sentences = review.deadlocks.map(
+    deadlock => findings.deadlock(review.fare, review.today, deadlock)
+  ) + review.empty_terms.map(term => findings.empty_term(review.fare, term))
 
   <section class="contradictions">
     <h3>"Contradictory restrictions"</h3>

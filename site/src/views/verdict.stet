@@ -107,7 +107,7 @@ view Advice(fare: Fare, suggestions: [Suggestion], on.revise: Fare) {
 view Deadlocks(review: Review, on.revise: Fare) {
   for i, deadlock in review.deadlocks key i {
     <div class="deadlock">
-      <p>{findings.deadlock(review, deadlock)}</p>
+      <p>{findings.deadlock(review.fare, review.today, deadlock)}</p>
       <div class="row">
         for restriction in deadlock.restrictions {
           <button

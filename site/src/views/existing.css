@@ -1,0 +1,2 @@
+.route { display: flex; align-items: center; gap: 0.5rem; }
+.actions { display: flex; justify-content: end; gap: 0.15rem; }
