@@ -1,6 +1,6 @@
 @import "stet/look";
 
-@palette { color: #1f4a8a; gray: warm }
+@palette { color: #1f4a8a; gray: neutral }
 
 :root {
   --radius: 7px;
@@ -8,6 +8,7 @@
   --code-font: ui-monospace, "SF Mono", Menlo, Consolas, "DejaVu Sans Mono", monospace;
   --paper: light-dark(#f6f3ec, #11151c);
   --sheet: light-dark(#fff, #1a202a);
+  --background: var(--sheet);
   --track: light-dark(#e9e5db, #2b3340);
   --navy: #12284b;
   --vacation: light-dark(#0b7a6e, #4fd1bd);

@@ -102,3 +102,13 @@ test "a fare becomes blocked overnight when its last booking day passes" {
   wait(16h)
   expect tab.texts(css(".stamp")) == ["Blocked"]
 }
+
+test "every screen fits a phone" {
+  tab = open_tab("/")
+  tab.resize(360, 740)
+  tab.click("Add blackout dates")
+  for screen in ["Proposal", "Existing fares", "Records"] {
+    tab.click(screen)
+    expect not tab.overflows_horizontally(css("html"))
+  }
+}

@@ -9,7 +9,7 @@ import ./rules/days { Day }
 import ./rules/desk { Refusal }
 import ./rules/fares { Fare }
 import ./rules/restrictions { Restriction }
-import ./rules/review { Concern, Review }
+import ./rules/review { Concern, Review, Verdict }
 import ./wording { and_list, money }
 
 pub fn headline(review: Review) -> Text {
@@ -49,13 +49,9 @@ pub fn deadlock(fare: Fare, today: Day, found: Deadlock) -> Text {
     else => "at once "
   }
 
-  booked = if found.restrictions.has(:advance) or season.first < today {
-    " that's booked from today on"
-  } else {
-    ""
-  }
-
-  "No trip in the season{booked} can {both}{and_list(needs)}."
+  is_about_time = found.restrictions.has(:advance) or season.first < today
+  opening = if is_about_time { "From today on, no trip" } else { "No trip" }
+  "{opening} in the season can {both}{and_list(needs)}."
 }
 
 fn demand(fare: Fare, restriction: Restriction) -> Text {
@@ -105,7 +101,7 @@ pub fn empty_term(fare: Fare, term: EmptyTerm) -> Text {
 pub fn advice(change: Change) -> Text {
   match change {
     :require_saturday => "Require a Saturday night"
-    :advance(days) => "Require booking {wording.ahead(days)}"
+    :advance(days) => "Require {days} days' notice"
     :min_stay(nights) => "Require {wording.nights(nights)} or more"
     :no_departures(day) => "Close {day.title} departures"
     :no_refund => "Make it nonrefundable"
@@ -196,4 +192,10 @@ pub fn refusal(refused: Refusal, fare: Fare) -> Text {
     :no_name => "Enter the name of whoever approves it."
     :no_reason => "Say why it should be approved in spite of the findings."
   }
+}
+
+pub table next_step(verdict: Verdict) -> Str {
+  :blocked      => "It can't be approved until some trip can use it."
+  :needs_reason => "As it stands, approving it takes a written reason."
+  :clear        => "It's ready to be signed."
 }

@@ -13,7 +13,7 @@ test "a blocked fare is explained in its own numbers" {
   expect explain(Fare { ..fare, season: span(9, 8) }) == ["The season ends before it begins."]
   expect explain(fare, today: 29) == ["The season ended on Mar 28, 2027."]
   expect explain(Fare { ..fare, advance_days: 30 })
-    == ["No trip in the season that's booked from today on can be bought 30 days ahead."]
+    == ["From today on, no trip in the season can be bought 30 days ahead."]
   expect explain(Fare { ..fare, stay: Stay { min_nights: 7, max_nights: 5 } })
     == ["No trip in the season can both last at least 7 nights and last at most 5 nights."]
   expect explain(Fare { ..fare, home_days: Weekdays.only([]) })

@@ -139,8 +139,8 @@ view DayPicker(verb: Str, edit days: Weekdays) {
 view Blackouts(edit blackouts: List<Dates>, season: Dates) {
   for i, _ in @blackouts key i {
     <div class="field-row blackout">
-      <input type="date" aria-label="Blackout {i + 1} starts" value={edit @blackouts[i].first}/>
-      <input type="date" aria-label="Blackout {i + 1} ends" value={edit @blackouts[i].last}/>
+      <label>"Blackout {i + 1} starts" <input type="date" value={edit @blackouts[i].first}/></label>
+      <label>"Blackout {i + 1} ends" <input type="date" value={edit @blackouts[i].last}/></label>
       <button
         type="button"
         class="ghost icon small"

@@ -3,6 +3,7 @@ import icons { Icon }
 import storage
 import widgets/toasts
 import ../rules/fares { Fare }
+import ../findings
 import ../rules/advice { suggestions }
 import ../rules/draft { Draft }
 import ../rules/review { Review, review }
@@ -53,15 +54,16 @@ pub view ProposalScreen() {
         <button class="ghost small" on.click={start_from(samples.proposal(state.today))}>
           "Load the sample"
         </button>
+        <p>"Aim for a fare that vacationers can use and business travelers can't."</p>
       </header>
       <FareFields draft={edit @draft}/>
-      <button class="primary" disabled={@reviewed is none} on.click={@is_signing = true}>
-        <Icon name={icons.stamp}/>
-        "Open the approval record"
-      </button>
     </section>
     <div class="results">
-      if @reviewed is some(found) { <Results found={found}/> } else { <Unfinished/> }
+      if @reviewed is some(found) {
+        <Results found={found} on.sign={@is_signing = true}/>
+      } else {
+        <Unfinished/>
+      }
     </div>
   </div>
   if @is_signing and @reviewed is some(found) {
@@ -69,11 +71,19 @@ pub view ProposalScreen() {
   }
 }
 
-view Results(found: Review) {
+view Results(found: Review, on.sign) {
   live rivals = on_sale(state.desk.fares).sorted_by(rival => rival.price())
   live advice = suggestions(found.fare, state.desk.fares, found.today)
 
-  <VerdictPanel review={found} suggestions={@advice} on.revise={@draft = Draft.of(value)}/>
+  <VerdictPanel review={found} suggestions={@advice} on.revise={@draft = Draft.of(value)}>
+    <footer class="next-step">
+      <p>{findings.next_step(found.verdict())}</p>
+      <button class="primary" on.click={on.sign()}>
+        <Icon name={icons.stamp}/>
+        "Open the approval record"
+      </button>
+    </footer>
+  </VerdictPanel>
   if found.verdict() != :blocked {
     <SeasonMap fare={found.fare} rivals={@rivals} today={found.today}/>
     <Switchers responses={found.responses}/>

@@ -41,7 +41,7 @@ pub view SeasonMap(fare: Fare, rivals: [Offer], today: Day) {
     <div class="chart">
       <StayAxis grid={@grid}/>
       <div class="scroller">
-        <div style.min-width="{@grid.columns() * 5}px" style.max-width="{@grid.columns() * 48}px">
+        <div style.min-width="{@grid.columns() * 2}px" style.max-width="{@grid.columns() * 48}px">
           <Squares grid={@grid} layers={@layers} leaks={@leaks} picked={@picked}/>
           <DateAxis grid={@grid}/>
         </div>
@@ -69,6 +69,7 @@ view Squares(grid: Grid, layers: [Layer], leaks: [Square], picked: Square) {
     role="application"
     aria-label="Trips of the season. The arrow keys pick one."
     tabindex="0"
+    // allow(a11y): the arrow keys below pick a square too.
     on.click={
       column = (event.x / event.width * F64(grid.columns())).to_int_clamped(0, grid.columns())
       from_top = (event.y / event.height * F64(grid.rows)).to_int_clamped(0, grid.rows)

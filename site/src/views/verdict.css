@@ -23,7 +23,7 @@
 .advice { display: grid; grid-template-columns: repeat(auto-fill, minmax(14rem, 1fr)); gap: 0.5rem; }
 .advice h3 { grid-column: 1 / -1; }
 .advice button {
-  display: grid; grid-template-columns: 1fr; gap: 0.15rem; padding: 0.65rem 0.8rem; border: 1px solid var(--border);
+  display: grid; grid-template-columns: 1fr; align-content: space-between; gap: 0.15rem; padding: 0.65rem 0.8rem; border: 1px solid var(--border);
   border-radius: var(--radius); background: var(--paper); text-align: start;
 }
 .advice button:hover { border-color: var(--primary-text); }
@@ -31,4 +31,5 @@
 .advice span { font-weight: 600; color: var(--kind); }
 
 .deadlock { display: grid; gap: 0.6rem; padding: 1rem; border-radius: var(--radius); background: color-mix(in srgb, var(--blocked) 8%, transparent); }
+.deadlock button { border: 1px solid var(--input); background: var(--sheet); }
 .deadlock p { margin: 0; font-size: 1.05rem; }

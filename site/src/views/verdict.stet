@@ -22,7 +22,12 @@ pub view ApprovedStamp() {
   <span class="stamp" data-verdict="clear">"Approved"</span>
 }
 
-pub view VerdictPanel(review: Review, suggestions: [Suggestion], on.revise: Fare) {
+pub view VerdictPanel(
+  review: Review,
+  suggestions: [Suggestion],
+  on.revise: Fare,
+  children: view(),
+) {
   <section
     class="panel verdict"
     aria-label="Verdict"
@@ -51,6 +56,7 @@ pub view VerdictPanel(review: Review, suggestions: [Suggestion], on.revise: Fare
         <Advice fare={review.fare} suggestions={suggestions} on.revise={on.revise(value)}/>
       }
     }
+    children()
   </section>
 }
 
