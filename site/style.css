@@ -57,7 +57,8 @@ dialog.sheet-dialog.narrow { width: min(29rem, 96vw); }
   display: flex; flex-flow: row wrap; flex: none; justify-content: end; align-items: end; gap: 0.6rem; max-width: none;
   padding: 0.85rem clamp(0.9rem, 3vw, 2rem); border-top: 1px solid var(--border); background: var(--paper);
 }
-.sheet-foot .grow { flex: 1 1 14rem; }
+.sheet-foot label { flex: 1 1 9rem; }
+.sheet-foot .grow { flex: 3 1 14rem; }
 .sheet-foot button { align-self: end; }
 .sheet-foot p { align-self: center; margin: 0; }
 .refusal { flex-basis: 100%; font-weight: 600; color: var(--blocked); }

@@ -112,3 +112,38 @@ test "every screen fits a phone" {
     expect not tab.overflows_horizontally(css("html"))
   }
 }
+
+test "a year with no restrictions, against many one-way fares, is tried in full" {
+  set_time_limit(120s)
+  tab = open_tab("/")
+  tab.click("Existing fares")
+  for number in 1..=6 {
+    tab.click("Add a fare")
+    tab.type("Ticket", "one_way")
+    tab.type("Code", "OW{number}")
+    tab.type("Price, $", "{200 + number}")
+    tab.type("Season ends", "2028-02-29")
+    tab.click("Save fare")
+  }
+
+  tab.click("Proposal")
+  for field in ["Days ahead", "Min. nights", "Max. nights"] { tab.type(field, "") }
+  tab.type("Season starts", "2027-03-01")
+  tab.type("Season ends", "2028-02-29")
+  expect tab.texts(css(".tried"))
+    == ["Tried 67,161 pairs of departure and return dates. The fare allows 67,161."]
+  expect tab.count(css(".rival")) == 4 + 8 * 8
+}
+
+test "saved text that can't be read leaves a page that works" {
+  tab = open_tab("/")
+  tab.store(:local, "desk", `{"route":"Nowhere","fares":[{"code":"X"}]}`)
+  tab.store(:local, "draft", "[")
+  tab.reload()
+  expect trips_taken(tab) == ["152", "98"]
+}
+
+test "random use never panics" {
+  set_time_limit(120s)
+  open_tab("/").run_random_steps(120)
+}

@@ -1,5 +1,8 @@
-import ./fares { Refund, Stay }
-import ./helpers { march, round_trip, span }
+import time
+import ./days { Weekday, Weekdays }
+import ./fares { Stay, Usd }
+import ./helpers { march, round_trip, span, trip }
+import ./restrictions { keeping }
 
 fn fenced() -> Fare {
   Fare { ..round_trip("NEW", 300), advance_days: 21, stay: Stay { needs_saturday: true } }
@@ -27,4 +30,105 @@ test "each concern is raised by itself" {
 test "a fare with no trip is blocked, and undercuts nothing" {
   found = review(fenced(), [round_trip("OLD", 500)], march(7))
   expect found.verdict() == :blocked and found.comparisons.is_empty()
+}
+
+// The tests below compare a review with a slow model, which tries every booking day too, and asks
+// the calendar for each weekday. Today is March 0, and the days are few, so that fares collide.
+type Small = Int where 0 <= it <= 9
+
+data Sketch {
+  price: Small,
+  is_one_way: Bool,
+  first: Small,
+  length: Small,
+  closed_out: List<Weekday>,
+  closed_home: List<Weekday>,
+  blackout: Small?,
+  advance_days: Small,
+  min_nights: Small,
+  max_nights: Small?,
+  needs_saturday: Bool,
+}
+
+fn Sketch.fare(self) -> Fare {
+  Fare {
+    code: "X",
+    kind: if @is_one_way { :one_way } else { :round_trip },
+    price: Usd.units(100 + 100 * @price),
+    season: span(@first / 2, 6 + @length),
+    blackouts: if @blackout is some(day) { [span(day, day + 1)] } else { [] },
+    out_days: Weekdays.only(Weekday.all.filter(day => not @closed_out.has(day))),
+    home_days: Weekdays.only(Weekday.all.filter(day => not @closed_home.has(day))),
+    advance_days: @advance_days,
+    stay: Stay {
+      min_nights: @min_nights / 2,
+      max_nights: @max_nights,
+      needs_saturday: @needs_saturday,
+    },
+  }
+}
+
+fn calendar_weekday(day: Day) -> Int { time.Date.from_day_number(day).weekday() }
+
+fn model_flies(fare: Fare, days: Weekdays, day: Day, booked_on: Day) -> Bool {
+  days.ticked[calendar_weekday(day) - 1]
+    and fare.season.first <= day <= fare.season.last
+    and not fare.blackouts.any(closed => closed.first <= day <= closed.last)
+    and day - booked_on >= fare.advance_days
+}
+
+fn model_allows(offer: Offer, tried: Trip) -> Bool {
+  (out, home) = match offer {
+    :single(fare) => (fare, fare)
+    :pair(first, second) => (first, second)
+  }
+
+  if not model_flies(out, out.out_days, tried.leaves_on, tried.booked_on) { return false }
+  if not model_flies(home, home.home_days, tried.returns_on, tried.booked_on) { return false }
+  if offer is :pair(_, _) { return true }
+  nights =
+    List.filled_by(tried.returns_on - tried.leaves_on, at => calendar_weekday(tried.leaves_on + at))
+  out.stay.min_nights <= nights.size <= (out.stay.max_nights else 99)
+    and (nights.has(6) or not out.stay.needs_saturday)
+}
+
+fn model_trips(offers: [Offer]) -> List<Trip> {
+  var found = List<Trip>()
+  for leaves_on in 0..=15 {
+    for returns_on in leaves_on..=15 {
+      for booked_on in 0..=leaves_on {
+        tried = trip(booked_on, leaves_on, returns_on)
+        if offers.all(offer => model_allows(offer, tried)) { found.push(tried) }
+      }
+    }
+  }
+
+  found
+}
+
+fn count_dates(trips: [Trip]) -> Int { Set.of(trips.map(it => (it.leaves_on, it.returns_on))).size }
+
+test "the counts and examples match the model" (new: Sketch, first: Sketch, second: Sketch) {
+  set_time_limit(120s)
+  (fare, existing) = (Sketch { ..new, is_one_way: false }.fare(), [first.fare(), second.fare()])
+  found = review(fare, existing, march(0))
+  expect found.usable_dates == count_dates(model_trips([:single(fare)]))
+  expect (found.verdict() == :blocked) == (found.usable_dates == 0)
+  for rival in on_sale(existing) {
+    shared = model_trips([:single(fare), rival])
+    listed = found.comparisons.first_where(it => it.rival == rival)
+    expect (listed?.shared_dates else 0) == count_dates(shared)
+    if listed is some(comparison) { expect shared.has(comparison.example.trip) }
+  }
+}
+
+test "a deadlock needs every restriction that it names" (new: Sketch) {
+  set_time_limit(120s)
+  fare = Sketch { ..new, is_one_way: false }.fare()
+  for deadlock in review(fare, [], march(0)).deadlocks {
+    for freed in deadlock.restrictions {
+      looser = keeping(fare, deadlock.restrictions.filter(other => other != freed))
+      expect not model_trips([:single(looser)]).is_empty()
+    }
+  }
 }

@@ -38,15 +38,13 @@ pub action start_from(take fare: Fare) {
   if await toasts.show_with_button("The form was filled in afresh.", "Undo") { @draft = before }
 }
 
+// The next proposal is usually for the same season, so that much of the form is kept.
+fn start_next() {
+  @draft = Draft { season: @draft.season }
+  records.open_newest()
+}
+
 pub view ProposalScreen() {
-  var is_signing = false
-
-  fn finish() {
-    @is_signing = false
-    @draft = Draft { season: @draft.season }
-    records.open_newest()
-  }
-
   <div class="proposal">
     <section class="panel form" aria-label="Proposed fare">
       <header>
@@ -60,30 +58,31 @@ pub view ProposalScreen() {
     </section>
     <div class="results">
       if @reviewed is some(found) {
-        <Results found={found} on.sign={@is_signing = true}/>
+        <Results found={found}/>
       } else {
         <Unfinished/>
       }
     </div>
   </div>
-  if @is_signing and @reviewed is some(found) {
-    <SigningDialog review={found} on.close={@is_signing = false} on.approve={finish()}/>
-  }
 }
 
-view Results(found: Review, on.sign) {
+view Results(found: Review) {
+  var is_signing = false
   live rivals = on_sale(state.desk.fares).sorted_by(rival => rival.price())
   live advice = suggestions(found.fare, state.desk.fares, found.today)
 
   <VerdictPanel review={found} suggestions={@advice} on.revise={@draft = Draft.of(value)}>
     <footer class="next-step">
       <p>{findings.next_step(found.verdict())}</p>
-      <button class="primary" on.click={on.sign()}>
+      <button class="primary" on.click={@is_signing = true}>
         <Icon name={icons.stamp}/>
         "Open the approval record"
       </button>
     </footer>
   </VerdictPanel>
+  if @is_signing {
+    <SigningDialog review={found} on.close={@is_signing = false} on.approve={start_next()}/>
+  }
   if found.verdict() != :blocked {
     <SeasonMap fare={found.fare} rivals={@rivals} today={found.today}/>
     <Switchers responses={found.responses}/>
