@@ -72,6 +72,8 @@ pub fn Proposal.compare(self, rival: Offer) -> Comparison? {
 pub spec fn is_fair(standing: Standing, proposed: Offer, rival: Offer, window: Window) -> Bool {
   (standing is :cheaper(_)) == (cents_paid(proposed) < cents_paid(rival))
     and (standing is :dearer(_)) == (cents_paid(proposed) > cents_paid(rival))
+    and (standing is not :cheaper(:on_some_trips(_)) or refund_terms_are_no_worse(proposed, rival))
+    and (standing is not :dearer(:on_some_trips(_)) or refund_terms_are_no_worse(rival, proposed))
     and (standing is :cheaper(:in_every_way)) == is_better_in_every_way(proposed, rival, window)
     and (standing is :dearer(:in_every_way)) == is_better_in_every_way(rival, proposed, window)
 }

@@ -17,6 +17,8 @@ pub fn on_sale(fares: [Fare]) -> List<Offer> {
     }
   }
 
+  claim every offer in result { is_made_from(offer, fares) }
+
   var offers = List<Offer>()
   for fare in fares {
     if fare.kind == :round_trip {
@@ -30,6 +32,20 @@ pub fn on_sale(fares: [Fare]) -> List<Offer> {
   }
 
   offers
+}
+
+pub fn cheapest_first(fares: [Fare]) -> List<Offer> {
+  claim every offer: Offer { result.has(offer) == is_made_from(offer, fares) }
+
+  on_sale(fares).sorted_by(offer => offer.price())
+}
+
+pub spec fn is_made_from(offer: Offer, fares: [Fare]) -> Bool {
+  match offer {
+    :single(fare) => fares.has(fare) and fare.kind == :round_trip
+    :pair(out, home) =>
+      fares.has(out) and fares.has(home) and out.kind == :one_way and home.kind == :one_way
+  }
 }
 
 pub fn Offer.price(self) -> Usd {

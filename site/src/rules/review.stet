@@ -3,7 +3,7 @@ import ./comparison { Comparison, Proposal, is_fair }
 import ./contradictions { Deadlock, EmptyTerm, deadlocks, empty_terms }
 import ./days { Day, Trip }
 import ./fares { Fare }
-import ./offers { Offer, on_sale }
+import ./offers { Offer, cheapest_first, is_made_from }
 import ./rulebook { satisfies }
 import ./search { Window, can_be_used }
 import ./switching { Response, Share, response, samples, share }
@@ -34,8 +34,19 @@ pub fn review(fare: Fare, existing: [Fare], today: Day) -> Review {
     is_sound(found, :single(fare), Window { season: fare.season, today })
   }
 
+  claim every rival: Offer {
+    if is_made_from(rival, existing)
+        and shares_a_trip(:single(fare), rival, Window { season: fare.season, today }) {
+      any found in result.comparisons { found.rival == rival }
+    }
+  }
+
+  claim every found in result.responses {
+    if found.example is some(example) { example.proposed == :single(fare) }
+  }
+
   proposal = Proposal(fare, today)
-  rivals = on_sale(existing).sorted_by(rival => rival.price())
+  rivals = cheapest_first(existing)
   sampled = samples(rivals, proposal.window)
   Review {
     fare,
@@ -55,7 +66,7 @@ pub fn review(fare: Fare, existing: [Fare], today: Day) -> Review {
 fn compare_all(proposal: Proposal, rivals: [Offer]) -> List<Comparison> {
   claim every found in result { is_sound(found, proposal.offer, proposal.window) }
   claim every rival in rivals {
-    if shares_a_trip(proposal, rival) {
+    if shares_a_trip(proposal.offer, rival, proposal.window) {
       any found in result { found.rival == rival }
     }
   }
@@ -74,9 +85,9 @@ spec fn is_sound(found: Comparison, proposed: Offer, window: Window) -> Bool {
     and found.example.rival == found.rival
 }
 
-spec fn shares_a_trip(proposal: Proposal, rival: Offer) -> Bool {
+spec fn shares_a_trip(proposed: Offer, rival: Offer, window: Window) -> Bool {
   any trip: Trip {
-    proposal.window.has(trip) and satisfies(trip, proposal.offer) and satisfies(trip, rival)
+    window.has(trip) and satisfies(trip, proposed) and satisfies(trip, rival)
   }
 }
 

@@ -2,6 +2,7 @@ import time
 import ./days { Weekday, Weekdays }
 import ./fares { Stay, Usd }
 import ./helpers { march, round_trip, span, trip }
+import ./offers { on_sale }
 import ./restrictions { keeping }
 
 fn fenced() -> Fare {

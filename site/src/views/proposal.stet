@@ -13,7 +13,7 @@ import ./comparisons { ComparisonPanel }
 import ./switchers { Switchers }
 import ./records
 import ./season_map { SeasonMap }
-import ../rules/offers { on_sale }
+import ../rules/offers { cheapest_first }
 import ./signing { SigningDialog }
 import ./fare_form { FareFields }
 import ./verdict { VerdictPanel }
@@ -68,7 +68,7 @@ pub view ProposalScreen() {
 
 view Results(found: Review) {
   var is_signing = false
-  live rivals = on_sale(state.desk.fares).sorted_by(rival => rival.price())
+  live rivals = cheapest_first(state.desk.fares)
   live advice = suggestions(found.fare, state.desk.fares, found.today)
 
   <VerdictPanel review={found} suggestions={@advice} on.revise={@draft = Draft.of(value)}>

@@ -63,13 +63,13 @@ view Squares(grid: Grid, layers: [Layer], leaks: [Square], picked: Square) {
     @wanted = grid.nearest(Square { column: from.column + columns, row: from.row + rows })
   }
 
+  // allow(a11y): the arrow keys pick a square too.
   <svg
     viewBox="0 0 {grid.columns()} {grid.rows}"
     preserveAspectRatio="none"
     role="application"
     aria-label="Trips of the season. The arrow keys pick one."
     tabindex="0"
-    // allow(a11y): the arrow keys below pick a square too.
     on.click={
       column = (event.x / event.width * F64(grid.columns())).to_int_clamped(0, grid.columns())
       from_top = (event.y / event.height * F64(grid.rows)).to_int_clamped(0, grid.rows)
