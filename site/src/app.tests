@@ -147,3 +147,9 @@ test "random use never panics" {
   set_time_limit(120s)
   open_tab("/").run_random_steps(120)
 }
+
+test "the gauges are as long as their shares" {
+  tab = open_tab("/")
+  expect (tab.attribute(css(".gauge.vacation .bar span"), "style") else "").contains("95%")
+  expect (tab.attribute(css(".gauge.business .bar span"), "style") else "").contains("41%")
+}

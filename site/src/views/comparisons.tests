@@ -50,3 +50,10 @@ test "a fare is only called better in every way once its refund fee is no higher
   expect tab.texts(css(".rival .badge"))[6..] == ["Made pointless", "Undercut on price only"]
   expect tab.texts(css(".finding"))[6].contains("better in every way")
 }
+
+test "an offer that shares no trip is counted, but not listed" {
+  tab = open_tab("/")
+  tab.type("Season starts", "2027-07-01")
+  expect tab.texts(css(".rival code")) == ["STAY", "MAIN", "HALF + HALF", "BIZ", "FLEX"]
+  expect tab.has_text(css(".coverage"), "with 5 of the 8 existing")
+}

@@ -57,3 +57,12 @@ test "the picked trip stays in a season that shrinks, and isn't priced once it's
   expect tab.texts(css(".picked-trip b")) == ["Sat Mar 13 to Sat Mar 13"]
   expect tab.is_visible("That booking date has passed.") and prices(tab).is_empty()
 }
+
+test "the axes name the right columns and rows" {
+  tab = open_tab("/")
+  expect tab.texts(css(".date-axis span"))
+    == ["Jun 1", "Jun 15", "Jul 1", "Jul 15", "Aug 1", "Aug 15"]
+  expect (tab.attribute(css(".date-axis span:nth-child(3)"), "style") else "").contains("32.6")
+  tab.type("Min. nights", "20")
+  expect tab.texts(css(".stay-axis span")) == ["14 nights", "21 nights", "28 nights"]
+}

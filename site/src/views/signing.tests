@@ -67,3 +67,12 @@ test "two tabs can't both approve one proposal" {
   second.click("Approve and put on sale")
   expect second.has_text(css(".refusal"), "SUNNY is already on sale")
 }
+
+test "the record gives the existing fares' terms, so that its examples can be checked" {
+  tab = open_tab("/")
+  tab.click("Open the approval record")
+  listed = tab.texts(css(".compared-with p"))
+  expect listed.size == 6
+  expect listed[1]
+    == "BIZ $640 Round trip · Mar 1, 2027 – Feb 29, 2028 · Book 3 days ahead · Refundable less $100"
+}

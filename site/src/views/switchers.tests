@@ -41,3 +41,11 @@ test "a traveler who would have booked by now has no trips" {
   expect tab.texts(css("[data-traveler=family] .who small"))
     == ["Has no trip left to book in this season"]
 }
+
+test "a traveler's habits are given" {
+  tab = open_tab("/")
+  tab.click(css("[data-traveler=executive] summary"))
+  expect tab.texts(css("[data-traveler=executive] .habit")) == [
+    "Leaves Monday to Thursday, stays 0 or 1 night and books 2 days ahead. Only buys refundable tickets.",
+  ]
+}
