@@ -14,8 +14,10 @@ test "the page opens on a fare that business travelers would buy" {
   expect tab.texts(css(".stamp")) == ["Needs a reason"]
   expect tab.texts(css(".tried"))
     == ["Tried 4,278 pairs of departure and return dates. The fare allows 2,204."]
-  expect tab.texts(css(".gauge p"))
-    == ["152 of 161 vacation trips would use it", "98 of 242 business trips would use it"]
+  expect tab.texts(css(".gauge p")) == [
+    "152 of 161 sample vacation trips would use it",
+    "98 of 242 sample business trips would use it",
+  ]
   expect tab.texts(css(".notes li"))
     == ["For trips in its season, it's better in every way than STAY."]
 }
@@ -32,6 +34,7 @@ test "following the advice gives what it promised, and clears the fare" {
   tab.click(css(".advice b", text: "Close Monday departures"))
   expect tab.attribute("Leave on Monday", "aria-pressed") == "false"
   expect trips_taken(tab) == ["139", "0"] and tab.texts(css(".stamp")) == ["Clear"]
+  expect headline(tab) == "Only vacationers in the sample would buy this fare"
   expect tab.count(css(".advice")) == 0
 }
 
@@ -90,7 +93,8 @@ test "a half-filled form outlasts a reload" {
   tab.type("Price, $", "")
   tab.click("Return on Sunday")
   tab.reload()
-  expect tab.is_visible("Finish the form to try this fare")
+  expect tab.texts(css(".unfinished p")) == ["Enter a price from $0.01 to $99,999."]
+  expect tab.is_visible("Finish the form to try this fare") and tab.count(css(".mistake")) == 0
   expect tab.attribute("Return on Sunday", "aria-pressed") == "false"
 }
 

@@ -14,7 +14,7 @@ import ./wording { and_list, money }
 
 pub fn headline(review: Review) -> Text {
   if review.verdict() == :blocked { return "No trip can use this fare" }
-  first = review.concerns().first() else return "Cheap for vacationers, and closed to business"
+  first = review.concerns().first() else return "Only vacationers in the sample would buy this fare"
   match first {
     :pointless => "Existing fares make this one pointless"
     :business_switches => "Business travelers would buy this fare"

@@ -4,7 +4,9 @@ import ../rules/days { Weekday, Weekdays }
 import ../rules/draft { Dates, Draft, Problem, RefundChoice }
 
 pub view FareFields(edit draft: Draft) {
-  live problems = @draft.problems()
+  // A new form has no price yet, which isn't a mistake to mark in red.
+  live problems =
+    @draft.problems().filter(problem => problem != :price or not @draft.price.is_blank())
 
   <div class="fields">
     <div class="field-row identity">

@@ -16,6 +16,10 @@ svg { display: block; width: 100%; height: var(--height); overflow: visible; cur
 path { fill: currentColor; vector-effect: non-scaling-stroke; }
 path.leak { stroke: currentColor; stroke-width: 6px; stroke-linecap: round; }
 path.halo { stroke: var(--sheet); stroke-width: 8.5px; }
+@media (max-width: 600px) {
+  path.leak { stroke-width: 3.5px; }
+  path.halo { stroke-width: 5px; }
+}
 path.picked { fill: none; stroke: var(--foreground); stroke-width: 2px; }
 
 ul { display: flex; flex-wrap: wrap; margin: 0; padding: 0; list-style: none; }

@@ -64,7 +64,7 @@ view Gauge(purpose: Purpose, share: Share) {
   <div class="gauge {purpose.name}">
     <p>
       <strong>"{share.taken}"</strong>
-      " of {share.trips} {purpose.name} trips would use it"
+      " of {share.trips} sample {purpose.name} trips would use it"
     </p>
     <Bar share={share}/>
   </div>
