@@ -29,8 +29,8 @@ that checks it. These are proved against it, for all fares and dates.
    round trip or pair of one-way tickets gets a comparison, with an example, if any trip satisfies
    both it and the proposal.
 2. **A fare that no trip in its season can use is blocked,** and no other fare is. A blocked fare
-   can't be approved, or added as an existing fare. The restrictions that are named as the cause
-   really do rule out every trip.
+   can't be approved, or entered as an existing fare, though one that expires stays in the list. The
+   restrictions that are named as the cause really do rule out every trip.
 3. **A cheaper fare is called better in every way only if its refund terms are no worse,** and it
    allows every trip of the season that the other does. Whenever all that is so, it's called so.
    Canceling it never costs more than canceling the other.
