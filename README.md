@@ -37,10 +37,11 @@ that checks it. These are proved against it, for all fares and dates.
 
 It's also proved that no two fares on sale share a code, and that a refused approval changes nothing.
 
-**These are only tested:** which weekday a date falls on, which the rulebook shares with the code;
-reading the form as a fare; the counts of dates and of sample trips; who switches; the suggestions;
-the contradictions that don't block a fare; that each restriction named in a block is needed; when
-an approval takes a reason; saving; and all that the page draws or puts into words, the map included.
+**These are only tested:** the helpers that the claims share with the code, which find a date's
+weekday, say if it's in a season, and reduce a fare to some of its restrictions; reading the form as
+a fare; the counts of dates and of sample trips; who switches; the suggestions; the contradictions
+that don't block a fare; that each restriction named in a block is needed; when an approval takes a
+reason; saving; and all that the page draws or puts into words, the map included.
 
 ## What the brief left open
 
