@@ -1,4 +1,4 @@
-import test_tabs { css, open_tab }
+import test_tabs { BrowserTab, css, open_tab }
 
 with test_tabs
 
@@ -56,4 +56,139 @@ test "an offer that shares no trip is counted, but not listed" {
   tab.type("Season starts", "2027-07-01")
   expect tab.texts(css(".rival code")) == ["STAY", "MAIN", "HALF + HALF", "BIZ", "FLEX"]
   expect tab.has_text(css(".coverage"), "with 5 of the 8 existing")
+}
+
+// The sample proposal, at STAY's price and with STAY's terms, but for a shorter minimum stay.
+fn open_looser_stay() -> BrowserTab {
+  tab = open_tab("/")
+  tab.type("Price, $", "329")
+  tab.type("Days ahead", "21")
+  tab.click("Must stay a Saturday night")
+  tab
+}
+
+// The badge and the sentence that an existing offer has.
+fn said_of(tab: BrowserTab, code: Str) -> List<Text> {
+  at = tab.texts(css(".rival code")).find(code) else panic("{code} isn't listed")
+  [tab.texts(css(".rival .badge"))[at], tab.texts(css(".finding"))[at]]
+}
+
+fn verdict(tab: BrowserTab) -> List<Text> {
+  tab.texts(css(".verdict .stamp")) + tab.texts(css(".verdict h2")) + tab.texts(css(".notes li"))
+}
+
+const clear: List<Text> = ["Clear", "Only vacationers in the sample would buy this fare"]
+
+test "a looser fare at the same price makes the existing one pointless" {
+  tab = open_looser_stay()
+  expect verdict(tab) == [
+    "Needs a reason",
+    "This fare makes another pointless",
+    "At the same price, it makes STAY pointless this season.",
+  ]
+  expect said_of(tab, "STAY") == [
+    "Made pointless",
+    "Both cost $329 on 1,764 pairs of dates, and SUNNY covers STAY this season: it allows every trip that STAY does, and its refund terms are no worse.",
+  ]
+  expect tab.texts(css(".gauge p")) == [
+    "52 of 161 sample vacation trips would use it",
+    "0 of 242 sample business trips would use it",
+  ]
+  expect not tab.screen().lower_ascii().contains("better in every way")
+}
+
+test "its record names the fare that's made pointless, and takes a reason" {
+  tab = open_looser_stay()
+  tab.click("Open the approval record")
+  expect tab.texts(css(".summary li")) == [
+    "It would take 52 of the 161 sample vacation trips.",
+    "At the same price, it makes STAY pointless this season.",
+  ]
+  expect tab.texts(css(".as-cheap code")) == ["HOP + HOP", "STAY"]
+  expect tab.texts(css(".as-cheap .badge"))[1] == "Made pointless"
+  expect tab.count(css(".as-cheap .ticket")) == 2
+  expect not tab.screen().lower_ascii().contains("better in every way")
+  tab.type("Approved by", "Ada")
+  tab.click("Approve and put on sale")
+  expect tab.texts(css(".refusal")) == ["Say why it should be approved in spite of the findings."]
+  tab.type("Reason for approving it anyway", "Replaces STAY")
+  tab.click("Approve and put on sale")
+  expect tab.texts(css(".stamp")) == ["Approved"]
+}
+
+test "a fare at the same price keeps its use if it sells a longer stay" {
+  tab = open_looser_stay()
+  tab.type("Max. nights", "29")
+  expect said_of(tab, "STAY") == ["Same price", "Both cost $329 on 1,702 pairs of dates."]
+  expect verdict(tab) == clear
+}
+
+test "a fare at the same price keeps its use if it refunds more" {
+  tab = open_looser_stay()
+  tab.click("Existing fares")
+  tab.click("Edit STAY")
+  tab.type("Refund terms", "less_fee")
+  tab.type("Fee, $", "50")
+  tab.click("Save fare")
+  tab.click("Proposal")
+  expect said_of(tab, "STAY") == ["Same price", "Both cost $329 on 1,764 pairs of dates."]
+  expect verdict(tab) == clear
+}
+
+test "when each fare covers the other, the new one is the pointless one" {
+  tab = open_looser_stay()
+  tab.type("Min. nights", "7")
+  expect said_of(tab, "STAY") == [
+    "Makes the new fare pointless",
+    "Both cost $329 on 1,764 pairs of dates, and STAY covers SUNNY this season: it allows every trip that SUNNY does, and its refund terms are no worse.",
+  ]
+  expect verdict(tab) == [
+    "Needs a reason",
+    "Existing fares make this one pointless",
+    "Every trip that it allows can already be had for no more, with refund terms that are no worse.",
+  ]
+  expect not tab.texts(css(".rival .badge")).has("Made pointless")
+}
+
+test "better refund terms alone make a fare at the same price pointless" {
+  tab = open_looser_stay()
+  tab.type("Min. nights", "7")
+  tab.type("Refund terms", "in_full")
+  expect said_of(tab, "STAY")[0] == "Made pointless"
+  expect verdict(tab) == [
+    "Needs a reason",
+    "No sample vacationer would buy this fare",
+    "At the same price, it makes STAY pointless this season.",
+  ]
+}
+
+test "a pair of one-way tickets can be made pointless at its own price" {
+  tab = open_tab("/")
+  tab.type("Price, $", "530")
+  tab.type("Days ahead", "6")
+  for field in ["Min. nights", "Max. nights"] { tab.type(field, "") }
+  expect said_of(tab, "HALF + HALF") == [
+    "Made pointless",
+    "Both cost $530 on 4,278 pairs of dates, and SUNNY covers HALF + HALF this season: it allows every trip that HALF + HALF does, and its refund terms are no worse.",
+  ]
+}
+
+test "a cent less is better in every way" {
+  tab = open_looser_stay()
+  tab.type("Price, $", "328.99")
+  expect said_of(tab, "STAY") == [
+    "Made pointless",
+    "SUNNY is $0.01 less on 1,764 pairs of dates, and better in every way this season: it allows every trip that STAY does, and its refund terms are no worse.",
+  ]
+  expect verdict(tab)[2..] == ["For trips in its season, it's better in every way than STAY."]
+}
+
+test "a dearer fare and an equal one are named apart" {
+  tab = open_looser_stay()
+  tab.type("Days ahead", "14")
+  tab.type("Max. nights", "")
+  tab.click("Must stay a Saturday night")
+  expect verdict(tab)[2..] == [
+    "For trips in its season, it's better in every way than MAIN. At the same price, it makes STAY pointless this season.",
+  ]
 }

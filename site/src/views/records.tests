@@ -1,4 +1,7 @@
+import json
 import test_tabs { BrowserTab, css, open_tab, role, wait }
+import ../rules/fares { Fare, Stay }
+import ../rules/helpers { round_trip }
 
 with test_tabs
 
@@ -39,4 +42,22 @@ test "the next proposal is compared with the approved fare, and the first record
   expect tab.has_text(role(:dialog), "as of Mar 1, 2027")
   expect tab.texts(css(".as-cheap code")) == ["HOP + HOP"]
   expect tab.texts(css(".summary li"))[1] == "It would take 98 of the 242 sample business trips."
+}
+
+test "a record that was signed with no reason still opens, though its fare would now take one" {
+  looser = Fare { ..round_trip("NEW", 300), stay: Stay { min_nights: 2 } }
+  tighter = Fare { ..round_trip("OLD", 300), stay: Stay { min_nights: 7 } }
+  saved = `{"route":"","fares":[],"approvals":[{"route":"","fare":LOOSER,"existing":[TIGHTER],`
+    + `"signature":{"by":"Ada","reason":"","on":20878}}]}`
+  tab = open_tab("/")
+  tab.store(
+    :local,
+    "desk",
+    saved.replace("LOOSER", json.encode(looser)).replace("TIGHTER", json.encode(tighter)),
+  )
+  tab.reload()
+  tab.click("Records")
+  tab.click("Open record 1, NEW")
+  expect tab.texts(css(".signature")) == ["Approved by Ada on Mar 1, 2027."]
+  expect tab.texts(css(".as-cheap .badge")) == ["Made pointless"]
 }
