@@ -79,10 +79,13 @@ pub spec fn is_fair(standing: Standing, proposed: Offer, rival: Offer, window: W
 }
 
 pub spec fn is_better_in_every_way(offer: Offer, than: Offer, window: Window) -> Bool {
-  cents_paid(offer) < cents_paid(than)
-    and refund_terms_are_no_worse(offer, than)
+  cents_paid(offer) < cents_paid(than) and covers(offer, than, window)
+}
+
+pub spec fn covers(offer: Offer, other: Offer, window: Window) -> Bool {
+  refund_terms_are_no_worse(offer, other)
     and every trip: Trip {
-      if window.has(trip) and satisfies(trip, than) { satisfies(trip, offer) }
+      if window.has(trip) and satisfies(trip, other) { satisfies(trip, offer) }
     }
 }
 

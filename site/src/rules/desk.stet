@@ -2,7 +2,7 @@
 import json { Json }
 import ./days { Day }
 import ./fares { Fare }
-import ./review { review }
+import ./review { review, supersedes_any }
 import ./search { can_be_used, is_usable }
 
 pub data Signature is Json { by: Text, reason: Text, on: Day }
@@ -66,6 +66,7 @@ pub fn Desk.put_back(edit self, fare: Fare) {
 
 pub fn Desk.approve(edit self, fare: Fare, signature: Signature) {
   claim if not can_be_used(fare, signature.on) { fails }
+  claim if supersedes_any(fare, old @fares, signature.on) and signature.reason.is_blank() { fails }
   claim if fails { identical(self, old self) }
   claim if succeeds {
     approval = Approval { route: @route, fare, existing: old @fares, signature }

@@ -1,10 +1,10 @@
 // Gathers everything that's known about a proposed fare, and gives the verdict.
-import ./comparison { Comparison, Proposal, is_fair }
+import ./comparison { Comparison, Proposal, covers, is_fair }
 import ./contradictions { Deadlock, EmptyTerm, deadlocks, empty_terms }
 import ./days { Day, Trip }
 import ./fares { Fare }
 import ./offers { Offer, cheapest_first, is_made_from }
-import ./rulebook { satisfies }
+import ./rulebook { cents_paid, refund_terms_are_no_worse, satisfies }
 import ./search { Window, can_be_used }
 import ./switching { Response, Share, response, samples, share }
 import ./travelers { Traveler }
@@ -38,6 +38,20 @@ pub fn review(fare: Fare, existing: [Fare], today: Day) -> Review {
     if is_made_from(rival, existing)
         and shares_a_trip(:single(fare), rival, Window { season: fare.season, today }) {
       any found in result.comparisons { found.rival == rival }
+    }
+  }
+
+  claim if supersedes_any(fare, existing, today) { result.verdict() != :clear }
+
+  // Nothing is called pointless on account of a fare with worse refund terms.
+  claim every found in result.replaced() { refund_terms_are_no_worse(:single(fare), found.rival) }
+  claim every trip: Trip {
+    if result.is_pointless and trip.booked_on >= today and satisfies(trip, :single(fare)) {
+      any rival: Offer {
+        is_made_from(rival, existing)
+          and satisfies(trip, rival)
+          and refund_terms_are_no_worse(rival, :single(fare))
+      }
     }
   }
 
@@ -88,6 +102,17 @@ spec fn is_sound(found: Comparison, proposed: Offer, window: Window) -> Bool {
 spec fn shares_a_trip(proposed: Offer, rival: Offer, window: Window) -> Bool {
   any trip: Trip {
     window.has(trip) and satisfies(trip, proposed) and satisfies(trip, rival)
+  }
+}
+
+// The fare covers an existing round trip or pair, shares a trip with it and costs no more.
+pub spec fn supersedes_any(fare: Fare, existing: [Fare], today: Day) -> Bool {
+  (proposed, window) = (Offer.single(fare), Window { season: fare.season, today })
+  any rival: Offer {
+    is_made_from(rival, existing)
+      and covers(proposed, rival, window)
+      and shares_a_trip(proposed, rival, window)
+      and cents_paid(proposed) <= cents_paid(rival)
   }
 }
 

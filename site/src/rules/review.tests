@@ -1,8 +1,10 @@
 import time
+import ../findings
 import ./days { Weekday, Weekdays }
-import ./fares { Stay, Usd }
+import ./fares { Refund, Stay, Usd }
 import ./helpers { march, round_trip, span, trip }
 import ./offers { on_sale }
+import ./refunds
 import ./restrictions { keeping }
 
 fn fenced() -> Fare {
@@ -120,6 +122,58 @@ test "the counts and examples match the model" (new: Sketch, first: Sketch, seco
     listed = found.comparisons.first_where(it => it.rival == rival)
     expect (listed?.shared_dates else 0) == count_dates(shared)
     if listed is some(comparison) { expect shared.has(comparison.example.trip) }
+  }
+}
+
+fn model_covers(offer: Offer, other: Offer, proposed: Fare) -> Bool {
+  season = proposed.season
+  refunds.is_no_worse(offer, other)
+    and model_trips([other])
+      .filter(it => season.first <= it.leaves_on and it.returns_on <= season.last)
+      .all(it => model_allows(offer, it))
+}
+
+// The badge for an existing offer, if either side makes the other pointless.
+fn model_badge(fare: Fare, rival: Offer) -> Text? {
+  proposed = Offer.single(fare)
+  if rival.price() <= fare.price and model_covers(rival, proposed, fare) {
+    return "Makes the new fare pointless"
+  }
+
+  if fare.price <= rival.price() and model_covers(proposed, rival, fare) { return "Made pointless" }
+  none
+}
+
+const refund_choices: List<Refund> = [:nonrefundable, :less_fee(0.5), :in_full]
+
+test "what's called pointless matches the model, at the same price and a cent either way" (
+  new: Sketch,
+  other: Sketch,
+  refund: Small,
+  their_refund: Small,
+) {
+  set_time_limit(120s)
+  existing = [Fare { ..other.fare(), refund: refund_choices[their_refund % 3] }]
+  rival = on_sale(existing)[0]
+  for cents_more in -1..=1 {
+    fare = Fare {
+      ..Sketch { ..new, is_one_way: false }.fare(),
+      price: rival.price() + Usd.units(cents_more),
+      refund: refund_choices[refund % 3],
+    }
+
+    found = review(fare, existing, march(0))
+    listed = found.comparisons.first() else continue
+    badge = findings.standing(listed.standing)
+    match model_badge(fare, rival) {
+      some(expected) => expect badge == expected and found.verdict() == :needs_reason
+      none =>
+        expect not badge.contains("pointless") and (badge == "Same price") == (cents_more == 0)
+    }
+
+    expect found.concerns().has(:replaces_a_fare) == (badge == "Made pointless")
+    expect findings.comparison(listed).contains("better in every way")
+      == (badge.contains("pointless") and cents_more != 0)
   }
 }
 
