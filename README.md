@@ -23,7 +23,9 @@ server, and saves its data there. It's written in Stet, whose pages are experime
 ## The rules, and what's proved
 
 site/src/rules/rulebook.stet says what it means for a trip to satisfy a fare, apart from the code
-that checks it. These are proved against it, for all fares and dates.
+that checks it. These are proved against it, for all fares and dates. One side *covers* another if it
+allows every trip of the proposed season that the other does, booked from today on, and its refund
+terms are no worse.
 
 1. **Every example trip satisfies all the restrictions of the fares being compared.** An existing
    round trip or pair of one-way tickets gets a comparison, with an example, if any trip satisfies
@@ -34,14 +36,20 @@ that checks it. These are proved against it, for all fares and dates.
 3. **A cheaper fare is called better in every way only if its refund terms are no worse,** and it
    allows every trip of the season that the other does. Whenever all that is so, it's called so.
    Canceling it never costs more than canceling the other.
+4. **A proposal that covers an existing round trip or pair, shares a trip with it and costs no more
+   can't be approved without a written reason.** At the same price, an existing offer that shares a
+   trip is found to make the proposal pointless just when it covers it, even if each covers the
+   other. Failing that, it's found to be made pointless just when the proposal covers it.
+5. **Nothing is found pointless on account of a fare with worse refund terms.**
 
 It's also proved that no two fares on sale share a code, and that a refused approval changes nothing.
 
 **These are only tested:** the helpers that the claims share with the code, which find a date's
 weekday, say if it's in a season, and reduce a fare to some of its restrictions; reading the form as
 a fare; the counts of dates and of sample trips; who switches; the suggestions; the contradictions
-that don't block a fare; that each restriction named in a block is needed; when an approval takes a
-reason; saving; and all that the page draws or puts into words, the map included.
+that don't block a fare; that each restriction named in a block is needed; the other cases in which
+an approval takes a reason, and that a clear one takes none; saving; and all that the page draws or
+puts into words, the badges and the map included.
 
 ## What the brief left open
 
@@ -51,7 +59,9 @@ reason; saving; and all that the page draws or puts into words, the map included
   flight. A one-way fare has no stay rules. Only round trips can be proposed.
 - Refund terms are no worse if the other side refunds nothing. Otherwise every ticket has to be
   refundable, with no more in fees and no more lost by canceling. A pair pays both its fees.
-- "Better in every way" covers the trips within the proposed season, and says nothing of others.
+- "Better in every way" and "covers" speak of the trips within the proposed season, and of no others.
+  Only a cheaper fare is called better in every way. A record lists one at the same price under
+  "Fares that cost no more", even if it's made pointless.
 - A proposal is pointless if each of its trips can already be had for no more, with refund terms that
   are no worse. That doesn't block it, but approving it takes a written reason. So does a fare that a
   sample business traveler would buy, that no sample vacationer would, that makes another pointless,
@@ -59,7 +69,8 @@ reason; saving; and all that the page draws or puts into words, the map included
 - The ten sample travelers are invented (site/src/rules/travelers.stet). They keep their dates and
   buy the cheapest ticket that suits, so their counts aren't a forecast.
 - A record saves the fare, the date and the fares then on sale, and its findings are worked out from
-  those when it's opened. A new version of the travelers or the rules would change old records.
+  those when it's opened. A new version of the travelers or the rules changes old records, so one
+  that was signed with no reason may show a finding that would take one today.
 - Prices are in dollars. Nothing checks the name on a signature.
 
 The search runs at each key. That took about 50 ms for the sample season, and 0.6 s for a whole year

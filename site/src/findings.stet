@@ -29,13 +29,30 @@ pub fn concern(review: Review, raised: Concern) -> Text {
     :pointless => "Every trip that it allows can already be had for no more, with refund terms that are no worse."
     :business_switches => uptake(review.business, :business)
     :no_vacationers => "It would take none of the {review.vacation.trips} sample vacation trips."
-    :replaces_a_fare => {
-      replaced = and_list(review.replaced().map(found => wording.code(found.rival)))
-      "For trips in its season, it's better in every way than {replaced}."
-    }
+    :replaces_a_fare => replacement(review.replaced())
     :empty_terms =>
       "It has {review.empty_terms.size.with_noun("term", "terms")} that the others contradict."
   }
+}
+
+// Only a cheaper fare is called better in every way, so those at the same price are named apart.
+fn replacement(replaced: [Comparison]) -> Text {
+  dearer = replaced.filter(found => found.standing is :cheaper(_))
+  equal = replaced.filter(found => found.standing is :same_price(_))
+  var sentences = List<Text>()
+  if not dearer.is_empty() {
+    sentences.push("For trips in its season, it's better in every way than {rival_codes(dearer)}.")
+  }
+
+  if not equal.is_empty() {
+    sentences.push("At the same price, it makes {rival_codes(equal)} pointless this season.")
+  }
+
+  sentences.join(" ")
+}
+
+fn rival_codes(comparisons: [Comparison]) -> Text {
+  and_list(comparisons.map(found => wording.code(found.rival)))
 }
 
 pub fn deadlock(fare: Fare, today: Day, found: Deadlock) -> Text {
@@ -139,11 +156,11 @@ pub fn coverage(review: Review) -> Text {
 // The badge is about the existing offer.
 pub fn standing(found: Standing) -> Str {
   match found {
-    :cheaper(:in_every_way) => "Made pointless"
+    :cheaper(:in_every_way) | :same_price(:proposal_covers) => "Made pointless"
     :cheaper(:on_some_trips(_)) => "Undercut"
     :cheaper(:on_price_alone) => "Undercut on price only"
-    :same_price => "Same price"
-    :dearer(:in_every_way) => "Makes the new fare pointless"
+    :same_price(:neither) => "Same price"
+    :dearer(:in_every_way) | :same_price(:rival_covers) => "Makes the new fare pointless"
     :dearer(:on_some_trips(_)) => "Beats the new fare"
     :dearer(:on_price_alone) => "Cheaper, with weaker refunds"
   }
@@ -156,18 +173,31 @@ pub fn comparison(found: Comparison) -> Text {
   match found.standing {
     :cheaper(lead) => advantage(lead, proposed, rival, dates)
     :dearer(lead) => advantage(lead, rival, proposed, dates)
-    :same_price => "Both cost {money(rival.price())} on {dates}."
+    :same_price(cover) => {
+      tie = "Both cost {money(rival.price())} on {dates}"
+      match cover {
+        :rival_covers => "{tie}, and {covering(rival, proposed)}."
+        :proposal_covers => "{tie}, and {covering(proposed, rival)}."
+        :neither => "{tie}."
+      }
+    }
   }
+}
+
+fn covering(offer: Offer, other: Offer) -> Text {
+  (winner, loser) = (wording.code(offer), wording.code(other))
+  "{winner} covers {loser} this season: {why_it_covers(loser)}"
+}
+
+fn why_it_covers(loser: Str) -> Text {
+  "it allows every trip that {loser} does, and its refund terms are no worse"
 }
 
 fn advantage(lead: Lead, cheaper: Offer, dearer: Offer, dates: Str) -> Text {
   (winner, loser) = (wording.code(cheaper), wording.code(dearer))
   saving = "{winner} is {money(dearer.price() - cheaper.price())} less on {dates}"
   match lead {
-    :in_every_way => {
-      why = "it allows every trip that {loser} does, and its refund terms are no worse"
-      "{saving}, and better in every way this season: {why}."
-    }
+    :in_every_way => "{saving}, and better in every way this season: {why_it_covers(loser)}."
     :on_some_trips(lacks) => {
       broken = and_list(lacks.map(restriction => "{label(restriction)}"))
       use = "{loser} still sells trips that break {winner}'s {broken}."

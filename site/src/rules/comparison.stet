@@ -31,8 +31,12 @@ pub fn Proposal.new(fare: Fare, today: Day) -> Proposal {
 // How far ahead the cheaper of two offers is.
 pub type Lead = in_every_way | on_some_trips(lacks: List<Restriction>) | on_price_alone
 
+// Which of two offers at the same price covers the other. If each does, it's the rival, since
+// that's on sale already.
+pub type Cover = rival_covers | proposal_covers | neither
+
 // Where the proposed fare stands against a rival.
-pub type Standing = cheaper(Lead) | same_price | dearer(Lead)
+pub type Standing = cheaper(Lead) | same_price(Cover) | dearer(Lead)
 
 pub data Comparison { rival: Offer, standing: Standing, shared_dates: Int, example: Example }
 
@@ -70,12 +74,19 @@ pub fn Proposal.compare(self, rival: Offer) -> Comparison? {
 }
 
 pub spec fn is_fair(standing: Standing, proposed: Offer, rival: Offer, window: Window) -> Bool {
+  costs_the_same = cents_paid(proposed) == cents_paid(rival)
   (standing is :cheaper(_)) == (cents_paid(proposed) < cents_paid(rival))
     and (standing is :dearer(_)) == (cents_paid(proposed) > cents_paid(rival))
     and (standing is not :cheaper(:on_some_trips(_)) or refund_terms_are_no_worse(proposed, rival))
     and (standing is not :dearer(:on_some_trips(_)) or refund_terms_are_no_worse(rival, proposed))
     and (standing is :cheaper(:in_every_way)) == is_better_in_every_way(proposed, rival, window)
     and (standing is :dearer(:in_every_way)) == is_better_in_every_way(rival, proposed, window)
+    and (standing is :same_price(:rival_covers))
+      == (costs_the_same and covers(rival, proposed, window))
+    and (standing is :same_price(:proposal_covers))
+      == (costs_the_same
+        and covers(proposed, rival, window)
+        and not covers(rival, proposed, window))
 }
 
 pub spec fn is_better_in_every_way(offer: Offer, than: Offer, window: Window) -> Bool {
@@ -83,10 +94,9 @@ pub spec fn is_better_in_every_way(offer: Offer, than: Offer, window: Window) ->
 }
 
 pub spec fn covers(offer: Offer, other: Offer, window: Window) -> Bool {
-  refund_terms_are_no_worse(offer, other)
-    and every trip: Trip {
-      if window.has(trip) and satisfies(trip, other) { satisfies(trip, offer) }
-    }
+  refund_terms_are_no_worse(offer, other) and every trip: Trip {
+    if window.has(trip) and satisfies(trip, other) { satisfies(trip, offer) }
+  }
 }
 
 // Whoever takes the offer that's better in every way, and then cancels, has no cause to regret it.
@@ -103,7 +113,14 @@ fn standing(proposed: Offer, rival: Offer, window: Window) -> Standing {
 
   if proposed.price() < rival.price() { return :cheaper(lead(proposed, rival, window)) }
   if proposed.price() > rival.price() { return :dearer(lead(rival, proposed, window)) }
-  :same_price
+  if does_cover(rival, proposed, window) { return :same_price(:rival_covers) }
+  :same_price(if does_cover(proposed, rival, window) { :proposal_covers } else { :neither })
+}
+
+fn does_cover(offer: Offer, other: Offer, window: Window) -> Bool {
+  claim result == covers(offer, other, window)
+
+  refunds.is_no_worse(offer, other) and first_trip(other, window, but_not: offer) is none
 }
 
 fn lead(cheaper: Offer, dearer: Offer, window: Window) -> Lead {

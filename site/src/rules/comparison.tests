@@ -12,7 +12,15 @@ test "a cheaper fare is better in every way only if its refund terms are no wors
   expect standing_of(new, rival) == :cheaper(:on_price_alone)
   expect standing_of(Fare { ..new, refund: :less_fee(100.01) }, rival) == :cheaper(:on_price_alone)
   expect standing_of(Fare { ..new, refund: :less_fee(100) }, rival) == :cheaper(:in_every_way)
-  expect standing_of(Fare { ..new, price: 400, refund: :in_full }, rival) == :same_price
+  expect standing_of(Fare { ..new, price: 400, refund: :in_full }, rival)
+    == :same_price(:proposal_covers)
+}
+
+test "at the same price, only the trips of the proposed season that can still be booked count" {
+  new = Fare { ..round_trip("NEW", 300), season: span(8, 21), blackouts: [span(9, 9)] }
+  rival = Offer.single(Fare { ..round_trip("OLD", 300), stay: Stay { min_nights: 7 } })
+  expect Proposal(new, march(9)).compare(rival)?.standing == :same_price(:neither)
+  expect Proposal(new, march(10)).compare(rival)?.standing == :same_price(:proposal_covers)
 }
 
 test "one day more of advance purchase leaves the dearer fare a use" {

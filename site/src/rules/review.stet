@@ -45,6 +45,12 @@ pub fn review(fare: Fare, existing: [Fare], today: Day) -> Review {
 
   // Nothing is called pointless on account of a fare with worse refund terms.
   claim every found in result.replaced() { refund_terms_are_no_worse(:single(fare), found.rival) }
+  claim every found in result.comparisons {
+    if found.standing is :dearer(:in_every_way) | :same_price(:rival_covers) {
+      refund_terms_are_no_worse(found.rival, :single(fare))
+    }
+  }
+
   claim every trip: Trip {
     if result.is_pointless and trip.booked_on >= today and satisfies(trip, :single(fare)) {
       any rival: Offer {
@@ -136,7 +142,9 @@ pub fn Review.undercut(self) -> List<Comparison> {
 }
 
 pub fn Review.replaced(self) -> List<Comparison> {
-  @comparisons.filter(found => found.standing is :cheaper(:in_every_way))
+  @comparisons.filter(
+    found => found.standing is :cheaper(:in_every_way) | :same_price(:proposal_covers)
+  )
 }
 
 pub fn Review.tried_dates(self) -> Int {

@@ -38,6 +38,7 @@ pub view Comparisons(comparisons: [Comparison]) {
 fn tone(standing: Standing) -> Literal {
   match standing {
     :cheaper(:in_every_way) | :dearer(:in_every_way) => "danger"
+    :same_price(:proposal_covers) | :same_price(:rival_covers) => "danger"
     :cheaper(:on_some_trips(_)) => "warning"
     :dearer(_) => "primary"
     else => "neutral"
