@@ -157,3 +157,32 @@ test "the gauges are as long as their shares" {
   expect (tab.attribute(css(".gauge.vacation .bar span"), "style") else "").contains("95%")
   expect (tab.attribute(css(".gauge.business .bar span"), "style") else "").contains("41%")
 }
+
+// Whether the screen's list, with each of its cells and buttons, is in sight with no scrolling
+// sideways, and no cell's text spills out of it or is cut short.
+fn expect_list_to_fit(tab: BrowserTab) {
+  panel = tab.bounding_box(css("main .panel"))
+  for part in tab.bounding_boxes(css("main .panel :is(th, td, button)")) {
+    expect panel.x <= part.x and part.x + part.width <= panel.x + panel.width
+  }
+
+  expect not tab.overflows_horizontally(css("html, main .panel :is(td, :has(> table))"))
+}
+
+test "a fare with several restrictions and a long note is listed in full on a laptop" {
+  tab = open_tab("/")
+  tab.resize(each(1024, 1280), 800)
+  tab.click("Must stay a Saturday night")
+  tab.click("Leave on Monday")
+  tab.click("Add blackout dates")
+  tab.click("Open the approval record")
+  tab.type("Approved by", "Ada")
+  tab.type("Note (optional)", "It matches a rival's summer fares. ".repeat(9).first_bytes(300))
+  tab.click("Approve and put on sale")
+  tab.click("Close")
+  expect tab.texts(css("tbody td"))[5].size == 300
+  expect_list_to_fit(tab)
+  tab.click("Existing fares")
+  expect tab.count(css("tbody tr")) == 7
+  expect_list_to_fit(tab)
+}
