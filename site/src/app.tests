@@ -186,3 +186,34 @@ test "a fare with several restrictions and a long note is listed in full on a la
   expect tab.count(css("tbody tr")) == 7
   expect_list_to_fit(tab)
 }
+
+// Each field is filled to its limit, with words, or with the widest letter and nowhere to break.
+test "the longest of everything is listed in full, from 1024 pixels up" {
+  set_time_limit(120s)
+  filler = each("Wide words ", "W").repeat(500)
+  tab = open_tab("/")
+  tab.type("Code", "WWWWWWWW")
+  tab.type("Name", filler.first_bytes(40))
+  tab.type("Price, $", "99998.99")
+  tab.type("Season ends", "2028-05-31")
+  tab.type("Refund terms", "less_fee")
+  tab.type("Fee, $", "99998.98")
+  for label in ["Must stay a Saturday night", "Leave on Wednesday", "Return on Thursday"] {
+    tab.click(label)
+  }
+
+  for _ in 0..4 { tab.click("Add blackout dates") }
+  tab.click("Open the approval record")
+  tab.type("Approved by", filler.first_bytes(60))
+  tab.type("Reason for approving it anyway", filler.first_bytes(500))
+  tab.click("Approve and put on sale")
+  tab.click("Close")
+  for width in [1024, 1100, 1280, 1920] {
+    tab.resize(width, 800)
+    for screen in ["Existing fares", "Records"] {
+      tab.click(screen)
+      expect tab.has_text(css("tbody"), "$99,998.99")
+      expect_list_to_fit(tab)
+    }
+  }
+}
