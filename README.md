@@ -20,6 +20,9 @@ server, and saves its data there. It's written in Stet, whose pages are experime
 - **Existing fares** starts with a made-up route, which you can replace with your own fares.
 - **Records** has each signed record, to reread or print.
 
+From 1024 pixels up, both lists show every column and button, and long text wraps. On a phone, their
+rows become cards.
+
 ## The rules, and what's proved
 
 site/src/rules/rulebook.stet says what it means for a trip to satisfy a fare, apart from the code

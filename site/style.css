@@ -48,6 +48,13 @@ h3 {
   color: var(--muted-foreground);
 }
 
+/* The lists have to fit a laptop. Typed text may have no space to wrap at, so it can break anywhere,
+   and the least width keeps that from splitting ordinary words. */
+@media (min-width: 1024px) {
+  .panel :is(th + th, td + td) { padding-inline-start: 0.75rem; }
+  .panel td.wrap { min-width: 7.5rem; padding-block: 0.5rem; overflow-wrap: anywhere; }
+}
+
 /* A dialog whose body scrolls above a row of buttons that stays in sight. */
 dialog.sheet-dialog { display: flex; flex-direction: column; gap: 0; width: min(62rem, 96vw); max-width: none; max-height: 94dvh; padding: 0; overflow: hidden; background: var(--sheet); }
 dialog.sheet-dialog.narrow { width: min(29rem, 96vw); }

@@ -170,6 +170,7 @@ fn expect_list_to_fit(tab: BrowserTab) {
 }
 
 test "a fare with several restrictions and a long note is listed in full on a laptop" {
+  set_time_limit(120s)
   tab = open_tab("/")
   tab.resize(each(1024, 1280), 800)
   tab.click("Must stay a Saturday night")

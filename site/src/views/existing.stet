@@ -60,12 +60,12 @@ action withdraw(take fare: Fare) {
 pub view ExistingScreen() {
   live columns = [
     data_table.column("code", "Code"),
-    data_table.column("name", "Name"),
+    data_table.column("name", "Name", cell_class: "wrap"),
     data_table.column("ticket", "Ticket"),
     data_table.column("price", "Price", numeric: true),
-    data_table.column("season", "Season", sortable: false),
-    data_table.column("restrictions", "Restrictions", sortable: false),
-    data_table.column("refund", "Refund terms"),
+    data_table.column("season", "Season", sortable: false, cell_class: "wrap"),
+    data_table.column("restrictions", "Restrictions", sortable: false, cell_class: "wrap"),
+    data_table.column("refund", "Refund terms", cell_class: "wrap"),
     data_table.actions_column("Actions", width: 130),
   ]
   live table =

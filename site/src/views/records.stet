@@ -53,11 +53,11 @@ fn rows(approvals: [Approval]) -> List<Row> {
 pub view RecordsScreen() {
   live columns = [
     data_table.column("code", "Fare"),
-    data_table.column("name", "Name"),
+    data_table.column("name", "Name", cell_class: "wrap"),
     data_table.column("price", "Price", numeric: true),
     data_table.column("signed_on", "Approved"),
-    data_table.column("signed_by", "By"),
-    data_table.column("reason", "Reason", sortable: false),
+    data_table.column("signed_by", "By", cell_class: "wrap"),
+    data_table.column("reason", "Reason", sortable: false, cell_class: "wrap"),
   ]
   live table = data_table.table(rows(state.desk.approvals), row => "{row.number}", @columns)
 
