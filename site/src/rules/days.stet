@@ -1,6 +1,7 @@
 // Days are counted from 1 January 1970, which makes a stay or a booking deadline a subtraction.
 import json { Json }
 import time
+import ./rulebook { day_of_week, is_saturday, is_ticked, number_of }
 
 pub type Day = time.DayNumber
 
@@ -17,7 +18,11 @@ pub table Weekday | short: Str | title: Str {
 // Monday is 0 and Sunday is 6. Day 0 was a Thursday.
 pub fn place_in_week(day: Day) -> Int { (day + 3).floor_mod(7) }
 
-pub fn weekday(day: Day) -> Weekday { Weekday.all[place_in_week(day)] }
+pub fn weekday(day: Day) -> Weekday {
+  claim number_of(result) == day_of_week(day)
+
+  Weekday.all[place_in_week(day)]
+}
 
 // A choice of days of the week, from Monday to Sunday.
 pub data Weekdays is Json { ticked: [Bool; 7] }
@@ -30,10 +35,14 @@ pub fn Weekdays.only(chosen: [Weekday]) -> Weekdays {
   Weekdays { ticked }
 }
 
-pub fn Weekdays.has(self, day: Weekday) -> Bool { @ticked[Int(day)] }
+pub fn Weekdays.has(self, day: Weekday) -> Bool {
+  claim result == @ticked[number_of(day) - 1]
+
+  @ticked[Int(day)]
+}
 
 pub fn Weekdays.includes(self, day: Day) -> Bool {
-  claim result == @has(weekday(day))
+  claim result == is_ticked(self, day)
 
   @ticked[place_in_week(day)]
 }
@@ -57,12 +66,6 @@ pub data Trip { booked_on: Day, leaves_on: Day, returns_on: Day }
 pub fn Trip.nights(self) -> Int { @returns_on - @leaves_on }
 
 pub fn Trip.days_ahead(self) -> Int { @leaves_on - @booked_on }
-
-pub spec fn is_saturday(day: Day) -> Bool {
-  opaque
-
-  weekday(day) == :saturday
-}
 
 pub fn stays_saturday_night(leaves_on: Day, returns_on: Day) -> Bool {
   claim result == any night in leaves_on..returns_on { is_saturday(night) }

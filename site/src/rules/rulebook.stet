@@ -1,6 +1,7 @@
 // What it means for a trip to satisfy a fare, written as a tariff would say it. None of this runs.
 // The code in offers.stet is proved to agree with it, so keep the two apart.
-import ./days { Day, Trip, Weekdays, is_saturday, weekday }
+import time
+import ./days { Day, Trip, Weekday, Weekdays }
 import ./fares { Fare }
 import ./offers { Offer }
 
@@ -19,8 +20,38 @@ pub spec fn satisfies(trip: Trip, offer: Offer) -> Bool {
 
 pub spec fn is_open(fare: Fare, travel_days: Weekdays, day: Day) -> Bool {
   fare.season.first <= day <= fare.season.last
-    and travel_days.has(weekday(day))
+    and is_ticked(travel_days, day)
     and every blackout in fare.blackouts { day < blackout.first or day > blackout.last }
+}
+
+// From 1 for Monday to 7 for Sunday. January 5, 1970, which is day 4, was a Monday.
+pub spec fn day_of_week(day: Day) -> Int { (day - 4).floor_mod(7) + 1 }
+
+// Stet's own calendar says the same of every date.
+pub proof fn days_of_the_week_are_the_calendars(date: time.Date) {
+  claim day_of_week(date.day_number()) == date.weekday()
+}
+
+pub spec fn number_of(named: Weekday) -> Int {
+  match named {
+    :monday => 1
+    :tuesday => 2
+    :wednesday => 3
+    :thursday => 4
+    :friday => 5
+    :saturday => 6
+    :sunday => 7
+  }
+}
+
+pub spec fn is_ticked(travel_days: Weekdays, day: Day) -> Bool {
+  travel_days.ticked[day_of_week(day) - 1]
+}
+
+pub spec fn is_saturday(day: Day) -> Bool {
+  opaque
+
+  day_of_week(day) == 6
 }
 
 spec fn stays_as_required(trip: Trip, fare: Fare) -> Bool {

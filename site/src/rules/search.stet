@@ -8,8 +8,8 @@ import ./rulebook { is_open, satisfies }
 // The trips that are flown within a season, and that can still be booked.
 pub data Window { season: Span, today: Day }
 
-pub fn Window.has(self, trip: Trip) -> Bool {
-  trip.booked_on >= @today and @season.has(trip.leaves_on) and @season.has(trip.returns_on)
+pub spec fn Window.has(self, trip: Trip) -> Bool {
+  trip.booked_on >= @today and trip.leaves_on >= @season.first and trip.returns_on <= @season.last
 }
 
 // Gives one trip for each pair of dates that the offer allows, in the order of the calendar.
