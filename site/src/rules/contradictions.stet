@@ -2,6 +2,7 @@
 import ./days { Day, Span, Trip, Weekday, weekday }
 import ./fares { Fare, Leg }
 import ./restrictions { Restriction, keeping }
+import ./rulebook { flight_meets, meets }
 import ./search { can_be_used, is_usable }
 
 // No trip in the season meets all of these. If there are none, the season alone is at fault.
@@ -11,7 +12,7 @@ pub data Deadlock { restrictions: List<Restriction> }
 // rest.
 pub fn deadlocks(fare: Fare, today: Day) -> List<Deadlock> {
   claim result.is_empty() == can_be_used(fare, today)
-  claim every found in result { not can_be_used(keeping(fare, found.restrictions), today) }
+  claim every found in result { is_deadlock(found.restrictions, fare, today) }
 
   if is_usable(fare, today) { return [] }
   var found = List<Deadlock>()
@@ -20,22 +21,80 @@ pub fn deadlocks(fare: Fare, today: Day) -> List<Deadlock> {
     culprits = narrow_down(fare, suspects, today)
     suspects.retain(suspect => not culprits.has(suspect))
     found.push(Deadlock { restrictions: culprits })
-    if culprits.is_empty() or is_usable(keeping(fare, suspects), today) { return found }
+    if culprits.is_empty() or is_usable_with(suspects, fare, today) { return found }
   }
+}
+
+// Together these restrictions rule out every trip, and without any one of them they wouldn't.
+pub spec fn is_deadlock(named: [Restriction], fare: Fare, today: Day) -> Bool {
+  not leaves_a_trip(named, fare, today) and every it in named { is_needed(it, named, fare, today) }
+}
+
+spec fn is_needed(freed: Restriction, named: [Restriction], fare: Fare, today: Day) -> Bool {
+  leaves_a_trip(named.filter(other => other != freed), fare, today)
+}
+
+// Some trip in the season, or for a one-way fare some flight, meets all of these restrictions.
+spec fn leaves_a_trip(kept: [Restriction], fare: Fare, today: Day) -> Bool {
+  match fare.kind {
+    :round_trip => any trip: Trip { trip.booked_on >= today and trip_meets_all(kept, fare, trip) }
+    :one_way => any day: Day {
+      day >= today
+        and (flight_meets_all(kept, fare, :out, day, today)
+          or flight_meets_all(kept, fare, :home, day, today))
+    }
+  }
+}
+
+spec fn trip_meets_all(kept: [Restriction], fare: Fare, trip: Trip) -> Bool {
+  meets(trip, :single(fare), :season) and every it in kept { meets(trip, :single(fare), it) }
+}
+
+spec fn flight_meets_all(kept: [Restriction], fare: Fare, leg: Leg, day: Day, today: Day) -> Bool {
+  flight_meets(fare, leg, day, today, :season)
+    and every it in kept { flight_meets(fare, leg, day, today, it) }
+}
+
+fn is_usable_with(kept: [Restriction], fare: Fare, today: Day) -> Bool {
+  claim result == leaves_a_trip(kept, fare, today)
+
+  is_usable(keeping(fare, kept), today)
 }
 
 // Lets each suspect go if the fare is still unusable without it, so that those left are all needed.
 fn narrow_down(fare: Fare, suspects: [Restriction], today: Day) -> List<Restriction> {
-  proved require not can_be_used(keeping(fare, suspects), today)
-  claim not can_be_used(keeping(fare, result), today)
+  proved require not leaves_a_trip(suspects, fare, today)
+  claim is_deadlock(result, fare, today)
 
   var culprits: List<Restriction> = suspects
-  for suspect in suspects {
+  for at, suspect in suspects {
+    invariant every freed in culprits {
+      suspects[at..].has(freed) or is_needed(freed, culprits, fare, today)
+    }
+
     others = culprits.filter(other => other != suspect)
-    if not is_usable(keeping(fare, others), today) { culprits = others }
+    if not is_usable_with(others, fare, today) {
+      prove every freed in others {
+        if is_needed(freed, culprits, fare, today) { is_needed(freed, others, fare, today) }
+      } by {
+        fewer_leave_a_trip(
+          others.filter(other => other != freed),
+          culprits.filter(other => other != freed),
+          fare,
+          today,
+        )
+      }
+
+      culprits = others
+    }
   }
 
   culprits
+}
+
+proof fn fewer_leave_a_trip(fewer: [Restriction], more: [Restriction], fare: Fare, today: Day) {
+  require every it in fewer { more.has(it) }
+  claim if leaves_a_trip(more, fare, today) { leaves_a_trip(fewer, fare, today) }
 }
 
 // A term that promises what the other terms take away. It doesn't make the fare unusable.

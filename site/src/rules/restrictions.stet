@@ -2,6 +2,7 @@
 import ./days { Trip, every_day }
 import ./fares { Fare, Stay }
 import ./offers { Offer }
+import ./rulebook { meets, satisfies }
 
 pub type Restriction =
   | season
@@ -35,12 +36,27 @@ pub fn without(fare: Fare, dropped: Restriction) -> Fare {
 
 // Lists the restrictions that a trip breaks. If it's out of season, the others don't matter.
 pub fn obstacles(offer: Offer, trip: Trip) -> List<Restriction> {
+  claim result.is_empty() == satisfies(trip, offer)
+  claim every restriction: Restriction {
+    result.has(restriction) == is_in_the_way(restriction, offer, trip)
+  }
+
   if offer.allows(trip) { return [] }
   if breaks(trip, offer, :season) { return [:season] }
   Restriction.all.filter(restriction => breaks(trip, offer, restriction))
 }
 
+pub spec fn is_in_the_way(restriction: Restriction, offer: Offer, trip: Trip) -> Bool {
+  if meets(trip, offer, :season) {
+    not meets(trip, offer, restriction)
+  } else {
+    restriction == :season
+  }
+}
+
 fn breaks(trip: Trip, offer: Offer, restriction: Restriction) -> Bool {
+  claim result == not (meets(trip, offer, :season) and meets(trip, offer, restriction))
+
   reduced: Offer = match offer {
     :single(fare) => :single(keeping(fare, [restriction]))
     :pair(out, home) => :pair(keeping(out, [restriction]), keeping(home, [restriction]))

@@ -2,8 +2,9 @@
 // The code in offers.stet is proved to agree with it, so keep the two apart.
 import time
 import ./days { Day, Trip, Weekday, Weekdays }
-import ./fares { Fare }
+import ./fares { Fare, Leg }
 import ./offers { Offer }
+import ./restrictions { Restriction }
 
 pub spec fn satisfies(trip: Trip, offer: Offer) -> Bool {
   match offer {
@@ -22,6 +23,51 @@ pub spec fn is_open(fare: Fare, travel_days: Weekdays, day: Day) -> Bool {
   fare.season.first <= day <= fare.season.last
     and is_ticked(travel_days, day)
     and every blackout in fare.blackouts { day < blackout.first or day > blackout.last }
+}
+
+// The trip meets this one restriction of the offer's, whatever it does about the others.
+pub spec fn meets(trip: Trip, offer: Offer, restriction: Restriction) -> Bool {
+  (out, home) = match offer {
+    :single(fare) => (fare, fare)
+    :pair(first, second) => (first, second)
+  }
+
+  flight_meets(out, :out, trip.leaves_on, trip.booked_on, restriction)
+    and flight_meets(home, :home, trip.returns_on, trip.booked_on, restriction)
+    and (offer is :pair(_, _) or stay_meets(trip, out, restriction))
+}
+
+pub spec fn flight_meets(
+  fare: Fare,
+  leg: Leg,
+  day: Day,
+  booked_on: Day,
+  restriction: Restriction,
+) -> Bool {
+  match restriction {
+    :season => fare.season.first <= day <= fare.season.last
+    :blackout => every blackout in fare.blackouts { day < blackout.first or day > blackout.last }
+    :out_days => leg == :home or is_ticked(fare.out_days, day)
+    :home_days => leg == :out or is_ticked(fare.home_days, day)
+    :advance => day - booked_on >= fare.advance_days
+    :min_stay | :max_stay | :saturday => true
+  }
+}
+
+spec fn stay_meets(trip: Trip, fare: Fare, restriction: Restriction) -> Bool {
+  nights = trip.returns_on - trip.leaves_on
+  match restriction {
+    :min_stay => nights >= fare.stay.min_nights
+    :max_stay => nights <= (fare.stay.max_nights else nights)
+    :saturday => not fare.stay.needs_saturday
+      or any night in trip.leaves_on..trip.returns_on { is_saturday(night) }
+    else => true
+  }
+}
+
+// So a restriction can't be added to `satisfies` and left without a name.
+pub proof fn to_satisfy_is_to_meet_each_restriction(trip: Trip, offer: Offer) {
+  claim satisfies(trip, offer) == Restriction.all.all(it => meets(trip, offer, it))
 }
 
 // From 1 for Monday to 7 for Sunday. January 5, 1970, which is day 4, was a Monday.
