@@ -4,7 +4,7 @@ import ./examples { Example }
 import ./fares { Fare }
 import ./offers { Offer }
 import ./refunds
-import ./restrictions { Restriction, obstacles }
+import ./restrictions { Restriction, is_in_the_way, obstacles }
 import ./rulebook {
   cents_lost_by_canceling, cents_paid, each_ticket, refund_terms_are_no_worse, satisfies,
 }
@@ -38,7 +38,16 @@ pub type Cover = rival_covers | proposal_covers | neither
 // Where the proposed fare stands against a rival.
 pub type Standing = cheaper(Lead) | same_price(Cover) | dearer(Lead)
 
-pub data Comparison { rival: Offer, standing: Standing, shared_dates: Int, example: Example }
+// Only this file can make a Comparison, so whatever words or draws one can rely on its claims.
+pub type Comparison {
+  pub readonly rival: Offer,
+  pub readonly window: Window,
+  pub readonly standing: Standing,
+  pub readonly shared_dates: Int,
+  pub readonly example: Example,
+}
+  claim @example.rival == @rival and @window.has(@example.trip)
+  claim is_fair(@standing, @example.proposed, @rival, @window)
 
 // There's nothing to compare if no trip satisfies both.
 pub fn Proposal.compare(self, rival: Offer) -> Comparison? {
@@ -47,11 +56,7 @@ pub fn Proposal.compare(self, rival: Offer) -> Comparison? {
   }
 
   claim if result is some(found) {
-    found.rival == rival
-      and found.example.proposed == @offer
-      and found.example.rival == rival
-      and @window.has(found.example.trip)
-      and is_fair(found.standing, @offer, rival, @window)
+    found.rival == rival and found.example.proposed == @offer and found.window == @window
   }
 
   var first: Trip? = none, shared_dates = 0
@@ -70,23 +75,38 @@ pub fn Proposal.compare(self, rival: Offer) -> Comparison? {
   }
 
   example = Example(try first, @offer, copy rival)
-  Comparison { rival, standing: standing(@offer, rival, @window), shared_dates, example }
+  Comparison {
+    rival,
+    window: @window,
+    standing: standing(@offer, rival, @window),
+    shared_dates,
+    example,
+  }
 }
 
 pub spec fn is_fair(standing: Standing, proposed: Offer, rival: Offer, window: Window) -> Bool {
-  costs_the_same = cents_paid(proposed) == cents_paid(rival)
-  (standing is :cheaper(_)) == (cents_paid(proposed) < cents_paid(rival))
-    and (standing is :dearer(_)) == (cents_paid(proposed) > cents_paid(rival))
-    and (standing is not :cheaper(:on_some_trips(_)) or refund_terms_are_no_worse(proposed, rival))
-    and (standing is not :dearer(:on_some_trips(_)) or refund_terms_are_no_worse(rival, proposed))
-    and (standing is :cheaper(:in_every_way)) == is_better_in_every_way(proposed, rival, window)
-    and (standing is :dearer(:in_every_way)) == is_better_in_every_way(rival, proposed, window)
-    and (standing is :same_price(:rival_covers))
-      == (costs_the_same and covers(rival, proposed, window))
-    and (standing is :same_price(:proposal_covers))
-      == (costs_the_same
-        and covers(proposed, rival, window)
-        and not covers(rival, proposed, window))
+  match standing {
+    :cheaper(ahead) => is_fair_lead(ahead, proposed, rival, window)
+    :dearer(ahead) => is_fair_lead(ahead, rival, proposed, window)
+    :same_price(cover) => cents_paid(proposed) == cents_paid(rival) and match cover {
+      :rival_covers => covers(rival, proposed, window)
+      :proposal_covers => covers(proposed, rival, window) and not covers(rival, proposed, window)
+      :neither => not covers(proposed, rival, window) and not covers(rival, proposed, window)
+    }
+  }
+}
+
+spec fn is_fair_lead(ahead: Lead, cheaper: Offer, dearer: Offer, window: Window) -> Bool {
+  cents_paid(cheaper) < cents_paid(dearer) and match ahead {
+    :in_every_way => covers(cheaper, dearer, window)
+    :on_price_alone => not refund_terms_are_no_worse(cheaper, dearer)
+    :on_some_trips(lacks) => refund_terms_are_no_worse(cheaper, dearer) and any trip: Trip {
+      window.has(trip)
+        and satisfies(trip, dearer)
+        and not satisfies(trip, cheaper)
+        and every it: Restriction { lacks.has(it) == is_in_the_way(it, cheaper, trip) }
+    }
+  }
 }
 
 pub spec fn is_better_in_every_way(offer: Offer, than: Offer, window: Window) -> Bool {
@@ -124,6 +144,9 @@ fn does_cover(offer: Offer, other: Offer, window: Window) -> Bool {
 }
 
 fn lead(cheaper: Offer, dearer: Offer, window: Window) -> Lead {
+  proved require cents_paid(cheaper) < cents_paid(dearer)
+  claim is_fair_lead(result, cheaper, dearer, window)
+
   if not refunds.is_no_worse(cheaper, dearer) { return :on_price_alone }
   match first_trip(dearer, window, but_not: cheaper) {
     some(trip) => :on_some_trips(obstacles(cheaper, trip))

@@ -1,6 +1,6 @@
 // Gathers everything that's known about a proposed fare, and gives the verdict.
-import ./comparison { Comparison, Proposal, covers, is_fair }
-import ./contradictions { Deadlock, EmptyTerm, deadlocks, empty_terms }
+import ./comparison { Comparison, Proposal, covers }
+import ./contradictions { Deadlock, EmptyTerm, deadlocks, empty_terms, is_deadlock }
 import ./days { Day, Trip }
 import ./fares { Fare }
 import ./offers { Offer, cheapest_first, is_made_from }
@@ -29,14 +29,21 @@ pub data Review {
 }
 
 pub fn review(fare: Fare, existing: [Fare], today: Day) -> Review {
+  spec proposed = Offer.single(fare)
+  spec window = Window { season: fare.season, today }
+  claim result.fare == fare and result.today == today
   claim (result.verdict() == :blocked) == not can_be_used(fare, today)
+  claim every found in result.deadlocks { is_deadlock(found.restrictions, fare, today) }
+
+  // The comparisons are with the existing offers that share a trip, and with nothing else.
   claim every found in result.comparisons {
-    is_sound(found, :single(fare), Window { season: fare.season, today })
+    is_made_from(found.rival, existing)
+      and found.example.proposed == proposed
+      and found.window == window
   }
 
   claim every rival: Offer {
-    if is_made_from(rival, existing)
-        and shares_a_trip(:single(fare), rival, Window { season: fare.season, today }) {
+    if is_made_from(rival, existing) and shares_a_trip(proposed, rival, window) {
       any found in result.comparisons { found.rival == rival }
     }
   }
@@ -51,15 +58,7 @@ pub fn review(fare: Fare, existing: [Fare], today: Day) -> Review {
     }
   }
 
-  claim every trip: Trip {
-    if result.is_pointless and trip.booked_on >= today and satisfies(trip, :single(fare)) {
-      any rival: Offer {
-        is_made_from(rival, existing)
-          and satisfies(trip, rival)
-          and refund_terms_are_no_worse(rival, :single(fare))
-      }
-    }
-  }
+  claim result.is_pointless == adds_nothing(fare, existing, today)
 
   claim every found in result.responses {
     if found.example is some(example) { example.proposed == :single(fare) }
@@ -84,7 +83,12 @@ pub fn review(fare: Fare, existing: [Fare], today: Day) -> Review {
 }
 
 fn compare_all(proposal: Proposal, rivals: [Offer]) -> List<Comparison> {
-  claim every found in result { is_sound(found, proposal.offer, proposal.window) }
+  claim every found in result {
+    rivals.has(found.rival)
+      and found.example.proposed == proposal.offer
+      and found.window == proposal.window
+  }
+
   claim every rival in rivals {
     if shares_a_trip(proposal.offer, rival, proposal.window) {
       any found in result { found.rival == rival }
@@ -99,10 +103,19 @@ fn compare_all(proposal: Proposal, rivals: [Offer]) -> List<Comparison> {
   comparisons
 }
 
-spec fn is_sound(found: Comparison, proposed: Offer, window: Window) -> Bool {
-  is_fair(found.standing, proposed, found.rival, window)
-    and found.example.proposed == proposed
-    and found.example.rival == found.rival
+// Each of the fare's trips can already be had for no more, with refund terms that are no worse.
+pub spec fn adds_nothing(fare: Fare, existing: [Fare], today: Day) -> Bool {
+  proposed = Offer.single(fare)
+  every trip: Trip {
+    if trip.booked_on >= today and satisfies(trip, proposed) {
+      any rival: Offer {
+        is_made_from(rival, existing)
+          and satisfies(trip, rival)
+          and cents_paid(rival) <= cents_paid(proposed)
+          and refund_terms_are_no_worse(rival, proposed)
+      }
+    }
+  }
 }
 
 spec fn shares_a_trip(proposed: Offer, rival: Offer, window: Window) -> Bool {
