@@ -15,6 +15,7 @@ pub type Example {
 pub fn Example.new(trip: Trip, proposed: Offer, rival: Offer?) -> Example {
   proved require satisfies(trip, proposed)
   proved require if rival is some(other) { satisfies(trip, other) }
+  claim result.trip == trip and result.proposed == proposed and result.rival == rival
 
   Example { trip, proposed, rival }
 }

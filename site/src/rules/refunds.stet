@@ -1,7 +1,7 @@
 // Compares what happens when a traveler cancels the whole trip.
 import ./fares { Fare, Usd }
 import ./offers { Offer }
-import ./rulebook { refund_terms_are_no_worse }
+import ./rulebook { gives_money_back, refund_terms_are_no_worse }
 
 // An offer that refunds anything is only matched by one whose tickets are all refundable, with fees
 // that are no higher in all. Against a pair with mixed terms, neither may match the other.
@@ -14,6 +14,8 @@ pub fn is_no_worse(offer: Offer, than: Offer) -> Bool {
 }
 
 pub fn is_refundable(offer: Offer) -> Bool {
+  claim result == gives_money_back(offer)
+
   found = terms(offer)
   found.refunds_all and found.loss < offer.price()
 }

@@ -6,7 +6,10 @@ import ./fares { Fare }
 import ./offers { Offer, cheapest_first, is_made_from }
 import ./rulebook { cents_paid, refund_terms_are_no_worse, satisfies }
 import ./search { Window, can_be_used }
-import ./switching { Response, Share, response, samples, share }
+import ./switching {
+  Response, Share, attracts, response, samples, samples_tell_who_switches, share, suits, switches,
+  would_buy,
+}
 import ./travelers { Traveler }
 
 pub type Verdict = blocked | needs_reason | clear
@@ -60,13 +63,15 @@ pub fn review(fare: Fare, existing: [Fare], today: Day) -> Review {
 
   claim result.is_pointless == adds_nothing(fare, existing, today)
 
-  claim every found in result.responses {
-    if found.example is some(example) { example.proposed == :single(fare) }
-  }
+  claim (result.business.taken > 0) == attracts(:business, fare, existing, today)
+  claim (result.vacation.taken == 0) == not attracts(:vacation, fare, existing, today)
+  claim result.responses.map(found => found.traveler) == Traveler.all
+  claim every found in result.responses { is_true_of(found, fare, existing, today) }
 
   proposal = Proposal(fare, today)
   rivals = cheapest_first(existing)
   sampled = samples(rivals, proposal.window)
+  proof samples_tell_who_switches(sampled, rivals, fare, existing, today)
   Review {
     fare,
     today,
@@ -101,6 +106,25 @@ fn compare_all(proposal: Proposal, rivals: [Offer]) -> List<Comparison> {
   }
 
   comparisons
+}
+
+// A traveler has an example just if they'd switch. It's a trip for which they'd buy the fare, and
+// its rival is the cheapest existing offer that suits them, if any does.
+spec fn is_true_of(found: Response, fare: Fare, existing: [Fare], today: Day) -> Bool {
+  (traveler, needs_refund) = (found.traveler, found.traveler.needs_refund())
+  example = found.example
+    else return found.share.taken == 0 and not switches(traveler, fare, existing, today)
+  found.share.taken > 0
+    and example.proposed == :single(fare)
+    and would_buy(traveler, example.trip, fare, existing, today)
+    and (if example.rival is some(rival) {
+      is_made_from(rival, existing) and suits(rival, example.trip, needs_refund)
+    })
+    and every other: Offer {
+      if is_made_from(other, existing) and suits(other, example.trip, needs_refund) {
+        example.rival is some(rival) and cents_paid(rival) <= cents_paid(other)
+      }
+    }
 }
 
 // Each of the fare's trips can already be had for no more, with refund terms that are no worse.

@@ -115,6 +115,11 @@ pub spec fn refund_terms_are_no_worse(offer: Offer, than: Offer) -> Bool {
     and cents_lost_by_canceling(offer) <= cents_lost_by_canceling(than)
 }
 
+// Every ticket is refundable, and the fees don't take the whole price.
+pub spec fn gives_money_back(offer: Offer) -> Bool {
+  each_ticket(offer, fare => fare.refund != :nonrefundable) and total(offer, cents_refunded) > 0
+}
+
 pub spec fn cents_paid(offer: Offer) -> Int { total(offer, fare => fare.price.units) }
 
 pub spec fn cents_lost_by_canceling(offer: Offer) -> Int {

@@ -44,7 +44,7 @@ spec fn has_all_before(trips: [Trip], offer: Offer, window: Window, out: Int, ho
 }
 
 // The search tries a trip before it comes to the flights on `out` and `home`.
-spec fn is_before(trip: Trip, out: Int, home: Int) -> Bool {
+pub spec fn is_before(trip: Trip, out: Int, home: Int) -> Bool {
   trip.leaves_on < out or (trip.leaves_on == out and trip.returns_on < home)
 }
 
