@@ -1,11 +1,13 @@
 import time
 import ../findings
+import ./advice { suggestions }
 import ./days { Weekday, Weekdays }
 import ./fares { Refund, Stay, Usd }
 import ./helpers { march, round_trip, span, trip }
 import ./offers { on_sale }
 import ./refunds
 import ./restrictions { keeping }
+import ./travelers { Purpose }
 
 fn fenced() -> Fare {
   Fare { ..round_trip("NEW", 300), advance_days: 21, stay: Stay { needs_saturday: true } }
@@ -185,5 +187,89 @@ test "a deadlock needs every restriction that it names" (new: Sketch) {
       looser = keeping(fare, deadlock.restrictions.filter(other => other != freed))
       expect not model_trips([:single(looser)]).is_empty()
     }
+  }
+}
+
+fn model_takes(traveler: Traveler, tried: Trip) -> Bool {
+  (first, last) = traveler.leaves
+  (least, most) = traveler.nights
+  Int(first) < calendar_weekday(tried.leaves_on) <= Int(last) + 1
+    and least <= tried.nights() <= most
+}
+
+// No fee in `refund_choices` is as much as a price.
+fn model_suits(offer: Offer, traveler: Traveler, tried: Trip) -> Bool {
+  tickets: List<Fare> = match offer {
+    :single(fare) => [fare]
+    :pair(out, home) => [out, home]
+  }
+
+  model_allows(offer, tried)
+    and (traveler != :executive or tickets.all(fare => fare.refund != :nonrefundable))
+}
+
+// The traveler's share, and the most that they'd save.
+fn model_response(traveler: Traveler, fare: Fare, existing: [Fare], today: Int) -> (Share, Usd?) {
+  var share = Share { taken: 0, trips: 0 }, savings = List<Usd>()
+  for leaves_on in 0..=15 {
+    for returns_on in leaves_on..=15 {
+      tried = trip(leaves_on - traveler.days_ahead, leaves_on, returns_on)
+      is_in_season = fare.season.first <= tried.leaves_on and tried.returns_on <= fare.season.last
+      if tried.booked_on < march(today) or not is_in_season or not model_takes(traveler, tried) {
+        continue
+      }
+
+      share.trips += 1
+      prices =
+        on_sale(existing).filter(it => model_suits(it, traveler, tried)).map(it => it.price())
+      if model_suits(:single(fare), traveler, tried) and prices.all(price => price > fare.price) {
+        share.taken += 1
+        if prices.min() is some(price) { savings.push(price - fare.price) }
+      }
+    }
+  }
+
+  (share, savings.max())
+}
+
+data Priced { sketch: Sketch, refund: Small }
+
+fn Priced.fare(self) -> Fare {
+  Fare { ..@sketch.fare(), refund: refund_choices[@refund % 3] }
+}
+
+test "each traveler's count and saving match the model" (
+  new: Priced,
+  first: Priced,
+  second: Priced,
+) {
+  set_time_limit(120s)
+  (fare, existing) = (Fare { ..new.fare(), kind: :round_trip }, [first.fare(), second.fare()])
+  for today in [-60, -10] {
+    found = review(fare, existing, march(today))
+    for it in found.responses {
+      expect (it.share, it.top_saving) == model_response(it.traveler, fare, existing, today)
+      expect it.deterrents.is_empty() == (it.share.taken == it.share.trips)
+    }
+
+    for (purpose, total) in [
+      (Purpose.business, found.business),
+      (Purpose.vacation, found.vacation),
+    ] {
+      theirs = found.responses.filter(it => it.traveler.purpose == purpose)
+      expect total.taken == theirs.sum(it => it.share.taken)
+      expect total.trips == theirs.sum(it => it.share.trips)
+    }
+  }
+}
+
+test "each suggestion leaves the trips that it promises" (new: Priced, other: Priced) {
+  set_time_limit(120s)
+  (fare, existing) = (Fare { ..new.fare(), kind: :round_trip }, [other.fare()])
+  before = review(fare, existing, march(-60))
+  for suggestion in suggestions(fare, existing, march(-60)) {
+    after = review(suggestion.change.apply(fare), existing, march(-60))
+    expect (after.business, after.vacation) == (suggestion.business, suggestion.vacation)
+    expect after.business.taken < before.business.taken and after.vacation.taken > 0
   }
 }
