@@ -101,10 +101,10 @@ proof fn fewer_leave_a_trip(fewer: [Restriction], more: [Restriction], fare: Far
 pub type EmptyTerm = dead_days(Leg, List<Weekday>) | idle_blackout(Span) | fee_eats_refund
 
 // `trips` are all that the fare allows.
-pub fn empty_terms(fare: Fare, trips: [Trip]) -> List<EmptyTerm> {
+pub fn empty_terms(fare: Fare, trips: [Trip], today: Day) -> List<EmptyTerm> {
   var found = List<EmptyTerm>()
   for leg in Leg.all {
-    dead = dead_days(fare, leg, trips)
+    dead = dead_days(fare, leg, trips, today)
     if not dead.is_empty() and not trips.is_empty() { found.push(:dead_days(leg, dead)) }
   }
 
@@ -116,10 +116,10 @@ pub fn empty_terms(fare: Fare, trips: [Trip]) -> List<EmptyTerm> {
   found
 }
 
-// A season of under a week leaves out some weekdays by itself, which is no contradiction.
-fn dead_days(fare: Fare, leg: Leg, trips: [Trip]) -> List<Weekday> {
+// A season with under a week left leaves out some weekdays by itself, which is no contradiction.
+fn dead_days(fare: Fare, leg: Leg, trips: [Trip], today: Day) -> List<Weekday> {
   var is_dead = [false; 7]
-  for day in fare.season.first..=fare.season.last {
+  for day in max(fare.season.first, today)..=fare.season.last {
     is_dead[Int(weekday(day))] = fare.weekdays(leg).includes(day)
   }
 

@@ -8,7 +8,11 @@ fn causes(fare: Fare, today: Int = 0) -> List<List<Restriction>> {
 }
 
 fn empty_terms_of(fare: Fare) -> List<EmptyTerm> {
-  empty_terms(fare, all_trips(:single(fare), Window { season: fare.season, today: march(0) }))
+  empty_terms(
+    fare,
+    all_trips(:single(fare), Window { season: fare.season, today: march(0) }),
+    march(0),
+  )
 }
 
 test "a deadlock names only the restrictions that cause it" {

@@ -77,7 +77,7 @@ pub fn review(fare: Fare, existing: [Fare], today: Day) -> Review {
     today,
     usable_dates: proposal.trips.size,
     deadlocks: deadlocks(fare, today),
-    empty_terms: empty_terms(fare, proposal.trips),
+    empty_terms: empty_terms(fare, proposal.trips, today),
     comparisons: compare_all(proposal, rivals),
     rival_count: rivals.size,
     is_pointless: proposal.is_pointless(rivals),

@@ -37,6 +37,14 @@ test "a fare with no trip is blocked, and undercuts nothing" {
   expect found.verdict() == :blocked and found.comparisons.is_empty()
 }
 
+test "a weekday that has only passed isn't blamed on the other restrictions" {
+  // March 26 is a Friday, and the season ends on the Sunday.
+  open = round_trip("NEW", 300)
+  expect review(open, [], march(26)).concerns() == [:no_vacationers]
+  expect review(Fare { ..open, advance_days: 1 }, [], march(26)).empty_terms
+    == [:dead_days(:out, [:friday]), :dead_days(:home, [:friday])]
+}
+
 // The tests below compare a review with a slow model, which tries every booking day too, and asks
 // the calendar for each weekday. Today is March 0, and the days are few, so that fares collide.
 type Small = Int where 0 <= it <= 9
