@@ -8,7 +8,7 @@ import ./restrictions { Restriction, is_in_the_way, obstacles }
 import ./rulebook {
   cents_lost_by_canceling, cents_paid, each_ticket, refund_terms_are_no_worse, satisfies,
 }
-import ./search { Window, all_trips, first_trip, stands_for }
+import ./search { Window, all_trips, are_all_trips, first_trip }
 
 // A proposed fare with its trips, which are found once and used for every comparison.
 pub type Proposal {
@@ -16,12 +16,7 @@ pub type Proposal {
   pub readonly window: Window,
   pub readonly trips: List<Trip>,
 }
-  claim every trip in @trips { @window.has(trip) and satisfies(trip, @offer) }
-  claim every trip: Trip {
-    if @window.has(trip) and satisfies(trip, @offer) {
-      any found in @trips { stands_for(found, trip) }
-    }
-  }
+  claim are_all_trips(@trips, @offer, @window)
 
 pub fn Proposal.new(fare: Fare, today: Day) -> Proposal {
   (offer, window) = (Offer.single(fare), Window { season: fare.season, today })

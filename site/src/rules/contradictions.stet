@@ -2,8 +2,10 @@
 import ./days { Day, Span, Trip, Weekday, weekday }
 import ./fares { Fare, Leg }
 import ./restrictions { Restriction, keeping }
-import ./rulebook { flight_meets, meets }
-import ./search { can_be_used, is_usable }
+import ./rulebook {
+  day_of_week, flight_meets, gives_money_back, is_ticked, meets, number_of, satisfies,
+}
+import ./search { Window, are_all_trips, can_be_used, is_usable }
 
 // No trip in the season meets all of these. If there are none, the season alone is at fault.
 pub data Deadlock { restrictions: List<Restriction> }
@@ -100,15 +102,81 @@ proof fn fewer_leave_a_trip(fewer: [Restriction], more: [Restriction], fare: Far
 // A term that promises what the other terms take away. It doesn't make the fare unusable.
 pub type EmptyTerm = dead_days(Leg, List<Weekday>) | idle_blackout(Span) | fee_eats_refund
 
-// `trips` are all that the fare allows.
+pub spec fn is_empty_term(term: EmptyTerm, fare: Fare, today: Day) -> Bool {
+  match term {
+    :dead_days(leg, days) => not days.is_empty()
+      and has_a_trip(fare, today)
+      and every named: Weekday { days.has(named) == is_dead_day(named, leg, fare, today) }
+    :idle_blackout(span) => fare.blackouts.has(span) and is_idle(span, fare)
+    :fee_eats_refund => is_refund_eaten(fare)
+  }
+}
+
+pub spec fn has_an_empty_term(fare: Fare, today: Day) -> Bool {
+  has_a_dead_day(:out, fare, today)
+    or has_a_dead_day(:home, fare, today)
+    or is_refund_eaten(fare)
+    or any span in fare.blackouts { is_idle(span, fare) }
+}
+
+spec fn has_a_dead_day(leg: Leg, fare: Fare, today: Day) -> Bool {
+  has_a_trip(fare, today) and any named: Weekday { is_dead_day(named, leg, fare, today) }
+}
+
+spec fn has_a_trip(fare: Fare, today: Day) -> Bool {
+  any trip: Trip { trip.booked_on >= today and satisfies(trip, :single(fare)) }
+}
+
+// The weekday is ticked, and is still to come in the season, but no trip flies on it.
+spec fn is_dead_day(named: Weekday, leg: Leg, fare: Fare, today: Day) -> Bool {
+  is_offered(named, leg, fare, today, fare.season.last + 1) and every trip: Trip {
+    if trip.booked_on >= today and satisfies(trip, :single(fare)) { not flies_on(named, leg, trip) }
+  }
+}
+
+spec fn is_offered(named: Weekday, leg: Leg, fare: Fare, today: Day, before: Int) -> Bool {
+  travel_days = if leg == :out { fare.out_days } else { fare.home_days }
+  any day: Day {
+    today <= day
+      and fare.season.first <= day < before
+      and day_of_week(day) == number_of(named)
+      and is_ticked(travel_days, day)
+  }
+}
+
+spec fn flies_on(named: Weekday, leg: Leg, trip: Trip) -> Bool {
+  day_of_week(if leg == :out { trip.leaves_on } else { trip.returns_on }) == number_of(named)
+}
+
+spec fn is_idle(blackout: Span, fare: Fare) -> Bool {
+  every day: Day {
+    not (blackout.first <= day <= blackout.last and fare.season.first <= day <= fare.season.last)
+  }
+}
+
+spec fn is_refund_eaten(fare: Fare) -> Bool {
+  fare.refund != :nonrefundable and not gives_money_back(:single(fare))
+}
+
 pub fn empty_terms(fare: Fare, trips: [Trip], today: Day) -> List<EmptyTerm> {
+  proved require are_all_trips(trips, :single(fare), Window { season: fare.season, today })
+  claim every term in result { is_empty_term(term, fare, today) }
+  claim result.is_empty() == not has_an_empty_term(fare, today)
+
   var found = List<EmptyTerm>()
-  for leg in Leg.all {
+  for at, leg in Leg.all {
+    invariant found.is_empty()
+      == every done in Leg.all[..at] { not has_a_dead_day(done, fare, today) }
+
     dead = dead_days(fare, leg, trips, today)
     if not dead.is_empty() and not trips.is_empty() { found.push(:dead_days(leg, dead)) }
   }
 
-  for blackout in fare.blackouts {
+  spec had_none = found.is_empty()
+  for at, blackout in fare.blackouts {
+    invariant found.is_empty()
+      == (had_none and every done in fare.blackouts[..at] { not is_idle(done, fare) })
+
     if not blackout.overlaps(fare.season) { found.push(:idle_blackout(blackout)) }
   }
 
@@ -118,12 +186,25 @@ pub fn empty_terms(fare: Fare, trips: [Trip], today: Day) -> List<EmptyTerm> {
 
 // A season with under a week left leaves out some weekdays by itself, which is no contradiction.
 fn dead_days(fare: Fare, leg: Leg, trips: [Trip], today: Day) -> List<Weekday> {
+  proved require are_all_trips(trips, :single(fare), Window { season: fare.season, today })
+  claim every named: Weekday { result.has(named) == is_dead_day(named, leg, fare, today) }
+
   var is_dead = [false; 7]
   for day in max(fare.season.first, today)..=fare.season.last {
+    invariant every named: Weekday {
+      is_dead[Int(named)] == is_offered(named, leg, fare, today, day)
+    }
+
     is_dead[Int(weekday(day))] = fare.weekdays(leg).includes(day)
   }
 
-  for trip in trips {
+  for at, trip in trips {
+    invariant every named: Weekday {
+      is_dead[Int(named)]
+        == (is_offered(named, leg, fare, today, fare.season.last + 1)
+          and every tried in trips[..at] { not flies_on(named, leg, tried) })
+    }
+
     is_dead[Int(weekday(if leg == :out { trip.leaves_on } else { trip.returns_on }))] = false
   }
 

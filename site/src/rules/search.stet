@@ -14,25 +14,31 @@ pub spec fn Window.has(self, trip: Trip) -> Bool {
 
 // Gives one trip for each pair of dates that the offer allows, in the order of the calendar.
 pub fn all_trips(offer: Offer, window: Window) -> List<Trip> {
-  claim every trip in result { window.has(trip) and satisfies(trip, offer) }
-  claim every trip: Trip {
-    if window.has(trip) and satisfies(trip, offer) {
-      any found in result { stands_for(found, trip) }
-    }
-  }
+  claim are_all_trips(result, offer, window)
 
   var trips = List<Trip>()
   for leaves_on in window.season.first..=window.season.last {
     invariant has_all_before(trips, offer, window, leaves_on, leaves_on)
+    invariant every trip in trips { window.has(trip) and satisfies(trip, offer) }
 
     for returns_on in leaves_on..=window.season.last {
       invariant has_all_before(trips, offer, window, leaves_on, returns_on)
+      invariant every trip in trips { window.has(trip) and satisfies(trip, offer) }
 
       if offer.last_chance(leaves_on, returns_on, window.today) is some(trip) { trips.push(trip) }
     }
   }
 
   trips
+}
+
+pub spec fn are_all_trips(trips: [Trip], offer: Offer, window: Window) -> Bool {
+  are_allowed = every trip in trips { window.has(trip) and satisfies(trip, offer) }
+  are_allowed and every trip: Trip {
+    if window.has(trip) and satisfies(trip, offer) {
+      any found in trips { stands_for(found, trip) }
+    }
+  }
 }
 
 spec fn has_all_before(trips: [Trip], offer: Offer, window: Window, out: Int, home: Int) -> Bool {
@@ -48,7 +54,7 @@ pub spec fn is_before(trip: Trip, out: Int, home: Int) -> Bool {
   trip.leaves_on < out or (trip.leaves_on == out and trip.returns_on < home)
 }
 
-pub spec fn stands_for(found: Trip, trip: Trip) -> Bool {
+spec fn stands_for(found: Trip, trip: Trip) -> Bool {
   found.leaves_on == trip.leaves_on
     and found.returns_on == trip.returns_on
     and found.booked_on >= trip.booked_on
