@@ -43,6 +43,13 @@ pub type Comparison {
 }
   claim @example.rival == @rival and @window.has(@example.trip)
   claim is_fair(@standing, @example.proposed, @rival, @window)
+  claim (@standing is :cheaper(:in_every_way) | :same_price(:proposal_covers))
+    == makes_pointless(@example.proposed, @rival, @window)
+
+  // The proposal is never called pointless on account of a rival with worse refund terms.
+  claim if @standing is :dearer(:in_every_way) | :same_price(:rival_covers) {
+    refund_terms_are_no_worse(@rival, @example.proposed)
+  }
 
 // There's nothing to compare if no trip satisfies both.
 pub fn Proposal.compare(self, rival: Offer) -> Comparison? {
@@ -106,6 +113,16 @@ spec fn is_fair_lead(ahead: Lead, cheaper: Offer, dearer: Offer, window: Window)
 
 pub spec fn is_better_in_every_way(offer: Offer, than: Offer, window: Window) -> Bool {
   cents_paid(offer) < cents_paid(than) and covers(offer, than, window)
+}
+
+// If the two cost the same and each covers the other, it's the proposal that's pointless.
+pub spec fn makes_pointless(proposed: Offer, rival: Offer, window: Window) -> Bool {
+  is_no_dearer_and_covers(proposed, rival, window)
+    and not is_no_dearer_and_covers(rival, proposed, window)
+}
+
+pub spec fn is_no_dearer_and_covers(offer: Offer, other: Offer, window: Window) -> Bool {
+  cents_paid(offer) <= cents_paid(other) and covers(offer, other, window)
 }
 
 pub spec fn covers(offer: Offer, other: Offer, window: Window) -> Bool {

@@ -2,8 +2,9 @@
 import json { Json }
 import ./days { Day }
 import ./fares { Fare }
-import ./review { review, supersedes_any }
+import ./review { review, supersedes_any, takes_a_reason }
 import ./search { can_be_used, is_usable }
+import ./switching { attracts }
 
 pub data Signature is Json { by: Text, reason: Text, on: Day }
 
@@ -34,14 +35,30 @@ pub Desk is Json
 
 pub fn Desk.new(route: Str) -> Desk { Desk { route, fares: [], approvals: [] } }
 
-pub fn Desk.has_code(self, code: Str) -> Bool { @fares.any(fare => fare.code == code) }
+pub fn Desk.has_code(self, code: Str) -> Bool {
+  claim result == is_taken(code, @fares)
+
+  @fares.any(fare => fare.code == code)
+}
+
+spec fn is_taken(code: Str, fares: [Fare]) -> Bool {
+  any fare in fares { fare.code == code }
+}
 
 // Puts a fare on sale, in place of the one whose code is `replacing` if that's still there.
 pub fn Desk.file(edit self, fare: Fare, today: Day, replacing: Text? = none) {
-  claim if succeeds { can_be_used(fare, today) and @fares.has(fare) }
+  spec is_code_free = fare.code == replacing or not is_taken(fare.code, old @fares)
+  claim succeeds == (can_be_used(fare, today) and fare.code != "" and is_code_free)
+  claim if succeeds { @fares.has(fare) }
+  claim if succeeds and replacing is none { @fares == old @fares + [fare] }
   claim if fails { identical(self, old self) }
   claim identical(@approvals, old @approvals)
   claim every other in old @fares { other.code == replacing or @fares.has(other) }
+  claim if succeeds {
+    every kept in @fares {
+      kept == fare or (kept.code != replacing and (old @fares).has(kept))
+    }
+  }
 
   if fare.code.is_empty() { fail Refusal.no_code }
   if fare.code != replacing and @has_code(fare.code) { fail Refusal.code_taken }
@@ -54,23 +71,41 @@ pub fn Desk.file(edit self, fare: Fare, today: Day, replacing: Text? = none) {
 
 pub fn Desk.withdraw(edit self, code: Str) {
   claim not @has_code(code)
+  claim every fare: Fare {
+    @fares.has(fare) == ((old @fares).has(fare) and fare.code != code)
+  }
+
+  claim identical(@approvals, old @approvals)
 
   if @fares.find_where(fare => fare.code == code) is some(at) { _ = @fares.remove(at) }
 }
 
 // Undoes a withdrawal, even of a fare whose season has ended since it was filed.
 pub fn Desk.put_back(edit self, fare: Fare) {
+  claim fails == is_taken(fare.code, old @fares)
+  claim if fails { identical(self, old self) } else { @fares == old @fares + [fare] }
+  claim identical(@approvals, old @approvals)
+
   if @has_code(fare.code) { fail Refusal.code_taken }
   @fares.push(fare)
 }
 
 pub fn Desk.approve(edit self, fare: Fare, signature: Signature) {
+  claim succeeds == every refusal: Refusal { not is_ground(refusal, fare, old @fares, signature) }
+  claim if fails refusal { is_ground(refusal, fare, old @fares, signature) }
+
+  // These are the harms that the form is there to stop, whatever the grounds come to be.
   claim if not can_be_used(fare, signature.on) { fails }
+  claim if attracts(:business, fare, old @fares, signature.on) and signature.reason.is_blank() {
+    fails
+  }
+
   claim if supersedes_any(fare, old @fares, signature.on) and signature.reason.is_blank() { fails }
+
   claim if fails { identical(self, old self) }
   claim if succeeds {
     approval = Approval { route: @route, fare, existing: old @fares, signature }
-    @fares.has(fare) and @approvals == old @approvals + [approval]
+    @fares == old @fares + [fare] and @approvals == old @approvals + [approval]
   }
 
   verdict = review(fare, @fares, signature.on).verdict()
@@ -80,4 +115,14 @@ pub fn Desk.approve(edit self, fare: Fare, signature: Signature) {
   approval = Approval { route: @route, fare, existing: @fares, signature }
   @file(fare, signature.on)
   @approvals.push(approval)
+}
+
+spec fn is_ground(refusal: Refusal, fare: Fare, existing: [Fare], signature: Signature) -> Bool {
+  match refusal {
+    :no_code => fare.code == ""
+    :code_taken => is_taken(fare.code, existing)
+    :blocked => not can_be_used(fare, signature.on)
+    :no_name => signature.by.is_blank()
+    :no_reason => signature.reason.is_blank() and takes_a_reason(fare, existing, signature.on)
+  }
 }

@@ -1,6 +1,8 @@
 // Gathers everything that's known about a proposed fare, and gives the verdict.
-import ./comparison { Comparison, Proposal, covers }
-import ./contradictions { Deadlock, EmptyTerm, deadlocks, empty_terms, is_deadlock }
+import ./comparison { Comparison, Proposal, covers, makes_pointless }
+import ./contradictions {
+  Deadlock, EmptyTerm, deadlocks, empty_terms, has_an_empty_term, is_deadlock, is_empty_term,
+}
 import ./days { Day, Trip }
 import ./fares { Fare }
 import ./offers { Offer, cheapest_first, is_made_from }
@@ -17,56 +19,34 @@ pub type Verdict = blocked | needs_reason | clear
 // Whoever approves a fare in spite of one of these has to say why.
 pub type Concern = pointless | business_switches | no_vacationers | replaces_a_fare | empty_terms
 
-pub data Review {
-  fare: Fare,
-  today: Day,
-  usable_dates: Int,
-  deadlocks: List<Deadlock>,
-  empty_terms: List<EmptyTerm>,
-  comparisons: List<Comparison>,
-  rival_count: Int,
-  is_pointless: Bool,
-  business: Share,
-  vacation: Share,
-  responses: List<Response>,
+// Only this file can make a Review, so whatever words or draws one can rely on its claims.
+pub type Review {
+  pub readonly fare: Fare,
+  pub readonly existing: List<Fare>,
+  pub readonly today: Day,
+  pub readonly usable_dates: Int,
+  pub readonly deadlocks: List<Deadlock>,
+  pub readonly empty_terms: List<EmptyTerm>,
+  pub readonly comparisons: List<Comparison>,
+  pub readonly rival_count: Int,
+  pub readonly is_pointless: Bool,
+  pub readonly business: Share,
+  pub readonly vacation: Share,
+  pub readonly responses: List<Response>,
 }
+  claim @deadlocks.is_empty() == can_be_used(@fare, @today)
+  claim every found in @deadlocks { is_deadlock(found.restrictions, @fare, @today) }
+  claim @empty_terms.is_empty() == not has_an_empty_term(@fare, @today)
+  claim every term in @empty_terms { is_empty_term(term, @fare, @today) }
+  claim are_the_comparisons(@comparisons, @fare, @existing, @today)
+  claim @is_pointless == adds_nothing(@fare, @existing, @today)
+  claim (@business.taken > 0) == attracts(:business, @fare, @existing, @today)
+  claim (@vacation.taken == 0) == not attracts(:vacation, @fare, @existing, @today)
+  claim @responses.map(found => found.traveler) == Traveler.all
+  claim every found in @responses { is_true_of(found, @fare, @existing, @today) }
 
 pub fn review(fare: Fare, existing: [Fare], today: Day) -> Review {
-  spec proposed = Offer.single(fare)
-  spec window = Window { season: fare.season, today }
-  claim result.fare == fare and result.today == today
-  claim (result.verdict() == :blocked) == not can_be_used(fare, today)
-  claim every found in result.deadlocks { is_deadlock(found.restrictions, fare, today) }
-
-  // The comparisons are with the existing offers that share a trip, and with nothing else.
-  claim every found in result.comparisons {
-    is_made_from(found.rival, existing)
-      and found.example.proposed == proposed
-      and found.window == window
-  }
-
-  claim every rival: Offer {
-    if is_made_from(rival, existing) and shares_a_trip(proposed, rival, window) {
-      any found in result.comparisons { found.rival == rival }
-    }
-  }
-
-  claim if supersedes_any(fare, existing, today) { result.verdict() != :clear }
-
-  // Nothing is called pointless on account of a fare with worse refund terms.
-  claim every found in result.replaced() { refund_terms_are_no_worse(:single(fare), found.rival) }
-  claim every found in result.comparisons {
-    if found.standing is :dearer(:in_every_way) | :same_price(:rival_covers) {
-      refund_terms_are_no_worse(found.rival, :single(fare))
-    }
-  }
-
-  claim result.is_pointless == adds_nothing(fare, existing, today)
-
-  claim (result.business.taken > 0) == attracts(:business, fare, existing, today)
-  claim (result.vacation.taken == 0) == not attracts(:vacation, fare, existing, today)
-  claim result.responses.map(found => found.traveler) == Traveler.all
-  claim every found in result.responses { is_true_of(found, fare, existing, today) }
+  claim result.fare == fare and result.existing == existing and result.today == today
 
   proposal = Proposal(fare, today)
   rivals = cheapest_first(existing)
@@ -74,6 +54,7 @@ pub fn review(fare: Fare, existing: [Fare], today: Day) -> Review {
   proof samples_tell_who_switches(sampled, rivals, fare, existing, today)
   Review {
     fare,
+    existing,
     today,
     usable_dates: proposal.trips.size,
     deadlocks: deadlocks(fare, today),
@@ -106,6 +87,36 @@ fn compare_all(proposal: Proposal, rivals: [Offer]) -> List<Comparison> {
   }
 
   comparisons
+}
+
+// There's a comparison with each existing offer that shares a trip, and with nothing else.
+spec fn are_the_comparisons(all: [Comparison], fare: Fare, existing: [Fare], today: Day) -> Bool {
+  (proposed, window) = (Offer.single(fare), Window { season: fare.season, today })
+  are_real = every found in all {
+    is_made_from(found.rival, existing)
+      and found.example.proposed == proposed
+      and found.window == window
+  }
+
+  are_real and every rival: Offer {
+    if is_made_from(rival, existing) and shares_a_trip(proposed, rival, window) {
+      any found in all { found.rival == rival }
+    }
+  }
+}
+
+pub spec fn applies(concern: Concern, fare: Fare, existing: [Fare], today: Day) -> Bool {
+  match concern {
+    :pointless => adds_nothing(fare, existing, today)
+    :business_switches => attracts(:business, fare, existing, today)
+    :no_vacationers => not attracts(:vacation, fare, existing, today)
+    :replaces_a_fare => replaces_any(fare, existing, today)
+    :empty_terms => has_an_empty_term(fare, today)
+  }
+}
+
+pub spec fn takes_a_reason(fare: Fare, existing: [Fare], today: Day) -> Bool {
+  any concern: Concern { applies(concern, fare, existing, today) }
 }
 
 // A traveler has an example just if they'd switch. It's a trip for which they'd buy the fare, and
@@ -159,12 +170,40 @@ pub spec fn supersedes_any(fare: Fare, existing: [Fare], today: Day) -> Bool {
   }
 }
 
+spec fn replaces_any(fare: Fare, existing: [Fare], today: Day) -> Bool {
+  (proposed, window) = (Offer.single(fare), Window { season: fare.season, today })
+  any rival: Offer {
+    is_made_from(rival, existing)
+      and shares_a_trip(proposed, rival, window)
+      and makes_pointless(proposed, rival, window)
+  }
+}
+
+// If the two cover each other at the same price, it's the proposal that's pointless.
+proof fn superseding_takes_a_reason(fare: Fare, existing: [Fare], today: Day) {
+  require supersedes_any(fare, existing, today)
+  claim applies(:replaces_a_fare, fare, existing, today)
+    or applies(:pointless, fare, existing, today)
+}
+
 pub fn Review.verdict(self) -> Verdict {
+  claim (result == :blocked) == not can_be_used(@fare, @today)
+  claim result == :blocked or (result == :needs_reason) == takes_a_reason(@fare, @existing, @today)
+  claim if supersedes_any(@fare, @existing, @today) { result != :clear } by {
+    superseding_takes_a_reason(@fare, @existing, @today)
+  }
+
   if not @deadlocks.is_empty() { return :blocked }
   if @concerns().is_empty() { :clear } else { :needs_reason }
 }
 
 pub fn Review.concerns(self) -> List<Concern> {
+  claim every concern: Concern {
+    result.has(concern) == applies(concern, @fare, @existing, @today)
+  }
+
+  claim result.is_empty() == not takes_a_reason(@fare, @existing, @today)
+
   Concern.all.filter(concern => match concern {
     :pointless => @is_pointless
     :business_switches => @business.taken > 0
@@ -175,10 +214,26 @@ pub fn Review.concerns(self) -> List<Concern> {
 }
 
 pub fn Review.undercut(self) -> List<Comparison> {
+  claim result
+    == @comparisons.filter(found => cents_paid(found.example.proposed) < cents_paid(found.rival))
+
   @comparisons.filter(found => found.standing is :cheaper(_))
 }
 
 pub fn Review.replaced(self) -> List<Comparison> {
+  claim result == @comparisons.filter(
+    found => makes_pointless(found.example.proposed, found.rival, found.window)
+  )
+  claim result.is_empty() == not replaces_any(@fare, @existing, @today)
+
+  // Nothing is called pointless on account of a fare with worse refund terms.
+  claim every found in result { refund_terms_are_no_worse(:single(@fare), found.rival) }
+
+  // This step makes the proof quicker and steadier.
+  prove replaces_any(@fare, @existing, @today) == any found in @comparisons {
+    makes_pointless(found.example.proposed, found.rival, found.window)
+  }
+
   @comparisons.filter(
     found => found.standing is :cheaper(:in_every_way) | :same_price(:proposal_covers)
   )

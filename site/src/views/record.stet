@@ -8,7 +8,7 @@ import ../wording { money }
 import ./comparisons { Comparisons }
 import ./ticket { Ticket }
 
-pub view RecordSheet(route: Str, review: Review, existing: [Fare], children: view()) {
+pub view RecordSheet(route: Str, review: Review, children: view()) {
   live offer = Offer.single(review.fare)
 
   <article class="record">
@@ -26,7 +26,7 @@ pub view RecordSheet(route: Str, review: Review, existing: [Fare], children: vie
       <Rivals review={review}/>
       <Switchers responses={review.responses}/>
     }
-    <ComparedWith existing={existing}/>
+    <ComparedWith existing={review.existing}/>
   </article>
 }
 

@@ -101,7 +101,7 @@ view SignedRecord(approval: Approval, on.close) {
 
   <dialog.Dialog class="sheet-dialog" aria-label="Signed record" on.close={on.close()}>
     <div class="sheet-body" tabindex="0" autofocus>
-      <RecordSheet route={approval.route} review={@reviewed} existing={approval.existing}>
+      <RecordSheet route={approval.route} review={@reviewed}>
         <ApprovedStamp/>
         <p class="signature">
           "Approved by " <b>{@signature.by}</b> " on {wording.date(@signature.on)}."

@@ -25,7 +25,7 @@ pub view SigningDialog(review: Review, on.close, on.approve) {
 
   <dialog.Dialog class="sheet-dialog" aria-label="Approval record" on.close={on.close()}>
     <div class="sheet-body" tabindex="0" autofocus>
-      <RecordSheet route={state.desk.route} review={review} existing={state.desk.fares}>
+      <RecordSheet route={state.desk.route} review={review}>
         <Stamp verdict={review.verdict()}/>
       </RecordSheet>
     </div>
