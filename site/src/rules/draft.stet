@@ -1,6 +1,7 @@
 // What has been typed into a fare's form so far, and how it's read as a fare.
 import json { Json }
 import time { Date }
+import unicode
 import ./days { Span, Weekdays, every_day }
 import ./fares { Amount, DayCount, Fare, Kind, Refund, Season, Stay, Usd }
 
@@ -62,8 +63,8 @@ pub fn Draft.fare(self) -> Fare? {
   var blackouts = List<Span>()
   for dates in @blackouts { blackouts.push(try dates.blackout()) }
   Fare {
-    code: @code.trim().upper_ascii(),
-    name: @name.trim(),
+    code: unicode.trim(@code).upper_ascii(),
+    name: unicode.trim(@name),
     kind: @kind,
     price: try read_amount(@price),
     season: try Season.of(try @season.span()),
@@ -93,11 +94,15 @@ fn Draft.read_refund(self) -> Refund? {
   }
 }
 
-// A comma may only stand before three digits, so "289,50" is refused and not read as $28,950.
+// A comma may only mark the thousands, so "289,50" is refused and not read as $28,950. Nor is "2e2"
+// read as $200.
 fn read_amount(typed: Str) -> Amount? {
   number = typed.trim().strip_prefix("$") else typed.trim()
-  if number.cut(',') is (_, some(rest)) and rest.cut('.').0.size != 3 { return none }
-  if number.count(",") > 1 { return none }
+  if number.has('e') or number.has('E') { return none }
+  if number.cut(',') is (thousands, some(rest)) {
+    if (try thousands.to_int()) < 1 or rest.cut('.').0.size != 3 or rest.has(',') { return none }
+  }
+
   Amount.of(try Usd.read(number.replace(",", "")))
 }
 

@@ -40,3 +40,12 @@ test "a blank maximum stay is no limit, but 0 is a day trip" {
   expect Draft { ..filled(), max_nights: "0" }.fare()?.stay == Stay { max_nights: 0 }
   expect Draft { ..filled(), max_nights: "1.5" }.problems() == [:max_nights]
 }
+
+test "a stray letter or comma in a price is refused, and not read as another price" {
+  expect read_amount(each("2e2", "2E2", "2,5e1", "0,500", ",289", "1.5,000", "1.,000")) is none
+}
+
+test "a code that's pasted with a no-break space is the same code" {
+  expect Draft { ..filled(), code: "\u{a0}flex\u{a0}" }.fare()?.code == "FLEX"
+  expect Draft { ..filled(), code: "\u{a0}" }.fare()?.code == ""
+}
