@@ -88,6 +88,35 @@ test "blackouts count, and the right one is removed" {
   expect tab.value("Blackout 1 starts") == "2027-07-02" and trips_taken(tab) == ["139", "89"]
 }
 
+test "each field of the form reaches the fare, and a suggestion loses none of them" {
+  tab = open_tab("/")
+  tab.type("Price, $", "$1,180.50")
+  tab.type("Season starts", "2027-06-07")
+  tab.type("Season ends", "2027-08-20")
+  tab.click("Leave on Sunday")
+  tab.click("Return on Monday")
+  tab.click("Add blackout dates")
+  tab.type("Blackout 1 starts", "2027-07-02")
+  tab.type("Blackout 1 ends", "2027-07-05")
+  tab.type("Days ahead", "5")
+  tab.type("Min. nights", "3")
+  tab.type("Max. nights", "17")
+  tab.type("Refund terms", "less_fee")
+  tab.type("Fee, $", "40.25")
+  opening = "Round trip · Jun 7 – Aug 20, 2027 · Out Mon–Sat; home Tue–Sun · Book 5 days ahead"
+  ending = "No flights Jul 2 – Jul 5, 2027 · Refundable less $40.25"
+  tab.click("Open the approval record")
+  expect tab.texts(css(".record h2")) == ["SUNNY · Beach Escape · $1,180.50"]
+  expect tab.texts(css(".record .terms")) == ["{opening} · 3 to 17 nights · {ending}"]
+  tab.click("Back to the form")
+  tab.type("Price, $", "280.05")
+  tab.click(css(".advice b", text: "Require a Saturday night"))
+  tab.click("Open the approval record")
+  expect tab.texts(css(".record h2")) == ["SUNNY · Beach Escape · $280.05"]
+  expect tab.texts(css(".record .terms"))
+    == ["{opening} · 3 to 17 nights over a Saturday night · {ending}"]
+}
+
 test "a half-filled form outlasts a reload" {
   tab = open_tab("/")
   tab.type("Price, $", "")

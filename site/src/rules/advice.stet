@@ -1,7 +1,8 @@
 // Suggests one change at a time that would keep business travelers off a fare.
-import ./days { Day, Weekday }
+import ./days { Day, Trip, Weekday }
 import ./fares { DayCount, Fare }
 import ./offers { on_sale }
+import ./rulebook { satisfies }
 import ./search { Window }
 import ./switching { Share, samples, share }
 
@@ -24,6 +25,11 @@ const families: List<List<Change>> = [
 ]
 
 pub fn Change.apply(self, fare: Fare) -> Fare {
+  // Following a suggestion never opens the fare to a trip that it kept out.
+  claim every trip: Trip {
+    if satisfies(trip, :single(result)) { satisfies(trip, :single(fare)) }
+  }
+
   var changed = fare
   match self {
     :require_saturday => changed.stay.needs_saturday = true

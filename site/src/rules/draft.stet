@@ -60,6 +60,12 @@ pub fn Draft.problems(self) -> List<Problem> {
 // It's none if there are problems. Restrictions that contradict each other aren't among those,
 // since explaining them is the review's job.
 pub fn Draft.fare(self) -> Fare? {
+  claim (result is none) == not @problems().is_empty()
+  claim if result is some(fare) { @says(fare) }
+  claim every fare: Fare {
+    if @says(fare) { result is not none }
+  }
+
   var blackouts = List<Span>()
   for dates in @blackouts { blackouts.push(try dates.blackout()) }
   Fare {
@@ -75,6 +81,43 @@ pub fn Draft.fare(self) -> Fare? {
     stay: try @read_stay(),
     refund: try @read_refund(),
   }
+}
+
+// The fare has each term that was filled in, and no other.
+spec fn Draft.says(self, fare: Fare) -> Bool {
+  @says_restrictions(fare) and read_amount(@price) == fare.price and match fare.refund {
+    :nonrefundable => @refund == :nonrefundable
+    :less_fee(fee) => @refund == :less_fee and read_amount(@fee) == fee
+    :in_full => @refund == :in_full
+  }
+}
+
+spec fn Draft.says_restrictions(self, fare: Fare) -> Bool {
+  fare.kind == @kind
+    and @season.say(fare.season)
+    and fare.blackouts.size == @blackouts.size
+    and (every at, span in fare.blackouts { @blackouts[at].say(span) and span.first <= span.last })
+    and fare.out_days == @out_days
+    and fare.home_days == @home_days
+    and says_count(@advance_days, fare.advance_days)
+    and if @kind == :one_way { fare.stay == Stay {} } else { @says_stay(fare.stay) }
+}
+
+spec fn Draft.says_stay(self, stay: Stay) -> Bool {
+  says_count(@min_nights, stay.min_nights)
+    and stay.needs_saturday == @needs_saturday
+    and match stay.max_nights {
+      none => @max_nights.is_blank()
+      some(most) => not @max_nights.is_blank() and says_count(@max_nights, most)
+    }
+}
+
+spec fn says_count(typed: Str, count: Int) -> Bool {
+  if typed.is_blank() { count == 0 } else { parsed_int(typed.trim()) == count }
+}
+
+spec fn Dates.say(self, span: Span) -> Bool {
+  @first == Date.from_day_number(span.first) and @last == Date.from_day_number(span.last)
 }
 
 fn Draft.read_stay(self) -> Stay? {
@@ -97,6 +140,10 @@ fn Draft.read_refund(self) -> Refund? {
 // A comma may only mark the thousands, so "289,50" is refused and not read as $28,950. Nor is "2e2"
 // read as $200.
 fn read_amount(typed: Str) -> Amount? {
+  claim every amount: Amount {
+    if typed == "{amount}" { result == amount }
+  }
+
   number = typed.trim().strip_prefix("$") else typed.trim()
   if number.has('e') or number.has('E') { return none }
   if number.cut(',') is (thousands, some(rest)) {
@@ -124,6 +171,11 @@ pub fn Dates.of(span: Span) -> Dates {
 }
 
 pub fn Draft.of(fare: Fare) -> Draft {
+  spec has_no_unused_stay = fare.kind == :round_trip or fare.stay == Stay {}
+  claim if has_no_unused_stay and fare.blackouts.all(span => span.first <= span.last) {
+    result.says_restrictions(fare)
+  }
+
   Draft {
     code: fare.code,
     name: fare.name,
@@ -149,5 +201,7 @@ pub fn Draft.of(fare: Fare) -> Draft {
 fn write_amount(amount: Amount) -> Text { "{amount}".replace(".00", "") }
 
 fn write_count(count: DayCount) -> Text {
+  claim says_count(result, count)
+
   if count == 0 { "" } else { "{count}" }
 }

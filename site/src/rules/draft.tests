@@ -49,3 +49,11 @@ test "a code that's pasted with a no-break space is the same code" {
   expect Draft { ..filled(), code: "\u{a0}flex\u{a0}" }.fare()?.code == "FLEX"
   expect Draft { ..filled(), code: "\u{a0}" }.fare()?.code == ""
 }
+
+test "every price in whole dollars is read as it's written, and comes back from its form" {
+  for dollars in 1..=99_999 {
+    amount = Usd.units(100 * dollars)
+    expect read_amount("{dollars}") == amount and read_amount("${dollars.with_commas()}") == amount
+    expect write_amount(amount) == "{dollars}"
+  }
+}

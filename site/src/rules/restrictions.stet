@@ -31,6 +31,13 @@ pub fn keeping(fare: Fare, kept: [Restriction]) -> Fare {
 }
 
 pub fn without(fare: Fare, dropped: Restriction) -> Fare {
+  claim every trip: Trip {
+    every it: Restriction {
+      is_gone = it == dropped and it != :season
+      meets(trip, :single(result), it) == (is_gone or meets(trip, :single(fare), it))
+    }
+  }
+
   keeping(fare, Restriction.all.filter(other => other != dropped))
 }
 
