@@ -1,6 +1,6 @@
 // Puts what a review found into sentences, for the screen and for the approval record.
 import ./rules/advice { Change }
-import ./rules/comparison { Comparison, Lead, Standing }
+import ./rules/comparison { Comparison, Lead, covers, is_no_dearer_and_covers, makes_pointless }
 import ./rules/offers { Offer }
 import ./rules/switching { Response, Share }
 import ./rules/travelers { Purpose, Traveler }
@@ -9,10 +9,25 @@ import ./rules/days { Day }
 import ./rules/desk { Refusal }
 import ./rules/fares { Fare }
 import ./rules/restrictions { Restriction }
-import ./rules/review { Concern, Review, Verdict }
+import ./rules/review { Concern, Review, Verdict, applies, takes_a_reason }
+import ./rules/rulebook { cents_paid, refund_terms_are_no_worse }
+import ./rules/search { can_be_used }
 import ./wording { and_list, money }
 
 pub fn headline(review: Review) -> Text {
+  spec is_usable = can_be_used(review.fare, review.today)
+  claim (result == "No trip can use this fare") == not is_usable
+  claim (result == "Only vacationers in the sample would buy this fare")
+    == (is_usable and not takes_a_reason(review.fare, review.existing, review.today))
+  claim if result == "Existing fares make this one pointless" { has(review, :pointless) }
+  claim if result == "Business travelers would buy this fare" { has(review, :business_switches) }
+  claim if result == "No sample vacationer would buy this fare" { has(review, :no_vacationers) }
+  claim if result == "This fare makes another pointless" { has(review, :replaces_a_fare) }
+  claim if result == "Some of this fare's terms contradict the rest" { has(review, :empty_terms) }
+  claim if is_usable and has(review, :business_switches) and not has(review, :pointless) {
+    result == "Business travelers would buy this fare"
+  }
+
   if review.verdict() == :blocked { return "No trip can use this fare" }
   first = review.concerns().first() else return "Only vacationers in the sample would buy this fare"
   match first {
@@ -22,6 +37,10 @@ pub fn headline(review: Review) -> Text {
     :replaces_a_fare => "This fare makes another pointless"
     :empty_terms => "Some of this fare's terms contradict the rest"
   }
+}
+
+spec fn has(review: Review, raised: Concern) -> Bool {
+  applies(raised, review.fare, review.existing, review.today)
 }
 
 pub fn concern(review: Review, raised: Concern) -> Text {
@@ -154,8 +173,28 @@ pub fn coverage(review: Review) -> Text {
 }
 
 // The badge is about the existing offer.
-pub fn standing(found: Standing) -> Str {
-  match found {
+pub fn badge(found: Comparison) -> Str {
+  spec proposed = found.example.proposed
+  spec rival = found.rival
+  spec saving = cents_paid(rival) - cents_paid(proposed)
+  claim result
+    == if is_no_dearer_and_covers(rival, proposed, found.window) {
+      "Makes the new fare pointless"
+    } else if is_no_dearer_and_covers(proposed, rival, found.window) {
+      "Made pointless"
+    } else if saving > 0 {
+      if refund_terms_are_no_worse(proposed, rival) { "Undercut" } else { "Undercut on price only" }
+    } else if saving < 0 {
+      if refund_terms_are_no_worse(rival, proposed) {
+        "Beats the new fare"
+      } else {
+        "Cheaper, with weaker refunds"
+      }
+    } else {
+      "Same price"
+    }
+
+  match found.standing {
     :cheaper(:in_every_way) | :same_price(:proposal_covers) => "Made pointless"
     :cheaper(:on_some_trips(_)) => "Undercut"
     :cheaper(:on_price_alone) => "Undercut on price only"

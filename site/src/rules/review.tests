@@ -174,7 +174,7 @@ test "what's called pointless matches the model, at the same price and a cent ei
 
     found = review(fare, existing, march(0))
     listed = found.comparisons.first() else continue
-    badge = findings.standing(listed.standing)
+    badge = findings.badge(listed)
     match model_badge(fare, rival) {
       some(expected) => expect badge == expected and found.verdict() == :needs_reason
       none =>

@@ -25,7 +25,7 @@ pub view Comparisons(comparisons: [Comparison]) {
           <p class="rival">
             <code>{wording.code(found.rival)}</code>
             <b>{wording.name(found.rival)}</b>
-            <span class="badge {tone(found.standing)}">{findings.standing(found.standing)}</span>
+            <span class="badge {tone(found.standing)}">{findings.badge(found)}</span>
           </p>
           <p class="finding">{findings.comparison(found)}</p>
         </div>
