@@ -1,17 +1,19 @@
 // Puts what a review found into sentences, for the screen and for the approval record.
 import ./rules/advice { Change }
-import ./rules/comparison { Comparison, Lead, covers, is_no_dearer_and_covers, makes_pointless }
+import ./rules/comparison {
+  Comparison, Lead, is_better_in_every_way, is_no_dearer_and_covers, makes_pointless,
+}
 import ./rules/offers { Offer }
 import ./rules/switching { Response, Share }
 import ./rules/travelers { Purpose, Traveler }
 import ./rules/contradictions { Deadlock, EmptyTerm }
 import ./rules/days { Day }
 import ./rules/desk { Refusal }
-import ./rules/fares { Fare }
+import ./rules/fares { Fare, is_in_capitals }
 import ./rules/restrictions { Restriction }
 import ./rules/review { Concern, Review, Verdict, applies, takes_a_reason }
-import ./rules/rulebook { cents_paid, refund_terms_are_no_worse }
-import ./rules/search { can_be_used }
+import ./rules/rulebook { cents_paid, each_ticket, refund_terms_are_no_worse }
+import ./rules/search { Window, can_be_used }
 import ./wording { and_list, money }
 
 pub fn headline(review: Review) -> Text {
@@ -56,18 +58,34 @@ pub fn concern(review: Review, raised: Concern) -> Text {
 
 // Only a cheaper fare is called better in every way, so those at the same price are named apart.
 fn replacement(replaced: [Comparison]) -> Text {
+  proved require every found in replaced {
+    makes_pointless(found.example.proposed, found.rival, found.window)
+  }
+
   dearer = replaced.filter(found => found.standing is :cheaper(_))
   equal = replaced.filter(found => found.standing is :same_price(_))
   var sentences = List<Text>()
-  if not dearer.is_empty() {
-    sentences.push("For trips in its season, it's better in every way than {rival_codes(dearer)}.")
-  }
+  if not dearer.is_empty() { sentences.push(better_than(dearer)) }
 
-  if not equal.is_empty() {
-    sentences.push("At the same price, it makes {rival_codes(equal)} pointless this season.")
-  }
-
+  if not equal.is_empty() { sentences.push(as_cheap_as(equal)) }
   sentences.join(" ")
+}
+
+fn better_than(dearer: [Comparison]) -> Text {
+  proved require every found in dearer {
+    is_better_in_every_way(found.example.proposed, found.rival, found.window)
+  }
+
+  "For trips in its season, it's better in every way than {rival_codes(dearer)}."
+}
+
+fn as_cheap_as(equal: [Comparison]) -> Text {
+  proved require every found in equal {
+    cents_paid(found.example.proposed) == cents_paid(found.rival)
+      and makes_pointless(found.example.proposed, found.rival, found.window)
+  }
+
+  "At the same price, it makes {rival_codes(equal)} pointless this season."
 }
 
 fn rival_codes(comparisons: [Comparison]) -> Text {
@@ -206,6 +224,19 @@ pub fn badge(found: Comparison) -> Str {
 }
 
 pub fn comparison(found: Comparison) -> Text {
+  spec new = found.example.proposed
+  claim if cents_paid(new) < cents_paid(found.rival) {
+    is_fair_to(result, new, found.rival, found.window)
+  }
+
+  claim if cents_paid(new) > cents_paid(found.rival) {
+    is_fair_to(result, found.rival, new, found.window)
+  }
+
+  claim if cents_paid(new) == cents_paid(found.rival) and are_in_capitals(new, found.rival) {
+    result.starts_with("Both cost ") and not result.contains("better in every way")
+  }
+
   (proposed, rival) = (found.example.proposed, found.rival)
   pairs = if found.shared_dates == 1 { "pair" } else { "pairs" }
   dates = "{found.shared_dates.with_commas()} {pairs} of dates"
@@ -223,7 +254,32 @@ pub fn comparison(found: Comparison) -> Text {
   }
 }
 
+// The sentence is about the cheaper offer, and says no more for it than is true.
+spec fn is_fair_to(sentence: [u8], cheaper: Offer, dearer: Offer, window: Window) -> Bool {
+  sentence.starts_with("{wording.code(cheaper)} is ")
+    and if are_in_capitals(cheaper, dearer) {
+      sentence.contains("better in every way") == is_better_in_every_way(cheaper, dearer, window)
+        and sentence.contains("no worse") == refund_terms_are_no_worse(cheaper, dearer)
+    }
+}
+
+// A code is put into sentences, so one in small letters could spell anything. The form allows none.
+spec fn are_in_capitals(first: Offer, second: Offer) -> Bool {
+  each_ticket(first, fare => is_in_capitals(fare.code))
+    and each_ticket(second, fare => is_in_capitals(fare.code))
+}
+
+// The proofs rule out "way" and "worse" by their first two letters. So in a sentence that must not
+// have those words, any other word with "wa" or "wo" takes a new proof.
+spec fn has_no_w_before(letter: u8, text: [u8]) -> Bool {
+  every at in 0..text.size {
+    if text[at] == 'w' { at + 1 < text.size and text[at + 1] != letter }
+  }
+}
+
 fn covering(offer: Offer, other: Offer) -> Text {
+  claim if are_in_capitals(offer, other) { has_no_w_before('a', result) }
+
   (winner, loser) = (wording.code(offer), wording.code(other))
   "{winner} covers {loser} this season: {why_it_covers(loser)}"
 }
@@ -233,6 +289,15 @@ fn why_it_covers(loser: Str) -> Text {
 }
 
 fn advantage(lead: Lead, cheaper: Offer, dearer: Offer, dates: Str) -> Text {
+  proved require not dates.has('w')
+  claim result.starts_with("{wording.code(cheaper)} is ")
+  claim if lead == :in_every_way { result.contains("better in every way") }
+  claim if lead != :on_price_alone { result.contains("no worse") }
+  claim if are_in_capitals(cheaper, dearer) {
+    (lead == :in_every_way or has_no_w_before('a', result))
+      and (lead != :on_price_alone or has_no_w_before('o', result))
+  }
+
   (winner, loser) = (wording.code(cheaper), wording.code(dearer))
   saving = "{winner} is {money(dearer.price() - cheaper.price())} less on {dates}"
   match lead {

@@ -1,10 +1,13 @@
-// Puts dates, money and a fare's terms into words.
+// Puts dates, money and a fare's terms into words. The claims about the letter w let findings.stet
+// prove that "better in every way" and "no worse" can't get into a sentence from here.
 import time { Date }
 import ./rules/days { Day, Span, Trip, Weekdays, weekday }
 import ./rules/fares { Fare, Refund, Stay, Usd }
 import ./rules/offers { Offer }
 
 pub fn money(amount: Usd) -> Text {
+  claim not result.has('w')
+
   (dollars, cents) = (amount.units / 100, amount.units % 100)
   if cents == 0 {
     "${dollars.with_commas()}"
@@ -42,6 +45,8 @@ pub fn ahead(count: Int) -> Text {
 }
 
 pub fn and_list(items: [Text]) -> Text {
+  claim if items.all(item => not item.has('w')) { not result.has('w') }
+
   if items.size < 2 { return items.join("") }
   "{items[..items.size - 1].join(", ")} and {items[items.size - 1]}"
 }
@@ -113,6 +118,8 @@ pub fn name(offer: Offer) -> Text {
 }
 
 pub fn refunds(offer: Offer) -> Text {
+  claim not result.has('w') and not result.has('W')
+
   match offer {
     :single(fare) => refund(fare.refund)
     :pair(out, home) if out.refund != home.refund => "{refund(out.refund)} + {refund(home.refund)}"

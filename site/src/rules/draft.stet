@@ -3,7 +3,7 @@ import json { Json }
 import time { Date }
 import unicode
 import ./days { Span, Weekdays, every_day }
-import ./fares { Amount, DayCount, Fare, Kind, Refund, Season, Stay, Usd }
+import ./fares { Amount, DayCount, Fare, Kind, Refund, Season, Stay, Usd, is_in_capitals }
 
 pub table RefundChoice | title: Str {
   nonrefundable        | "Nonrefundable"
@@ -61,7 +61,7 @@ pub fn Draft.problems(self) -> List<Problem> {
 // since explaining them is the review's job.
 pub fn Draft.fare(self) -> Fare? {
   claim (result is none) == not @problems().is_empty()
-  claim if result is some(fare) { @says(fare) }
+  claim if result is some(fare) { @says(fare) and is_in_capitals(fare.code) }
   claim every fare: Fare {
     if @says(fare) { result is not none }
   }

@@ -37,6 +37,10 @@ pub data Fare is Json {
   refund: Refund = :nonrefundable,
 }
 
+pub spec fn is_in_capitals(code: Str) -> Bool {
+  every letter in code.bytes { not 'a' <= letter <= 'z' }
+}
+
 pub type Leg = out | home
 
 pub fn Fare.weekdays(self, leg: Leg) -> Weekdays {
