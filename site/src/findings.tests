@@ -19,3 +19,30 @@ test "a blocked fare is explained in its own numbers" {
   expect explain(Fare { ..fare, home_days: Weekdays.only([]) })
     == ["No trip in the season can return with no return day ticked."]
 }
+
+test "blackouts and travel days are explained too" {
+  fare = round_trip("NEW", 300)
+  mondays = Weekdays.only([:monday])
+  expect explain(Fare { ..fare, blackouts: [span(1, 14), span(15, 28)] })
+    == ["No trip in the season can fly outside the blackout dates."]
+  expect explain(Fare { ..fare, out_days: Weekdays.only([]) })
+    == ["No trip in the season can leave with no departure day ticked."]
+  expect explain(Fare { ..fare, season: span(2, 7), home_days: mondays })
+    == ["No trip in the season can return Mon."]
+}
+
+// The proofs take the travelers as they're given, and a change to one rewrites the signed records.
+test "the sample travelers are who they were" {
+  expect Traveler.all.map(it => "{it.title}, on {it.purpose.name}. {habit(it)}") == [
+    "Executive, on business. Leaves Monday to Thursday, stays 0 or 1 night and books 2 days ahead. Only buys refundable tickets.",
+    "Sales rep, on business. Leaves Monday to Wednesday, stays 1 or 2 nights and books 7 days ahead.",
+    "Consultant, on business. Leaves on Monday, stays 3 or 4 nights and books 14 days ahead.",
+    "Conference speaker, on business. Leaves Monday to Tuesday, stays 3 nights and books 30 days ahead.",
+    "Field engineer, on business. Leaves on Monday, stays 11 nights and books 14 days ahead.",
+    "Last-minute friends, on vacation. Leaves on Friday, stays 2 nights and books 7 days ahead.",
+    "Weekend couple, on vacation. Leaves Thursday to Friday, stays 3 or 4 nights and books 21 days ahead.",
+    "Student, on vacation. Leaves on Tuesday, stays 3 nights and books 30 days ahead.",
+    "Family, on vacation. Leaves Friday to Sunday, stays 7 nights and books 60 days ahead.",
+    "Retirees, on vacation. Leaves Tuesday to Wednesday, stays 13 or 14 nights and books 45 days ahead.",
+  ]
+}

@@ -42,3 +42,10 @@ test "a trip that nothing else covers is taken, with no saving to show" {
   expect found.share == Share { taken: 4, trips: 4 } and found.top_saving is none
   expect found.example is some(example) and example.rival is none
 }
+
+test "the commonest deterrent comes first, though another is met sooner" {
+  // The blackout stops the consultant's first two trips, and the stay stops four of the eight.
+  fare = Fare { ..round_trip("NEW", 300), blackouts: [span(1, 1)], stay: Stay { max_nights: 3 } }
+  expect respond(:consultant, fare, []).deterrents
+    == [:restricted(:max_stay), :restricted(:blackout)]
+}

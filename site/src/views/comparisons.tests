@@ -192,3 +192,20 @@ test "a dearer fare and an equal one are named apart" {
     "For trips in its season, it's better in every way than MAIN. At the same price, it makes STAY pointless this season.",
   ]
 }
+
+test "a cheaper fare with worse refund terms doesn't beat the proposal, or make it pointless" {
+  tab = open_tab("/")
+  tab.type("Price, $", "600")
+  expect said_of(tab, "HALF + HALF") == [
+    "Makes the new fare pointless",
+    "HALF + HALF is $70 less on 2,204 pairs of dates, and better in every way this season: it allows every trip that SUNNY does, and its refund terms are no worse.",
+  ]
+  expect tab.count(css(".badge.danger")) == 1
+  tab.type("Refund terms", "in_full")
+  expect said_of(tab, "HALF + HALF") == [
+    "Cheaper, with weaker refunds",
+    "HALF + HALF is $70 less on 2,204 pairs of dates, but its refund terms fall short: nonrefundable, against fully refundable.",
+  ]
+  expect tab.count(css(".badge.danger")) == 0
+  expect not tab.screen().lower_ascii().contains("better in every way")
+}

@@ -1,4 +1,4 @@
-import test_tabs { BrowserTab, css, open_tab, role }
+import test_tabs { BrowserTab, css, open_tab, role, wait }
 
 with test_tabs
 
@@ -75,4 +75,73 @@ test "the record gives the existing fares' terms, so that its examples can be ch
   expect listed.size == 6
   expect listed[1]
     == "BIZ $640 Round trip · Mar 1, 2027 – Feb 29, 2028 · Book 3 days ahead · Refundable less $100"
+}
+
+// The sample proposal, with the two changes that leave it no finding.
+fn open_clear_fare() -> BrowserTab {
+  tab = open_tab("/")
+  tab.click("Must stay a Saturday night")
+  tab.click("Leave on Monday")
+  tab
+}
+
+fn sign_with_no_reason(tab: BrowserTab) {
+  tab.click("Open the approval record")
+  tab.type("Approved by", "Ada")
+  tab.click("Approve and put on sale")
+}
+
+const asks_for_a_reason = "Say why it should be approved in spite of the findings."
+
+test "a clear fare is approved with no reason, once it has a code" {
+  tab = open_clear_fare()
+  tab.type("Code", " ")
+  sign_with_no_reason(tab)
+  expect tab.texts(css(".refusal")) == ["Give the fare a code in its form."]
+  tab.click("Back to the form")
+  tab.type("Code", "new")
+  sign_with_no_reason(tab)
+  expect tab.texts(css(".signature")) == ["Approved by Ada on Mar 1, 2027."]
+}
+
+test "the record lists each term that the others contradict, and they take a reason" {
+  tab = open_clear_fare()
+  tab.click("Add blackout dates")
+  tab.type("Blackout 1 starts", "2027-05-30")
+  tab.type("Blackout 1 ends", "2027-05-31")
+  tab.type("Refund terms", "less_fee")
+  tab.type("Fee, $", "289")
+  sign_with_no_reason(tab)
+  expect tab.texts(css(".record .headline")) == ["Some of this fare's terms contradict the rest."]
+  expect tab.texts(css(".summary li"))[1..] == ["It has 2 terms that the others contradict."]
+  expect tab.texts(css(".contradictions li")) == [
+    "The blackout of May 30 – May 31, 2027 is outside the season.",
+    "The fare is sold as refundable, but the fee takes the whole $289.",
+  ]
+  expect tab.texts(css(".refusal")) == [asks_for_a_reason]
+}
+
+test "a clear fare takes a reason once another tab files one that makes it pointless" {
+  (first, second) = (open_clear_fare(), open_tab("/"))
+  first.click("Open the approval record")
+  first.type("Approved by", "Ada")
+  second.click("Existing fares")
+  second.click("Edit FLEX")
+  second.type("Price, $", "289")
+  second.click("Save fare")
+  first.click("Approve and put on sale")
+  expect first.texts(css(".refusal")) == [asks_for_a_reason]
+  expect first.texts(css(".compared-with b"))[0] == "FLEX $289"
+}
+
+test "a record that's left open can't be signed after the fare's last booking day" {
+  tab = open_tab("/")
+  tab.type("Season starts", "2027-03-08")
+  tab.type("Season ends", "2027-03-10")
+  tab.click("Open the approval record")
+  tab.type("Approved by", "Ada")
+  tab.type("Reason for approving it anyway", "Just in time")
+  wait(16h)
+  expect tab.is_disabled("Approve and put on sale")
+  expect tab.texts(css(".record .headline")) == ["No trip can use this fare."]
 }
