@@ -129,16 +129,16 @@ spec fn has_a_trip(fare: Fare, today: Day) -> Bool {
 
 // The weekday is ticked, and is still to come in the season, but no trip flies on it.
 spec fn is_dead_day(named: Weekday, leg: Leg, fare: Fare, today: Day) -> Bool {
-  is_offered(named, leg, fare, today, fare.season.last + 1) and every trip: Trip {
+  is_offered(named, leg, fare, today) and every trip: Trip {
     if trip.booked_on >= today and satisfies(trip, :single(fare)) { not flies_on(named, leg, trip) }
   }
 }
 
-spec fn is_offered(named: Weekday, leg: Leg, fare: Fare, today: Day, before: Int) -> Bool {
+spec fn is_offered(named: Weekday, leg: Leg, fare: Fare, today: Day) -> Bool {
   travel_days = if leg == :out { fare.out_days } else { fare.home_days }
   any day: Day {
     today <= day
-      and fare.season.first <= day < before
+      and fare.season.first <= day <= fare.season.last
       and day_of_week(day) == number_of(named)
       and is_ticked(travel_days, day)
   }
@@ -191,17 +191,13 @@ fn dead_days(fare: Fare, leg: Leg, trips: [Trip], today: Day) -> List<Weekday> {
 
   var is_dead = [false; 7]
   for day in max(fare.season.first, today)..=fare.season.last {
-    invariant every named: Weekday {
-      is_dead[Int(named)] == is_offered(named, leg, fare, today, day)
-    }
-
     is_dead[Int(weekday(day))] = fare.weekdays(leg).includes(day)
   }
 
   for at, trip in trips {
     invariant every named: Weekday {
       is_dead[Int(named)]
-        == (is_offered(named, leg, fare, today, fare.season.last + 1)
+        == (is_offered(named, leg, fare, today)
           and every tried in trips[..at] { not flies_on(named, leg, tried) })
     }
 

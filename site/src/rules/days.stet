@@ -59,7 +59,6 @@ pub fn Span.size(self) -> Int { max(@last - @first + 1, 0) }
 pub fn Span.overlaps(self, other: Span) -> Bool {
   claim result == any day: Day { @first <= day <= @last and other.first <= day <= other.last }
 
-  prove max(@first, other.first) > min(@last, other.last) or @has(max(@first, other.first))
   max(@first, other.first) <= min(@last, other.last)
 }
 

@@ -179,7 +179,7 @@ spec fn replaces_any(fare: Fare, existing: [Fare], today: Day) -> Bool {
   }
 }
 
-// If the two cover each other at the same price, it's the proposal that's pointless.
+// A superseded fare is made pointless, unless the two tie. Then it's the proposal that's pointless.
 proof fn superseding_takes_a_reason(fare: Fare, existing: [Fare], today: Day) {
   require supersedes_any(fare, existing, today)
   claim applies(:replaces_a_fare, fare, existing, today)
@@ -190,6 +190,7 @@ pub fn Review.verdict(self) -> Verdict {
   claim (result == :blocked) == not can_be_used(@fare, @today)
   claim result == :blocked or (result == :needs_reason) == takes_a_reason(@fare, @existing, @today)
   claim if supersedes_any(@fare, @existing, @today) { result != :clear } by {
+    // The reason that it takes depends on whether the two tie.
     superseding_takes_a_reason(@fare, @existing, @today)
   }
 

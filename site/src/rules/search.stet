@@ -68,10 +68,6 @@ pub fn first_trip(offer: Offer, window: Window, but_not: read Offer? = none) -> 
   }
 
   for leaves_on in window.season.first..=window.season.last {
-    invariant every trip: Trip {
-      if trip.leaves_on < leaves_on { not is_wanted(trip, offer, window, but_not) }
-    }
-
     for returns_on in leaves_on..=window.season.last {
       invariant every trip: Trip {
         if is_before(trip, leaves_on, returns_on) { not is_wanted(trip, offer, window, but_not) }

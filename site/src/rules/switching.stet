@@ -43,7 +43,7 @@ pub spec fn attracts(purpose: Purpose, fare: Fare, existing: [Fare], today: Day)
 }
 
 // It's none only if no offer suits.
-pub spec fn is_cheapest(best: Offer?, offers: [Offer], trip: Trip, needs_refund: Bool) -> Bool {
+spec fn is_cheapest(best: Offer?, offers: [Offer], trip: Trip, needs_refund: Bool) -> Bool {
   match best {
     none => every offer in offers { not suits(offer, trip, needs_refund) }
     some(found) => offers.has(found)
@@ -55,12 +55,7 @@ pub spec fn is_cheapest(best: Offer?, offers: [Offer], trip: Trip, needs_refund:
 }
 
 pub fn cheapest(offers: [Offer], trip: Trip, needs_refund: Bool = false) -> read Offer? {
-  claim if result is some(best) { offers.has(best) and suits(best, trip, needs_refund) }
-  claim every offer in offers {
-    if suits(offer, trip, needs_refund) {
-      result is some(best) and cents_paid(best) <= cents_paid(offer)
-    }
-  }
+  claim is_cheapest(result, offers, trip, needs_refund)
 
   var best: read Offer? = none
   for offer in offers {
@@ -75,7 +70,7 @@ pub fn cheapest(offers: [Offer], trip: Trip, needs_refund: Bool = false) -> read
 pub data Sample { traveler: Traveler, trip: Trip, pays_now: Usd? }
 
 // There's a sample for each trip that a traveler takes in the window, and for no other.
-pub spec fn are_the_samples(all: [Sample], rivals: [Offer], window: Window) -> Bool {
+spec fn are_the_samples(all: [Sample], rivals: [Offer], window: Window) -> Bool {
   are_real = every sample in all { is_real(sample, rivals, window) }
   are_real and every traveler: Traveler { has_trips_of(traveler, all, window) }
 }
@@ -114,7 +109,6 @@ pub fn samples(rivals: [Offer], window: Window) -> List<Sample> {
 
   var all = List<Sample>()
   for at, traveler in Traveler.all {
-    invariant every sample in all { is_real(sample, rivals, window) }
     invariant every done in Traveler.all[..at] { has_trips_of(done, all, window) }
 
     all.append(samples_of(traveler, rivals, window))

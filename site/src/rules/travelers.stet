@@ -37,10 +37,6 @@ pub fn Traveler.trips(self, window: Window) -> List<Trip> {
 
   var trips = List<Trip>()
   for leaves_on in window.season.first..=window.season.last {
-    invariant every trip: Trip {
-      if trip.leaves_on < leaves_on and window.has(trip) and @takes(trip) { trips.has(trip) }
-    }
-
     if not Int(@leaves.0) <= Int(weekday(leaves_on)) <= Int(@leaves.1) { continue }
     booked_on = leaves_on - @days_ahead
     if booked_on < window.today { continue }
