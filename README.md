@@ -25,34 +25,67 @@ rows become cards.
 
 ## The rules, and what's proved
 
-site/src/rules/rulebook.stet says what it means for a trip to satisfy a fare, apart from the code
-that checks it. These are proved against it, for all fares and dates. One side *covers* another if it
-allows every trip of the proposed season that the other does, booked from today on, and its refund
-terms are no worse.
+site/src/rules/rulebook.stet says what it means for a trip to satisfy a fare, and shares no helper
+with the code that checks it. Its days of the week are proved to be the calendar's. These are proved
+against it, for all fares and dates. An *offer* is a round trip or a pair of one-way tickets. One
+side *covers* another if it allows every trip of the proposed season that the other does, booked from
+today on, and its refund terms are no worse.
 
-1. **Every example trip satisfies all the restrictions of the fares being compared.** An existing
-   round trip or pair of one-way tickets gets a comparison, with an example, if any trip satisfies
-   both it and the proposal.
+1. **Every example trip satisfies all the restrictions of the fares being compared,** and is booked
+   from today on. An existing offer gets a comparison, with an example, just when some such trip
+   satisfies both it and the proposal. Nothing else gets one.
 2. **A fare that no trip in its season can use is blocked,** and no other fare is. A blocked fare
-   can't be approved, or entered as an existing fare, though one that expires stays in the list. The
-   restrictions that are named as the cause really do rule out every trip.
+   can't be approved, or entered as an existing fare, though one that expires stays in the list, and
+   Undo can bring it back. The restrictions that are named as a cause really do rule out every trip,
+   and each of them is needed for that.
 3. **A cheaper fare is called better in every way only if its refund terms are no worse,** and it
-   allows every trip of the season that the other does. Whenever all that is so, it's called so.
-   Canceling it never costs more than canceling the other.
-4. **A proposal that covers an existing round trip or pair, shares a trip with it and costs no more
-   can't be approved without a written reason.** At the same price, an existing offer that shares a
-   trip is found to make the proposal pointless just when it covers it, even if each covers the
-   other. Failing that, it's found to be made pointless just when the proposal covers it.
-5. **Nothing is found pointless on account of a fare with worse refund terms.**
+   allows every trip of the season that the other does. Canceling it never costs more than canceling
+   the other. This is proved of the words themselves: a comparison's sentence has "better in every
+   way" just when one side is cheaper and covers the other. If the prices differ, it opens with the
+   cheaper side's code, and has "no worse" just when that side's refund terms are. The verdict's
+   "better in every way than" is only given fares that it's true of.
+4. **A proposal that covers an existing offer, shares a trip with it and costs no more can't be
+   approved without a written reason.** An existing offer that shares a trip has the badge "Makes the
+   new fare pointless" just when it costs no more and covers the proposal. Failing that, it has "Made
+   pointless" just when the proposal costs no more and covers it. The other badges are proved too.
+5. **Nothing is found pointless on account of a dearer fare, or one with worse refund terms.** A
+   proposal is found pointless just when each of its trips can be had from an existing offer for no
+   more, with refund terms that are no worse.
+6. **A fare that a sample business traveler would buy can't be approved without a written reason.**
+   A traveler would buy it if it suits one of their trips, and each existing offer that suits costs
+   more. They get an example just when that's so. It's one of those trips, beside the cheapest
+   existing offer that suits it.
+7. **An approval takes a reason just when one of the five findings below applies,** and the headline
+   never states one that doesn't. It's accepted just when the fare isn't blocked, its code is given
+   and free, and it has a name and any reason that it takes. It then adds that fare and its record. A
+   refused one changes nothing, and gives a true ground.
+8. **The form is read as the fare that it describes,** with each restriction that's filled in and no
+   other, and gives no fare just when it has a problem to show. No restriction is lost when a
+   suggestion is followed, when another is dropped, or when a fare goes back into the form.
 
-It's also proved that no two fares on sale share a code, and that a refused approval changes nothing.
+It's also proved that no two fares on sale share a code, that changing one fare leaves the other
+fares and the records alone, that each term which is listed as contradicted is, and that the
+restrictions which a trip is found to break are the ones that it does. For a trip that's out of
+season, that's the season alone.
 
-**These are only tested:** the helpers that the claims share with the code, which find a date's
-weekday, say if it's in a season, and reduce a fare to some of its restrictions; reading the form as
-a fare; the counts of dates and of sample trips; who switches; the suggestions; the contradictions
-that don't block a fare; that each restriction named in a block is needed; the other cases in which
-an approval takes a reason, and that a clear one takes none; saving; and all that the page draws or
-puts into words, the badges and the map included.
+**Where the proofs stop.** They say nothing of a call that panics, and take these as given:
+
+- The sample travelers' habits, and who needs a refund. A test pins those.
+- The date, the fares and the form that the page hands to the rules.
+- For the words in rule 3, how an offer's code is written, and that it has no small letters from a
+  to z. The form is proved to give only such codes, but saved data could be edited by hand.
+- How a price or a fee is spelled. One such as "289.50" is proved to be read exactly. Every price in
+  whole dollars is tested, with and without "$" and commas, as is writing a price and refund terms
+  back into the form.
+
+**These are only tested,** the first two against a slow model: the counts of dates and of sample
+trips, apart from whether a count of trips taken is 0; what a traveler saves; what keeps one out;
+which suggestions are made, and their figures; that a block lists each of its separate causes, and a
+record each contradicted term; the map; saving; every other word and figure in a sentence; and that
+the page draws each badge, sentence and example in its place.
+
+**These are checked as it runs:** any index, sum or range that the compiler couldn't prove safe, and
+that saved data has no repeated code and no approval of a fare that was blocked when it was signed.
 
 ## What the brief left open
 
@@ -65,16 +98,18 @@ puts into words, the badges and the map included.
 - "Better in every way" and "covers" speak of the trips within the proposed season, and of no others.
   Only a cheaper fare is called better in every way. A record lists one at the same price under
   "Fares that cost no more", even if it's made pointless.
-- A proposal is pointless if each of its trips can already be had for no more, with refund terms that
-  are no worse. That doesn't block it, but approving it takes a written reason. So does a fare that a
-  sample business traveler would buy, that no sample vacationer would, that makes another pointless,
-  or that has a term which the others contradict.
+- Five findings don't block a fare, but make approving it take a written reason: that it's pointless
+  (rule 5), that a sample business traveler would buy it, that no sample vacationer would, that it
+  makes another pointless, and that it has a term which the others contradict.
+- A term is contradicted if it's a travel day that's still to come in the season but that no trip can
+  use, a blackout outside the season, or a refund whose fee takes the whole price.
 - The ten sample travelers are invented (site/src/rules/travelers.stet). They keep their dates and
   buy the cheapest ticket that suits, so their counts aren't a forecast.
 - A record saves the fare, the date and the fares then on sale, and its findings are worked out from
   those when it's opened. A new version of the travelers or the rules changes old records, so one
   that was signed with no reason may show a finding that would take one today.
-- Prices are in dollars. Nothing checks the name on a signature.
+- Prices are in dollars, and a comma in one may only mark the thousands. Nothing checks the name on a
+  signature.
 
 The search runs at each key. That took about 50 ms for the sample season, and 0.6 s for a whole year
 with no restrictions against 68 round trips and pairs.
