@@ -209,3 +209,42 @@ test "a cheaper fare with worse refund terms doesn't beat the proposal, or make 
   expect tab.count(css(".badge.danger")) == 0
   expect not tab.screen().lower_ascii().contains("better in every way")
 }
+
+test "a fare whose fee takes its whole price isn't better than one that gives money back" {
+  tab = open_tab("/")
+  for field in ["Days ahead", "Min. nights", "Max. nights"] { tab.type(field, "") }
+  tab.type("Price, $", "90")
+  tab.type("Refund terms", "less_fee")
+  tab.type("Fee, $", "100")
+  expect said_of(tab, "BIZ") == [
+    "Undercut on price only",
+    "SUNNY is $550 less on 4,278 pairs of dates, but its refund terms fall short: nothing back after a $100 fee, against refundable less $100.",
+  ]
+}
+
+test "a fee that takes its whole price doesn't save an existing fare from being made pointless" {
+  tab = open_looser_stay()
+  tab.click("Existing fares")
+  tab.click("Edit STAY")
+  tab.type("Refund terms", "less_fee")
+  tab.type("Fee, $", "329")
+  tab.click("Save fare")
+  tab.click("Proposal")
+  expect verdict(tab)[..2] == ["Needs a reason", "This fare makes another pointless"]
+}
+
+test "a cheaper fare that gives nothing back doesn't hide that the executive would switch" {
+  tab = open_tab("/")
+  tab.click("Existing fares")
+  tab.click("Edit FLEX")
+  tab.type("Price, $", "90")
+  tab.type("Refund terms", "less_fee")
+  tab.type("Fee, $", "100")
+  tab.click("Save fare")
+  tab.click("Proposal")
+  for field in ["Days ahead", "Min. nights"] { tab.type(field, "") }
+  tab.type("Refund terms", "less_fee")
+  tab.type("Fee, $", "100")
+  expect tab.texts(css("[data-traveler=executive] .tally")) == ["105 of 105"]
+  expect verdict(tab)[1] == "Business travelers would buy this fare"
+}
