@@ -6,7 +6,8 @@ import ./offers { Offer }
 import ./refunds
 import ./restrictions { Restriction, is_in_the_way, obstacles }
 import ./rulebook {
-  cents_lost_by_canceling, cents_paid, each_ticket, refund_terms_are_no_worse, satisfies,
+  cents_lost_by_canceling, cents_paid, each_ticket, gives_money_back, refund_terms_are_no_worse,
+  satisfies,
 }
 import ./search { Window, all_trips, are_all_trips, first_trip }
 
@@ -135,6 +136,7 @@ pub spec fn covers(offer: Offer, other: Offer, window: Window) -> Bool {
 pub proof fn better_never_hurts_on_canceling(offer: Offer, than: Offer, window: Window) {
   require is_better_in_every_way(offer, than, window)
   claim cents_lost_by_canceling(offer) <= cents_lost_by_canceling(than)
+  claim if gives_money_back(than) { gives_money_back(offer) }
   claim if each_ticket(than, fare => fare.refund == :in_full) {
     each_ticket(offer, fare => fare.refund == :in_full)
   }

@@ -1,7 +1,9 @@
 // Compares what happens when a traveler cancels the whole trip.
 import ./fares { Fare, Usd }
 import ./offers { Offer }
-import ./rulebook { gives_money_back, refund_terms_are_no_worse }
+import ./rulebook {
+  cents_lost_by_canceling, cents_paid, gives_money_back, refund_terms_are_no_worse,
+}
 
 // An offer that refunds anything is only matched by one whose tickets are all refundable, with fees
 // that are no higher in all. Against a pair with mixed terms, neither may match the other.
@@ -11,6 +13,14 @@ pub fn is_no_worse(offer: Offer, than: Offer) -> Bool {
   (mine, theirs) = (terms(offer), terms(than))
   not theirs.refunds_some
     or (mine.refunds_all and mine.fees <= theirs.fees and mine.loss <= theirs.loss)
+}
+
+// What counts is the money that comes back, whatever the terms are called.
+pub proof fn nothing_back_is_the_worst(offer: Offer, than: Offer) {
+  require cents_lost_by_canceling(than) == cents_paid(than)
+  claim refund_terms_are_no_worse(offer, than)
+  claim refund_terms_are_no_worse(than, offer)
+    == (cents_lost_by_canceling(offer) == cents_paid(offer))
 }
 
 pub fn is_refundable(offer: Offer) -> Bool {

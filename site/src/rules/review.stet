@@ -153,6 +153,17 @@ pub spec fn adds_nothing(fare: Fare, existing: [Fare], today: Day) -> Bool {
   }
 }
 
+// Nobody has a reason to switch to a fare that's called pointless.
+pub proof fn pointless_attracts_nobody(
+  traveler: Traveler,
+  fare: Fare,
+  existing: [Fare],
+  today: Day,
+) {
+  require adds_nothing(fare, existing, today)
+  claim not switches(traveler, fare, existing, today)
+}
+
 spec fn shares_a_trip(proposed: Offer, rival: Offer, window: Window) -> Bool {
   any trip: Trip {
     window.has(trip) and satisfies(trip, proposed) and satisfies(trip, rival)
