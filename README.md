@@ -40,7 +40,7 @@ today on, and its refund terms are no worse.
    and each of them is needed for that.
 3. **A cheaper fare is called better in every way only if its refund terms are no worse,** and it
    allows every trip of the season that the other does. Canceling it never costs more than canceling
-   the other. This is proved of the words themselves: a comparison's sentence has "better in every
+   the other, and it gives money back if the other does. This is proved of the words themselves: a comparison's sentence has "better in every
    way" just when one side is cheaper and covers the other. If the prices differ, it opens with the
    cheaper side's code, and has "no worse" just when that side's refund terms are. The verdict's
    "better in every way than" is only given fares that it's true of.
@@ -50,7 +50,7 @@ today on, and its refund terms are no worse.
    pointless" just when the proposal costs no more and covers it. The other badges are proved too.
 5. **Nothing is found pointless on account of a dearer fare, or one with worse refund terms.** A
    proposal is found pointless just when each of its trips can be had from an existing offer for no
-   more, with refund terms that are no worse.
+   more, with refund terms that are no worse. No sample traveler would switch to it.
 6. **A fare that a sample business traveler would buy can't be approved without a written reason.**
    A traveler would buy it if it suits one of their trips, and each existing offer that suits costs
    more. They get an example just when that's so. It's one of those trips, beside the cheapest
@@ -94,7 +94,8 @@ that saved data has no repeated code and no approval of a fare that was blocked 
 - A pair of one-way tickets is bought at once, and each counts its advance purchase from its own
   flight. A one-way fare has no stay rules. Only round trips can be proposed.
 - Refund terms are no worse if the other side refunds nothing. Otherwise every ticket has to be
-  refundable, with no more in fees and no more lost by canceling. A pair pays both its fees.
+  refundable, with no more in fees. A pair pays both its fees. A ticket whose fee takes its whole
+  price counts as nonrefundable.
 - "Better in every way" and "covers" speak of the trips within the proposed season, and of no others.
   Only a cheaper fare is called better in every way. A record lists one at the same price under
   "Fares that cost no more", even if it's made pointless.

@@ -26,7 +26,7 @@ pub fn headline(review: Review) -> Text {
   claim if result == "No sample vacationer would buy this fare" { has(review, :no_vacationers) }
   claim if result == "This fare makes another pointless" { has(review, :replaces_a_fare) }
   claim if result == "Some of this fare's terms contradict the rest" { has(review, :empty_terms) }
-  claim if is_usable and has(review, :business_switches) and not has(review, :pointless) {
+  claim if is_usable and has(review, :business_switches) {
     result == "Business travelers would buy this fare"
   }
 

@@ -121,12 +121,21 @@ pub fn refunds(offer: Offer) -> Text {
   claim not result.has('w') and not result.has('W')
 
   match offer {
-    :single(fare) => refund(fare.refund)
-    :pair(out, home) if out.refund != home.refund => "{refund(out.refund)} + {refund(home.refund)}"
-    :pair(out, _) => if out.refund is :less_fee(_) {
-      "{refund(out.refund)} each"
-    } else {
-      refund(out.refund)
+    :single(fare) => money_back(fare)
+    :pair(out, home) => {
+      (first, second) = (money_back(out), money_back(home))
+      if first != second { return "{first} + {second}" }
+      if out.refund is :less_fee(_) { "{first} each" } else { first }
     }
   }
+}
+
+fn money_back(fare: Fare) -> Text {
+  claim not result.has('w') and not result.has('W')
+
+  if fare.refund is :less_fee(fee) and fee >= fare.price {
+    return "Nothing back after a {money(fee)} fee"
+  }
+
+  refund(fare.refund)
 }

@@ -11,8 +11,7 @@ pub fn is_no_worse(offer: Offer, than: Offer) -> Bool {
   claim result == refund_terms_are_no_worse(offer, than)
 
   (mine, theirs) = (terms(offer), terms(than))
-  not theirs.refunds_some
-    or (mine.refunds_all and mine.fees <= theirs.fees and mine.loss <= theirs.loss)
+  not theirs.refunds_some or (mine.refunds_all and mine.fees <= theirs.fees)
 }
 
 // What counts is the money that comes back, whatever the terms are called.
@@ -26,12 +25,10 @@ pub proof fn nothing_back_is_the_worst(offer: Offer, than: Offer) {
 pub fn is_refundable(offer: Offer) -> Bool {
   claim result == gives_money_back(offer)
 
-  found = terms(offer)
-  found.refunds_all and found.loss < offer.price()
+  terms(offer).refunds_all
 }
 
-// `loss` is what canceling costs. It's less than the fees if a fee is more than its ticket's price.
-data Terms { refunds_all: Bool, refunds_some: Bool, fees: Usd, loss: Usd }
+data Terms { refunds_all: Bool, refunds_some: Bool, fees: Usd }
 
 fn terms(offer: Offer) -> Terms {
   match offer {
@@ -42,17 +39,16 @@ fn terms(offer: Offer) -> Terms {
         refunds_all: first.refunds_all and second.refunds_all,
         refunds_some: first.refunds_some or second.refunds_some,
         fees: first.fees + second.fees,
-        loss: first.loss + second.loss,
       }
     }
   }
 }
 
+// A ticket whose fee takes its whole price is as good as nonrefundable.
 fn ticket_terms(fare: Fare) -> Terms {
-  refundable = Terms { refunds_all: true, refunds_some: true, fees: 0, loss: 0 }
   match fare.refund {
-    :nonrefundable => Terms { refunds_all: false, refunds_some: false, fees: 0, loss: fare.price }
-    :less_fee(fee) => Terms { ..refundable, fees: fee, loss: min(fee, fare.price) }
-    :in_full => refundable
+    :in_full => Terms { refunds_all: true, refunds_some: true, fees: 0 }
+    :less_fee(fee) if fee < fare.price => Terms { refunds_all: true, refunds_some: true, fees: fee }
+    :less_fee(_) | :nonrefundable => Terms { refunds_all: false, refunds_some: false, fees: 0 }
   }
 }

@@ -154,7 +154,8 @@ fn model_badge(fare: Fare, rival: Offer) -> Text? {
   none
 }
 
-const refund_choices: List<Refund> = [:nonrefundable, :less_fee(0.5), :in_full]
+// A sketch's price is from $1 to $10, so the larger fee may take all of it.
+const refund_choices: List<Refund> = [:nonrefundable, :less_fee(0.5), :less_fee(4), :in_full]
 
 test "what's called pointless matches the model, at the same price and a cent either way" (
   new: Sketch,
@@ -163,13 +164,13 @@ test "what's called pointless matches the model, at the same price and a cent ei
   their_refund: Small,
 ) {
   set_time_limit(120s)
-  existing = [Fare { ..other.fare(), refund: refund_choices[their_refund % 3] }]
+  existing = [Fare { ..other.fare(), refund: refund_choices[their_refund % 4] }]
   rival = on_sale(existing)[0]
   for cents_more in -1..=1 {
     fare = Fare {
       ..Sketch { ..new, is_one_way: false }.fare(),
       price: rival.price() + Usd.units(cents_more),
-      refund: refund_choices[refund % 3],
+      refund: refund_choices[refund % 4],
     }
 
     found = review(fare, existing, march(0))
@@ -205,15 +206,17 @@ fn model_takes(traveler: Traveler, tried: Trip) -> Bool {
     and least <= tried.nights() <= most
 }
 
-// No fee in `refund_choices` is as much as a price.
+fn model_refunds(fare: Fare) -> Bool {
+  fare.refund == :in_full or (fare.refund is :less_fee(fee) and fee < fare.price)
+}
+
 fn model_suits(offer: Offer, traveler: Traveler, tried: Trip) -> Bool {
   tickets: List<Fare> = match offer {
     :single(fare) => [fare]
     :pair(out, home) => [out, home]
   }
 
-  model_allows(offer, tried)
-    and (traveler != :executive or tickets.all(fare => fare.refund != :nonrefundable))
+  model_allows(offer, tried) and (traveler != :executive or tickets.all(model_refunds))
 }
 
 // The traveler's share, and the most that they'd save.
@@ -243,7 +246,7 @@ fn model_response(traveler: Traveler, fare: Fare, existing: [Fare], today: Int) 
 data Priced { sketch: Sketch, refund: Small }
 
 fn Priced.fare(self) -> Fare {
-  Fare { ..@sketch.fare(), refund: refund_choices[@refund % 3] }
+  Fare { ..@sketch.fare(), refund: refund_choices[@refund % 4] }
 }
 
 test "each traveler's count and saving match the model" (

@@ -109,15 +109,13 @@ spec fn stays_as_required(trip: Trip, fare: Fare) -> Bool {
 }
 
 pub spec fn refund_terms_are_no_worse(offer: Offer, than: Offer) -> Bool {
-  if each_ticket(than, fare => fare.refund == :nonrefundable) { return true }
-  each_ticket(offer, fare => fare.refund != :nonrefundable)
-    and total(offer, fee_in_cents) <= total(than, fee_in_cents)
-    and cents_lost_by_canceling(offer) <= cents_lost_by_canceling(than)
+  if total(than, cents_refunded) == 0 { return true }
+  gives_money_back(offer) and total(offer, cents_deducted) <= total(than, cents_deducted)
 }
 
-// Every ticket is refundable, and the fees don't take the whole price.
+// Something comes back on every ticket.
 pub spec fn gives_money_back(offer: Offer) -> Bool {
-  each_ticket(offer, fare => fare.refund != :nonrefundable) and total(offer, cents_refunded) > 0
+  each_ticket(offer, fare => cents_refunded(fare) > 0)
 }
 
 pub spec fn cents_paid(offer: Offer) -> Int { total(offer, fare => fare.price.units) }
@@ -142,6 +140,11 @@ spec fn total(offer: Offer, cents: fn(Fare) -> Int) -> Int {
 
 spec fn fee_in_cents(fare: Fare) -> Int {
   if fare.refund is :less_fee(fee) { fee.units } else { 0 }
+}
+
+// A fee is deducted from a refund, so a ticket that refunds nothing has none.
+spec fn cents_deducted(fare: Fare) -> Int {
+  if cents_refunded(fare) > 0 { fee_in_cents(fare) } else { 0 }
 }
 
 spec fn cents_refunded(fare: Fare) -> Int {
