@@ -247,3 +247,11 @@ test "the longest of everything is listed in full, from 1024 pixels up" {
     }
   }
 }
+
+test "loading the sample twice doesn't lose the proposal that it replaced" {
+  tab = open_tab("/")
+  tab.type("Name", "Mine")
+  tab.double_click("Load the sample")
+  tab.click("Undo")
+  expect tab.value("Name") == "Mine"
+}
