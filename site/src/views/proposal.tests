@@ -1,0 +1,50 @@
+import test_tabs { BrowserTab, css, open_tab, wait }
+
+with test_tabs
+
+type Step = type_a_name | load_the_sample | start_from_stay | undo_newest | undo_oldest
+type Steps = List<Step> where it.size <= 6
+
+// The pause keeps two presses in the same place from being taken for a double click.
+fn press_toast(tab: BrowserTab, place: Str) {
+  button = css(".toasts > :{place}-child button:first-of-type")
+  if tab.count(button) > 0 { tab.click(button) }
+  wait(500ms)
+}
+
+// With no price, the form isn't searched at each step.
+fn type_a_name(tab: BrowserTab, name: Str) {
+  tab.type("Price, $", "")
+  tab.type("Name", name)
+}
+
+test "however the form is filled in and undone, what was typed can be had back" (steps: Steps) {
+  set_time_limit(120s)
+  tab = open_tab("/")
+  type_a_name(tab, "First")
+  var wanted: List<Text> = ["First"]
+  for at, step in steps {
+    match step {
+      :type_a_name => {
+        typed_over = tab.value("Name")
+        wanted = wanted.filter(name => name != typed_over) + ["Name {at}"]
+        type_a_name(tab, "Name {at}")
+      }
+      :load_the_sample => tab.click("Load the sample")
+      :start_from_stay => {
+        tab.click("Existing fares")
+        tab.click("Start a proposal from STAY")
+      }
+      :undo_newest => press_toast(tab, "first")
+      :undo_oldest => press_toast(tab, "last")
+    }
+  }
+
+  var seen: List<Text> = [tab.value("Name")]
+  for _ in 0..tab.count(css(".toasts > *")) {
+    press_toast(tab, "last")
+    seen.push(tab.value("Name"))
+  }
+
+  expect wanted.filter(name => not seen.has(name)) == []
+}
