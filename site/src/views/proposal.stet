@@ -30,12 +30,20 @@ task save_draft {
   if @draft != @saved_draft.value { @saved_draft.set(@draft) }
 }
 
+// Each call sets a form aside, and its toast swaps that with whatever is in the form by then. So
+// neither a later call nor Undo itself throws away what was typed.
 pub action start_from(take fare: Fare) {
-  restart if running
+  overlap if running
 
-  before = replace(edit @draft, Draft.of(fare))
   state.show(:proposal)
-  if await toasts.show_with_button("The form was filled in afresh.", "Undo") { @draft = before }
+  var set_aside = replace(edit @draft, Draft.of(fare))
+  if set_aside == @draft { return }
+  loop {
+    if not await toasts.show_with_button("The form was filled in afresh.", "Undo") { return }
+    set_aside = replace(edit @draft, set_aside)
+    if not await toasts.show_with_button("The earlier form is back.", "Redo") { return }
+    set_aside = replace(edit @draft, set_aside)
+  }
 }
 
 // The next proposal is usually for the same season, so that much of the form is kept.

@@ -48,3 +48,15 @@ test "however the form is filled in and undone, what was typed can be had back" 
 
   expect wanted.filter(name => not seen.has(name)) == []
 }
+
+test "Undo doesn't lose what was typed after the form was filled in" {
+  tab = open_tab("/")
+  type_a_name(tab, "First")
+  tab.click("Load the sample")
+  type_a_name(tab, "Second")
+  tab.click("Undo")
+  expect tab.value("Name") == "First"
+  wait(1s)
+  tab.click("Redo")
+  expect tab.value("Name") == "Second"
+}
