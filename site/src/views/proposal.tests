@@ -60,3 +60,11 @@ test "Undo doesn't lose what was typed after the form was filled in" {
   tab.click("Redo")
   expect tab.value("Name") == "Second"
 }
+
+test "a tab's proposal outlasts a reload, though another tab has been typed in" {
+  (first, second) = (open_tab("/"), open_tab("/"))
+  first.type("Name", "Mine")
+  second.type("Name", "Other")
+  first.reload()
+  expect first.value("Name") == "Mine"
+}
