@@ -68,3 +68,28 @@ test "a tab's proposal outlasts a reload, though another tab has been typed in" 
   first.reload()
   expect first.value("Name") == "Mine"
 }
+
+type Tab = Int where 0 <= it <= 1
+type TabStep = type_in(Tab) | reload(Tab)
+type TabSteps = List<TabStep> where it.size <= 6
+
+test "a tab keeps what was typed in it, and any other starts from the latest" (steps: TabSteps) {
+  set_time_limit(120s)
+  tabs = [open_tab("/"), open_tab("/")]
+  var typed: List<Text?> = [none, none], latest = "Beach Escape"
+  for at, step in steps {
+    match step {
+      :type_in(which) => {
+        latest = "Name {at}"
+        type_a_name(tabs[which], latest)
+        typed[which] = latest
+      }
+      :reload(which) => {
+        tabs[which].reload()
+        expect tabs[which].value("Name") == (typed[which] else latest)
+      }
+    }
+  }
+
+  expect open_tab("/").value("Name") == latest
+}
