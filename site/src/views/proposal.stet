@@ -18,16 +18,20 @@ import ./signing { SigningDialog }
 import ./fare_form { FareFields }
 import ./verdict { VerdictPanel }
 
-live saved_draft = storage.slot("draft", Draft.of(samples.proposal(state.today)))
+// Each tab has a proposal of its own. Until it's changed, that's the latest from any tab.
+live latest_draft = storage.slot("draft", Draft.of(samples.proposal(state.today)))
+live tab_draft = storage.slot("tab-draft", @latest_draft.value, area: :session)
 
-var draft = @saved_draft.value
+var draft = @tab_draft.value
 
 live reviewed = @draft.fare().map(fare => review(fare, state.desk.fares, state.today))
 
 task save_draft {
   restart on @draft
 
-  if @draft != @saved_draft.value { @saved_draft.set(@draft) }
+  if @draft == @tab_draft.value { return }
+  @tab_draft.set(@draft)
+  @latest_draft.set(@draft)
 }
 
 // Each call sets a form aside, and its toast swaps that with whatever is in the form by then. So

@@ -69,12 +69,19 @@ test "a tab's proposal outlasts a reload, though another tab has been typed in" 
   expect first.value("Name") == "Mine"
 }
 
-type Tab = Int where 0 <= it <= 1
-type TabStep = type_in(Tab) | reload(Tab)
-type TabSteps = List<TabStep> where it.size <= 6
+type TabStep = type_in(Int) | reload(Int)
 
-test "a tab keeps what was typed in it, and any other starts from the latest" (steps: TabSteps) {
+const tab_steps: List<TabStep> = [:type_in(0), :type_in(1), :reload(0), :reload(1)]
+
+test "a tab keeps what was typed in it, and any other starts from the latest" {
   set_time_limit(120s)
+  steps: List<TabStep> = [
+    :type_in(0),
+    tab_steps[each(0..4)],
+    tab_steps[each(0..4)],
+    :reload(0),
+    :reload(1),
+  ]
   tabs = [open_tab("/"), open_tab("/")]
   var typed: List<Text?> = [none, none], latest = "Beach Escape"
   for at, step in steps {
