@@ -111,3 +111,21 @@ test "two tabs keep each other's changes" {
   expect codes(first) == ["HOP", "HALF", "STAY", "BIZ", "MAIN"]
   expect second.texts(css(".masthead p")) == ["Oslo ⇄ Rome"]
 }
+
+test "an edit that was left open doesn't undo another tab's change to the same fare" {
+  (first, second) = (open_fares(), open_fares())
+  first.click("Edit MAIN")
+  second.click("Edit MAIN")
+  second.type("Price, $", "470")
+  second.click("Save fare")
+  first.type("Name", "Renamed")
+  first.click("Save fare")
+  expect second.texts(css("tbody tr"))[3].starts_with("MAIN Main Saver Round trip $470")
+  expect first.texts(css(".refusal"))
+    == ["Another tab has changed this fare since it was opened here. Cancel, and edit it again."]
+  first.click("Cancel")
+  first.click("Edit MAIN")
+  first.type("Name", "Renamed")
+  first.click("Save fare")
+  expect second.texts(css("tbody tr"))[3].starts_with("MAIN Renamed Round trip $470")
+}
