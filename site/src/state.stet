@@ -43,7 +43,7 @@ pub fn approve(fare: Fare, by: Str, reason: Str) {
   @saved.change(it => it.approve(fare, signature))
 }
 
-pub fn file(fare: Fare, replacing: Text?) {
+pub fn file(fare: Fare, replacing: Fare?) {
   day = read_today()
   @saved.change(it => it.file(fare, day, replacing: replacing))
 }

@@ -45,25 +45,27 @@ spec fn is_taken(code: Str, fares: [Fare]) -> Bool {
   any fare in fares { fare.code == code }
 }
 
-// Puts a fare on sale, in place of the one whose code is `replacing` if that's still there.
-pub fn Desk.file(edit self, fare: Fare, today: Day, replacing: Text? = none) {
-  spec is_code_free = fare.code == replacing or not is_taken(fare.code, old @fares)
+// Puts a fare on sale, in place of `replacing` if that's still there.
+pub fn Desk.file(edit self, fare: Fare, today: Day, replacing: Fare? = none) {
+  spec is_code_free = fare.code == replacing?.code or not is_taken(fare.code, old @fares)
   claim succeeds == (can_be_used(fare, today) and fare.code != "" and is_code_free)
   claim if succeeds { @fares.has(fare) }
   claim if succeeds and replacing is none { @fares == old @fares + [fare] }
   claim if fails { identical(self, old self) }
   claim identical(@approvals, old @approvals)
-  claim every other in old @fares { other.code == replacing or @fares.has(other) }
+
+  // No fare is lost, apart from the very one that was opened to be changed.
+  claim every other in old @fares { other == replacing or @fares.has(other) }
   claim if succeeds {
     every kept in @fares {
-      kept == fare or (kept.code != replacing and (old @fares).has(kept))
+      kept == fare or (kept.code != replacing?.code and (old @fares).has(kept))
     }
   }
 
   if fare.code.is_empty() { fail Refusal.no_code }
-  if fare.code != replacing and @has_code(fare.code) { fail Refusal.code_taken }
+  if fare.code != replacing?.code and @has_code(fare.code) { fail Refusal.code_taken }
   if not is_usable(fare, today) { fail Refusal.blocked }
-  match @fares.find_where(other => other.code == replacing) {
+  match @fares.find_where(other => other.code == replacing?.code) {
     some(at) => @fares[at] = fare
     none => @fares.push(fare)
   }

@@ -31,8 +31,12 @@ test "a clear fare needs no reason, and no reason lets a blocked one through" {
 test "an edit keeps its place, and can't take another fare's code" {
   var desk = stocked()
   desk.file(round_trip("B", 100), march(0))
-  expect desk.file(round_trip("B", 1), march(0), replacing: "OLD") fails Refusal.code_taken
-  desk.file(round_trip("A", 450), march(0), replacing: "OLD")
+  expect desk.file(
+    round_trip("B", 1),
+    march(0),
+    replacing: round_trip("OLD", 500),
+  ) fails Refusal.code_taken
+  desk.file(round_trip("A", 450), march(0), replacing: round_trip("OLD", 500))
   expect desk.fares == [round_trip("A", 450), round_trip("B", 100)]
 }
 

@@ -37,7 +37,7 @@ fn row_of(fare: Fare) -> Row {
   }
 }
 
-data Editing { start: Draft, replacing: Text? }
+data Editing { start: Draft, replacing: Fare? }
 
 var editing: Editing? = none
 
@@ -124,7 +124,7 @@ view Actions(code: Str) {
       class="ghost icon small"
       aria-label="Edit {code}"
       data-tip="Edit"
-      on.click={@editing = Editing { start: Draft.of(fare), replacing: fare.code }}
+      on.click={@editing = Editing { start: Draft.of(fare), replacing: fare }}
     >
       <Icon name={icons.pencil}/>
     </button>

@@ -4,14 +4,15 @@ import widgets/dialog
 import ../findings
 import ../rules/contradictions { deadlocks }
 import ../rules/draft { Draft }
+import ../rules/fares { Fare }
 import ../state
 import ./fare_form { FareFields }
 
-// `replacing` is the code of the fare that's being changed.
-pub view FareEditor(start: Draft, replacing: Text?, on.close) {
+// `replacing` is the fare that's being changed, as it was when this opened.
+pub view FareEditor(start: Draft, replacing: Fare?, on.close) {
   var draft = start
   var refusals: List<Text> = []
-  live title = if replacing is some(code) { "Edit {code}" } else { "Add an existing fare" }
+  live title = if replacing is some(opened) { "Edit {opened.code}" } else { "Add an existing fare" }
 
   fn save() {
     fare = @draft.fare() else {
