@@ -19,7 +19,7 @@ pub type Approval {
 
 pub Approval is Json
 
-pub type Refusal = no_code | code_taken | blocked | no_name | no_reason
+pub type Refusal = no_code | code_taken | changed_meanwhile | blocked | no_name | no_reason
 
 pub type Desk {
   pub route: Text,
@@ -48,7 +48,11 @@ spec fn is_taken(code: Str, fares: [Fare]) -> Bool {
 // Puts a fare on sale, in place of `replacing` if that's still there.
 pub fn Desk.file(edit self, fare: Fare, today: Day, replacing: Fare? = none) {
   spec is_code_free = fare.code == replacing?.code or not is_taken(fare.code, old @fares)
-  claim succeeds == (can_be_used(fare, today) and fare.code != "" and is_code_free)
+  spec is_current = every other in old @fares {
+    other.code != replacing?.code or other == replacing
+  }
+
+  claim succeeds == (can_be_used(fare, today) and fare.code != "" and is_code_free and is_current)
   claim if succeeds { @fares.has(fare) }
   claim if succeeds and replacing is none { @fares == old @fares + [fare] }
   claim if fails { identical(self, old self) }
@@ -66,6 +70,7 @@ pub fn Desk.file(edit self, fare: Fare, today: Day, replacing: Fare? = none) {
   if fare.code != replacing?.code and @has_code(fare.code) { fail Refusal.code_taken }
   if not is_usable(fare, today) { fail Refusal.blocked }
   match @fares.find_where(other => other.code == replacing?.code) {
+    some(at) if @fares[at] != replacing => fail Refusal.changed_meanwhile
     some(at) => @fares[at] = fare
     none => @fares.push(fare)
   }
@@ -123,6 +128,7 @@ spec fn is_ground(refusal: Refusal, fare: Fare, existing: [Fare], signature: Sig
   match refusal {
     :no_code => fare.code == ""
     :code_taken => is_taken(fare.code, existing)
+    :changed_meanwhile => false
     :blocked => not can_be_used(fare, signature.on)
     :no_name => signature.by.is_blank()
     :no_reason => signature.reason.is_blank() and takes_a_reason(fare, existing, signature.on)
