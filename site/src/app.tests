@@ -255,3 +255,32 @@ test "loading the sample twice doesn't lose the proposal that it replaced" {
   tab.click("Undo")
   expect tab.value("Name") == "Mine"
 }
+
+const unreadable = "The saved fares and records can't be read, so the made-up sample is shown instead. Changing a fare or signing a record will save the sample in their place."
+const unsaved = "Your latest changes aren't saved, since this browser's storage is full or turned off. They may be lost when this tab is reloaded or closed."
+
+fn approve(tab: BrowserTab) {
+  tab.click("Open the approval record")
+  tab.type("Approved by", "Ada")
+  tab.type("Reason for approving it anyway", "Matches a rival")
+  tab.click("Approve and put on sale")
+}
+
+test "the sample doesn't pass for saved fares that can't be read" {
+  tab = open_tab("/")
+  tab.store(:local, "desk", `{"route":"Nowhere","fares":[{"code":"X"}]}`)
+  tab.reload()
+  expect tab.texts(css(".alert")) == [unreadable]
+}
+
+test "a signed record that couldn't be saved says so, though an earlier notice was dismissed" {
+  tab = open_tab("/")
+  tab.set_storage_full(true)
+  tab.click("Existing fares")
+  tab.type("Route", "Oslo ⇄ Rome")
+  tab.click("Dismiss")
+  tab.click("Proposal")
+  approve(tab)
+  expect tab.texts(css("dialog .stamp")) == ["Approved"]
+  expect tab.texts(css("dialog .alert")) == [unsaved]
+}
