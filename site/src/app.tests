@@ -284,3 +284,35 @@ test "a signed record that couldn't be saved says so, though an earlier notice w
   expect tab.texts(css("dialog .stamp")) == ["Approved"]
   expect tab.texts(css("dialog .alert")) == [unsaved]
 }
+
+type Change = type_a_name | rename_route | edit_a_fare | withdraw_a_fare | sign
+
+fn make(tab: BrowserTab, change: Change) {
+  tab.click(if change is :type_a_name | :sign { "Proposal" } else { "Existing fares" })
+  match change {
+    :type_a_name => tab.type("Name", "Mine")
+    :rename_route => tab.type("Route", "Oslo ⇄ Rome")
+    :edit_a_fare => {
+      tab.click("Edit MAIN")
+      tab.type("Price, $", "470")
+      tab.click("Save fare")
+    }
+    :withdraw_a_fare => tab.click("Withdraw BIZ")
+    :sign => {
+      approve(tab)
+      tab.click("Close")
+    }
+  }
+}
+
+test "after any change, every screen warns just if it couldn't be saved" {
+  (change, is_full) = (Change.all[each(0..5)], each(false, true))
+  tab = open_tab("/")
+  tab.set_storage_full(is_full)
+  make(tab, change)
+  wait(1m)
+  for screen in ["Proposal", "Existing fares", "Records"] {
+    tab.click(screen)
+    expect tab.texts(css(".alert")) == if is_full { [unsaved] } else { [] }
+  }
+}
