@@ -6,6 +6,7 @@ import ./state { Screen }
 import ./views/existing { ExistingScreen }
 import ./views/proposal { ProposalScreen }
 import ./views/records { RecordsScreen }
+import ./views/saving { SavingAlerts }
 
 view Page() {
   <header class="masthead">
@@ -27,6 +28,7 @@ view Page() {
     </div>
   </header>
   <main>
+    <SavingAlerts/>
     <tabs.Panel id="screens">
       match state.screen {
         :proposal => <ProposalScreen/>

@@ -316,3 +316,14 @@ test "after any change, every screen warns just if it couldn't be saved" {
     expect tab.texts(css(".alert")) == if is_full { [unsaved] } else { [] }
   }
 }
+
+test "the warning goes once a later change has saved everything" {
+  tab = open_tab("/")
+  tab.set_storage_full(true)
+  make(tab, :withdraw_a_fare)
+  tab.set_storage_full(false)
+  make(tab, :rename_route)
+  expect tab.count(css(".alert")) == 0
+  tab.reload()
+  expect not tab.texts(css(".rival code")).has("BIZ")
+}

@@ -21,6 +21,8 @@ pub var today = read_today()
 live saved = storage.slot("desk", samples.desk(@today))
 
 pub live desk = @saved.value
+pub live is_unreadable = @saved.is_unreadable
+pub live is_unsaved = @saved.has_failed
 
 pub fn show(chosen: Screen) { @screen = chosen }
 

@@ -24,6 +24,8 @@ live tab_draft = storage.slot("tab-draft", @latest_draft.value, area: :session)
 
 var draft = @tab_draft.value
 
+pub live is_unsaved = @latest_draft.has_failed
+
 live reviewed = @draft.fare().map(fare => review(fare, state.desk.fares, state.today))
 
 task save_draft {

@@ -11,6 +11,7 @@ import ../rules/review { review }
 import ../state
 import ../wording
 import ./record { RecordSheet }
+import ./saving { SavingAlerts }
 import ./verdict { ApprovedStamp }
 
 // Records are numbered from 1, in the order that they were signed.
@@ -110,6 +111,7 @@ view SignedRecord(approval: Approval, on.close) {
       </RecordSheet>
     </div>
     <div class="sheet-foot">
+      <SavingAlerts/>
       <button on.click={Window.print()}><Icon name={icons.printer}/>"Print"</button>
       <button class="primary" on.click={on.close()}>"Close"</button>
     </div>
