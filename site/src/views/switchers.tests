@@ -49,3 +49,16 @@ test "a traveler's habits are given" {
     "Leaves Monday to Thursday, stays 0 or 1 night and books 2 days ahead. Only buys refundable tickets.",
   ]
 }
+
+test "the executive isn't said to have no other fare when a nonrefundable one is on sale" {
+  tab = open_tab("/")
+  tab.click("Existing fares")
+  tab.click("Edit FLEX")
+  tab.type("Refund terms", "nonrefundable")
+  tab.click("Save fare")
+  tab.click("Proposal")
+  for field in ["Days ahead", "Min. nights"] { tab.type(field, "") }
+  tab.type("Refund terms", "in_full")
+  expect tab.texts(css("[data-traveler=executive] .who small"))
+    == ["Buys it for trips that no other refundable fare covers"]
+}
