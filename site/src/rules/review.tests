@@ -284,3 +284,20 @@ test "each suggestion leaves the trips that it promises" (new: Priced, other: Pr
     expect after.business.taken < before.business.taken and after.vacation.taken > 0
   }
 }
+
+test "a traveler is said to have no other fare only if the model finds none" (
+  refund: Small,
+  other: Priced,
+) {
+  set_time_limit(120s)
+  fare = Fare { ..round_trip("NEW", 5), season: span(0, 15), refund: refund_choices[refund % 4] }
+  existing = [other.fare()]
+  for it in review(fare, existing, march(-60)).responses {
+    example = it.example else continue
+    said = findings.reaction(it)
+    open = on_sale(existing).filter(offer => model_allows(offer, example.trip))
+    if said.contains("no other fare") { expect open.is_empty() }
+    expect said.contains("no other")
+      == not open.any(offer => model_suits(offer, it.traveler, example.trip))
+  }
+}
