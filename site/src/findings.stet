@@ -174,7 +174,11 @@ pub fn habit(traveler: Traveler) -> Text {
 pub fn reaction(response: Response) -> Text {
   if response.share.trips == 0 { return "Has no trip left to book in this season" }
   if response.top_saving is some(saving) { return "Switches, and saves up to {money(saving)}" }
-  if response.share.taken > 0 { return "Buys it for trips that no other fare covers" }
+  if response.share.taken > 0 {
+    wanted = if response.traveler.needs_refund() { "refundable fare" } else { "fare" }
+    return "Buys it for trips that no other {wanted} covers"
+  }
+
   match response.deterrents[0] {
     :restricted(restriction) => "Kept out by the {label(restriction)}"
     :no_refund => "Needs a refundable ticket"
