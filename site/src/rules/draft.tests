@@ -57,3 +57,17 @@ test "every price in whole dollars is read as it's written, and comes back from 
     expect write_amount(amount) == "{dollars}"
   }
 }
+
+test "codes that look the same in the form are the same code" {
+  (typed, code) = each(
+    ("été", "ÉTÉ"),
+    ("e\u{301}te\u{301}", "ÉTÉ"),
+    ("flex\u{200b}", "FLEX"),
+    ("\u{200b} fl\u{ad}ex", "FLEX"),
+    ("a\u{a0}b", "A B"),
+    ("a  b", "A B"),
+    ("\u{200b}", ""),
+  )
+
+  expect Draft { ..filled(), code: typed }.fare()?.code == code
+}
