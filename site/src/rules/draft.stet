@@ -69,7 +69,7 @@ pub fn Draft.fare(self) -> Fare? {
   var blackouts = List<Span>()
   for dates in @blackouts { blackouts.push(try dates.blackout()) }
   Fare {
-    code: unicode.trim(@code).upper_ascii(),
+    code: read_code(@code),
     name: unicode.trim(@name),
     kind: @kind,
     price: try read_amount(@price),
@@ -118,6 +118,19 @@ spec fn says_count(typed: Str, count: Int) -> Bool {
 
 spec fn Dates.say(self, span: Span) -> Bool {
   @first == Date.from_day_number(span.first) and @last == Date.from_day_number(span.last)
+}
+
+// A code is read as the form shows it: in capitals, and without what can't be seen.
+fn read_code(typed: Str) -> Text {
+  claim is_in_capitals(result)
+
+  var visible = ""
+  for letter in typed.chars {
+    if not unicode.is_default_ignorable(letter) { visible.push_char(letter) }
+  }
+
+  // The last call changes nothing, but it's the one that's proved to leave no letter from a to z.
+  unicode.nfc(unicode.upper(unicode.words(visible).join(" "))).upper_ascii()
 }
 
 fn Draft.read_stay(self) -> Stay? {
