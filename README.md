@@ -10,6 +10,27 @@ server, and saves its data there. It's written in Stet, whose pages are experime
     stet prove          # proves the claims
     stet release        # writes the site to site/dist
 
+## Questions for the owner
+
+The brief doesn't settle these. Each says what the page does today.
+
+1. **Should "Clear" mean more?** It means only that none of five invented business travelers would
+   buy the fare. A $289 fare that leaves Thursday to Sunday, with no advance purchase or minimum stay,
+   is Clear, though anyone can buy it for a Thursday meeting. It could instead take a reason whenever
+   the fare allows a short weekday trip.
+2. **May an approved fare be changed with no new approval?** Under Existing fares, anyone can remove
+   its Saturday-night rule, or add any fare, and no record is made. Its record keeps the old terms.
+3. **Should a signed record be frozen?** Its findings are worked out when it's opened, so a new
+   version of the travelers or the rules changes it. One that was signed with no reason may show a
+   finding that would take one today. Saving the findings would stop that, and take more room.
+4. **Is "Made pointless" too strong for a short season?** A cheap, fully refundable three-day fare
+   gives that badge to the year-round FLEX. Only the sentence under it says "this season".
+5. **Against a pair with one nonrefundable ticket, should fees or losses count?** Fees do. So a $10
+   fee "falls short" of a pair with no fee, though canceling that pair loses $265.
+6. **Do records need a backup?** They're only in this browser, which has about 5 MB for them, and
+   each keeps a copy of the fares then on sale. With 40 fares, that's room for some 380 records. None
+   can be exported or deleted.
+
 ## Using it
 
 - **Proposal.** Fill in a round-trip fare, and the verdict follows each change. The sample starts out
@@ -19,6 +40,11 @@ server, and saves its data there. It's written in Stet, whose pages are experime
   trips on one sheet. Signing it puts the fare on sale, so later proposals are compared with it.
 - **Existing fares** starts with a made-up route, which you can replace with your own fares.
 - **Records** has each signed record, to reread or print.
+
+Each browser tab keeps its own proposal through a reload, but only the one that was changed last
+outlasts its tab. A reason or an existing fare that's half typed isn't saved. A warning stays up while
+a change couldn't be saved, or the saved fares and records can't be read. In that case the next change
+moves them to the key "desk.unread" in the browser's storage.
 
 From 1024 pixels up, both lists show every column and button, and long text wraps. On a phone, their
 rows become cards.
@@ -64,9 +90,9 @@ today on, and its refund terms are no worse.
    suggestion is followed, when another is dropped, or when a fare goes back into the form.
 
 It's also proved that no two fares on sale share a code, that changing one fare leaves the other
-fares and the records alone, that each term which is listed as contradicted is, and that the
-restrictions which a trip is found to break are the ones that it does. For a trip that's out of
-season, that's the season alone.
+fares and the records alone, and is refused if that fare has changed since it was opened, that each
+term which is listed as contradicted is, and that the restrictions which a trip is found to break are
+the ones that it does. For a trip that's out of season, that's the season alone.
 
 **Where the proofs stop.** They say nothing of a call that panics, and take these as given:
 
@@ -81,8 +107,9 @@ season, that's the season alone.
 **These are only tested,** the first two against a slow model: the counts of dates and of sample
 trips, apart from whether a count of trips taken is 0; what a traveler saves; what keeps one out;
 which suggestions are made, and their figures; that a block lists each of its separate causes, and a
-record each contradicted term; the map; saving; every other word and figure in a sentence; and that
-the page draws each badge, sentence and example in its place.
+record each contradicted term; that following a suggestion keeps the price; how a code is read; the
+map; saving and Undo; every other word and figure in a sentence; and that the page draws each badge,
+sentence and example in its place.
 
 **These are checked as it runs:** any index, sum or range that the compiler couldn't prove safe, and
 that saved data has no repeated code and no approval of a fare that was blocked when it was signed.
@@ -106,14 +133,14 @@ that saved data has no repeated code and no approval of a fare that was blocked 
   use, a blackout outside the season, or a refund whose fee takes the whole price.
 - The ten sample travelers are invented (site/src/rules/travelers.stet). They keep their dates and
   buy the cheapest ticket that suits, so their counts aren't a forecast.
-- A record saves the fare, the date and the fares then on sale, and its findings are worked out from
-  those when it's opened. A new version of the travelers or the rules changes old records, so one
-  that was signed with no reason may show a finding that would take one today.
+- A code is read in capitals, without invisible characters. It may be in any alphabet, so a Cyrillic
+  letter that looks like a Latin one makes another code.
 - Prices are in dollars, and a comma in one may only mark the thousands. Nothing checks the name on a
   signature.
 
 The search runs at each key. That took about 50 ms for the sample season, and 0.6 s for a whole year
-with no restrictions against 68 round trips and pairs.
+with no restrictions against 68 round trips and pairs. With 20 one-way fares, which make 400 pairs,
+that year takes about 3 s.
 
 ## The code
 
