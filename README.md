@@ -43,8 +43,8 @@ The brief doesn't settle these. Each says what the page does today.
 
 Each browser tab keeps its own proposal through a reload, but only the one that was changed last
 outlasts its tab. A reason or an existing fare that's half typed isn't saved. A warning stays up while
-a change couldn't be saved, or the saved fares and records can't be read. In that case the next change
-moves them to the key "desk.unread" in the browser's storage.
+a change couldn't be saved, or the saved fares and records can't be read. The next change moves any
+that can't be read to the key "desk.unread" in the browser's storage.
 
 From 1024 pixels up, both lists show every column and button, and long text wraps. On a phone, their
 rows become cards.
