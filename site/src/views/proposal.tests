@@ -100,3 +100,41 @@ test "a tab keeps what was typed in it, and any other starts from the latest" {
 
   expect open_tab("/").value("Name") == latest
 }
+
+// The field is labeled as a note when the fare is clear.
+fn reason_field() -> Text { css(".sheet-foot .grow input") }
+
+fn type_reason(tab: BrowserTab, reason: Str) {
+  tab.click("Open the approval record")
+  tab.type(reason_field(), reason)
+  tab.click("Back to the form")
+}
+
+fn typed_reason(tab: BrowserTab) -> Text {
+  tab.click("Open the approval record")
+  typed = tab.value(reason_field())
+  tab.click("Back to the form")
+  typed
+}
+
+test "a reason stays through an edit, goes with a fresh form, and comes back with Undo" {
+  tab = open_tab("/")
+  type_reason(tab, "Matches a rival")
+  tab.type("Price, $", "299")
+  expect typed_reason(tab) == "Matches a rival"
+  tab.click("Existing fares")
+  tab.click("Start a proposal from MAIN")
+  expect typed_reason(tab) == ""
+  tab.click("Undo")
+  expect tab.value("Code") == "SUNNY" and tab.value("Price, $") == "299"
+  expect typed_reason(tab) == "Matches a rival"
+}
+
+test "loading the sample over itself still empties the reason, and that can be undone" {
+  tab = open_tab("/")
+  type_reason(tab, "Matches a rival")
+  tab.click("Load the sample")
+  expect typed_reason(tab) == ""
+  tab.click("Undo")
+  expect typed_reason(tab) == "Matches a rival"
+}
