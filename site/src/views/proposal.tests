@@ -138,3 +138,64 @@ test "loading the sample over itself still empties the reason, and that can be u
   tab.click("Undo")
   expect typed_reason(tab) == "Matches a rival"
 }
+
+type FormStep =
+  | give_a_reason
+  | edit_the_price
+  | follow_advice
+  | sign
+  | load_the_sample
+  | start_from_stay
+  | undo_newest
+  | undo_oldest
+
+// A form is given its name and its reason together, so its name says which reason is its own.
+fn give_a_reason(tab: BrowserTab, number: Int) {
+  tab.type("Name", "Form {number}")
+  type_reason(tab, "For Form {number}")
+}
+
+fn own_reason(tab: BrowserTab) -> Text {
+  name = tab.value("Name")
+  if name.starts_with("Form") { "For {name}" } else { "" }
+}
+
+fn sign_with_own_reason(tab: BrowserTab, code: Str) {
+  own = own_reason(tab)
+  if own.is_empty() { return }
+  tab.type("Code", code)
+  tab.click("Open the approval record")
+  tab.type("Approved by", "Ada")
+  tab.click("Approve and put on sale")
+  expect tab.texts(css(".signature")) == ["Approved by Ada on Mar 1, 2027. “{own}”"]
+  tab.click("Close")
+  tab.click("Proposal")
+}
+
+test "whichever two steps follow a reason, a form has the one that was typed for it, and no other" {
+  set_time_limit(120s)
+  first = FormStep.all[each(0..8)]
+  steps = FormStep.all.flat_map(second => [FormStep.give_a_reason, first, second])
+  tab = open_tab("/")
+  for at, step in steps {
+    match step {
+      :give_a_reason => give_a_reason(tab, at)
+      :edit_the_price => tab.type("Price, $", "{at + 1}")
+      :follow_advice => if tab.count(css(".advice")) > 0 {
+        tab.click(css(".advice button:first-of-type"))
+      }
+      :sign => sign_with_own_reason(tab, "{at}")
+      :load_the_sample => tab.click("Load the sample")
+      :start_from_stay => {
+        tab.click("Existing fares")
+        tab.click("Start a proposal from STAY")
+      }
+      :undo_newest => press_toast(tab, "first")
+      :undo_oldest => press_toast(tab, "last")
+    }
+
+    // Signing leaves no price, and a record can't be opened without one.
+    if tab.value("Price, $") == "" { tab.type("Price, $", "9") }
+    expect typed_reason(tab) == own_reason(tab)
+  }
+}
