@@ -41,6 +41,9 @@ The brief doesn't settle these. Each says what the page does today.
 - **Existing fares** starts with a made-up route, which you can replace with your own fares.
 - **Records** has each signed record, to reread or print.
 
+A reason belongs to its form. It stays while you edit the form, is emptied when the form is filled in
+afresh, and comes back with Undo.
+
 Each browser tab keeps its own proposal through a reload, but only the one that was changed last
 outlasts its tab. A reason or an existing fare that's half typed isn't saved. A warning stays up while
 a change couldn't be saved, or the saved fares and records can't be read. The next change moves any

@@ -24,6 +24,9 @@ live tab_draft = storage.slot("tab-draft", @latest_draft.value, area: :session)
 
 var draft = @tab_draft.value
 
+// Why this proposal should be approved. It's typed on the record, but it belongs to the form.
+var reason = ""
+
 pub live is_unsaved = @latest_draft.has_failed
 
 live reviewed = @draft.fare().map(fare => review(fare, state.desk.fares, state.today))
@@ -36,25 +39,33 @@ task save_draft {
   @latest_draft.set(@draft)
 }
 
+data Form { draft: Draft, reason: Text = "" }
+
+// Puts in another proposal, and gives back the one that was there.
+fn swap_form(take form: Form) -> Form {
+  Form { draft: replace(edit @draft, form.draft), reason: replace(edit @reason, form.reason) }
+}
+
 // Each call sets a form aside, and its toast swaps that with whatever is in the form by then. So
 // neither a later call nor Undo itself throws away what was typed.
 pub action start_from(take fare: Fare) {
   overlap if running
 
   state.show(:proposal)
-  var set_aside = replace(edit @draft, Draft.of(fare))
-  if set_aside == @draft { return }
+  fresh = Form { draft: Draft.of(fare) }
+  var set_aside = swap_form(fresh)
+  if set_aside == fresh { return }
   loop {
     if not await toasts.show_with_button("The form was filled in afresh.", "Undo") { return }
-    set_aside = replace(edit @draft, set_aside)
+    set_aside = swap_form(set_aside)
     if not await toasts.show_with_button("The earlier form is back.", "Redo") { return }
-    set_aside = replace(edit @draft, set_aside)
+    set_aside = swap_form(set_aside)
   }
 }
 
 // The next proposal is usually for the same season, so that much of the form is kept.
 fn start_next() {
-  @draft = Draft { season: @draft.season }
+  _ = swap_form(Form { draft: Draft { season: @draft.season } })
   records.open_newest()
 }
 
@@ -95,7 +106,12 @@ view Results(found: Review) {
     </footer>
   </VerdictPanel>
   if @is_signing {
-    <SigningDialog review={found} on.close={@is_signing = false} on.approve={start_next()}/>
+    <SigningDialog
+      review={found}
+      reason={edit @reason}
+      on.close={@is_signing = false}
+      on.approve={start_next()}
+    />
   }
   if found.verdict() != :blocked {
     <SeasonMap fare={found.fare} rivals={@rivals} today={found.today}/>

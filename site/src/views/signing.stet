@@ -6,11 +6,10 @@ import ../state
 import ./record { RecordSheet }
 import ./verdict { Stamp }
 
-// These outlast the dialog, so that going back to the form doesn't lose what was typed.
+// This outlasts the dialog, so that going back to the form doesn't lose what was typed.
 var signed_by = ""
-var reason = ""
 
-pub view SigningDialog(review: Review, on.close, on.approve) {
+pub view SigningDialog(review: Review, edit reason: Text, on.close, on.approve) {
   var refusal: Text? = none
 
   fn approve() {
@@ -19,7 +18,6 @@ pub view SigningDialog(review: Review, on.close, on.approve) {
       return
     }
 
-    @reason = ""
     on.approve()
   }
 
