@@ -1,4 +1,8 @@
+import json
 import test_tabs { BrowserTab, css, open_tab, wait }
+import ../rules/desk { Desk }
+import ../rules/fares { Usd }
+import ../rules/helpers { march, one_way, span }
 
 with test_tabs
 
@@ -198,4 +202,29 @@ test "whichever two steps follow a reason, a form has the one that was typed for
     if tab.value("Price, $") == "" { tab.type("Price, $", "9") }
     expect typed_reason(tab) == own_reason(tab)
   }
+}
+
+// A year with no restrictions, against 20 one-way fares, which make 400 pairs.
+fn open_crowded_year() -> BrowserTab {
+  var crowded = Desk("Here ⇄ There")
+  for number in 1..=20 {
+    fare = Fare { ..one_way("OW{number}", Usd.units(20_000 + number)), season: span(1, 366) }
+    crowded.file(fare, march(1)) catch _ { panic("each is usable, and has its own code") }
+  }
+
+  tab = open_tab("/")
+  for field in ["Days ahead", "Min. nights", "Max. nights"] { tab.type(field, "") }
+  tab.type("Season starts", "2027-03-01")
+  tab.type("Season ends", "2028-02-29")
+  tab.store(:local, "desk", json.encode(crowded))
+  expect tab.count(css(".rival")) == 400
+  tab
+}
+
+test "a code and a name are typed in good time, against a crowded year" {
+  set_time_limit(30s)
+  tab = open_crowded_year()
+  tab.type("Name", "The longest name that the field can hold")
+  tab.type("Code", "longcode")
+  expect tab.texts(css(".finding"))[399].starts_with("LONGCODE is $111.40 less on 67,161 pairs")
 }
