@@ -228,3 +228,21 @@ test "a code and a name are typed in good time, against a crowded year" {
   tab.type("Code", "longcode")
   expect tab.texts(css(".finding"))[399].starts_with("LONGCODE is $111.40 less on 67,161 pairs")
 }
+
+// test/typing.sh profiles this, to see what each step ran.
+test "words are typed in each field that takes them, and then a price" {
+  set_time_limit(120s)
+  tab = open_crowded_year()
+  tab.type("Name", "Words")
+  expect tab.value("Name") == "Words"
+  tab.type("Code", "WORDS")
+  expect tab.texts(css(".stub dt"))[0] == "WORDS"
+  tab.click("Open the approval record")
+  expect tab.texts(css(".record h2")) == ["WORDS · Words · $289"]
+  tab.type("Approved by", "Words")
+  expect tab.value("Approved by") == "Words"
+  tab.type(reason_field(), "Words")
+  tab.click("Back to the form")
+  tab.type("Price, $", "299")
+  expect tab.texts(css(".stub dd"))[0] == "$299"
+}
