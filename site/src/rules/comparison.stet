@@ -52,6 +52,10 @@ pub type Comparison {
     refund_terms_are_no_worse(@rival, @example.proposed)
   }
 
+pub fn Comparison.labeled(self, code: Str, name: Str) -> Comparison {
+  Comparison { ..self, example: @example.labeled(code, name) }
+}
+
 // There's nothing to compare if no trip satisfies both.
 pub fn Proposal.compare(self, rival: Offer) -> Comparison? {
   claim (result is none) == every trip: Trip {

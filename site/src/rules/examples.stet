@@ -19,3 +19,7 @@ pub fn Example.new(trip: Trip, proposed: Offer, rival: Offer?) -> Example {
 
   Example { trip, proposed, rival }
 }
+
+pub fn Example.labeled(self, code: Str, name: Str) -> Example {
+  Example { ..self, proposed: @proposed.labeled(code, name) }
+}

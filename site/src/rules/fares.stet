@@ -41,6 +41,11 @@ pub spec fn is_in_capitals(code: Str) -> Bool {
   every letter in code.bytes { not 'a' <= letter <= 'z' }
 }
 
+pub fn Fare.labeled(self, code: Str, name: Str) -> Fare { Fare { ..self, code, name } }
+
+// A search finds the same whatever a fare is called, so this is all that it needs.
+pub fn Fare.unlabeled(self) -> Fare { @labeled("", "") }
+
 pub type Leg = out | home
 
 pub fn Fare.weekdays(self, leg: Leg) -> Weekdays {

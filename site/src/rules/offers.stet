@@ -55,6 +55,11 @@ pub fn Offer.price(self) -> Usd {
   }
 }
 
+// A pair has no code or name but those of its tickets, so it stays as it is.
+pub fn Offer.labeled(self, code: Str, name: Str) -> Offer {
+  if self is :single(fare) { :single(fare.labeled(code, name)) } else { self }
+}
+
 // Gives the trip on these dates, booked as late as the offer allows. It's none if the dates don't
 // suit the offer, or if that deadline has passed.
 pub fn Offer.last_chance(self, leaves_on: Day, returns_on: Day, today: Day) -> Trip? {

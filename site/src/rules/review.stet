@@ -68,6 +68,19 @@ pub fn review(fare: Fare, existing: [Fare], today: Day) -> Review {
   }
 }
 
+// Gives the review of the same fare under another code and name, with no new search.
+pub fn Review.labeled(self, code: Str, name: Str) -> Review {
+  claim result.fare == Fare { ..@fare, code, name }
+  claim result.existing == @existing and result.today == @today
+
+  Review {
+    ..self,
+    fare: @fare.labeled(code, name),
+    comparisons: @comparisons.map(found => found.labeled(code, name)),
+    responses: @responses.map(found => found.labeled(code, name)),
+  }
+}
+
 fn compare_all(proposal: Proposal, rivals: [Offer]) -> List<Comparison> {
   claim every found in result {
     rivals.has(found.rival)

@@ -301,3 +301,15 @@ test "a traveler is said to have no other fare only if the model finds none" (
       == not open.any(offer => model_suits(offer, it.traveler, example.trip))
   }
 }
+
+test "labeling a review gives what a new search would" (
+  new: Priced,
+  first: Priced,
+  second: Priced,
+) {
+  set_time_limit(120s)
+  fare = Fare { ..new.fare(), kind: :round_trip, code: "NEW", name: "Named" }
+  existing = [first.fare(), second.fare()]
+  expect review(fare.unlabeled(), existing, march(-10)).labeled("NEW", "Named")
+    == review(fare, existing, march(-10))
+}

@@ -223,6 +223,10 @@ pub fn response(traveler: Traveler, all: [Sample], proposed: Offer, rivals: [Off
   }
 }
 
+pub fn Response.labeled(self, code: Str, name: Str) -> Response {
+  Response { ..self, example: @example.map(example => example.labeled(code, name)) }
+}
+
 fn commonest_deterrents(theirs: [Sample], proposed: Offer) -> List<Deterrent> {
   var counts = Map<Deterrent, Int>()
   for sample in theirs {

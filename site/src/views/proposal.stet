@@ -29,7 +29,12 @@ var reason = ""
 
 pub live is_unsaved = @latest_draft.has_failed
 
-live reviewed = @draft.fare().map(fare => review(fare, state.desk.fares, state.today))
+// The searches are given the fare without its code and name, so typing those doesn't run them
+// again.
+live proposed = @draft.fare()
+live unlabeled = @proposed.map(fare => fare.unlabeled())
+live searched = @unlabeled.map(fare => review(fare, state.desk.fares, state.today))
+live advice = @unlabeled.map(fare => suggestions(fare, state.desk.fares, state.today)) else []
 
 task save_draft {
   restart on @draft
@@ -82,8 +87,8 @@ pub view ProposalScreen() {
       <FareFields draft={edit @draft}/>
     </section>
     <div class="results">
-      if @reviewed is some(found) {
-        <Results found={found}/>
+      if @proposed is some(fare) and @searched is some(found) {
+        <Results found={found.labeled(fare.code, fare.name)}/>
       } else {
         <Unfinished/>
       }
@@ -94,7 +99,6 @@ pub view ProposalScreen() {
 view Results(found: Review) {
   var is_signing = false
   live rivals = cheapest_first(state.desk.fares)
-  live advice = suggestions(found.fare, state.desk.fares, found.today)
 
   <VerdictPanel review={found} suggestions={@advice} on.revise={@draft = Draft.of(value)}>
     <footer class="next-step">

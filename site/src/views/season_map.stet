@@ -16,8 +16,9 @@ pub view SeasonMap(fare: Fare, rivals: [Offer], today: Day) {
   // Until the slider is moved, trips are booked early enough for the fare.
   live days_ahead: DayCount = @chosen_days_ahead else max(21, fare.advance_days)
   live grid = Grid.of(fare)
-  live layers = trip_map.layers(fare, rivals, today, @days_ahead)
-  live leaks = trip_map.leaks(fare, rivals, today)
+  live unlabeled = fare.unlabeled()
+  live layers = trip_map.layers(@unlabeled, rivals, today, @days_ahead)
+  live leaks = trip_map.leaks(@unlabeled, rivals, today)
   live picked = @grid.nearest(@wanted)
 
   <section class="panel">
