@@ -141,9 +141,14 @@ that saved data has no repeated code and no approval of a fare that was blocked 
 - Prices are in dollars, and a comma in one may only mark the thousands. Nothing checks the name on a
   signature.
 
-The search runs at each key. That took about 50 ms for the sample season, and 0.6 s for a whole year
-with no restrictions against 68 round trips and pairs. With 20 one-way fares, which make 400 pairs,
-that year takes about 3 s.
+## How long a key takes
+
+A key in Code or Name runs no search, and only redraws. A change to a term searches again. These
+are from `stet profile` in Chromium, with layout and painting:
+
+| The proposal, and the fares on sale | Name | Code | Price |
+|-|-:|-:|-:|
+| A year with no restrictions, and 20 one-way fares, which make 400 pairs | 40 ms | 90 ms | 170 ms |
 
 ## The code
 

@@ -3,15 +3,16 @@ import ./days { Day, Trip }
 import ./examples { Example }
 import ./fares { Fare }
 import ./offers { Offer }
+import ./overlap { first_gap, overlap }
 import ./refunds
 import ./restrictions { Restriction, is_in_the_way, obstacles }
 import ./rulebook {
   cents_lost_by_canceling, cents_paid, each_ticket, gives_money_back, refund_terms_are_no_worse,
   satisfies,
 }
-import ./search { Window, all_trips, are_all_trips, first_trip }
+import ./search { Window, all_trips, are_all_trips }
 
-// A proposed fare with its trips, which are found once and used for every comparison.
+// A proposed fare with its trips, which are found once.
 pub type Proposal {
   pub readonly offer: Offer,
   pub readonly window: Window,
@@ -66,28 +67,13 @@ pub fn Proposal.compare(self, rival: Offer) -> Comparison? {
     found.rival == rival and found.example.proposed == @offer and found.window == @window
   }
 
-  var first: Trip? = none, shared_dates = 0
-  for at, trip in @trips {
-    invariant if first is none {
-      every tried in @trips[..at] {
-        not satisfies(Trip { ..tried, booked_on: @window.today }, rival)
-      }
-    }
-
-    theirs = rival.last_chance(trip.leaves_on, trip.returns_on, @window.today) else continue
-    shared_dates += 1
-    if first is none {
-      first = Trip { ..trip, booked_on: min(trip.booked_on, theirs.booked_on) }
-    }
-  }
-
-  example = Example(try first, @offer, copy rival)
+  shared = try overlap(@offer, rival, @window)
   Comparison {
     rival,
     window: @window,
     standing: standing(@offer, rival, @window),
-    shared_dates,
-    example,
+    shared_dates: shared.dates,
+    example: Example(shared.first, @offer, copy rival),
   }
 }
 
@@ -158,7 +144,7 @@ fn standing(proposed: Offer, rival: Offer, window: Window) -> Standing {
 fn does_cover(offer: Offer, other: Offer, window: Window) -> Bool {
   claim result == covers(offer, other, window)
 
-  refunds.is_no_worse(offer, other) and first_trip(other, window, but_not: offer) is none
+  refunds.is_no_worse(offer, other) and first_gap(other, window, but_not: offer) is none
 }
 
 fn lead(cheaper: Offer, dearer: Offer, window: Window) -> Lead {
@@ -166,7 +152,7 @@ fn lead(cheaper: Offer, dearer: Offer, window: Window) -> Lead {
   claim is_fair_lead(result, cheaper, dearer, window)
 
   if not refunds.is_no_worse(cheaper, dearer) { return :on_price_alone }
-  match first_trip(dearer, window, but_not: cheaper) {
+  match first_gap(dearer, window, but_not: cheaper) {
     some(trip) => :on_some_trips(obstacles(cheaper, trip))
     none => :in_every_way
   }

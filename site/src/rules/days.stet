@@ -69,10 +69,15 @@ pub fn Trip.nights(self) -> Int { @returns_on - @leaves_on }
 
 pub fn Trip.days_ahead(self) -> Int { @leaves_on - @booked_on }
 
+// It's the day itself if that's a Saturday.
+pub fn next_saturday(day: Day) -> Int {
+  day + (Int(Weekday.saturday) - place_in_week(day)).floor_mod(7)
+}
+
 pub fn stays_saturday_night(leaves_on: Day, returns_on: Day) -> Bool {
   claim result == any night in leaves_on..returns_on { is_saturday(night) }
 
-  next_saturday = leaves_on + (Int(Weekday.saturday) - place_in_week(leaves_on)).floor_mod(7)
-  prove if next_saturday < returns_on { is_saturday(next_saturday) }
-  next_saturday < returns_on
+  saturday = next_saturday(leaves_on)
+  prove if saturday < returns_on { is_saturday(saturday) }
+  saturday < returns_on
 }

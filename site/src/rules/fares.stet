@@ -1,6 +1,6 @@
 // A fare, and the trips that its restrictions allow.
 import json { Json }
-import ./days { Day, Span, Trip, Weekdays, every_day, stays_saturday_night }
+import ./days { Day, Span, Trip, Weekdays, every_day, next_saturday, stays_saturday_night }
 
 pub type Usd = Decimal(2)
 pub type Amount = Usd where 0.01 <= it <= 99_999, "Enter an amount from $0.01 to $99,999."
@@ -64,4 +64,11 @@ pub fn Stay.allows(self, leaves_on: Day, returns_on: Day) -> Bool {
   if nights < @min_nights { return false }
   if @max_nights is some(most) and nights > most { return false }
   not @needs_saturday or stays_saturday_night(leaves_on, returns_on)
+}
+
+pub fn Stay.earliest_return(self, leaves_on: Day) -> Int {
+  max(
+    leaves_on + @min_nights,
+    if @needs_saturday { next_saturday(leaves_on) + 1 } else { leaves_on },
+  )
 }

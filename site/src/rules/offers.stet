@@ -1,6 +1,6 @@
 // The ways to pay for a whole trip: one round-trip ticket, or a pair of one-way tickets.
 import ./days { Day, Trip }
-import ./fares { Fare, Usd }
+import ./fares { Fare, Leg, Stay, Usd }
 import ./rulebook { satisfies }
 
 pub type Offer = single(Fare) | pair(out: Fare, home: Fare)
@@ -76,6 +76,19 @@ pub fn Offer.allows(self, trip: Trip) -> Bool {
     and @suits(trip.leaves_on, trip.returns_on)
 }
 
+// The offer has this flight, and it's not too late to book it.
+pub fn Offer.sells(self, leg: Leg, day: Day, today: Day) -> Bool {
+  match (self, leg) {
+    (:single(fare), :home) => fare.flies(:home, day)
+    (:single(fare) | :pair(fare, _), :out) | (:pair(_, fare), :home) =>
+      fare.flies(leg, day) and day - today >= fare.advance_days
+  }
+}
+
+pub fn Offer.stay(self) -> Stay {
+  if self is :single(fare) { fare.stay } else { Stay {} }
+}
+
 fn Offer.suits(self, leaves_on: Day, returns_on: Day) -> Bool {
   match self {
     :single(fare) => fare.stay.allows(leaves_on, returns_on)
@@ -86,7 +99,7 @@ fn Offer.suits(self, leaves_on: Day, returns_on: Day) -> Bool {
 }
 
 // A pair is bought all at once, but each ticket counts its advance purchase from its own flight.
-fn Offer.deadline(self, leaves_on: Day, returns_on: Day) -> Int {
+pub fn Offer.deadline(self, leaves_on: Day, returns_on: Day) -> Int {
   match self {
     :single(fare) => leaves_on - fare.advance_days
     :pair(out, home) => min(leaves_on - out.advance_days, returns_on - home.advance_days)

@@ -5,8 +5,10 @@ import ./days { Weekday, Weekdays }
 import ./fares { Refund, Stay, Usd }
 import ./helpers { march, round_trip, span, trip }
 import ./offers { on_sale }
+import ./overlap { first_gap, overlap }
 import ./refunds
 import ./restrictions { keeping }
+import ./search { first_trip }
 import ./travelers { Purpose }
 
 fn fenced() -> Fare {
@@ -132,6 +134,25 @@ test "the counts and examples match the model" (new: Sketch, first: Sketch, seco
     listed = found.comparisons.first_where(it => it.rival == rival)
     expect (listed?.shared_dates else 0) == count_dates(shared)
     if listed is some(comparison) { expect shared.has(comparison.example.trip) }
+  }
+}
+
+test "a departure at a time finds the same trips as trying every pair of dates" (
+  first: Sketch,
+  second: Sketch,
+) {
+  set_time_limit(120s)
+  (one, two) = (first.fare(), second.fare())
+  offers: List<Offer> = [:single(one), :single(two), :pair(one, two), :pair(two, one)]
+  window = Window { season: span(0, 15), today: march(0) }
+  for offer in offers {
+    for other in offers {
+      expect first_gap(offer, window, but_not: other) == first_trip(offer, window, but_not: other)
+      shared = model_trips([offer, other])
+      found = overlap(offer, other, window)
+      expect found?.first == shared.min_by(it => (it.leaves_on, it.returns_on, -it.booked_on))
+      expect (found?.dates else 0) == count_dates(shared)
+    }
   }
 }
 

@@ -82,7 +82,7 @@ pub fn first_trip(offer: Offer, window: Window, but_not: read Offer? = none) -> 
   none
 }
 
-spec fn is_wanted(trip: Trip, offer: Offer, window: Window, but_not: Offer?) -> Bool {
+pub spec fn is_wanted(trip: Trip, offer: Offer, window: Window, but_not: Offer?) -> Bool {
   window.has(trip)
     and satisfies(trip, offer)
     and if but_not is some(other) { not satisfies(trip, other) } else { true }
