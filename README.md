@@ -10,27 +10,6 @@ server, and saves its data there. It's written in Stet, whose pages are experime
     stet prove          # proves the claims
     stet release        # writes the site to site/dist
 
-## Questions for the owner
-
-The brief doesn't settle these. Each says what the page does today.
-
-1. **Should "Clear" mean more?** It means only that none of five invented business travelers would
-   buy the fare. A $289 fare that leaves Thursday to Sunday, with no advance purchase or minimum stay,
-   is Clear, though anyone can buy it for a Thursday meeting. It could instead take a reason whenever
-   the fare allows a short weekday trip.
-2. **May an approved fare be changed with no new approval?** Under Existing fares, anyone can remove
-   its Saturday-night rule, or add any fare, and no record is made. Its record keeps the old terms.
-3. **Should a signed record be frozen?** Its findings are worked out when it's opened, so a new
-   version of the travelers or the rules changes it. One that was signed with no reason may show a
-   finding that would take one today. Saving the findings would stop that, and take more room.
-4. **Is "Made pointless" too strong for a short season?** A cheap, fully refundable three-day fare
-   gives that badge to the year-round FLEX. Only the sentence under it says "this season".
-5. **Against a pair with one nonrefundable ticket, should fees or losses count?** Fees do. So a $10
-   fee "falls short" of a pair with no fee, though canceling that pair loses $265.
-6. **Do records need a backup?** They're only in this browser, which has about 5 MB for them, and
-   each keeps a copy of the fares then on sale. With 40 fares, that's room for some 380 records. None
-   can be exported or deleted.
-
 ## Using it
 
 - **Proposal.** Fill in a round-trip fare, and the verdict follows each change. The sample starts out
@@ -117,21 +96,47 @@ sentence and example in its place.
 **These are checked as it runs:** any index, sum or range that the compiler couldn't prove safe, and
 that saved data has no repeated code and no approval of a fare that was blocked when it was signed.
 
-## What the brief left open
+## Decisions
+
+The owner settled these:
+
+- **"Clear" also rules out short weekday trips.** One of those leaves and returns between Monday and
+  Friday of one week, and is booked from today on, at most 14 days ahead. A fare is *open* to it if
+  it allows the trip, and every existing offer that does costs more, or none does. Refund terms and
+  the sample travelers play no part, and the counts and suggestions ignore it. The example is the
+  trip that leaves first, then returns first, then is booked first.
+- **An approved fare may be edited, but that shows.** Every term and the price are compared, but not
+  the name. Existing fares marks a fare "Approved" if some record has its code and terms, and "Changed
+  since approval" if records have its code only with other terms. Records marks a record "Unchanged"
+  if a listed fare has its code and terms, "Changed" if that fare has other terms, and "Withdrawn" if
+  none has its code.
+- **A record's findings are frozen.** Its "Finding" and "Contradictory restrictions" are saved word
+  for word when it's signed. The rest is worked out from the fares that it kept. So is all of a record
+  from before findings were saved, which never shows short weekday trips.
+- **"Made pointless" speaks of the proposed season,** however short. A cheap, fully refundable
+  three-day fare gives that badge to the year-round FLEX.
+- **Refund terms compare fees, not losses.** A $10 fee "falls short" of a pair with one nonrefundable
+  ticket and no fee, though canceling that pair loses $265.
+- **A ticket whose fee takes its whole price counts as nonrefundable.**
+- **Records have no backup.** They're only in this browser, which has about 5 MB for them, and each
+  keeps a copy of the fares then on sale. With 40 fares, that's room for some 380 records. None can be
+  exported or deleted.
+
+These fill in what the brief left open:
 
 - Both flights have to be in the season, which is at most 366 days. A blackout stops flights, but not
   a stay across it. Trips are booked from today on, so a fare can become blocked as time passes.
 - A pair of one-way tickets is bought at once, and each counts its advance purchase from its own
   flight. A one-way fare has no stay rules. Only round trips can be proposed.
 - Refund terms are no worse if the other side refunds nothing. Otherwise every ticket has to be
-  refundable, with no more in fees. A pair pays both its fees. A ticket whose fee takes its whole
-  price counts as nonrefundable.
+  refundable, with no more in fees. A pair pays both its fees.
 - "Better in every way" and "covers" speak of the trips within the proposed season, and of no others.
   Only a cheaper fare is called better in every way. A record lists one at the same price under
   "Fares that cost no more", even if it's made pointless.
-- Five findings don't block a fare, but make approving it take a written reason: that it's pointless
-  (rule 5), that a sample business traveler would buy it, that no sample vacationer would, that it
-  makes another pointless, and that it has a term which the others contradict.
+- Six findings don't block a fare, but make approving it take a written reason: that it's pointless
+  (rule 5), that a sample business traveler would buy it, that it's open to short weekday trips, that
+  no sample vacationer would buy it, that it makes another pointless, and that it has a term which
+  the others contradict. The headline is the first of those that applies.
 - A term is contradicted if it's a travel day that's still to come in the season but that no trip can
   use, a blackout outside the season, or a refund whose fee takes the whole price.
 - The ten sample travelers are invented (site/src/rules/travelers.stet). They keep their dates and
