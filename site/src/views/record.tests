@@ -1,0 +1,104 @@
+import json
+import test_tabs { BrowserTab, css, open_tab }
+import ../rules/comparison { Comparison }
+import ../rules/draft { Draft }
+import ../rules/examples { Example }
+import ../rules/fares { Stay }
+import ../rules/helpers { march, span }
+import ../rules/review as reviewing
+import ../samples
+
+with test_tabs
+
+test "the sample's record has every traveler but the executive, each with an example" {
+  tab = open_tab("/")
+  tab.click("Open the approval record")
+  expect tab.texts(css(".record .switchers > div > p")) == [
+    "Sales rep · 38 of 77 business trips",
+    "Consultant · 24 of 24 business trips",
+    "Conference speaker · 25 of 25 business trips",
+    "Field engineer · 11 of 11 business trips",
+    "Last-minute friends · 13 of 13 vacation trips",
+    "Weekend couple · 52 of 52 vacation trips",
+    "Student · 13 of 13 vacation trips",
+    "Family · 36 of 36 vacation trips",
+    "Retirees · 38 of 47 vacation trips",
+  ]
+  tickets = tab.texts(css(".record .switchers .ticket"))
+  expect tickets.size == 9
+  expect tickets[1]
+    == "Mon Jun 7 to Thu Jun 10 3 nights, booked May 24 (14 days ahead) SUNNY $289 MAIN $455"
+}
+
+// Between them, these have every traveler and none, every section, and several of each item.
+fn proposals() -> List<Fare> {
+  sample = samples.proposal(march(1))
+  loose = Fare { ..sample, advance_days: 0, stay: Stay {} }
+  [
+    sample,
+    Fare { ..loose, price: 99, refund: :in_full },
+    Fare { ..loose, price: 530, advance_days: 7 },
+    Fare { ..sample, price: 329, blackouts: [span(1, 2), span(5, 6)], refund: :less_fee(329) },
+  ]
+}
+
+fn ticket_text(example: Example) -> Text {
+  trip = example.trip
+  flights = "{wording.flight(trip.leaves_on)} to {wording.flight(trip.returns_on)}"
+  booking = "booked {wording.short_date(trip.booked_on)} ({wording.ahead(trip.days_ahead())})"
+  rival = if example.rival is some(it) { " {wording.code(it)} {money(it.price())}" } else { "" }
+  "{flights} {wording.length(trip)}, {booking} SUNNY {money(example.proposed.price())}{rival}"
+}
+
+fn comparison_text(found: Comparison) -> Text {
+  rival = "{wording.code(found.rival)} {wording.name(found.rival)} {findings.badge(found)}"
+  "{rival} {findings.comparison(found)} {ticket_text(found.example)}"
+}
+
+fn switcher_text(response: Response) -> Text? {
+  (traveler, share) = (response.traveler, response.share)
+  count = "{share.taken} of {share.trips} {traveler.purpose.name} trips"
+  "{traveler.title} · {count} {ticket_text(try response.example)}"
+}
+
+fn expect_all_of(found: Review, tab: BrowserTab) {
+  (fare, comparisons) = (found.fare, found.comparisons)
+  expect tab.texts(css(".record hgroup > *")) == [
+    "Approval record · Chicago ⇄ San Diego · as of Mar 1, 2027",
+    "SUNNY · Beach Escape · {money(fare.price)}",
+    wording.all_terms(fare),
+  ]
+  expect tab.texts(css(".record .headline")) == ["{findings.headline(found)}."]
+  for concern in found.concerns() {
+    expect tab.has_text(css(".summary"), findings.concern(found, concern))
+  }
+
+  expect tab.texts(css(".contradictions li"))
+    == found.empty_terms.map(term => findings.empty_term(fare, term))
+  expect tab.texts(css(".undercut li"))
+    == comparisons.filter(it => it.rival.price() > fare.price).map(comparison_text)
+  expect tab.texts(css(".as-cheap li"))
+    == comparisons.filter(it => it.rival.price() <= fare.price).map(comparison_text)
+  switchers = found.responses.filter_map(switcher_text)
+  expect tab.texts(css(".record .switchers > div")) == switchers
+  expect tab.has_text(css(".record"), "No sample traveler would.") == switchers.is_empty()
+  expect tab.texts(css(".compared-with p"))
+    == found.existing.map(it => "{it.code} {money(it.price)} {wording.all_terms(it)}")
+}
+
+test "a record shows all that its review found and nothing else, before and after it's signed" {
+  fare = proposals()[each(0..4)]
+  found = reviewing.review(fare, samples.desk(march(1)).fares, march(1))
+  tab = open_tab("/")
+  tab.store(:local, "draft", json.encode(Draft.of(fare)))
+  tab.reload()
+  expect tab.texts(css(".comparisons li")) == found.comparisons.map(comparison_text)
+  expect tab.count(css(".switcher")) == found.responses.size
+  tab.click("Open the approval record")
+  expect_all_of(found, tab)
+  tab.type("Approved by", "Ada")
+  tab.type("Reason for approving it anyway", "Matches a rival")
+  tab.click("Approve and put on sale")
+  expect tab.texts(css("dialog .stamp")) == ["Approved"]
+  expect_all_of(found, tab)
+}
