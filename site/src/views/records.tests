@@ -61,3 +61,78 @@ test "a record that was signed with no reason still opens, though its fare would
   expect tab.texts(css(".signature")) == ["Approved by Ada on Mar 1, 2027."]
   expect tab.texts(css(".as-cheap .badge")) == ["Made pointless"]
 }
+
+test "a signed record keeps its route" {
+  tab = open_tab("/")
+  approve(tab, "Matches a rival")
+  tab.click("Close")
+  tab.click("Existing fares")
+  tab.type("Route", "Boston to Miami")
+  tab.click("Records")
+  tab.click("Open record 1, SUNNY")
+  expect tab.texts(css(".record hgroup p"))[0]
+    == "Approval record · Chicago ⇄ San Diego · as of Mar 1, 2027"
+}
+
+type Later =
+  | rename_the_route
+  | edit_the_fare
+  | edit_a_rival
+  | withdraw_a_rival
+  | let_a_day_pass
+  | sign_another
+  | withdraw_the_fare
+  | reload
+
+fn edit_fare(tab: BrowserTab, code: Str, field: Str, typed: Str) {
+  tab.click("Edit {code}")
+  tab.type(field, typed)
+  tab.click("Save fare")
+}
+
+fn make(tab: BrowserTab, change: Later) {
+  tab.click("Existing fares")
+  match change {
+    :rename_the_route => tab.type("Route", "Boston to Miami")
+    :edit_the_fare => {
+      edit_fare(tab, "SUNNY", "Name", "Renamed")
+      edit_fare(tab, "SUNNY", "Price, $", "700")
+    }
+    :edit_a_rival => edit_fare(tab, "MAIN", "Price, $", "100")
+    :withdraw_a_rival => tab.click("Withdraw STAY")
+    :let_a_day_pass => wait(24h)
+    :sign_another => {
+      tab.click("Proposal")
+      tab.type("Code", "NEXT")
+      tab.type("Price, $", "250")
+      tab.click("Open the approval record")
+      tab.type("Approved by", "Bo")
+      tab.type("Reason for approving it anyway", "Another")
+      tab.click("Approve and put on sale")
+      tab.click("Close")
+    }
+    :withdraw_the_fare => tab.click("Withdraw SUNNY")
+    :reload => tab.reload()
+  }
+
+  tab.click("Records")
+}
+
+test "nothing that happens later changes a word of a signed record" {
+  set_time_limit(120s)
+  tab = open_tab("/")
+
+  // The season has begun, so that a day's passing takes trips away.
+  tab.type("Season starts", "2027-03-01")
+  approve(tab, "Matches a rival")
+  signed = tab.texts(css(".record"))
+  tab.click("Close")
+  listed = tab.texts(css("tbody td"))[..6]
+  for change in Later.all {
+    make(tab, change)
+    expect tab.texts(css("tbody tr:last-child td"))[..6] == listed
+    tab.click("Open record 1, SUNNY")
+    expect tab.texts(css(".record")) == signed
+    tab.click("Close")
+  }
+}
