@@ -1,5 +1,6 @@
 // The fares that are on sale on one route, and the record of those that were approved here.
 import json { Json }
+import ../summary { Summary }
 import ./days { Day }
 import ./fares { Fare }
 import ./review { review, supersedes_any, takes_a_reason }
@@ -14,6 +15,8 @@ pub type Approval {
   pub readonly fare: Fare,
   pub readonly existing: List<Fare>,
   pub readonly signature: Signature,
+  // It's none in a record from before findings were saved.
+  pub readonly summary: Summary? = none,
 }
   claim is_usable(@fare, @signature.on)
 
@@ -29,6 +32,10 @@ pub type Desk {
   // allow(slow-guard): a route has tens of fares, and they're only read from this browser's storage.
   claim every later in 0..@fares.size {
     every earlier in 0..later { @fares[earlier].code != @fares[later].code }
+  }
+  // No record is ever changed or lost.
+  claim every method {
+    every at, approval in old @approvals { @approvals.get(at) == approval }
   }
 
 pub Desk is Json
@@ -111,15 +118,24 @@ pub fn Desk.approve(edit self, fare: Fare, signature: Signature) {
 
   claim if fails { identical(self, old self) }
   claim if succeeds {
-    approval = Approval { route: @route, fare, existing: old @fares, signature }
+    summary = Summary.of(review(fare, old @fares, signature.on))
+    approval = Approval { route: @route, fare, existing: old @fares, signature, summary }
     @fares == old @fares + [fare] and @approvals == old @approvals + [approval]
   }
 
-  verdict = review(fare, @fares, signature.on).verdict()
+  found = review(fare, @fares, signature.on)
+  verdict = found.verdict()
   if verdict == :blocked { fail Refusal.blocked }
   if signature.by.is_blank() { fail Refusal.no_name }
   if verdict == :needs_reason and signature.reason.is_blank() { fail Refusal.no_reason }
-  approval = Approval { route: @route, fare, existing: @fares, signature }
+  approval = Approval {
+    route: @route,
+    fare,
+    existing: @fares,
+    signature,
+    summary: Summary.of(found),
+  }
+
   @file(fare, signature.on)
   @approvals.push(approval)
 }

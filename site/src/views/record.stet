@@ -1,14 +1,14 @@
 // The approval record. The same sheet is shown before it's signed and afterward.
-import ../findings
 import ../rules/fares { Fare }
 import ../rules/offers { Offer }
 import ../rules/review { Review }
 import ../rules/switching { Response }
+import ../summary { Summary }
 import ../wording { money }
 import ./comparisons { Comparisons }
 import ./ticket { Ticket }
 
-pub view RecordSheet(route: Str, review: Review, children: view()) {
+pub view RecordSheet(route: Str, review: Review, summary: Summary, children: view()) {
   live offer = Offer.single(review.fare)
 
   <article class="record">
@@ -20,8 +20,8 @@ pub view RecordSheet(route: Str, review: Review, children: view()) {
       </hgroup>
       children()
     </header>
-    <Summary review={review}/>
-    <Contradictions review={review}/>
+    <Finding summary={summary}/>
+    <Contradictions sentences={summary.contradictions}/>
     if review.verdict() != :blocked {
       <Rivals review={review}/>
       <Switchers responses={review.responses}/>
@@ -30,34 +30,29 @@ pub view RecordSheet(route: Str, review: Review, children: view()) {
   </article>
 }
 
-view Summary(review: Review) {
+view Finding(summary: Summary) {
   <section class="summary">
     <h3>"Finding"</h3>
-    <p class="headline">"{findings.headline(review)}."</p>
-    if review.verdict() != :blocked {
-      <ul>
-        if review.vacation.taken > 0 { <li>{findings.uptake(review.vacation, :vacation)}</li> }
-        for concern in review.concerns() { <li>{findings.concern(review, concern)}</li> }
-      </ul>
+    <p class="headline">"{summary.headline}."</p>
+    if not summary.points.is_empty() { <Sentences sentences={summary.points}/> }
+  </section>
+}
+
+view Contradictions(sentences: [Text]) {
+  <section class="contradictions">
+    <h3>"Contradictory restrictions"</h3>
+    if sentences.is_empty() {
+      <p class="muted">"None were found."</p>
+    } else {
+      <Sentences sentences={sentences}/>
     }
   </section>
 }
 
-view Contradictions(review: Review) {
-  live sentences = review.deadlocks.map(
-    deadlock => findings.deadlock(review.fare, review.today, deadlock)
-  ) + review.empty_terms.map(term => findings.empty_term(review.fare, term))
-
-  <section class="contradictions">
-    <h3>"Contradictory restrictions"</h3>
-    if @sentences.is_empty() {
-      <p class="muted">"None were found."</p>
-    } else {
-      <ul>
-        for i, sentence in @sentences key i { <li>{sentence}</li> }
-      </ul>
-    }
-  </section>
+view Sentences(sentences: [Text]) {
+  <ul>
+    for i, sentence in sentences key i { <li>{sentence}</li> }
+  </ul>
 }
 
 view Rivals(review: Review) {

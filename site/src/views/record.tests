@@ -1,5 +1,6 @@
 import json
 import test_tabs { BrowserTab, css, open_tab }
+import ../findings
 import ../rules/comparison { Comparison }
 import ../rules/draft { Draft }
 import ../rules/examples { Example }

@@ -4,11 +4,11 @@ import icons { Icon }
 import time { Date }
 import extra/data_table
 import widgets/dialog
-import ../findings
 import ../rules/desk { Approval }
 import ../rules/fares { Usd }
 import ../rules/review { review }
 import ../state
+import ../summary { Summary }
 import ../wording
 import ./record { RecordSheet }
 import ./saving { SavingAlerts }
@@ -99,10 +99,11 @@ pub view RecordsScreen() {
 view SignedRecord(approval: Approval, on.close) {
   live signature = approval.signature
   live reviewed = review(approval.fare, approval.existing, @signature.on)
+  live summary = approval.summary else Summary.of(@reviewed)
 
   <dialog.Dialog class="sheet-dialog" aria-label="Signed record" on.close={on.close()}>
     <div class="sheet-body" tabindex="0" autofocus>
-      <RecordSheet route={approval.route} review={@reviewed}>
+      <RecordSheet route={approval.route} review={@reviewed} summary={@summary}>
         <ApprovedStamp/>
         <p class="signature">
           "Approved by " <b>{@signature.by}</b> " on {wording.date(@signature.on)}."

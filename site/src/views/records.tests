@@ -136,3 +136,21 @@ test "nothing that happens later changes a word of a signed record" {
     tab.click("Close")
   }
 }
+
+// Changing the kept fares stands in for a later version that would find something else in them.
+test "a record's findings are as they were signed, whatever would be found now" {
+  tab = open_tab("/")
+  tab.type("Refund terms", "less_fee")
+  tab.type("Fee, $", "289")
+  approve(tab, "Matches a rival")
+  signed = tab.texts(css(".summary, .contradictions"))
+  expect signed[0].starts_with("Finding Business travelers would buy this fare.")
+  expect signed[1].ends_with("the fee takes the whole $289.")
+  saved = tab.stored(:local, "desk") else ""
+  tab.store(:local, "desk", saved.replace(`"price":289`, `"price":999`))
+  tab.reload()
+  make(tab, :rename_the_route)
+  tab.click("Open record 1, SUNNY")
+  expect tab.texts(css(".undercut p")) == ["It undercuts no existing fare."]
+  expect tab.texts(css(".summary, .contradictions")) == signed
+}

@@ -3,6 +3,7 @@ import widgets/dialog
 import ../findings
 import ../rules/review { Review }
 import ../state
+import ../summary { Summary }
 import ./record { RecordSheet }
 import ./verdict { Stamp }
 
@@ -23,7 +24,7 @@ pub view SigningDialog(review: Review, edit reason: Text, on.close, on.approve) 
 
   <dialog.Dialog class="sheet-dialog" aria-label="Approval record" on.close={on.close()}>
     <div class="sheet-body" tabindex="0" autofocus>
-      <RecordSheet route={state.desk.route} review={review}>
+      <RecordSheet route={state.desk.route} review={review} summary={Summary.of(review)}>
         <Stamp verdict={review.verdict()}/>
       </RecordSheet>
     </div>
