@@ -9,6 +9,7 @@ import ./overlap { first_gap, overlap }
 import ./refunds
 import ./restrictions { keeping }
 import ./search { first_trip }
+import ./short_trips { first_short_trip }
 import ./travelers { Purpose }
 
 fn fenced() -> Fare {
@@ -107,11 +108,11 @@ fn model_allows(offer: Offer, tried: Trip) -> Bool {
     and (nights.has(6) or not out.stay.needs_saturday)
 }
 
-fn model_trips(offers: [Offer]) -> List<Trip> {
+fn model_trips(offers: [Offer], today: Int = 0) -> List<Trip> {
   var found = List<Trip>()
   for leaves_on in 0..=15 {
     for returns_on in leaves_on..=15 {
-      for booked_on in 0..=leaves_on {
+      for booked_on in today..=leaves_on {
         tried = trip(booked_on, leaves_on, returns_on)
         if offers.all(offer => model_allows(offer, tried)) { found.push(tried) }
       }
@@ -333,4 +334,26 @@ test "labeling a review gives what a new search would" (
   existing = [first.fare(), second.fare()]
   expect review(fare.unlabeled(), existing, march(-10)).labeled("NEW", "Named")
     == review(fare, existing, march(-10))
+}
+
+fn model_is_short(tried: Trip) -> Bool {
+  days = List.filled_by(tried.nights() + 1, at => calendar_weekday(tried.leaves_on + at))
+  not days.has(6) and not days.has(7) and tried.days_ahead() <= 14
+}
+
+test "the short weekday trip and its rival match the model" (
+  new: Priced,
+  first: Priced,
+  second: Priced,
+) {
+  set_time_limit(120s)
+  (fare, existing) = (Fare { ..new.fare(), kind: :round_trip }, [first.fare(), second.fare()])
+  var expected: (Trip, Usd?)? = none
+  for tried in model_trips([:single(fare)], today: -12).filter(model_is_short).reversed() {
+    prices = on_sale(existing).filter(it => model_allows(it, tried)).map(it => it.price())
+    if prices.all(price => price > fare.price) { expected = (tried, prices.min()) }
+  }
+
+  found = first_short_trip(fare, existing, march(-12))
+  expect found.map(it => (it.trip, it.rival.map(rival => rival.price()))) == expected
 }
