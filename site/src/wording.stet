@@ -1,7 +1,9 @@
 // Puts dates, money and a fare's terms into words. The claims about the letter w let findings.stet
 // prove that "better in every way" and "no worse" can't get into a sentence from here.
+import json { Json }
 import time { Date }
 import ./rules/days { Day, Span, Trip, Weekdays, weekday }
+import ./rules/examples { Example }
 import ./rules/fares { Fare, Refund, Stay, Usd }
 import ./rules/offers { Offer }
 
@@ -114,6 +116,21 @@ pub fn name(offer: Offer) -> Text {
   match offer {
     :single(fare) => if fare.name.is_empty() { "Round trip" } else { fare.name }
     :pair(_, _) => "Two one-way tickets"
+  }
+}
+
+// What's printed on an example's ticket. `prices` has the code and price of each offer.
+pub data TicketText is Json { leaves: Text, returns: Text, details: Text, prices: List<(Text, Text)> }
+
+pub fn ticket(example: Example) -> TicketText {
+  trip = example.trip
+  var prices: List<(Text, Text)> = [(code(example.proposed), money(example.proposed.price()))]
+  if example.rival is some(rival) { prices.push((code(rival), money(rival.price()))) }
+  TicketText {
+    leaves: flight(trip.leaves_on),
+    returns: flight(trip.returns_on),
+    details: "{length(trip)}, booked {short_date(trip.booked_on)} ({ahead(trip.days_ahead())})",
+    prices,
   }
 }
 

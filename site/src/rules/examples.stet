@@ -1,4 +1,4 @@
-// The page draws an example trip only from an Example, and only this file can make one.
+// The page words an example trip only from an Example, and only this file can make one.
 import ./days { Trip }
 import ./offers { Offer }
 import ./rulebook { satisfies }
