@@ -23,6 +23,7 @@ pub fn headline(review: Review) -> Text {
     == (is_usable and not takes_a_reason(review.fare, review.existing, review.today))
   claim if result == "Existing fares make this one pointless" { has(review, :pointless) }
   claim if result == "Business travelers would buy this fare" { has(review, :business_switches) }
+  claim if result == "This fare is open to short weekday trips" { has(review, :short_trips) }
   claim if result == "No sample vacationer would buy this fare" { has(review, :no_vacationers) }
   claim if result == "This fare makes another pointless" { has(review, :replaces_a_fare) }
   claim if result == "Some of this fare's terms contradict the rest" { has(review, :empty_terms) }
@@ -30,11 +31,27 @@ pub fn headline(review: Review) -> Text {
     result == "Business travelers would buy this fare"
   }
 
+  claim if is_usable and has(review, :short_trips) and not has(review, :business_switches) {
+    result == "This fare is open to short weekday trips"
+  }
+
   if review.verdict() == :blocked { return "No trip can use this fare" }
-  first = review.concerns().first() else return "Only vacationers in the sample would buy this fare"
+  title(review.concerns().first())
+}
+
+// This is for a record that was signed before short weekday trips were looked for.
+pub fn older_headline(review: Review) -> Text {
+  claim result != "This fare is open to short weekday trips"
+
+  title(review.concerns().first_where(concern => concern != :short_trips))
+}
+
+fn title(gravest: Concern?) -> Text {
+  first = gravest else return "Only vacationers in the sample would buy this fare"
   match first {
     :pointless => "Existing fares make this one pointless"
     :business_switches => "Business travelers would buy this fare"
+    :short_trips => "This fare is open to short weekday trips"
     :no_vacationers => "No sample vacationer would buy this fare"
     :replaces_a_fare => "This fare makes another pointless"
     :empty_terms => "Some of this fare's terms contradict the rest"
@@ -49,6 +66,11 @@ pub fn concern(review: Review, raised: Concern) -> Text {
   match raised {
     :pointless => "Every trip that it allows can already be had for no more, with refund terms that are no worse."
     :business_switches => uptake(review.business, :business)
+    :short_trips => if review.short_trip?.rival is none {
+      "{title(raised)}, such as this one, which no existing offer allows."
+    } else {
+      "{title(raised)}, such as this one, which costs more on every existing offer that allows it."
+    }
     :no_vacationers => "It would take none of the {review.vacation.trips} sample vacation trips."
     :replaces_a_fare => replacement(review.replaced())
     :empty_terms =>

@@ -120,7 +120,12 @@ pub fn name(offer: Offer) -> Text {
 }
 
 // What's printed on an example's ticket. `prices` has the code and price of each offer.
-pub data TicketText is Json { leaves: Text, returns: Text, details: Text, prices: List<(Text, Text)> }
+pub data TicketText is Json {
+  leaves: Text,
+  returns: Text,
+  details: Text,
+  prices: List<(Text, Text)>,
+}
 
 pub fn ticket(example: Example) -> TicketText {
   trip = example.trip

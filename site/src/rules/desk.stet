@@ -1,10 +1,11 @@
 // The fares that are on sale on one route, and the record of those that were approved here.
 import json { Json }
 import ../summary { Summary }
-import ./days { Day }
+import ./days { Day, Trip }
 import ./fares { Fare }
 import ./review { review, supersedes_any, takes_a_reason }
 import ./search { can_be_used, is_usable }
+import ./short_trips { is_open_to }
 import ./switching { attracts }
 
 pub data Signature is Json { by: Text, reason: Text, on: Day }
@@ -115,6 +116,9 @@ pub fn Desk.approve(edit self, fare: Fare, signature: Signature) {
   }
 
   claim if supersedes_any(fare, old @fares, signature.on) and signature.reason.is_blank() { fails }
+  claim every trip: Trip {
+    if is_open_to(trip, fare, old @fares, signature.on) and signature.reason.is_blank() { fails }
+  }
 
   claim if fails { identical(self, old self) }
   claim if succeeds {

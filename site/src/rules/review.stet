@@ -4,10 +4,12 @@ import ./contradictions {
   Deadlock, EmptyTerm, deadlocks, empty_terms, has_an_empty_term, is_deadlock, is_empty_term,
 }
 import ./days { Day, Trip }
+import ./examples { Example }
 import ./fares { Fare }
 import ./offers { Offer, cheapest_first, is_made_from }
 import ./rulebook { cents_paid, refund_terms_are_no_worse, satisfies }
 import ./search { Window, can_be_used }
+import ./short_trips { first_short_trip, is_open_to, is_the_example }
 import ./switching {
   Response, Share, attracts, response, samples, samples_tell_who_switches, share, suits, switches,
   would_buy,
@@ -16,8 +18,14 @@ import ./travelers { Traveler }
 
 pub type Verdict = blocked | needs_reason | clear
 
-// Whoever approves a fare in spite of one of these has to say why.
-pub type Concern = pointless | business_switches | no_vacationers | replaces_a_fare | empty_terms
+// Whoever approves a fare in spite of one of these has to say why. The gravest comes first.
+pub type Concern =
+  | pointless
+  | business_switches
+  | short_trips
+  | no_vacationers
+  | replaces_a_fare
+  | empty_terms
 
 // Only this file can make a Review, so whatever words or draws one can rely on its claims.
 pub type Review {
@@ -33,6 +41,7 @@ pub type Review {
   pub readonly business: Share,
   pub readonly vacation: Share,
   pub readonly responses: List<Response>,
+  pub readonly short_trip: Example?,
 }
   claim @deadlocks.is_empty() == can_be_used(@fare, @today)
   claim every found in @deadlocks { is_deadlock(found.restrictions, @fare, @today) }
@@ -44,6 +53,7 @@ pub type Review {
   claim (@vacation.taken == 0) == not attracts(:vacation, @fare, @existing, @today)
   claim @responses.map(found => found.traveler) == Traveler.all
   claim every found in @responses { is_true_of(found, @fare, @existing, @today) }
+  claim is_the_example(@short_trip, @fare, @existing, @today)
 
 pub fn review(fare: Fare, existing: [Fare], today: Day) -> Review {
   claim result.fare == fare and result.existing == existing and result.today == today
@@ -65,6 +75,7 @@ pub fn review(fare: Fare, existing: [Fare], today: Day) -> Review {
     business: share(sampled, :business, proposal.offer),
     vacation: share(sampled, :vacation, proposal.offer),
     responses: Traveler.all.map(traveler => response(traveler, sampled, proposal.offer, rivals)),
+    short_trip: first_short_trip(fare, existing, today),
   }
 }
 
@@ -78,6 +89,7 @@ pub fn Review.labeled(self, code: Str, name: Str) -> Review {
     fare: @fare.labeled(code, name),
     comparisons: @comparisons.map(found => found.labeled(code, name)),
     responses: @responses.map(found => found.labeled(code, name)),
+    short_trip: @short_trip.map(found => found.labeled(code, name)),
   }
 }
 
@@ -122,6 +134,7 @@ pub spec fn applies(concern: Concern, fare: Fare, existing: [Fare], today: Day) 
   match concern {
     :pointless => adds_nothing(fare, existing, today)
     :business_switches => attracts(:business, fare, existing, today)
+    :short_trips => any trip: Trip { is_open_to(trip, fare, existing, today) }
     :no_vacationers => not attracts(:vacation, fare, existing, today)
     :replaces_a_fare => replaces_any(fare, existing, today)
     :empty_terms => has_an_empty_term(fare, today)
@@ -232,6 +245,7 @@ pub fn Review.concerns(self) -> List<Concern> {
   Concern.all.filter(concern => match concern {
     :pointless => @is_pointless
     :business_switches => @business.taken > 0
+    :short_trips => @short_trip is not none
     :no_vacationers => @vacation.taken == 0
     :replaces_a_fare => not @replaced().is_empty()
     :empty_terms => not @empty_terms.is_empty()

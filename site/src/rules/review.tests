@@ -29,6 +29,8 @@ test "a fare that only vacationers can buy is clear" {
 test "each concern is raised by itself" {
   dear = round_trip("OLD", 500)
   expect concerns_of(Fare { ..fenced(), advance_days: 14 }, [dear]) == [:business_switches]
+  late_week = Fare { ..round_trip("NEW", 300), out_days: Weekdays.only([:thursday, :friday]) }
+  expect concerns_of(late_week, [dear]) == [:short_trips]
   expect concerns_of(fenced(), [Fare { ..fenced(), price: 301 }]) == [:replaces_a_fare]
   expect concerns_of(Fare { ..fenced(), advance_days: 61 }, [dear]) == [:no_vacationers]
   expect concerns_of(Fare { ..fenced(), blackouts: [span(40, 41)] }, [dear]) == [:empty_terms]
@@ -43,7 +45,7 @@ test "a fare with no trip is blocked, and undercuts nothing" {
 test "a weekday that has only passed isn't blamed on the other restrictions" {
   // March 26 is a Friday, and the season ends on the Sunday.
   open = round_trip("NEW", 300)
-  expect review(open, [], march(26)).concerns() == [:no_vacationers]
+  expect review(open, [], march(26)).concerns() == [:short_trips, :no_vacationers]
   expect review(Fare { ..open, advance_days: 1 }, [], march(26)).empty_terms
     == [:dead_days(:out, [:friday]), :dead_days(:home, [:friday])]
 }

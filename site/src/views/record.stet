@@ -6,6 +6,7 @@ import ../rules/switching { Response }
 import ../summary { Summary }
 import ../wording { money }
 import ./comparisons { Comparisons }
+import ./short_trip { ShortTripNote }
 import ./ticket { Ticket }
 
 pub view RecordSheet(route: Str, review: Review, summary: Summary, children: view()) {
@@ -35,6 +36,7 @@ view Finding(summary: Summary) {
     <h3>"Finding"</h3>
     <p class="headline">"{summary.headline}."</p>
     if not summary.points.is_empty() { <Sentences sentences={summary.points}/> }
+    if summary.short_trip is some(found) { <ShortTripNote found={found}/> }
   </section>
 }
 

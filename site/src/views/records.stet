@@ -99,7 +99,7 @@ pub view RecordsScreen() {
 view SignedRecord(approval: Approval, on.close) {
   live signature = approval.signature
   live reviewed = review(approval.fare, approval.existing, @signature.on)
-  live summary = approval.summary else Summary.of(@reviewed)
+  live summary = approval.summary else Summary.of_older_record(@reviewed)
 
   <dialog.Dialog class="sheet-dialog" aria-label="Signed record" on.close={on.close()}>
     <div class="sheet-body" tabindex="0" autofocus>

@@ -1,7 +1,9 @@
 import json
 import test_tabs { BrowserTab, css, open_tab, role, wait }
+import ../rules/days { Weekdays }
 import ../rules/fares { Fare, Stay }
-import ../rules/helpers { round_trip }
+import ../rules/helpers { march, round_trip }
+import ../samples
 
 with test_tabs
 
@@ -60,6 +62,54 @@ test "a record that was signed with no reason still opens, though its fare would
   tab.click("Open record 1, NEW")
   expect tab.texts(css(".signature")) == ["Approved by Ada on Mar 1, 2027."]
   expect tab.texts(css(".as-cheap .badge")) == ["Made pointless"]
+}
+
+// Opens a record as it was saved before findings were. Another is signed first, which saves it
+// anew.
+fn open_older_record(fare: Fare) -> BrowserTab {
+  existing = json.encode(samples.desk(march(1)).fares)
+  saved = `{"route":"","fares":FARES,"approvals":[{"route":"","fare":SIGNED,"existing":FARES,`
+    + `"signature":{"by":"Ada","reason":"","on":20878}}]}`
+  tab = open_tab("/")
+  tab.store(:local, "desk", saved.replace("SIGNED", json.encode(fare)).replace("FARES", existing))
+  tab.type("Code", "NEXT")
+  approve(tab, "Another")
+  tab.reload()
+  tab.click("Records")
+  tab.click("Open record 1, SUNNY")
+  tab
+}
+
+test "an older record of the sample doesn't show short weekday trips" {
+  tab = open_older_record(samples.proposal(march(1)))
+  expect tab.texts(css(".summary > *")) == [
+    "Finding",
+    "Business travelers would buy this fare.",
+    "It would take 152 of the 161 sample vacation trips. "
+      + "It would take 98 of the 242 sample business trips. "
+      + "For trips in its season, it's better in every way than STAY.",
+  ]
+}
+
+test "an older record that would have short weekday trips as its headline keeps the one it had" {
+  late_week = Fare {
+    ..samples.proposal(march(1)),
+    out_days: Weekdays.only([:thursday, :friday, :saturday, :sunday]),
+    advance_days: 0,
+    stay: Stay {},
+  }
+
+  (fare, headline) = each(
+    (late_week, "Only vacationers in the sample would buy this fare."),
+    (
+      Fare { ..late_week, refund: :less_fee(289) },
+      "Some of this fare's terms contradict the rest.",
+    ),
+  )
+  tab = open_older_record(fare)
+  expect tab.texts(css(".record .headline")) == [headline]
+  expect not tab.has_text(css(".record"), "short weekday")
+    and tab.count(css(".summary .ticket")) == 0
 }
 
 test "a signed record keeps its route" {

@@ -7,6 +7,8 @@ import ../rules/restrictions { without }
 import ../rules/review { Review, Verdict }
 import ../rules/switching { Share }
 import ../rules/travelers { Purpose }
+import ../summary { ShortTrip }
+import ./short_trip { ShortTripNote }
 
 table stamp_text(verdict: Verdict) -> Str {
   :blocked      => "Blocked"
@@ -51,6 +53,7 @@ pub view VerdictPanel(
         <Gauge purpose={:vacation} share={review.vacation}/>
         <Gauge purpose={:business} share={review.business}/>
       </div>
+      if ShortTrip.of(review) is some(found) { <ShortTripNote found={found}/> }
       <Concerns review={review}/>
       if not suggestions.is_empty() {
         <Advice fare={review.fare} suggestions={suggestions} on.revise={on.revise(value)}/>
