@@ -51,8 +51,8 @@ h3 {
 /* The lists have to fit a laptop. Typed text may have no space to wrap at, so it can break anywhere,
    and the least width keeps that from splitting ordinary words. */
 @media (min-width: 1024px) {
-  .panel :is(th + th, td + td) { padding-inline-start: 0.75rem; }
-  .panel td.wrap { min-width: 7.5rem; padding-block: 0.5rem; overflow-wrap: anywhere; }
+  .panel :is(th + th, td + td) { padding-inline-start: 0.5rem; }
+  .panel td.wrap { min-width: 7.25rem; padding-block: 0.5rem; overflow-wrap: anywhere; }
 }
 
 /* A dialog whose body scrolls above a row of buttons that stays in sight. */

@@ -238,6 +238,13 @@ test "the longest of everything is listed in full, from 1024 pixels up" {
   tab.type("Reason for approving it anyway", filler.first_bytes(500))
   tab.click("Approve and put on sale")
   tab.click("Close")
+
+  // An edit gives the fare the longest mark.
+  tab.click("Existing fares")
+  tab.click("Edit WWWWWWWW")
+  tab.type("Days ahead", "8")
+  tab.click("Save fare")
+  expect tab.texts(css("tbody .badge")) == ["Changed since approval"]
   for width in [1024, 1100, 1280, 1920] {
     tab.resize(width, 800)
     for screen in ["Existing fares", "Records"] {

@@ -5,8 +5,10 @@ import time { Date }
 import extra/data_table
 import widgets/toasts
 import ../findings
+import ../rules/desk { Desk }
 import ../rules/draft { Dates, Draft }
 import ../rules/fares { Fare, Usd }
+import ../rules/marks { FareMark, fare_mark }
 import ../state
 import ../wording
 import ./fare_editor { FareEditor }
@@ -20,11 +22,12 @@ pub data Row {
   season: Text,
   restrictions: Text,
   refund: Text,
+  mark: FareMark?,
 }
 
 pub Row is fields.Fields
 
-fn row_of(fare: Fare) -> Row {
+fn row_of(fare: Fare, desk: Desk) -> Row {
   restrictions = wording.restrictions(fare)
   Row {
     code: fare.code,
@@ -34,6 +37,7 @@ fn row_of(fare: Fare) -> Row {
     season: wording.span(fare.season),
     restrictions: if restrictions.is_empty() { "None" } else { restrictions.join(" · ") },
     refund: wording.refund(fare.refund),
+    mark: fare_mark(desk, fare),
   }
 }
 
@@ -66,10 +70,11 @@ pub view ExistingScreen() {
     data_table.column("season", "Season", sortable: false, cell_class: "wrap"),
     data_table.column("restrictions", "Restrictions", sortable: false, cell_class: "wrap"),
     data_table.column("refund", "Refund terms", cell_class: "wrap"),
+    data_table.column("mark", "Approval"),
     data_table.actions_column("Actions", width: 130),
   ]
-  live table =
-    data_table.table(state.desk.fares.map(row_of), row => row.code, @columns, default_sort: "price")
+  live rows = state.desk.fares.map(fare => row_of(fare, state.desk))
+  live table = data_table.table(@rows, row => row.code, @columns, default_sort: "price")
 
   <section class="panel">
     <header>
@@ -94,6 +99,11 @@ pub view ExistingScreen() {
         match field {
           "code" => <code>{row.code}</code>
           "price" => "{wording.money(row.price)}"
+          "mark" => if row.mark is some(mark) {
+            <span class="badge {if mark == :approved { "success" } else { "warning" }}">
+              {mark.title}
+            </span>
+          }
           "actions" => <Actions code={row.code}/>
           else => "{@table.cell_text(row, field)}"
         }

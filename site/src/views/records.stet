@@ -4,8 +4,9 @@ import icons { Icon }
 import time { Date }
 import extra/data_table
 import widgets/dialog
-import ../rules/desk { Approval }
+import ../rules/desk { Approval, Desk }
 import ../rules/fares { Usd }
+import ../rules/marks { RecordMark, record_mark }
 import ../rules/review { review }
 import ../state
 import ../summary { Summary }
@@ -23,6 +24,7 @@ pub data Row {
   signed_on: Date,
   signed_by: Text,
   reason: Text,
+  mark: RecordMark,
 }
 
 pub Row is fields.Fields
@@ -34,7 +36,8 @@ pub fn open_newest() {
   @open_number = state.desk.approvals.size
 }
 
-fn rows(approvals: [Approval]) -> List<Row> {
+fn rows(desk: Desk) -> List<Row> {
+  approvals = desk.approvals
   List
     .filled_by(approvals.size, at => {
       (fare, signature) = (approvals[at].fare, approvals[at].signature)
@@ -46,6 +49,7 @@ fn rows(approvals: [Approval]) -> List<Row> {
         signed_on: Date.from_day_number(signature.on),
         signed_by: signature.by,
         reason: signature.reason,
+        mark: record_mark(desk, fare),
       }
     })
     .reversed()
@@ -59,8 +63,9 @@ pub view RecordsScreen() {
     data_table.column("signed_on", "Approved"),
     data_table.column("signed_by", "By", cell_class: "wrap"),
     data_table.column("reason", "Reason", sortable: false, cell_class: "wrap"),
+    data_table.column("mark", "Fare now"),
   ]
-  live table = data_table.table(rows(state.desk.approvals), row => "{row.number}", @columns)
+  live table = data_table.table(rows(state.desk), row => "{row.number}", @columns)
 
   <section class="panel">
     <header>
@@ -85,6 +90,13 @@ pub view RecordsScreen() {
           </button>
           "price" => "{wording.money(row.price)}"
           "signed_on" => "{wording.date(row.signed_on.day_number())}"
+          "mark" => <span
+            class="badge"
+            class.success={row.mark == :unchanged}
+            class.warning={row.mark == :changed}
+          >
+            {row.mark.title}
+          </span>
           else => "{@table.cell_text(row, field)}"
         }
       }

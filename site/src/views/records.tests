@@ -25,7 +25,7 @@ test "an approval opens its signed record, which outlasts a reload" {
   expect tab.value("Code") == "" and tab.value("Season starts") == "2027-06-01"
   tab.click("Records")
   expect tab.texts(css("tbody td"))
-    == ["SUNNY", "Beach Escape", "$289", "Mar 1, 2027", "Ada", "Matches a rival"]
+    == ["SUNNY", "Beach Escape", "$289", "Mar 1, 2027", "Ada", "Matches a rival", "Unchanged"]
 }
 
 test "the next proposal is compared with the approved fare, and the first record doesn't change" {
@@ -203,4 +203,55 @@ test "a record's findings are as they were signed, whatever would be found now" 
   tab.click("Open record 1, SUNNY")
   expect tab.texts(css(".undercut p")) == ["It undercuts no existing fare."]
   expect tab.texts(css(".summary, .contradictions")) == signed
+}
+
+// The marks of SUNNY among the existing fares, and of its record. No other fare has one.
+fn marks(tab: BrowserTab) -> List<Text> {
+  tab.click("Records")
+  of_records = tab.texts(css("tbody .badge"))
+  tab.click("Existing fares")
+  of_fares = tab.texts(css("tbody .badge"))
+  expect tab.count(css("tbody tr:has(.badge):not(:has([aria-label='Edit SUNNY']))")) == 0
+  of_fares + of_records
+}
+
+fn switch_saturday_night(tab: BrowserTab) {
+  tab.click("Edit SUNNY")
+  tab.click("Must stay a Saturday night")
+  tab.click("Save fare")
+}
+
+test "both lists show whether a fare still has the terms that were signed" {
+  tab = open_tab("/")
+  tab.click("Must stay a Saturday night")
+  tab.click("Leave on Monday")
+  expect tab.texts(css(".stamp")) == ["Clear"]
+  tab.click("Open the approval record")
+  tab.type("Approved by", "Ada")
+  tab.click("Approve and put on sale")
+  tab.click("Close")
+  expect marks(tab) == ["Approved", "Unchanged"]
+  edit_fare(tab, "SUNNY", "Name", "Renamed")
+  expect marks(tab) == ["Approved", "Unchanged"]
+  switch_saturday_night(tab)
+  expect marks(tab) == ["Changed since approval", "Changed"]
+  switch_saturday_night(tab)
+  expect marks(tab) == ["Approved", "Unchanged"]
+  tab.click("Withdraw SUNNY")
+  expect marks(tab) == ["Withdrawn"]
+  tab.click("Add a fare")
+  tab.type("Code", "SUNNY")
+  tab.type("Price, $", "250")
+  tab.type("Season ends", "2027-08-31")
+  tab.click("Save fare")
+  expect marks(tab) == ["Changed since approval", "Changed"]
+}
+
+test "a mark follows another tab's edit" {
+  (first, second) = (open_tab("/"), open_tab("/"))
+  approve(first, "Matches a rival")
+  first.click("Close")
+  second.click("Existing fares")
+  edit_fare(second, "SUNNY", "Price, $", "288.99")
+  expect first.texts(css("tbody .badge")) == ["Changed"]
 }
