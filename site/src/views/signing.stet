@@ -12,6 +12,7 @@ var signed_by = ""
 
 pub view SigningDialog(review: Review, edit reason: Text, on.close, on.approve) {
   var refusal: Text? = none
+  live summary = Summary.of(review)
 
   fn approve() {
     state.approve(review.fare, @signed_by, @reason) catch refused {
@@ -24,7 +25,7 @@ pub view SigningDialog(review: Review, edit reason: Text, on.close, on.approve) 
 
   <dialog.Dialog class="sheet-dialog" aria-label="Approval record" on.close={on.close()}>
     <div class="sheet-body" tabindex="0" autofocus>
-      <RecordSheet route={state.desk.route} review={review} summary={Summary.of(review)}>
+      <RecordSheet route={state.desk.route} review={review} summary={@summary}>
         <Stamp verdict={review.verdict()}/>
       </RecordSheet>
     </div>
