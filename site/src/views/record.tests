@@ -70,10 +70,11 @@ fn expect_all_of(found: Review, tab: BrowserTab) {
     wording.all_terms(fare),
   ]
   expect tab.texts(css(".record .headline")) == ["{findings.headline(found)}."]
-  for concern in found.concerns() {
-    expect tab.has_text(css(".summary"), findings.concern(found, concern))
-  }
-
+  var points =
+    found.concerns().filter(it => it != :short_trips).map(it => findings.concern(found, it))
+  if found.vacation.taken > 0 { points.insert(0, findings.uptake(found.vacation, :vacation)) }
+  expect tab.texts(css(".summary li")) == points
+  expect tab.texts(css(".summary .ticket")).join("") == (found.short_trip.map(ticket_text) else "")
   expect tab.texts(css(".contradictions li"))
     == found.empty_terms.map(term => findings.empty_term(fare, term))
   expect tab.texts(css(".undercut li"))
