@@ -6,7 +6,7 @@ including pairs of one-way tickets, and shows who could switch. It runs in the b
 server, and saves its data there. It's written in Stet, whose pages are experimental.
 
     stet run --watch    # serves it at http://127.0.0.1:8080 (needs Node 22.15 or later)
-    stet test           # runs the tests, a few of them in Chromium
+    stet test           # runs the tests, a few of them in Chromium; --scripts adds test/
     stet prove          # proves the claims
     stet release        # writes the site to site/dist
 
@@ -17,8 +17,9 @@ server, and saves its data there. It's written in Stet, whose pages are experime
   which prices any square that you pick, the travelers who could switch, and each existing fare.
 - **Open the approval record** to see the undercut fares, contradictory restrictions and example
   trips on one sheet. Signing it puts the fare on sale, so later proposals are compared with it.
-- **Existing fares** starts with a made-up route, which you can replace with your own fares.
-- **Records** has each signed record, to reread or print.
+- **Existing fares** starts with a made-up route, which you can replace with your own fares. It marks
+  those that were approved here.
+- **Records** has each signed record, to reread or print, and says whether its fare has changed.
 
 A reason belongs to its form. It stays while you edit the form, is emptied when the form is filled in
 afresh, and comes back with Undo.
@@ -63,20 +64,31 @@ today on, and its refund terms are no worse.
    A traveler would buy it if it suits one of their trips, and each existing offer that suits costs
    more. They get an example just when that's so. It's one of those trips, beside the cheapest
    existing offer that suits it.
-7. **An approval takes a reason just when one of the five findings below applies,** and the headline
+7. **An approval takes a reason just when one of the six findings below applies,** and the headline
    never states one that doesn't. It's accepted just when the fare isn't blocked, its code is given
    and free, and it has a name and any reason that it takes. It then adds that fare and its record. A
    refused one changes nothing, and gives a true ground.
 8. **The form is read as the fare that it describes,** with each restriction that's filled in and no
    other, and gives no fare just when it has a problem to show. No restriction is lost when a
    suggestion is followed, when another is dropped, or when a fare goes back into the form.
+9. **A fare that's cheaper than every other way to make some short weekday trip can't be approved
+   without a written reason.** It gets an example just when there's such a trip. That's the first of
+   them, beside the cheapest existing offer that allows it. It's the headline unless a sample business
+   traveler would buy the fare.
+10. **A fare is marked "Approved" only on terms that were signed,** and always on those. It then
+    allows the very trips that a signed fare did, at the signed price. The other marks of both lists
+    are proved too.
+11. **The findings in a newly signed record never change.** It holds the words for the review that
+    approved it, and nothing that's done to the fares or the records alters a record. That those words
+    are saved, and shown in place of new ones, is only tested.
 
 It's also proved that no two fares on sale share a code, that changing one fare leaves the other
 fares and the records alone, and is refused if that fare has changed since it was opened, that each
 term which is listed as contradicted is, and that the restrictions which a trip is found to break are
 the ones that it does. For a trip that's out of season, that's the season alone.
 
-**Where the proofs stop.** They say nothing of a call that panics, and take these as given:
+**Where the proofs stop.** They say nothing of a call that panics or never ends, and take these as
+given:
 
 - The sample travelers' habits, and who needs a refund. A test pins those.
 - The date, the fares and the form that the page hands to the rules.
@@ -90,8 +102,9 @@ the ones that it does. For a trip that's out of season, that's the season alone.
 trips, apart from whether a count of trips taken is 0; what a traveler saves; what keeps one out;
 which suggestions are made, and their figures; that a block lists each of its separate causes, and a
 record each contradicted term; that following a suggestion keeps the price; how a code is read; the
-map; saving and Undo; every other word and figure in a sentence; and that the page draws each badge,
-sentence and example in its place.
+map; saving and Undo; that a reason stays with its form; that an older record reads as it did; that
+typing a code or a name runs no search; every other word and figure in a sentence; and that the page
+draws each badge, mark, sentence and example in its place.
 
 **These are checked as it runs:** any index, sum or range that the compiler couldn't prove safe, and
 that saved data has no repeated code and no approval of a fare that was blocked when it was signed.
@@ -119,11 +132,14 @@ The owner settled these:
   ticket and no fee, though canceling that pair loses $265.
 - **A ticket whose fee takes its whole price counts as nonrefundable.**
 - **Records have no backup.** They're only in this browser, which has about 5 MB for them, and each
-  keeps a copy of the fares then on sale. With 40 fares, that's room for some 380 records. None can be
+  keeps a copy of the fares then on sale. With 40 fares, that's room for some 360 records. None can be
   exported or deleted.
 
-These fill in what the brief left open:
+These fill in what the brief and the owner left open:
 
+- For the marks, terms are compared as they're written, apart from the order of the blackouts. So
+  splitting a blackout in two is a change. A fare that's given a new code has no mark, and its record
+  is "Withdrawn". One whose season has ended is still listed, so its record isn't.
 - Both flights have to be in the season, which is at most 366 days. A blackout stops flights, but not
   a stay across it. Trips are booked from today on, so a fare can become blocked as time passes.
 - A pair of one-way tickets is bought at once, and each counts its advance purchase from its own
@@ -153,12 +169,17 @@ are from `stet profile` in Chromium, with layout and painting:
 
 | The proposal, and the fares on sale | Name | Code | Price |
 |-|-:|-:|-:|
-| A year with no restrictions, and 20 one-way fares, which make 400 pairs | 40 ms | 90 ms | 170 ms |
+| The sample | 30 ms | 30 ms | 40 ms |
+| A year with no restrictions, and 20 one-way fares, which make 400 pairs | 60 ms | 100 ms | 200 ms |
+| That year, and 40 one-way fares, which make 1,600 pairs | 110 ms | 350 ms | 600 ms |
+
+A code takes longer than a name because every comparison shows it.
 
 ## The code
 
 site/src/rules/ has the rules, with no state or markup, and site/src/views/ has the screens.
-wording.stet and findings.stet turn one into words for the other, and state.stet saves the data.
+wording.stet and findings.stet turn one into words for the other, summary.stet has the words that a
+record keeps, and state.stet saves the data.
 
 The page uses Stet's look, data table, tabs, dialogs, toasts, tooltips and icons. The comparisons
 are a plain list and not a data table, since each is a sentence with a ticket, and a record has to
