@@ -19,6 +19,8 @@ server, and saves its data there. It's written in Stet, whose pages are experime
   trips on one sheet. Signing it puts the fare on sale, so later proposals are compared with it.
 - **Existing fares** starts with a made-up route, which you can replace with your own fares. It marks
   those that were approved here.
+- **Travelers** has the people whose trips are counted, with their habits, their passengers and the
+  most that they'd pay. It starts with ten who are made up, which you can replace with your own.
 - **Records** has each signed record, to reread or print, and says whether its fare has changed.
 
 A reason belongs to its form. It stays while you edit the form, is emptied when the form is filled in
@@ -29,8 +31,8 @@ outlasts its tab. A reason or an existing fare that's half typed isn't saved. A 
 a change couldn't be saved, or the saved fares and records can't be read. The next change moves any
 that can't be read to the key "desk.unread" in the browser's storage.
 
-From 1024 pixels up, both lists show every column and button, and long text wraps. On a phone, their
-rows become cards.
+From 360 pixels up, all three lists show every column and button, and long text wraps. Where a table
+wouldn't fit, its rows become cards.
 
 ## The rules, and what's proved
 
@@ -113,6 +115,21 @@ that saved data has no repeated code and no approval of a fare that was blocked 
 
 The owner settled these:
 
+- **The travelers are yours to change,** and are saved with the fares. There are at most 20, with at
+  least one of each purpose, and no two share a name, whatever its capitals. A browser whose fares
+  were saved before this gets the ten with no passengers or limits, so its verdicts stay the same.
+- **A traveler never pays more than their limit.** They keep their dates and buy the cheapest ticket
+  that suits, keeping an existing one on a tie. If nothing suits within the limit, they stay home. A
+  saving is only claimed on a trip that they'd have flown anyway. Counts are of trips, whatever the
+  passengers.
+- **The net is ticket revenue on your own figures, with no costs or seat limits.** Passengers who'd
+  have stayed home are *new*, and each gains the fare's price. The rest *trade down*, and each loses
+  the difference. The net is the gains less the losses, which has to be what the travelers would pay
+  with the fare on sale, less what they'd pay without it. A fare whose net is below zero can't be
+  approved without a written reason. If no traveler has passengers, there are no figures.
+- **Changing the travelers never changes a signed record.** A record keeps and lists those that it was
+  signed with, and its "Finding" has the money. An older record has no list and no money, and goes by
+  the first ten.
 - **"Clear" also rules out short weekday trips.** One of those leaves and returns between Monday and
   Friday of one week, and is booked from today on, at most 14 days ahead. A fare is *open* to it if
   it allows the trip, and every existing offer that does costs more, or none does. Refund terms and
@@ -149,14 +166,12 @@ These fill in what the brief and the owner left open:
 - "Better in every way" and "covers" speak of the trips within the proposed season, and of no others.
   Only a cheaper fare is called better in every way. A record lists one at the same price under
   "Fares that cost no more", even if it's made pointless.
-- Six findings don't block a fare, but make approving it take a written reason: that it's pointless
+- Seven findings don't block a fare, but make approving it take a written reason: that it's pointless
   (rule 5), that a sample business traveler would buy it, that it's open to short weekday trips, that
-  no sample vacationer would buy it, that it makes another pointless, and that it has a term which
-  the others contradict. The headline is the first of those that applies.
+  it loses money, that no sample vacationer would buy it, that it makes another pointless, and that it
+  has a term which the others contradict. The headline is the first of those that applies.
 - A term is contradicted if it's a travel day that's still to come in the season but that no trip can
   use, a blackout outside the season, or a refund whose fee takes the whole price.
-- The ten sample travelers are invented (site/src/rules/travelers.stet). They keep their dates and
-  buy the cheapest ticket that suits, so their counts aren't a forecast.
 - A code is read in capitals, without invisible characters. It may be in any alphabet, so a Cyrillic
   letter that looks like a Latin one makes another code.
 - Prices are in dollars, and a comma in one may only mark the thousands. Nothing checks the name on a
