@@ -7,7 +7,7 @@ profile=$(stet profile site/src/views/proposal.tests --only "words are typed" -v
 printf '%s\n' "$profile" | awk '
   /^Where the scripts/ { step = $0; sub(/.* went in /, "", step); sub(/\. Each line.*/, "", step) }
   /^The views and live values/ { step = "" }
-  / (review|suggestions|layers|leaks|samples|cheapest_first) \(site\/src\/rules\// {
+  / (review|suggestions|layers|leaks|diaries|cheapest_first) \(site\/src\/rules\// {
     if (tolower(step) ~ /"words"/) { print step " ran " $2; has_failed = 1 }
     if (step ~ /Price/) has_seen_a_search = 1
   }

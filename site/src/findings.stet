@@ -7,7 +7,7 @@ import ./rules/offers { Offer }
 import ./rules/switching { Response, Share }
 import ./rules/travelers { Purpose, Traveler }
 import ./rules/contradictions { Deadlock, EmptyTerm }
-import ./rules/days { Day }
+import ./rules/days { Day, Weekdays }
 import ./rules/desk { Refusal }
 import ./rules/fares { Fare, is_in_capitals }
 import ./rules/restrictions { Restriction }
@@ -20,7 +20,8 @@ pub fn headline(review: Review) -> Text {
   spec is_usable = can_be_used(review.fare, review.today)
   claim (result == "No trip can use this fare") == not is_usable
   claim (result == "Only vacationers in the sample would buy this fare")
-    == (is_usable and not takes_a_reason(review.fare, review.existing, review.today))
+    == (is_usable
+      and not takes_a_reason(review.fare, review.existing, review.travelers, review.today))
   claim if result == "Existing fares make this one pointless" { has(review, :pointless) }
   claim if result == "Business travelers would buy this fare" { has(review, :business_switches) }
   claim if result == "This fare is open to short weekday trips" { has(review, :short_trips) }
@@ -59,7 +60,7 @@ fn title(gravest: Concern?) -> Text {
 }
 
 spec fn has(review: Review, raised: Concern) -> Bool {
-  applies(raised, review.fare, review.existing, review.today)
+  applies(raised, review.fare, review.existing, review.travelers, review.today)
 }
 
 pub fn concern(review: Review, raised: Concern) -> Text {
@@ -185,19 +186,34 @@ pub fn advice(change: Change) -> Text {
 }
 
 pub fn habit(traveler: Traveler) -> Text {
-  (first, last) = traveler.leaves
-  (least, most) = traveler.nights
-  leaves = if first == last { "on {first.title}" } else { "{first.title} to {last.title}" }
-  stays = if least == most { wording.nights(most) } else { "{least} or {wording.nights(most)}" }
-  refund = if traveler.needs_refund() { " Only buys refundable tickets." } else { "" }
+  (leaves, stays) = (departure_days(traveler.leaves), stays_of(traveler))
+  refund = if traveler.needs_refund { " Only buys refundable tickets." } else { "" }
   "Leaves {leaves}, stays {stays} and books {wording.ahead(traveler.days_ahead)}.{refund}"
+}
+
+fn departure_days(chosen: Weekdays) -> Text {
+  days = chosen.list()
+  if days.size == 7 { return "on any day" }
+  (first, last) = (days[0], days[days.size - 1])
+  if first == last { return "on {first.title}" }
+  if Int(last) - Int(first) == days.size - 1 { return "{first.title} to {last.title}" }
+  "on {days[..days.size - 1].map(day => "{day.title}").join(", ")} or {last.title}"
+}
+
+fn stays_of(traveler: Traveler) -> Text {
+  (least, most) = (traveler.min_nights, wording.nights(traveler.max_nights))
+  match traveler.max_nights - least {
+    0 => most
+    1 => "{least} or {most}"
+    else => "{least} to {most}"
+  }
 }
 
 pub fn reaction(response: Response) -> Text {
   if response.share.trips == 0 { return "Has no trip left to book in this season" }
   if response.top_saving is some(saving) { return "Switches, and saves up to {money(saving)}" }
   if response.share.taken > 0 {
-    wanted = if response.traveler.needs_refund() { "refundable fare" } else { "fare" }
+    wanted = if response.traveler.needs_refund { "refundable fare" } else { "fare" }
     return "Buys it for trips that no other {wanted} covers"
   }
 

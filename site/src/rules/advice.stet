@@ -4,7 +4,8 @@ import ./fares { DayCount, Fare }
 import ./offers { on_sale }
 import ./rulebook { satisfies }
 import ./search { Window }
-import ./switching { Share, samples, share }
+import ./switching { Share, diaries, share }
+import ./travelers { Traveler }
 
 const most_suggestions = 3
 
@@ -46,8 +47,13 @@ pub fn Change.apply(self, fare: Fare) -> Fare {
 pub data Suggestion { change: Change, business: Share, vacation: Share }
 
 // The best suggestion comes first. It has the widest gap between the two kinds of trip.
-pub fn suggestions(fare: Fare, existing: [Fare], today: Day) -> List<Suggestion> {
-  sampled = samples(on_sale(existing), Window { season: fare.season, today })
+pub fn suggestions(
+  fare: Fare,
+  existing: [Fare],
+  travelers: [Traveler],
+  today: Day,
+) -> List<Suggestion> {
+  sampled = diaries(travelers, on_sale(existing), Window { season: fare.season, today })
   leaked = share(sampled, :business, :single(fare)).taken
   var found = List<Suggestion>()
   for family in families {

@@ -1,8 +1,9 @@
 import ./fares { Stay }
 import ./helpers { march, round_trip }
+import ./travelers { first_ten }
 
 fn advise(fare: Fare) -> List<Suggestion> {
-  suggestions(fare, [round_trip("OLD", 500)], march(-90))
+  suggestions(fare, [round_trip("OLD", 500)], first_ten, march(-90))
 }
 
 test "a Saturday night is the first advice for an open fare" {

@@ -7,6 +7,7 @@ import ./review { review, supersedes_any, takes_a_reason }
 import ./search { can_be_used, is_usable }
 import ./short_trips { is_open_to }
 import ./switching { attracts }
+import ./travelers { first_ten }
 
 pub data Signature is Json { by: Text, reason: Text, on: Day }
 
@@ -111,7 +112,8 @@ pub fn Desk.approve(edit self, fare: Fare, signature: Signature) {
 
   // These are the harms that the form is there to stop, whatever the grounds come to be.
   claim if not can_be_used(fare, signature.on) { fails }
-  claim if attracts(:business, fare, old @fares, signature.on) and signature.reason.is_blank() {
+  claim if attracts(:business, fare, old @fares, first_ten, signature.on)
+      and signature.reason.is_blank() {
     fails
   }
 
@@ -122,12 +124,12 @@ pub fn Desk.approve(edit self, fare: Fare, signature: Signature) {
 
   claim if fails { identical(self, old self) }
   claim if succeeds {
-    summary = Summary.of(review(fare, old @fares, signature.on))
+    summary = Summary.of(review(fare, old @fares, first_ten, signature.on))
     approval = Approval { route: @route, fare, existing: old @fares, signature, summary }
     @fares == old @fares + [fare] and @approvals == old @approvals + [approval]
   }
 
-  found = review(fare, @fares, signature.on)
+  found = review(fare, @fares, first_ten, signature.on)
   verdict = found.verdict()
   if verdict == :blocked { fail Refusal.blocked }
   if signature.by.is_blank() { fail Refusal.no_name }
@@ -151,6 +153,7 @@ spec fn is_ground(refusal: Refusal, fare: Fare, existing: [Fare], signature: Sig
     :changed_meanwhile => false
     :blocked => not can_be_used(fare, signature.on)
     :no_name => signature.by.is_blank()
-    :no_reason => signature.reason.is_blank() and takes_a_reason(fare, existing, signature.on)
+    :no_reason =>
+      signature.reason.is_blank() and takes_a_reason(fare, existing, first_ten, signature.on)
   }
 }

@@ -2,6 +2,7 @@
 import time
 import ./days { Day, Span, Trip }
 import ./fares { Amount, Fare }
+import ./travelers { Traveler, first_ten }
 
 pub fn march(day: Int) -> Day {
   first = time.Date.of(2027, 3, 1) else panic("that's a date")
@@ -19,4 +20,8 @@ pub fn round_trip(code: Str, price: Amount) -> Fare { Fare { code, price, season
 
 pub fn one_way(code: Str, price: Amount) -> Fare {
   Fare { ..round_trip(code, price), kind: :one_way }
+}
+
+pub fn named(name: Str) -> Traveler {
+  first_ten.first_where(it => it.name == name) else panic("that's one of the ten")
 }

@@ -11,7 +11,7 @@ import ./rulebook { cents_paid, refund_terms_are_no_worse, satisfies }
 import ./search { Window, can_be_used }
 import ./short_trips { first_short_trip, is_open_to, is_the_example }
 import ./switching {
-  Response, Share, attracts, response, samples, samples_tell_who_switches, share, suits, switches,
+  Response, Share, attracts, response, diaries, diaries_tell_who_switches, share, suits, switches,
   would_buy,
 }
 import ./travelers { Traveler }
@@ -31,6 +31,7 @@ pub type Concern =
 pub type Review {
   pub readonly fare: Fare,
   pub readonly existing: List<Fare>,
+  pub readonly travelers: List<Traveler>,
   pub readonly today: Day,
   pub readonly usable_dates: Int,
   pub readonly deadlocks: List<Deadlock>,
@@ -49,22 +50,24 @@ pub type Review {
   claim every term in @empty_terms { is_empty_term(term, @fare, @today) }
   claim are_the_comparisons(@comparisons, @fare, @existing, @today)
   claim @is_pointless == adds_nothing(@fare, @existing, @today)
-  claim (@business.taken > 0) == attracts(:business, @fare, @existing, @today)
-  claim (@vacation.taken == 0) == not attracts(:vacation, @fare, @existing, @today)
-  claim @responses.map(found => found.traveler) == Traveler.all
+  claim (@business.taken > 0) == attracts(:business, @fare, @existing, @travelers, @today)
+  claim (@vacation.taken == 0) == not attracts(:vacation, @fare, @existing, @travelers, @today)
+  claim @responses.map(found => found.traveler) == @travelers
   claim every found in @responses { is_true_of(found, @fare, @existing, @today) }
   claim is_the_example(@short_trip, @fare, @existing, @today)
 
-pub fn review(fare: Fare, existing: [Fare], today: Day) -> Review {
+pub fn review(fare: Fare, existing: [Fare], travelers: [Traveler], today: Day) -> Review {
   claim result.fare == fare and result.existing == existing and result.today == today
+  claim result.travelers == travelers
 
   proposal = Proposal(fare, today)
   rivals = cheapest_first(existing)
-  sampled = samples(rivals, proposal.window)
-  proof samples_tell_who_switches(sampled, rivals, fare, existing, today)
+  sampled = diaries(travelers, rivals, proposal.window)
+  proof diaries_tell_who_switches(sampled, rivals, fare, existing, today)
   Review {
     fare,
     existing,
+    travelers,
     today,
     usable_dates: proposal.trips.size,
     deadlocks: deadlocks(fare, today),
@@ -74,7 +77,7 @@ pub fn review(fare: Fare, existing: [Fare], today: Day) -> Review {
     is_pointless: proposal.is_pointless(rivals),
     business: share(sampled, :business, proposal.offer),
     vacation: share(sampled, :vacation, proposal.offer),
-    responses: Traveler.all.map(traveler => response(traveler, sampled, proposal.offer, rivals)),
+    responses: sampled.map(diary => response(diary, proposal.offer, rivals)),
     short_trip: first_short_trip(fare, existing, today),
   }
 }
@@ -82,7 +85,7 @@ pub fn review(fare: Fare, existing: [Fare], today: Day) -> Review {
 // Gives the review of the same fare under another code and name, with no new search.
 pub fn Review.labeled(self, code: Str, name: Str) -> Review {
   claim result.fare == Fare { ..@fare, code, name }
-  claim result.existing == @existing and result.today == @today
+  claim result.existing == @existing and result.travelers == @travelers and result.today == @today
 
   Review {
     ..self,
@@ -130,25 +133,36 @@ spec fn are_the_comparisons(all: [Comparison], fare: Fare, existing: [Fare], tod
   }
 }
 
-pub spec fn applies(concern: Concern, fare: Fare, existing: [Fare], today: Day) -> Bool {
+pub spec fn applies(
+  concern: Concern,
+  fare: Fare,
+  existing: [Fare],
+  travelers: [Traveler],
+  today: Day,
+) -> Bool {
   match concern {
     :pointless => adds_nothing(fare, existing, today)
-    :business_switches => attracts(:business, fare, existing, today)
+    :business_switches => attracts(:business, fare, existing, travelers, today)
     :short_trips => any trip: Trip { is_open_to(trip, fare, existing, today) }
-    :no_vacationers => not attracts(:vacation, fare, existing, today)
+    :no_vacationers => not attracts(:vacation, fare, existing, travelers, today)
     :replaces_a_fare => replaces_any(fare, existing, today)
     :empty_terms => has_an_empty_term(fare, today)
   }
 }
 
-pub spec fn takes_a_reason(fare: Fare, existing: [Fare], today: Day) -> Bool {
-  any concern: Concern { applies(concern, fare, existing, today) }
+pub spec fn takes_a_reason(
+  fare: Fare,
+  existing: [Fare],
+  travelers: [Traveler],
+  today: Day,
+) -> Bool {
+  any concern: Concern { applies(concern, fare, existing, travelers, today) }
 }
 
 // A traveler has an example just if they'd switch. It's a trip for which they'd buy the fare, and
 // its rival is the cheapest existing offer that suits them, if any does.
 spec fn is_true_of(found: Response, fare: Fare, existing: [Fare], today: Day) -> Bool {
-  (traveler, needs_refund) = (found.traveler, found.traveler.needs_refund())
+  (traveler, needs_refund) = (found.traveler, found.traveler.needs_refund)
   example = found.example
     else return found.share.taken == 0 and not switches(traveler, fare, existing, today)
   found.share.taken > 0
@@ -217,18 +231,24 @@ spec fn replaces_any(fare: Fare, existing: [Fare], today: Day) -> Bool {
 }
 
 // A superseded fare is made pointless, unless the two tie. Then it's the proposal that's pointless.
-proof fn superseding_takes_a_reason(fare: Fare, existing: [Fare], today: Day) {
+proof fn superseding_takes_a_reason(
+  fare: Fare,
+  existing: [Fare],
+  travelers: [Traveler],
+  today: Day,
+) {
   require supersedes_any(fare, existing, today)
-  claim applies(:replaces_a_fare, fare, existing, today)
-    or applies(:pointless, fare, existing, today)
+  claim applies(:replaces_a_fare, fare, existing, travelers, today)
+    or applies(:pointless, fare, existing, travelers, today)
 }
 
 pub fn Review.verdict(self) -> Verdict {
   claim (result == :blocked) == not can_be_used(@fare, @today)
-  claim result == :blocked or (result == :needs_reason) == takes_a_reason(@fare, @existing, @today)
+  claim result == :blocked
+    or (result == :needs_reason) == takes_a_reason(@fare, @existing, @travelers, @today)
   claim if supersedes_any(@fare, @existing, @today) { result != :clear } by {
     // The reason that it takes depends on whether the two tie.
-    superseding_takes_a_reason(@fare, @existing, @today)
+    superseding_takes_a_reason(@fare, @existing, @travelers, @today)
   }
 
   if not @deadlocks.is_empty() { return :blocked }
@@ -237,10 +257,10 @@ pub fn Review.verdict(self) -> Verdict {
 
 pub fn Review.concerns(self) -> List<Concern> {
   claim every concern: Concern {
-    result.has(concern) == applies(concern, @fare, @existing, @today)
+    result.has(concern) == applies(concern, @fare, @existing, @travelers, @today)
   }
 
-  claim result.is_empty() == not takes_a_reason(@fare, @existing, @today)
+  claim result.is_empty() == not takes_a_reason(@fare, @existing, @travelers, @today)
 
   Concern.all.filter(concern => match concern {
     :pointless => @is_pointless

@@ -10,18 +10,18 @@ import ./refunds
 import ./restrictions { keeping }
 import ./search { first_trip }
 import ./short_trips { first_short_trip }
-import ./travelers { Purpose }
+import ./travelers { Purpose, first_ten }
 
 fn fenced() -> Fare {
   Fare { ..round_trip("NEW", 300), advance_days: 21, stay: Stay { needs_saturday: true } }
 }
 
 fn concerns_of(fare: Fare, existing: [Fare]) -> List<Concern> {
-  review(fare, existing, march(-90)).concerns()
+  review(fare, existing, first_ten, march(-90)).concerns()
 }
 
 test "a fare that only vacationers can buy is clear" {
-  found = review(fenced(), [round_trip("OLD", 500)], march(-90))
+  found = review(fenced(), [round_trip("OLD", 500)], first_ten, march(-90))
   expect found.verdict() == :clear and found.tried_dates() == 406
   expect found.undercut().size == 1 and found.replaced().is_empty()
 }
@@ -38,15 +38,15 @@ test "each concern is raised by itself" {
 }
 
 test "a fare with no trip is blocked, and undercuts nothing" {
-  found = review(fenced(), [round_trip("OLD", 500)], march(7))
+  found = review(fenced(), [round_trip("OLD", 500)], first_ten, march(7))
   expect found.verdict() == :blocked and found.comparisons.is_empty()
 }
 
 test "a weekday that has only passed isn't blamed on the other restrictions" {
   // March 26 is a Friday, and the season ends on the Sunday.
   open = round_trip("NEW", 300)
-  expect review(open, [], march(26)).concerns() == [:short_trips, :no_vacationers]
-  expect review(Fare { ..open, advance_days: 1 }, [], march(26)).empty_terms
+  expect review(open, [], first_ten, march(26)).concerns() == [:short_trips, :no_vacationers]
+  expect review(Fare { ..open, advance_days: 1 }, [], first_ten, march(26)).empty_terms
     == [:dead_days(:out, [:friday]), :dead_days(:home, [:friday])]
 }
 
@@ -129,7 +129,7 @@ fn count_dates(trips: [Trip]) -> Int { Set.of(trips.map(it => (it.leaves_on, it.
 test "the counts and examples match the model" (new: Sketch, first: Sketch, second: Sketch) {
   set_time_limit(120s)
   (fare, existing) = (Sketch { ..new, is_one_way: false }.fare(), [first.fare(), second.fare()])
-  found = review(fare, existing, march(0))
+  found = review(fare, existing, first_ten, march(0))
   expect found.usable_dates == count_dates(model_trips([:single(fare)]))
   expect (found.verdict() == :blocked) == (found.usable_dates == 0)
   for rival in on_sale(existing) {
@@ -197,7 +197,7 @@ test "what's called pointless matches the model, at the same price and a cent ei
       refund: refund_choices[refund % 4],
     }
 
-    found = review(fare, existing, march(0))
+    found = review(fare, existing, first_ten, march(0))
     listed = found.comparisons.first() else continue
     badge = findings.badge(listed)
     match model_badge(fare, rival) {
@@ -215,7 +215,7 @@ test "what's called pointless matches the model, at the same price and a cent ei
 test "a deadlock needs every restriction that it names" (new: Sketch) {
   set_time_limit(120s)
   fare = Sketch { ..new, is_one_way: false }.fare()
-  for deadlock in review(fare, [], march(0)).deadlocks {
+  for deadlock in review(fare, [], first_ten, march(0)).deadlocks {
     for freed in deadlock.restrictions {
       looser = keeping(fare, deadlock.restrictions.filter(other => other != freed))
       expect not model_trips([:single(looser)]).is_empty()
@@ -224,10 +224,8 @@ test "a deadlock needs every restriction that it names" (new: Sketch) {
 }
 
 fn model_takes(traveler: Traveler, tried: Trip) -> Bool {
-  (first, last) = traveler.leaves
-  (least, most) = traveler.nights
-  Int(first) < calendar_weekday(tried.leaves_on) <= Int(last) + 1
-    and least <= tried.nights() <= most
+  traveler.leaves.ticked[calendar_weekday(tried.leaves_on) - 1]
+    and traveler.min_nights <= tried.nights() <= traveler.max_nights
 }
 
 fn model_refunds(fare: Fare) -> Bool {
@@ -240,7 +238,7 @@ fn model_suits(offer: Offer, traveler: Traveler, tried: Trip) -> Bool {
     :pair(out, home) => [out, home]
   }
 
-  model_allows(offer, tried) and (traveler != :executive or tickets.all(model_refunds))
+  model_allows(offer, tried) and (not traveler.needs_refund or tickets.all(model_refunds))
 }
 
 // The traveler's share, and the most that they'd save.
@@ -281,7 +279,7 @@ test "each traveler's count and saving match the model" (
   set_time_limit(120s)
   (fare, existing) = (Fare { ..new.fare(), kind: :round_trip }, [first.fare(), second.fare()])
   for today in [-60, -10] {
-    found = review(fare, existing, march(today))
+    found = review(fare, existing, first_ten, march(today))
     for it in found.responses {
       expect (it.share, it.top_saving) == model_response(it.traveler, fare, existing, today)
       expect it.deterrents.is_empty() == (it.share.taken == it.share.trips)
@@ -301,9 +299,9 @@ test "each traveler's count and saving match the model" (
 test "each suggestion leaves the trips that it promises" (new: Priced, other: Priced) {
   set_time_limit(120s)
   (fare, existing) = (Fare { ..new.fare(), kind: :round_trip }, [other.fare()])
-  before = review(fare, existing, march(-60))
-  for suggestion in suggestions(fare, existing, march(-60)) {
-    after = review(suggestion.change.apply(fare), existing, march(-60))
+  before = review(fare, existing, first_ten, march(-60))
+  for suggestion in suggestions(fare, existing, first_ten, march(-60)) {
+    after = review(suggestion.change.apply(fare), existing, first_ten, march(-60))
     expect (after.business, after.vacation) == (suggestion.business, suggestion.vacation)
     expect after.business.taken < before.business.taken and after.vacation.taken > 0
   }
@@ -316,7 +314,7 @@ test "a traveler is said to have no other fare only if the model finds none" (
   set_time_limit(120s)
   fare = Fare { ..round_trip("NEW", 5), season: span(0, 15), refund: refund_choices[refund % 4] }
   existing = [other.fare()]
-  for it in review(fare, existing, march(-60)).responses {
+  for it in review(fare, existing, first_ten, march(-60)).responses {
     example = it.example else continue
     said = findings.reaction(it)
     open = on_sale(existing).filter(offer => model_allows(offer, example.trip))
@@ -334,8 +332,8 @@ test "labeling a review gives what a new search would" (
   set_time_limit(120s)
   fare = Fare { ..new.fare(), kind: :round_trip, code: "NEW", name: "Named" }
   existing = [first.fare(), second.fare()]
-  expect review(fare.unlabeled(), existing, march(-10)).labeled("NEW", "Named")
-    == review(fare, existing, march(-10))
+  expect review(fare.unlabeled(), existing, first_ten, march(-10)).labeled("NEW", "Named")
+    == review(fare, existing, first_ten, march(-10))
 }
 
 fn model_is_short(tried: Trip) -> Bool {

@@ -21,7 +21,7 @@ pub spec fn would_buy(
   existing: [Fare],
   today: Day,
 ) -> Bool {
-  (proposed, needs_refund) = (Offer.single(fare), traveler.needs_refund())
+  (proposed, needs_refund) = (Offer.single(fare), traveler.needs_refund)
   trip.booked_on >= today
     and traveler.takes(trip)
     and suits(proposed, trip, needs_refund)
@@ -36,8 +36,14 @@ pub spec fn switches(traveler: Traveler, fare: Fare, existing: [Fare], today: Da
   any trip: Trip { would_buy(traveler, trip, fare, existing, today) }
 }
 
-pub spec fn attracts(purpose: Purpose, fare: Fare, existing: [Fare], today: Day) -> Bool {
-  any traveler: Traveler {
+pub spec fn attracts(
+  purpose: Purpose,
+  fare: Fare,
+  existing: [Fare],
+  travelers: [Traveler],
+  today: Day,
+) -> Bool {
+  any traveler in travelers {
     traveler.purpose == purpose and switches(traveler, fare, existing, today)
   }
 }
@@ -66,30 +72,41 @@ pub fn cheapest(offers: [Offer], trip: Trip, needs_refund: Bool = false) -> read
   best
 }
 
-// One traveler's trip, and what it costs without the proposed fare, if it can be bought at all.
-pub data Sample { traveler: Traveler, trip: Trip, pays_now: Usd? }
+// One of a traveler's trips, and what it costs without the proposed fare, if it can be bought at
+// all.
+pub data Sample { trip: Trip, pays_now: Usd? }
 
-// There's a sample for each trip that a traveler takes in the window, and for no other.
-spec fn are_the_samples(all: [Sample], rivals: [Offer], window: Window) -> Bool {
-  are_real = every sample in all { is_real(sample, rivals, window) }
-  are_real and every traveler: Traveler { has_trips_of(traveler, all, window) }
+// A traveler's whole season without the proposed fare.
+pub data Diary { traveler: Traveler, samples: List<Sample> }
+
+spec fn are_the_diaries(
+  all: [Diary],
+  travelers: [Traveler],
+  rivals: [Offer],
+  window: Window,
+) -> Bool {
+  all.map(diary => diary.traveler) == travelers
+    and every diary in all { diary.is_true(rivals, window) }
 }
 
-spec fn has_trips_of(traveler: Traveler, all: [Sample], window: Window) -> Bool {
-  every trip: Trip {
-    if window.has(trip) and traveler.takes(trip) {
-      any sample in all { sample.traveler == traveler and sample.trip == trip }
+// There's a sample for each trip that the traveler takes in the window, and for no other.
+spec fn Diary.is_true(self, rivals: [Offer], window: Window) -> Bool {
+  are_real = every sample in @samples {
+    window.has(sample.trip)
+      and @traveler.takes(sample.trip)
+      and is_priced(sample, @traveler, rivals)
+  }
+
+  are_real and every trip: Trip {
+    if window.has(trip) and @traveler.takes(trip) {
+      any sample in @samples { sample.trip == trip }
     }
   }
 }
 
-spec fn is_real(sample: Sample, rivals: [Offer], window: Window) -> Bool {
-  window.has(sample.trip) and sample.traveler.takes(sample.trip) and is_priced(sample, rivals)
-}
-
 // `pays_now` is the least that a rival which suits the traveler costs.
-spec fn is_priced(sample: Sample, rivals: [Offer]) -> Bool {
-  needs_refund = sample.traveler.needs_refund()
+spec fn is_priced(sample: Sample, traveler: Traveler, rivals: [Offer]) -> Bool {
+  needs_refund = traveler.needs_refund
   is_least = every rival in rivals {
     if suits(rival, sample.trip, needs_refund) {
       sample.pays_now is some(price) and price.units <= cents_paid(rival)
@@ -104,39 +121,34 @@ spec fn is_priced(sample: Sample, rivals: [Offer]) -> Bool {
     }
 }
 
-pub fn samples(rivals: [Offer], window: Window) -> List<Sample> {
-  claim are_the_samples(result, rivals, window)
+pub fn diaries(travelers: [Traveler], rivals: [Offer], window: Window) -> List<Diary> {
+  claim are_the_diaries(result, travelers, rivals, window)
 
-  var all = List<Sample>()
-  for at, traveler in Traveler.all {
-    invariant every done in Traveler.all[..at] { has_trips_of(done, all, window) }
-
-    all.append(samples_of(traveler, rivals, window))
-  }
-
-  all
+  travelers.map(traveler => Diary.of(traveler, rivals, window))
 }
 
-fn samples_of(traveler: Traveler, rivals: [Offer], window: Window) -> List<Sample> {
-  claim every sample in result { is_real(sample, rivals, window) }
-  claim has_trips_of(traveler, result, window)
+fn Diary.of(traveler: Traveler, rivals: [Offer], window: Window) -> Diary {
+  claim result.traveler == traveler and result.is_true(rivals, window)
 
-  traveler.trips(window).map(trip => price_trip(traveler, trip, rivals))
+  Diary {
+    traveler,
+    samples: traveler.trips(window).map(trip => price_trip(traveler, trip, rivals)),
+  }
 }
 
 fn price_trip(traveler: Traveler, trip: Trip, rivals: [Offer]) -> Sample {
-  claim result.traveler == traveler and result.trip == trip and is_priced(result, rivals)
+  claim result.trip == trip and is_priced(result, traveler, rivals)
 
-  best = cheapest(rivals, trip, needs_refund: traveler.needs_refund())
-  Sample { traveler, trip, pays_now: best.map(offer => offer.price()) }
+  best = cheapest(rivals, trip, needs_refund: traveler.needs_refund)
+  Sample { trip, pays_now: best.map(offer => offer.price()) }
 }
 
-pub fn Sample.would_buy(self, proposed: Offer) -> Bool {
+pub fn buys(traveler: Traveler, sample: Sample, proposed: Offer) -> Bool {
   claim result
-    == (suits(proposed, @trip, @traveler.needs_refund()) and is_below(proposed, @pays_now))
+    == (suits(proposed, sample.trip, traveler.needs_refund) and is_below(proposed, sample.pays_now))
 
-  if @pays_now is some(price) and price <= proposed.price() { return false }
-  proposed.allows(@trip) and (not @traveler.needs_refund() or is_refundable(proposed))
+  if sample.pays_now is some(price) and price <= proposed.price() { return false }
+  proposed.allows(sample.trip) and (not traveler.needs_refund or is_refundable(proposed))
 }
 
 spec fn is_below(offer: Offer, price: Usd?) -> Bool {
@@ -146,37 +158,45 @@ spec fn is_below(offer: Offer, price: Usd?) -> Bool {
 // Of `trips` sample trips, `taken` would be flown on the proposed fare.
 pub data Share { taken: Int, trips: Int }
 
-pub fn share(all: [Sample], purpose: Purpose, proposed: Offer) -> Share {
+pub fn share(all: [Diary], purpose: Purpose, proposed: Offer) -> Share {
   claim 0 <= result.taken <= result.trips
-  claim (result.taken > 0) == any sample in all {
-    sample.traveler.purpose == purpose and sample.would_buy(proposed)
+  claim (result.taken > 0) == any diary in all {
+    diary.traveler.purpose == purpose and diary.has_a_buyer(proposed)
   }
 
-  Share {
-    taken: all.count(sample => sample.traveler.purpose == purpose and sample.would_buy(proposed)),
-    trips: all.count(sample => sample.traveler.purpose == purpose),
+  var total = Share { taken: 0, trips: 0 }
+  for diary in all {
+    if diary.traveler.purpose != purpose { continue }
+    total.taken += diary.samples.count(sample => buys(diary.traveler, sample, proposed))
+    total.trips += diary.samples.size
   }
+
+  total
+}
+
+spec fn Diary.has_a_buyer(self, proposed: Offer) -> Bool {
+  any sample in @samples { buys(@traveler, sample, proposed) }
 }
 
 // Trying the samples is the same as asking each traveler about every trip and every existing offer.
-pub proof fn samples_tell_who_switches(
-  all: [Sample],
+pub proof fn diaries_tell_who_switches(
+  all: [Diary],
   rivals: [Offer],
   fare: Fare,
   existing: [Fare],
   today: Day,
 ) {
   require every offer: Offer { rivals.has(offer) == is_made_from(offer, existing) }
-  require are_the_samples(all, rivals, Window { season: fare.season, today })
-  claim every sample in all {
-    sample.would_buy(:single(fare))
-      == would_buy(sample.traveler, sample.trip, fare, existing, today)
+  require every diary in all { diary.is_true(rivals, Window { season: fare.season, today }) }
+  claim every diary in all {
+    every sample in diary.samples {
+      buys(diary.traveler, sample, :single(fare))
+        == would_buy(diary.traveler, sample.trip, fare, existing, today)
+    }
   }
 
-  claim every traveler: Traveler {
-    switches(traveler, fare, existing, today) == any sample in all {
-      sample.traveler == traveler and sample.would_buy(:single(fare))
-    }
+  claim every diary in all {
+    switches(diary.traveler, fare, existing, today) == diary.has_a_buyer(:single(fare))
   }
 }
 
@@ -192,34 +212,33 @@ pub data Response {
   deterrents: List<Deterrent>,
 }
 
-pub fn response(traveler: Traveler, all: [Sample], proposed: Offer, rivals: [Offer]) -> Response {
-  claim result.traveler == traveler
+pub fn response(diary: Diary, proposed: Offer, rivals: [Offer]) -> Response {
+  claim result.traveler == diary.traveler
   claim (result.share.taken > 0) == (result.example is not none)
-  claim (result.example is not none)
-    == any sample in all { sample.traveler == traveler and sample.would_buy(proposed) }
+  claim (result.example is not none) == diary.has_a_buyer(proposed)
   claim if result.example is some(example) {
     example.proposed == proposed
-      and is_cheapest(example.rival, rivals, example.trip, traveler.needs_refund())
-      and any sample in all {
-        sample.traveler == traveler and sample.trip == example.trip and sample.would_buy(proposed)
+      and is_cheapest(example.rival, rivals, example.trip, diary.traveler.needs_refund)
+      and any sample in diary.samples {
+        sample.trip == example.trip and buys(diary.traveler, sample, proposed)
       }
   }
 
-  theirs = all.filter(sample => sample.traveler == traveler)
-  taken = theirs.filter(sample => sample.would_buy(proposed))
+  traveler = diary.traveler
+  taken = diary.samples.filter(sample => buys(traveler, sample, proposed))
   best = taken.min_by(sample => -(sample.pays_now else 0).units)
   var example: Example? = none
   if best is some(sample) {
-    rival = cheapest(rivals, sample.trip, needs_refund: traveler.needs_refund())
+    rival = cheapest(rivals, sample.trip, needs_refund: traveler.needs_refund)
     example = Example(sample.trip, proposed, copy rival)
   }
 
   Response {
     traveler,
-    share: Share { taken: taken.size, trips: theirs.size },
+    share: Share { taken: taken.size, trips: diary.samples.size },
     top_saving: best?.pays_now.map(price => price - proposed.price()),
     example,
-    deterrents: commonest_deterrents(theirs, proposed),
+    deterrents: commonest_deterrents(diary, proposed),
   }
 }
 
@@ -227,25 +246,23 @@ pub fn Response.labeled(self, code: Str, name: Str) -> Response {
   Response { ..self, example: @example.map(example => example.labeled(code, name)) }
 }
 
-fn commonest_deterrents(theirs: [Sample], proposed: Offer) -> List<Deterrent> {
+fn commonest_deterrents(diary: Diary, proposed: Offer) -> List<Deterrent> {
   var counts = Map<Deterrent, Int>()
-  for sample in theirs {
-    for deterrent in deterrents(sample, proposed) { counts.get_or_insert(deterrent, 0) += 1 }
+  for sample in diary.samples {
+    for deterrent in deterrents(diary.traveler, sample, proposed) {
+      counts.get_or_insert(deterrent, 0) += 1
+    }
   }
 
   counts.keys().sorted_by(deterrent => -(counts.get(deterrent) else 0))
 }
 
-fn deterrents(sample: Sample, proposed: Offer) -> List<Deterrent> {
-  if sample.would_buy(proposed) { return [] }
+fn deterrents(traveler: Traveler, sample: Sample, proposed: Offer) -> List<Deterrent> {
+  if buys(traveler, sample, proposed) { return [] }
   broken = obstacles(proposed, sample.trip)
   if not broken.is_empty() {
     return broken.map(restriction => Deterrent.restricted(restriction))
   }
 
-  if sample.traveler.needs_refund() and not is_refundable(proposed) {
-    [:no_refund]
-  } else {
-    [:no_saving]
-  }
+  if traveler.needs_refund and not is_refundable(proposed) { [:no_refund] } else { [:no_saving] }
 }

@@ -1,30 +1,31 @@
 import ./fares { Fare, Stay }
-import ./helpers { march, one_way, round_trip, span, trip }
+import ./helpers { march, named, one_way, round_trip, span, trip }
 import ./offers { on_sale }
 
 fn respond(traveler: Traveler, fare: Fare, existing: [Fare], today: Int = -90) -> Response {
   rivals = on_sale(existing)
-  all = samples(rivals, Window { season: fare.season, today: march(today) })
-  response(traveler, all, :single(fare), rivals)
+  diary = Diary.of(traveler, rivals, Window { season: fare.season, today: march(today) })
+  response(diary, :single(fare), rivals)
 }
 
 test "a traveler's trips stay in the season, and are booked from today on" {
   window = Window { season: span(1, 25), today: march(-6) }
-  expect Traveler.consultant.trips(window)
+  expect named("Consultant").trips(window)
     == [trip(-6, 8, 11), trip(-6, 8, 12), trip(1, 15, 18), trip(1, 15, 19), trip(8, 22, 25)]
 }
 
 test "a Saturday night keeps out the consultant, but not the engineer" {
   fare = Fare { ..round_trip("NEW", 300), stay: Stay { needs_saturday: true } }
-  consultant = respond(:consultant, fare, [round_trip("OLD", 500)])
+  consultant = respond(named("Consultant"), fare, [round_trip("OLD", 500)])
   expect consultant.share == Share { taken: 0, trips: 8 }
   expect consultant.deterrents == [:restricted(:saturday)] and consultant.example is none
-  expect respond(:engineer, fare, [round_trip("OLD", 500)]).share == Share { taken: 3, trips: 3 }
+  expect respond(named("Field engineer"), fare, [round_trip("OLD", 500)]).share
+    == Share { taken: 3, trips: 3 }
 }
 
 test "nobody switches from a pair of one-way tickets that costs no more" {
   sale = Fare { ..one_way("SALE", 150), season: span(1, 14) }
-  found = respond(:consultant, round_trip("NEW", 300), [round_trip("OLD", 500), sale])
+  found = respond(named("Consultant"), round_trip("NEW", 300), [round_trip("OLD", 500), sale])
   expect found.share == Share { taken: 4, trips: 8 }
   expect found.deterrents == [:no_saving] and found.top_saving == 200
   expect found.example?.trip == trip(1, 15, 18)
@@ -33,12 +34,13 @@ test "nobody switches from a pair of one-way tickets that costs no more" {
 test "the executive compares only refundable tickets" {
   existing = [round_trip("CHEAP", 200), Fare { ..round_trip("FLEX", 900), refund: :in_full }]
   fare = round_trip("NEW", 300)
-  expect respond(:executive, fare, existing).deterrents == [:no_refund]
-  expect respond(:executive, Fare { ..fare, refund: :less_fee(50) }, existing).top_saving == 600
+  expect respond(named("Executive"), fare, existing).deterrents == [:no_refund]
+  expect respond(named("Executive"), Fare { ..fare, refund: :less_fee(50) }, existing).top_saving
+    == 600
 }
 
 test "a trip that nothing else covers is taken, with no saving to show" {
-  found = respond(:friends, round_trip("NEW", 300), [])
+  found = respond(named("Last-minute friends"), round_trip("NEW", 300), [])
   expect found.share == Share { taken: 4, trips: 4 } and found.top_saving is none
   expect found.example is some(example) and example.rival is none
 }
@@ -46,6 +48,6 @@ test "a trip that nothing else covers is taken, with no saving to show" {
 test "the commonest deterrent comes first, though another is met sooner" {
   // The blackout stops the consultant's first two trips, and the stay stops four of the eight.
   fare = Fare { ..round_trip("NEW", 300), blackouts: [span(1, 1)], stay: Stay { max_nights: 3 } }
-  expect respond(:consultant, fare, []).deterrents
+  expect respond(named("Consultant"), fare, []).deterrents
     == [:restricted(:max_stay), :restricted(:blackout)]
 }

@@ -1,30 +1,58 @@
-// The sample travelers. Their habits are invented, and stand in for an airline's own booking data.
-import ./days { Day, Trip, Weekday, weekday }
-import ./rulebook { day_of_week, number_of }
+// The people whose trips are counted, and the trips that their habits make.
+import json { Json }
+import ./days { Day, Trip, Weekday, Weekdays }
+import ./fares { DayCount }
+import ./rulebook { is_ticked }
 import ./search { Window, is_before }
 
 pub type Purpose = business | vacation
+pub Purpose is Json
 
-pub table Traveler | purpose: Purpose | title: Str | leaves: (Weekday, Weekday)
-    | nights: (Size, Size) | days_ahead: Size {
-  executive  | :business | "Executive"           | (:monday, :thursday)   | (0, 1)   | 2
-  sales_rep  | :business | "Sales rep"           | (:monday, :wednesday)  | (1, 2)   | 7
-  consultant | :business | "Consultant"          | (:monday, :monday)     | (3, 4)   | 14
-  speaker    | :business | "Conference speaker"  | (:monday, :tuesday)    | (3, 3)   | 30
-  engineer   | :business | "Field engineer"      | (:monday, :monday)     | (11, 11) | 14
-  friends    | :vacation | "Last-minute friends" | (:friday, :friday)     | (2, 2)   | 7
-  couple     | :vacation | "Weekend couple"      | (:thursday, :friday)   | (3, 4)   | 21
-  student    | :vacation | "Student"             | (:tuesday, :tuesday)   | (3, 3)   | 30
-  family     | :vacation | "Family"              | (:friday, :sunday)     | (7, 7)   | 60
-  retirees   | :vacation | "Retirees"            | (:tuesday, :wednesday) | (13, 14) | 45
+pub type Nights = Int where 0 <= it <= 30
+
+pub data Traveler is Json {
+  name: Text,
+  purpose: Purpose,
+  leaves: Weekdays,
+  min_nights: Nights,
+  max_nights: Nights,
+  days_ahead: DayCount,
+  needs_refund: Bool = false,
+} where min_nights <= max_nights and leaves.ticked.has(true)
+
+// These were once the only travelers, so the records from then are worked out from them. Changing
+// one would rewrite those records.
+pub const first_ten: List<Traveler> = [
+  Traveler {
+    ..invented("Executive", :business, [:monday, :tuesday, :wednesday, :thursday], (0, 1), 2),
+    needs_refund: true,
+  },
+  invented("Sales rep", :business, [:monday, :tuesday, :wednesday], (1, 2), 7),
+  invented("Consultant", :business, [:monday], (3, 4), 14),
+  invented("Conference speaker", :business, [:monday, :tuesday], (3, 3), 30),
+  invented("Field engineer", :business, [:monday], (11, 11), 14),
+  invented("Last-minute friends", :vacation, [:friday], (2, 2), 7),
+  invented("Weekend couple", :vacation, [:thursday, :friday], (3, 4), 21),
+  invented("Student", :vacation, [:tuesday], (3, 3), 30),
+  invented("Family", :vacation, [:friday, :saturday, :sunday], (7, 7), 60),
+  invented("Retirees", :vacation, [:tuesday, :wednesday], (13, 14), 45),
+]
+
+fn invented(
+  name: Str,
+  purpose: Purpose,
+  leaves: [Weekday],
+  nights: (Nights, Nights),
+  days_ahead: DayCount,
+) -> Traveler {
+  (min_nights, max_nights) = nights
+  Traveler { name, purpose, leaves: Weekdays.only(leaves), min_nights, max_nights, days_ahead }
 }
-
-pub fn Traveler.needs_refund(self) -> Bool { self == :executive }
 
 // The trip is one of this traveler's habits.
 pub spec fn Traveler.takes(self, trip: Trip) -> Bool {
-  number_of(@leaves.0) <= day_of_week(trip.leaves_on) <= number_of(@leaves.1)
-    and @nights.0 <= trip.returns_on - trip.leaves_on <= @nights.1
+  is_ticked(@leaves, trip.leaves_on)
+    and @min_nights <= trip.returns_on - trip.leaves_on <= @max_nights
     and trip.leaves_on - trip.booked_on == @days_ahead
 }
 
@@ -37,10 +65,10 @@ pub fn Traveler.trips(self, window: Window) -> List<Trip> {
 
   var trips = List<Trip>()
   for leaves_on in window.season.first..=window.season.last {
-    if not Int(@leaves.0) <= Int(weekday(leaves_on)) <= Int(@leaves.1) { continue }
+    if not @leaves.includes(leaves_on) { continue }
     booked_on = leaves_on - @days_ahead
     if booked_on < window.today { continue }
-    for returns_on in leaves_on + @nights.0..=min(leaves_on + @nights.1, window.season.last) {
+    for returns_on in leaves_on + @min_nights..=min(leaves_on + @max_nights, window.season.last) {
       invariant every trip: Trip {
         if is_before(trip, leaves_on, returns_on) and window.has(trip) and @takes(trip) {
           trips.has(trip)

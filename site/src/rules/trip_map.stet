@@ -4,7 +4,8 @@ import ./days { Day, Trip }
 import ./fares { DayCount, Fare, Season, Usd }
 import ./offers { Offer }
 import ./search { Window }
-import ./switching { cheapest, samples }
+import ./switching { buys, cheapest, diaries }
+import ./travelers { Traveler }
 
 const most_rows = 22
 
@@ -82,9 +83,10 @@ fn order(found: Outcome) -> (Int, Int) {
 }
 
 // The dates on which a sample business traveler, booking when they usually do, would buy the fare.
-pub fn leaks(fare: Fare, rivals: [Offer], today: Day) -> List<Square> {
+pub fn leaks(fare: Fare, rivals: [Offer], travelers: [Traveler], today: Day) -> List<Square> {
   (grid, proposed) = (Grid.of(fare), Offer.single(fare))
-  samples(rivals, Window { season: fare.season, today })
-    .filter(sample => sample.traveler.purpose == :business and sample.would_buy(proposed))
+  on_business = travelers.filter(traveler => traveler.purpose == :business)
+  diaries(on_business, rivals, Window { season: fare.season, today })
+    .flat_map(diary => diary.samples.filter(sample => buys(diary.traveler, sample, proposed)))
     .map(sample => grid.square(sample.trip))
 }

@@ -83,11 +83,11 @@ view Switchers(responses: [Response]) {
       <p class="muted">"No sample traveler would."</p>
     }
     <div class="switchers">
-      for response in responses key response.traveler {
+      for response in responses key response.traveler.name {
         example = response.example else continue
         <div class={response.traveler.purpose.name}>
           <p>
-            <b>{response.traveler.title}</b>
+            <b>{response.traveler.name}</b>
             " · {response.share.taken} of {response.share.trips} {response.traveler.purpose.name} trips"
           </p>
           <Ticket example={example}/>

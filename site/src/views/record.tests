@@ -7,6 +7,7 @@ import ../rules/examples { Example }
 import ../rules/fares { Stay }
 import ../rules/helpers { march, span }
 import ../rules/review as reviewing
+import ../rules/travelers { first_ten }
 import ../samples
 
 with test_tabs
@@ -59,7 +60,7 @@ fn comparison_text(found: Comparison) -> Text {
 fn switcher_text(response: Response) -> Text? {
   (traveler, share) = (response.traveler, response.share)
   count = "{share.taken} of {share.trips} {traveler.purpose.name} trips"
-  "{traveler.title} · {count} {ticket_text(try response.example)}"
+  "{traveler.name} · {count} {ticket_text(try response.example)}"
 }
 
 fn expect_all_of(found: Review, tab: BrowserTab) {
@@ -90,7 +91,7 @@ fn expect_all_of(found: Review, tab: BrowserTab) {
 
 test "a record shows all that its review found and nothing else, before and after it's signed" {
   fare = proposals()[each(0..4)]
-  found = reviewing.review(fare, samples.desk(march(1)).fares, march(1))
+  found = reviewing.review(fare, samples.desk(march(1)).fares, first_ten, march(1))
   tab = open_tab("/")
   tab.store(:local, "draft", json.encode(Draft.of(fare)))
   tab.reload()

@@ -8,6 +8,7 @@ import ../rules/desk { Approval, Desk }
 import ../rules/fares { Usd }
 import ../rules/marks { RecordMark, record_mark }
 import ../rules/review { review }
+import ../rules/travelers { first_ten }
 import ../state
 import ../summary { Summary }
 import ../wording
@@ -110,7 +111,7 @@ pub view RecordsScreen() {
 
 view SignedRecord(approval: Approval, on.close) {
   live signature = approval.signature
-  live reviewed = review(approval.fare, approval.existing, @signature.on)
+  live reviewed = review(approval.fare, approval.existing, first_ten, @signature.on)
   live summary = approval.summary else Summary.of_older_record(@reviewed)
 
   <dialog.Dialog class="sheet-dialog" aria-label="Signed record" on.close={on.close()}>

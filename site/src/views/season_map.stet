@@ -5,6 +5,7 @@ import ../rules/days { Day, Trip }
 import ../rules/fares { DayCount, Fare }
 import ../rules/offers { Offer }
 import ../rules/restrictions { obstacles }
+import ../rules/travelers { Traveler }
 import ../rules/trip_map { Grid, Layer, Outcome, Square }
 import ../wording { money }
 
@@ -12,13 +13,13 @@ import ../wording { money }
 var chosen_days_ahead: DayCount? = none
 var wanted = Square { column: 6, row: 3 }
 
-pub view SeasonMap(fare: Fare, rivals: [Offer], today: Day) {
+pub view SeasonMap(fare: Fare, rivals: [Offer], travelers: [Traveler], today: Day) {
   // Until the slider is moved, trips are booked early enough for the fare.
   live days_ahead: DayCount = @chosen_days_ahead else max(21, fare.advance_days)
   live grid = Grid.of(fare)
   live unlabeled = fare.unlabeled()
   live layers = trip_map.layers(@unlabeled, rivals, today, @days_ahead)
-  live leaks = trip_map.leaks(@unlabeled, rivals, today)
+  live leaks = trip_map.leaks(@unlabeled, rivals, travelers, today)
   live picked = @grid.nearest(@wanted)
 
   <section class="panel">

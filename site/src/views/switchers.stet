@@ -20,7 +20,9 @@ pub view Switchers(responses: [Response]) {
       for purpose in [Purpose.vacation, Purpose.business] {
         <div class="group {purpose.name}">
           <h3>"On {purpose.name}"</h3>
-          for response in responses if response.traveler.purpose == purpose key response.traveler {
+          for response in responses
+              if response.traveler.purpose == purpose
+              key response.traveler.name {
             <Switcher response={response}/>
           }
         </div>
@@ -30,10 +32,10 @@ pub view Switchers(responses: [Response]) {
 }
 
 view Switcher(response: Response) {
-  <details class="switcher" data-traveler={response.traveler.name}>
+  <details class="switcher" aria-label={response.traveler.name}>
     <summary>
       <span class="who">
-        <b>{response.traveler.title}</b>
+        <b>{response.traveler.name}</b>
         <small>{findings.reaction(response)}</small>
       </span>
       <span class="tally">

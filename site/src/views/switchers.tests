@@ -19,8 +19,8 @@ test "each traveler has their count of trips and their saving" {
 
 test "a traveler's example goes when a restriction keeps them out" {
   tab = open_tab("/")
-  tab.click(css("[data-traveler=consultant] summary"))
-  expect tab.texts(css("[data-traveler=consultant] :is(.journey b, .journey small, dt, dd)")) == [
+  tab.click(css("[aria-label=Consultant] summary"))
+  expect tab.texts(css("[aria-label=Consultant] :is(.journey b, .journey small, dt, dd)")) == [
     "Mon Jun 7 to Thu Jun 10",
     "3 nights, booked May 24 (14 days ahead)",
     "SUNNY",
@@ -29,8 +29,8 @@ test "a traveler's example goes when a restriction keeps them out" {
     "$455",
   ]
   tab.click("Must stay a Saturday night")
-  expect tab.count(css("[data-traveler=consultant] .ticket")) == 0
-  expect tab.texts(css("[data-traveler=consultant] .who small"))
+  expect tab.count(css("[aria-label=Consultant] .ticket")) == 0
+  expect tab.texts(css("[aria-label=Consultant] .who small"))
     == ["Kept out by the Saturday-night rule"]
 }
 
@@ -38,14 +38,14 @@ test "a traveler who would have booked by now has no trips" {
   tab = open_tab("/")
   tab.type("Season starts", "2027-03-01")
   tab.type("Season ends", "2027-03-31")
-  expect tab.texts(css("[data-traveler=family] .who small"))
+  expect tab.texts(css("[aria-label=Family] .who small"))
     == ["Has no trip left to book in this season"]
 }
 
 test "a traveler's habits are given" {
   tab = open_tab("/")
-  tab.click(css("[data-traveler=executive] summary"))
-  expect tab.texts(css("[data-traveler=executive] .habit")) == [
+  tab.click(css("[aria-label=Executive] summary"))
+  expect tab.texts(css("[aria-label=Executive] .habit")) == [
     "Leaves Monday to Thursday, stays 0 or 1 night and books 2 days ahead. Only buys refundable tickets.",
   ]
 }
@@ -59,6 +59,6 @@ test "the executive isn't said to have no other fare when a nonrefundable one is
   tab.click("Proposal")
   for field in ["Days ahead", "Min. nights"] { tab.type(field, "") }
   tab.type("Refund terms", "in_full")
-  expect tab.texts(css("[data-traveler=executive] .who small"))
+  expect tab.texts(css("[aria-label=Executive] .who small"))
     == ["Buys it for trips that no other refundable fare covers"]
 }
