@@ -210,18 +210,32 @@ fn stays_of(traveler: Traveler) -> Text {
 }
 
 pub fn reaction(response: Response) -> Text {
+  (traveler, deterrents) = (response.traveler, response.deterrents)
   if response.share.trips == 0 { return "Has no trip left to book in this season" }
   if response.top_saving is some(saving) { return "Switches, and saves up to {money(saving)}" }
   if response.share.taken > 0 {
-    wanted = if response.traveler.needs_refund { "refundable fare" } else { "fare" }
+    if traveler.limit is not none {
+      return "Buys it, and would otherwise stay home: nothing else suits within {limit_of(traveler)}"
+    }
+
+    wanted = if traveler.needs_refund { "refundable fare" } else { "fare" }
     return "Buys it for trips that no other {wanted} covers"
   }
 
-  match response.deterrents[0] {
+  commonest = match deterrents[0] {
     :restricted(restriction) => "Kept out by the {label(restriction)}"
     :no_refund => "Needs a refundable ticket"
     :no_saving => "Already pays no more than this"
+    :over_limit => "Kept out by {limit_of(traveler)}"
   }
+
+  // A limit that decides any trip is named, since without it they might switch.
+  if not deterrents[1..].has(:over_limit) { return commonest }
+  "{commonest}, and kept off other trips by {limit_of(traveler)}"
+}
+
+fn limit_of(traveler: Traveler) -> Text {
+  "their {money(traveler.limit else panic("only a limit can keep someone home"))} limit"
 }
 
 pub fn coverage(review: Review) -> Text {

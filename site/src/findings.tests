@@ -55,3 +55,22 @@ test "a habit names days that aren't in a row, and a range of stays" {
   expect habit(Traveler { ..scattered, leaves: Weekdays.only(Weekday.all), days_ahead: 0 })
     == "Leaves on any day, stays 3 nights and books on the day."
 }
+
+// How a student with a limit of $350 takes a new fare, when one other is on sale.
+fn student_says(fare: Fare, other: Fare) -> Text {
+  student = Traveler { ..named("Student"), limit: 350 }
+  reaction(reviewing.review(fare, [other], [student], march(-90)).responses[0])
+}
+
+test "a limit is named whenever it decides a trip, and someone at home isn't said to pay or save" {
+  (cheap, dear) = (round_trip("OLD", 340), round_trip("OLD", 400))
+  expect student_says(round_trip("NEW", 300), cheap) == "Switches, and saves up to $40"
+  expect student_says(round_trip("NEW", 300), dear)
+    == "Buys it, and would otherwise stay home: nothing else suits within their $350 limit"
+  fare = round_trip("NEW", 450)
+  expect student_says(fare, cheap) == "Already pays no more than this"
+  expect student_says(fare, dear) == "Kept out by their $350 limit"
+  expect student_says(Fare { ..fare, advance_days: 31 }, dear) == "Kept out by the advance purchase"
+  expect student_says(Fare { ..fare, blackouts: [span(1, 21)] }, dear)
+    == "Kept out by the blackout dates, and kept off other trips by their $350 limit"
+}

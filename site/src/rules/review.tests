@@ -241,6 +241,10 @@ fn model_suits(offer: Offer, traveler: Traveler, tried: Trip) -> Bool {
   model_allows(offer, tried) and (not traveler.needs_refund or tickets.all(model_refunds))
 }
 
+fn model_affords(traveler: Traveler, price: Usd) -> Bool {
+  if traveler.limit is some(limit) { price <= limit } else { true }
+}
+
 // The traveler's share, and the most that they'd save.
 fn model_response(traveler: Traveler, fare: Fare, existing: [Fare], today: Int) -> (Share, Usd?) {
   var share = Share { taken: 0, trips: 0 }, savings = List<Usd>()
@@ -255,9 +259,13 @@ fn model_response(traveler: Traveler, fare: Fare, existing: [Fare], today: Int) 
       share.trips += 1
       prices =
         on_sale(existing).filter(it => model_suits(it, traveler, tried)).map(it => it.price())
-      if model_suits(:single(fare), traveler, tried) and prices.all(price => price > fare.price) {
+      if model_suits(:single(fare), traveler, tried)
+          and model_affords(traveler, fare.price)
+          and prices.all(price => price > fare.price) {
         share.taken += 1
-        if prices.min() is some(price) { savings.push(price - fare.price) }
+        if prices.min() is some(price) and model_affords(traveler, price) {
+          savings.push(price - fare.price)
+        }
       }
     }
   }
@@ -271,15 +279,45 @@ fn Priced.fare(self) -> Fare {
   Fare { ..@sketch.fare(), refund: refund_choices[@refund % 4] }
 }
 
+data Habits {
+  is_business: Bool,
+  day: Weekday,
+  other_days: List<Weekday>,
+  min_nights: Small,
+  more_nights: Small,
+  days_ahead: Small,
+  needs_refund: Bool,
+  limit: Small?,
+}
+
+// A limit is in whole dollars, as a sketch's price is, so the two often tie.
+fn Habits.traveler(self) -> Traveler {
+  Traveler {
+    name: "Someone",
+    purpose: if @is_business { :business } else { :vacation },
+    leaves: Weekdays.only(@other_days + [@day]),
+    min_nights: @min_nights / 2,
+    max_nights: @min_nights / 2 + @more_nights,
+    days_ahead: @days_ahead * 2,
+    needs_refund: @needs_refund,
+    limit: @limit.map(dollars => Usd.units(100 + 100 * dollars)),
+  }
+}
+
+type Crowd = List<Habits> where it.size <= 4
+
+fn with_first_ten(crowd: Crowd) -> List<Traveler> { first_ten + crowd.map(it => it.traveler()) }
+
 test "each traveler's count and saving match the model" (
   new: Priced,
   first: Priced,
   second: Priced,
+  crowd: Crowd,
 ) {
   set_time_limit(120s)
   (fare, existing) = (Fare { ..new.fare(), kind: :round_trip }, [first.fare(), second.fare()])
   for today in [-60, -10] {
-    found = review(fare, existing, first_ten, march(today))
+    found = review(fare, existing, with_first_ten(crowd), march(today))
     for it in found.responses {
       expect (it.share, it.top_saving) == model_response(it.traveler, fare, existing, today)
       expect it.deterrents.is_empty() == (it.share.taken == it.share.trips)
@@ -296,12 +334,17 @@ test "each traveler's count and saving match the model" (
   }
 }
 
-test "each suggestion leaves the trips that it promises" (new: Priced, other: Priced) {
+test "each suggestion leaves the trips that it promises" (
+  new: Priced,
+  other: Priced,
+  crowd: Crowd,
+) {
   set_time_limit(120s)
   (fare, existing) = (Fare { ..new.fare(), kind: :round_trip }, [other.fare()])
-  before = review(fare, existing, first_ten, march(-60))
-  for suggestion in suggestions(fare, existing, first_ten, march(-60)) {
-    after = review(suggestion.change.apply(fare), existing, first_ten, march(-60))
+  travelers = with_first_ten(crowd)
+  before = review(fare, existing, travelers, march(-60))
+  for suggestion in suggestions(fare, existing, travelers, march(-60)) {
+    after = review(suggestion.change.apply(fare), existing, travelers, march(-60))
     expect (after.business, after.vacation) == (suggestion.business, suggestion.vacation)
     expect after.business.taken < before.business.taken and after.vacation.taken > 0
   }

@@ -1,4 +1,5 @@
 // Works out who would switch. A traveler keeps their dates, and buys the cheapest offer that suits.
+// If that's over their limit, they stay home.
 import ./days { Day, Trip }
 import ./examples { Example }
 import ./fares { Fare, Usd }
@@ -13,7 +14,8 @@ pub spec fn suits(offer: Offer, trip: Trip, needs_refund: Bool) -> Bool {
   satisfies(trip, offer) and (gives_money_back(offer) or not needs_refund)
 }
 
-// The traveler takes this trip, the fare suits them, and each existing offer that does costs more.
+// The traveler takes this trip, the fare suits them and is within their limit, and each existing
+// offer that suits costs more.
 pub spec fn would_buy(
   traveler: Traveler,
   trip: Trip,
@@ -25,6 +27,7 @@ pub spec fn would_buy(
   trip.booked_on >= today
     and traveler.takes(trip)
     and suits(proposed, trip, needs_refund)
+    and traveler.is_within_limit(cents_paid(proposed))
     and every rival: Offer {
       if is_made_from(rival, existing) and suits(rival, trip, needs_refund) {
         cents_paid(proposed) < cents_paid(rival)
@@ -72,8 +75,8 @@ pub fn cheapest(offers: [Offer], trip: Trip, needs_refund: Bool = false) -> read
   best
 }
 
-// One of a traveler's trips, and what it costs without the proposed fare, if it can be bought at
-// all.
+// One of a traveler's trips, and what it costs without the proposed fare. That's none if they'd
+// stay home.
 pub data Sample { trip: Trip, pays_now: Usd? }
 
 // A traveler's whole season without the proposed fare.
@@ -104,18 +107,18 @@ spec fn Diary.is_true(self, rivals: [Offer], window: Window) -> Bool {
   }
 }
 
-// `pays_now` is the least that a rival which suits the traveler costs.
+// `pays_now` is the least that a rival which suits the traveler costs, within their limit.
 spec fn is_priced(sample: Sample, traveler: Traveler, rivals: [Offer]) -> Bool {
   needs_refund = traveler.needs_refund
   is_least = every rival in rivals {
-    if suits(rival, sample.trip, needs_refund) {
+    if suits(rival, sample.trip, needs_refund) and traveler.is_within_limit(cents_paid(rival)) {
       sample.pays_now is some(price) and price.units <= cents_paid(rival)
     }
   }
 
   is_least
     and if sample.pays_now is some(price) {
-      any rival in rivals {
+      traveler.is_within_limit(price.units) and any rival in rivals {
         suits(rival, sample.trip, needs_refund) and cents_paid(rival) == price.units
       }
     }
@@ -140,15 +143,23 @@ fn price_trip(traveler: Traveler, trip: Trip, rivals: [Offer]) -> Sample {
   claim result.trip == trip and is_priced(result, traveler, rivals)
 
   best = cheapest(rivals, trip, needs_refund: traveler.needs_refund)
-  Sample { trip, pays_now: best.map(offer => offer.price()) }
+  if best is some(offer) and traveler.can_pay(offer.price()) {
+    return Sample { trip, pays_now: offer.price() }
+  }
+
+  Sample { trip, pays_now: none }
 }
 
 pub fn buys(traveler: Traveler, sample: Sample, proposed: Offer) -> Bool {
   claim result
-    == (suits(proposed, sample.trip, traveler.needs_refund) and is_below(proposed, sample.pays_now))
+    == (suits(proposed, sample.trip, traveler.needs_refund)
+      and traveler.is_within_limit(cents_paid(proposed))
+      and is_below(proposed, sample.pays_now))
 
   if sample.pays_now is some(price) and price <= proposed.price() { return false }
-  proposed.allows(sample.trip) and (not traveler.needs_refund or is_refundable(proposed))
+  traveler.can_pay(proposed.price())
+    and proposed.allows(sample.trip)
+    and (not traveler.needs_refund or is_refundable(proposed))
 }
 
 spec fn is_below(offer: Offer, price: Usd?) -> Bool {
@@ -200,12 +211,13 @@ pub proof fn diaries_tell_who_switches(
   }
 }
 
-pub type Deterrent = restricted(Restriction) | no_refund | no_saving
+pub type Deterrent = restricted(Restriction) | no_refund | no_saving | over_limit
 
 pub data Response {
   traveler: Traveler,
   share: Share,
-  // The most that the traveler would save on one trip. The example is that trip.
+  // The most that the traveler would save on a trip that they'd have flown anyway. The example is
+  // that trip.
   top_saving: Usd?,
   example: Example?,
   // What keeps the traveler off the fare on the other trips, with the commonest first.
@@ -264,5 +276,6 @@ fn deterrents(traveler: Traveler, sample: Sample, proposed: Offer) -> List<Deter
     return broken.map(restriction => Deterrent.restricted(restriction))
   }
 
-  if traveler.needs_refund and not is_refundable(proposed) { [:no_refund] } else { [:no_saving] }
+  if traveler.needs_refund and not is_refundable(proposed) { return [:no_refund] }
+  if sample.pays_now is none { [:over_limit] } else { [:no_saving] }
 }

@@ -1,4 +1,4 @@
-import ./fares { Fare, Stay }
+import ./fares { Amount, Fare, Stay }
 import ./helpers { march, named, one_way, round_trip, span, trip }
 import ./offers { on_sale }
 
@@ -50,4 +50,20 @@ test "the commonest deterrent comes first, though another is met sooner" {
   fare = Fare { ..round_trip("NEW", 300), blackouts: [span(1, 1)], stay: Stay { max_nights: 3 } }
   expect respond(named("Consultant"), fare, []).deterrents
     == [:restricted(:max_stay), :restricted(:blackout)]
+}
+
+test "a traveler pays up to their limit, and not a cent more" {
+  (fare, existing) = (round_trip("NEW", 300), [round_trip("OLD", 500)])
+  expect respond(Traveler { ..named("Student"), limit: 300 }, fare, existing).share.taken == 4
+  kept_out = respond(Traveler { ..named("Student"), limit: 299.99 }, fare, existing)
+  expect kept_out.share == Share { taken: 0, trips: 4 } and kept_out.deterrents == [:over_limit]
+}
+
+test "a saving is only claimed on a trip that would have been flown anyway" {
+  existing = [round_trip("OLD", 500), Fare { ..round_trip("LATE", 400), season: span(15, 28) }]
+  cases: List<(Amount, Usd?, Int)> = [(500, 200, 2), (499.99, 100, 16), (399.99, none, 2)]
+  (limit, saving, leaves_on) = cases[each(0..3)]
+  found = respond(Traveler { ..named("Student"), limit }, round_trip("NEW", 300), existing)
+  expect found.share.taken == 4 and found.top_saving == saving
+  expect found.example?.trip.leaves_on == march(leaves_on)
 }

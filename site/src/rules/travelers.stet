@@ -1,7 +1,7 @@
 // The people whose trips are counted, and the trips that their habits make.
 import json { Json }
 import ./days { Day, Trip, Weekday, Weekdays }
-import ./fares { DayCount }
+import ./fares { Amount, DayCount, Usd }
 import ./rulebook { is_ticked }
 import ./search { Window, is_before }
 
@@ -18,6 +18,8 @@ pub data Traveler is Json {
   max_nights: Nights,
   days_ahead: DayCount,
   needs_refund: Bool = false,
+  // The most that one passenger would pay.
+  limit: Amount? = none,
 } where min_nights <= max_nights and leaves.ticked.has(true)
 
 // These were once the only travelers, so the records from then are worked out from them. Changing
@@ -47,6 +49,16 @@ fn invented(
 ) -> Traveler {
   (min_nights, max_nights) = nights
   Traveler { name, purpose, leaves: Weekdays.only(leaves), min_nights, max_nights, days_ahead }
+}
+
+pub spec fn Traveler.is_within_limit(self, cents: Int) -> Bool {
+  if @limit is some(most) { cents <= most.units }
+}
+
+pub fn Traveler.can_pay(self, price: Usd) -> Bool {
+  claim result == @is_within_limit(price.units)
+
+  if @limit is some(most) { price <= most } else { true }
 }
 
 // The trip is one of this traveler's habits.
