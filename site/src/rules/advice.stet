@@ -1,10 +1,11 @@
 // Suggests one change at a time that would keep business travelers off a fare.
 import ./days { Day, Trip, Weekday }
-import ./fares { DayCount, Fare }
-import ./offers { on_sale }
+import ./fares { DayCount, Fare, Usd }
+import ./offers { Offer, on_sale }
 import ./rulebook { satisfies }
 import ./search { Window }
-import ./switching { Share, diaries, share }
+import ./switching { Diary, Share, diaries, share }
+import ./takings { Takings }
 import ./travelers { Traveler }
 
 const most_suggestions = 3
@@ -43,8 +44,8 @@ pub fn Change.apply(self, fare: Fare) -> Fare {
   changed
 }
 
-// A change, and the sample trips that the fare would take after it.
-pub data Suggestion { change: Change, business: Share, vacation: Share }
+// A change, and the sample trips and the net that the fare would have after it.
+pub data Suggestion { change: Change, business: Share, vacation: Share, net: Usd }
 
 // The best suggestion comes first. It has the widest gap between the two kinds of trip.
 pub fn suggestions(
@@ -57,12 +58,7 @@ pub fn suggestions(
   leaked = share(sampled, :business, :single(fare)).taken
   var found = List<Suggestion>()
   for family in families {
-    tried = family.map(change => Suggestion {
-      change,
-      business: share(sampled, :business, :single(change.apply(fare))),
-      vacation: share(sampled, :vacation, :single(change.apply(fare))),
-    })
-
+    tried = family.map(change => try_out(change, fare, sampled))
     helpful = tried.filter(it => it.business.taken < leaked and it.vacation.taken > 0)
     if helpful.min_by(rank) is some(best) { found.push(best) }
   }
@@ -70,6 +66,16 @@ pub fn suggestions(
   found.sort_by(rank)
   found.truncate(most_suggestions)
   found
+}
+
+fn try_out(change: Change, fare: Fare, sampled: [Diary]) -> Suggestion {
+  changed = Offer.single(change.apply(fare))
+  Suggestion {
+    change,
+    business: share(sampled, :business, changed),
+    vacation: share(sampled, :vacation, changed),
+    net: Takings.of_all(sampled, changed).net(),
+  }
 }
 
 fn rank(suggestion: Suggestion) -> (Int, Int) {

@@ -14,6 +14,7 @@ import ./switching {
   Response, Share, attracts, response, diaries, diaries_tell_who_switches, share, suits, switches,
   would_buy,
 }
+import ./takings { Takings, cents_gained, cents_gained_from }
 import ./travelers { Traveler }
 
 pub type Verdict = blocked | needs_reason | clear
@@ -41,6 +42,7 @@ pub type Review {
   pub readonly is_pointless: Bool,
   pub readonly business: Share,
   pub readonly vacation: Share,
+  pub readonly takings: Takings,
   pub readonly responses: List<Response>,
   pub readonly short_trip: Example?,
 }
@@ -54,6 +56,10 @@ pub type Review {
   claim (@vacation.taken == 0) == not attracts(:vacation, @fare, @existing, @travelers, @today)
   claim @responses.map(found => found.traveler) == @travelers
   claim every found in @responses { is_true_of(found, @fare, @existing, @today) }
+  claim @takings.net().units == cents_gained(@fare, @existing, @travelers, @today)
+  claim every found in @responses {
+    found.takings.net().units == cents_gained_from(found.traveler, @fare, @existing, @today)
+  }
   claim is_the_example(@short_trip, @fare, @existing, @today)
 
 pub fn review(fare: Fare, existing: [Fare], travelers: [Traveler], today: Day) -> Review {
@@ -77,6 +83,7 @@ pub fn review(fare: Fare, existing: [Fare], travelers: [Traveler], today: Day) -
     is_pointless: proposal.is_pointless(rivals),
     business: share(sampled, :business, proposal.offer),
     vacation: share(sampled, :vacation, proposal.offer),
+    takings: Takings.of_all(sampled, proposal.offer),
     responses: sampled.map(diary => response(diary, proposal.offer, rivals)),
     short_trip: first_short_trip(fare, existing, today),
   }

@@ -245,9 +245,19 @@ fn model_affords(traveler: Traveler, price: Usd) -> Bool {
   if traveler.limit is some(limit) { price <= limit } else { true }
 }
 
-// The traveler's share, and the most that they'd save.
-fn model_response(traveler: Traveler, fare: Fare, existing: [Fare], today: Int) -> (Share, Usd?) {
+// What one passenger pays for a trip. It's none if they stay home.
+fn model_pays(traveler: Traveler, tried: Trip, fares: [Fare]) -> Usd? {
+  on_sale(fares)
+    .filter(it => model_suits(it, traveler, tried) and model_affords(traveler, it.price()))
+    .map(it => it.price())
+    .min()
+}
+
+data Modeled { share: Share, top_saving: Usd?, takings: Takings, net: Usd }
+
+fn model_response(traveler: Traveler, fare: Fare, existing: [Fare], today: Int) -> Modeled {
   var share = Share { taken: 0, trips: 0 }, savings = List<Usd>()
+  var takings = Takings {}, net: Usd = 0
   for leaves_on in 0..=15 {
     for returns_on in leaves_on..=15 {
       tried = trip(leaves_on - traveler.days_ahead, leaves_on, returns_on)
@@ -257,6 +267,18 @@ fn model_response(traveler: Traveler, fare: Fare, existing: [Fare], today: Int) 
       }
 
       share.trips += 1
+      (before, after) =
+        (model_pays(traveler, tried, existing), model_pays(traveler, tried, existing + [fare]))
+      more = ((after else 0) - (before else 0)) * traveler.passengers
+      net += more
+      if before is none and after is not none {
+        takings.new_passengers += traveler.passengers
+        takings.gain += more
+      } else if after != before {
+        takings.trading_down += traveler.passengers
+        takings.loss -= more
+      }
+
       prices =
         on_sale(existing).filter(it => model_suits(it, traveler, tried)).map(it => it.price())
       if model_suits(:single(fare), traveler, tried)
@@ -270,7 +292,7 @@ fn model_response(traveler: Traveler, fare: Fare, existing: [Fare], today: Int) 
     }
   }
 
-  (share, savings.max())
+  Modeled { share, top_saving: savings.max(), takings, net }
 }
 
 data Priced { sketch: Sketch, refund: Small }
@@ -287,6 +309,7 @@ data Habits {
   more_nights: Small,
   days_ahead: Small,
   needs_refund: Bool,
+  passengers: Small,
   limit: Small?,
 }
 
@@ -300,15 +323,18 @@ fn Habits.traveler(self) -> Traveler {
     max_nights: @min_nights / 2 + @more_nights,
     days_ahead: @days_ahead * 2,
     needs_refund: @needs_refund,
+    passengers: @passengers,
     limit: @limit.map(dollars => Usd.units(100 + 100 * dollars)),
   }
 }
 
 type Crowd = List<Habits> where it.size <= 4
 
-fn with_first_ten(crowd: Crowd) -> List<Traveler> { first_ten + crowd.map(it => it.traveler()) }
+fn with_first_ten(crowd: Crowd) -> List<Traveler> {
+  first_ten.map(it => Traveler { ..it, passengers: 2 }) + crowd.map(it => it.traveler())
+}
 
-test "each traveler's count and saving match the model" (
+test "each traveler's count, saving and money match the model" (
   new: Priced,
   first: Priced,
   second: Priced,
@@ -319,8 +345,22 @@ test "each traveler's count and saving match the model" (
   for today in [-60, -10] {
     found = review(fare, existing, with_first_ten(crowd), march(today))
     for it in found.responses {
-      expect (it.share, it.top_saving) == model_response(it.traveler, fare, existing, today)
+      expect Modeled {
+        share: it.share,
+        top_saving: it.top_saving,
+        takings: it.takings,
+        net: it.takings.net(),
+      } == model_response(it.traveler, fare, existing, today)
+
       expect it.deterrents.is_empty() == (it.share.taken == it.share.trips)
+    }
+
+    parts = found.responses.map(it => it.takings)
+    expect found.takings == Takings {
+      new_passengers: parts.sum(it => it.new_passengers),
+      gain: Usd.units(parts.sum(it => it.gain.units)),
+      trading_down: parts.sum(it => it.trading_down),
+      loss: Usd.units(parts.sum(it => it.loss.units)),
     }
 
     for (purpose, total) in [
@@ -334,7 +374,7 @@ test "each traveler's count and saving match the model" (
   }
 }
 
-test "each suggestion leaves the trips that it promises" (
+test "each suggestion leaves the trips and the net that it promises" (
   new: Priced,
   other: Priced,
   crowd: Crowd,
@@ -346,6 +386,7 @@ test "each suggestion leaves the trips that it promises" (
   for suggestion in suggestions(fare, existing, travelers, march(-60)) {
     after = review(suggestion.change.apply(fare), existing, travelers, march(-60))
     expect (after.business, after.vacation) == (suggestion.business, suggestion.vacation)
+    expect after.takings.net() == suggestion.net
     expect after.business.taken < before.business.taken and after.vacation.taken > 0
   }
 }

@@ -8,6 +8,7 @@ import ./refunds { is_refundable }
 import ./restrictions { Restriction, obstacles }
 import ./rulebook { cents_paid, gives_money_back, satisfies }
 import ./search { Window }
+import ./takings { Takings }
 import ./travelers { Purpose, Traveler }
 
 pub spec fn suits(offer: Offer, trip: Trip, needs_refund: Bool) -> Bool {
@@ -216,6 +217,7 @@ pub type Deterrent = restricted(Restriction) | no_refund | no_saving | over_limi
 pub data Response {
   traveler: Traveler,
   share: Share,
+  takings: Takings,
   // The most that the traveler would save on a trip that they'd have flown anyway. The example is
   // that trip.
   top_saving: Usd?,
@@ -248,6 +250,7 @@ pub fn response(diary: Diary, proposed: Offer, rivals: [Offer]) -> Response {
   Response {
     traveler,
     share: Share { taken: taken.size, trips: diary.samples.size },
+    takings: Takings.of(diary, proposed),
     top_saving: best?.pays_now.map(price => price - proposed.price()),
     example,
     deterrents: commonest_deterrents(diary, proposed),

@@ -9,6 +9,7 @@ pub type Purpose = business | vacation
 pub Purpose is Json
 
 pub type Nights = Int where 0 <= it <= 30
+pub type Passengers = Int where 0 <= it <= 999
 
 pub data Traveler is Json {
   name: Text,
@@ -18,6 +19,8 @@ pub data Traveler is Json {
   max_nights: Nights,
   days_ahead: DayCount,
   needs_refund: Bool = false,
+  // How many fly on each trip.
+  passengers: Passengers = 0,
   // The most that one passenger would pay.
   limit: Amount? = none,
 } where min_nights <= max_nights and leaves.ticked.has(true)
@@ -73,6 +76,11 @@ pub fn Traveler.trips(self, window: Window) -> List<Trip> {
   claim every trip in result { window.has(trip) and @takes(trip) }
   claim every trip: Trip {
     if window.has(trip) and @takes(trip) { result.has(trip) }
+  }
+
+  // No trip is there twice, since the money is added up over these.
+  claim every later in 0..result.size {
+    every earlier in 0..later { result[earlier] != result[later] }
   }
 
   var trips = List<Trip>()
