@@ -124,13 +124,18 @@ spec fn Dates.say(self, span: Span) -> Bool {
 fn read_code(typed: Str) -> Text {
   claim is_in_capitals(result)
 
+  // The last call changes nothing, but it's the one that's proved to leave no letter from a to z.
+  unicode.nfc(unicode.upper(as_shown(typed))).upper_ascii()
+}
+
+// Leaves out invisible characters, and any spaces that a page wouldn't show.
+pub fn as_shown(typed: Str) -> Text {
   var visible = ""
   for letter in typed.chars {
     if not unicode.is_default_ignorable(letter) { visible.push_char(letter) }
   }
 
-  // The last call changes nothing, but it's the one that's proved to leave no letter from a to z.
-  unicode.nfc(unicode.upper(unicode.words(visible).join(" "))).upper_ascii()
+  unicode.words(visible).join(" ")
 }
 
 fn Draft.read_stay(self) -> Stay? {

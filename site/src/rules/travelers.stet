@@ -23,7 +23,7 @@ pub data Traveler is Json {
   passengers: Passengers = 0,
   // The most that one passenger would pay.
   limit: Amount? = none,
-} where min_nights <= max_nights and leaves.ticked.has(true)
+} where name != "" and min_nights <= max_nights and leaves.ticked.has(true)
 
 // These were once the only travelers, so the records from then are worked out from them. Changing
 // one would rewrite those records.
