@@ -4,6 +4,8 @@ import time { Date }
 import ./rules/days { Day, Span, Weekdays }
 import ./rules/desk { Desk }
 import ./rules/fares { Fare, Season, Stay }
+import ./rules/roster { Roster }
+import ./rules/travelers { Traveler, first_ten }
 
 pub fn desk(today: Day) -> Desk {
   var sample = Desk("Chicago ⇄ San Diego")
@@ -11,7 +13,15 @@ pub fn desk(today: Day) -> Desk {
     sample.file(fare, today) catch _ { panic("each sample is usable, and has its own code") }
   }
 
+  sample.roster = Roster.of(first_ten.map(with_figures)) catch _ { panic("figures break no rule") }
   sample
+}
+
+fn with_figures(traveler: Traveler) -> Traveler {
+  match traveler.purpose {
+    :business => Traveler { ..traveler, passengers: 5 }
+    :vacation => Traveler { ..traveler, passengers: 4, limit: 350 }
+  }
 }
 
 // It starts out too loose, so that there's something to find.

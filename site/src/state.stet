@@ -1,4 +1,5 @@
-// What every screen shares: today's date, and the fares and records that this browser has saved.
+// What every screen shares: today's date, and the fares, travelers and records that this browser
+// has saved.
 import locale
 import storage
 import time
@@ -21,6 +22,7 @@ pub var today = read_today()
 live saved = storage.slot("desk", samples.desk(@today))
 
 pub live desk = @saved.value
+pub live travelers = @desk.roster.travelers
 pub live is_unreadable = @saved.is_unreadable
 pub live is_unsaved = @saved.has_failed
 

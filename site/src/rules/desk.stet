@@ -1,17 +1,19 @@
-// The fares that are on sale on one route, and the record of those that were approved here.
+// The fares that are on sale on one route, its travelers, and the record of what was approved here.
 import json { Json }
 import ../summary { Summary }
 import ./days { Day, Trip }
 import ./fares { Fare }
 import ./review { review, supersedes_any, takes_a_reason }
+import ./roster { Roster, first_roster }
 import ./search { can_be_used, is_usable }
 import ./short_trips { is_open_to }
 import ./switching { attracts }
-import ./travelers { first_ten }
+import ./travelers { Traveler }
 
 pub data Signature is Json { by: Text, reason: Text, on: Day }
 
-// An approval keeps the fares that it was checked against, so its record outlasts changes to them.
+// An approval keeps the fares and the travelers that it was checked against, so its record outlasts
+// changes to them.
 pub type Approval {
   pub readonly route: Text,
   pub readonly fare: Fare,
@@ -19,6 +21,8 @@ pub type Approval {
   pub readonly signature: Signature,
   // It's none in a record from before findings were saved.
   pub readonly summary: Summary? = none,
+  // It's none in a record from before the travelers could be changed.
+  pub readonly travelers: List<Traveler>? = none,
 }
   claim is_usable(@fare, @signature.on)
 
@@ -30,6 +34,8 @@ pub type Desk {
   pub route: Text,
   pub readonly fares: List<Fare>,
   pub readonly approvals: List<Approval>,
+  // Fares that were saved with no travelers get the ones that they were reviewed with.
+  pub roster: Roster = first_roster,
 }
   // allow(slow-guard): a route has tens of fares, and they're only read from this browser's storage.
   claim every later in 0..@fares.size {
@@ -65,7 +71,7 @@ pub fn Desk.file(edit self, fare: Fare, today: Day, replacing: Fare? = none) {
   claim if succeeds { @fares.has(fare) }
   claim if succeeds and replacing is none { @fares == old @fares + [fare] }
   claim if fails { identical(self, old self) }
-  claim identical(@approvals, old @approvals)
+  claim identical(@approvals, old @approvals) and identical(@roster, old @roster)
 
   // No fare is lost, apart from the very one that was opened to be changed.
   claim every other in old @fares { other == replacing or @fares.has(other) }
@@ -91,7 +97,7 @@ pub fn Desk.withdraw(edit self, code: Str) {
     @fares.has(fare) == ((old @fares).has(fare) and fare.code != code)
   }
 
-  claim identical(@approvals, old @approvals)
+  claim identical(@approvals, old @approvals) and identical(@roster, old @roster)
 
   if @fares.find_where(fare => fare.code == code) is some(at) { _ = @fares.remove(at) }
 }
@@ -100,19 +106,23 @@ pub fn Desk.withdraw(edit self, code: Str) {
 pub fn Desk.put_back(edit self, fare: Fare) {
   claim fails == is_taken(fare.code, old @fares)
   claim if fails { identical(self, old self) } else { @fares == old @fares + [fare] }
-  claim identical(@approvals, old @approvals)
+  claim identical(@approvals, old @approvals) and identical(@roster, old @roster)
 
   if @has_code(fare.code) { fail Refusal.code_taken }
   @fares.push(fare)
 }
 
 pub fn Desk.approve(edit self, fare: Fare, signature: Signature) {
-  claim succeeds == every refusal: Refusal { not is_ground(refusal, fare, old @fares, signature) }
-  claim if fails refusal { is_ground(refusal, fare, old @fares, signature) }
+  spec travelers = old @roster.travelers
+  claim succeeds == every refusal: Refusal {
+    not is_ground(refusal, fare, old @fares, travelers, signature)
+  }
+
+  claim if fails refusal { is_ground(refusal, fare, old @fares, travelers, signature) }
 
   // These are the harms that the form is there to stop, whatever the grounds come to be.
   claim if not can_be_used(fare, signature.on) { fails }
-  claim if attracts(:business, fare, old @fares, first_ten, signature.on)
+  claim if attracts(:business, fare, old @fares, travelers, signature.on)
       and signature.reason.is_blank() {
     fails
   }
@@ -123,13 +133,14 @@ pub fn Desk.approve(edit self, fare: Fare, signature: Signature) {
   }
 
   claim if fails { identical(self, old self) }
+  claim identical(@roster, old @roster)
   claim if succeeds {
-    summary = Summary.of(review(fare, old @fares, first_ten, signature.on))
-    approval = Approval { route: @route, fare, existing: old @fares, signature, summary }
+    summary = Summary.of(review(fare, old @fares, travelers, signature.on))
+    approval = Approval { route: @route, fare, existing: old @fares, signature, summary, travelers }
     @fares == old @fares + [fare] and @approvals == old @approvals + [approval]
   }
 
-  found = review(fare, @fares, first_ten, signature.on)
+  found = review(fare, @fares, @roster.travelers, signature.on)
   verdict = found.verdict()
   if verdict == :blocked { fail Refusal.blocked }
   if signature.by.is_blank() { fail Refusal.no_name }
@@ -140,13 +151,20 @@ pub fn Desk.approve(edit self, fare: Fare, signature: Signature) {
     existing: @fares,
     signature,
     summary: Summary.of(found),
+    travelers: found.travelers,
   }
 
   @file(fare, signature.on)
   @approvals.push(approval)
 }
 
-spec fn is_ground(refusal: Refusal, fare: Fare, existing: [Fare], signature: Signature) -> Bool {
+spec fn is_ground(
+  refusal: Refusal,
+  fare: Fare,
+  existing: [Fare],
+  travelers: [Traveler],
+  signature: Signature,
+) -> Bool {
   match refusal {
     :no_code => fare.code == ""
     :code_taken => is_taken(fare.code, existing)
@@ -154,6 +172,6 @@ spec fn is_ground(refusal: Refusal, fare: Fare, existing: [Fare], signature: Sig
     :blocked => not can_be_used(fare, signature.on)
     :no_name => signature.by.is_blank()
     :no_reason =>
-      signature.reason.is_blank() and takes_a_reason(fare, existing, first_ten, signature.on)
+      signature.reason.is_blank() and takes_a_reason(fare, existing, travelers, signature.on)
   }
 }

@@ -1,5 +1,5 @@
 import ./fares { Stay }
-import ./helpers { march, round_trip }
+import ./helpers { march, named, round_trip }
 
 fn stocked() -> Desk {
   var desk = Desk("Here ⇄ There")
@@ -54,4 +54,16 @@ test "a saved approval of an unusable fare isn't loaded" {
   desk.approve(Fare { ..round_trip("NEW", 300), advance_days: 21 }, signed("Ada", "Launch"))
   tampered = json.encode(desk).replace(`"advance_days":21`, `"advance_days":300`)
   expect json.try_decode<Desk>(tampered) is none
+}
+
+test "a fare is reviewed with the desk's travelers, and its record keeps them" {
+  var desk = stocked()
+  fare = Fare { ..round_trip("NEW", 300), advance_days: 21, stay: Stay { needs_saturday: true } }
+  desk.roster.add(Traveler { ..named("Family"), name: "Crew", purpose: :business })
+  signed_with = copy desk.roster.travelers
+  expect desk.approve(fare, signed("Ada", "")) fails Refusal.no_reason
+  desk.approve(fare, signed("Ada", "Launch"))
+  desk.roster = first_roster
+  expect desk.approvals[0].travelers == signed_with
+  expect json.try_decode<Desk>(json.encode(desk)) == desk
 }

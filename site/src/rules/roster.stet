@@ -77,7 +77,7 @@ pub fn Roster.add(edit self, traveler: Traveler) {
   claim succeeds == is_allowed(old @travelers + [traveler])
   claim if fails { identical(self, old self) } else { @travelers == old @travelers + [traveler] }
 
-  self = Roster.of(@travelers + [traveler])
+  self = Roster.of(copy @travelers + [traveler])
 }
 
 // `opened` is the traveler as they were when the edit began.

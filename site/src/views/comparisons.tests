@@ -245,6 +245,6 @@ test "a cheaper fare that gives nothing back doesn't hide that the executive wou
   for field in ["Days ahead", "Min. nights"] { tab.type(field, "") }
   tab.type("Refund terms", "less_fee")
   tab.type("Fee, $", "100")
-  expect tab.texts(css("[data-traveler=executive] .tally")) == ["105 of 105"]
+  expect tab.texts(css("[aria-label=Executive] .tally")) == ["105 of 105"]
   expect verdict(tab)[1] == "Business travelers would buy this fare"
 }

@@ -7,7 +7,6 @@ import ../findings
 import ../rules/advice { suggestions }
 import ../rules/draft { Draft }
 import ../rules/review { Review, review }
-import ../rules/travelers { first_ten }
 import ../samples
 import ../state
 import ./comparisons { ComparisonPanel }
@@ -34,10 +33,10 @@ pub live is_unsaved = @latest_draft.has_failed
 // again.
 live proposed = @draft.fare()
 live unlabeled = @proposed.map(fare => fare.unlabeled())
-live searched = @unlabeled.map(fare => review(fare, state.desk.fares, first_ten, state.today))
+live searched = @unlabeled.map(fare => review(fare, state.desk.fares, state.travelers, state.today))
 
 live advice =
-  @unlabeled.map(fare => suggestions(fare, state.desk.fares, first_ten, state.today)) else []
+  @unlabeled.map(fare => suggestions(fare, state.desk.fares, state.travelers, state.today)) else []
 
 task save_draft {
   restart on @draft
@@ -121,7 +120,7 @@ view Results(found: Review) {
     />
   }
   if found.verdict() != :blocked {
-    <SeasonMap fare={found.fare} rivals={@rivals} travelers={first_ten} today={found.today}/>
+    <SeasonMap fare={found.fare} rivals={@rivals} travelers={state.travelers} today={found.today}/>
     <Switchers responses={found.responses}/>
     <ComparisonPanel review={found}/>
   }

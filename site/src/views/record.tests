@@ -7,7 +7,6 @@ import ../rules/examples { Example }
 import ../rules/fares { Stay }
 import ../rules/helpers { march, span }
 import ../rules/review as reviewing
-import ../rules/travelers { first_ten }
 import ../samples
 
 with test_tabs
@@ -91,7 +90,8 @@ fn expect_all_of(found: Review, tab: BrowserTab) {
 
 test "a record shows all that its review found and nothing else, before and after it's signed" {
   fare = proposals()[each(0..4)]
-  found = reviewing.review(fare, samples.desk(march(1)).fares, first_ten, march(1))
+  sample = samples.desk(march(1))
+  found = reviewing.review(fare, sample.fares, sample.roster.travelers, march(1))
   tab = open_tab("/")
   tab.store(:local, "draft", json.encode(Draft.of(fare)))
   tab.reload()

@@ -111,7 +111,8 @@ pub view RecordsScreen() {
 
 view SignedRecord(approval: Approval, on.close) {
   live signature = approval.signature
-  live reviewed = review(approval.fare, approval.existing, first_ten, @signature.on)
+  live reviewed =
+    review(approval.fare, approval.existing, approval.travelers else first_ten, @signature.on)
   live summary = approval.summary else Summary.of_older_record(@reviewed)
 
   <dialog.Dialog class="sheet-dialog" aria-label="Signed record" on.close={on.close()}>

@@ -255,3 +255,22 @@ test "a mark follows another tab's edit" {
   edit_fare(second, "SUNNY", "Price, $", "288.99")
   expect first.texts(css("tbody .badge")) == ["Changed"]
 }
+
+// The last build that had no travelers saved this desk, and showed its record in these words.
+const older_desk: Str = embed "older/desk.json"
+const older_record: Str = embed "older/record.txt"
+
+fn record_of(tab: BrowserTab) -> Text {
+  tab.click("Records")
+  tab.click("Open record 1, SUNNY")
+  sections = tab.texts(css(".record > *"))
+  tab.click("Close")
+  sections.map(section => "{section}\n").join("")
+}
+
+test "a record from before travelers were saved reads word for word as it did" {
+  tab = open_tab("/")
+  tab.store(:local, "desk", older_desk)
+  tab.reload()
+  expect record_of(tab) == older_record
+}

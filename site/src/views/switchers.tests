@@ -8,6 +8,14 @@ test "each traveler has their count of trips and their saving" {
     == ["13 of 13", "52 of 52", "13 of 13", "36 of 36", "38 of 47"]
   expect tab.texts(css(".business .tally"))
     == ["0 of 105", "38 of 77", "24 of 24", "25 of 25", "11 of 11"]
+  stays_home = "Buys it, and would otherwise stay home: nothing else suits within their $350 limit"
+  expect tab.texts(css(".vacation .who small")) == [
+    stays_home,
+    stays_home,
+    stays_home,
+    "Switches, and saves up to $40",
+    "Switches, and saves up to $40",
+  ]
   expect tab.texts(css(".business .who small")) == [
     "Kept out by the advance purchase",
     "Switches, and saves up to $241",
