@@ -18,8 +18,10 @@ test "the page opens on a fare that business travelers would buy" {
     "152 of 161 sample vacation trips would use it",
     "98 of 242 sample business trips would use it",
   ]
-  expect tab.texts(css(".notes li"))
-    == ["For trips in its season, it's better in every way than STAY."]
+  expect tab.texts(css(".notes li")) == [
+    "This fare loses money: it gives up more on those who trade down than new passengers bring.",
+    "For trips in its season, it's better in every way than STAY.",
+  ]
 }
 
 test "following the advice gives what it promised, and clears the fare" {

@@ -5,11 +5,12 @@ import ./rules/comparison {
 }
 import ./rules/offers { Offer }
 import ./rules/switching { Response, Share }
+import ./rules/takings { Takings }
 import ./rules/travelers { Purpose, Traveler }
 import ./rules/contradictions { Deadlock, EmptyTerm }
 import ./rules/days { Day, Weekdays }
 import ./rules/desk { Refusal }
-import ./rules/fares { Fare, is_in_capitals }
+import ./rules/fares { Fare, Usd, is_in_capitals }
 import ./rules/restrictions { Restriction }
 import ./rules/review { Concern, Review, Verdict, applies, takes_a_reason }
 import ./rules/rulebook { cents_paid, each_ticket, refund_terms_are_no_worse }
@@ -25,6 +26,7 @@ pub fn headline(review: Review) -> Text {
   claim if result == "Existing fares make this one pointless" { has(review, :pointless) }
   claim if result == "Business travelers would buy this fare" { has(review, :business_switches) }
   claim if result == "This fare is open to short weekday trips" { has(review, :short_trips) }
+  claim if result == "This fare loses money" { has(review, :loses_money) }
   claim if result == "No sample vacationer would buy this fare" { has(review, :no_vacationers) }
   claim if result == "This fare makes another pointless" { has(review, :replaces_a_fare) }
   claim if result == "Some of this fare's terms contradict the rest" { has(review, :empty_terms) }
@@ -34,6 +36,10 @@ pub fn headline(review: Review) -> Text {
 
   claim if is_usable and has(review, :short_trips) and not has(review, :business_switches) {
     result == "This fare is open to short weekday trips"
+  }
+
+  claim if is_usable and has(review, :loses_money) and not has(review, :business_switches) and not has(review, :short_trips) {
+    result == "This fare loses money"
   }
 
   if review.verdict() == :blocked { return "No trip can use this fare" }
@@ -53,6 +59,7 @@ fn title(gravest: Concern?) -> Text {
     :pointless => "Existing fares make this one pointless"
     :business_switches => "Business travelers would buy this fare"
     :short_trips => "This fare is open to short weekday trips"
+    :loses_money => "This fare loses money"
     :no_vacationers => "No sample vacationer would buy this fare"
     :replaces_a_fare => "This fare makes another pointless"
     :empty_terms => "Some of this fare's terms contradict the rest"
@@ -72,6 +79,7 @@ pub fn concern(review: Review, raised: Concern) -> Text {
     } else {
       "{title(raised)}, such as this one, which costs more on every existing offer that allows it."
     }
+    :loses_money => "{title(raised)}: it gives up more on those who trade down than new passengers bring."
     :no_vacationers => "It would take none of the {review.vacation.trips} sample vacation trips."
     :replaces_a_fare => replacement(review.replaced())
     :empty_terms =>
@@ -372,6 +380,21 @@ fn advantage(lead: Lead, cheaper: Offer, dearer: Offer, dates: Str) -> Text {
 
 pub fn uptake(share: Share, purpose: Purpose) -> Text {
   "It would take {share.taken} of the {share.trips} sample {purpose.name} trips."
+}
+
+pub fn net(amount: Usd) -> Text {
+  if amount == 0 { return "Net $0" }
+  "Net {if amount > 0 { "gain" } else { "loss" }} of {money(amount.abs())}"
+}
+
+pub fn gain(takings: Takings) -> Text {
+  bring = if takings.new_passengers == 1 { "passenger brings" } else { "passengers bring" }
+  "{takings.new_passengers.with_commas()} new {bring} a gain of {money(takings.gain)}."
+}
+
+pub fn loss(takings: Takings) -> Text {
+  trade = if takings.trading_down == 1 { "passenger trades" } else { "passengers trade" }
+  "{takings.trading_down.with_commas()} {trade} down, at a loss of {money(takings.loss)}."
 }
 
 pub fn refusal(refused: Refusal, fare: Fare) -> Text {

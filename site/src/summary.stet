@@ -41,6 +41,12 @@ fn points(review: Review) -> List<Text> {
   concerns = review.concerns()
     .filter(concern => concern != :short_trips)
     .map(concern => findings.concern(review, concern))
-  if review.vacation.taken == 0 { return concerns }
-  [findings.uptake(review.vacation, :vacation)] + concerns
+  if review.vacation.taken == 0 { return concerns + money_points(review) }
+  [findings.uptake(review.vacation, :vacation)] + concerns + money_points(review)
+}
+
+fn money_points(review: Review) -> List<Text> {
+  if not review.has_passengers() { return [] }
+  takings = review.takings
+  [findings.gain(takings), findings.loss(takings), "{findings.net(takings.net())}."]
 }

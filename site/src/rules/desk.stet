@@ -8,6 +8,7 @@ import ./roster { Roster, first_roster }
 import ./search { can_be_used, is_usable }
 import ./short_trips { is_open_to }
 import ./switching { attracts }
+import ./takings { cents_gained }
 import ./travelers { Traveler }
 
 pub data Signature is Json { by: Text, reason: Text, on: Day }
@@ -124,6 +125,10 @@ pub fn Desk.approve(edit self, fare: Fare, signature: Signature) {
   claim if not can_be_used(fare, signature.on) { fails }
   claim if attracts(:business, fare, old @fares, travelers, signature.on)
       and signature.reason.is_blank() {
+    fails
+  }
+
+  claim if cents_gained(fare, old @fares, travelers, signature.on) < 0 and signature.reason.is_blank() {
     fails
   }
 

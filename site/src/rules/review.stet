@@ -24,6 +24,7 @@ pub type Concern =
   | pointless
   | business_switches
   | short_trips
+  | loses_money
   | no_vacationers
   | replaces_a_fare
   | empty_terms
@@ -151,6 +152,7 @@ pub spec fn applies(
     :pointless => adds_nothing(fare, existing, today)
     :business_switches => attracts(:business, fare, existing, travelers, today)
     :short_trips => any trip: Trip { is_open_to(trip, fare, existing, today) }
+    :loses_money => cents_gained(fare, existing, travelers, today) < 0
     :no_vacationers => not attracts(:vacation, fare, existing, travelers, today)
     :replaces_a_fare => replaces_any(fare, existing, today)
     :empty_terms => has_an_empty_term(fare, today)
@@ -273,6 +275,7 @@ pub fn Review.concerns(self) -> List<Concern> {
     :pointless => @is_pointless
     :business_switches => @business.taken > 0
     :short_trips => @short_trip is not none
+    :loses_money => @takings.net() < 0
     :no_vacationers => @vacation.taken == 0
     :replaces_a_fare => not @replaced().is_empty()
     :empty_terms => not @empty_terms.is_empty()
@@ -304,6 +307,9 @@ pub fn Review.replaced(self) -> List<Comparison> {
     found => found.standing is :cheaper(:in_every_way) | :same_price(:proposal_covers)
   )
 }
+
+// With no passengers, every figure would be $0, so none is shown.
+pub fn Review.has_passengers(self) -> Bool { @travelers.any(traveler => traveler.passengers > 0) }
 
 pub fn Review.tried_dates(self) -> Int {
   days = @fare.season.size()

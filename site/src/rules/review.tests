@@ -3,7 +3,7 @@ import ../findings
 import ./advice { suggestions }
 import ./days { Weekday, Weekdays }
 import ./fares { Refund, Stay, Usd }
-import ./helpers { march, round_trip, span, trip }
+import ./helpers { march, named, round_trip, span, trip }
 import ./offers { on_sale }
 import ./overlap { first_gap, overlap }
 import ./refunds
@@ -35,6 +35,13 @@ test "each concern is raised by itself" {
   expect concerns_of(Fare { ..fenced(), advance_days: 61 }, [dear]) == [:no_vacationers]
   expect concerns_of(Fare { ..fenced(), blackouts: [span(40, 41)] }, [dear]) == [:empty_terms]
   expect concerns_of(fenced(), [round_trip("OLD", 300)]) == [:pointless, :no_vacationers]
+}
+
+test "losing money is a concern by itself, and ranks just after short weekday trips" {
+  (dear, family) = ([round_trip("OLD", 500)], [Traveler { ..named("Family"), passengers: 1 }])
+  expect review(fenced(), dear, family, march(-90)).concerns() == [:loses_money]
+  open = review(round_trip("NEW", 300), dear, family, march(-90))
+  expect open.concerns() == [:short_trips, :loses_money, :replaces_a_fare]
 }
 
 test "a fare with no trip is blocked, and undercuts nothing" {

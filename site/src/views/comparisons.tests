@@ -103,6 +103,9 @@ test "its record names the fare that's made pointless, and takes a reason" {
   expect tab.texts(css(".summary li")) == [
     "It would take 52 of the 161 sample vacation trips.",
     "At the same price, it makes STAY pointless this season.",
+    "208 new passengers bring a gain of $68,432.",
+    "0 passengers trade down, at a loss of $0.",
+    "Net gain of $68,432.",
   ]
   expect tab.texts(css(".as-cheap code")) == ["HOP + HOP", "STAY"]
   expect tab.texts(css(".as-cheap .badge"))[1] == "Made pointless"

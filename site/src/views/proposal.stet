@@ -121,7 +121,7 @@ view Results(found: Review) {
   }
   if found.verdict() != :blocked {
     <SeasonMap fare={found.fare} rivals={@rivals} travelers={state.travelers} today={found.today}/>
-    <Switchers responses={found.responses}/>
+    <Switchers responses={found.responses} shows_money={found.has_passengers()}/>
     <ComparisonPanel review={found}/>
   }
 }

@@ -73,6 +73,8 @@ fn expect_all_of(found: Review, tab: BrowserTab) {
   var points =
     found.concerns().filter(it => it != :short_trips).map(it => findings.concern(found, it))
   if found.vacation.taken > 0 { points.insert(0, findings.uptake(found.vacation, :vacation)) }
+  (gain, loss) = (findings.gain(found.takings), findings.loss(found.takings))
+  points.append([gain, loss, "{findings.net(found.takings.net())}."])
   expect tab.texts(css(".summary li")) == points
   expect tab.texts(css(".summary .ticket")).join("") == (found.short_trip.map(ticket_text) else "")
   expect tab.texts(css(".contradictions li"))

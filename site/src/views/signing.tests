@@ -17,7 +17,11 @@ test "the record lists the undercut fares, the contradictions and who could swit
   expect tab.texts(css(".summary li")) == [
     "It would take 152 of the 161 sample vacation trips.",
     "It would take 98 of the 242 sample business trips.",
+    "This fare loses money: it gives up more on those who trade down than new passengers bring.",
     "For trips in its season, it's better in every way than STAY.",
+    "312 new passengers bring a gain of $90,168.",
+    "786 passengers trade down, at a loss of $105,655.",
+    "Net loss of $15,487.",
   ]
   expect tab.texts(css(".undercut code"))
     == ["STAY", "HALF + HOP", "HOP + HALF", "MAIN", "HALF + HALF", "BIZ", "FLEX"]
@@ -113,7 +117,12 @@ test "the record lists each term that the others contradict, and they take a rea
   tab.type("Fee, $", "289")
   sign_with_no_reason(tab)
   expect tab.texts(css(".record .headline")) == ["Some of this fare's terms contradict the rest."]
-  expect tab.texts(css(".summary li"))[1..] == ["It has 2 terms that the others contradict."]
+  expect tab.texts(css(".summary li"))[1..] == [
+    "It has 2 terms that the others contradict.",
+    "260 new passengers bring a gain of $75,140.",
+    "296 passengers trade down, at a loss of $11,840.",
+    "Net gain of $63,300.",
+  ]
   expect tab.texts(css(".contradictions li")) == [
     "The blackout of May 30 – May 31, 2027 is outside the season.",
     "The fare is sold as refundable, but the fee takes the whole $289.",

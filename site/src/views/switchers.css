@@ -9,8 +9,9 @@ summary {
 summary::before, summary::after { display: none; }
 summary :global(svg) { color: var(--muted-foreground); }
 details[open] summary :global(svg) { rotate: 180deg; }
-.who { display: grid; }
+.who { display: grid; overflow-wrap: anywhere; }
+.who :global(.net) { font-size: 0.85rem; }
 .who b { font-weight: 600; }
-.who small, .habit { color: var(--muted-foreground); }
+.who small, .habit, .passengers { color: var(--muted-foreground); }
 .tally { display: grid; gap: 0.2rem; text-align: end; font-size: 0.85rem; font-variant-numeric: tabular-nums; }
-.habit { margin: 0 0 0.5rem; font-size: 0.85rem; }
+.habit, .passengers { margin: 0 0 0.5rem; font-size: 0.85rem; }

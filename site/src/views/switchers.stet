@@ -3,16 +3,17 @@ import icons { Icon }
 import ../findings
 import ../rules/switching { Response }
 import ../rules/travelers { Purpose }
+import ./money { Net }
 import ./ticket { Ticket }
 import ./verdict { Bar }
 
-pub view Switchers(responses: [Response]) {
+pub view Switchers(responses: [Response], shows_money: Bool) {
   <section class="panel">
     <header>
       <hgroup>
         <h2>"Who could switch"</h2>
         <p>
-          "Each sample traveler keeps their dates, and buys the cheapest ticket that suits. Open one for an example."
+          "Each sample traveler keeps their dates, and buys the cheapest ticket that suits, up to their limit. Open one for an example."
         </p>
       </hgroup>
     </header>
@@ -23,7 +24,7 @@ pub view Switchers(responses: [Response]) {
           for response in responses
               if response.traveler.purpose == purpose
               key response.traveler.name {
-            <Switcher response={response}/>
+            <Switcher response={response} shows_money={shows_money}/>
           }
         </div>
       }
@@ -31,12 +32,13 @@ pub view Switchers(responses: [Response]) {
   </section>
 }
 
-view Switcher(response: Response) {
+view Switcher(response: Response, shows_money: Bool) {
   <details class="switcher" aria-label={response.traveler.name}>
     <summary>
       <span class="who">
         <b>{response.traveler.name}</b>
         <small>{findings.reaction(response)}</small>
+        if shows_money { <Net amount={response.takings.net()}/> }
       </span>
       <span class="tally">
         "{response.share.taken} of {response.share.trips}"
@@ -45,6 +47,11 @@ view Switcher(response: Response) {
       <Icon name={icons.chevron_down}/>
     </summary>
     <p class="habit">{findings.habit(response.traveler)}</p>
+    if shows_money and response.share.taken > 0 {
+      <p class="passengers">
+        "{findings.gain(response.takings)} {findings.loss(response.takings)}"
+      </p>
+    }
     if response.example is some(example) { <Ticket example={example}/> }
   </details>
 }

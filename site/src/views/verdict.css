@@ -28,6 +28,7 @@
 }
 .advice button:hover { border-color: var(--primary-text); }
 .advice b { display: flex; justify-content: space-between; align-items: center; font-weight: 600; color: var(--primary-text); }
+.advice :global(.net) { font-size: 0.85rem; }
 .advice span { font-weight: 600; color: var(--kind); }
 
 .deadlock { display: grid; gap: 0.6rem; padding: 1rem; border-radius: var(--radius); background: color-mix(in srgb, var(--blocked) 8%, transparent); }

@@ -1,4 +1,4 @@
-// The verdict on a proposal, its two headline figures, and what could be done about it.
+// The verdict on a proposal, its headline figures, and what could be done about it.
 import icons { Icon }
 import ../findings
 import ../rules/advice { Suggestion }
@@ -8,6 +8,7 @@ import ../rules/review { Review, Verdict }
 import ../rules/switching { Share }
 import ../rules/travelers { Purpose }
 import ../summary { ShortTrip }
+import ./money { Money, Net }
 import ./short_trip { ShortTripNote }
 
 table stamp_text(verdict: Verdict) -> Str {
@@ -53,10 +54,11 @@ pub view VerdictPanel(
         <Gauge purpose={:vacation} share={review.vacation}/>
         <Gauge purpose={:business} share={review.business}/>
       </div>
+      <Money review={review}/>
       if ShortTrip.of(review) is some(found) { <ShortTripNote found={found}/> }
       <Concerns review={review}/>
       if not suggestions.is_empty() {
-        <Advice fare={review.fare} suggestions={suggestions} on.revise={on.revise(value)}/>
+        <Advice review={review} suggestions={suggestions} on.revise={on.revise(value)}/>
       }
     }
     children()
@@ -82,7 +84,7 @@ pub view Bar(share: Share) {
 // The gauges already show how many trips switch, so those concerns aren't repeated.
 view Concerns(review: Review) {
   live sentences = review.concerns()
-      .filter(concern => concern is :pointless | :replaces_a_fare)
+      .filter(concern => concern is :pointless | :loses_money | :replaces_a_fare)
       .map(concern => findings.concern(review, concern))
     + review.empty_terms.map(term => findings.empty_term(review.fare, term))
 
@@ -95,12 +97,12 @@ view Concerns(review: Review) {
   }
 }
 
-view Advice(fare: Fare, suggestions: [Suggestion], on.revise: Fare) {
+view Advice(review: Review, suggestions: [Suggestion], on.revise: Fare) {
   <div class="advice">
     <h3>"Ways to keep business out"</h3>
     for suggestion in suggestions key findings.advice(suggestion.change) {
       label = findings.advice(suggestion.change)
-      <button type="button" class="plain" on.click={on.revise(suggestion.change.apply(fare))}>
+      <button type="button" class="plain" on.click={on.revise(suggestion.change.apply(review.fare))}>
         <b>{label}<Icon name={icons.arrow_right}/></b>
         <small>
           "Leaves "
@@ -108,6 +110,7 @@ view Advice(fare: Fare, suggestions: [Suggestion], on.revise: Fare) {
           ", "
           <span class="business">"{suggestion.business.taken} business"</span>
         </small>
+        if review.has_passengers() { <Net amount={suggestion.net}/> }
       </button>
     }
   </div>
