@@ -112,7 +112,7 @@ spec fn Draft.says_stay(self, stay: Stay) -> Bool {
     }
 }
 
-spec fn says_count(typed: Str, count: Int) -> Bool {
+pub spec fn says_count(typed: Str, count: Int) -> Bool {
   if typed.is_blank() { count == 0 } else { parsed_int(typed.trim()) == count }
 }
 
@@ -157,7 +157,7 @@ fn Draft.read_refund(self) -> Refund? {
 
 // A comma may only mark the thousands, so "289,50" is refused and not read as $28,950. Nor is "2e2"
 // read as $200.
-fn read_amount(typed: Str) -> Amount? {
+pub fn read_amount(typed: Str) -> Amount? {
   claim every amount: Amount {
     if typed == "{amount}" { result == amount }
   }
@@ -171,7 +171,7 @@ fn read_amount(typed: Str) -> Amount? {
   Amount.of(try Usd.read(number.replace(",", "")))
 }
 
-fn read_count(typed: Str) -> DayCount? {
+pub fn read_count(typed: Str) -> DayCount? {
   if typed.is_blank() { 0 } else { DayCount.of(try typed.trim().to_int()) }
 }
 
@@ -216,7 +216,7 @@ pub fn Draft.of(fare: Fare) -> Draft {
   }
 }
 
-fn write_amount(amount: Amount) -> Text { "{amount}".replace(".00", "") }
+pub fn write_amount(amount: Amount) -> Text { "{amount}".replace(".00", "") }
 
 fn write_count(count: DayCount) -> Text {
   claim says_count(result, count)
