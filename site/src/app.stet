@@ -7,6 +7,7 @@ import ./views/existing { ExistingScreen }
 import ./views/proposal { ProposalScreen }
 import ./views/records { RecordsScreen }
 import ./views/saving { SavingAlerts }
+import ./views/travelers { TravelersScreen }
 
 view Page() {
   <header class="masthead">
@@ -33,6 +34,7 @@ view Page() {
       match state.screen {
         :proposal => <ProposalScreen/>
         :existing => <ExistingScreen/>
+        :travelers => <TravelersScreen/>
         :records => <RecordsScreen/>
       }
     </tabs.Panel>

@@ -1,6 +1,7 @@
 // The simulated clock starts on Monday, March 1, 2027, so the sample season is June 1 to August 31.
 // The figures in the page's tests were worked out apart from this program.
 import test_tabs { BrowserTab, css, open_tab, wait }
+import ./views/helpers { remove_travelers }
 
 with test_tabs
 
@@ -265,7 +266,7 @@ test "loading the sample twice doesn't lose the proposal that it replaced" {
   expect tab.value("Name") == "Mine"
 }
 
-const unreadable = "The saved fares and records can't be read, so the made-up sample is shown instead. Changing a fare or signing a record will save the sample in their place."
+const unreadable = "The saved fares, travelers and records can't be read, so the made-up sample is shown instead. Changing a fare or a traveler, or signing a record, will save the sample in their place."
 const unsaved = "Your latest changes aren't saved, since this browser's storage is full or turned off. They may be lost when this tab is reloaded or closed."
 
 fn approve(tab: BrowserTab) {
@@ -294,7 +295,7 @@ test "a signed record that couldn't be saved says so, though an earlier notice w
   expect tab.texts(css("dialog .alert")) == [unsaved]
 }
 
-type Change = type_a_name | rename_route | edit_a_fare | withdraw_a_fare | sign
+type Change = type_a_name | rename_route | edit_a_fare | withdraw_a_fare | remove_a_traveler | sign
 
 fn make(tab: BrowserTab, change: Change) {
   tab.click(if change is :type_a_name | :sign { "Proposal" } else { "Existing fares" })
@@ -307,6 +308,7 @@ fn make(tab: BrowserTab, change: Change) {
       tab.click("Save fare")
     }
     :withdraw_a_fare => tab.click("Withdraw BIZ")
+    :remove_a_traveler => remove_travelers(tab, ["Student"])
     :sign => {
       approve(tab)
       tab.click("Close")
@@ -315,12 +317,12 @@ fn make(tab: BrowserTab, change: Change) {
 }
 
 test "after any change, every screen warns just if it couldn't be saved" {
-  (change, is_full) = (Change.all[each(0..5)], each(false, true))
+  (change, is_full) = (Change.all[each(0..6)], each(false, true))
   tab = open_tab("/")
   tab.set_storage_full(is_full)
   make(tab, change)
   wait(1m)
-  for screen in ["Proposal", "Existing fares", "Records"] {
+  for screen in ["Proposal", "Existing fares", "Travelers", "Records"] {
     tab.click(screen)
     expect tab.texts(css(".alert")) == if is_full { [unsaved] } else { [] }
   }

@@ -38,7 +38,10 @@ pub fn headline(review: Review) -> Text {
     result == "This fare is open to short weekday trips"
   }
 
-  claim if is_usable and has(review, :loses_money) and not has(review, :business_switches) and not has(review, :short_trips) {
+  claim if is_usable
+      and has(review, :loses_money)
+      and not has(review, :business_switches)
+      and not has(review, :short_trips) {
     result == "This fare loses money"
   }
 
@@ -79,7 +82,8 @@ pub fn concern(review: Review, raised: Concern) -> Text {
     } else {
       "{title(raised)}, such as this one, which costs more on every existing offer that allows it."
     }
-    :loses_money => "{title(raised)}: it gives up more on those who trade down than new passengers bring."
+    :loses_money =>
+      "{title(raised)}: it gives up more on those who trade down than new passengers bring."
     :no_vacationers => "It would take none of the {review.vacation.trips} sample vacation trips."
     :replaces_a_fare => replacement(review.replaced())
     :empty_terms =>

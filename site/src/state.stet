@@ -7,11 +7,13 @@ import unicode
 import ./rules/days { Day }
 import ./rules/desk { Signature }
 import ./rules/fares { Fare }
+import ./rules/travelers { Traveler }
 import ./samples
 
 pub table Screen | title: Str {
   proposal       | "Proposal"
   existing       | "Existing fares"
+  travelers      | "Travelers"
   records        | "Records"
 }
 
@@ -57,3 +59,18 @@ pub fn withdraw(code: Str) { @saved.change(it => it.withdraw(code)) }
 pub fn put_back(fare: Fare) { @saved.change(it => it.put_back(fare)) }
 
 pub fn rename_route(route: Str) { @saved.change(it => it.route = route) }
+
+pub fn add_traveler(traveler: Traveler) { @saved.change(it => it.roster.add(traveler)) }
+
+pub fn change_traveler(opened: Traveler, traveler: Traveler) {
+  @saved.change(it => it.roster.change(opened, traveler))
+}
+
+// Gives the place in the list that they had.
+pub fn remove_traveler(traveler: Traveler) -> Size {
+  @saved.change(it => it.roster.remove(traveler))
+}
+
+pub fn put_traveler_back(place: Size, traveler: Traveler) {
+  @saved.change(it => it.roster.insert(place, traveler))
+}

@@ -128,7 +128,8 @@ pub fn Desk.approve(edit self, fare: Fare, signature: Signature) {
     fails
   }
 
-  claim if cents_gained(fare, old @fares, travelers, signature.on) < 0 and signature.reason.is_blank() {
+  claim if cents_gained(fare, old @fares, travelers, signature.on) < 0
+      and signature.reason.is_blank() {
     fails
   }
 

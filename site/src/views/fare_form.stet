@@ -96,7 +96,7 @@ view Refunds(edit draft: Draft, problems: [Problem]) {
   </fieldset>
 }
 
-view Number(
+pub view Number(
   label: Str,
   edit text: Text,
   is_wrong: Bool,
@@ -121,7 +121,7 @@ view Mistakes(found: [Problem], among: [Problem]) {
   }
 }
 
-view DayPicker(verb: Str, edit days: Weekdays) {
+pub view DayPicker(verb: Str, edit days: Weekdays) {
   <div class="day-picker" role="group" aria-label="Days to {verb.lower_ascii()} on">
     <span>{verb}</span>
     for day in Weekday.all {

@@ -1,14 +1,9 @@
 import test_tabs { BrowserTab, css, open_tab }
+import ./helpers { fence }
 
 with test_tabs
 
 const clear: List<Text> = ["Clear", "Only vacationers in the sample would buy this fare"]
-
-// The sample proposal, with a Saturday night and no Monday departures.
-fn fence(tab: BrowserTab) {
-  tab.click("Must stay a Saturday night")
-  tab.click("Leave on Monday")
-}
 
 fn verdict(tab: BrowserTab) -> List<Text> {
   tab.texts(css(".verdict .stamp")) + tab.texts(css(".verdict h2"))

@@ -5,8 +5,8 @@ import ./proposal
 pub view SavingAlerts() {
   if state.is_unreadable {
     <p class="alert warning" role="alert">
-      "The saved fares and records can't be read, so the made-up sample is shown instead. "
-      "Changing a fare or signing a record will save the sample in their place."
+      "The saved fares, travelers and records can't be read, so the made-up sample is shown instead. "
+      "Changing a fare or a traveler, or signing a record, will save the sample in their place."
     </p>
   }
   if state.is_unsaved or proposal.is_unsaved {

@@ -102,7 +102,11 @@ view Advice(review: Review, suggestions: [Suggestion], on.revise: Fare) {
     <h3>"Ways to keep business out"</h3>
     for suggestion in suggestions key findings.advice(suggestion.change) {
       label = findings.advice(suggestion.change)
-      <button type="button" class="plain" on.click={on.revise(suggestion.change.apply(review.fare))}>
+      <button
+        type="button"
+        class="plain"
+        on.click={on.revise(suggestion.change.apply(review.fare))}
+      >
         <b>{label}<Icon name={icons.arrow_right}/></b>
         <small>
           "Leaves "

@@ -1,0 +1,33 @@
+// Shared by the tests of the screens that show travelers and money.
+import test_tabs { BrowserTab }
+
+// Gives the sample proposal a Saturday night, and no Monday departures.
+pub fn fence(tab: BrowserTab) {
+  tab.click("Must stay a Saturday night")
+  tab.click("Leave on Monday")
+}
+
+pub fn edit_traveler(tab: BrowserTab, name: Str, field: Str, typed: Str) {
+  tab.click("Travelers")
+  tab.click("Edit {name}")
+  tab.type(field, typed)
+  tab.click("Save traveler")
+}
+
+pub fn remove_travelers(tab: BrowserTab, names: [Str]) {
+  tab.click("Travelers")
+  for name in names { tab.click("Remove {name}") }
+}
+
+// Fills in a business traveler who leaves on Wednesday or Saturday, but doesn't save them.
+pub fn fill_in_crew(tab: BrowserTab, name: Str = "Crew") {
+  tab.click("Travelers")
+  tab.click("Add a traveler")
+  tab.type("Name", name)
+  tab.type("Purpose", "business")
+  for day in ["Wednesday", "Saturday"] { tab.click("Leave on {day}") }
+  tab.type("Min. nights", "2")
+  tab.type("Max. nights", "3")
+  tab.type("Days ahead", "10")
+  tab.type("Passengers a trip", "3")
+}

@@ -1,0 +1,1 @@
+.actions { display: flex; justify-content: end; gap: 0.15rem; }
