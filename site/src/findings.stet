@@ -203,6 +203,11 @@ pub fn habit(traveler: Traveler) -> Text {
   "Leaves {leaves}, stays {stays} and books {wording.ahead(traveler.days_ahead)}.{refund}"
 }
 
+pub fn figures(traveler: Traveler) -> Text {
+  limit = if traveler.limit is some(most) { "a limit of {money(most)} each" } else { "no limit" }
+  "{traveler.passengers.with_noun("passenger", "passengers")} a trip, with {limit}."
+}
+
 fn departure_days(chosen: Weekdays) -> Text {
   days = chosen.list()
   if days.size == 7 { return "on any day" }

@@ -1,5 +1,15 @@
 // Shared by the tests of the screens that show travelers and money.
-import test_tabs { BrowserTab }
+import test_tabs { BrowserTab, open_tab }
+
+// The sample's fares and a record, as they were saved by the last build that saved no travelers.
+const older_desk: Str = embed "older/desk.json"
+
+pub fn open_older_desk() -> BrowserTab {
+  tab = open_tab("/")
+  tab.store(:local, "desk", older_desk)
+  tab.reload()
+  tab
+}
 
 // Gives the sample proposal a Saturday night, and no Monday departures.
 pub fn fence(tab: BrowserTab) {

@@ -1,15 +1,25 @@
 // The approval record. The same sheet is shown before it's signed and afterward.
+import ../findings
 import ../rules/fares { Fare }
 import ../rules/offers { Offer }
 import ../rules/review { Review }
 import ../rules/switching { Response }
+import ../rules/travelers { Traveler }
 import ../summary { Summary }
 import ../wording { money }
 import ./comparisons { Comparisons }
+import ./takings { Net }
 import ./short_trip { ShortTripNote }
 import ./ticket { Ticket }
 
-pub view RecordSheet(route: Str, review: Review, summary: Summary, children: view()) {
+// An older record is one that kept no travelers, and it has none of what came with them.
+pub view RecordSheet(
+  route: Str,
+  review: Review,
+  summary: Summary,
+  is_older: Bool = false,
+  children: view(),
+) {
   live offer = Offer.single(review.fare)
 
   <article class="record">
@@ -25,9 +35,14 @@ pub view RecordSheet(route: Str, review: Review, summary: Summary, children: vie
     <Contradictions sentences={summary.contradictions}/>
     if review.verdict() != :blocked {
       <Rivals review={review}/>
-      <Switchers responses={review.responses}/>
+      <Switchers
+        responses={review.responses}
+        is_older={is_older}
+        shows_money={review.has_passengers()}
+      />
     }
     <ComparedWith existing={review.existing}/>
+    if not is_older { <Travelers travelers={review.travelers}/> }
   </article>
 }
 
@@ -76,7 +91,7 @@ view Rivals(review: Review) {
   }
 }
 
-view Switchers(responses: [Response]) {
+view Switchers(responses: [Response], is_older: Bool, shows_money: Bool) {
   <section>
     <h3>"Who could switch"</h3>
     if responses.all(response => response.example is none) {
@@ -84,13 +99,19 @@ view Switchers(responses: [Response]) {
     }
     <div class="switchers">
       for response in responses key response.traveler.name {
-        example = response.example else continue
+        if response.example is none and not response.deterrents.has(:over_limit) { continue }
         <div class={response.traveler.purpose.name}>
           <p>
             <b>{response.traveler.name}</b>
             " · {response.share.taken} of {response.share.trips} {response.traveler.purpose.name} trips"
           </p>
-          <Ticket example={example}/>
+          if not is_older {
+            <small>
+              "{findings.reaction(response)}."
+              if shows_money { " " <Net amount={response.takings.net()}/> }
+            </small>
+          }
+          if response.example is some(example) { <Ticket example={example}/> }
         </div>
       }
     </div>
@@ -103,6 +124,18 @@ view ComparedWith(existing: [Fare]) {
     if existing.is_empty() { <p class="muted">"There were none."</p> }
     for fare in existing key fare.code {
       <p><b>"{fare.code} {money(fare.price)}"</b>" {wording.all_terms(fare)}"</p>
+    }
+  </section>
+}
+
+view Travelers(travelers: [Traveler]) {
+  <section class="travelers">
+    <h3>"Travelers at the time"</h3>
+    for i, traveler in travelers key i {
+      <p>
+        <b>{traveler.name}</b>
+        ", on {traveler.purpose.name}. {findings.habit(traveler)} {findings.figures(traveler)}"
+      </p>
     }
   </section>
 }

@@ -59,7 +59,9 @@ fn comparison_text(found: Comparison) -> Text {
 fn switcher_text(response: Response) -> Text? {
   (traveler, share) = (response.traveler, response.share)
   count = "{share.taken} of {share.trips} {traveler.purpose.name} trips"
-  "{traveler.name} · {count} {ticket_text(try response.example)}"
+  said = "{traveler.name} · {count} {findings.reaction(response)}. {findings.net(response.takings.net())}"
+  if response.example is some(example) { return "{said} {ticket_text(example)}" }
+  if findings.reaction(response).contains("limit") { said } else { none }
 }
 
 fn expect_all_of(found: Review, tab: BrowserTab) {
@@ -85,7 +87,11 @@ fn expect_all_of(found: Review, tab: BrowserTab) {
     == comparisons.filter(it => it.rival.price() <= fare.price).map(comparison_text)
   switchers = found.responses.filter_map(switcher_text)
   expect tab.texts(css(".record .switchers > div")) == switchers
-  expect tab.has_text(css(".record"), "No sample traveler would.") == switchers.is_empty()
+  expect tab.has_text(css(".record"), "No sample traveler would.")
+    == (found.business.taken + found.vacation.taken == 0)
+  expect tab.texts(css(".record .travelers p")) == found.travelers.map(
+    it => "{it.name}, on {it.purpose.name}. {findings.habit(it)} {findings.figures(it)}"
+  )
   expect tab.texts(css(".compared-with p"))
     == found.existing.map(it => "{it.code} {money(it.price)} {wording.all_terms(it)}")
 }
@@ -106,4 +112,12 @@ test "a record shows all that its review found and nothing else, before and afte
   tab.click("Approve and put on sale")
   expect tab.texts(css("dialog .stamp")) == ["Approved"]
   expect_all_of(found, tab)
+}
+
+test "a record says when a limit keeps someone out" {
+  tab = open_tab("/")
+  tab.type("Price, $", "350.01")
+  tab.click("Open the approval record")
+  expect tab.texts(css(".record .switchers > .vacation"))[1]
+    == "Weekend couple · 0 of 52 vacation trips Kept out by their $350 limit. Net $0"
 }

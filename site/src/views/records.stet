@@ -72,7 +72,9 @@ pub view RecordsScreen() {
     <header>
       <hgroup>
         <h2>"Approval records"</h2>
-        <p>"Each record stays as it was signed, whatever happens to the fares afterward."</p>
+        <p>
+          "Each record stays as it was signed, whatever happens to the fares or the travelers afterward."
+        </p>
       </hgroup>
     </header>
     <data_table.Table
@@ -117,7 +119,12 @@ view SignedRecord(approval: Approval, on.close) {
 
   <dialog.Dialog class="sheet-dialog" aria-label="Signed record" on.close={on.close()}>
     <div class="sheet-body" tabindex="0" autofocus>
-      <RecordSheet route={approval.route} review={@reviewed} summary={@summary}>
+      <RecordSheet
+        route={approval.route}
+        review={@reviewed}
+        summary={@summary}
+        is_older={approval.travelers is none}
+      >
         <ApprovedStamp/>
         <p class="signature">
           "Approved by " <b>{@signature.by}</b> " on {wording.date(@signature.on)}."

@@ -4,6 +4,7 @@ import ../rules/days { Weekdays }
 import ../rules/fares { Fare, Stay }
 import ../rules/helpers { march, round_trip }
 import ../samples
+import ./helpers as steps { edit_traveler, fill_in_crew, open_older_desk, remove_travelers }
 
 with test_tabs
 
@@ -129,6 +130,9 @@ type Later =
   | edit_the_fare
   | edit_a_rival
   | withdraw_a_rival
+  | add_a_traveler
+  | edit_a_traveler
+  | remove_a_traveler
   | let_a_day_pass
   | sign_another
   | withdraw_the_fare
@@ -150,6 +154,12 @@ fn make(tab: BrowserTab, change: Later) {
     }
     :edit_a_rival => edit_fare(tab, "MAIN", "Price, $", "100")
     :withdraw_a_rival => tab.click("Withdraw STAY")
+    :add_a_traveler => {
+      fill_in_crew(tab)
+      tab.click("Save traveler")
+    }
+    :edit_a_traveler => edit_traveler(tab, "Family", "Limit each, $", "100")
+    :remove_a_traveler => remove_travelers(tab, ["Student"])
     :let_a_day_pass => wait(24h)
     :sign_another => {
       tab.click("Proposal")
@@ -256,8 +266,7 @@ test "a mark follows another tab's edit" {
   expect first.texts(css("tbody .badge")) == ["Changed"]
 }
 
-// The last build that had no travelers saved this desk, and showed its record in these words.
-const older_desk: Str = embed "older/desk.json"
+// This is how the last build that saved no travelers showed the record on its desk.
 const older_record: Str = embed "older/record.txt"
 
 fn record_of(tab: BrowserTab) -> Text {
@@ -269,8 +278,29 @@ fn record_of(tab: BrowserTab) -> Text {
 }
 
 test "a record from before travelers were saved reads word for word as it did" {
-  tab = open_tab("/")
-  tab.store(:local, "desk", older_desk)
+  tab = open_older_desk()
+  expect record_of(tab) == older_record
+  remove_travelers(tab, ["Consultant"])
+  edit_traveler(tab, "Family", "Passengers a trip", "9")
   tab.reload()
   expect record_of(tab) == older_record
+}
+
+test "a record keeps the travelers and the money that it was signed with" {
+  tab = open_tab("/")
+  approve(tab, "Matches a rival")
+  tab.click("Close")
+  signed = record_of(tab)
+  remove_travelers(tab, ["Consultant"])
+  edit_traveler(tab, "Sales rep", "Passengers a trip", "50")
+  tab.reload()
+  expect record_of(tab) == signed
+  tab.click("Open record 1, SUNNY")
+  expect tab.texts(css(".record .switchers > div > p"))[1] == "Consultant · 24 of 24 business trips"
+  expect tab.texts(css(".summary li")).last() == "Net loss of $15,487."
+  listed = tab.texts(css(".record .travelers p"))
+  expect listed.size == 10
+  expect listed[1]
+    == "Sales rep, on business. Leaves Monday to Wednesday, stays 1 or 2 nights and books 7 days ahead. 5 passengers a trip, with no limit."
+  expect listed[7].ends_with("4 passengers a trip, with a limit of $350 each.")
 }

@@ -3,7 +3,7 @@ import icons { Icon }
 import ../findings
 import ../rules/switching { Response }
 import ../rules/travelers { Purpose }
-import ./money { Net }
+import ./takings { Net }
 import ./ticket { Ticket }
 import ./verdict { Bar }
 

@@ -8,7 +8,7 @@ import ../rules/review { Review, Verdict }
 import ../rules/switching { Share }
 import ../rules/travelers { Purpose }
 import ../summary { ShortTrip }
-import ./money { Money, Net }
+import ./takings { Money, Net }
 import ./short_trip { ShortTripNote }
 
 table stamp_text(verdict: Verdict) -> Str {
