@@ -7,20 +7,22 @@ import ./search { Window }
 import ./switching { buys, cheapest, diaries }
 import ./travelers { Traveler }
 
-const most_rows = 22
+const usual_rows = 22
 
 pub data Square { column: Int, row: Int }
 
 // Row 0 is for stays of `least_nights`.
 pub data Grid { season: Season, least_nights: Int, rows: Int }
 
-// A long minimum stay slides the rows up, so that they still show where the fare opens.
-pub fn Grid.of(fare: Fare) -> Grid {
+// A long minimum stay slides the rows up, so that they still show where the fare opens. There are
+// more than usual if it takes that to show each of the `marked` squares.
+pub fn Grid.of(fare: Fare, marked: [Square] = []) -> Grid {
+  wanted_rows = max(usual_rows, marked.map(square => square.row + 1).max() else 0)
   least_nights = if fare.stay.min_nights > 14 { fare.stay.min_nights - 7 } else { 0 }
   Grid {
     season: fare.season,
     least_nights,
-    rows: min(most_rows, fare.season.size() - least_nights),
+    rows: min(wanted_rows, fare.season.size() - least_nights),
   }
 }
 
@@ -56,8 +58,14 @@ pub fn outcome(proposed: Offer, rivals: [Offer], trip: Trip, today: Day) -> Outc
 pub data Layer { outcome: Outcome, squares: List<Square> }
 
 // The smallest saving comes first, and the outcomes that aren't savings come last.
-pub fn layers(fare: Fare, rivals: [Offer], today: Day, days_ahead: DayCount) -> List<Layer> {
-  (grid, proposed) = (Grid.of(fare), Offer.single(fare))
+pub fn layers(
+  grid: Grid,
+  fare: Fare,
+  rivals: [Offer],
+  today: Day,
+  days_ahead: DayCount,
+) -> List<Layer> {
+  proposed = Offer.single(fare)
   var sorted = Map<Outcome, List<Square>>()
   for column in 0..grid.columns() {
     for row in 0..min(grid.rows, grid.columns() - grid.least_nights - column) {
@@ -86,7 +94,12 @@ fn order(found: Outcome) -> (Int, Int) {
 pub fn leaks(fare: Fare, rivals: [Offer], travelers: [Traveler], today: Day) -> List<Square> {
   (grid, proposed) = (Grid.of(fare), Offer.single(fare))
   on_business = travelers.filter(traveler => traveler.purpose == :business)
-  diaries(on_business, rivals, Window { season: fare.season, today })
-    .flat_map(diary => diary.samples.filter(sample => buys(diary.traveler, sample, proposed)))
-    .map(sample => grid.square(sample.trip))
+  var squares = Set<Square>()
+  for diary in diaries(on_business, rivals, Window { season: fare.season, today }) {
+    for sample in diary.samples {
+      if buys(diary.traveler, sample, proposed) { squares.add(grid.square(sample.trip)) }
+    }
+  }
+
+  squares.keys()
 }

@@ -7,7 +7,7 @@ test "each square gets the outcome of its own trip" {
     Offer.single(Fare { ..round_trip("DEAR", 350), season: span(2, 3) }),
     Offer.single(Fare { ..round_trip("SAME", 300), season: span(4, 4) }),
   ]
-  found = layers(fare, rivals, march(0), 2)
+  found = layers(Grid.of(fare), fare, rivals, march(0), 2)
   expect found.map(layer => (layer.outcome, layer.squares.map(it => (it.column, it.row)))) == [
     (:saves(50), [(1, 0), (1, 1), (2, 0)]),
     (:only_fare, [(2, 1)]),

@@ -16,10 +16,10 @@ var wanted = Square { column: 6, row: 3 }
 pub view SeasonMap(fare: Fare, rivals: [Offer], travelers: [Traveler], today: Day) {
   // Until the slider is moved, trips are booked early enough for the fare.
   live days_ahead: DayCount = @chosen_days_ahead else max(21, fare.advance_days)
-  live grid = Grid.of(fare)
   live unlabeled = fare.unlabeled()
-  live layers = trip_map.layers(@unlabeled, rivals, today, @days_ahead)
   live leaks = trip_map.leaks(@unlabeled, rivals, travelers, today)
+  live grid = Grid.of(fare, marked: @leaks)
+  live layers = trip_map.layers(@grid, @unlabeled, rivals, today, @days_ahead)
   live picked = @grid.nearest(@wanted)
 
   <section class="panel">

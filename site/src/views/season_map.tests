@@ -1,4 +1,5 @@
 import test_tabs { BrowserTab, css, open_tab }
+import ./helpers { edit_traveler }
 
 with test_tabs
 
@@ -65,4 +66,21 @@ test "the axes name the right columns and rows" {
   expect (tab.attribute(css(".date-axis span:nth-child(3)"), "style") else "").contains("32.6")
   tab.type("Min. nights", "20")
   expect tab.texts(css(".stay-axis span")) == ["14 nights", "21 nights", "28 nights"]
+}
+
+test "the dots follow the travelers and their limits, and the map grows to show a long stay" {
+  tab = open_tab("/")
+  tab.click("Must stay a Saturday night")
+  edit_traveler(tab, "Field engineer", "Max. nights", "30")
+  edit_traveler(tab, "Field engineer", "Min. nights", "30")
+  tab.click("Proposal")
+
+  // The engineer leaves on each of eight Mondays from June 7, and 30 nights is now the top row.
+  leaks = drawn(tab, "path.leak:not(.halo)")
+  expect leaks.count("M") == 8 and leaks.starts_with("M6.5 0.5")
+  expect tab.texts(css(".stay-axis span")).last() == "28 nights"
+  edit_traveler(tab, "Field engineer", "Limit each, $", "288.99")
+  tab.click("Proposal")
+  expect drawn(tab, "path.leak:not(.halo)") == ""
+  expect tab.texts(css(".stay-axis span")).last() == "21 nights"
 }
