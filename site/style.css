@@ -33,6 +33,10 @@ main { padding-block: 1.25rem 3rem; }
 .masthead [role=tab] { margin: 0; padding: 0.7rem 1.1rem; border: 0; border-radius: 9px 9px 0 0; box-shadow: none; color: #d3def1; outline-offset: -3px; }
 .masthead [role=tab]:hover { color: #fff; }
 .masthead [role=tab][aria-selected=true] { background: var(--paper); color: var(--foreground); }
+@media (max-width: 480px) {
+  .masthead [role=tablist] { gap: 0; }
+  .masthead [role=tab] { padding-inline: 0.5rem; }
+}
 main > [role=tabpanel] { margin: 0; padding: 0; }
 
 .panel {
@@ -48,11 +52,28 @@ h3 {
   color: var(--muted-foreground);
 }
 
-/* The lists have to fit a laptop. Typed text may have no space to wrap at, so it can break anywhere,
-   and the least width keeps that from splitting ordinary words. */
-@media (min-width: 1024px) {
+/* The lists have to fit at every width. Typed text may have no space to wrap at, so it can break
+   anywhere, and the least width keeps that from splitting ordinary words. */
+.panel td.wrap { overflow-wrap: anywhere; }
+@media (width > 48rem) {
   .panel :is(th + th, td + td) { padding-inline-start: 0.5rem; }
-  .panel td.wrap { min-width: 7.25rem; padding-block: 0.5rem; overflow-wrap: anywhere; }
+  .panel td.wrap { min-width: 7.25rem; padding-block: 0.5rem; }
+}
+
+/* The data table makes its own cards up to 48rem. A list with many columns needs them for longer, and
+   its header becomes a row of the buttons that sort. */
+@media (48rem < width < 64rem) {
+  .panel .many-columns :is(table, thead, tbody) { display: block; width: auto; min-width: 0; }
+  .panel .many-columns tr { display: grid; grid-template-columns: repeat(4, minmax(0, 1fr)); gap: 0.5rem 1rem; position: relative; padding-block: 0.75rem; border-bottom: 1px solid var(--border); }
+  .panel .many-columns :is(th, td) { display: block; width: auto; min-width: 0; height: auto; padding: 0; border: 0; box-shadow: none; line-height: 1.45; text-align: start; white-space: normal; }
+  .panel .many-columns .badge { margin: 0; }
+  .panel .many-columns thead tr { display: flex; flex-wrap: wrap; align-items: center; padding-top: 0; }
+  .panel .many-columns thead tr::before { content: "Sort by"; color: var(--muted-foreground); }
+  .panel .many-columns th:not(:has(button)), .panel .many-columns td:empty { display: none; }
+  .panel .many-columns td[data-label]:not(.table-actions)::before { content: attr(data-label); display: block; font-size: 0.8rem; color: var(--muted-foreground); }
+  .panel .many-columns td:is([data-label=Restrictions], [data-label=Reason]) { grid-column: span 2; }
+  .panel .many-columns td[colspan] { grid-column: 1 / -1; }
+  .panel .many-columns td.table-actions { position: absolute; top: 0.5rem; right: 0; }
 }
 
 /* A dialog whose body scrolls above a row of buttons that stays in sight. */

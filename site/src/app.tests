@@ -1,7 +1,7 @@
 // The simulated clock starts on Monday, March 1, 2027, so the sample season is June 1 to August 31.
 // The figures in the page's tests were worked out apart from this program.
 import test_tabs { BrowserTab, css, open_tab, wait }
-import ./views/helpers { remove_travelers }
+import ./views/helpers { edit_traveler, remove_travelers }
 
 with test_tabs
 
@@ -143,9 +143,9 @@ test "every screen fits a phone" {
   tab = open_tab("/")
   tab.resize(360, 740)
   tab.click("Add blackout dates")
-  for screen in ["Proposal", "Existing fares", "Records"] {
+  for screen in ["Proposal", "Existing fares", "Travelers", "Records"] {
     tab.click(screen)
-    expect not tab.overflows_horizontally(css("html"))
+    expect not tab.overflows_horizontally(css("html, [role=tablist]"))
   }
 }
 
@@ -221,7 +221,7 @@ test "a fare with several restrictions and a long note is listed in full on a la
 }
 
 // Each field is filled to its limit, with words, or with the widest letter and nowhere to break.
-test "the longest of everything is listed in full, from 1024 pixels up" {
+test "the longest of everything is listed in full, from 360 pixels up" {
   set_time_limit(120s)
   filler = each("Wide words ", "W").repeat(500)
   tab = open_tab("/")
@@ -248,14 +248,25 @@ test "the longest of everything is listed in full, from 1024 pixels up" {
   tab.type("Days ahead", "8")
   tab.click("Save fare")
   expect tab.texts(css("tbody .badge")) == ["Changed since approval"]
-  for width in [1024, 1100, 1280, 1920] {
-    tab.resize(width, 800)
-    for screen in ["Existing fares", "Records"] {
-      tab.click(screen)
-      expect tab.has_text(css("tbody"), "$99,998.99")
+  edit_traveler(tab, "Student", "Limit each, $", "99998.99")
+  edit_traveler(tab, "Student", "Name", filler.first_bytes(100))
+
+  // The layout changes just after 768 pixels, and at 1024.
+  for screen in ["Existing fares", "Travelers", "Records"] {
+    tab.click(screen)
+    expect tab.has_text(css("tbody"), "$99,998.99")
+    for width in [360, 768, 769, 820, 1023, 1024, 1100, 1280, 1920] {
+      tab.resize(width, 800)
       expect_list_to_fit(tab)
     }
   }
+
+  // A traveler's name has no limit, and it's also in the proposal's results and its record.
+  tab.resize(360, 800)
+  tab.click("Proposal")
+  tab.type("Price, $", "289")
+  tab.click("Open the approval record")
+  expect not tab.overflows_horizontally(css("html, .sheet-body"))
 }
 
 test "loading the sample twice doesn't lose the proposal that it replaced" {

@@ -92,6 +92,7 @@ pub view ExistingScreen() {
     </header>
     <data_table.Table
       table={@table}
+      class="many-columns"
       label="Existing fares"
       empty="No fares are on sale. Add the ones that a proposal should be compared with."
     >

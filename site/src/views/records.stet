@@ -79,6 +79,7 @@ pub view RecordsScreen() {
     </header>
     <data_table.Table
       table={@table}
+      class="many-columns"
       label="Approval records"
       empty="Nothing has been approved yet. Open a proposal's approval record to sign it."
     >
