@@ -128,10 +128,19 @@ spec fn is_priced(sample: Sample, traveler: Traveler, rivals: [Offer]) -> Bool {
 pub fn diaries(travelers: [Traveler], rivals: [Offer], window: Window) -> List<Diary> {
   claim are_the_diaries(result, travelers, rivals, window)
 
-  travelers.map(traveler => Diary.of(traveler, rivals, window))
+  // There can be 200,000 trips, so each stops at the first offer that suits.
+  by_price = rivals.sorted_by(offer => offer.price())
+  travelers.map(traveler => Diary.of(traveler, by_price, window))
+}
+
+spec fn is_by_price(offers: [Offer]) -> Bool {
+  every later in 0..offers.size {
+    every earlier in 0..later { cents_paid(offers[earlier]) <= cents_paid(offers[later]) }
+  }
 }
 
 fn Diary.of(traveler: Traveler, rivals: [Offer], window: Window) -> Diary {
+  proved require is_by_price(rivals)
   claim result.traveler == traveler and result.is_true(rivals, window)
 
   Diary {
@@ -141,9 +150,12 @@ fn Diary.of(traveler: Traveler, rivals: [Offer], window: Window) -> Diary {
 }
 
 fn price_trip(traveler: Traveler, trip: Trip, rivals: [Offer]) -> Sample {
+  proved require is_by_price(rivals)
   claim result.trip == trip and is_priced(result, traveler, rivals)
 
-  best = cheapest(rivals, trip, needs_refund: traveler.needs_refund)
+  best: read Offer? = rivals.first_where(
+    offer => offer.allows(trip) and (not traveler.needs_refund or is_refundable(offer))
+  )
   if best is some(offer) and traveler.can_pay(offer.price()) {
     return Sample { trip, pays_now: offer.price() }
   }

@@ -4,8 +4,8 @@ import ./offers { on_sale }
 
 fn respond(traveler: Traveler, fare: Fare, existing: [Fare], today: Int = -90) -> Response {
   rivals = on_sale(existing)
-  diary = Diary.of(traveler, rivals, Window { season: fare.season, today: march(today) })
-  response(diary, :single(fare), rivals)
+  all = diaries([traveler], rivals, Window { season: fare.season, today: march(today) })
+  response(all[0], :single(fare), rivals)
 }
 
 test "a traveler's trips stay in the season, and are booked from today on" {

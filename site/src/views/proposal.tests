@@ -1,8 +1,11 @@
 import json
 import test_tabs { BrowserTab, css, open_tab, wait }
+import ../rules/days { every_day }
 import ../rules/desk { Desk }
 import ../rules/fares { Usd }
-import ../rules/helpers { march, one_way, span }
+import ../rules/helpers { march, named, one_way, span }
+import ../rules/roster { Roster, first_roster }
+import ../rules/travelers { Traveler }
 
 with test_tabs
 
@@ -205,8 +208,9 @@ test "whichever two steps follow a reason, a form has the one that was typed for
 }
 
 // A year with no restrictions, against 20 one-way fares, which make 400 pairs.
-fn open_crowded_year() -> BrowserTab {
+fn open_crowded_year(roster: Roster = first_roster) -> BrowserTab {
   var crowded = Desk("Here ⇄ There")
+  crowded.roster = roster
   for number in 1..=20 {
     fare = Fare { ..one_way("OW{number}", Usd.units(20_000 + number)), season: span(1, 366) }
     crowded.file(fare, march(1)) catch _ { panic("each is usable, and has its own code") }
@@ -245,4 +249,31 @@ test "words are typed in each field that takes them, and then a price" {
   tab.click("Back to the form")
   tab.type("Price, $", "299")
   expect tab.texts(css(".stub dd"))[0] == "$299"
+}
+
+test "20 travelers who take every trip of a crowded year are tried in full" {
+  set_time_limit(120s)
+  anyone = Traveler {
+    ..named("Student"),
+    leaves: every_day,
+    min_nights: 0,
+    max_nights: 30,
+    days_ahead: 0,
+    passengers: 999,
+  }
+
+  everyone = List.filled_by(20, at => Traveler {
+    ..anyone,
+    name: "{at}",
+    purpose: if at < 10 { :business } else { :vacation },
+  })
+
+  tab = open_crowded_year(roster: Roster.of(everyone))
+  tab.type("Name", "Words")
+  tab.type("Code", "WORDS")
+  tab.type("Price, $", "9")
+
+  // Each has 10,881 trips, and would have paid $400.02.
+  expect tab.texts(css(".gauge strong")) == ["108810", "108810"]
+  expect tab.texts(css(".money .net")) == ["Net loss of $85,008,678,627.60"]
 }
