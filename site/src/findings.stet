@@ -40,6 +40,7 @@ pub fn headline(review: Review) -> Text {
 
   claim if is_usable
       and has(review, :loses_money)
+      and not has(review, :pointless)
       and not has(review, :business_switches)
       and not has(review, :short_trips) {
     result == "This fare loses money"

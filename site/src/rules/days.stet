@@ -47,6 +47,8 @@ pub fn Weekdays.includes(self, day: Day) -> Bool {
   @ticked[place_in_week(day)]
 }
 
+pub fn Weekdays.has_any(self) -> Bool { @ticked != [false; 7] }
+
 pub fn Weekdays.list(self) -> List<Weekday> { Weekday.all.filter(day => @has(day)) }
 
 // The days from `first` to `last`, including both. It's empty if it ends before it begins.

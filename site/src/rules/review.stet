@@ -14,7 +14,9 @@ import ./switching {
   Response, Share, attracts, response, diaries, diaries_tell_who_switches, share, suits, switches,
   would_buy,
 }
-import ./takings { Takings, cents_gained, cents_gained_from }
+import ./takings {
+  Takings, a_label_changes_no_money, cents_gained, cents_gained_from, diaries_tell_the_net,
+}
 import ./travelers { Traveler }
 
 pub type Verdict = blocked | needs_reason | clear
@@ -57,9 +59,9 @@ pub type Review {
   claim (@vacation.taken == 0) == not attracts(:vacation, @fare, @existing, @travelers, @today)
   claim @responses.map(found => found.traveler) == @travelers
   claim every found in @responses { is_true_of(found, @fare, @existing, @today) }
-  claim @takings.net().units == cents_gained(@fare, @existing, @travelers, @today)
+  claim @takings.net_cents() == cents_gained(@fare, @existing, @travelers, @today)
   claim every found in @responses {
-    found.takings.net().units == cents_gained_from(found.traveler, @fare, @existing, @today)
+    found.takings.net_cents() == cents_gained_from(found.traveler, @fare, @existing, @today)
   }
   claim is_the_example(@short_trip, @fare, @existing, @today)
 
@@ -71,6 +73,7 @@ pub fn review(fare: Fare, existing: [Fare], travelers: [Traveler], today: Day) -
   rivals = cheapest_first(existing)
   sampled = diaries(travelers, rivals, proposal.window)
   proof diaries_tell_who_switches(sampled, rivals, fare, existing, today)
+  proof diaries_tell_the_net(sampled, rivals, fare, existing, travelers, today)
   Review {
     fare,
     existing,
@@ -95,6 +98,7 @@ pub fn Review.labeled(self, code: Str, name: Str) -> Review {
   claim result.fare == Fare { ..@fare, code, name }
   claim result.existing == @existing and result.travelers == @travelers and result.today == @today
 
+  proof a_label_changes_no_money(@fare, code, name, @existing, @travelers, @today)
   Review {
     ..self,
     fare: @fare.labeled(code, name),

@@ -16,10 +16,15 @@ pub type Roster { pub readonly travelers: List<Traveler> }
   claim @travelers.size <= 20
   // allow(slow-guard): there are at most 20.
   claim every later in 0..@travelers.size {
-    every earlier in 0..later { name_key(@travelers[earlier]) != name_key(@travelers[later]) }
+    every earlier in 0..later { @travelers[earlier].name != @travelers[later].name }
   }
   claim any traveler in @travelers { traveler.purpose == :business }
   claim any traveler in @travelers { traveler.purpose == :vacation }
+  // Capitals only count at a change. If saved names had to pass too, a new version of Unicode could
+  // make all the fares and records unreadable.
+  claim every method {
+    if stands(:name_taken, @travelers) { stands(:name_taken, old @travelers) }
+  }
 
 pub Roster is Json
 
@@ -108,8 +113,10 @@ pub fn Roster.remove(edit self, traveler: Traveler) -> Size {
   }
 
   at = @travelers.find(traveler) else fail Objection.changed_meanwhile
-  var changed = copy @travelers
-  _ = changed.remove(at)
-  self = Roster.of(changed)
+  if not @travelers.any(other => other != traveler and other.purpose == traveler.purpose) {
+    fail if traveler.purpose == :business { Objection.no_business } else { Objection.no_vacationer }
+  }
+
+  _ = @travelers.remove(at)
   at
 }

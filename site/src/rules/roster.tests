@@ -52,6 +52,12 @@ test "a saved list that breaks a rule isn't loaded" {
   saved = json.encode(first_roster)
   expect json.try_decode<Roster>(saved) == first_roster
   (was, now) =
-    each(("Family", "student"), ("business", "vacation"), (`"max_nights":1,`, `"max_nights":31,`))
+    each(("Family", "Student"), ("business", "vacation"), (`"max_nights":1,`, `"max_nights":31,`))
   expect json.try_decode<Roster>(saved.replace(was, now)) is none
+}
+
+test "saved names that clash only in their capitals are loaded, and don't stop a removal" {
+  saved = json.encode(first_roster).replace("Family", "student")
+  var roster = json.try_decode<Roster>(saved) else panic("that's readable")
+  expect roster.remove(named("Retirees")) == 9
 }

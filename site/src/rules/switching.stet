@@ -83,7 +83,7 @@ pub data Sample { trip: Trip, pays_now: Usd? }
 // A traveler's whole season without the proposed fare.
 pub data Diary { traveler: Traveler, samples: List<Sample> }
 
-spec fn are_the_diaries(
+pub spec fn are_the_diaries(
   all: [Diary],
   travelers: [Traveler],
   rivals: [Offer],
@@ -101,7 +101,7 @@ spec fn Diary.is_true(self, rivals: [Offer], window: Window) -> Bool {
       and is_priced(sample, @traveler, rivals)
   }
 
-  are_real and every trip: Trip {
+  are_real and @samples.map(sample => sample.trip) == @traveler.trips(window) and every trip: Trip {
     if window.has(trip) and @traveler.takes(trip) {
       any sample in @samples { sample.trip == trip }
     }
@@ -109,7 +109,7 @@ spec fn Diary.is_true(self, rivals: [Offer], window: Window) -> Bool {
 }
 
 // `pays_now` is the least that a rival which suits the traveler costs, within their limit.
-spec fn is_priced(sample: Sample, traveler: Traveler, rivals: [Offer]) -> Bool {
+pub spec fn is_priced(sample: Sample, traveler: Traveler, rivals: [Offer]) -> Bool {
   needs_refund = traveler.needs_refund
   is_least = every rival in rivals {
     if suits(rival, sample.trip, needs_refund) and traveler.is_within_limit(cents_paid(rival)) {

@@ -1,5 +1,6 @@
 import ./days { every_day }
 import ./helpers { march, named, one_way, round_trip, span }
+import ./offers { on_sale }
 import ./switching { diaries }
 
 fn takings_of(fare: Fare, existing: [Fare], travelers: [Traveler]) -> Takings {

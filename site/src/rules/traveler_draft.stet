@@ -32,7 +32,7 @@ pub fn TravelerDraft.mistakes(self) -> List<Mistake> {
   (least, most) = (@shortest(), @longest())
   Mistake.all.filter(mistake => match mistake {
     :name => @shown_name() is none
-    :leaves => not @leaves.ticked.has(true)
+    :leaves => not @leaves.has_any()
     :min_nights => least is none
     :max_nights => most is none
     :stay_order => least is some(shortest) and most is some(longest) and shortest > longest
@@ -47,7 +47,7 @@ pub fn TravelerDraft.traveler(self) -> Traveler? {
   claim if result is some(traveler) { @says(traveler) }
 
   (min_nights, max_nights) = (try @shortest(), try @longest())
-  if min_nights > max_nights or not @leaves.ticked.has(true) { return none }
+  if min_nights > max_nights or not @leaves.has_any() { return none }
   Traveler {
     name: try @shown_name(),
     purpose: @purpose,
@@ -85,7 +85,9 @@ fn TravelerDraft.shown_name(self) -> Text? {
 fn TravelerDraft.shortest(self) -> Nights? { Nights.of(try read_count(@min_nights)) }
 
 // In a fare's form, a blank here means no maximum. So it isn't taken for 0.
-fn TravelerDraft.longest(self) -> Nights? { Nights.of(try @max_nights.trim().to_int()) }
+fn TravelerDraft.longest(self) -> Nights? {
+  if @max_nights.is_blank() { none } else { Nights.of(try read_count(@max_nights)) }
+}
 
 fn TravelerDraft.party(self) -> Passengers? {
   if @passengers.is_blank() { 0 } else { Passengers.of(try @passengers.trim().to_int()) }

@@ -23,7 +23,7 @@ pub data Traveler is Json {
   passengers: Passengers = 0,
   // The most that one passenger would pay.
   limit: Amount? = none,
-} where name != "" and min_nights <= max_nights and leaves.ticked.has(true)
+} where name != "" and min_nights <= max_nights and leaves.has_any()
 
 // These were once the only travelers, so the records from then are worked out from them. Changing
 // one would rewrite those records.
@@ -85,6 +85,8 @@ pub fn Traveler.trips(self, window: Window) -> List<Trip> {
 
   var trips = List<Trip>()
   for leaves_on in window.season.first..=window.season.last {
+    invariant every trip in trips { trip.leaves_on < leaves_on }
+
     if not @leaves.includes(leaves_on) { continue }
     booked_on = leaves_on - @days_ahead
     if booked_on < window.today { continue }
@@ -94,6 +96,8 @@ pub fn Traveler.trips(self, window: Window) -> List<Trip> {
           trips.has(trip)
         }
       }
+
+      invariant every trip in trips { is_before(trip, leaves_on, returns_on) }
 
       trips.push(Trip { booked_on, leaves_on, returns_on })
     }
