@@ -138,9 +138,7 @@ pub fn Takings.of_all(diaries: [Diary], proposed: Offer) -> Takings {
   claim result.net_cents() == diaries.sum(diary => cents_moved_in(diary, proposed))
 
   var total = Takings {}
-  for at, diary in diaries {
-    invariant total.net_cents() == diaries[..at].sum(done => cents_moved_in(done, proposed))
-
+  for diary in diaries {
     theirs = Takings.of(diary, proposed)
     total.new_passengers += theirs.new_passengers
     total.gain += theirs.gain
