@@ -13,8 +13,9 @@ server, and saves its data there. It's written in Stet, whose pages are experime
 ## Using it
 
 - **Proposal.** Fill in a round-trip fare, and the verdict follows each change. The sample starts out
-  too loose, so try the suggestions under the verdict. Below that are a map of the season's trips,
-  which prices any square that you pick, the travelers who could switch, and each existing fare.
+  too loose and loses money, so try the suggestions under the verdict. Below that are a map of the
+  season's trips, which prices any square that you pick, the travelers who could switch, and each
+  existing fare.
 - **Open the approval record** to see the undercut fares, contradictory restrictions and example
   trips on one sheet. Signing it puts the fare on sale, so later proposals are compared with it.
 - **Existing fares** starts with a made-up route, which you can replace with your own fares. It marks
@@ -27,9 +28,9 @@ A reason belongs to its form. It stays while you edit the form, is emptied when 
 afresh, and comes back with Undo.
 
 Each browser tab keeps its own proposal through a reload, but only the one that was changed last
-outlasts its tab. A reason or an existing fare that's half typed isn't saved. A warning stays up while
-a change couldn't be saved, or the saved fares and records can't be read. The next change moves any
-that can't be read to the key "desk.unread" in the browser's storage.
+outlasts its tab. A reason, an existing fare or a traveler that's half typed isn't saved. A warning
+stays up while a change couldn't be saved, or the saved fares, travelers and records can't be read.
+The next change moves any that can't be read to the key "desk.unread" in the browser's storage.
 
 From 360 pixels up, all three lists show every column and button, and long text wraps. Where a table
 wouldn't fit, its rows become cards.
@@ -38,9 +39,10 @@ wouldn't fit, its rows become cards.
 
 site/src/rules/rulebook.stet says what it means for a trip to satisfy a fare, and shares no helper
 with the code that checks it. Its days of the week are proved to be the calendar's. These are proved
-against it, for all fares and dates. An *offer* is a round trip or a pair of one-way tickets. One
-side *covers* another if it allows every trip of the proposed season that the other does, booked from
-today on, and its refund terms are no worse.
+against it, for all fares, travelers and dates. An *offer* is a round trip or a pair of one-way
+tickets. One side *covers* another if it allows every trip of the proposed season that the other
+does, booked from today on, and its refund terms are no worse. The *sample* travelers are the ones on
+the Travelers screen.
 
 1. **Every example trip satisfies all the restrictions of the fares being compared,** and is booked
    from today on. An existing offer gets a comparison, with an example, just when some such trip
@@ -51,10 +53,11 @@ today on, and its refund terms are no worse.
    and each of them is needed for that.
 3. **A cheaper fare is called better in every way only if its refund terms are no worse,** and it
    allows every trip of the season that the other does. Canceling it never costs more than canceling
-   the other, and it gives money back if the other does. This is proved of the words themselves: a comparison's sentence has "better in every
-   way" just when one side is cheaper and covers the other. If the prices differ, it opens with the
-   cheaper side's code, and has "no worse" just when that side's refund terms are. The verdict's
-   "better in every way than" is only given fares that it's true of.
+   the other, and it gives money back if the other does. This is proved of the words themselves: a
+   comparison's sentence has "better in every way" just when one side is cheaper and covers the
+   other. If the prices differ, it opens with the cheaper side's code, and has "no worse" just when
+   that side's refund terms are. The verdict's "better in every way than" is only given fares that
+   it's true of.
 4. **A proposal that covers an existing offer, shares a trip with it and costs no more can't be
    approved without a written reason.** An existing offer that shares a trip has the badge "Makes the
    new fare pointless" just when it costs no more and covers the proposal. Failing that, it has "Made
@@ -63,10 +66,10 @@ today on, and its refund terms are no worse.
    proposal is found pointless just when each of its trips can be had from an existing offer for no
    more, with refund terms that are no worse. No sample traveler would switch to it.
 6. **A fare that a sample business traveler would buy can't be approved without a written reason.**
-   A traveler would buy it if it suits one of their trips, and each existing offer that suits costs
-   more. They get an example just when that's so. It's one of those trips, beside the cheapest
-   existing offer that suits it.
-7. **An approval takes a reason just when one of the six findings below applies,** and the headline
+   A traveler would buy it if it suits one of their trips, it's within their limit, and each existing
+   offer that suits costs more. They get an example just when that's so. It's one of those trips,
+   beside the cheapest existing offer that suits it, even one that's over their limit.
+7. **An approval takes a reason just when one of the seven findings below applies,** and the headline
    never states one that doesn't. It's accepted just when the fare isn't blocked, its code is given
    and free, and it has a name and any reason that it takes. It then adds that fare and its record. A
    refused one changes nothing, and gives a true ground.
@@ -81,8 +84,18 @@ today on, and its refund terms are no worse.
     allows the very trips that a signed fare did, at the signed price. The other marks of both lists
     are proved too.
 11. **The findings in a newly signed record never change.** It holds the words for the review that
-    approved it, and nothing that's done to the fares or the records alters a record. That those words
-    are saved, and shown in place of new ones, is only tested.
+    approved it, and the travelers of that review. Nothing that's done to the fares, the travelers or
+    the records alters a record. That those are saved, and shown in place of new ones, is only tested.
+12. **The net is what the travelers would pay with the fare on sale, less what they'd pay without it,
+    to the cent.** So is each traveler's own. With no passengers, it's $0. How it's split into gains
+    and losses, the numbers of passengers, and a suggestion's net are only tested.
+13. **A fare that loses money can't be approved without a written reason.** That's the headline unless
+    one of the three findings that rank above it applies.
+14. **There are at most 20 travelers, with at least one of each purpose,** and no change gives two the
+    same name. Adding, changing or putting back a traveler is refused just when the list would break
+    one of those rules, or another tab has changed the one who was being edited. The last of a purpose
+    can't be removed. A refusal changes nothing, and no change touches the other travelers. A
+    traveler's form gives the habits and figures that were filled in, or else has a mistake to show.
 
 It's also proved that no two fares on sale share a code, that changing one fare leaves the other
 fares and the records alone, and is refused if that fare has changed since it was opened, that each
@@ -92,24 +105,27 @@ the ones that it does. For a trip that's out of season, that's the season alone.
 **Where the proofs stop.** They say nothing of a call that panics or never ends, and take these as
 given:
 
-- The sample travelers' habits, and who needs a refund. A test pins those.
-- The date, the fares and the form that the page hands to the rules.
+- The first ten travelers, which older records go by. A test pins those.
+- The date, the fares, the travelers and the forms that the page hands to the rules.
+- When two names count as the same. That's tested.
 - For the words in rule 3, how an offer's code is written, and that it has no small letters from a
   to z. The form is proved to give only such codes, but saved data could be edited by hand.
 - How a price or a fee is spelled. One such as "289.50" is proved to be read exactly. Every price in
   whole dollars is tested, with and without "$" and commas, as is writing a price and refund terms
   back into the form.
 
-**These are only tested,** the first two against a slow model: the counts of dates and of sample
-trips, apart from whether a count of trips taken is 0; what a traveler saves; what keeps one out;
-which suggestions are made, and their figures; that a block lists each of its separate causes, and a
-record each contradicted term; that following a suggestion keeps the price; how a code is read; the
-map; saving and Undo; that a reason stays with its form; that an older record reads as it did; that
-typing a code or a name runs no search; every other word and figure in a sentence; and that the page
-draws each badge, mark, sentence and example in its place.
+**These are only tested,** the first three against a slow model: the counts of dates and of sample
+trips, apart from whether a count of trips taken is 0; what a traveler saves; the gains, the losses
+and their passengers; what keeps a traveler out; which suggestions are made, and their figures; that
+a block lists each of its separate causes, and a record each contradicted term; that following a
+suggestion keeps the price; how a code is read; the map; saving and Undo; that a reason stays with
+its form; that an older record reads as it did; that typing a code or a name runs no search; every
+other word and figure in a sentence; and that the page draws each badge, mark, sentence and example
+in its place.
 
 **These are checked as it runs:** any index, sum or range that the compiler couldn't prove safe, and
-that saved data has no repeated code and no approval of a fare that was blocked when it was signed.
+that saved data has no repeated code, no approval of a fare that was blocked when it was signed, and
+no list of travelers that breaks a rule. Saved names only have to differ as they're written.
 
 ## Decisions
 
@@ -141,16 +157,16 @@ The owner settled these:
   if a listed fare has its code and terms, "Changed" if that fare has other terms, and "Withdrawn" if
   none has its code.
 - **A record's findings are frozen.** Its "Finding" and "Contradictory restrictions" are saved word
-  for word when it's signed. The rest is worked out from the fares that it kept. So is all of a record
-  from before findings were saved, which never shows short weekday trips.
+  for word when it's signed. The rest is worked out from the fares and travelers that it kept. So is
+  all of a record from before findings were saved, which never shows short weekday trips.
 - **"Made pointless" speaks of the proposed season,** however short. A cheap, fully refundable
   three-day fare gives that badge to the year-round FLEX.
 - **Refund terms compare fees, not losses.** A $10 fee "falls short" of a pair with one nonrefundable
   ticket and no fee, though canceling that pair loses $265.
 - **A ticket whose fee takes its whole price counts as nonrefundable.**
 - **Records have no backup.** They're only in this browser, which has about 5 MB for them, and each
-  keeps a copy of the fares then on sale. With 40 fares, that's room for some 360 records. None can be
-  exported or deleted.
+  keeps a copy of the fares then on sale and of the travelers. With 40 fares and ten travelers, that's
+  room for some 310 records. None can be exported or deleted.
 
 These fill in what the brief and the owner left open:
 
@@ -172,6 +188,14 @@ These fill in what the brief and the owner left open:
   has a term which the others contradict. The headline is the first of those that applies.
 - A term is contradicted if it's a travel day that's still to come in the season but that no trip can
   use, a blackout outside the season, or a refund whose fee takes the whole price.
+- Two travelers' names are also the same if they differ only in spacing or invisible characters. In a
+  traveler's form, a blank count is 0, but the longest stay has to be given. Undo puts a traveler
+  back in their place, unless their name has been used again or there are 20 by then.
+- A limit is said to keep someone out on a trip that the fare otherwise suits, and on which they stay
+  home. If they fly on an existing fare, they "already pay no more". A record lists those whom a limit
+  keeps out, as well as those who switch.
+- The map has more than its usual 22 rows if a business traveler would switch on a longer stay. Its
+  colors compare fares, so they ignore limits.
 - A code is read in capitals, without invisible characters. It may be in any alphabet, so a Cyrillic
   letter that looks like a Latin one makes another code.
 - Prices are in dollars, and a comma in one may only mark the thousands. Nothing checks the name on a
@@ -190,6 +214,10 @@ are from `stet profile` in Chromium, with layout and painting:
 
 A code takes longer than a name because every comparison shows it.
 
+Those are with the first ten travelers. Twenty who each take every trip of 0 to 30 nights make 217,620
+trips in a year. A key in Price then takes 350 ms with 400 pairs, and 700 ms with 1,600. If no pair
+allows any of those trips, every pair is tried on each, and it takes 1.2 and 4.7 seconds.
+
 ## The code
 
 site/src/rules/ has the rules, with no state or markup, and site/src/views/ has the screens.
@@ -198,4 +226,5 @@ record keeps, and state.stet saves the data.
 
 The page uses Stet's look, data table, tabs, dialogs, toasts, tooltips and icons. The comparisons
 are a plain list and not a data table, since each is a sentence with a ticket, and a record has to
-print all of them with no pages.
+print all of them with no pages. So is a record's list of travelers. The data table only makes cards
+up to 768 pixels, so style.css makes them for Existing fares and Records from there to 1024.
