@@ -23,6 +23,7 @@ server, and saves its data there. It's written in Stet, whose pages are experime
 - **Travelers** has the people whose trips are counted, with their habits, their passengers and the
   most that they'd pay. It starts with ten who are made up, which you can replace with your own.
 - **Records** has each signed record, to reread or print, and says whether its fare has changed.
+  It's also where you download a backup, or restore one.
 
 A reason belongs to its form. It stays while you edit the form, is emptied when the form is filled in
 afresh, and comes back with Undo.
@@ -164,12 +165,24 @@ The owner settled these:
 - **Refund terms compare fees, not losses.** A $10 fee "falls short" of a pair with one nonrefundable
   ticket and no fee, though canceling that pair loses $265.
 - **A ticket whose fee takes its whole price counts as nonrefundable.**
-- **Records have no backup.** They're only in this browser, which has about 5 MB for them, and each
-  keeps a copy of the fares then on sale and of the travelers. With 40 fares and ten travelers, that's
-  room for some 310 records. None can be exported or deleted.
+- **A backup is one file, named for the day,** with the route, the existing fares, the travelers and
+  the records as the page shows them. The proposal's form is no part of it. It stays good after its
+  fares' seasons have ended, and in a fresh browser it gives just what the first browser had.
+- **A restore asks first, and has no Undo.** The route, the fares and the travelers become the
+  backup's, and its records are back in Records. That works while the saved data can't be read. A
+  file is refused if it isn't a whole backup, or wouldn't be accepted as saved data. A restore that's
+  refused or canceled changes nothing.
+- **No record can be deleted.** A browser has about 5 MB for them, and each keeps a copy of the fares
+  then on sale and of the travelers. With 40 fares and ten travelers, that's room for some 310 records.
 
 These fill in what the brief and the owner left open:
 
+- A restore keeps the records that are already here, even those signed since the backup, and adds the
+  ones that are missing. A later record is then marked "Withdrawn" if the backup has no fare with its
+  code. Two records are the same only if they're alike in everything, and a backup that holds two
+  such brings back both. Records lists them by the day that they were signed, newest first.
+- A restore ends any Undo that its tab still offers for a fare or a traveler, since that belongs to
+  the lists that were replaced. The form's Undo stays.
 - For the marks, terms are compared as they're written, apart from the order of the blackouts. So
   splitting a blackout in two is a change. A fare that's given a new code has no mark, and its record
   is "Withdrawn". One whose season has ended is still listed, so its record isn't.
