@@ -30,7 +30,7 @@ pub live is_unsaved = @saved.has_failed
 
 pub fn show(chosen: Screen) { @screen = chosen }
 
-fn read_today() -> Day {
+pub fn read_today() -> Day {
   now = Clock.now()
   (locale.local_date(now) else time.date(now)).day_number()
 }

@@ -12,6 +12,7 @@ import ../rules/travelers { first_ten }
 import ../state
 import ../summary { Summary }
 import ../wording
+import ./backup { BackupButtons }
 import ./record { RecordSheet }
 import ./saving { SavingAlerts }
 import ./verdict { ApprovedStamp }
@@ -76,6 +77,7 @@ pub view RecordsScreen() {
           "Each record stays as it was signed, whatever happens to the fares or the travelers afterward."
         </p>
       </hgroup>
+      <BackupButtons/>
     </header>
     <data_table.Table
       table={@table}
