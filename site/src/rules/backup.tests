@@ -1,6 +1,6 @@
 import ../samples
 import ./desk { Signature }
-import ./helpers { march }
+import ./helpers { march, round_trip }
 
 fn signed_sample() -> Desk {
   var desk = samples.desk(march(1))
@@ -41,4 +41,48 @@ test "a file that wouldn't be accepted as saved data is refused" {
   expect json.try_decode<Desk>(text) is not none
   expect json.try_decode<Desk>(text.replace(written, edited)) is none
   expect Backup.read(text.replace(written, edited)) is none
+}
+
+test "a restore replaces the lists, and keeps a record that was signed since" {
+  earlier = samples.desk(march(1))
+  var desk = signed_sample()
+  desk.route = "Elsewhere"
+  desk.withdraw("STAY")
+  _ = desk.roster.remove(desk.roster.travelers[0])
+  desk.restore(Backup.of(earlier))
+  expect desk.route == earlier.route and desk.fares == earlier.fares
+  expect desk.roster == earlier.roster and desk.approvals == signed_sample().approvals
+}
+
+type Signer = ada | bo | cy
+
+// One fare is signed and withdrawn over and over, so its records differ only in who signed them.
+fn signed_by(signers: [Signer]) -> Desk {
+  var desk = Desk("Here ⇄ There")
+  for signer in signers {
+    signature = Signature { by: signer.name, reason: "Launch", on: march(1) }
+    desk.approve(round_trip("NEW", 300), signature) catch _ { panic("it has a reason") }
+    desk.withdraw("NEW")
+  }
+
+  desk
+}
+
+test "a restore adds just the records that are missing, even ones that are alike" {
+  cases: List<(List<Signer>, List<Signer>, Text)> = [
+    ([], [:bo, :ada, :bo], "bo ada bo"),
+    ([:ada], [:ada], "ada"),
+    ([:ada], [:ada, :ada], "ada ada"),
+    ([:ada, :ada], [:ada], "ada ada"),
+    ([:ada, :bo], [], "ada bo"),
+    ([:cy, :ada], [:bo, :ada, :bo], "cy ada bo bo"),
+  ]
+
+  for (here, kept, expected) in cases {
+    var desk = signed_by(here)
+    for _ in 0..2 {
+      desk.restore(Backup.of(signed_by(kept)))
+      expect desk.approvals.map(it => it.signature.by).join(" ") == expected
+    }
+  }
 }

@@ -1,6 +1,7 @@
 // The fares that are on sale on one route, its travelers, and the record of what was approved here.
 import json { Json }
 import ../summary { Summary }
+import ./backup { Backup }
 import ./days { Day, Trip }
 import ./fares { Fare }
 import ./review { review, supersedes_any, takes_a_reason }
@@ -163,6 +164,22 @@ pub fn Desk.approve(edit self, fare: Fare, signature: Signature) {
   @file(fare, signature.on)
   @approvals.push(approval)
 }
+
+// The lists become the backup's, but a record is never lost, so its records join those that are
+// here.
+pub fn Desk.restore(edit self, backup: Backup) {
+  @route = backup.route
+  @fares = backup.fares
+  @roster = backup.roster
+  for at, approval in backup.approvals {
+    // A fare that's withdrawn and signed again on the same day can have two records that are alike.
+    if copies(approval, @approvals) < copies(approval, backup.approvals[..=at]) {
+      @approvals.push(approval)
+    }
+  }
+}
+
+fn copies(approval: Approval, among: [Approval]) -> Int { among.count(it => it == approval) }
 
 spec fn is_ground(
   refusal: Refusal,
