@@ -4,6 +4,7 @@ import locale
 import storage
 import time
 import unicode
+import ./rules/backup { Backup }
 import ./rules/days { Day }
 import ./rules/desk { Signature }
 import ./rules/fares { Fare }
@@ -59,6 +60,17 @@ pub fn withdraw(code: Str) { @saved.change(it => it.withdraw(code)) }
 pub fn put_back(fare: Fare) { @saved.change(it => it.put_back(fare)) }
 
 pub fn rename_route(route: Str) { @saved.change(it => it.route = route) }
+
+pub fn restore(backup: Backup) {
+  @saved.change(it => it.restore(backup))
+
+  // The slot only saves over text that can't be read if its value changes, and a backup may be just
+  // like the sample that stands in for that text.
+  if @saved.is_unreadable {
+    rename_route("")
+    rename_route(backup.route)
+  }
+}
 
 pub fn add_traveler(traveler: Traveler) { @saved.change(it => it.roster.add(traveler)) }
 

@@ -1,4 +1,8 @@
-import test_tabs { BrowserTab, open_blank_tab, open_tab }
+import test_tabs { BrowserTab, css, open_blank_tab, open_tab, wait }
+import ./helpers {
+  approve, edit_fare, edit_traveler, fence, older_record, open_older_desk, record_of,
+  remove_travelers,
+}
 
 with test_tabs
 
@@ -23,4 +27,214 @@ test "a backup has what the page shows, even if that couldn't be saved" {
   tab.click("Existing fares")
   tab.type("Route", "Oslo ⇄ Rome")
   expect Backup.read(downloaded(tab))?.route == "Oslo ⇄ Rome"
+}
+
+fn choose(tab: BrowserTab, contents: [u8]) {
+  tab.click("Records")
+  tab.add_file("backup.json", "application/json", contents)
+  tab.type(css("input[type=file]"), "backup.json")
+}
+
+fn restore(tab: BrowserTab, backup: Str) {
+  choose(tab, backup)
+  tab.click("Restore")
+}
+
+fn expect_to_be_asked(tab: BrowserTab, contents: Str) {
+  expect tab.texts(css("dialog p")) == [
+    "It's for {contents}. The route, the existing fares and the travelers will become the backup's, "
+      + "and its records will join any that are here. This can't be undone.",
+  ]
+}
+
+fn rows(tab: BrowserTab, screen: Str) -> List<Text> {
+  tab.click(screen)
+  tab.texts(css("tbody tr"))
+}
+
+// The route, and every row of the three lists.
+fn lists(tab: BrowserTab) -> List<Text> {
+  tab.texts(css(".masthead p"))
+    + rows(tab, "Existing fares")
+    + rows(tab, "Travelers")
+    + rows(tab, "Records")
+}
+
+fn sizes(tab: BrowserTab) -> List<Int> {
+  ["Existing fares", "Travelers", "Records"].map(screen => rows(tab, screen).size)
+}
+
+fn marks(tab: BrowserTab, screen: Str) -> List<Text> {
+  tab.click(screen)
+  tab.texts(css("tbody .badge"))
+}
+
+fn open_signed() -> BrowserTab {
+  tab = open_tab("/")
+  approve(tab, "Matches a rival")
+  tab.click("Close")
+  tab
+}
+
+// It has SUNNY and its record, another route, and no consultant.
+fn open_zurich() -> BrowserTab {
+  tab = open_signed()
+  tab.click("Existing fares")
+  tab.type("Route", "Zürich ⇄ Málaga")
+  remove_travelers(tab, ["Consultant"])
+  tab
+}
+
+fn open_fresh() -> BrowserTab { open_tab("/", browser: "new laptop") }
+
+test "a backup of the untouched sample says what it holds, and restoring it saves it" {
+  tab = open_tab("/")
+  choose(tab, downloaded(tab))
+  expect_to_be_asked(tab, "Chicago ⇄ San Diego, with 6 fares, 10 travelers and no records")
+  expect tab.stored(:local, "desk") is none
+  tab.click("Restore")
+  expect tab.stored(:local, "desk") is not none
+}
+
+test "a backup moves everything to a fresh browser" {
+  (first, fresh) = (open_zurich(), open_fresh())
+  choose(fresh, downloaded(first))
+  expect_to_be_asked(fresh, "Zürich ⇄ Málaga, with 7 fares, 9 travelers and 1 record")
+  fresh.click("Restore")
+  expect fresh.is_visible("The backup is restored.") and not fresh.is_visible("Undo")
+  fresh.reload()
+  expect lists(fresh) == lists(first) and marks(fresh, "Existing fares") == ["Approved"]
+  expect fresh.stored(:local, "desk") == first.stored(:local, "desk")
+  record = record_of(fresh)
+  expect record == record_of(first)
+  for words in ["Chicago ⇄ San Diego", "Consultant · 24 of 24", "Net loss of $15,487."] {
+    expect record.contains(words)
+  }
+}
+
+fn verdict(tab: BrowserTab) -> List<Text> {
+  tab.click("Proposal")
+  tab.texts(css(".verdict h2")) + tab.texts(css(".money :is(p, li)"))[..1]
+}
+
+test "canceling changes nothing, and agreeing leaves the form and changes its verdict" {
+  tab = open_tab("/")
+  edit_traveler(tab, "Weekend couple", "Limit each, $", "455")
+  backup = downloaded(tab)
+  edit_traveler(tab, "Weekend couple", "Limit each, $", "350")
+  tab.click("Existing fares")
+  tab.click("Withdraw STAY")
+  tab.click("Proposal")
+  fence(tab)
+  saved = tab.stored(:local, "desk")
+  expect verdict(tab)[1] == "Net gain of $160,684"
+  choose(tab, backup)
+  if each(false, true) { tab.press("escape") } else { tab.click("Cancel") }
+  expect verdict(tab)[1] == "Net gain of $160,684" and tab.stored(:local, "desk") == saved
+  restore(tab, backup)
+  expect verdict(tab) == ["This fare loses money", "Net loss of $30,204"]
+  expect tab.is_checked("Must stay a Saturday night")
+  expect tab.attribute("Leave on Monday", "aria-pressed") == "false"
+  tab.click("Existing fares")
+  expect tab.is_visible("Withdraw STAY")
+}
+
+test "a restore takes back an edit, and never repeats a record" {
+  tab = open_signed()
+  backup = downloaded(tab)
+  tab.click("Existing fares")
+  edit_fare(tab, "SUNNY", "Price, $", "299")
+  expect marks(tab, "Existing fares") == ["Changed since approval"]
+  for _ in 0..2 {
+    restore(tab, backup)
+    expect marks(tab, "Records") == ["Unchanged"] and marks(tab, "Existing fares") == ["Approved"]
+    expect tab.texts(css("tbody tr:has(.badge) td"))[3] == "$289"
+  }
+}
+
+test "a file that isn't a whole, sound backup is refused, and changes nothing" {
+  backup = downloaded(open_zurich())
+  tab = open_fresh()
+  remove_travelers(tab, ["Student"])
+  (shown, saved) = (lists(tab), tab.stored(:local, "desk"))
+  files: List<List<u8>> = [
+    [],
+    [0x89, 'P', 'N', 'G', 0x0d, 0x0a, 0x1a, 0x0a, 0, 0, 0, 0x0d],
+    concat([`{}`]),
+    backup.bytes[..backup.size / 2],
+    concat([backup.replace(`"code":"BIZ"`, `"code":"FLEX"`)]),
+  ]
+
+  for file in files {
+    choose(tab, file)
+    expect tab.is_visible("That file isn't a whole backup, or it's damaged. Nothing was changed.")
+    expect tab.count(css("dialog")) == 0
+    expect lists(tab) == shown and tab.stored(:local, "desk") == saved
+    tab.click(css(".toast[data-kind=error] button"))
+  }
+}
+
+test "a backup is still good once its fares' seasons have ended" {
+  first = open_zurich()
+  (backup, fares, record) = (downloaded(first), rows(first, "Existing fares"), record_of(first))
+  first.close()
+  wait(24h * 184)
+  fresh = open_fresh()
+  restore(fresh, backup)
+  fresh.reload()
+  expect fares.size == 7 and rows(fresh, "Existing fares") == fares and record_of(fresh) == record
+  _ = downloaded(fresh)
+  expect fresh.downloads().last()?.name == "airfare-backup-2027-09-01.json"
+}
+
+test "a backup of what was saved before there were travelers gives no figures" {
+  backup = downloaded(open_older_desk())
+  fresh = open_fresh()
+  restore(fresh, backup)
+  expect record_of(fresh) == older_record
+  fresh.click("Travelers")
+  expect fresh.texts(css("tbody td:nth-child(4)")) == List.filled(10, "0")
+  expect fresh.texts(css("tbody td:nth-child(5)")) == List.filled(10, "None")
+}
+
+fn open_unreadable() -> BrowserTab {
+  tab = open_fresh()
+  tab.store(:local, "desk", `{"route":"Nowhere"`)
+  tab.reload()
+  expect tab.count(css(".alert.warning")) == 1
+  tab
+}
+
+test "a backup can be restored while the saved data can't be read, which is then set aside" {
+  (backup, tab) = (downloaded(open_zurich()), open_unreadable())
+  choose(tab, backup)
+  tab.click("Cancel")
+  expect tab.count(css(".alert")) == 1 and tab.stored(:local, "desk") == `{"route":"Nowhere"`
+  restore(tab, backup)
+  expect tab.count(css(".alert")) == 0
+  tab.reload()
+  expect sizes(tab) == [7, 9, 1] and tab.count(css(".alert")) == 0
+  expect tab.stored(:local, "desk.unread") == `{"route":"Nowhere"`
+}
+
+test "a backup that's the same as the sample also replaces saved data that can't be read" {
+  (backup, tab) = (downloaded(open_tab("/")), open_unreadable())
+  restore(tab, backup)
+  expect tab.count(css(".alert")) == 0
+  tab.reload()
+  expect tab.count(css(".alert")) == 0 and lists(tab) == lists(open_tab("/"))
+  expect tab.stored(:local, "desk.unread") == `{"route":"Nowhere"`
+}
+
+test "a restore that couldn't be saved says so, and can be tried again" {
+  (backup, tab) = (downloaded(open_zurich()), open_fresh())
+  tab.set_storage_full(true)
+  restore(tab, backup)
+  expect tab.is_visible("The backup is restored, but that couldn't be saved.")
+  expect tab.count(css(".alert.danger")) == 1 and sizes(tab) == [7, 9, 1]
+  tab.set_storage_full(false)
+  restore(tab, backup)
+  expect tab.count(css(".alert")) == 0
+  tab.reload()
+  expect sizes(tab) == [7, 9, 1]
 }

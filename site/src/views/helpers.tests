@@ -1,5 +1,5 @@
-// Shared by the tests of the screens that show travelers and money.
-import test_tabs { BrowserTab, open_tab }
+// Shared by the tests of the screens that show travelers, money and records.
+import test_tabs { BrowserTab, css, open_tab }
 
 // The sample's fares and a record, as they were saved by the last build that saved no travelers.
 const older_desk: Str = embed "older/desk.json"
@@ -40,4 +40,28 @@ pub fn fill_in_crew(tab: BrowserTab, name: Str = "Crew") {
   tab.type("Max. nights", "3")
   tab.type("Days ahead", "10")
   tab.type("Passengers a trip", "3")
+}
+
+pub fn approve(tab: BrowserTab, reason: Str) {
+  tab.click("Open the approval record")
+  tab.type("Approved by", "Ada")
+  tab.type("Reason for approving it anyway", reason)
+  tab.click("Approve and put on sale")
+}
+
+pub fn edit_fare(tab: BrowserTab, code: Str, field: Str, typed: Str) {
+  tab.click("Edit {code}")
+  tab.type(field, typed)
+  tab.click("Save fare")
+}
+
+// This is how the last build that saved no travelers showed the record on its desk.
+pub const older_record: Str = embed "older/record.txt"
+
+pub fn record_of(tab: BrowserTab) -> Text {
+  tab.click("Records")
+  tab.click("Open record 1, SUNNY")
+  sections = tab.texts(css(".record > *"))
+  tab.click("Close")
+  sections.map(section => "{section}\n").join("")
 }

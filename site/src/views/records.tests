@@ -4,16 +4,12 @@ import ../rules/days { Weekdays }
 import ../rules/fares { Fare, Stay }
 import ../rules/helpers { march, round_trip }
 import ../samples
-import ./helpers as steps { edit_traveler, fill_in_crew, open_older_desk, remove_travelers }
+import ./helpers as steps {
+  approve, edit_fare, edit_traveler, fill_in_crew, older_record, open_older_desk, record_of,
+  remove_travelers,
+}
 
 with test_tabs
-
-fn approve(tab: BrowserTab, reason: Str) {
-  tab.click("Open the approval record")
-  tab.type("Approved by", "Ada")
-  tab.type("Reason for approving it anyway", reason)
-  tab.click("Approve and put on sale")
-}
 
 test "an approval opens its signed record, which outlasts a reload" {
   tab = open_tab("/")
@@ -138,12 +134,6 @@ type Later =
   | withdraw_the_fare
   | reload
 
-fn edit_fare(tab: BrowserTab, code: Str, field: Str, typed: Str) {
-  tab.click("Edit {code}")
-  tab.type(field, typed)
-  tab.click("Save fare")
-}
-
 fn make(tab: BrowserTab, change: Later) {
   tab.click("Existing fares")
   match change {
@@ -264,17 +254,6 @@ test "a mark follows another tab's edit" {
   second.click("Existing fares")
   edit_fare(second, "SUNNY", "Price, $", "288.99")
   expect first.texts(css("tbody .badge")) == ["Changed"]
-}
-
-// This is how the last build that saved no travelers showed the record on its desk.
-const older_record: Str = embed "older/record.txt"
-
-fn record_of(tab: BrowserTab) -> Text {
-  tab.click("Records")
-  tab.click("Open record 1, SUNNY")
-  sections = tab.texts(css(".record > *"))
-  tab.click("Close")
-  sections.map(section => "{section}\n").join("")
 }
 
 test "a record from before travelers were saved reads word for word as it did" {
