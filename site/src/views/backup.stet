@@ -7,6 +7,8 @@ import widgets/toasts
 import ../rules/backup { Backup }
 import ../state
 import ../wording
+import ./existing
+import ./travelers
 
 fn download() {
   name = "airfare-backup-{Date.from_day_number(state.read_today())}.json"
@@ -34,6 +36,10 @@ action ask_to_restore(file: File) {
   )
   if not is_agreed { return }
   state.restore(backup)
+
+  // An earlier Undo would put something from the old lists into the restored ones.
+  existing.drop_undo()
+  travelers.drop_undo()
   if state.is_unsaved {
     toasts.show("The backup is restored, but that couldn't be saved.", kind: :warning)
   } else {

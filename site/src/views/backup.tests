@@ -238,3 +238,77 @@ test "a restore that couldn't be saved says so, and can be tried again" {
   tab.reload()
   expect sizes(tab) == [7, 9, 1]
 }
+
+fn sign_another(tab: BrowserTab, code: Str) {
+  tab.click("Proposal")
+  tab.type("Code", code)
+  tab.type("Price, $", "250")
+  approve(tab, "Another")
+  tab.click("Close")
+}
+
+test "a record that was signed since the backup stays, though its fare goes" {
+  tab = open_signed()
+  backup = downloaded(tab)
+  sign_another(tab, "LESS")
+  tab.click("Open record 2, LESS")
+  later = tab.texts(css(".record"))
+  tab.click("Close")
+  restore(tab, backup)
+  tab.reload()
+  expect sizes(tab) == [7, 10, 2] and marks(tab, "Records") == ["Withdrawn", "Unchanged"]
+  tab.click("Open record 2, LESS")
+  expect tab.texts(css(".record")) == later
+}
+
+test "an older record that's restored is listed below a newer one" {
+  backup = downloaded(open_signed())
+  wait(24h)
+  fresh = open_fresh()
+  sign_another(fresh, "LESS")
+  restore(fresh, backup)
+  expect fresh.texts(css("tbody button")) == ["LESS", "SUNNY"]
+  fresh.click("Open record 2, SUNNY")
+  expect fresh.texts(css(".signature")) == ["Approved by Ada on Mar 1, 2027. “Matches a rival”"]
+}
+
+test "a record that another tab signs while the question is up is kept" {
+  (first, second) = (open_tab("/"), open_tab("/"))
+  choose(first, downloaded(first))
+  sign_another(second, "LESS")
+  first.click("Restore")
+  expect sizes(first) == [6, 10, 1] and lists(second) == lists(first)
+}
+
+test "a restore ends the lists' Undo but not the form's, and canceling one ends none" {
+  tab = open_tab("/")
+  backup = downloaded(tab)
+  tab.click("Proposal")
+  tab.type("Name", "Mine")
+  tab.click("Load the sample")
+  tab.click("Existing fares")
+  for code in ["STAY", "BIZ"] { tab.click("Withdraw {code}") }
+  remove_travelers(tab, ["Student"])
+  choose(tab, backup)
+  tab.click("Cancel")
+  expect tab.count(css(".toast button", text: "Undo")) == 4
+  restore(tab, backup)
+  tab.click("Undo")
+  tab.click("Proposal")
+  expect tab.value("Name") == "Mine" and sizes(tab) == [6, 10, 0]
+}
+
+test "a restore leaves the form and its reason as they were typed" {
+  (backup, tab) = (downloaded(open_zurich()), open_fresh())
+  tab.type("Name", "Kept out of backups")
+  tab.click("Open the approval record")
+  tab.type("Reason for approving it anyway", "Half a thought")
+  tab.click("Back to the form")
+  expect not downloaded(tab).contains("Kept out of backups")
+  restore(tab, backup)
+  tab.click("Proposal")
+  expect tab.value("Name") == "Kept out of backups"
+  tab.click("Open the approval record")
+  expect tab.has_text(css(".record hgroup"), "Zürich ⇄ Málaga")
+  expect tab.value(css(".sheet-foot .grow input")) == "Half a thought"
+}

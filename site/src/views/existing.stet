@@ -61,6 +61,8 @@ action withdraw(take fare: Fare) {
   }
 }
 
+pub fn drop_undo() { withdraw.stop() }
+
 pub view ExistingScreen() {
   live columns = [
     data_table.column("code", "Code"),

@@ -17,7 +17,7 @@ import ./record { RecordSheet }
 import ./saving { SavingAlerts }
 import ./verdict { ApprovedStamp }
 
-// Records are numbered from 1, in the order that they were signed.
+// Records are numbered from 1, in the order that they were signed or restored here.
 pub data Row {
   number: Int,
   code: Text,
@@ -54,6 +54,7 @@ fn rows(desk: Desk) -> List<Row> {
         mark: record_mark(desk, fare),
       }
     })
+    .sorted_by(row => (row.signed_on.day_number(), row.number))
     .reversed()
 }
 

@@ -44,6 +44,8 @@ action remove(take traveler: Traveler) {
   }
 }
 
+pub fn drop_undo() { remove.stop() }
+
 pub view TravelersScreen() {
   live columns = [
     data_table.column("name", "Name", cell_class: "wrap"),
