@@ -76,6 +76,9 @@ h3 {
   .panel .many-columns td.table-actions { position: absolute; top: 0.5rem; right: 0; }
 }
 
+/* The question before a restore names a route, which may have no space to wrap at. */
+dialog.confirm p { overflow-wrap: anywhere; }
+
 /* A dialog whose body scrolls above a row of buttons that stays in sight. */
 dialog.sheet-dialog { display: flex; flex-direction: column; gap: 0; width: min(62rem, 96vw); max-width: none; max-height: 94dvh; padding: 0; overflow: hidden; background: var(--sheet); }
 dialog.sheet-dialog.narrow { width: min(29rem, 96vw); }

@@ -312,3 +312,20 @@ test "a restore leaves the form and its reason as they were typed" {
   expect tab.has_text(css(".record hgroup"), "Zürich ⇄ Málaga")
   expect tab.value(css(".sheet-foot .grow input")) == "Half a thought"
 }
+
+test "the buttons, the question and the refusal fit from 360 pixels up" {
+  set_time_limit(120s)
+  tab = open_signed()
+  tab.click("Existing fares")
+  tab.type("Route", "W".repeat(60))
+  choose(tab, "")
+  choose(tab, downloaded(tab))
+  expect tab.count(css("main .panel > header button")) == 2
+  for width in [360, 600, 769, 1024] {
+    tab.resize(width, 740)
+    expect not tab.overflows_horizontally(css("html, dialog, dialog p, main .panel > header"))
+    for part in tab.bounding_boxes(css("main .panel > header button, dialog button, .toast")) {
+      expect 0 <= part.x and part.x + part.width <= F64(width)
+    }
+  }
+}
