@@ -77,7 +77,7 @@ h3 {
 }
 
 /* The question before a restore names a route, which may have no space to wrap at. */
-dialog.confirm p { overflow-wrap: anywhere; }
+dialog.confirm p { margin-top: 0.5rem; overflow-wrap: anywhere; }
 
 /* A dialog whose body scrolls above a row of buttons that stays in sight. */
 dialog.sheet-dialog { display: flex; flex-direction: column; gap: 0; width: min(62rem, 96vw); max-width: none; max-height: 94dvh; padding: 0; overflow: hidden; background: var(--sheet); }
