@@ -3,12 +3,20 @@ import widgets/dialog
 import widgets/tabs
 import widgets/toasts
 import widgets/tooltips
+import ./rules/backup { Backup }
 import ./state { Screen }
 import ./views/existing { ExistingScreen }
 import ./views/proposal { ProposalScreen }
 import ./views/records { RecordsScreen }
 import ./views/saving { SavingAlerts }
 import ./views/travelers { TravelersScreen }
+
+// A restore has no Undo, so it's only made of a file that was accepted, and only after a yes.
+claim before state.restore(restored) {
+  any Backup.read(_) returned found { found == restored }
+}
+
+claim before state.restore(_) { dialog.confirm returned true }
 
 view Page() {
   <header class="masthead">

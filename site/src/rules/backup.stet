@@ -26,3 +26,15 @@ pub fn Backup.of(desk: Desk) -> Backup {
 pub fn Backup.text(self) -> Text { json.encode(self) }
 
 pub fn Backup.read(text: Str) -> Backup? { json.try_decode<Backup>(text) }
+
+// The file is accepted on any day, and where there are no records yet it gives the very same desk.
+pub proof fn moves_everything(desk: Desk, fresh: Desk) {
+  require fresh.approvals.is_empty()
+  claim Backup.read(Backup.of(desk).text()) is some(backup) and restored(fresh, backup) == desk
+}
+
+spec fn restored(desk: Desk, backup: Backup) -> Desk {
+  var changed = desk
+  changed.restore(backup)
+  changed
+}

@@ -168,6 +168,18 @@ pub fn Desk.approve(edit self, fare: Fare, signature: Signature) {
 // The lists become the backup's, but a record is never lost, so its records join those that are
 // here.
 pub fn Desk.restore(edit self, backup: Backup) {
+  claim @route == backup.route and @fares == backup.fares and @roster == backup.roster
+  claim every approval in backup.approvals { @approvals.has(approval) }
+  claim if (old @approvals).is_empty() { @approvals == backup.approvals }
+
+  // No record is repeated or made up, however often a backup is restored.
+  claim every approval: Approval {
+    @approvals.count(it => it == approval) == max(
+      (old @approvals).count(it => it == approval),
+      backup.approvals.count(it => it == approval),
+    )
+  }
+
   @route = backup.route
   @fares = backup.fares
   @roster = backup.roster

@@ -18,6 +18,9 @@ fn download() {
 action ask_to_restore(file: File) {
   restart if running
 
+  // With the claims in app.stet, a restore that's refused or canceled saves nothing.
+  claim never uses Storage.set except [state.restore]
+
   backup = Backup.read(await Files.read_text(file) else "") else {
     toasts.show(
       "That file isn't a whole backup, or it's damaged. Nothing was changed.",
