@@ -50,8 +50,8 @@ the Travelers screen.
    satisfies both it and the proposal. Nothing else gets one.
 2. **A fare that no trip in its season can use is blocked,** and no other fare is. A blocked fare
    can't be approved, or entered as an existing fare, though one that expires stays in the list, and
-   Undo can bring it back. The restrictions that are named as a cause really do rule out every trip,
-   and each of them is needed for that.
+   Undo or a restore can bring it back. The restrictions that are named as a cause really do rule out
+   every trip, and each of them is needed for that.
 3. **A cheaper fare is called better in every way only if its refund terms are no worse,** and it
    allows every trip of the season that the other does. Canceling it never costs more than canceling
    the other, and it gives money back if the other does. This is proved of the words themselves: a
@@ -96,7 +96,16 @@ the Travelers screen.
     same name. Adding, changing or putting back a traveler is refused just when the list would break
     one of those rules, or another tab has changed the one who was being edited. The last of a purpose
     can't be removed. A refusal changes nothing, and no change touches the other travelers. A
-    traveler's form gives the habits and figures that were filled in, or else has a mistake to show.
+    traveler's form gives the habits and figures that were filled in, or else has a mistake to show. A
+    restore brings back a whole list, whose names are checked as saved ones are (see below).
+15. **A backup restored in a fresh browser gives the same route, fares, travelers and records.** The
+    text of any backup is accepted, on any day. In any browser, the route, the fares and the travelers
+    become the backup's, and each of its records is there. No record is lost, moved, made up or
+    repeated. That the text reaches the file and comes back, and that a restore is saved, is only
+    tested.
+16. **A restore that's refused or canceled saves nothing.** One is only made of a file that was read
+    as a backup, and only after a yes. Which files are refused, and that the lists on screen stay as
+    they were, is only tested.
 
 It's also proved that no two fares on sale share a code, that changing one fare leaves the other
 fares and the records alone, and is refused if that fare has changed since it was opened, that each
@@ -110,7 +119,8 @@ given:
 - The date, the fares, the travelers and the forms that the page hands to the rules.
 - When two names count as the same. That's tested.
 - For the words in rule 3, how an offer's code is written, and that it has no small letters from a
-  to z. The form is proved to give only such codes, but saved data could be edited by hand.
+  to z. The form is proved to give only such codes, but saved data or a backup could be edited
+  by hand.
 - How a price or a fee is spelled. One such as "289.50" is proved to be read exactly. Every price in
   whole dollars is tested, with and without "$" and commas, as is writing a price and refund terms
   back into the form.
@@ -125,8 +135,9 @@ other word and figure in a sentence; and that the page draws each badge, mark, s
 in its place.
 
 **These are checked as it runs:** any index, sum or range that the compiler couldn't prove safe, and
-that saved data has no repeated code, no approval of a fare that was blocked when it was signed, and
-no list of travelers that breaks a rule. Saved names only have to differ as they're written.
+that saved data or a backup has no repeated code, no approval of a fare that was blocked when it was
+signed, and no list of travelers that breaks a rule. Their names only have to differ as they're
+written. Nothing shows whether a backup that keeps those rules has been edited by hand.
 
 ## Decisions
 
@@ -181,6 +192,9 @@ These fill in what the brief and the owner left open:
   ones that are missing. A later record is then marked "Withdrawn" if the backup has no fare with its
   code. Two records are the same only if they're alike in everything, and a backup that holds two
   such brings back both. Records lists them by the day that they were signed, newest first.
+- Restoring over saved data that can't be read moves that to "desk.unread", as any change does. If the
+  two don't fit in the 5 MB together, that data is left as it is, and the page says that the restore
+  couldn't be saved. Another browser will take the backup, as will this one once its storage is cleared.
 - A restore ends any Undo that its tab still offers for a fare or a traveler, since that belongs to
   the lists that were replaced. The form's Undo stays.
 - For the marks, terms are compared as they're written, apart from the order of the blackouts. So
@@ -231,13 +245,17 @@ Those are with the first ten travelers. Twenty who each take every trip of 0 to 
 trips in a year. A key in Price then takes 350 ms with 400 pairs, and 700 ms with 1,600. If no pair
 allows any of those trips, every pair is tried on each, and it takes 1.2 and 4.7 seconds.
 
+A backup of 300 records and 40 fares is 5 MB. It takes 0.1 seconds to download, 0.2 to check and 0.5
+to restore.
+
 ## The code
 
 site/src/rules/ has the rules, with no state or markup, and site/src/views/ has the screens.
 wording.stet and findings.stet turn one into words for the other, summary.stet has the words that a
 record keeps, and state.stet saves the data.
 
-The page uses Stet's look, data table, tabs, dialogs, toasts, tooltips and icons. The comparisons
-are a plain list and not a data table, since each is a sentence with a ticket, and a record has to
-print all of them with no pages. So is a record's list of travelers. The data table only makes cards
-up to 768 pixels, so style.css makes them for Existing fares and Records from there to 1024.
+The page uses Stet's look, data table, tabs, dialogs, toasts, tooltips, icons and the file button of
+uploads, whose queue isn't needed since nothing is sent. The comparisons are a plain list and not a
+data table, since each is a sentence with a ticket, and a record has to print all of them with no
+pages. So is a record's list of travelers. The data table only makes cards up to 768 pixels, so
+style.css makes them for Existing fares and Records from there to 1024.
