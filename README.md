@@ -70,23 +70,25 @@ the Travelers screen.
    A traveler would buy it if it suits one of their trips, it's within their limit, and each existing
    offer that suits costs more. They get an example just when that's so. It's one of those trips,
    beside the cheapest existing offer that suits it, even one that's over their limit.
-7. **An approval takes a reason just when one of the seven findings below applies,** and the headline
-   never states one that doesn't. It's accepted just when the fare isn't blocked, its code is given
-   and free, and it has a name and any reason that it takes. It then adds that fare and its record. A
-   refused one changes nothing, and gives a true ground.
+7. **An approval takes a reason just when one of the seven findings under Decisions applies,** and
+   the headline never states one that doesn't. It's accepted just when the fare isn't blocked, its
+   code is given and free, and the signer has given their name and any reason that it takes. It then
+   adds that fare and its record. A refused one changes nothing, and is refused for a true cause.
 8. **The form is read as the fare that it describes,** with each restriction that's filled in and no
    other, and gives no fare just when it has a problem to show. No restriction is lost when a
-   suggestion is followed, when another is dropped, or when a fare goes back into the form.
+   suggestion is followed, or when a fare goes back into the form. Dropping one leaves the others,
+   but all the blackouts count as one.
 9. **A fare that's cheaper than every other way to make some short weekday trip can't be approved
    without a written reason.** It gets an example just when there's such a trip. That's the first of
    them, beside the cheapest existing offer that allows it. It's the headline unless a sample business
    traveler would buy the fare.
 10. **A fare is marked "Approved" only on terms that were signed,** and always on those. It then
-    allows the very trips that a signed fare did, at the signed price. The other marks of both lists
-    are proved too.
-11. **The findings in a newly signed record never change.** It holds the words for the review that
-    approved it, and the travelers of that review. Nothing that's done to the fares, the travelers or
-    the records alters a record. That those are saved, and shown in place of new ones, is only tested.
+    allows the very trips that a signed fare did, at the signed price. Any record here counts, even
+    one that was signed for another route. The other marks of both lists are proved too.
+11. **The findings in a newly signed record never change.** It keeps the words of its "Finding" and
+    "Contradictory restrictions", and the fares and travelers of that day, and no later change alters
+    those. The rest of the sheet is worked out from them each time it's opened. That the page shows
+    what the record kept is only tested.
 12. **The net is what the travelers would pay with the fare on sale, less what they'd pay without it,
     to the cent.** So is each traveler's own. With no passengers, it's $0. How it's split into gains
     and losses, the numbers of passengers, and a suggestion's net are only tested.
@@ -96,24 +98,28 @@ the Travelers screen.
     same name. Adding, changing or putting back a traveler is refused just when the list would break
     one of those rules, or another tab has changed the one who was being edited. The last of a purpose
     can't be removed. A refusal changes nothing, and no change touches the other travelers. A
-    traveler's form gives the habits and figures that were filled in, or else has a mistake to show. A
-    restore brings back a whole list, whose names are checked as saved ones are (see below).
-15. **A backup restored in a fresh browser gives the same route, fares, travelers and records.** The
-    text of any backup is accepted, on any day. In any browser, the route, the fares and the travelers
-    become the backup's, and each of its records is there. No record is lost, moved, made up or
-    repeated. That the text reaches the file and comes back, and that a restore is saved, is only
-    tested.
+    traveler's form gives the habits and figures that were filled in, or else has a mistake to show.
+    A backup that's edited by hand can bring in names that differ only in capitals or spacing.
+15. **A backup restored in a fresh browser gives the same route, fares, travelers and records.** Any
+    backup that the page wrote is accepted, on any day. In any browser, the route, the fares and the
+    travelers become the backup's, and each of its records is there. No record is lost, made up or
+    repeated. Downloading the file and reading it back are only tested.
 16. **A restore that's refused or canceled saves nothing.** One is only made of a file that was read
     as a backup, and only after a yes. Which files are refused, and that the lists on screen stay as
     they were, is only tested.
+17. **An edit of a fare is refused if that fare has changed since it was opened.** This is proved only
+    while a fare with its code is still listed. If another tab has withdrawn it or changed its code,
+    the edit puts it back on sale, which is a bug in REVIEWS.md. It's proved that an edit leaves the
+    other fares and the records alone, and that no two fares on sale share a code.
+18. **A term that's listed as contradicted really is,** and the restrictions that a trip is said to
+    break are just the ones that it does. For a trip that's out of season, only the season is named.
 
-It's also proved that no two fares on sale share a code, that changing one fare leaves the other
-fares and the records alone, and is refused if that fare has changed since it was opened, that each
-term which is listed as contradicted is, and that the restrictions which a trip is found to break are
-the ones that it does. For a trip that's out of season, that's the season alone.
+**Where the proofs stop.** They're about the data in one tab, and none says that it's still there
+after a reload. A new record or a restore that doesn't fit in the browser's 5 MB is shown with a
+warning, but isn't kept. If two tabs save at the same instant, one's change can be lost with no
+warning.
 
-**Where the proofs stop.** They say nothing of a call that panics or never ends, and take these as
-given:
+The proofs also say nothing of a call that panics or never ends, and take these as given:
 
 - The first ten travelers, which older records go by. A test pins those.
 - The date, the fares, the travelers and the forms that the page hands to the rules.
@@ -135,9 +141,9 @@ other word and figure in a sentence; and that the page draws each badge, mark, s
 in its place.
 
 **These are checked as it runs:** any index, sum or range that the compiler couldn't prove safe, and
-that saved data or a backup has no repeated code, no approval of a fare that was blocked when it was
-signed, and no list of travelers that breaks a rule. Their names only have to differ as they're
-written. Nothing shows whether a backup that keeps those rules has been edited by hand.
+three things about saved data or a backup. No two fares on sale share a code, the list of travelers
+keeps rule 14, and no record is of a fare that was blocked when it was signed. Nothing shows whether
+a backup has been edited by hand, so a record that's restored from one may never have been signed.
 
 ## Decisions
 
