@@ -58,3 +58,54 @@ I saw each of these. Most follow from a decision or a gap that README.md names.
   times out of six by script. One person is unlikely to manage it.
 - **"Drop the blackout dates" removes every blackout, with no Undo,** even if only one of three
   blocks the fare.
+
+## January 9, 2027, second review, of commit 0416e7b
+
+I drove the released page in Chromium with key and mouse events, where the first review hadn't. On
+200 random routes, a separate model agreed with 127,610 squares of the map, the prices of 435 that
+I clicked, 86 suggestions, and 589 travelers' counts and savings. The buttons under a block freed
+each fare whose season hadn't ended. I also tried dates typed a key at a time, sorting and paging,
+signing by keyboard, Back, far time zones, a month's end, printing in dark mode, a record of 1,600
+pairs, and backups that an editor had saved again. I found no wrong verdict or figure, and two small
+bugs. The code hasn't changed since the first review, so its three bugs stand.
+
+### Bugs, worst first
+
+1. **A double click on a blackout's × removes the next blackout too, with no Undo.**
+   - Input: on the sample proposal, add the blackouts July 2–5 and August 13–15, 2027. Double-click
+     "Remove blackout 1".
+   - Right answer: August 13–15 stays, since she never chose it. A double click on Withdraw, or on a
+     traveler's Remove, takes just one.
+   - What happened: both are gone from the form and from storage, with no message. I saw it with 60,
+     150 and 300 ms between the clicks. It happens in "Edit MAIN" too, where Save then leaves the fare
+     on sale with neither.
+2. **An edit is refused on account of another tab, when there's only one.** It's rare, and only the
+   edit is lost.
+   - Input: with nothing saved, open "Edit MAIN" late on March 31, 2027. After midnight, change the
+     price to $400, and save.
+   - Right answer: it's saved, since nobody has changed MAIN, or else it's refused for a true cause.
+   - What happened: "Another tab has changed this fare since it was opened here."
+
+### For the owner to decide
+
+I saw each of these.
+
+- **A season that runs past the existing fares' can turn a loss into "Clear", with no warning.** On
+  March 1, 2027, raise the weekend couple's limit to $455. Give the sample proposal a Saturday night,
+  no Monday departures and the season February 1 – April 30, 2028. It's "Clear", with a net gain of
+  $108,712, since the existing fares end on February 29 and everyone after that counts as new. Move
+  the five year-round fares to June 1, 2027 – April 30, 2028, and it's a net loss of $30,308. That
+  follows the rules, but no fare lasts over 366 days, so every list runs out.
+- **A pasted reason is cut at 500 characters, with no message, and signed for good.** One that ended
+  "but NOT on holidays" was recorded as ending "but".
+- **A backup with one damaged letter can be restored with a restriction missing.** Change MAIN's
+  "advance_days" to "advance_dayr". The file is accepted as whole, and MAIN needs no advance purchase.
+- **Another tab's Undo outlasts a restore.** Withdraw MAIN in tab A, restore a backup for Oslo in tab
+  B, and press Undo in A while it's still offered. Chicago's MAIN goes on sale for Oslo.
+- **A fare near its end can't even be renamed.** On June 20, 2027, a change to the name of March's HOP
+  is refused, since it's too late to book it. It can only be withdrawn, or given other terms.
+- **The map of a sale that's about to start opens with every square "Too late to book".** Try March
+  8–21 on March 1. The fare takes 7 days' notice and allows 78 pairs of dates, but the slider starts
+  at 21 days.
+- **What can't be seen can pass for a reason or a new code.** The blank character U+3164 is taken as
+  a written reason. "MАIN" with a Cyrillic А goes on sale beside MAIN, as README.md allows.
