@@ -17,6 +17,18 @@ pub fn fence(tab: BrowserTab) {
   tab.click("Leave on Monday")
 }
 
+pub fn type_season(tab: BrowserTab, first: Str, last: Str) {
+  tab.type("Season starts", first)
+  tab.type("Season ends", last)
+}
+
+pub fn edit_season(tab: BrowserTab, code: Str, first: Str, last: Str) {
+  tab.click("Existing fares")
+  tab.click("Edit {code}")
+  type_season(tab, first, last)
+  tab.click("Save fare")
+}
+
 pub fn edit_traveler(tab: BrowserTab, name: Str, field: Str, typed: Str) {
   tab.click("Travelers")
   tab.click("Edit {name}")
