@@ -139,6 +139,14 @@ pub fn Desk.approve(edit self, fare: Fare, signature: Signature) {
     if is_open_to(trip, fare, old @fares, signature.on) and signature.reason.is_blank() { fails }
   }
 
+  claim every day in max(signature.on, fare.season.first)..=fare.season.last {
+    is_in_no_season = every other in old @fares {
+      day < other.season.first or day > other.season.last
+    }
+
+    if old @fares.size > 0 and is_in_no_season and signature.reason.is_blank() { fails }
+  }
+
   claim if fails { identical(self, old self) }
   claim identical(@roster, old @roster)
   claim if succeeds {
