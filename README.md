@@ -70,7 +70,7 @@ the Travelers screen.
    A traveler would buy it if it suits one of their trips, it's within their limit, and each existing
    offer that suits costs more. They get an example just when that's so. It's one of those trips,
    beside the cheapest existing offer that suits it, even one that's over their limit.
-7. **An approval takes a reason just when one of the seven findings under Decisions applies,** and
+7. **An approval takes a reason just when one of the eight findings under Decisions applies,** and
    the headline never states one that doesn't. It's accepted just when the fare isn't blocked, its
    code is given and free, and the signer has given their name and any reason that it takes. It then
    adds that fare and its record. A refused one changes nothing, and is refused for a true cause.
@@ -113,6 +113,10 @@ the Travelers screen.
     other fares and the records alone, and that no two fares on sale share a code.
 18. **A term that's listed as contradicted really is,** and the restrictions that a trip is said to
     break are just the ones that it does. For a trip that's out of season, only the season is named.
+19. **A fare can't be approved without a written reason if there are existing fares, and none is in
+    season on some remaining day of its own.** The days that are found are just those, each once and
+    in order. It's the headline just when the fare isn't blocked and no other finding applies. The
+    sentence that counts the days and names the first is only tested.
 
 **Where the proofs stop.** They're about the data in one tab, and none says that it's still there
 after a reload. A new record or a restore that doesn't fit in the browser's 5 MB is shown with a
@@ -161,6 +165,12 @@ The owner settled these:
   the difference. The net is the gains less the losses, which has to be what the travelers would pay
   with the fare on sale, less what they'd pay without it. A fare whose net is below zero can't be
   approved without a written reason. If no traveler has passengers, there are no figures.
+- **A season that the existing fares don't span takes a reason.** That's when any of its days, from
+  today on, is in no existing fare's season. Only seasons count, of any kind of fare, whatever its
+  weekdays or blackouts. So **a single fare that runs on is enough to silence this finding,**
+  however few trips it allows. It doesn't apply if there are no existing fares, and a blocked fare is
+  just blocked. Under any headline, the verdict and a new record's "Finding" count the days, name the
+  first, and warn that the figures assume nothing else is on sale then.
 - **Changing the travelers never changes a signed record.** A record keeps and lists those that it was
   signed with, and its "Finding" has the money. An older record has no list and no money, and goes by
   the first ten.
@@ -176,7 +186,8 @@ The owner settled these:
   none has its code.
 - **A record's findings are frozen.** Its "Finding" and "Contradictory restrictions" are saved word
   for word when it's signed. The rest is worked out from the fares and travelers that it kept. So is
-  all of a record from before findings were saved, which never shows short weekday trips.
+  all of a record from before findings were saved, which never shows short weekday trips or
+  days that the existing fares don't span.
 - **"Made pointless" speaks of the proposed season,** however short. A cheap, fully refundable
   three-day fare gives that badge to the year-round FLEX.
 - **Refund terms compare fees, not losses.** A $10 fee "falls short" of a pair with one nonrefundable
@@ -215,10 +226,11 @@ These fill in what the brief and the owner left open:
 - "Better in every way" and "covers" speak of the trips within the proposed season, and of no others.
   Only a cheaper fare is called better in every way. A record lists one at the same price under
   "Fares that cost no more", even if it's made pointless.
-- Seven findings don't block a fare, but make approving it take a written reason: that it's pointless
+- Eight findings don't block a fare, but make approving it take a written reason: that it's pointless
   (rule 5), that a sample business traveler would buy it, that it's open to short weekday trips, that
-  it loses money, that no sample vacationer would buy it, that it makes another pointless, and that it
-  has a term which the others contradict. The headline is the first of those that applies.
+  it loses money, that no sample vacationer would buy it, that it makes another pointless, that it
+  has a term which the others contradict, and that the existing fares don't span its season. The
+  headline is the first of those that applies.
 - A term is contradicted if it's a travel day that's still to come in the season but that no trip can
   use, a blackout outside the season, or a refund whose fee takes the whole price.
 - Two travelers' names are also the same if they differ only in spacing or invisible characters. In a

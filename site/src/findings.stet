@@ -30,6 +30,9 @@ pub fn headline(review: Review) -> Text {
   claim if result == "No sample vacationer would buy this fare" { has(review, :no_vacationers) }
   claim if result == "This fare makes another pointless" { has(review, :replaces_a_fare) }
   claim if result == "Some of this fare's terms contradict the rest" { has(review, :empty_terms) }
+  claim (result == "Existing fares don't span this season")
+    == (is_usable
+      and every raised: Concern { has(review, raised) == (raised == :unspanned_season) })
   claim if is_usable and has(review, :business_switches) {
     result == "Business travelers would buy this fare"
   }
@@ -50,11 +53,17 @@ pub fn headline(review: Review) -> Text {
   title(review.concerns().first())
 }
 
-// This is for a record that was signed before short weekday trips were looked for.
+// This is for a record that was signed before its findings were saved.
 pub fn older_headline(review: Review) -> Text {
   claim result != "This fare is open to short weekday trips"
+  claim result != "Existing fares don't span this season"
 
-  title(review.concerns().first_where(concern => concern != :short_trips))
+  title(older_concerns(review).first())
+}
+
+// Such a record has to read as it did, so it leaves out what has been looked for since.
+pub fn older_concerns(review: Review) -> List<Concern> {
+  review.concerns().filter(concern => concern is not :short_trips | :unspanned_season)
 }
 
 fn title(gravest: Concern?) -> Text {
@@ -67,6 +76,7 @@ fn title(gravest: Concern?) -> Text {
     :no_vacationers => "No sample vacationer would buy this fare"
     :replaces_a_fare => "This fare makes another pointless"
     :empty_terms => "Some of this fare's terms contradict the rest"
+    :unspanned_season => "Existing fares don't span this season"
   }
 }
 
@@ -89,7 +99,14 @@ pub fn concern(review: Review, raised: Concern) -> Text {
     :replaces_a_fare => replacement(review.replaced())
     :empty_terms =>
       "It has {review.empty_terms.size.with_noun("term", "terms")} that the others contradict."
+    :unspanned_season => unspanned(review.unspanned_days)
   }
+}
+
+fn unspanned(days: [Day]) -> Text {
+  (are, which) = if days.size == 1 { ("is", "That's") } else { ("are", "The first is") }
+  "From today on, {wording.days(days.size)} of this season {are} in no existing fare's season. "
+    + "{which} {wording.date(days[0])}. The figures assume that nothing else is on sale then."
 }
 
 // Only a cheaper fare is called better in every way, so those at the same price are named apart.

@@ -7,6 +7,7 @@ import ./fares { Fare }
 import ./review { review, supersedes_any, takes_a_reason }
 import ./roster { Roster, first_roster }
 import ./search { can_be_used, is_usable }
+import ./seasons { is_unspanned }
 import ./short_trips { is_open_to }
 import ./switching { attracts }
 import ./takings { cents_gained }
@@ -139,12 +140,10 @@ pub fn Desk.approve(edit self, fare: Fare, signature: Signature) {
     if is_open_to(trip, fare, old @fares, signature.on) and signature.reason.is_blank() { fails }
   }
 
-  claim every day in max(signature.on, fare.season.first)..=fare.season.last {
-    is_in_no_season = every other in old @fares {
-      day < other.season.first or day > other.season.last
+  claim every day: Day {
+    if is_unspanned(day, fare.season, old @fares, signature.on) and signature.reason.is_blank() {
+      fails
     }
-
-    if old @fares.size > 0 and is_in_no_season and signature.reason.is_blank() { fails }
   }
 
   claim if fails { identical(self, old self) }

@@ -9,6 +9,7 @@ import ./fares { Fare }
 import ./offers { Offer, cheapest_first, is_made_from }
 import ./rulebook { cents_paid, refund_terms_are_no_worse, satisfies }
 import ./search { Window, can_be_used }
+import ./seasons { are_unspanned_days, is_unspanned, unspanned_days }
 import ./short_trips { first_short_trip, is_open_to, is_the_example }
 import ./switching {
   Response, Share, attracts, response, diaries, diaries_tell_who_switches, share, suits, switches,
@@ -30,6 +31,7 @@ pub type Concern =
   | no_vacationers
   | replaces_a_fare
   | empty_terms
+  | unspanned_season
 
 // Only this file can make a Review, so whatever words or draws one can rely on its claims.
 pub type Review {
@@ -48,6 +50,7 @@ pub type Review {
   pub readonly takings: Takings,
   pub readonly responses: List<Response>,
   pub readonly short_trip: Example?,
+  pub readonly unspanned_days: List<Day>,
 }
   claim @deadlocks.is_empty() == can_be_used(@fare, @today)
   claim every found in @deadlocks { is_deadlock(found.restrictions, @fare, @today) }
@@ -64,6 +67,7 @@ pub type Review {
     found.takings.net_cents() == cents_gained_from(found.traveler, @fare, @existing, @today)
   }
   claim is_the_example(@short_trip, @fare, @existing, @today)
+  claim are_unspanned_days(@unspanned_days, @fare.season, @existing, @today)
 
 pub fn review(fare: Fare, existing: [Fare], travelers: [Traveler], today: Day) -> Review {
   claim result.fare == fare and result.existing == existing and result.today == today
@@ -90,6 +94,7 @@ pub fn review(fare: Fare, existing: [Fare], travelers: [Traveler], today: Day) -
     takings: Takings.of_all(sampled, proposal.offer),
     responses: sampled.map(diary => response(diary, proposal.offer, rivals)),
     short_trip: first_short_trip(fare, existing, today),
+    unspanned_days: unspanned_days(fare.season, existing, today),
   }
 }
 
@@ -160,6 +165,7 @@ pub spec fn applies(
     :no_vacationers => not attracts(:vacation, fare, existing, travelers, today)
     :replaces_a_fare => replaces_any(fare, existing, today)
     :empty_terms => has_an_empty_term(fare, today)
+    :unspanned_season => any day: Day { is_unspanned(day, fare.season, existing, today) }
   }
 }
 
@@ -275,6 +281,10 @@ pub fn Review.concerns(self) -> List<Concern> {
 
   claim result.is_empty() == not takes_a_reason(@fare, @existing, @travelers, @today)
 
+  prove if not @unspanned_days.is_empty() {
+    is_unspanned(@unspanned_days[0], @fare.season, @existing, @today)
+  }
+
   Concern.all.filter(concern => match concern {
     :pointless => @is_pointless
     :business_switches => @business.taken > 0
@@ -283,6 +293,7 @@ pub fn Review.concerns(self) -> List<Concern> {
     :no_vacationers => @vacation.taken == 0
     :replaces_a_fare => not @replaced().is_empty()
     :empty_terms => not @empty_terms.is_empty()
+    :unspanned_season => not @unspanned_days.is_empty()
   })
 }
 

@@ -34,6 +34,7 @@ test "each concern is raised by itself" {
   expect concerns_of(fenced(), [Fare { ..fenced(), price: 301 }]) == [:replaces_a_fare]
   expect concerns_of(Fare { ..fenced(), advance_days: 61 }, [dear]) == [:no_vacationers]
   expect concerns_of(Fare { ..fenced(), blackouts: [span(40, 41)] }, [dear]) == [:empty_terms]
+  expect concerns_of(fenced(), [Fare { ..dear, season: span(1, 27) }]) == [:unspanned_season]
   expect concerns_of(fenced(), [round_trip("OLD", 300)]) == [:pointless, :no_vacationers]
 }
 

@@ -1,7 +1,7 @@
 import test_tabs { BrowserTab, css, open_blank_tab, open_tab, wait }
 import ./helpers {
-  approve, edit_fare, edit_traveler, fence, older_record, open_older_desk, record_of,
-  remove_travelers,
+  approve, edit_fare, edit_season, edit_traveler, fence, older_record, open_older_desk, record_of,
+  remove_travelers, type_season,
 }
 
 with test_tabs
@@ -110,6 +110,23 @@ test "a backup moves everything to a fresh browser" {
   for words in ["Chicago ⇄ San Diego", "Consultant · 24 of 24", "Net loss of $15,487."] {
     expect record.contains(words)
   }
+}
+
+test "a record keeps the days that no fare spanned, once a fare does and in a fresh browser" {
+  tab = open_tab("/")
+  type_season(tab, "2028-02-01", "2028-04-30")
+  approve(tab, "Next year's fares are to come")
+  expect tab.texts(css(".summary li")).has(
+    "From today on, 61 days of this season are in no existing fare's season. "
+      + "The first is Mar 1, 2028. The figures assume that nothing else is on sale then."
+  )
+  tab.click("Close")
+  signed = record_of(tab)
+  edit_season(tab, "FLEX", "2027-06-01", "2028-04-30")
+  expect record_of(tab) == signed
+  fresh = open_fresh()
+  restore(fresh, downloaded(tab))
+  expect record_of(fresh) == signed
 }
 
 fn verdict(tab: BrowserTab) -> List<Text> {

@@ -2,7 +2,7 @@ import json
 import test_tabs { BrowserTab, css, open_tab, role, wait }
 import ../rules/days { Weekdays }
 import ../rules/fares { Fare, Stay }
-import ../rules/helpers { march, round_trip }
+import ../rules/helpers { march, round_trip, span }
 import ../samples
 import ./helpers as steps {
   approve, edit_fare, edit_traveler, fill_in_crew, older_record, open_older_desk, record_of,
@@ -107,6 +107,33 @@ test "an older record that would have short weekday trips as its headline keeps 
   expect tab.texts(css(".record .headline")) == [headline]
   expect not tab.has_text(css(".record"), "short weekday")
     and tab.count(css(".summary .ticket")) == 0
+}
+
+test "an older record whose season outlasts the existing fares says nothing of that" {
+  tab = open_older_record(Fare {
+    ..samples.proposal(march(1)),
+    season: span(338, 427),
+    out_days: Weekdays.only([:tuesday, :wednesday, :thursday, :friday, :saturday, :sunday]),
+    stay: Stay { min_nights: 2, max_nights: 30, needs_saturday: true },
+  })
+
+  expect tab.has_text(css(".record .terms"), "Feb 1 – Apr 30, 2028")
+  expect tab.texts(css(".summary > *")) == [
+    "Finding",
+    "Only vacationers in the sample would buy this fare.",
+    "It would take 142 of the 155 sample vacation trips.",
+  ]
+}
+
+// These are from the last build that didn't look at the existing fares' seasons.
+const late_desk: Str = embed "older/late_desk.json"
+const late_record: Str = embed "older/late_record.txt"
+
+test "a record that was signed as clear, past the existing fares' seasons, reads as it did" {
+  tab = open_tab("/")
+  tab.store(:local, "desk", late_desk)
+  tab.reload()
+  expect record_of(tab) == late_record
 }
 
 test "a signed record keeps its route" {

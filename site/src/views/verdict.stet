@@ -84,7 +84,9 @@ pub view Bar(share: Share) {
 // The gauges already show how many trips switch, so those concerns aren't repeated.
 view Concerns(review: Review) {
   live sentences = review.concerns()
-      .filter(concern => concern is :pointless | :loses_money | :replaces_a_fare)
+      .filter(
+        concern => concern is :pointless | :loses_money | :replaces_a_fare | :unspanned_season
+      )
       .map(concern => findings.concern(review, concern))
     + review.empty_terms.map(term => findings.empty_term(review.fare, term))
 
