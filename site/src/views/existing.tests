@@ -129,3 +129,41 @@ test "an edit that was left open doesn't undo another tab's change to the same f
   first.click("Save fare")
   expect second.texts(css("tbody tr"))[3].starts_with("MAIN Renamed Round trip $470")
 }
+
+const no_longer_listed = "This fare has been withdrawn or given another code since it was opened here, so the edit can't be saved."
+
+test "an edit that was left open doesn't bring back a fare that has a new code" {
+  (first, second) = (open_fares(), open_fares())
+  first.click("Edit MAIN")
+  second.click("Edit MAIN")
+  second.type("Code", "MAIN2")
+  second.type("Price, $", "520")
+  second.click("Save fare")
+  saved = second.stored(:local, "desk")
+  first.type("Name", "Renamed")
+  first.click("Save fare")
+  expect codes(second) == ["HOP", "HALF", "STAY", "MAIN2", "BIZ", "FLEX"]
+  expect first.texts(css(".refusal")) == [no_longer_listed]
+  expect first.stored(:local, "desk") == saved
+}
+
+test "an edit that was left open doesn't bring back a withdrawn fare, under any code" {
+  (first, second) = (open_fares(), open_fares())
+  first.click("Edit STAY")
+  second.click("Withdraw STAY")
+  first.type("Code", each("STAY", "FRESH", "FLEX"))
+  first.click("Save fare")
+  expect codes(second) == ["HOP", "HALF", "MAIN", "BIZ", "FLEX"]
+  expect first.texts(css(".refusal")) == [no_longer_listed]
+}
+
+test "an edit that was left open is saved if the fare has been put back as it was" {
+  (first, second) = (open_fares(), open_fares())
+  first.click("Edit BIZ")
+  second.click("Withdraw BIZ")
+  second.click("Undo")
+  first.type("Price, $", "600")
+  first.click("Save fare")
+  expect first.count(css("dialog")) == 0 and codes(second).size == 6
+  expect second.texts(css("tbody tr"))[4].starts_with("BIZ Business Saver Round trip $600")
+}
