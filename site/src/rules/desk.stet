@@ -76,6 +76,11 @@ pub fn Desk.file(edit self, fare: Fare, today: Day, replacing: Fare? = none) {
   claim if fails { identical(self, old self) }
   claim identical(@approvals, old @approvals) and identical(@roster, old @roster)
 
+  // An edit only ever takes the place of a fare that's on sale.
+  claim if succeeds and replacing is some(opened) {
+    (old @fares).has(opened) and @fares.size == old @fares.size
+  }
+
   // No fare is lost, apart from the very one that was opened to be changed.
   claim every other in old @fares { other == replacing or @fares.has(other) }
   claim if succeeds {
