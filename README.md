@@ -107,10 +107,11 @@ the Travelers screen.
 16. **A restore that's refused or canceled saves nothing.** One is only made of a file that was read
     as a backup, and only after a yes. Which files are refused, and that the lists on screen stay as
     they were, is only tested.
-17. **An edit of a fare is refused if that fare has changed since it was opened.** This is proved only
-    while a fare with its code is still listed. If another tab has withdrawn it or changed its code,
-    the edit puts it back on sale, which is a bug in REVIEWS.md. It's proved that an edit leaves the
-    other fares and the records alone, and that no two fares on sale share a code.
+17. **Saving an edit never puts a fare on sale in place of one that's no longer listed.** It's
+    refused unless the fare is listed just as it was when it was opened, and nothing changes. The
+    refusal tells a fare that has changed from one whose code is gone, though its words are only
+    tested. An edit leaves the other fares and the records alone, and no two fares on sale share a
+    code.
 18. **A term that's listed as contradicted really is,** and the restrictions that a trip is said to
     break are just the ones that it does. For a trip that's out of season, only the season is named.
 19. **A fare can't be approved without a written reason if there are existing fares, and none is in

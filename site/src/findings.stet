@@ -428,8 +428,8 @@ pub fn refusal(refused: Refusal, fare: Fare) -> Text {
   match refused {
     :no_code => "Give the fare a code in its form."
     :code_taken => "A fare with the code {fare.code} is already on sale. Choose another code."
-    :changed_meanwhile =>
-      "Another tab has changed this fare since it was opened here. Cancel, and edit it again."
+    :changed_meanwhile => "This fare has changed since it was opened here, perhaps in another tab. Cancel, and edit it again."
+    :no_longer_listed => "This fare has been withdrawn or given another code since it was opened here, so the edit can't be saved."
     :blocked => "No trip can use this fare, so it can't go on sale."
     :no_name => "Enter the name of whoever approves it."
     :no_reason => "Say why it should be approved in spite of the findings."

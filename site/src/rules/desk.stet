@@ -31,7 +31,14 @@ pub type Approval {
 
 pub Approval is Json
 
-pub type Refusal = no_code | code_taken | changed_meanwhile | blocked | no_name | no_reason
+pub type Refusal =
+  | no_code
+  | code_taken
+  | changed_meanwhile
+  | no_longer_listed
+  | blocked
+  | no_name
+  | no_reason
 
 pub type Desk {
   pub route: Text,
@@ -63,18 +70,23 @@ spec fn is_taken(code: Str, fares: [Fare]) -> Bool {
   any fare in fares { fare.code == code }
 }
 
-// Puts a fare on sale, in place of `replacing` if that's still there.
+// Puts a fare on sale. For an edit, `replacing` is the fare as it was when that was opened.
 pub fn Desk.file(edit self, fare: Fare, today: Day, replacing: Fare? = none) {
   spec is_code_free = fare.code == replacing?.code or not is_taken(fare.code, old @fares)
-  spec is_current = every other in old @fares {
-    other.code != replacing?.code or other == replacing
-  }
+  spec is_current = if replacing is some(opened) { (old @fares).has(opened) }
 
   claim succeeds == (can_be_used(fare, today) and fare.code != "" and is_code_free and is_current)
   claim if succeeds { @fares.has(fare) }
   claim if succeeds and replacing is none { @fares == old @fares + [fare] }
   claim if fails { identical(self, old self) }
   claim identical(@approvals, old @approvals) and identical(@roster, old @roster)
+
+  // An edit of a fare that isn't listed as it was is refused for that, before any other cause.
+  claim if fails refusal {
+    is_listed = any other in old @fares { other.code == replacing?.code }
+    (refusal == :changed_meanwhile) == (not is_current and is_listed)
+      and (refusal == :no_longer_listed) == (not is_current and not is_listed)
+  }
 
   // An edit only ever takes the place of a fare that's on sale.
   claim if succeeds and replacing is some(opened) {
@@ -89,11 +101,14 @@ pub fn Desk.file(edit self, fare: Fare, today: Day, replacing: Fare? = none) {
     }
   }
 
+  if replacing is some(opened) and not @fares.has(opened) {
+    fail if @has_code(opened.code) { Refusal.changed_meanwhile } else { Refusal.no_longer_listed }
+  }
+
   if fare.code.is_empty() { fail Refusal.no_code }
   if fare.code != replacing?.code and @has_code(fare.code) { fail Refusal.code_taken }
   if not is_usable(fare, today) { fail Refusal.blocked }
-  match @fares.find_where(other => other.code == replacing?.code) {
-    some(at) if @fares[at] != replacing => fail Refusal.changed_meanwhile
+  match @fares.find_where(other => other == replacing) {
     some(at) => @fares[at] = fare
     none => @fares.push(fare)
   }
@@ -215,7 +230,7 @@ spec fn is_ground(
   match refusal {
     :no_code => fare.code == ""
     :code_taken => is_taken(fare.code, existing)
-    :changed_meanwhile => false
+    :changed_meanwhile | :no_longer_listed => false
     :blocked => not can_be_used(fare, signature.on)
     :no_name => signature.by.is_blank()
     :no_reason =>

@@ -1,4 +1,4 @@
-import test_tabs { BrowserTab, css, in_row, open_tab }
+import test_tabs { BrowserTab, css, in_row, open_tab, wait }
 
 with test_tabs
 
@@ -112,6 +112,8 @@ test "two tabs keep each other's changes" {
   expect second.texts(css(".masthead p")) == ["Oslo ⇄ Rome"]
 }
 
+const has_changed = "This fare has changed since it was opened here, perhaps in another tab. Cancel, and edit it again."
+
 test "an edit that was left open doesn't undo another tab's change to the same fare" {
   (first, second) = (open_fares(), open_fares())
   first.click("Edit MAIN")
@@ -121,8 +123,7 @@ test "an edit that was left open doesn't undo another tab's change to the same f
   first.type("Name", "Renamed")
   first.click("Save fare")
   expect second.texts(css("tbody tr"))[3].starts_with("MAIN Main Saver Round trip $470")
-  expect first.texts(css(".refusal"))
-    == ["Another tab has changed this fare since it was opened here. Cancel, and edit it again."]
+  expect first.texts(css(".refusal")) == [has_changed]
   first.click("Cancel")
   first.click("Edit MAIN")
   first.type("Name", "Renamed")
@@ -166,4 +167,13 @@ test "an edit that was left open is saved if the fare has been put back as it wa
   first.click("Save fare")
   expect first.count(css("dialog")) == 0 and codes(second).size == 6
   expect second.texts(css("tbody tr"))[4].starts_with("BIZ Business Saver Round trip $600")
+}
+
+test "the refusal is still true when it's the unsaved sample that has moved on a month" {
+  wait(24h * 30)
+  tab = open_fares()
+  tab.click("Edit MAIN")
+  wait(16h)
+  tab.click("Save fare")
+  expect tab.texts(css(".refusal")) == [has_changed] and tab.stored(:local, "desk") is none
 }
