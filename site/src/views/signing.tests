@@ -154,3 +154,39 @@ test "a record that's left open can't be signed after the fare's last booking da
   expect tab.is_disabled("Approve and put on sale")
   expect tab.texts(css(".record .headline")) == ["No trip can use this fare."]
 }
+
+const holidays = " but NOT on holidays"
+
+test "a reason that's too long stays whole in its field, and isn't signed until it's shortened" {
+  tab = open_tab("/")
+  tab.click("Open the approval record")
+  tab.type("Approved by", "Pat")
+  tab.paste("Reason for approving it anyway", "x".repeat(495) + holidays)
+  expect tab.value("Reason for approving it anyway").size == 515
+  tab.click("Approve and put on sale")
+  expect tab.texts(css(".refusal"))
+    == ["A reason or a note can have at most 500 characters, and this one has 515."]
+  expect tab.stored(:local, "desk") is none
+  tab.type("Reason for approving it anyway", "x".repeat(480) + holidays)
+  tab.click("Approve and put on sale")
+  expect tab.texts(css(".signature"))
+    == ["Approved by Pat on Mar 1, 2027. “{"x".repeat(480)} but NOT on holidays”"]
+}
+
+test "a note or a name that's too long is refused too, and a name at the limit is recorded whole" {
+  tab = open_clear_fare()
+  tab.click("Open the approval record")
+  tab.type("Approved by", "Pat")
+  tab.paste("Note (optional)", "x".repeat(501))
+  tab.click("Approve and put on sale")
+  expect tab.texts(css(".refusal"))
+    == ["A reason or a note can have at most 500 characters, and this one has 501."]
+  tab.type("Note (optional)", "")
+  tab.type("Approved by", "P".repeat(61))
+  tab.click("Approve and put on sale")
+  expect tab.texts(css(".refusal"))
+    == ["The signer's name can have at most 60 characters, and this one has 61."]
+  tab.type("Approved by", "P".repeat(60))
+  tab.click("Approve and put on sale")
+  expect tab.texts(css(".signature b")) == ["P".repeat(60)]
+}
