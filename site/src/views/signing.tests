@@ -190,3 +190,29 @@ test "a note or a name that's too long is refused too, and a name at the limit i
   tab.click("Approve and put on sale")
   expect tab.texts(css(".signature b")) == ["P".repeat(60)]
 }
+
+// A browser counts the last of these letters as two, and each has another number of bytes.
+test "each field of a signature is recorded whole up to its limit, and refused whole beyond it" {
+  set_time_limit(120s)
+  (field, limit) =
+    each(("Approved by", 60), ("Reason for approving it anyway", 500), ("Note (optional)", 500))
+  letter = each("x", "é", "東", "🌴")
+  tab = if field == "Note (optional)" { open_clear_fare() } else { open_tab("/") }
+  tab.click("Open the approval record")
+  tab.type("Approved by", "Pat")
+  tab.type(css(".sheet-foot .grow input"), "Launch")
+  for length in [limit * 100, limit + 1, limit] {
+    given = letter.repeat(length - 1) + "!"
+    tab.type(field, "")
+    tab.paste(field, given)
+    expect tab.value(field) == given
+    tab.click("Approve and put on sale")
+    if length > limit {
+      expect tab.has_text(css(".refusal"), "at most {limit} characters")
+      expect tab.value(field) == given and tab.stored(:local, "desk") is none
+    } else {
+      (by, reason) = if field == "Approved by" { (given, "Launch") } else { ("Pat", given) }
+      expect tab.texts(css(".signature")) == ["Approved by {by} on Mar 1, 2027. “{reason}”"]
+    }
+  }
+}
