@@ -72,8 +72,9 @@ the Travelers screen.
    beside the cheapest existing offer that suits it, even one that's over their limit.
 7. **An approval takes a reason just when one of the eight findings under Decisions applies,** and
    the headline never states one that doesn't. It's accepted just when the fare isn't blocked, its
-   code is given and free, and the signer has given their name and any reason that it takes. It then
-   adds that fare and its record. A refused one changes nothing, and is refused for a true cause.
+   code is given and free, the signer has given their name and any reason that it takes, and neither
+   is too long. It then adds that fare and its record. A refused one changes nothing, and is refused
+   for a true cause.
 8. **The form is read as the fare that it describes,** with each restriction that's filled in and no
    other, and gives no fare just when it has a problem to show. No restriction is lost when a
    suggestion is followed, or when a fare goes back into the form. Dropping one leaves the others,
@@ -118,6 +119,9 @@ the Travelers screen.
     season on some remaining day of its own.** The days that are found are just those, each once and
     in order. It's the headline just when the fare isn't blocked and no other finding applies. The
     sentence that counts the days and names the first is only tested.
+20. **A record has the whole reason and the whole name that its signer gave.** That's proved of the
+    signature that the page hands to the rules. That the fields keep all that's typed or pasted, and
+    hand it on, is only tested.
 
 **Where the proofs stop.** They're about the data in one tab, and none says that it's still there
 after a reload. A new record or a restore that doesn't fit in the browser's 5 MB is shown with a
@@ -189,6 +193,8 @@ The owner settled these:
   for word when it's signed. The rest is worked out from the fares and travelers that it kept. So is
   all of a record from before findings were saved, which never shows short weekday trips or
   days that the existing fares don't span.
+- **A name can have 60 characters, and a reason or a note 500.** A longer one stays whole in its
+  field, and signing is refused. Saved records and backups aren't held to these limits.
 - **"Made pointless" speaks of the proposed season,** however short. A cheap, fully refundable
   three-day fare gives that badge to the year-round FLEX.
 - **Refund terms compare fees, not losses.** A $10 fee "falls short" of a pair with one nonrefundable
@@ -244,6 +250,8 @@ These fill in what the brief and the owner left open:
   colors compare fares, so they ignore limits.
 - A code is read in capitals, without invisible characters. It may be in any alphabet, so a Cyrillic
   letter that looks like a Latin one makes another code.
+- A signature's characters are counted as Unicode code points, once any spaces at either end are
+  dropped. Its fields have one line, so a line break that's pasted becomes a space.
 - Prices are in dollars, and a comma in one may only mark the thousands. Nothing checks the name on a
   signature.
 

@@ -9,7 +9,7 @@ import ./rules/takings { Takings }
 import ./rules/travelers { Purpose, Traveler }
 import ./rules/contradictions { Deadlock, EmptyTerm }
 import ./rules/days { Day, Weekdays }
-import ./rules/desk { Refusal }
+import ./rules/desk { Refusal, longest_name, longest_reason }
 import ./rules/fares { Fare, Usd, is_in_capitals }
 import ./rules/restrictions { Restriction }
 import ./rules/review { Concern, Review, Verdict, applies, takes_a_reason }
@@ -433,7 +433,13 @@ pub fn refusal(refused: Refusal, fare: Fare) -> Text {
     :blocked => "No trip can use this fare, so it can't go on sale."
     :no_name => "Enter the name of whoever approves it."
     :no_reason => "Say why it should be approved in spite of the findings."
+    :long_name(length) => too_long("The signer's name", longest_name, length)
+    :long_reason(length) => too_long("A reason or a note", longest_reason, length)
   }
+}
+
+fn too_long(what: Str, limit: Int, length: Int) -> Text {
+  "{what} can have at most {limit} characters, and this one has {length.with_commas()}."
 }
 
 pub table next_step(verdict: Verdict) -> Str {

@@ -13,6 +13,10 @@ import ./switching { attracts }
 import ./takings { cents_gained }
 import ./travelers { Traveler }
 
+// These count characters. They aren't on the type, since that could make a saved record unreadable.
+pub const longest_name = 60
+pub const longest_reason = 500
+
 pub data Signature is Json { by: Text, reason: Text, on: Day }
 
 // An approval keeps the fares and the travelers that it was checked against, so its record outlasts
@@ -39,6 +43,8 @@ pub type Refusal =
   | blocked
   | no_name
   | no_reason
+  | long_name(length: Int)
+  | long_reason(length: Int)
 
 pub type Desk {
   pub route: Text,
@@ -176,9 +182,12 @@ pub fn Desk.approve(edit self, fare: Fare, signature: Signature) {
 
   found = review(fare, @fares, @roster.travelers, signature.on)
   verdict = found.verdict()
+  (name_length, reason_length) = (signature.by.char_count(), signature.reason.char_count())
   if verdict == :blocked { fail Refusal.blocked }
   if signature.by.is_blank() { fail Refusal.no_name }
+  if name_length > longest_name { fail Refusal.long_name(name_length) }
   if verdict == :needs_reason and signature.reason.is_blank() { fail Refusal.no_reason }
+  if reason_length > longest_reason { fail Refusal.long_reason(reason_length) }
   approval = Approval {
     route: @route,
     fare,
@@ -235,5 +244,7 @@ spec fn is_ground(
     :no_name => signature.by.is_blank()
     :no_reason =>
       signature.reason.is_blank() and takes_a_reason(fare, existing, travelers, signature.on)
+    :long_name(length) => length == signature.by.char_count() and length > 60
+    :long_reason(length) => length == signature.reason.char_count() and length > 500
   }
 }

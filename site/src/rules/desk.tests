@@ -67,3 +67,12 @@ test "a fare is reviewed with the desk's travelers, and its record keeps them" {
   expect desk.approvals[0].travelers == signed_with
   expect json.try_decode<Desk>(json.encode(desk)) == desk
 }
+
+test "a record with a longer name and reason than could be signed still loads, and restores" {
+  var desk = stocked()
+  desk.approve(round_trip("NEW", 300), signed("Ada", "Launch"))
+  (name, reason) = ("A".repeat(61), "x".repeat(501))
+  saved = json.encode(desk).replace("Ada", name).replace("Launch", reason)
+  expect json.decode<Desk>(saved).approvals[0].signature == signed(name, reason)
+  expect Backup.read(saved)?.approvals == json.decode<Desk>(saved).approvals
+}

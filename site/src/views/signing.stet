@@ -34,8 +34,9 @@ pub view SigningDialog(review: Review, edit reason: Text, on.close, on.approve) 
       if review.verdict() == :blocked {
         <p class="grow">"A fare that no trip can use can't be approved."</p>
       } else {
+        // A maxlength would cut what's pasted and say nothing, so the limits are left to the desk.
         <label>
-          "Approved by" <input autocomplete="name" maxlength="60" value={edit @signed_by}/>
+          "Approved by" <input autocomplete="name" value={edit @signed_by}/>
         </label>
         <label class="grow">
           if review.verdict() == :clear {
@@ -43,7 +44,7 @@ pub view SigningDialog(review: Review, edit reason: Text, on.close, on.approve) 
           } else {
             "Reason for approving it anyway"
           }
-          <input autocomplete="off" maxlength="500" value={edit @reason}/>
+          <input autocomplete="off" value={edit @reason}/>
         </label>
       }
       <button type="button" on.click={on.close()}>"Back to the form"</button>
