@@ -56,3 +56,43 @@ test "a double click removes one of an existing fare's blackouts" {
   expect tab.texts(css("tbody tr:has([aria-label='Edit MAIN']) td"))[5]
     == "Book 14 days ahead · At least 2 nights · No flights Aug 13 – Aug 15, 2027"
 }
+
+// In each of these lists, pressing a row's button takes the row away, and the next one moves up.
+table Listing         | rows: Str        | button: Str {
+  blackouts           | ".blackout"      | "button"
+  blackouts_of_a_fare | ".blackout"      | "button"
+  causes_of_a_block   | ".deadlock"      | "button:first-of-type"
+  suggestions         | ".advice button" | ""
+  fares               | "tbody tr"       | "[aria-label^=Withdraw]"
+  travelers           | "tbody tr"       | "[aria-label^=Remove]"
+}
+
+fn open_listing(listing: Listing, browser: Str) -> BrowserTab {
+  tab = open_tab("/", browser: browser)
+  if listing is :blackouts_of_a_fare | :fares { tab.click("Existing fares") }
+  if listing == :blackouts_of_a_fare { tab.click("Edit MAIN") }
+  if listing == :travelers { tab.click("Travelers") }
+
+  // The first two are alike, as blackouts are when they've just been added.
+  if listing is :blackouts | :blackouts_of_a_fare {
+    add_blackouts(tab, july_and_august[..1] + july_and_august)
+  }
+
+  if listing == :causes_of_a_block {
+    tab.type("Days ahead", "365")
+    tab.type("Min. nights", "31")
+  }
+
+  tab
+}
+
+test "in every list that a click takes a row from, a double click does just what one click does" {
+  set_time_limit(120s)
+  (listing, row) = (Listing.all[each(0..6)], each(1, 2))
+  target = css("{listing.rows}:nth-child({row} of {listing.rows}) {listing.button}")
+  (once, twice) = (open_listing(listing, "once"), open_listing(listing, "twice"))
+  before = once.screen()
+  once.click(target)
+  twice.double_click(target)
+  expect once.screen() != before and twice.screen() == once.screen()
+}
