@@ -33,6 +33,9 @@ outlasts its tab. A reason, an existing fare or a traveler that's half typed isn
 stays up while a change couldn't be saved, or the saved fares, travelers and records can't be read.
 The next change moves any that can't be read to the key "desk.unread" in the browser's storage.
 
+A double click on a blackout's × removes just that one. A second click in the same place is ignored
+if it comes within half a second.
+
 From 360 pixels up, all three lists show every column and button, and long text wraps. Where a table
 wouldn't fit, its rows become cards.
 

@@ -138,7 +138,24 @@ pub view DayPicker(verb: Str, edit days: Weekdays) {
   </div>
 }
 
+// A browser doesn't count two quick clicks together if the pointer slips between them. A key has a
+// count of 0, and is never half of a double click.
+fn is_double_click(first: PointerEvent, second: PointerEvent) -> Bool {
+  is_quick = second.time_stamp - first.time_stamp < 500.0
+  is_near = (second.client_y - first.client_y).abs() < second.height
+  second.click_count > 1 or (second.click_count == 1 and is_quick and is_near)
+}
+
 view Blackouts(edit blackouts: List<Dates>, season: Dates) {
+  var last_removal: PointerEvent? = none
+
+  // Removing a blackout puts the next one's button under the pointer.
+  fn remove(at: Int, click: PointerEvent) {
+    if @last_removal is some(earlier) and is_double_click(earlier, click) { return }
+    @last_removal = click
+    _ = @blackouts.remove(at)
+  }
+
   for i, _ in @blackouts key i {
     <div class="field-row blackout">
       <label>"Blackout {i + 1} starts" <input type="date" value={edit @blackouts[i].first}/></label>
@@ -147,7 +164,7 @@ view Blackouts(edit blackouts: List<Dates>, season: Dates) {
         type="button"
         class="ghost icon small"
         aria-label="Remove blackout {i + 1}"
-        on.click={_ = @blackouts.remove(i)}
+        on.click={remove(i, event)}
       >
         <Icon name={icons.x}/>
       </button>

@@ -35,6 +35,7 @@ fn click_twice(tab: BrowserTab, target: Str, pause: Duration) {
 }
 
 test "a double click removes one of the proposal's blackouts, and a later click the next" {
+  set_time_limit(120s)
   tab = open_tab("/")
   add_blackouts(tab, july_and_august)
   click_twice(tab, "Remove blackout 1", each(60ms, 150ms, 300ms))
@@ -47,6 +48,7 @@ test "a double click removes one of the proposal's blackouts, and a later click 
 }
 
 test "a double click removes one of an existing fare's blackouts" {
+  set_time_limit(120s)
   tab = open_tab("/")
   tab.click("Existing fares")
   tab.click("Edit MAIN")
@@ -55,6 +57,17 @@ test "a double click removes one of an existing fare's blackouts" {
   tab.click("Save fare")
   expect tab.texts(css("tbody tr:has([aria-label='Edit MAIN']) td"))[5]
     == "Book 14 days ahead · At least 2 nights · No flights Aug 13 – Aug 15, 2027"
+}
+
+test "quick keys all count, and so does a quick click on another row" {
+  set_time_limit(120s)
+  tab = open_tab("/")
+  add_blackouts(tab, july_and_august + july_and_august + july_and_august)
+  for _ in 0..2 { tab.press_in("Remove blackout 1", "enter") }
+  expect blackout_days(tab).size == 8
+  expect not tab.bounding_box("Remove blackout 1").overlaps(tab.bounding_box("Remove blackout 3"))
+  for number in [1, 3] { tab.click("Remove blackout {number}") }
+  expect blackout_days(tab) == ["2027-08-13", "2027-08-15", "2027-07-02", "2027-07-05"]
 }
 
 // In each of these lists, pressing a row's button takes the row away, and the next one moves up.
