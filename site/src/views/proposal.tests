@@ -76,6 +76,26 @@ test "a tab's proposal outlasts a reload, though another tab has been typed in" 
   expect first.value("Name") == "Mine"
 }
 
+fn make_proposal(tab: BrowserTab, name: Str, price: Str) {
+  tab.type("Name", name)
+  tab.type("Price, $", price)
+}
+
+fn proposal_in(tab: BrowserTab) -> Text { "{tab.value("Name")} at ${tab.value("Price, $")}" }
+
+test "a tab that hasn't been typed in keeps its proposal too, and reloading it isn't a change" {
+  closed = open_tab("/")
+  make_proposal(closed, "Monday", "311")
+  closed.close()
+  (first, second) = (open_tab("/"), open_tab("/"))
+  make_proposal(second, "Variant", "250")
+  first.reload()
+  second.reload()
+  expect proposal_in(first) == "Monday at $311" and proposal_in(second) == "Variant at $250"
+  first.reload()
+  expect proposal_in(open_tab("/")) == "Variant at $250"
+}
+
 type TabStep = type_in(Int) | reload(Int)
 
 const tab_steps: List<TabStep> = [:type_in(0), :type_in(1), :reload(0), :reload(1)]
