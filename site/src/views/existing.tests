@@ -1,4 +1,5 @@
 import test_tabs { BrowserTab, css, in_row, open_tab, wait }
+import ./helpers { wait_until_march_31 }
 
 with test_tabs
 
@@ -170,7 +171,7 @@ test "an edit that was left open is saved if the fare has been put back as it wa
 }
 
 test "the refusal is still true when it's the unsaved sample that has moved on a month" {
-  wait(24h * 30)
+  wait_until_march_31()
   tab = open_fares()
   tab.click("Edit MAIN")
   wait(16h)

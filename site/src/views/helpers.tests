@@ -1,5 +1,5 @@
 // Shared by the tests of the screens that show travelers, money and records.
-import test_tabs { BrowserTab, css, open_tab }
+import test_tabs { BrowserTab, css, open_tab, wait }
 
 // The sample's fares and a record, as they were saved by the last build that saved no travelers.
 const older_desk: Str = embed "older/desk.json"
@@ -9,6 +9,12 @@ pub fn open_older_desk() -> BrowserTab {
   tab.store(:local, "desk", older_desk)
   tab.reload()
   tab
+}
+
+// A wait that comes before any tab has been opened is counted twice.
+pub fn wait_until_march_31() {
+  open_tab("/").close()
+  wait(24h * 30)
 }
 
 // Gives the sample proposal a Saturday night, and no Monday departures.

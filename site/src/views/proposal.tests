@@ -6,6 +6,7 @@ import ../rules/fares { Usd }
 import ../rules/helpers { march, named, one_way, span }
 import ../rules/roster { Roster, first_roster }
 import ../rules/travelers { Traveler }
+import ./helpers as page_steps { wait_until_march_31 }
 
 with test_tabs
 
@@ -96,36 +97,51 @@ test "a tab that hasn't been typed in keeps its proposal too, and reloading it i
   expect proposal_in(open_tab("/")) == "Variant at $250"
 }
 
-type TabStep = type_in(Int) | reload(Int)
+type TabStep = type_in(Int) | reload(Int) | open_anew(Int)
 
-const tab_steps: List<TabStep> = [:type_in(0), :type_in(1), :reload(0), :reload(1)]
+const tab_steps: List<TabStep> = [
+  :type_in(0), :type_in(1), :reload(0), :reload(1), :open_anew(0), :open_anew(1),
+]
 
-test "a tab keeps what was typed in it, and any other starts from the latest" {
+test "only typing in a tab changes its proposal, and a new tab starts from the last that was typed" {
   set_time_limit(120s)
   steps: List<TabStep> = [
     :type_in(0),
-    tab_steps[each(0..4)],
-    tab_steps[each(0..4)],
+    tab_steps[each(0..6)],
+    tab_steps[each(0..6)],
     :reload(0),
     :reload(1),
   ]
-  tabs = [open_tab("/"), open_tab("/")]
-  var typed: List<Text?> = [none, none], latest = "Beach Escape"
+  var tabs = [open_tab("/"), open_tab("/")], latest = "Beach Escape"
+  var shown: List<Text> = [latest, latest]
   for at, step in steps {
     match step {
       :type_in(which) => {
         latest = "Name {at}"
         type_a_name(tabs[which], latest)
-        typed[which] = latest
+        shown[which] = latest
       }
-      :reload(which) => {
-        tabs[which].reload()
-        expect tabs[which].value("Name") == (typed[which] else latest)
+      :reload(which) => tabs[which].reload()
+      :open_anew(which) => {
+        tabs[which].close()
+        tabs[which] = open_tab("/")
+        shown[which] = latest
       }
     }
+
+    expect tabs.map(tab => tab.value("Name")) == shown
   }
 
   expect open_tab("/").value("Name") == latest
+}
+
+test "a tab keeps the sample that it opened on, though a new tab gets the next month's" {
+  wait_until_march_31()
+  tab = open_tab("/")
+  wait(16h)
+  tab.reload()
+  expect tab.value("Season starts") == "2027-06-01"
+  expect open_tab("/").value("Season starts") == "2027-07-01"
 }
 
 // The field is labeled as a note when the fare is clear.
