@@ -28,10 +28,12 @@ server, and saves its data there. It's written in Stet, whose pages are experime
 A reason belongs to its form. It stays while you edit the form, is emptied when the form is filled in
 afresh, and comes back with Undo.
 
-Each browser tab keeps its own proposal through a reload, but only the one that was changed last
-outlasts its tab. A reason, an existing fare or a traveler that's half typed isn't saved. A warning
-stays up while a change couldn't be saved, or the saved fares, travelers and records can't be read.
-The next change moves any that can't be read to the key "desk.unread" in the browser's storage.
+Each browser tab keeps its own proposal through a reload, whether or not you've typed in it. A new
+tab starts from the one that was changed last, and only that one outlasts its tab. Opening or
+reloading a tab isn't a change. A reason, an existing fare or a traveler that's half typed isn't
+saved. A warning stays up while a change couldn't be saved, or the saved fares, travelers and records
+can't be read. The next change moves any that can't be read to the key "desk.unread" in the browser's
+storage.
 
 A double click on a blackout's × removes just that one. A second click in the same place is ignored
 if it comes within half a second.

@@ -1,6 +1,6 @@
 // The simulated clock starts on Monday, March 1, 2027, so the sample season is June 1 to August 31.
 // The figures in the page's tests were worked out apart from this program.
-import test_tabs { BrowserTab, css, open_tab, wait }
+import test_tabs { BrowserTab, css, open_blank_tab, open_tab, wait }
 import ./views/helpers { edit_traveler, remove_travelers }
 
 with test_tabs
@@ -172,10 +172,10 @@ test "a year with no restrictions, against many one-way fares, is tried in full"
 }
 
 test "saved text that can't be read leaves a page that works" {
-  tab = open_tab("/")
+  tab = open_blank_tab()
   tab.store(:local, "desk", `{"route":"Nowhere","fares":[{"code":"X"}]}`)
   tab.store(:local, "draft", "[")
-  tab.reload()
+  tab.visit("/")
   expect trips_taken(tab) == ["152", "98"]
 }
 

@@ -18,9 +18,11 @@ import ./signing { SigningDialog }
 import ./fare_form { FareFields }
 import ./verdict { VerdictPanel }
 
-// Each tab has a proposal of its own. Until it's changed, that's the latest from any tab.
+// Each tab has a proposal of its own, which starts as the one that was changed last in any tab.
 live latest_draft = storage.slot("draft", Draft.of(samples.proposal(state.today)))
-live tab_draft = storage.slot("tab-draft", @latest_draft.value, area: :session)
+
+// It's saved as the tab opens too, when there's no change to warn of. latest_draft warns of those.
+live tab_draft = storage.slot("tab-draft", @latest_draft.value, area: :session, shows_notice: false)
 
 var draft = @tab_draft.value
 
@@ -41,9 +43,9 @@ live advice =
 task save_draft {
   restart on @draft
 
-  if @draft == @tab_draft.value { return }
+  // Opening or reloading a tab isn't a change.
+  if @draft != @tab_draft.value { @latest_draft.set(@draft) }
   @tab_draft.set(@draft)
-  @latest_draft.set(@draft)
 }
 
 data Form { draft: Draft, reason: Text = "" }

@@ -1,5 +1,5 @@
 import json
-import test_tabs { BrowserTab, css, open_tab, wait }
+import test_tabs { BrowserTab, css, open_blank_tab, open_tab, wait }
 import ../rules/days { every_day }
 import ../rules/desk { Desk }
 import ../rules/fares { Usd }
@@ -142,6 +142,15 @@ test "a tab keeps the sample that it opened on, though a new tab gets the next m
   tab.reload()
   expect tab.value("Season starts") == "2027-06-01"
   expect open_tab("/").value("Season starts") == "2027-07-01"
+}
+
+test "opening a tab warns of nothing, even if nothing can be saved" {
+  tab = open_blank_tab()
+  tab.set_storage_full(true)
+  tab.visit("/")
+  expect tab.count(css(".alert")) == 0 and not tab.is_visible("Dismiss")
+  tab.type("Name", "Mine")
+  expect tab.count(css(".alert")) == 1 and tab.is_visible("Dismiss")
 }
 
 // The field is labeled as a note when the fare is clear.

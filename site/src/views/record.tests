@@ -1,5 +1,5 @@
 import json
-import test_tabs { BrowserTab, css, open_tab }
+import test_tabs { BrowserTab, css, open_blank_tab, open_tab }
 import ../findings
 import ../rules/comparison { Comparison }
 import ../rules/draft { Draft }
@@ -100,9 +100,9 @@ test "a record shows all that its review found and nothing else, before and afte
   fare = proposals()[each(0..4)]
   sample = samples.desk(march(1))
   found = reviewing.review(fare, sample.fares, sample.roster.travelers, march(1))
-  tab = open_tab("/")
+  tab = open_blank_tab()
   tab.store(:local, "draft", json.encode(Draft.of(fare)))
-  tab.reload()
+  tab.visit("/")
   expect tab.texts(css(".comparisons li")) == found.comparisons.map(comparison_text)
   expect tab.count(css(".switcher")) == found.responses.size
   tab.click("Open the approval record")
