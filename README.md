@@ -150,9 +150,9 @@ trips, apart from whether a count of trips taken is 0; what a traveler saves; th
 and their passengers; what keeps a traveler out; which suggestions are made, and their figures; that
 a block lists each of its separate causes, and a record each contradicted term; that following a
 suggestion keeps the price; how a code is read; the map; saving and Undo; that a reason stays with
-its form; that an older record reads as it did; that typing a code or a name runs no search; every
-other word and figure in a sentence; and that the page draws each badge, mark, sentence and example
-in its place.
+its form; that an older record reads as it did; that typing a code or a name runs no search; that a
+double click removes one row; every other word and figure in a sentence; and that the page draws each
+badge, mark, sentence and example in its place.
 
 **These are checked as it runs:** any index, sum or range that the compiler couldn't prove safe, and
 three things about saved data or a backup. No two fares on sale share a code, the list of travelers

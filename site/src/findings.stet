@@ -49,6 +49,9 @@ pub fn headline(review: Review) -> Text {
     result == "This fare loses money"
   }
 
+  // Only one finding ranks above business travelers, and nobody switches to a fare that has it.
+  prove not (has(review, :pointless) and has(review, :business_switches))
+
   if review.verdict() == :blocked { return "No trip can use this fare" }
   title(review.concerns().first())
 }

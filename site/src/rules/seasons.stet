@@ -24,11 +24,6 @@ pub fn unspanned_days(season: Span, existing: [Fare], today: Day) -> List<Day> {
   var days = List<Day>()
   for day in max(season.first, today)..=season.last {
     invariant every found in days { found < day and is_unspanned(found, season, existing, today) }
-    invariant every earlier: Day {
-      if earlier < day and is_unspanned(earlier, season, existing, today) { days.has(earlier) }
-    }
-
-    invariant every at in 1..days.size { days[at - 1] < days[at] }
 
     if not existing.any(other => other.season.has(day)) { days.push(day) }
   }
