@@ -1,25 +1,21 @@
-// The simulated clock starts on Monday, March 1, 2027, so the sample season is June 1 to August 31.
-// The figures in the page's tests were worked out apart from this program.
 import test_tabs { BrowserTab, css, open_blank_tab, open_tab, wait }
-import ./views/helpers { edit_traveler, remove_travelers }
+import ./views/helpers {
+  approve, clear, edit_traveler, fence, notes, remove_travelers, start_signing, trips_taken,
+  verdict,
+}
 
 with test_tabs
 
-fn headline(tab: BrowserTab) -> Text { tab.texts(css(".verdict h2")).join("") }
-
-fn trips_taken(tab: BrowserTab) -> List<Text> { tab.texts(css(".gauge strong")) }
-
 test "the page opens on a fare that business travelers would buy" {
   tab = open_tab("/")
-  expect headline(tab) == "Business travelers would buy this fare"
-  expect tab.texts(css(".stamp")) == ["Needs a reason"]
+  expect verdict(tab) == ["Needs a reason", "Business travelers would buy this fare"]
   expect tab.texts(css(".tried"))
     == ["Tried 4,278 pairs of departure and return dates. The fare allows 2,204."]
   expect tab.texts(css(".gauge p")) == [
     "152 of 161 sample vacation trips would use it",
     "98 of 242 sample business trips would use it",
   ]
-  expect tab.texts(css(".notes li")) == [
+  expect notes(tab) == [
     "This fare loses money: it gives up more on those who trade down than new passengers bring.",
     "For trips in its season, it's better in every way than STAY.",
   ]
@@ -36,8 +32,7 @@ test "following the advice gives what it promised, and clears the fare" {
   expect tab.is_checked("Must stay a Saturday night") and trips_taken(tab) == ["139", "11"]
   tab.click(css(".advice b", text: "Close Monday departures"))
   expect tab.attribute("Leave on Monday", "aria-pressed") == "false"
-  expect trips_taken(tab) == ["139", "0"] and tab.texts(css(".stamp")) == ["Clear"]
-  expect headline(tab) == "Only vacationers in the sample would buy this fare"
+  expect trips_taken(tab) == ["139", "0"] and verdict(tab) == clear
   expect tab.count(css(".advice")) == 0
 }
 
@@ -49,22 +44,22 @@ test "contradictory restrictions block the fare until one is dropped" {
 
   tab.click("Must stay a Saturday night")
   tab.type("Max. nights", "4")
-  expect headline(tab) == "No trip can use this fare" and tab.texts(css(".stamp")) == ["Blocked"]
+  expect verdict(tab) == ["Blocked", "No trip can use this fare"]
   expect tab.texts(css(".deadlock p")) == [
     "No trip in the season can at once leave Mon, Tue, last at most 4 nights and include a Saturday night.",
   ]
   tab.click("Allow all departure days")
   expect tab.texts(css(".stamp")) == ["Needs a reason"]
-  expect tab.texts(css(".notes li"))[0]
+  expect notes(tab)[0]
     == "Monday, Tuesday and Sunday departures are allowed, but the other restrictions rule them all out."
 }
 
 test "a fare that's dearer than one with no restrictions is pointless" {
   tab = open_tab("/")
   tab.type("Price, $", "530")
-  expect headline(tab) == "Existing fares make this one pointless"
+  expect verdict(tab)[1] == "Existing fares make this one pointless"
   tab.type("Refund terms", "in_full")
-  expect headline(tab) != "Existing fares make this one pointless"
+  expect verdict(tab)[1] != "Existing fares make this one pointless"
 }
 
 test "a mistake in the form hides the results until it's mended" {
@@ -205,11 +200,9 @@ test "a fare with several restrictions and a long note is listed in full on a la
   set_time_limit(120s)
   tab = open_tab("/")
   tab.resize(each(1024, 1280), 800)
-  tab.click("Must stay a Saturday night")
-  tab.click("Leave on Monday")
+  fence(tab)
   tab.click("Add blackout dates")
-  tab.click("Open the approval record")
-  tab.type("Approved by", "Ada")
+  start_signing(tab)
   tab.type("Note (optional)", "It matches a rival's summer fares. ".repeat(9).first_bytes(300))
   tab.click("Approve and put on sale")
   tab.click("Close")
@@ -236,10 +229,7 @@ test "the longest of everything is listed in full, from 360 pixels up" {
   }
 
   for _ in 0..4 { tab.click("Add blackout dates") }
-  tab.click("Open the approval record")
-  tab.type("Approved by", filler.first_bytes(60))
-  tab.type("Reason for approving it anyway", filler.first_bytes(500))
-  tab.click("Approve and put on sale")
+  approve(tab, filler.first_bytes(500), by: filler.first_bytes(60))
   tab.click("Close")
 
   // An edit gives the fare the longest mark.
@@ -280,13 +270,6 @@ test "loading the sample twice doesn't lose the proposal that it replaced" {
 const unreadable = "The saved fares, travelers and records can't be read, so the made-up sample is shown instead. Changing a fare or a traveler, or signing a record, will save the sample in their place."
 const unsaved = "Your latest changes aren't saved, since this browser's storage is full or turned off. They may be lost when this tab is reloaded or closed."
 
-fn approve(tab: BrowserTab) {
-  tab.click("Open the approval record")
-  tab.type("Approved by", "Ada")
-  tab.type("Reason for approving it anyway", "Matches a rival")
-  tab.click("Approve and put on sale")
-}
-
 test "the sample doesn't pass for saved fares that can't be read" {
   tab = open_tab("/")
   tab.store(:local, "desk", `{"route":"Nowhere","fares":[{"code":"X"}]}`)
@@ -301,7 +284,7 @@ test "a signed record that couldn't be saved says so, though an earlier notice w
   tab.type("Route", "Oslo ⇄ Rome")
   tab.click("Dismiss")
   tab.click("Proposal")
-  approve(tab)
+  approve(tab, "Matches a rival")
   expect tab.texts(css("dialog .stamp")) == ["Approved"]
   expect tab.texts(css("dialog .alert")) == [unsaved]
 }
@@ -321,7 +304,7 @@ fn make(tab: BrowserTab, change: Change) {
     :withdraw_a_fare => tab.click("Withdraw BIZ")
     :remove_a_traveler => remove_travelers(tab, ["Student"])
     :sign => {
-      approve(tab)
+      approve(tab, "Matches a rival")
       tab.click("Close")
     }
   }

@@ -1,7 +1,7 @@
 import test_tabs { BrowserTab, css, open_blank_tab, open_tab, wait }
 import ./helpers {
-  approve, edit_fare, edit_season, edit_traveler, fence, older_record, open_older_desk, record_of,
-  remove_travelers, type_season,
+  approve, edit_fare, edit_season, edit_traveler, fence, net, older_record, open_older_desk,
+  reason_field, record_of, remove_travelers, type_season, verdict,
 }
 
 with test_tabs
@@ -129,11 +129,6 @@ test "a record keeps the days that no fare spanned, once a fare does and in a fr
   expect record_of(fresh) == signed
 }
 
-fn verdict(tab: BrowserTab) -> List<Text> {
-  tab.click("Proposal")
-  tab.texts(css(".verdict h2")) + tab.texts(css(".money :is(p, li)"))[..1]
-}
-
 test "canceling changes nothing, and agreeing leaves the form and changes its verdict" {
   tab = open_tab("/")
   edit_traveler(tab, "Weekend couple", "Limit each, $", "455")
@@ -144,12 +139,14 @@ test "canceling changes nothing, and agreeing leaves the form and changes its ve
   tab.click("Proposal")
   fence(tab)
   saved = tab.stored(:local, "desk")
-  expect verdict(tab)[1] == "Net gain of $160,684"
+  expect net(tab) == "Net gain of $160,684"
   choose(tab, backup)
   if each(false, true) { tab.press("escape") } else { tab.click("Cancel") }
-  expect verdict(tab)[1] == "Net gain of $160,684" and tab.stored(:local, "desk") == saved
+  tab.click("Proposal")
+  expect net(tab) == "Net gain of $160,684" and tab.stored(:local, "desk") == saved
   restore(tab, backup)
-  expect verdict(tab) == ["This fare loses money", "Net loss of $30,204"]
+  expect verdict(tab) == ["Needs a reason", "This fare loses money"]
+  expect net(tab) == "Net loss of $30,204"
   expect tab.is_checked("Must stay a Saturday night")
   expect tab.attribute("Leave on Monday", "aria-pressed") == "false"
   tab.click("Existing fares")
@@ -327,7 +324,7 @@ test "a restore leaves the form and its reason as they were typed" {
   expect tab.value("Name") == "Kept out of backups"
   tab.click("Open the approval record")
   expect tab.has_text(css(".record hgroup"), "Zürich ⇄ Málaga")
-  expect tab.value(css(".sheet-foot .grow input")) == "Half a thought"
+  expect tab.value(reason_field()) == "Half a thought"
 }
 
 test "the buttons, the question and the refusal fit from 360 pixels up" {

@@ -1,4 +1,5 @@
 import test_tabs { BrowserTab, css, open_tab }
+import ./helpers { asks_for_a_reason, clear, notes, verdict }
 
 with test_tabs
 
@@ -73,19 +74,10 @@ fn said_of(tab: BrowserTab, code: Str) -> List<Text> {
   [tab.texts(css(".rival .badge"))[at], tab.texts(css(".finding"))[at]]
 }
 
-fn verdict(tab: BrowserTab) -> List<Text> {
-  tab.texts(css(".verdict .stamp")) + tab.texts(css(".verdict h2")) + tab.texts(css(".notes li"))
-}
-
-const clear: List<Text> = ["Clear", "Only vacationers in the sample would buy this fare"]
-
 test "a looser fare at the same price makes the existing one pointless" {
   tab = open_looser_stay()
-  expect verdict(tab) == [
-    "Needs a reason",
-    "This fare makes another pointless",
-    "At the same price, it makes STAY pointless this season.",
-  ]
+  expect verdict(tab) == ["Needs a reason", "This fare makes another pointless"]
+  expect notes(tab) == ["At the same price, it makes STAY pointless this season."]
   expect said_of(tab, "STAY") == [
     "Made pointless",
     "Both cost $329 on 1,764 pairs of dates, and SUNNY covers STAY this season: it allows every trip that STAY does, and its refund terms are no worse.",
@@ -113,7 +105,7 @@ test "its record names the fare that's made pointless, and takes a reason" {
   expect not tab.screen().lower_ascii().contains("better in every way")
   tab.type("Approved by", "Ada")
   tab.click("Approve and put on sale")
-  expect tab.texts(css(".refusal")) == ["Say why it should be approved in spite of the findings."]
+  expect tab.texts(css(".refusal")) == [asks_for_a_reason]
   tab.type("Reason for approving it anyway", "Replaces STAY")
   tab.click("Approve and put on sale")
   expect tab.texts(css(".stamp")) == ["Approved"]
@@ -123,7 +115,7 @@ test "a fare at the same price keeps its use if it sells a longer stay" {
   tab = open_looser_stay()
   tab.type("Max. nights", "29")
   expect said_of(tab, "STAY") == ["Same price", "Both cost $329 on 1,702 pairs of dates."]
-  expect verdict(tab) == clear
+  expect verdict(tab) == clear and notes(tab) == []
 }
 
 test "a fare at the same price keeps its use if it refunds more" {
@@ -135,7 +127,7 @@ test "a fare at the same price keeps its use if it refunds more" {
   tab.click("Save fare")
   tab.click("Proposal")
   expect said_of(tab, "STAY") == ["Same price", "Both cost $329 on 1,764 pairs of dates."]
-  expect verdict(tab) == clear
+  expect verdict(tab) == clear and notes(tab) == []
 }
 
 test "when each fare covers the other, the new one is the pointless one" {
@@ -145,9 +137,8 @@ test "when each fare covers the other, the new one is the pointless one" {
     "Makes the new fare pointless",
     "Both cost $329 on 1,764 pairs of dates, and STAY covers SUNNY this season: it allows every trip that SUNNY does, and its refund terms are no worse.",
   ]
-  expect verdict(tab) == [
-    "Needs a reason",
-    "Existing fares make this one pointless",
+  expect verdict(tab) == ["Needs a reason", "Existing fares make this one pointless"]
+  expect notes(tab) == [
     "Every trip that it allows can already be had for no more, with refund terms that are no worse.",
   ]
   expect not tab.texts(css(".rival .badge")).has("Made pointless")
@@ -158,11 +149,8 @@ test "better refund terms alone make a fare at the same price pointless" {
   tab.type("Min. nights", "7")
   tab.type("Refund terms", "in_full")
   expect said_of(tab, "STAY")[0] == "Made pointless"
-  expect verdict(tab) == [
-    "Needs a reason",
-    "No sample vacationer would buy this fare",
-    "At the same price, it makes STAY pointless this season.",
-  ]
+  expect verdict(tab) == ["Needs a reason", "No sample vacationer would buy this fare"]
+  expect notes(tab) == ["At the same price, it makes STAY pointless this season."]
 }
 
 test "a pair of one-way tickets can be made pointless at its own price" {
@@ -183,7 +171,7 @@ test "a cent less is better in every way" {
     "Made pointless",
     "SUNNY is $0.01 less on 1,764 pairs of dates, and better in every way this season: it allows every trip that STAY does, and its refund terms are no worse.",
   ]
-  expect verdict(tab)[2..] == ["For trips in its season, it's better in every way than STAY."]
+  expect notes(tab) == ["For trips in its season, it's better in every way than STAY."]
 }
 
 test "a dearer fare and an equal one are named apart" {
@@ -191,7 +179,7 @@ test "a dearer fare and an equal one are named apart" {
   tab.type("Days ahead", "14")
   tab.type("Max. nights", "")
   tab.click("Must stay a Saturday night")
-  expect verdict(tab)[2..] == [
+  expect notes(tab) == [
     "For trips in its season, it's better in every way than MAIN. At the same price, it makes STAY pointless this season.",
   ]
 }
@@ -233,7 +221,7 @@ test "a fee that takes its whole price doesn't save an existing fare from being 
   tab.type("Fee, $", "329")
   tab.click("Save fare")
   tab.click("Proposal")
-  expect verdict(tab)[..2] == ["Needs a reason", "This fare makes another pointless"]
+  expect verdict(tab) == ["Needs a reason", "This fare makes another pointless"]
 }
 
 test "a cheaper fare that gives nothing back doesn't hide that the executive would switch" {

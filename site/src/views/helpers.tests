@@ -1,4 +1,5 @@
-// Shared by the tests of the screens that show travelers, money and records.
+// Shared by the page's tests, whose figures were worked out apart from this program. The simulated
+// clock starts on Monday, March 1, 2027, so the sample proposal's season is June 1 to August 31.
 import test_tabs { BrowserTab, css, open_tab, wait }
 
 // The sample's fares and a record, as they were saved by the last build that saved no travelers.
@@ -22,6 +23,28 @@ pub fn fence(tab: BrowserTab) {
   tab.click("Must stay a Saturday night")
   tab.click("Leave on Monday")
 }
+
+// Opens the page on the sample proposal, fenced, which leaves it no finding.
+pub fn open_fenced() -> BrowserTab {
+  tab = open_tab("/")
+  fence(tab)
+  tab
+}
+
+// The stamp and the headline. It goes to the Proposal screen, if another is showing.
+pub fn verdict(tab: BrowserTab) -> List<Text> {
+  if tab.count(css(".proposal")) == 0 { tab.click("Proposal") }
+  tab.texts(css(".verdict .stamp")) + tab.texts(css(".verdict h2"))
+}
+
+pub const clear: List<Text> = ["Clear", "Only vacationers in the sample would buy this fare"]
+
+pub fn notes(tab: BrowserTab) -> List<Text> { tab.texts(css(".notes li")) }
+
+pub fn net(tab: BrowserTab) -> Text { tab.texts(css(".money .net")).join("") }
+
+// The vacation trips that the proposal takes, and then the business trips.
+pub fn trips_taken(tab: BrowserTab) -> List<Text> { tab.texts(css(".gauge strong")) }
 
 pub fn type_season(tab: BrowserTab, first: Str, last: Str) {
   tab.type("Season starts", first)
@@ -60,12 +83,27 @@ pub fn fill_in_crew(tab: BrowserTab, name: Str = "Crew") {
   tab.type("Passengers a trip", "3")
 }
 
-pub fn approve(tab: BrowserTab, reason: Str) {
+// Opens the proposal's record, and types the signer's name.
+pub fn start_signing(tab: BrowserTab, by: Str = "Ada") {
   tab.click("Open the approval record")
-  tab.type("Approved by", "Ada")
+  tab.type("Approved by", by)
+}
+
+pub fn approve(tab: BrowserTab, reason: Str, by: Str = "Ada") {
+  start_signing(tab, by: by)
   tab.type("Reason for approving it anyway", reason)
   tab.click("Approve and put on sale")
 }
+
+pub fn approve_with_no_reason(tab: BrowserTab) {
+  start_signing(tab)
+  tab.click("Approve and put on sale")
+}
+
+pub const asks_for_a_reason = "Say why it should be approved in spite of the findings."
+
+// The field is labeled as a note when the fare is clear.
+pub fn reason_field() -> Text { css(".sheet-foot .grow input") }
 
 pub fn edit_fare(tab: BrowserTab, code: Str, field: Str, typed: Str) {
   tab.click("Edit {code}")

@@ -6,7 +6,7 @@ import ../rules/fares { Usd }
 import ../rules/helpers { march, named, one_way, span }
 import ../rules/roster { Roster, first_roster }
 import ../rules/travelers { Traveler }
-import ./helpers as page_steps { wait_until_march_31 }
+import ./helpers as page_steps { reason_field, start_signing, trips_taken, wait_until_march_31 }
 
 with test_tabs
 
@@ -153,9 +153,6 @@ test "opening a tab warns of nothing, even if nothing can be saved" {
   expect tab.count(css(".alert")) == 1 and tab.is_visible("Dismiss")
 }
 
-// The field is labeled as a note when the fare is clear.
-fn reason_field() -> Text { css(".sheet-foot .grow input") }
-
 fn type_reason(tab: BrowserTab, reason: Str) {
   tab.click("Open the approval record")
   tab.type(reason_field(), reason)
@@ -216,8 +213,7 @@ fn sign_with_own_reason(tab: BrowserTab, code: Str) {
   own = own_reason(tab)
   if own.is_empty() { return }
   tab.type("Code", code)
-  tab.click("Open the approval record")
-  tab.type("Approved by", "Ada")
+  start_signing(tab)
   tab.click("Approve and put on sale")
   expect tab.texts(css(".signature")) == ["Approved by Ada on Mar 1, 2027. “{own}”"]
   tab.click("Close")
@@ -319,6 +315,6 @@ test "20 travelers who take every trip of a crowded year are tried in full" {
   tab.type("Price, $", "9")
 
   // Each has 10,881 trips, and would have paid $400.02.
-  expect tab.texts(css(".gauge strong")) == ["108810", "108810"]
+  expect trips_taken(tab) == ["108810", "108810"]
   expect tab.texts(css(".money .net")) == ["Net loss of $85,008,678,627.60"]
 }

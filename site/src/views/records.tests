@@ -5,8 +5,8 @@ import ../rules/fares { Fare, Stay }
 import ../rules/helpers { march, round_trip, span }
 import ../samples
 import ./helpers as steps {
-  approve, edit_fare, edit_traveler, fill_in_crew, older_record, open_older_desk, record_of,
-  remove_travelers,
+  approve, approve_with_no_reason, edit_fare, edit_traveler, fill_in_crew, older_record,
+  open_fenced, open_older_desk, record_of, remove_travelers,
 }
 
 with test_tabs
@@ -182,10 +182,7 @@ fn make(tab: BrowserTab, change: Later) {
       tab.click("Proposal")
       tab.type("Code", "NEXT")
       tab.type("Price, $", "250")
-      tab.click("Open the approval record")
-      tab.type("Approved by", "Bo")
-      tab.type("Reason for approving it anyway", "Another")
-      tab.click("Approve and put on sale")
+      approve(tab, "Another", by: "Bo")
       tab.click("Close")
     }
     :withdraw_the_fare => tab.click("Withdraw SUNNY")
@@ -249,13 +246,9 @@ fn switch_saturday_night(tab: BrowserTab) {
 }
 
 test "both lists show whether a fare still has the terms that were signed" {
-  tab = open_tab("/")
-  tab.click("Must stay a Saturday night")
-  tab.click("Leave on Monday")
+  tab = open_fenced()
   expect tab.texts(css(".stamp")) == ["Clear"]
-  tab.click("Open the approval record")
-  tab.type("Approved by", "Ada")
-  tab.click("Approve and put on sale")
+  approve_with_no_reason(tab)
   tab.click("Close")
   expect marks(tab) == ["Approved", "Unchanged"]
   edit_fare(tab, "SUNNY", "Name", "Renamed")

@@ -1,11 +1,11 @@
 import test_tabs { BrowserTab, css, open_tab }
+import ./helpers { approve, asks_for_a_reason, clear, verdict }
 
 with test_tabs
 
 const finding = "This fare is open to short weekday trips"
 const day_trip = "Thu Jun 3 to Thu Jun 3 Day trip, booked May 20 (14 days ahead) SUNNY $289"
 const needs_a_reason: List<Text> = ["Needs a reason", finding]
-const clear: List<Text> = ["Clear", "Only vacationers in the sample would buy this fare"]
 
 // The sample proposal, leaving Thursday to Sunday, with no advance purchase or stay rules.
 fn open_late_week_fare() -> BrowserTab {
@@ -15,19 +15,8 @@ fn open_late_week_fare() -> BrowserTab {
   tab
 }
 
-fn verdict(tab: BrowserTab) -> List<Text> {
-  tab.texts(css(".verdict .stamp")) + tab.texts(css(".verdict h2"))
-}
-
 fn examples(tab: BrowserTab, within: Str = ".verdict") -> List<Text> {
   tab.texts(css("{within} .short-trip .ticket"))
-}
-
-fn sign(tab: BrowserTab, reason: Str) {
-  tab.click("Open the approval record")
-  tab.type("Approved by", "Ada")
-  tab.type("Reason for approving it anyway", reason)
-  tab.click("Approve and put on sale")
 }
 
 test "a fare that anyone can buy for a Thursday meeting takes a reason" {
@@ -36,10 +25,10 @@ test "a fare that anyone can buy for a Thursday meeting takes a reason" {
   expect tab.texts(css(".gauge.business p")) == ["0 of 242 sample business trips would use it"]
   expect tab.count(css(".advice")) == 0
   expect examples(tab) == ["{day_trip} HALF + HALF $530"]
-  sign(tab, " ")
+  approve(tab, " ")
   expect tab.texts(css(".record .headline")) == ["{finding}."]
   expect examples(tab, within: ".summary") == ["{day_trip} HALF + HALF $530"]
-  expect tab.texts(css(".refusal")) == ["Say why it should be approved in spite of the findings."]
+  expect tab.texts(css(".refusal")) == [asks_for_a_reason]
 }
 
 test "two nights, or 15 days' notice, keep such trips out" {
@@ -93,7 +82,7 @@ test "the sample shows the finding under another headline, and its signed record
   tab = open_tab("/")
   expect verdict(tab) == ["Needs a reason", "Business travelers would buy this fare"]
   expect tab.texts(css(".verdict .short-trip")) == shown
-  sign(tab, "Matches a rival")
+  approve(tab, "Matches a rival")
   expect tab.texts(css(".summary .short-trip")) == shown
   tab.reload()
   tab.click("Records")

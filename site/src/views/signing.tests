@@ -1,13 +1,9 @@
 import test_tabs { BrowserTab, css, open_tab, role, wait }
+import ./helpers {
+  approve, approve_with_no_reason, asks_for_a_reason, open_fenced, reason_field, start_signing,
+}
 
 with test_tabs
-
-fn sign(tab: BrowserTab) {
-  tab.click("Open the approval record")
-  tab.type("Approved by", "Ada")
-  tab.type("Reason for approving it anyway", "Matches a rival")
-  tab.click("Approve and put on sale")
-}
 
 test "the record lists the undercut fares, the contradictions and who could switch" {
   tab = open_tab("/")
@@ -49,23 +45,22 @@ test "signing asks for a name and a reason, and keeps them through a visit to th
   tab.press("escape")
   tab.click("Open the approval record")
   tab.click("Approve and put on sale")
-  expect tab.texts(css(".refusal")) == ["Say why it should be approved in spite of the findings."]
+  expect tab.texts(css(".refusal")) == [asks_for_a_reason]
 }
 
 test "a code that's on sale, in any case of letters, is refused" {
   tab = open_tab("/")
   tab.type("Code", "flex")
-  sign(tab)
+  approve(tab, "Matches a rival")
   expect tab.texts(css(".refusal"))
     == ["A fare with the code FLEX is already on sale. Choose another code."]
 }
 
 test "two tabs can't both approve one proposal" {
   (first, second) = (open_tab("/"), open_tab("/"))
-  second.click("Open the approval record")
-  second.type("Approved by", "Bo")
+  start_signing(second, by: "Bo")
   second.type("Reason for approving it anyway", "Me too")
-  sign(first)
+  approve(first, "Matches a rival")
   expect first.texts(css(".stamp")) == ["Approved"]
   expect second.texts(css(".record .headline")) == ["Existing fares make this one pointless."]
   second.click("Approve and put on sale")
@@ -81,41 +76,25 @@ test "the record gives the existing fares' terms, so that its examples can be ch
     == "BIZ $640 Round trip · Mar 1, 2027 – Feb 29, 2028 · Book 3 days ahead · Refundable less $100"
 }
 
-// The sample proposal, with the two changes that leave it no finding.
-fn open_clear_fare() -> BrowserTab {
-  tab = open_tab("/")
-  tab.click("Must stay a Saturday night")
-  tab.click("Leave on Monday")
-  tab
-}
-
-fn sign_with_no_reason(tab: BrowserTab) {
-  tab.click("Open the approval record")
-  tab.type("Approved by", "Ada")
-  tab.click("Approve and put on sale")
-}
-
-const asks_for_a_reason = "Say why it should be approved in spite of the findings."
-
 test "a clear fare is approved with no reason, once it has a code" {
-  tab = open_clear_fare()
+  tab = open_fenced()
   tab.type("Code", " ")
-  sign_with_no_reason(tab)
+  approve_with_no_reason(tab)
   expect tab.texts(css(".refusal")) == ["Give the fare a code in its form."]
   tab.click("Back to the form")
   tab.type("Code", "new")
-  sign_with_no_reason(tab)
+  approve_with_no_reason(tab)
   expect tab.texts(css(".signature")) == ["Approved by Ada on Mar 1, 2027."]
 }
 
 test "the record lists each term that the others contradict, and they take a reason" {
-  tab = open_clear_fare()
+  tab = open_fenced()
   tab.click("Add blackout dates")
   tab.type("Blackout 1 starts", "2027-05-30")
   tab.type("Blackout 1 ends", "2027-05-31")
   tab.type("Refund terms", "less_fee")
   tab.type("Fee, $", "289")
-  sign_with_no_reason(tab)
+  approve_with_no_reason(tab)
   expect tab.texts(css(".record .headline")) == ["Some of this fare's terms contradict the rest."]
   expect tab.texts(css(".summary li"))[1..] == [
     "It has 2 terms that the others contradict.",
@@ -131,9 +110,8 @@ test "the record lists each term that the others contradict, and they take a rea
 }
 
 test "a clear fare takes a reason once another tab files one that makes it pointless" {
-  (first, second) = (open_clear_fare(), open_tab("/"))
-  first.click("Open the approval record")
-  first.type("Approved by", "Ada")
+  (first, second) = (open_fenced(), open_tab("/"))
+  start_signing(first)
   second.click("Existing fares")
   second.click("Edit FLEX")
   second.type("Price, $", "289")
@@ -147,8 +125,7 @@ test "a record that's left open can't be signed after the fare's last booking da
   tab = open_tab("/")
   tab.type("Season starts", "2027-03-08")
   tab.type("Season ends", "2027-03-10")
-  tab.click("Open the approval record")
-  tab.type("Approved by", "Ada")
+  start_signing(tab)
   tab.type("Reason for approving it anyway", "Just in time")
   wait(16h)
   expect tab.is_disabled("Approve and put on sale")
@@ -159,8 +136,7 @@ const holidays = " but NOT on holidays"
 
 test "a reason that's too long stays whole in its field, and isn't signed until it's shortened" {
   tab = open_tab("/")
-  tab.click("Open the approval record")
-  tab.type("Approved by", "Pat")
+  start_signing(tab, by: "Pat")
   tab.paste("Reason for approving it anyway", "x".repeat(495) + holidays)
   expect tab.value("Reason for approving it anyway").size == 515
   tab.click("Approve and put on sale")
@@ -174,9 +150,8 @@ test "a reason that's too long stays whole in its field, and isn't signed until 
 }
 
 test "a note or a name that's too long is refused too, and a name at the limit is recorded whole" {
-  tab = open_clear_fare()
-  tab.click("Open the approval record")
-  tab.type("Approved by", "Pat")
+  tab = open_fenced()
+  start_signing(tab, by: "Pat")
   tab.paste("Note (optional)", "x".repeat(501))
   tab.click("Approve and put on sale")
   expect tab.texts(css(".refusal"))
@@ -197,10 +172,9 @@ test "each field of a signature is recorded whole up to its limit, and refused w
   (field, limit) =
     each(("Approved by", 60), ("Reason for approving it anyway", 500), ("Note (optional)", 500))
   letter = each("x", "é", "東", "🌴")
-  tab = if field == "Note (optional)" { open_clear_fare() } else { open_tab("/") }
-  tab.click("Open the approval record")
-  tab.type("Approved by", "Pat")
-  tab.type(css(".sheet-foot .grow input"), "Launch")
+  tab = if field == "Note (optional)" { open_fenced() } else { open_tab("/") }
+  start_signing(tab, by: "Pat")
+  tab.type(reason_field(), "Launch")
   for length in [limit * 100, limit + 1, limit] {
     given = letter.repeat(length - 1) + "!"
     tab.type(field, "")

@@ -1,15 +1,12 @@
 import test_tabs { BrowserTab, css, open_tab }
-import ./helpers { edit_traveler, fence, fill_in_crew, open_older_desk, remove_travelers }
+import ./helpers {
+  approve_with_no_reason, asks_for_a_reason, clear, edit_traveler, fence, fill_in_crew, open_fenced,
+  open_older_desk, remove_travelers, start_signing, trips_taken, verdict,
+}
 
 with test_tabs
 
 const loses: List<Text> = ["Needs a reason", "This fare loses money"]
-const clear: List<Text> = ["Clear", "Only vacationers in the sample would buy this fare"]
-
-fn verdict(tab: BrowserTab) -> List<Text> {
-  tab.click("Proposal")
-  tab.texts(css(".verdict .stamp")) + tab.texts(css(".verdict h2"))
-}
 
 fn figures(tab: BrowserTab) -> List<Text> { tab.texts(css(".money :is(p, li)")) }
 
@@ -35,8 +32,7 @@ test "the sample loses money, and each traveler and suggestion has a net" {
 }
 
 test "a fenced fare gains money, up to the vacationers' limit" {
-  tab = open_tab("/")
-  fence(tab)
+  tab = open_fenced()
   expect verdict(tab) == clear
   expect figures(tab) == [
     "Net gain of $63,300",
@@ -44,7 +40,7 @@ test "a fenced fare gains money, up to the vacationers' limit" {
     "296 passengers trade down, at a loss of $11,840.",
   ]
   tab.type("Price, $", "350")
-  expect tab.texts(css(".gauge strong")) == ["65", "0"] and figures(tab)[0] == "Net gain of $91,000"
+  expect trips_taken(tab) == ["65", "0"] and figures(tab)[0] == "Net gain of $91,000"
   tab.type("Price, $", "350.01")
   expect verdict(tab) == ["Needs a reason", "No sample vacationer would buy this fare"]
   expect figures(tab)[0] == "Net $0"
@@ -59,19 +55,16 @@ test "a blocked fare shows no money, nor does its record" {
 }
 
 fn expect_to_need_a_reason(tab: BrowserTab) {
-  tab.click("Open the approval record")
-  tab.type("Approved by", "Ada")
-  tab.click("Approve and put on sale")
-  expect tab.texts(css(".refusal")) == ["Say why it should be approved in spite of the findings."]
+  approve_with_no_reason(tab)
+  expect tab.texts(css(".refusal")) == [asks_for_a_reason]
   tab.click("Back to the form")
 }
 
 test "a couple who would have flown anyway turn the gain into a loss" {
-  tab = open_tab("/")
-  fence(tab)
+  tab = open_fenced()
   edit_traveler(tab, "Weekend couple", "Limit each, $", "455")
   expect verdict(tab) == loses and figures(tab)[0] == "Net loss of $30,204"
-  expect tab.texts(css(".gauge strong")) == ["139", "0"]
+  expect trips_taken(tab) == ["139", "0"]
   expect_to_need_a_reason(tab)
   edit_traveler(tab, "Weekend couple", "Limit each, $", "454.99")
   expect verdict(tab) == clear and figures(tab)[0] == "Net gain of $57,156"
@@ -85,8 +78,7 @@ test "a couple who would have flown anyway turn the gain into a loss" {
 }
 
 test "a fare that breaks even is clear, and a cent less takes a reason" {
-  tab = open_tab("/")
-  fence(tab)
+  tab = open_fenced()
   tab.type("Price, $", "265")
   remove_travelers(tab, ["Weekend couple", "Student", "Family", "Retirees"])
   tab.click("Add a traveler")
@@ -108,8 +100,7 @@ test "a fare that breaks even is clear, and a cent less takes a reason" {
 }
 
 test "a business traveler counts whatever their passengers, unless a limit or a refund stops them" {
-  tab = open_tab("/")
-  fence(tab)
+  tab = open_fenced()
   fill_in_crew(tab)
   tab.click("Save traveler")
   for (passengers, net) in [("3", "Net gain of $44,502"), ("0", "Net gain of $63,300")] {
@@ -155,12 +146,10 @@ test "fares that were saved earlier keep their verdicts, with no figures until t
 }
 
 test "a clear fare takes a reason once another tab's traveler makes it lose money" {
-  (first, second) = (open_tab("/"), open_tab("/"))
-  fence(first)
-  first.click("Open the approval record")
-  first.type("Approved by", "Ada")
+  (first, second) = (open_fenced(), open_tab("/"))
+  start_signing(first)
   edit_traveler(second, "Weekend couple", "Limit each, $", "")
   first.click("Approve and put on sale")
-  expect first.texts(css(".refusal")) == ["Say why it should be approved in spite of the findings."]
+  expect first.texts(css(".refusal")) == [asks_for_a_reason]
   expect first.texts(css(".record .headline")) == ["This fare loses money."]
 }

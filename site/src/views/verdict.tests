@@ -1,20 +1,13 @@
 // The sample's fares end on February 29, 2028, apart from HOP, which ends sooner.
 import test_tabs { BrowserTab, css, open_tab }
-import ./helpers { edit_season, edit_traveler, fence, type_season }
+import ./helpers {
+  approve_with_no_reason, asks_for_a_reason, clear, edit_season, edit_traveler, net, notes,
+  open_fenced, type_season, verdict,
+}
 
 with test_tabs
 
-const clear: List<Text> = ["Clear", "Only vacationers in the sample would buy this fare"]
 const unspanned: List<Text> = ["Needs a reason", "Existing fares don't span this season"]
-
-fn verdict(tab: BrowserTab) -> List<Text> {
-  tab.click("Proposal")
-  tab.texts(css(".verdict .stamp")) + tab.texts(css(".verdict h2"))
-}
-
-fn net(tab: BrowserTab) -> Text { tab.texts(css(".money .net")).join("") }
-
-fn notes(tab: BrowserTab) -> List<Text> { tab.texts(css(".notes li")) }
 
 fn warning(days: Int) -> Text {
   "From today on, {days} days of this season are in no existing fare's season. "
@@ -22,8 +15,7 @@ fn warning(days: Int) -> Text {
 }
 
 fn open_late() -> BrowserTab {
-  tab = open_tab("/")
-  fence(tab)
+  tab = open_fenced()
   type_season(tab, "2028-02-01", "2028-04-30")
   tab
 }
@@ -33,10 +25,8 @@ test "a fare that only gains because the existing fares run out takes a reason" 
   edit_traveler(tab, "Weekend couple", "Limit each, $", "455")
   expect verdict(tab) == unspanned
   expect notes(tab) == [warning(61)] and net(tab) == "Net gain of $108,712"
-  tab.click("Open the approval record")
-  tab.type("Approved by", "Ada")
-  tab.click("Approve and put on sale")
-  expect tab.texts(css(".refusal")) == ["Say why it should be approved in spite of the findings."]
+  approve_with_no_reason(tab)
+  expect tab.texts(css(".refusal")) == [asks_for_a_reason]
   tab.click("Back to the form")
   for code in ["FLEX", "BIZ", "MAIN", "STAY", "HALF"] {
     edit_season(tab, code, "2027-06-01", "2028-04-30")
