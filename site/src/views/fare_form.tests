@@ -1,6 +1,60 @@
 import test_tabs { BrowserTab, css, open_tab, wait }
+import ./helpers { trips_taken }
 
 with test_tabs
+
+test "each field of the form reaches the fare, and a suggestion loses none of them" {
+  tab = open_tab("/")
+  tab.type("Price, $", "$1,180.50")
+  tab.type("Season starts", "2027-06-07")
+  tab.type("Season ends", "2027-08-20")
+  tab.click("Leave on Sunday")
+  tab.click("Return on Monday")
+  tab.click("Add blackout dates")
+  tab.type("Blackout 1 starts", "2027-07-02")
+  tab.type("Blackout 1 ends", "2027-07-05")
+  tab.type("Days ahead", "5")
+  tab.type("Min. nights", "3")
+  tab.type("Max. nights", "17")
+  tab.type("Refund terms", "less_fee")
+  tab.type("Fee, $", "40.25")
+  opening = "Round trip · Jun 7 – Aug 20, 2027 · Out Mon–Sat; home Tue–Sun · Book 5 days ahead"
+  ending = "No flights Jul 2 – Jul 5, 2027 · Refundable less $40.25"
+  tab.click("Open the approval record")
+  expect tab.texts(css(".record h2")) == ["SUNNY · Beach Escape · $1,180.50"]
+  expect tab.texts(css(".record .terms")) == ["{opening} · 3 to 17 nights · {ending}"]
+  tab.click("Back to the form")
+  tab.type("Price, $", "280.05")
+  tab.click(css(".advice b", text: "Require a Saturday night"))
+  tab.click("Open the approval record")
+  expect tab.texts(css(".record h2")) == ["SUNNY · Beach Escape · $280.05"]
+  expect tab.texts(css(".record .terms"))
+    == ["{opening} · 3 to 17 nights over a Saturday night · {ending}"]
+}
+
+test "a mistake in the form hides the results until it's mended" {
+  tab = open_tab("/")
+  tab.type("Max. nights", "3o")
+  tab.type("Refund terms", "less_fee")
+  expect tab.count(css(".verdict")) == 0
+  expect tab.texts(css(".mistake")) == [
+    "The maximum stay has to be a whole number of nights, up to 365.",
+    "Enter a refund fee from $0.01 to $99,999.",
+  ]
+  tab.type("Max. nights", "30")
+  tab.type("Refund terms", "nonrefundable")
+  expect trips_taken(tab) == ["152", "98"]
+}
+
+test "blackouts count, and the right one is removed" {
+  tab = open_tab("/")
+  tab.click("Add blackout dates")
+  tab.click("Add blackout dates")
+  tab.type("Blackout 2 starts", "2027-07-02")
+  tab.type("Blackout 2 ends", "2027-07-05")
+  tab.click("Remove blackout 1")
+  expect tab.value("Blackout 1 starts") == "2027-07-02" and trips_taken(tab) == ["139", "89"]
+}
 
 fn add_blackouts(tab: BrowserTab, spans: [(Str, Str)]) {
   for at, (first, last) in spans {

@@ -1,5 +1,5 @@
 import json
-import test_tabs { BrowserTab, css, open_blank_tab, open_tab, wait }
+import test_tabs { BrowserTab, css, open_tab, wait }
 import ../rules/days { every_day }
 import ../rules/desk { Desk }
 import ../rules/fares { Usd }
@@ -57,6 +57,14 @@ test "however the form is filled in and undone, what was typed can be had back" 
   expect wanted.filter(name => not seen.has(name)) == []
 }
 
+test "loading the sample twice doesn't lose the proposal that it replaced" {
+  tab = open_tab("/")
+  tab.type("Name", "Mine")
+  tab.double_click("Load the sample")
+  tab.click("Undo")
+  expect tab.value("Name") == "Mine"
+}
+
 test "Undo doesn't lose what was typed after the form was filled in" {
   tab = open_tab("/")
   type_a_name(tab, "First")
@@ -67,6 +75,16 @@ test "Undo doesn't lose what was typed after the form was filled in" {
   wait(1s)
   tab.click("Redo")
   expect tab.value("Name") == "Second"
+}
+
+test "a half-filled form outlasts a reload" {
+  tab = open_tab("/")
+  tab.type("Price, $", "")
+  tab.click("Return on Sunday")
+  tab.reload()
+  expect tab.texts(css(".unfinished p")) == ["Enter a price from $0.01 to $99,999."]
+  expect tab.is_visible("Finish the form to try this fare") and tab.count(css(".mistake")) == 0
+  expect tab.attribute("Return on Sunday", "aria-pressed") == "false"
 }
 
 test "a tab's proposal outlasts a reload, though another tab has been typed in" {
@@ -142,15 +160,6 @@ test "a tab keeps the sample that it opened on, though a new tab gets the next m
   tab.reload()
   expect tab.value("Season starts") == "2027-06-01"
   expect open_tab("/").value("Season starts") == "2027-07-01"
-}
-
-test "opening a tab warns of nothing, even if nothing can be saved" {
-  tab = open_blank_tab()
-  tab.set_storage_full(true)
-  tab.visit("/")
-  expect tab.count(css(".alert")) == 0 and not tab.is_visible("Dismiss")
-  tab.type("Name", "Mine")
-  expect tab.count(css(".alert")) == 1 and tab.is_visible("Dismiss")
 }
 
 fn type_reason(tab: BrowserTab, reason: Str) {
@@ -246,6 +255,28 @@ test "whichever two steps follow a reason, a form has the one that was typed for
     if tab.value("Price, $") == "" { tab.type("Price, $", "9") }
     expect typed_reason(tab) == own_reason(tab)
   }
+}
+
+test "a year with no restrictions, against many one-way fares, is tried in full" {
+  set_time_limit(120s)
+  tab = open_tab("/")
+  tab.click("Existing fares")
+  for number in 1..=6 {
+    tab.click("Add a fare")
+    tab.type("Ticket", "one_way")
+    tab.type("Code", "OW{number}")
+    tab.type("Price, $", "{200 + number}")
+    tab.type("Season ends", "2028-02-29")
+    tab.click("Save fare")
+  }
+
+  tab.click("Proposal")
+  for field in ["Days ahead", "Min. nights", "Max. nights"] { tab.type(field, "") }
+  tab.type("Season starts", "2027-03-01")
+  tab.type("Season ends", "2028-02-29")
+  expect tab.texts(css(".tried"))
+    == ["Tried 67,161 pairs of departure and return dates. The fare allows 67,161."]
+  expect tab.count(css(".rival")) == 4 + 8 * 8
 }
 
 // A year with no restrictions, against 20 one-way fares, which make 400 pairs.

@@ -8,8 +8,71 @@ import ../rules/fares { Stay }
 import ../rules/helpers { march, span }
 import ../rules/review as reviewing
 import ../samples
+import ./helpers as steps { approve_with_no_reason, asks_for_a_reason, open_fenced }
 
 with test_tabs
+
+test "the record lists the undercut fares, the contradictions and who could switch" {
+  tab = open_tab("/")
+  tab.click("Open the approval record")
+  expect tab.texts(css(".record .terms"))
+    == ["Round trip · Jun 1 – Aug 31, 2027 · Book 7 days ahead · 2 to 30 nights · Nonrefundable"]
+  expect tab.texts(css(".summary li")) == [
+    "It would take 152 of the 161 sample vacation trips.",
+    "It would take 98 of the 242 sample business trips.",
+    "This fare loses money: it gives up more on those who trade down than new passengers bring.",
+    "For trips in its season, it's better in every way than STAY.",
+    "312 new passengers bring a gain of $90,168.",
+    "786 passengers trade down, at a loss of $105,655.",
+    "Net loss of $15,487.",
+  ]
+  expect tab.texts(css(".undercut code"))
+    == ["STAY", "HALF + HOP", "HOP + HALF", "MAIN", "HALF + HALF", "BIZ", "FLEX"]
+  expect tab.texts(css(".as-cheap code")) == ["HOP + HOP"]
+  expect tab.count(css(".undercut .ticket")) == 7
+  expect tab.texts(css(".record .business > p"))[0] == "Sales rep · 38 of 77 business trips"
+  expect tab.texts(css(".contradictions p")) == ["None were found."]
+}
+
+test "the record gives the existing fares' terms, so that its examples can be checked" {
+  tab = open_tab("/")
+  tab.click("Open the approval record")
+  listed = tab.texts(css(".compared-with p"))
+  expect listed.size == 6
+  expect listed[1]
+    == "BIZ $640 Round trip · Mar 1, 2027 – Feb 29, 2028 · Book 3 days ahead · Refundable less $100"
+}
+
+test "the record lists each term that the others contradict, and they take a reason" {
+  tab = open_fenced()
+  tab.click("Add blackout dates")
+  tab.type("Blackout 1 starts", "2027-05-30")
+  tab.type("Blackout 1 ends", "2027-05-31")
+  tab.type("Refund terms", "less_fee")
+  tab.type("Fee, $", "289")
+  approve_with_no_reason(tab)
+  expect tab.texts(css(".record .headline")) == ["Some of this fare's terms contradict the rest."]
+  expect tab.texts(css(".summary li"))[1..] == [
+    "It has 2 terms that the others contradict.",
+    "260 new passengers bring a gain of $75,140.",
+    "296 passengers trade down, at a loss of $11,840.",
+    "Net gain of $63,300.",
+  ]
+  expect tab.texts(css(".contradictions li")) == [
+    "The blackout of May 30 – May 31, 2027 is outside the season.",
+    "The fare is sold as refundable, but the fee takes the whole $289.",
+  ]
+  expect tab.texts(css(".refusal")) == [asks_for_a_reason]
+}
+
+test "a blocked fare's record says why, and can't be signed" {
+  tab = open_tab("/")
+  tab.type("Min. nights", "31")
+  tab.click("Open the approval record")
+  expect tab.texts(css(".contradictions li"))
+    == ["No trip in the season can both last at least 31 nights and last at most 30 nights."]
+  expect tab.is_disabled("Approve and put on sale") and tab.count(css(".record .ticket")) == 0
+}
 
 test "the sample's record has every traveler but the executive, each with an example" {
   tab = open_tab("/")

@@ -1,12 +1,83 @@
-// The sample's fares end on February 29, 2028, apart from HOP, which ends sooner.
-import test_tabs { BrowserTab, css, open_tab }
+import test_tabs { BrowserTab, css, open_tab, wait }
 import ./helpers {
   approve_with_no_reason, asks_for_a_reason, clear, edit_season, edit_traveler, net, notes,
-  open_fenced, type_season, verdict,
+  open_fenced, trips_taken, type_season, verdict,
 }
 
 with test_tabs
 
+test "the page opens on a fare that business travelers would buy" {
+  tab = open_tab("/")
+  expect verdict(tab) == ["Needs a reason", "Business travelers would buy this fare"]
+  expect tab.texts(css(".tried"))
+    == ["Tried 4,278 pairs of departure and return dates. The fare allows 2,204."]
+  expect tab.texts(css(".gauge p")) == [
+    "152 of 161 sample vacation trips would use it",
+    "98 of 242 sample business trips would use it",
+  ]
+  expect notes(tab) == [
+    "This fare loses money: it gives up more on those who trade down than new passengers bring.",
+    "For trips in its season, it's better in every way than STAY.",
+  ]
+}
+
+test "the gauges are as long as their shares" {
+  tab = open_tab("/")
+  expect (tab.attribute(css(".gauge.vacation .bar span"), "style") else "").contains("95%")
+  expect (tab.attribute(css(".gauge.business .bar span"), "style") else "").contains("41%")
+}
+
+test "following the advice gives what it promised, and clears the fare" {
+  tab = open_tab("/")
+  expect tab.texts(css(".advice small")) == [
+    "Leaves 139 vacation, 11 business",
+    "Leaves 139 vacation, 25 business",
+    "Leaves 152 vacation, 39 business",
+  ]
+  tab.click(css(".advice b", text: "Require a Saturday night"))
+  expect tab.is_checked("Must stay a Saturday night") and trips_taken(tab) == ["139", "11"]
+  tab.click(css(".advice b", text: "Close Monday departures"))
+  expect tab.attribute("Leave on Monday", "aria-pressed") == "false"
+  expect trips_taken(tab) == ["139", "0"] and verdict(tab) == clear
+  expect tab.count(css(".advice")) == 0
+}
+
+test "contradictory restrictions block the fare until one is dropped" {
+  tab = open_tab("/")
+  for day in ["Wednesday", "Thursday", "Friday", "Saturday", "Sunday"] {
+    tab.click("Leave on {day}")
+  }
+
+  tab.click("Must stay a Saturday night")
+  tab.type("Max. nights", "4")
+  expect verdict(tab) == ["Blocked", "No trip can use this fare"]
+  expect tab.texts(css(".deadlock p")) == [
+    "No trip in the season can at once leave Mon, Tue, last at most 4 nights and include a Saturday night.",
+  ]
+  tab.click("Allow all departure days")
+  expect tab.texts(css(".stamp")) == ["Needs a reason"]
+  expect notes(tab)[0]
+    == "Monday, Tuesday and Sunday departures are allowed, but the other restrictions rule them all out."
+}
+
+test "a fare that's dearer than one with no restrictions is pointless" {
+  tab = open_tab("/")
+  tab.type("Price, $", "530")
+  expect verdict(tab)[1] == "Existing fares make this one pointless"
+  tab.type("Refund terms", "in_full")
+  expect verdict(tab)[1] != "Existing fares make this one pointless"
+}
+
+test "a fare becomes blocked overnight when its last booking day passes" {
+  tab = open_tab("/")
+  tab.type("Season starts", "2027-03-08")
+  tab.type("Season ends", "2027-03-10")
+  expect tab.texts(css(".stamp")) == ["Needs a reason"]
+  wait(16h)
+  expect tab.texts(css(".stamp")) == ["Blocked"]
+}
+
+// The sample's fares end on February 29, 2028, apart from HOP, which ends sooner.
 const unspanned: List<Text> = ["Needs a reason", "Existing fares don't span this season"]
 
 fn warning(days: Int) -> Text {
