@@ -1,7 +1,10 @@
 import test_tabs { BrowserTab, css, open_blank_tab, open_tab, wait }
-import ./helpers {
+import ../rules/fares { Fare }
+import ../rules/helpers { march, span }
+import ../samples
+import ./helpers as steps {
   approve, edit_fare, edit_season, edit_traveler, fence, net, older_record, open_older_desk,
-  reason_field, record_of, remove_travelers, type_season, verdict,
+  open_with_bare_record, reason_field, record_of, remove_travelers, type_season, verdict,
 }
 
 with test_tabs
@@ -211,6 +214,24 @@ test "a backup of what was saved before there were travelers gives no figures" {
   expect fresh.texts(css("tbody td:nth-child(5)")) == List.filled(10, "None")
 }
 
+test "a record that kept neither findings nor travelers reads the same once it's restored" {
+  first = open_with_bare_record(Fare { ..samples.proposal(march(1)), season: span(338, 427) })
+  fresh = open_fresh()
+  restore(fresh, downloaded(first))
+  fresh.reload()
+  record = record_of(fresh)
+  expect record == record_of(first) and record.contains("Feb 1 – Apr 30, 2028")
+  fresh.click("Open record 1, SUNNY")
+  expect fresh.texts(css(".record .headline")) == ["Business travelers would buy this fare."]
+  expect fresh.texts(css(".summary li")) == [
+    "It would take 155 of the 155 sample vacation trips.",
+    "It would take 98 of the 238 sample business trips.",
+    "For trips in its season, it's better in every way than STAY and MAIN.",
+  ]
+  expect fresh.count(css(".record :is(.net, .travelers, .short-trip)")) == 0
+  for words in ["passenger", "short weekday", "61 days"] { expect not record.contains(words) }
+}
+
 fn open_unreadable() -> BrowserTab {
   tab = open_fresh()
   tab.store(:local, "desk", `{"route":"Nowhere"`)
@@ -238,6 +259,22 @@ test "a backup that's the same as the sample also replaces saved data that can't
   tab.reload()
   expect tab.count(css(".alert")) == 0 and lists(tab) == lists(open_tab("/"))
   expect tab.stored(:local, "desk.unread") == `{"route":"Nowhere"`
+}
+
+test "a backup with no route and no fares also replaces saved data that can't be read" {
+  first = open_tab("/")
+  first.click("Existing fares")
+  first.type("Route", "")
+  for code in first.texts(css("tbody code")) { first.click("Withdraw {code}") }
+  tab = open_unreadable()
+  choose(tab, downloaded(first))
+  expect_to_be_asked(tab, "a route with no name, with no fares, 10 travelers and no records")
+  tab.click("Restore")
+  tab.reload()
+  expect tab.count(css(".alert")) == 0
+  expect tab.stored(:local, "desk.unread") == `{"route":"Nowhere"`
+  tab.click("Open the approval record")
+  expect tab.texts(css(".compared-with > *")) == ["Fares on sale at the time", "There were none."]
 }
 
 test "a restore that couldn't be saved says so, and can be tried again" {

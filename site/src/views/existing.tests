@@ -1,5 +1,5 @@
 import test_tabs { BrowserTab, css, open_tab, wait }
-import ./helpers { wait_until_march_31 }
+import ./helpers { edit_fare, wait_until_march_31 }
 
 with test_tabs
 
@@ -83,6 +83,22 @@ test "a withdrawal can be undone, unless the code has been used again" {
   tab.click("Undo")
   expect codes(tab) == ["BIZ", "HOP", "HALF", "STAY", "MAIN", "FLEX"]
   expect tab.has_text(css(".toasts"), "BIZ can't come back")
+}
+
+test "a fare whose season has ended can't be edited, but can be withdrawn and brought back" {
+  in_march = open_fares()
+  in_march.type("Route", "Oslo ⇄ Rome")
+  in_march.close()
+  wait(24h * 122)
+  tab = open_fares()
+  edit_fare(tab, "HOP", "Name", "Renamed")
+  expect tab.texts(css(".refusal"))
+    == ["No trip can use this fare, so it can't go on sale. The season ended on Jun 30, 2027."]
+  tab.click("Cancel")
+  tab.click("Withdraw HOP")
+  expect tab.is_visible("HOP is withdrawn.") and codes(tab).size == 5
+  tab.click("Undo")
+  expect codes(tab) == ["HOP", "HALF", "STAY", "MAIN", "BIZ", "FLEX"]
 }
 
 test "with no existing fares, there's nothing to compare" {

@@ -46,6 +46,34 @@ test "a mistake in the form hides the results until it's mended" {
   expect trips_taken(tab) == ["152", "98"]
 }
 
+test "several mistakes take the verdict's place, in the order of the form" {
+  tab = open_tab("/")
+  tab.type("Season ends", "2028-06-01")
+  add_blackouts(tab, [("2027-06-01", "2027-05-31")])
+  tab.type("Days ahead", "366")
+  tab.type("Min. nights", "2.5")
+  expect tab.count(css(".verdict")) == 0
+  expect tab.texts(css(".unfinished p")) == [
+    "A season can last at most 366 days.",
+    "Give each blackout a first and a last day, in that order.",
+    "The advance purchase has to be a whole number of days, up to 365.",
+    "The minimum stay has to be a whole number of nights, up to 365.",
+  ]
+}
+
+test "a long paste is cut short in a fare's code, its name and the route" {
+  (screen, field, pasted, kept) = each(
+    ("Proposal", "Code", "SUMMERSALE27", "SUMMERSA"),
+    ("Proposal", "Name", "n".repeat(61), "n".repeat(40)),
+    ("Existing fares", "Route", "r".repeat(61), "r".repeat(60)),
+  )
+  tab = open_tab("/")
+  tab.click(screen)
+  tab.type(field, "")
+  tab.paste(field, pasted)
+  expect tab.value(field) == kept
+}
+
 test "blackouts count, and the right one is removed" {
   tab = open_tab("/")
   tab.click("Add blackout dates")

@@ -1,6 +1,10 @@
 // Shared by the page's tests, whose figures were worked out apart from this program. The simulated
 // clock starts on Monday, March 1, 2027, so the sample proposal's season is June 1 to August 31.
+import json
 import test_tabs { BrowserTab, css, open_tab, wait }
+import ../rules/fares { Fare }
+import ../rules/helpers { march }
+import ../samples
 
 // The sample's fares and a record, as they were saved by the last build that saved no travelers.
 const older_desk: Str = embed "older/desk.json"
@@ -9,6 +13,16 @@ pub fn open_older_desk() -> BrowserTab {
   tab = open_tab("/")
   tab.store(:local, "desk", older_desk)
   tab.reload()
+  tab
+}
+
+// Starts from the sample's fares, and a record of this one that kept neither findings nor travelers.
+pub fn open_with_bare_record(fare: Fare) -> BrowserTab {
+  existing = json.encode(samples.desk(march(1)).fares)
+  saved = `{"route":"","fares":FARES,"approvals":[{"route":"","fare":SIGNED,"existing":FARES,`
+    + `"signature":{"by":"Ada","reason":"","on":20878}}]}`
+  tab = open_tab("/")
+  tab.store(:local, "desk", saved.replace("SIGNED", json.encode(fare)).replace("FARES", existing))
   tab
 }
 

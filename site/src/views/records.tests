@@ -6,7 +6,7 @@ import ../rules/helpers { march, round_trip, span }
 import ../samples
 import ./helpers as steps {
   approve, approve_with_no_reason, edit_fare, edit_traveler, fill_in_crew, older_record,
-  open_fenced, open_older_desk, record_of, remove_travelers,
+  open_fenced, open_older_desk, open_with_bare_record, record_of, remove_travelers,
 }
 
 with test_tabs
@@ -64,11 +64,7 @@ test "a record that was signed with no reason still opens, though its fare would
 // Opens a record as it was saved before findings were. Another is signed first, which saves it
 // anew.
 fn open_older_record(fare: Fare) -> BrowserTab {
-  existing = json.encode(samples.desk(march(1)).fares)
-  saved = `{"route":"","fares":FARES,"approvals":[{"route":"","fare":SIGNED,"existing":FARES,`
-    + `"signature":{"by":"Ada","reason":"","on":20878}}]}`
-  tab = open_tab("/")
-  tab.store(:local, "desk", saved.replace("SIGNED", json.encode(fare)).replace("FARES", existing))
+  tab = open_with_bare_record(fare)
   tab.type("Code", "NEXT")
   approve(tab, "Another")
   tab.reload()

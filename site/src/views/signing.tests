@@ -1,4 +1,6 @@
+import json
 import test_tabs { css, open_tab, wait }
+import ../rules/desk { Desk }
 import ./helpers {
   approve, approve_with_no_reason, asks_for_a_reason, open_fenced, reason_field, start_signing,
 }
@@ -102,6 +104,17 @@ test "a note or a name that's too long is refused too, and a name at the limit i
   tab.type("Approved by", "P".repeat(60))
   tab.click("Approve and put on sale")
   expect tab.texts(css(".signature b")) == ["P".repeat(60)]
+}
+
+test "spaces at either end of a name or a note aren't counted or recorded" {
+  tab = open_fenced()
+  name = "P".repeat(60)
+  start_signing(tab, by: "  {name}  ")
+  tab.paste("Note (optional)", " ".repeat(600) + "ok")
+  tab.click("Approve and put on sale")
+  expect tab.texts(css(".signature")) == ["Approved by {name} on Mar 1, 2027. “ok”"]
+  desk = json.decode<Desk>(tab.stored(:local, "desk") else "")
+  expect desk.approvals.map(it => (it.signature.by, it.signature.reason)) == [(name, "ok")]
 }
 
 // A browser counts the last of these letters as two, and each has another number of bytes.

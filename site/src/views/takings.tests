@@ -1,7 +1,7 @@
 import test_tabs { BrowserTab, css, open_tab }
 import ./helpers {
   approve_with_no_reason, asks_for_a_reason, clear, edit_traveler, fence, fill_in_crew, open_fenced,
-  open_older_desk, remove_travelers, start_signing, trips_taken, verdict,
+  open_older_desk, remove_travelers, start_signing, trips_taken, type_season, verdict,
 }
 
 with test_tabs
@@ -45,6 +45,25 @@ test "a fenced fare gains money, up to the vacationers' limit" {
   expect verdict(tab) == ["Needs a reason", "No sample vacationer would buy this fare"]
   expect figures(tab)[0] == "Net $0"
   expect about(tab, "Weekend couple") == ["Kept out by their $350 limit", "Net $0"]
+}
+
+test "one passenger and one pair of dates are spoken of in the singular" {
+  tab = open_tab("/")
+  type_season(tab, "2027-06-08", "2027-06-11")
+  tab.type("Min. nights", "3")
+  for name in ["Student", "Conference speaker"] {
+    edit_traveler(tab, name, "Passengers a trip", "1")
+  }
+
+  tab.click("Proposal")
+  expect figures(tab) == [
+    "Net gain of $194",
+    "1 new passenger brings a gain of $289.",
+    "1 passenger trades down, at a loss of $95.",
+  ]
+  rivals = tab.texts(css(".rival code"))
+  expect rivals.size == 5 and rivals[0] == "HOP + HALF"
+  expect tab.texts(css(".finding"))[0].starts_with("SUNNY is $95 less on 1 pair of dates")
 }
 
 test "a blocked fare shows no money, nor does its record" {

@@ -66,6 +66,21 @@ test "a traveler who breaks a rule is refused with the reason, and nothing chang
   expect rows(tab) == before
 }
 
+test "several mistakes are refused together, in the order of the form" {
+  tab = open_travelers()
+  tab.click("Edit Student")
+  tab.type("Min. nights", "31")
+  tab.type("Days ahead", "366")
+  tab.type("Passengers a trip", "999")
+  tab.type("Limit each, $", "0")
+  expect_refusal(
+    tab,
+    "The shortest stay has to be a whole number of nights, from 0 to 30. "
+      + "The days booked ahead have to be a whole number, from 0 to 365. "
+      + "Enter a limit from $0.01 to $99,999, or leave it blank.",
+  )
+}
+
 test "a traveler needs a day to leave on, and the refusal goes once they have one" {
   tab = open_travelers()
   tab.click("Edit Student")

@@ -1,7 +1,7 @@
 import test_tabs { BrowserTab, css, open_tab, wait }
 import ./helpers {
-  approve_with_no_reason, asks_for_a_reason, clear, edit_season, edit_traveler, net, notes,
-  open_fenced, trips_taken, type_season, verdict,
+  approve_with_no_reason, asks_for_a_reason, clear, edit_season, edit_traveler, fence, net, notes,
+  open_fenced, remove_travelers, trips_taken, type_season, verdict,
 }
 
 with test_tabs
@@ -40,6 +40,31 @@ test "following the advice gives what it promised, and clears the fare" {
   expect tab.attribute("Leave on Monday", "aria-pressed") == "false"
   expect trips_taken(tab) == ["139", "0"] and verdict(tab) == clear
   expect tab.count(css(".advice")) == 0
+}
+
+test "an executive is kept out by notice, by a stay or by no refund, in that order" {
+  tab = open_tab("/")
+  remove_travelers(tab, ["Sales rep", "Consultant", "Conference speaker", "Field engineer"])
+  tab.click("Proposal")
+  tab.type("Refund terms", "in_full")
+  for field in ["Days ahead", "Min. nights"] { tab.type(field, "") }
+  expect tab.texts(css(".gauge.business p")) == ["105 of 105 sample business trips would use it"]
+  expect tab.texts(css(".advice b"))
+    == ["Require 3 days' notice", "Require 2 nights or more", "Make it nonrefundable"]
+  expect tab.texts(css(".advice small")) == List.filled(3, "Leaves 152 vacation, 0 business")
+  expect tab.texts(css(".advice .net")) == List.filled(3, "Net gain of $78,328")
+  tab.click(css(".advice b", text: "Make it nonrefundable"))
+  expect tab.value("Refund terms") == "nonrefundable"
+  expect verdict(tab) == ["Needs a reason", "This fare is open to short weekday trips"]
+}
+
+test "the verdict ends with what can be done next" {
+  tab = open_tab("/")
+  expect tab.texts(css(".next-step p")) == ["As it stands, approving it takes a written reason."]
+  fence(tab)
+  expect tab.texts(css(".next-step p")) == ["It's ready to be signed."]
+  tab.type("Min. nights", "31")
+  expect tab.texts(css(".next-step p")) == ["It can't be approved until some trip can use it."]
 }
 
 test "contradictory restrictions block the fare until one is dropped" {
@@ -148,4 +173,24 @@ test "the days are given under a graver headline too, but a blocked fare is just
   expect verdict(tab) == ["Blocked", "No trip can use this fare"]
   tab.click("Open the approval record")
   expect not tab.has_text(css("body"), "no existing fare's season")
+}
+
+test "the verdict and the record each have their own sentences for the same findings" {
+  tab = open_late()
+  tab.type("Days ahead", "61")
+  tab.type("Refund terms", "less_fee")
+  tab.type("Fee, $", "289")
+  expect verdict(tab) == ["Needs a reason", "No sample vacationer would buy this fare"]
+  expect notes(tab)
+    == [warning(61), "The fare is sold as refundable, but the fee takes the whole $289."]
+  expect tab.texts(css(".next-step p")) == ["As it stands, approving it takes a written reason."]
+  tab.click("Open the approval record")
+  expect tab.texts(css(".summary li")) == [
+    "It would take none of the 155 sample vacation trips.",
+    "It has 1 term that the others contradict.",
+    warning(61),
+    "0 new passengers bring a gain of $0.",
+    "0 passengers trade down, at a loss of $0.",
+    "Net $0.",
+  ]
 }
