@@ -56,20 +56,7 @@ pub fn headline(review: Review) -> Text {
   title(review.concerns().first())
 }
 
-// This is for a record that was signed before its findings were saved.
-pub fn older_headline(review: Review) -> Text {
-  claim result != "This fare is open to short weekday trips"
-  claim result != "Existing fares don't span this season"
-
-  title(older_concerns(review).first())
-}
-
-// Such a record has to read as it did, so it leaves out what has been looked for since.
-pub fn older_concerns(review: Review) -> List<Concern> {
-  review.concerns().filter(concern => concern is not :short_trips | :unspanned_season)
-}
-
-fn title(gravest: Concern?) -> Text {
+pub fn title(gravest: Concern?) -> Text {
   first = gravest else return "Only vacationers in the sample would buy this fare"
   match first {
     :pointless => "Existing fares make this one pointless"
@@ -85,6 +72,25 @@ fn title(gravest: Concern?) -> Text {
 
 spec fn has(review: Review, raised: Concern) -> Bool {
   applies(raised, review.fare, review.existing, review.travelers, review.today)
+}
+
+// The short weekday trip isn't among these, since it's shown with its ticket.
+pub fn points(review: Review, raised: [Concern]) -> List<Text> {
+  if review.verdict() == :blocked { return [] }
+  concerns = raised.filter(it => it != :short_trips).map(it => concern(review, it))
+  if review.vacation.taken == 0 { return concerns + money_points(review) }
+  [uptake(review.vacation, :vacation)] + concerns + money_points(review)
+}
+
+fn money_points(review: Review) -> List<Text> {
+  if not review.has_passengers() { return [] }
+  takings = review.takings
+  [gain(takings), loss(takings), "{net(takings.net())}."]
+}
+
+pub fn contradictions(review: Review) -> List<Text> {
+  review.deadlocks.map(cause => deadlock(review.fare, review.today, cause))
+    + review.empty_terms.map(term => empty_term(review.fare, term))
 }
 
 pub fn concern(review: Review, raised: Concern) -> Text {

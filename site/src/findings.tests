@@ -32,7 +32,7 @@ test "blackouts and travel days are explained too" {
     == ["No trip in the season can return Mon."]
 }
 
-// A change to one of these would rewrite the older records.
+// A change to one of these would rewrite the records that kept no travelers.
 test "the first ten travelers are who they were" {
   expect first_ten.map(it => "{it.name}, on {it.purpose.name}. {habit(it)}") == [
     "Executive, on business. Leaves Monday to Thursday, stays 0 or 1 night and books 2 days ahead. Only buys refundable tickets.",

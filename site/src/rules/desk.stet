@@ -26,9 +26,8 @@ pub type Approval {
   pub readonly fare: Fare,
   pub readonly existing: List<Fare>,
   pub readonly signature: Signature,
-  // It's none in a record from before findings were saved.
+  // Earlier builds didn't keep these. signed_sheet.stet says how such a record is shown.
   pub readonly summary: Summary? = none,
-  // It's none in a record from before the travelers could be changed.
   pub readonly travelers: List<Traveler>? = none,
 }
   claim is_usable(@fare, @signature.on)

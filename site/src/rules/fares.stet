@@ -1,6 +1,6 @@
 // A fare, and the trips that its restrictions allow.
 import json { Json }
-import ./days { Day, Span, Trip, Weekdays, every_day, next_saturday, stays_saturday_night }
+import ./days { Day, Span, Weekdays, every_day, next_saturday, stays_saturday_night }
 
 pub type Usd = Decimal(2)
 pub type Amount = Usd where 0.01 <= it <= 99_999, "Enter an amount from $0.01 to $99,999."

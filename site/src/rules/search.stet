@@ -1,7 +1,7 @@
 // Tries every departure and return date in a season. Booking earlier never breaks a restriction, so
 // each pair of dates is tried just once, booked as late as the offer allows.
 import ./days { Day, Span, Trip }
-import ./fares { Fare, Leg }
+import ./fares { Fare }
 import ./offers { Offer }
 import ./rulebook { is_open, satisfies }
 

@@ -1,6 +1,6 @@
 // The people whose trips are counted, and the trips that their habits make.
 import json { Json }
-import ./days { Day, Trip, Weekday, Weekdays }
+import ./days { Trip, Weekday, Weekdays }
 import ./fares { Amount, DayCount, Usd }
 import ./rulebook { is_ticked }
 import ./search { Window, is_before }
@@ -25,8 +25,8 @@ pub data Traveler is Json {
   limit: Amount? = none,
 } where name != "" and min_nights <= max_nights and leaves.has_any()
 
-// These were once the only travelers, so the records from then are worked out from them. Changing
-// one would rewrite those records.
+// These were once the only travelers, so a record that kept none is worked out from them. Changing
+// one would rewrite such records.
 pub const first_ten: List<Traveler> = [
   Traveler {
     ..invented("Executive", :business, [:monday, :tuesday, :wednesday, :thursday], (0, 1), 2),

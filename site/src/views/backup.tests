@@ -1,11 +1,12 @@
 import test_tabs { BrowserTab, css, open_blank_tab, open_tab, wait }
 import ../rules/fares { Fare }
 import ../rules/helpers { march, span }
-import ../samples
 import ./helpers as steps {
-  approve, edit_fare, edit_season, edit_traveler, fence, net, older_record, open_older_desk,
-  open_with_bare_record, reason_field, record_of, remove_travelers, type_season, verdict,
+  approve, edit_fare, edit_season, edit_traveler, fence, net, no_travelers_record,
+  open_no_travelers_desk, open_with_bare_record, reason_field, record_of, remove_travelers,
+  type_season, verdict,
 }
+import ../samples
 
 with test_tabs
 
@@ -205,10 +206,10 @@ test "a backup is still good once its fares' seasons have ended" {
 }
 
 test "a backup of what was saved before there were travelers gives no figures" {
-  backup = downloaded(open_older_desk())
+  backup = downloaded(open_no_travelers_desk())
   fresh = open_fresh()
   restore(fresh, backup)
-  expect record_of(fresh) == older_record
+  expect record_of(fresh) == no_travelers_record
   fresh.click("Travelers")
   expect fresh.texts(css("tbody td:nth-child(4)")) == List.filled(10, "0")
   expect fresh.texts(css("tbody td:nth-child(5)")) == List.filled(10, "None")
@@ -312,7 +313,7 @@ test "a record that was signed since the backup stays, though its fare goes" {
   expect tab.texts(css(".record")) == later
 }
 
-test "an older record that's restored is listed below a newer one" {
+test "a restored record is listed below one that was signed later" {
   backup = downloaded(open_signed())
   wait(24h)
   fresh = open_fresh()

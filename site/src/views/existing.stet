@@ -4,7 +4,6 @@ import icons { Icon }
 import time { Date }
 import extra/data_table
 import widgets/toasts
-import ../findings
 import ../rules/desk { Desk }
 import ../rules/draft { Dates, Draft }
 import ../rules/fares { Fare, Usd }

@@ -7,16 +7,17 @@ import ../rules/helpers { march }
 import ../samples
 
 // The sample's fares and a record, as they were saved by the last build that saved no travelers.
-const older_desk: Str = embed "older/desk.json"
+const no_travelers_desk: Str = embed "earlier_builds/no_travelers_desk.json"
 
-pub fn open_older_desk() -> BrowserTab {
+pub fn open_no_travelers_desk() -> BrowserTab {
   tab = open_tab("/")
-  tab.store(:local, "desk", older_desk)
+  tab.store(:local, "desk", no_travelers_desk)
   tab.reload()
   tab
 }
 
-// Starts from the sample's fares, and a record of this one that kept neither findings nor travelers.
+// Starts from the sample's fares, and a record of this one that kept neither findings nor
+// travelers.
 pub fn open_with_bare_record(fare: Fare) -> BrowserTab {
   existing = json.encode(samples.desk(march(1)).fares)
   saved = `{"route":"","fares":FARES,"approvals":[{"route":"","fare":SIGNED,"existing":FARES,`
@@ -126,7 +127,7 @@ pub fn edit_fare(tab: BrowserTab, code: Str, field: Str, typed: Str) {
 }
 
 // This is how the last build that saved no travelers showed the record on its desk.
-pub const older_record: Str = embed "older/record.txt"
+pub const no_travelers_record: Str = embed "earlier_builds/no_travelers_record.txt"
 
 pub fn record_of(tab: BrowserTab) -> Text {
   tab.click("Records")

@@ -12,12 +12,11 @@ import ./takings { Net }
 import ./short_trip { ShortTripNote }
 import ./ticket { Ticket }
 
-// An older record is one that kept no travelers, and it has none of what came with them.
 pub view RecordSheet(
   route: Str,
   review: Review,
   summary: Summary,
-  is_older: Bool = false,
+  shows_travelers: Bool = true,
   children: view(),
 ) {
   live offer = Offer.single(review.fare)
@@ -37,12 +36,12 @@ pub view RecordSheet(
       <Rivals review={review}/>
       <Switchers
         responses={review.responses}
-        is_older={is_older}
+        shows_reactions={shows_travelers}
         shows_money={review.has_passengers()}
       />
     }
     <ComparedWith existing={review.existing}/>
-    if not is_older { <Travelers travelers={review.travelers}/> }
+    if shows_travelers { <Travelers travelers={review.travelers}/> }
   </article>
 }
 
@@ -91,7 +90,7 @@ view Rivals(review: Review) {
   }
 }
 
-view Switchers(responses: [Response], is_older: Bool, shows_money: Bool) {
+view Switchers(responses: [Response], shows_reactions: Bool, shows_money: Bool) {
   <section>
     <h3>"Who could switch"</h3>
     if responses.all(response => response.example is none) {
@@ -105,7 +104,7 @@ view Switchers(responses: [Response], is_older: Bool, shows_money: Bool) {
             <b>{response.traveler.name}</b>
             " · {response.share.taken} of {response.share.trips} {response.traveler.purpose.name} trips"
           </p>
-          if not is_older {
+          if shows_reactions {
             <small>
               "{findings.reaction(response)}."
               if shows_money { " " <Net amount={response.takings.net()}/> }

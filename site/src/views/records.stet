@@ -7,10 +7,8 @@ import widgets/dialog
 import ../rules/desk { Approval, Desk }
 import ../rules/fares { Usd }
 import ../rules/marks { RecordMark, record_mark }
-import ../rules/review { review }
-import ../rules/travelers { first_ten }
+import ../signed_sheet { SignedSheet }
 import ../state
-import ../summary { Summary }
 import ../wording
 import ./backup { BackupButtons }
 import ./record { RecordSheet }
@@ -117,17 +115,15 @@ pub view RecordsScreen() {
 
 view SignedRecord(approval: Approval, on.close) {
   live signature = approval.signature
-  live reviewed =
-    review(approval.fare, approval.existing, approval.travelers else first_ten, @signature.on)
-  live summary = approval.summary else Summary.of_older_record(@reviewed)
+  live sheet = SignedSheet.of(approval)
 
   <dialog.Dialog class="sheet-dialog" aria-label="Signed record" on.close={on.close()}>
     <div class="sheet-body" tabindex="0" autofocus>
       <RecordSheet
         route={approval.route}
-        review={@reviewed}
-        summary={@summary}
-        is_older={approval.travelers is none}
+        review={@sheet.review}
+        summary={@sheet.summary}
+        shows_travelers={@sheet.shows_travelers}
       >
         <ApprovedStamp/>
         <p class="signature">

@@ -1,12 +1,7 @@
-import json
 import test_tabs { BrowserTab, css, open_tab, role, wait }
-import ../rules/days { Weekdays }
-import ../rules/fares { Fare, Stay }
-import ../rules/helpers { march, round_trip, span }
-import ../samples
-import ./helpers as steps {
-  approve, approve_with_no_reason, edit_fare, edit_traveler, fill_in_crew, older_record,
-  open_fenced, open_older_desk, open_with_bare_record, record_of, remove_travelers,
+import ./helpers {
+  approve, approve_with_no_reason, edit_fare, edit_traveler, fill_in_crew, open_fenced, record_of,
+  remove_travelers,
 }
 
 with test_tabs
@@ -41,95 +36,6 @@ test "the next proposal is compared with the approved fare, and the first record
   expect tab.has_text(role(:dialog), "as of Mar 1, 2027")
   expect tab.texts(css(".as-cheap code")) == ["HOP + HOP"]
   expect tab.texts(css(".summary li"))[1] == "It would take 98 of the 242 sample business trips."
-}
-
-test "a record that was signed with no reason still opens, though its fare would now take one" {
-  looser = Fare { ..round_trip("NEW", 300), stay: Stay { min_nights: 2 } }
-  tighter = Fare { ..round_trip("OLD", 300), stay: Stay { min_nights: 7 } }
-  saved = `{"route":"","fares":[],"approvals":[{"route":"","fare":LOOSER,"existing":[TIGHTER],`
-    + `"signature":{"by":"Ada","reason":"","on":20878}}]}`
-  tab = open_tab("/")
-  tab.store(
-    :local,
-    "desk",
-    saved.replace("LOOSER", json.encode(looser)).replace("TIGHTER", json.encode(tighter)),
-  )
-  tab.reload()
-  tab.click("Records")
-  tab.click("Open record 1, NEW")
-  expect tab.texts(css(".signature")) == ["Approved by Ada on Mar 1, 2027."]
-  expect tab.texts(css(".as-cheap .badge")) == ["Made pointless"]
-}
-
-// Opens a record as it was saved before findings were. Another is signed first, which saves it
-// anew.
-fn open_older_record(fare: Fare) -> BrowserTab {
-  tab = open_with_bare_record(fare)
-  tab.type("Code", "NEXT")
-  approve(tab, "Another")
-  tab.reload()
-  tab.click("Records")
-  tab.click("Open record 1, SUNNY")
-  tab
-}
-
-test "an older record of the sample doesn't show short weekday trips" {
-  tab = open_older_record(samples.proposal(march(1)))
-  expect tab.texts(css(".summary > *")) == [
-    "Finding",
-    "Business travelers would buy this fare.",
-    "It would take 152 of the 161 sample vacation trips. "
-      + "It would take 98 of the 242 sample business trips. "
-      + "For trips in its season, it's better in every way than STAY.",
-  ]
-}
-
-test "an older record that would have short weekday trips as its headline keeps the one it had" {
-  late_week = Fare {
-    ..samples.proposal(march(1)),
-    out_days: Weekdays.only([:thursday, :friday, :saturday, :sunday]),
-    advance_days: 0,
-    stay: Stay {},
-  }
-
-  (fare, headline) = each(
-    (late_week, "Only vacationers in the sample would buy this fare."),
-    (
-      Fare { ..late_week, refund: :less_fee(289) },
-      "Some of this fare's terms contradict the rest.",
-    ),
-  )
-  tab = open_older_record(fare)
-  expect tab.texts(css(".record .headline")) == [headline]
-  expect not tab.has_text(css(".record"), "short weekday")
-    and tab.count(css(".summary .ticket")) == 0
-}
-
-test "an older record whose season outlasts the existing fares says nothing of that" {
-  tab = open_older_record(Fare {
-    ..samples.proposal(march(1)),
-    season: span(338, 427),
-    out_days: Weekdays.only([:tuesday, :wednesday, :thursday, :friday, :saturday, :sunday]),
-    stay: Stay { min_nights: 2, max_nights: 30, needs_saturday: true },
-  })
-
-  expect tab.has_text(css(".record .terms"), "Feb 1 – Apr 30, 2028")
-  expect tab.texts(css(".summary > *")) == [
-    "Finding",
-    "Only vacationers in the sample would buy this fare.",
-    "It would take 142 of the 155 sample vacation trips.",
-  ]
-}
-
-// These are from the last build that didn't look at the existing fares' seasons.
-const late_desk: Str = embed "older/late_desk.json"
-const late_record: Str = embed "older/late_record.txt"
-
-test "a record that was signed as clear, past the existing fares' seasons, reads as it did" {
-  tab = open_tab("/")
-  tab.store(:local, "desk", late_desk)
-  tab.reload()
-  expect record_of(tab) == late_record
 }
 
 test "a signed record keeps its route" {
@@ -270,15 +176,6 @@ test "a mark follows another tab's edit" {
   second.click("Existing fares")
   edit_fare(second, "SUNNY", "Price, $", "288.99")
   expect first.texts(css("tbody .badge")) == ["Changed"]
-}
-
-test "a record from before travelers were saved reads word for word as it did" {
-  tab = open_older_desk()
-  expect record_of(tab) == older_record
-  remove_travelers(tab, ["Consultant"])
-  edit_traveler(tab, "Family", "Passengers a trip", "9")
-  tab.reload()
-  expect record_of(tab) == older_record
 }
 
 test "a record keeps the travelers and the money that it was signed with" {

@@ -1,7 +1,7 @@
 import test_tabs { BrowserTab, css, open_tab }
 import ./helpers {
   approve_with_no_reason, asks_for_a_reason, clear, edit_traveler, fence, fill_in_crew, open_fenced,
-  open_older_desk, remove_travelers, start_signing, trips_taken, type_season, verdict,
+  open_no_travelers_desk, remove_travelers, start_signing, trips_taken, type_season, verdict,
 }
 
 with test_tabs
@@ -143,7 +143,7 @@ test "a business traveler counts whatever their passengers, unless a limit or a 
 }
 
 test "fares that were saved earlier keep their verdicts, with no figures until there are passengers" {
-  tab = open_older_desk()
+  tab = open_no_travelers_desk()
   expect tab.count(css(".advice button")) == 3 and tab.count(css(".net")) == 0
   fence(tab)
   for price in ["350.01", "289"] {
