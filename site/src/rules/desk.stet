@@ -1,6 +1,6 @@
 // The fares that are on sale on one route, its travelers, and the record of what was approved here.
 import json { Json }
-import ../summary { Summary }
+import ../words/summary { Summary }
 import ./backup { Backup }
 import ./days { Day, Trip }
 import ./fares { Fare }

@@ -1,5 +1,5 @@
 import time
-import ../findings
+import ../words/findings
 import ./advice { suggestions }
 import ./days { Weekday, Weekdays }
 import ./fares { Refund, Stay, Usd }

@@ -6,7 +6,7 @@ import widgets/dialog
 import widgets/toasts
 import ../rules/backup { Backup }
 import ../state
-import ../wording
+import ../words/wording
 import ./existing
 import ./travelers
 

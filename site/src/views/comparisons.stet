@@ -1,8 +1,8 @@
 // How the proposal stands against each existing offer, with a trip that both of them allow.
-import ../findings
+import ../words/findings
 import ../rules/comparison { Comparison, Standing }
 import ../rules/review { Review }
-import ../wording
+import ../words/wording
 import ./ticket { Ticket }
 
 pub view ComparisonPanel(review: Review) {

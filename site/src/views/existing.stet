@@ -9,7 +9,7 @@ import ../rules/draft { Dates, Draft }
 import ../rules/fares { Fare, Usd }
 import ../rules/marks { FareMark, fare_mark }
 import ../state
-import ../wording
+import ../words/wording
 import ./fare_editor { FareEditor }
 import ./proposal
 

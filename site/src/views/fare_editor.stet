@@ -1,7 +1,7 @@
 // Adds an existing fare, or changes one. As with a proposal, a fare that no trip can use is
 // refused.
 import widgets/dialog
-import ../findings
+import ../words/findings
 import ../rules/contradictions { deadlocks }
 import ../rules/draft { Draft }
 import ../rules/fares { Fare }

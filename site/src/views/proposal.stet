@@ -3,7 +3,7 @@ import icons { Icon }
 import storage
 import widgets/toasts
 import ../rules/fares { Fare }
-import ../findings
+import ../words/findings
 import ../rules/advice { suggestions }
 import ../rules/draft { Draft }
 import ../rules/review { Review, review }

@@ -1,12 +1,12 @@
 // The approval record. The same sheet is shown before it's signed and afterward.
-import ../findings
+import ../words/findings
 import ../rules/fares { Fare }
 import ../rules/offers { Offer }
 import ../rules/review { Review }
 import ../rules/switching { Response }
 import ../rules/travelers { Traveler }
-import ../summary { Summary }
-import ../wording { money }
+import ../words/summary { Summary }
+import ../words/wording { money }
 import ./comparisons { Comparisons }
 import ./takings { Net }
 import ./short_trip { ShortTripNote }

@@ -1,6 +1,6 @@
 import json
 import test_tabs { BrowserTab, css, open_blank_tab, open_tab }
-import ../findings
+import ../words/findings
 import ../rules/comparison { Comparison }
 import ../rules/draft { Draft }
 import ../rules/examples { Example }

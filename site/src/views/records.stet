@@ -7,9 +7,9 @@ import widgets/dialog
 import ../rules/desk { Approval, Desk }
 import ../rules/fares { Usd }
 import ../rules/marks { RecordMark, record_mark }
-import ../signed_sheet { SignedSheet }
+import ../words/signed_sheet { SignedSheet }
 import ../state
-import ../wording
+import ../words/wording
 import ./backup { BackupButtons }
 import ./record { RecordSheet }
 import ./saving { SavingAlerts }

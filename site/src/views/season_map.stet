@@ -1,13 +1,13 @@
 // A picture of every trip in the season, and the prices of whichever one is picked.
 import time { Date }
-import ../findings
+import ../words/findings
 import ../rules/days { Day, Trip }
 import ../rules/fares { DayCount, Fare }
 import ../rules/offers { Offer }
 import ../rules/restrictions { obstacles }
 import ../rules/travelers { Traveler }
 import ../rules/trip_map { Grid, Layer, Outcome, Square }
-import ../wording { money }
+import ../words/wording { money }
 
 // These are kept outside the view, which goes whenever the form is unfinished.
 var chosen_days_ahead: DayCount? = none

@@ -1,9 +1,9 @@
 // Shows a proposal's record, and takes the signature that puts the fare on sale.
 import widgets/dialog
-import ../findings
+import ../words/findings
 import ../rules/review { Review }
 import ../state
-import ../summary { Summary }
+import ../words/summary { Summary }
 import ./record { RecordSheet }
 import ./verdict { Stamp }
 

@@ -1,6 +1,6 @@
 // Who could switch: each sample traveler, with an example of a trip that they'd move to the fare.
 import icons { Icon }
-import ../findings
+import ../words/findings
 import ../rules/switching { Response }
 import ../rules/travelers { Purpose }
 import ./takings { Net }

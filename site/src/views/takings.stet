@@ -1,6 +1,6 @@
 // What a fare gains or loses, as the verdict, the suggestions and each traveler show it.
 import icons { Icon }
-import ../findings
+import ../words/findings
 import ../rules/fares { Usd }
 import ../rules/review { Review }
 

@@ -1,7 +1,7 @@
 // An example trip, drawn like a boarding pass. Its stub has the price of each fare that allows it.
 import icons { Icon }
 import ../rules/examples { Example }
-import ../wording { TicketText }
+import ../words/wording { TicketText }
 
 pub view Ticket(example: Example) {
   <PrintedTicket text={wording.ticket(example)}/>

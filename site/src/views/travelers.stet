@@ -3,11 +3,11 @@ import fields
 import icons { Icon }
 import extra/data_table
 import widgets/toasts
-import ../findings
+import ../words/findings
 import ../rules/fares { Usd }
 import ../rules/travelers { Traveler }
 import ../state
-import ../wording
+import ../words/wording
 import ./traveler_editor { TravelerEditor }
 
 pub data Row { name: Text, purpose: Text, habits: Text, passengers: Int, limit: Usd? }

@@ -1,13 +1,13 @@
 // The verdict on a proposal, its headline figures, and what could be done about it.
 import icons { Icon }
-import ../findings
+import ../words/findings
 import ../rules/advice { Suggestion }
 import ../rules/fares { Fare }
 import ../rules/restrictions { without }
 import ../rules/review { Review, Verdict }
 import ../rules/switching { Share }
 import ../rules/travelers { Purpose }
-import ../summary { ShortTrip }
+import ../words/summary { ShortTrip }
 import ./takings { Money, Net }
 import ./short_trip { ShortTripNote }
 

@@ -1,11 +1,11 @@
 // Each kind of record that an earlier build saved has to read as it did.
 import json
 import test_tabs { BrowserTab, css, open_tab }
-import ./rules/days { Weekdays }
-import ./rules/fares { Fare, Stay }
-import ./rules/helpers { march, round_trip, span }
-import ./samples
-import ./views/helpers as steps {
+import ../rules/days { Weekdays }
+import ../rules/fares { Fare, Stay }
+import ../rules/helpers { march, round_trip, span }
+import ../samples
+import ../views/helpers as steps {
   approve, edit_traveler, no_travelers_record, open_no_travelers_desk, open_with_bare_record,
   record_of, remove_travelers,
 }
@@ -112,8 +112,8 @@ test "a record from before travelers were saved reads word for word as it did" {
 }
 
 // These are from the last build that didn't look at the existing fares' seasons.
-const seven_findings_desk: Str = embed "views/earlier_builds/seven_findings_desk.json"
-const seven_findings_record: Str = embed "views/earlier_builds/seven_findings_record.txt"
+const seven_findings_desk: Str = embed "../views/earlier_builds/seven_findings_desk.json"
+const seven_findings_record: Str = embed "../views/earlier_builds/seven_findings_record.txt"
 
 test "a record that was signed as clear, past the existing fares' seasons, reads as it did" {
   tab = open_tab("/")

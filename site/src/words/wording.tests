@@ -1,5 +1,5 @@
-import ./rules/helpers { one_way, round_trip }
-import ./rules/helpers as calendar
+import ../rules/helpers { one_way, round_trip }
+import ../rules/helpers as calendar
 
 test "money shows cents only if there are some" {
   expect [money(289), money(1180.05), money(0.50)] == ["$289", "$1,180.05", "$0.50"]

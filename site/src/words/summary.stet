@@ -2,7 +2,7 @@
 // hold only words, so that no later version of the rules or the wording can change them.
 import json { Json }
 import ./findings
-import ./rules/review { Review }
+import ../rules/review { Review }
 import ./wording { TicketText }
 
 pub data ShortTrip is Json { sentence: Text, ticket: TicketText }

@@ -1,20 +1,20 @@
 // Puts what a review found into sentences, for the screen and for the approval record.
-import ./rules/advice { Change }
-import ./rules/comparison {
+import ../rules/advice { Change }
+import ../rules/comparison {
   Comparison, Lead, is_better_in_every_way, is_no_dearer_and_covers, makes_pointless,
 }
-import ./rules/offers { Offer }
-import ./rules/switching { Response, Share }
-import ./rules/takings { Takings }
-import ./rules/travelers { Purpose, Traveler }
-import ./rules/contradictions { Deadlock, EmptyTerm }
-import ./rules/days { Day, Weekdays }
-import ./rules/desk { Refusal, longest_name, longest_reason }
-import ./rules/fares { Fare, Usd, is_in_capitals }
-import ./rules/restrictions { Restriction }
-import ./rules/review { Concern, Review, Verdict, applies, takes_a_reason }
-import ./rules/rulebook { cents_paid, each_ticket, refund_terms_are_no_worse }
-import ./rules/search { Window, can_be_used }
+import ../rules/offers { Offer }
+import ../rules/switching { Response, Share }
+import ../rules/takings { Takings }
+import ../rules/travelers { Purpose, Traveler }
+import ../rules/contradictions { Deadlock, EmptyTerm }
+import ../rules/days { Day, Weekdays }
+import ../rules/desk { Refusal, longest_name, longest_reason }
+import ../rules/fares { Fare, Usd, is_in_capitals }
+import ../rules/restrictions { Restriction }
+import ../rules/review { Concern, Review, Verdict, applies, takes_a_reason }
+import ../rules/rulebook { cents_paid, each_ticket, refund_terms_are_no_worse }
+import ../rules/search { Window, can_be_used }
 import ./wording { and_list, money }
 
 pub fn headline(review: Review) -> Text {

@@ -1,8 +1,8 @@
-import ./rules/days { Weekday, Weekdays }
-import ./rules/fares { Stay }
-import ./rules/helpers { march, named, round_trip, span }
-import ./rules/review as reviewing
-import ./rules/travelers { first_ten }
+import ../rules/days { Weekday, Weekdays }
+import ../rules/fares { Stay }
+import ../rules/helpers { march, named, round_trip, span }
+import ../rules/review as reviewing
+import ../rules/travelers { first_ten }
 
 fn explain(fare: Fare, today: Int = 0) -> List<Text> {
   found = reviewing.review(fare, [], [], march(today))

@@ -2,10 +2,10 @@
 // prove that "better in every way" and "no worse" can't get into a sentence from here.
 import json { Json }
 import time { Date }
-import ./rules/days { Day, Span, Trip, Weekdays, weekday }
-import ./rules/examples { Example }
-import ./rules/fares { Fare, Refund, Stay, Usd }
-import ./rules/offers { Offer }
+import ../rules/days { Day, Span, Trip, Weekdays, weekday }
+import ../rules/examples { Example }
+import ../rules/fares { Fare, Refund, Stay, Usd }
+import ../rules/offers { Offer }
 
 pub fn money(amount: Usd) -> Text {
   claim not result.has('w')

@@ -9,9 +9,9 @@
 // A summary that was kept is only words, so a finding that's added later never gets into it. In
 // each kind, the comparisons and the examples are worked out afresh from what was kept.
 import ./findings
-import ./rules/desk { Approval }
-import ./rules/review { Concern, Review, review }
-import ./rules/travelers { first_ten }
+import ../rules/desk { Approval }
+import ../rules/review { Concern, Review, review }
+import ../rules/travelers { first_ten }
 import ./summary { Summary }
 
 // `shows_travelers` is for the list of them, and for each one's reaction and net.
