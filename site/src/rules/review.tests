@@ -1,4 +1,5 @@
 import time
+import ../words/comparing
 import ../words/findings
 import ./advice { suggestions }
 import ./days { Weekday, Weekdays }
@@ -207,7 +208,7 @@ test "what's called pointless matches the model, at the same price and a cent ei
 
     found = review(fare, existing, first_ten, march(0))
     listed = found.comparisons.first() else continue
-    badge = findings.badge(listed)
+    badge = comparing.badge(listed)
     match model_badge(fare, rival) {
       some(expected) => expect badge == expected and found.verdict() == :needs_reason
       none =>
@@ -215,7 +216,7 @@ test "what's called pointless matches the model, at the same price and a cent ei
     }
 
     expect found.concerns().has(:replaces_a_fare) == (badge == "Made pointless")
-    expect findings.comparison(listed).contains("better in every way")
+    expect comparing.sentence(listed).contains("better in every way")
       == (badge.contains("pointless") and cents_more != 0)
   }
 }

@@ -1,4 +1,5 @@
 // How the proposal stands against each existing offer, with a trip that both of them allow.
+import ../words/comparing
 import ../words/findings
 import ../rules/comparison { Comparison, Standing }
 import ../rules/review { Review }
@@ -25,9 +26,9 @@ pub view Comparisons(comparisons: [Comparison]) {
           <p class="rival">
             <code>{wording.code(found.rival)}</code>
             <b>{wording.name(found.rival)}</b>
-            <span class="badge {tone(found.standing)}">{findings.badge(found)}</span>
+            <span class="badge {tone(found.standing)}">{comparing.badge(found)}</span>
           </p>
-          <p class="finding">{findings.comparison(found)}</p>
+          <p class="finding">{comparing.sentence(found)}</p>
         </div>
         <Ticket example={found.example}/>
       </li>

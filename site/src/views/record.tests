@@ -1,5 +1,6 @@
 import json
 import test_tabs { BrowserTab, css, open_blank_tab, open_tab }
+import ../words/comparing
 import ../words/findings
 import ../rules/comparison { Comparison }
 import ../rules/draft { Draft }
@@ -115,8 +116,8 @@ fn ticket_text(example: Example) -> Text {
 }
 
 fn comparison_text(found: Comparison) -> Text {
-  rival = "{wording.code(found.rival)} {wording.name(found.rival)} {findings.badge(found)}"
-  "{rival} {findings.comparison(found)} {ticket_text(found.example)}"
+  rival = "{wording.code(found.rival)} {wording.name(found.rival)} {comparing.badge(found)}"
+  "{rival} {comparing.sentence(found)} {ticket_text(found.example)}"
 }
 
 fn switcher_text(response: Response) -> Text? {

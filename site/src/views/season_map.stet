@@ -1,6 +1,5 @@
 // A picture of every trip in the season, and the prices of whichever one is picked.
 import time { Date }
-import ../words/findings
 import ../rules/days { Day, Trip }
 import ../rules/fares { DayCount, Fare }
 import ../rules/offers { Offer }
@@ -169,7 +168,7 @@ view Legend(layers: [Layer], has_leaks: Bool) {
 }
 
 view Prices(trip: Trip, proposed: Offer, rivals: [Offer], today: Day) {
-  live broken = obstacles(proposed, trip).map(restriction => "{findings.label(restriction)}")
+  live broken = obstacles(proposed, trip).map(restriction => "{wording.label(restriction)}")
   live open = rivals.filter(rival => rival.allows(trip))
 
   <div class="prices" role="status">

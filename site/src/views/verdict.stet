@@ -1,6 +1,7 @@
 // The verdict on a proposal, its headline figures, and what could be done about it.
 import icons { Icon }
 import ../words/findings
+import ../words/wording
 import ../rules/advice { Suggestion }
 import ../rules/fares { Fare }
 import ../rules/restrictions { without }
@@ -134,7 +135,7 @@ view Deadlocks(review: Review, on.revise: Fare) {
             on.click={on.revise(without(review.fare, restriction))}
           >
             if restriction is :out_days | :home_days { "Allow all " } else { "Drop the " }
-            {findings.label(restriction)}
+            {wording.label(restriction)}
           </button>
         }
       </div>

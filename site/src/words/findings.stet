@@ -1,20 +1,16 @@
 // Puts what a review found into sentences, for the screen and for the approval record.
 import ../rules/advice { Change }
-import ../rules/comparison {
-  Comparison, Lead, is_better_in_every_way, is_no_dearer_and_covers, makes_pointless,
-}
-import ../rules/offers { Offer }
 import ../rules/switching { Response, Share }
 import ../rules/takings { Takings }
 import ../rules/travelers { Purpose, Traveler }
 import ../rules/contradictions { Deadlock, EmptyTerm }
 import ../rules/days { Day, Weekdays }
 import ../rules/desk { Refusal, longest_name, longest_reason }
-import ../rules/fares { Fare, Usd, is_in_capitals }
+import ../rules/fares { Fare, Usd }
 import ../rules/restrictions { Restriction }
 import ../rules/review { Concern, Review, Verdict, applies, takes_a_reason }
-import ../rules/rulebook { cents_paid, each_ticket, refund_terms_are_no_worse }
-import ../rules/search { Window, can_be_used }
+import ../rules/search { can_be_used }
+import ./comparing
 import ./wording { and_list, money }
 
 pub fn headline(review: Review) -> Text {
@@ -105,7 +101,7 @@ pub fn concern(review: Review, raised: Concern) -> Text {
     :loses_money =>
       "{title(raised)}: it gives up more on those who trade down than new passengers bring."
     :no_vacationers => "It would take none of the {review.vacation.trips} sample vacation trips."
-    :replaces_a_fare => replacement(review.replaced())
+    :replaces_a_fare => comparing.replacement(review.replaced())
     :empty_terms =>
       "It has {review.empty_terms.size.with_noun("term", "terms")} that the others contradict."
     :unspanned_season => unspanned(review.unspanned_days)
@@ -116,42 +112,6 @@ fn unspanned(days: [Day]) -> Text {
   (are, which) = if days.size == 1 { ("is", "That's") } else { ("are", "The first is") }
   "From today on, {wording.days(days.size)} of this season {are} in no existing fare's season. "
     + "{which} {wording.date(days[0])}. The figures assume that nothing else is on sale then."
-}
-
-// Only a cheaper fare is called better in every way, so those at the same price are named apart.
-fn replacement(replaced: [Comparison]) -> Text {
-  proved require every found in replaced {
-    makes_pointless(found.example.proposed, found.rival, found.window)
-  }
-
-  dearer = replaced.filter(found => found.standing is :cheaper(_))
-  equal = replaced.filter(found => found.standing is :same_price(_))
-  var sentences = List<Text>()
-  if not dearer.is_empty() { sentences.push(better_than(dearer)) }
-
-  if not equal.is_empty() { sentences.push(as_cheap_as(equal)) }
-  sentences.join(" ")
-}
-
-fn better_than(dearer: [Comparison]) -> Text {
-  proved require every found in dearer {
-    is_better_in_every_way(found.example.proposed, found.rival, found.window)
-  }
-
-  "For trips in its season, it's better in every way than {rival_codes(dearer)}."
-}
-
-fn as_cheap_as(equal: [Comparison]) -> Text {
-  proved require every found in equal {
-    cents_paid(found.example.proposed) == cents_paid(found.rival)
-      and makes_pointless(found.example.proposed, found.rival, found.window)
-  }
-
-  "At the same price, it makes {rival_codes(equal)} pointless this season."
-}
-
-fn rival_codes(comparisons: [Comparison]) -> Text {
-  and_list(comparisons.map(found => wording.code(found.rival)))
 }
 
 pub fn deadlock(fare: Fare, today: Day, found: Deadlock) -> Text {
@@ -189,17 +149,6 @@ fn demand(fare: Fare, restriction: Restriction) -> Text {
     :max_stay => "last at most {wording.nights(fare.stay.max_nights else 0)}"
     :saturday => "include a Saturday night"
   }
-}
-
-pub table label(restriction: Restriction) -> Str {
-  :season    => "season"
-  :blackout  => "blackout dates"
-  :out_days  => "departure days"
-  :home_days => "return days"
-  :advance   => "advance purchase"
-  :min_stay  => "minimum stay"
-  :max_stay  => "maximum stay"
-  :saturday  => "Saturday-night rule"
 }
 
 pub fn empty_term(fare: Fare, term: EmptyTerm) -> Text {
@@ -267,7 +216,7 @@ pub fn reaction(response: Response) -> Text {
   }
 
   commonest = match deterrents[0] {
-    :restricted(restriction) => "Kept out by the {label(restriction)}"
+    :restricted(restriction) => "Kept out by the {wording.label(restriction)}"
     :no_refund => "Needs a refundable ticket"
     :no_saving => "Already pays no more than this"
     :over_limit => "Kept out by {limit_of(traveler)}"
@@ -288,130 +237,6 @@ pub fn coverage(review: Review) -> Text {
   }
 
   "It shares trips with {review.comparisons.size} of the {review.rival_count} existing round trips and pairs of one-way tickets. Each example satisfies both sides."
-}
-
-// The badge is about the existing offer.
-pub fn badge(found: Comparison) -> Str {
-  spec proposed = found.example.proposed
-  spec rival = found.rival
-  spec saving = cents_paid(rival) - cents_paid(proposed)
-  claim result
-    == if is_no_dearer_and_covers(rival, proposed, found.window) {
-      "Makes the new fare pointless"
-    } else if is_no_dearer_and_covers(proposed, rival, found.window) {
-      "Made pointless"
-    } else if saving > 0 {
-      if refund_terms_are_no_worse(proposed, rival) { "Undercut" } else { "Undercut on price only" }
-    } else if saving < 0 {
-      if refund_terms_are_no_worse(rival, proposed) {
-        "Beats the new fare"
-      } else {
-        "Cheaper, with weaker refunds"
-      }
-    } else {
-      "Same price"
-    }
-
-  match found.standing {
-    :cheaper(:in_every_way) | :same_price(:proposal_covers) => "Made pointless"
-    :cheaper(:on_some_trips(_)) => "Undercut"
-    :cheaper(:on_price_alone) => "Undercut on price only"
-    :same_price(:neither) => "Same price"
-    :dearer(:in_every_way) | :same_price(:rival_covers) => "Makes the new fare pointless"
-    :dearer(:on_some_trips(_)) => "Beats the new fare"
-    :dearer(:on_price_alone) => "Cheaper, with weaker refunds"
-  }
-}
-
-pub fn comparison(found: Comparison) -> Text {
-  spec new = found.example.proposed
-  claim if cents_paid(new) < cents_paid(found.rival) {
-    is_fair_to(result, new, found.rival, found.window)
-  }
-
-  claim if cents_paid(new) > cents_paid(found.rival) {
-    is_fair_to(result, found.rival, new, found.window)
-  }
-
-  claim if cents_paid(new) == cents_paid(found.rival) and are_in_capitals(new, found.rival) {
-    result.starts_with("Both cost ") and not result.contains("better in every way")
-  }
-
-  (proposed, rival) = (found.example.proposed, found.rival)
-  pairs = if found.shared_dates == 1 { "pair" } else { "pairs" }
-  dates = "{found.shared_dates.with_commas()} {pairs} of dates"
-  match found.standing {
-    :cheaper(lead) => advantage(lead, proposed, rival, dates)
-    :dearer(lead) => advantage(lead, rival, proposed, dates)
-    :same_price(cover) => {
-      tie = "Both cost {money(rival.price())} on {dates}"
-      match cover {
-        :rival_covers => "{tie}, and {covering(rival, proposed)}."
-        :proposal_covers => "{tie}, and {covering(proposed, rival)}."
-        :neither => "{tie}."
-      }
-    }
-  }
-}
-
-// The sentence is about the cheaper offer, and says no more for it than is true.
-spec fn is_fair_to(sentence: [u8], cheaper: Offer, dearer: Offer, window: Window) -> Bool {
-  sentence.starts_with("{wording.code(cheaper)} is ")
-    and if are_in_capitals(cheaper, dearer) {
-      sentence.contains("better in every way") == is_better_in_every_way(cheaper, dearer, window)
-        and sentence.contains("no worse") == refund_terms_are_no_worse(cheaper, dearer)
-    }
-}
-
-// A code is put into sentences, so one in small letters could spell anything. The form allows none.
-spec fn are_in_capitals(first: Offer, second: Offer) -> Bool {
-  each_ticket(first, fare => is_in_capitals(fare.code))
-    and each_ticket(second, fare => is_in_capitals(fare.code))
-}
-
-// The proofs rule out "way" and "worse" by their first two letters. So in a sentence that must not
-// have those words, any other word with "wa" or "wo" takes a new proof.
-spec fn has_no_w_before(letter: u8, text: [u8]) -> Bool {
-  every at in 0..text.size {
-    if text[at] == 'w' { at + 1 < text.size and text[at + 1] != letter }
-  }
-}
-
-fn covering(offer: Offer, other: Offer) -> Text {
-  claim if are_in_capitals(offer, other) { has_no_w_before('a', result) }
-
-  (winner, loser) = (wording.code(offer), wording.code(other))
-  "{winner} covers {loser} this season: {why_it_covers(loser)}"
-}
-
-fn why_it_covers(loser: Str) -> Text {
-  "it allows every trip that {loser} does, and its refund terms are no worse"
-}
-
-fn advantage(lead: Lead, cheaper: Offer, dearer: Offer, dates: Str) -> Text {
-  proved require not dates.has('w')
-  claim result.starts_with("{wording.code(cheaper)} is ")
-  claim if lead == :in_every_way { result.contains("better in every way") }
-  claim if lead != :on_price_alone { result.contains("no worse") }
-  claim if are_in_capitals(cheaper, dearer) {
-    (lead == :in_every_way or has_no_w_before('a', result))
-      and (lead != :on_price_alone or has_no_w_before('o', result))
-  }
-
-  (winner, loser) = (wording.code(cheaper), wording.code(dearer))
-  saving = "{winner} is {money(dearer.price() - cheaper.price())} less on {dates}"
-  match lead {
-    :in_every_way => "{saving}, and better in every way this season: {why_it_covers(loser)}."
-    :on_some_trips(lacks) => {
-      broken = and_list(lacks.map(restriction => "{label(restriction)}"))
-      use = "{loser} still sells trips that break {winner}'s {broken}."
-      "{saving}, with refund terms no worse. {use}"
-    }
-    :on_price_alone => {
-      terms = "{wording.refunds(cheaper)}, against {wording.refunds(dearer)}".lower_ascii()
-      "{saving}, but its refund terms fall short: {terms}."
-    }
-  }
 }
 
 pub fn uptake(share: Share, purpose: Purpose) -> Text {

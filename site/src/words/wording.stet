@@ -1,15 +1,14 @@
-// Puts dates, money and a fare's terms into words. The claims about the letter w let findings.stet
-// prove that "better in every way" and "no worse" can't get into a sentence from here.
+// Puts dates, money and a fare's terms into words. The proved sentences of comparing.stet use
+// `money`, `and_list`, `refund`, `label` and `code`, so run `stet prove` after rewording those.
 import json { Json }
 import time { Date }
 import ../rules/days { Day, Span, Trip, Weekdays, weekday }
 import ../rules/examples { Example }
 import ../rules/fares { Fare, Refund, Stay, Usd }
 import ../rules/offers { Offer }
+import ../rules/restrictions { Restriction }
 
 pub fn money(amount: Usd) -> Text {
-  claim not result.has('w')
-
   (dollars, cents) = (amount.units / 100, amount.units % 100)
   if cents == 0 {
     "${dollars.with_commas()}"
@@ -47,8 +46,6 @@ pub fn ahead(count: Int) -> Text {
 }
 
 pub fn and_list(items: [Text]) -> Text {
-  claim if items.all(item => not item.has('w')) { not result.has('w') }
-
   if items.size < 2 { return items.join("") }
   "{items[..items.size - 1].join(", ")} and {items[items.size - 1]}"
 }
@@ -84,6 +81,17 @@ pub fn refund(terms: Refund) -> Text {
     :less_fee(fee) => "Refundable less {money(fee)}"
     :in_full => "Fully refundable"
   }
+}
+
+pub table label(restriction: Restriction) -> Str {
+  :season    => "season"
+  :blackout  => "blackout dates"
+  :out_days  => "departure days"
+  :home_days => "return days"
+  :advance   => "advance purchase"
+  :min_stay  => "minimum stay"
+  :max_stay  => "maximum stay"
+  :saturday  => "Saturday-night rule"
 }
 
 // The restrictions that a fare has, apart from its season and its refund terms.
@@ -137,27 +145,4 @@ pub fn ticket(example: Example) -> TicketText {
     details: "{length(trip)}, booked {short_date(trip.booked_on)} ({ahead(trip.days_ahead())})",
     prices,
   }
-}
-
-pub fn refunds(offer: Offer) -> Text {
-  claim not result.has('w') and not result.has('W')
-
-  match offer {
-    :single(fare) => money_back(fare)
-    :pair(out, home) => {
-      (first, second) = (money_back(out), money_back(home))
-      if first != second { return "{first} + {second}" }
-      if out.refund is :less_fee(_) { "{first} each" } else { first }
-    }
-  }
-}
-
-fn money_back(fare: Fare) -> Text {
-  claim not result.has('w') and not result.has('W')
-
-  if fare.refund is :less_fee(fee) and fee >= fare.price {
-    return "Nothing back after a {money(fee)} fee"
-  }
-
-  refund(fare.refund)
 }

@@ -1,4 +1,4 @@
-import ../rules/helpers { one_way, round_trip }
+import ../rules/helpers { round_trip }
 import ../rules/helpers as calendar
 
 test "money shows cents only if there are some" {
@@ -33,12 +33,4 @@ test "every restriction is listed" {
     "At most 9 nights over a Saturday night",
     "No flights Mar 6 – Mar 7, 2027",
   ]
-}
-
-test "a pair's refund terms cover both tickets" {
-  with_fee = Fare { ..one_way("A", 100), refund: :less_fee(25) }
-  expect refunds(:pair(with_fee, with_fee)) == "Refundable less $25 each"
-  expect refunds(:pair(one_way("B", 90), with_fee)) == "Nonrefundable + Refundable less $25"
-  expect refunds(:pair(with_fee, Fare { ..with_fee, price: 25 }))
-    == "Refundable less $25 + Nothing back after a $25 fee"
 }
