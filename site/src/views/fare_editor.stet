@@ -2,6 +2,7 @@
 // refused.
 import widgets/dialog
 import ../words/findings
+import ../words/refusals
 import ../rules/contradictions { deadlocks }
 import ../rules/draft { Draft }
 import ../rules/fares { Fare }
@@ -23,7 +24,7 @@ pub view FareEditor(start: Draft, replacing: Fare?, on.close) {
     state.file(fare, replacing) catch refused {
       causes =
         deadlocks(fare, state.today).map(cause => findings.deadlock(fare, state.today, cause))
-      @refusals = [findings.refusal(refused, fare)] + causes
+      @refusals = [refusals.refusal(refused, fare)] + causes
       return
     }
 

@@ -1,5 +1,6 @@
 // The approval record. The same sheet is shown before it's signed and afterward.
 import ../words/findings
+import ../words/habits
 import ../rules/fares { Fare }
 import ../rules/offers { Offer }
 import ../rules/review { Review }
@@ -133,7 +134,7 @@ view Travelers(travelers: [Traveler]) {
     for i, traveler in travelers key i {
       <p>
         <b>{traveler.name}</b>
-        ", on {traveler.purpose.name}. {findings.habit(traveler)} {findings.figures(traveler)}"
+        ", on {traveler.purpose.name}. {habits.habit(traveler)} {habits.figures(traveler)}"
       </p>
     }
   </section>

@@ -154,7 +154,7 @@ fn expect_all_of(found: Review, tab: BrowserTab) {
   expect tab.has_text(css(".record"), "No sample traveler would.")
     == (found.business.taken + found.vacation.taken == 0)
   expect tab.texts(css(".record .travelers p")) == found.travelers.map(
-    it => "{it.name}, on {it.purpose.name}. {findings.habit(it)} {findings.figures(it)}"
+    it => "{it.name}, on {it.purpose.name}. {habits.habit(it)} {habits.figures(it)}"
   )
   expect tab.texts(css(".compared-with p"))
     == found.existing.map(it => "{it.code} {money(it.price)} {wording.all_terms(it)}")

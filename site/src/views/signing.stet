@@ -1,6 +1,6 @@
 // Shows a proposal's record, and takes the signature that puts the fare on sale.
 import widgets/dialog
-import ../words/findings
+import ../words/refusals
 import ../rules/review { Review }
 import ../state
 import ../words/summary { Summary }
@@ -16,7 +16,7 @@ pub view SigningDialog(review: Review, edit reason: Text, on.close, on.approve) 
 
   fn approve() {
     state.approve(review.fare, @signed_by, @reason) catch refused {
-      @refusal = findings.refusal(refused, review.fare)
+      @refusal = refusals.refusal(refused, review.fare)
       return
     }
 

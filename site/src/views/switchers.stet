@@ -1,6 +1,7 @@
 // Who could switch: each sample traveler, with an example of a trip that they'd move to the fare.
 import icons { Icon }
 import ../words/findings
+import ../words/habits
 import ../rules/switching { Response }
 import ../rules/travelers { Purpose }
 import ./takings { Net }
@@ -46,7 +47,7 @@ view Switcher(response: Response, shows_money: Bool) {
       </span>
       <Icon name={icons.chevron_down}/>
     </summary>
-    <p class="habit">{findings.habit(response.traveler)}</p>
+    <p class="habit">{habits.habit(response.traveler)}</p>
     if shows_money and response.share.taken > 0 {
       <p class="passengers">
         "{findings.gain(response.takings)} {findings.loss(response.takings)}"

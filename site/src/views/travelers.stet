@@ -3,7 +3,7 @@ import fields
 import icons { Icon }
 import extra/data_table
 import widgets/toasts
-import ../words/findings
+import ../words/habits
 import ../rules/fares { Usd }
 import ../rules/travelers { Traveler }
 import ../state
@@ -18,7 +18,7 @@ fn row_of(traveler: Traveler) -> Row {
   Row {
     name: traveler.name,
     purpose: if traveler.purpose == :business { "Business" } else { "Vacation" },
-    habits: findings.habit(traveler),
+    habits: habits.habit(traveler),
     passengers: traveler.passengers,
     limit: traveler.limit,
   }

@@ -57,7 +57,7 @@ pub view VerdictPanel(
       </div>
       <Money review={review}/>
       if ShortTrip.of(review) is some(found) { <ShortTripNote found={found}/> }
-      <Concerns review={review}/>
+      <Notes review={review}/>
       if not suggestions.is_empty() {
         <Advice review={review} suggestions={suggestions} on.revise={on.revise(value)}/>
       }
@@ -82,14 +82,8 @@ pub view Bar(share: Share) {
   </span>
 }
 
-// The gauges already show how many trips switch, so those concerns aren't repeated.
-view Concerns(review: Review) {
-  live sentences = review.concerns()
-      .filter(
-        concern => concern is :pointless | :loses_money | :replaces_a_fare | :unspanned_season
-      )
-      .map(concern => findings.concern(review, concern))
-    + review.empty_terms.map(term => findings.empty_term(review.fare, term))
+view Notes(review: Review) {
+  live sentences = findings.notes(review)
 
   if not @sentences.is_empty() {
     <ul class="notes">

@@ -1,15 +1,15 @@
-// Puts what a review found into sentences, for the screen and for the approval record.
+// Puts what a review found into sentences, and chooses those that the verdict and a record list.
+// The comparisons with each existing offer are in comparing.stet.
 import ../rules/advice { Change }
-import ../rules/switching { Response, Share }
-import ../rules/takings { Takings }
-import ../rules/travelers { Purpose, Traveler }
 import ../rules/contradictions { Deadlock, EmptyTerm }
-import ../rules/days { Day, Weekdays }
-import ../rules/desk { Refusal, longest_name, longest_reason }
+import ../rules/days { Day }
 import ../rules/fares { Fare, Usd }
 import ../rules/restrictions { Restriction }
 import ../rules/review { Concern, Review, Verdict, applies, takes_a_reason }
 import ../rules/search { can_be_used }
+import ../rules/switching { Response, Share }
+import ../rules/takings { Takings }
+import ../rules/travelers { Purpose, Traveler }
 import ./comparing
 import ./wording { and_list, money }
 
@@ -70,12 +70,38 @@ spec fn has(review: Review, raised: Concern) -> Bool {
   applies(raised, review.fare, review.existing, review.travelers, review.today)
 }
 
-// The short weekday trip isn't among these, since it's shown with its ticket.
+type Place = verdict | record
+
+// Whether a finding gets a sentence in the verdict's notes, and in a record's points. The verdict
+// has gauges for the trips that switch, and a note for each contradicted term. Both show a short
+// weekday trip apart, with its ticket.
+table is_listed(raised: Concern, place: Place) -> Bool {
+  :pointless         | _        => true
+  :business_switches | :verdict => false
+  :business_switches | :record  => true
+  :short_trips       | _        => false
+  :loses_money       | _        => true
+  :no_vacationers    | :verdict => false
+  :no_vacationers    | :record  => true
+  :replaces_a_fare   | _        => true
+  :empty_terms       | :verdict => false
+  :empty_terms       | :record  => true
+  :unspanned_season  | _        => true
+}
+
+fn sentences(review: Review, raised: [Concern], place: Place) -> List<Text> {
+  raised.filter(it => is_listed(it, place)).map(it => concern(review, it))
+}
+
+pub fn notes(review: Review) -> List<Text> {
+  sentences(review, review.concerns(), :verdict) + empty_terms(review)
+}
+
+// The points under a record's "Finding".
 pub fn points(review: Review, raised: [Concern]) -> List<Text> {
   if review.verdict() == :blocked { return [] }
-  concerns = raised.filter(it => it != :short_trips).map(it => concern(review, it))
-  if review.vacation.taken == 0 { return concerns + money_points(review) }
-  [uptake(review.vacation, :vacation)] + concerns + money_points(review)
+  listed = sentences(review, raised, :record) + money_points(review)
+  if review.vacation.taken == 0 { listed } else { [uptake(review.vacation, :vacation)] + listed }
 }
 
 fn money_points(review: Review) -> List<Text> {
@@ -85,8 +111,11 @@ fn money_points(review: Review) -> List<Text> {
 }
 
 pub fn contradictions(review: Review) -> List<Text> {
-  review.deadlocks.map(cause => deadlock(review.fare, review.today, cause))
-    + review.empty_terms.map(term => empty_term(review.fare, term))
+  review.deadlocks.map(cause => deadlock(review.fare, review.today, cause)) + empty_terms(review)
+}
+
+fn empty_terms(review: Review) -> List<Text> {
+  review.empty_terms.map(term => empty_term(review.fare, term))
 }
 
 pub fn concern(review: Review, raised: Concern) -> Text {
@@ -173,35 +202,6 @@ pub fn advice(change: Change) -> Text {
   }
 }
 
-pub fn habit(traveler: Traveler) -> Text {
-  (leaves, stays) = (departure_days(traveler.leaves), stays_of(traveler))
-  refund = if traveler.needs_refund { " Only buys refundable tickets." } else { "" }
-  "Leaves {leaves}, stays {stays} and books {wording.ahead(traveler.days_ahead)}.{refund}"
-}
-
-pub fn figures(traveler: Traveler) -> Text {
-  limit = if traveler.limit is some(most) { "a limit of {money(most)} each" } else { "no limit" }
-  "{traveler.passengers.with_noun("passenger", "passengers")} a trip, with {limit}."
-}
-
-fn departure_days(chosen: Weekdays) -> Text {
-  days = chosen.list()
-  if days.size == 7 { return "on any day" }
-  (first, last) = (days[0], days[days.size - 1])
-  if first == last { return "on {first.title}" }
-  if Int(last) - Int(first) == days.size - 1 { return "{first.title} to {last.title}" }
-  "on {days[..days.size - 1].map(day => "{day.title}").join(", ")} or {last.title}"
-}
-
-fn stays_of(traveler: Traveler) -> Text {
-  (least, most) = (traveler.min_nights, wording.nights(traveler.max_nights))
-  match traveler.max_nights - least {
-    0 => most
-    1 => "{least} or {most}"
-    else => "{least} to {most}"
-  }
-}
-
 pub fn reaction(response: Response) -> Text {
   (traveler, deterrents) = (response.traveler, response.deterrents)
   if response.share.trips == 0 { return "Has no trip left to book in this season" }
@@ -256,24 +256,6 @@ pub fn gain(takings: Takings) -> Text {
 pub fn loss(takings: Takings) -> Text {
   trade = if takings.trading_down == 1 { "passenger trades" } else { "passengers trade" }
   "{takings.trading_down.with_commas()} {trade} down, at a loss of {money(takings.loss)}."
-}
-
-pub fn refusal(refused: Refusal, fare: Fare) -> Text {
-  match refused {
-    :no_code => "Give the fare a code in its form."
-    :code_taken => "A fare with the code {fare.code} is already on sale. Choose another code."
-    :changed_meanwhile => "This fare has changed since it was opened here, perhaps in another tab. Cancel, and edit it again."
-    :no_longer_listed => "This fare has been withdrawn or given another code since it was opened here, so the edit can't be saved."
-    :blocked => "No trip can use this fare, so it can't go on sale."
-    :no_name => "Enter the name of whoever approves it."
-    :no_reason => "Say why it should be approved in spite of the findings."
-    :long_name(length) => too_long("The signer's name", longest_name, length)
-    :long_reason(length) => too_long("A reason or a note", longest_reason, length)
-  }
-}
-
-fn too_long(what: Str, limit: Int, length: Int) -> Text {
-  "{what} can have at most {limit} characters, and this one has {length.with_commas()}."
 }
 
 pub table next_step(verdict: Verdict) -> Str {
