@@ -10,6 +10,7 @@ import ./rules/desk { Signature }
 import ./rules/fares { Fare }
 import ./rules/travelers { Traveler }
 import ./samples
+import ./words/summary { approve_with_summary }
 
 pub table Screen | title: Str {
   proposal       | "Proposal"
@@ -47,7 +48,7 @@ task follow_the_calendar {
 // The desk reviews the fare again, against whatever is saved by now, before it takes the approval.
 pub fn approve(fare: Fare, by: Str, reason: Str) {
   signature = Signature { by: unicode.trim(by), reason: unicode.trim(reason), on: read_today() }
-  @saved.change(it => it.approve(fare, signature))
+  @saved.change(it => approve_with_summary(edit it, fare, signature))
 }
 
 pub fn file(fare: Fare, replacing: Fare?) {

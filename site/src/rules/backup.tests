@@ -1,11 +1,15 @@
 import ../samples
+import ../words/summary { summarize }
 import ./desk { Signature }
 import ./helpers { march, round_trip }
 
 fn signed_sample() -> Desk {
   var desk = samples.desk(march(1))
   signature = Signature { by: "Ada", reason: "Launch", on: march(1) }
-  desk.approve(samples.proposal(march(1)), signature) catch _ { panic("it has a reason") }
+  desk.approve(samples.proposal(march(1)), signature, summarize) catch _ {
+    panic("it has a reason")
+  }
+
   desk
 }
 
@@ -61,7 +65,7 @@ fn signed_by(signers: [Signer]) -> Desk {
   var desk = Desk("Here ⇄ There")
   for signer in signers {
     signature = Signature { by: signer.name, reason: "Launch", on: march(1) }
-    desk.approve(round_trip("NEW", 300), signature) catch _ { panic("it has a reason") }
+    desk.approve(round_trip("NEW", 300), signature, summarize) catch _ { panic("it has a reason") }
     desk.withdraw("NEW")
   }
 

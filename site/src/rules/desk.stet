@@ -1,10 +1,10 @@
 // The fares that are on sale on one route, its travelers, and the record of what was approved here.
 import json { Json }
-import ../words/summary { Summary }
 import ./backup { Backup }
 import ./days { Day, Trip }
 import ./fares { Fare }
-import ./review { review, supersedes_any, takes_a_reason }
+import ./record_text { Summary }
+import ./review { Review, review, supersedes_any, takes_a_reason }
 import ./roster { Roster, first_roster }
 import ./search { can_be_used, is_usable }
 import ./seasons { is_unspanned }
@@ -26,7 +26,7 @@ pub type Approval {
   pub readonly fare: Fare,
   pub readonly existing: List<Fare>,
   pub readonly signature: Signature,
-  // Earlier builds didn't keep these. signed_sheet.stet says how such a record is shown.
+  // Earlier builds didn't keep these. words/signed_sheet.stet says how such a record is shown.
   pub readonly summary: Summary? = none,
   pub readonly travelers: List<Traveler>? = none,
 }
@@ -140,7 +140,13 @@ pub fn Desk.put_back(edit self, fare: Fare) {
   @fares.push(fare)
 }
 
-pub fn Desk.approve(edit self, fare: Fare, signature: Signature) {
+// `summarize` words the review that the fare is approved on, for its record to keep.
+pub fn Desk.approve(
+  edit self,
+  fare: Fare,
+  signature: Signature,
+  summarize: pure fn(Review) -> Summary,
+) {
   spec travelers = old @roster.travelers
   claim succeeds == every refusal: Refusal {
     not is_ground(refusal, fare, old @fares, travelers, signature)
@@ -174,7 +180,7 @@ pub fn Desk.approve(edit self, fare: Fare, signature: Signature) {
   claim if fails { identical(self, old self) }
   claim identical(@roster, old @roster)
   claim if succeeds {
-    summary = Summary.of(review(fare, old @fares, travelers, signature.on))
+    summary = summarize(review(fare, old @fares, travelers, signature.on))
     approval = Approval { route: @route, fare, existing: old @fares, signature, summary, travelers }
     @fares == old @fares + [fare] and @approvals == old @approvals + [approval]
   }
@@ -192,7 +198,7 @@ pub fn Desk.approve(edit self, fare: Fare, signature: Signature) {
     fare,
     existing: @fares,
     signature,
-    summary: Summary.of(found),
+    summary: summarize(found),
     travelers: found.travelers,
   }
 

@@ -1,3 +1,4 @@
+import ../words/summary { summarize }
 import ./fares { Stay }
 import ./helpers { march, named, round_trip }
 
@@ -12,10 +13,10 @@ fn signed(by: Str, reason: Str) -> Signature { Signature { by, reason, on: march
 test "a fare with concerns needs a name and a reason, and is approved only once" {
   var desk = stocked()
   fare = round_trip("NEW", 300)
-  expect desk.approve(fare, signed(" ", "Launch")) fails Refusal.no_name
-  expect desk.approve(fare, signed("Ada", " ")) fails Refusal.no_reason
-  desk.approve(fare, signed("Ada", "Launch"))
-  expect desk.approve(fare, signed("Ada", "Launch")) fails Refusal.code_taken
+  expect desk.approve(fare, signed(" ", "Launch"), summarize) fails Refusal.no_name
+  expect desk.approve(fare, signed("Ada", " "), summarize) fails Refusal.no_reason
+  desk.approve(fare, signed("Ada", "Launch"), summarize)
+  expect desk.approve(fare, signed("Ada", "Launch"), summarize) fails Refusal.code_taken
   expect desk.fares.map(it => it.code) == ["OLD", "NEW"] and desk.approvals.size == 1
 }
 
@@ -23,9 +24,9 @@ test "a clear fare needs no reason, and no reason lets a blocked one through" {
   var desk = stocked()
   fare = Fare { ..round_trip("NEW", 300), advance_days: 21, stay: Stay { needs_saturday: true } }
   impossible = Fare { ..fare, stay: Stay { min_nights: 28 } }
-  expect desk.approve(impossible, signed("Ada", "Please")) fails Refusal.blocked
+  expect desk.approve(impossible, signed("Ada", "Please"), summarize) fails Refusal.blocked
   expect desk.file(impossible, march(-90)) fails Refusal.blocked
-  desk.approve(fare, signed("Ada", ""))
+  desk.approve(fare, signed("Ada", ""), summarize)
 }
 
 test "an edit keeps its place, and can't take another fare's code" {
@@ -42,7 +43,7 @@ test "an edit keeps its place, and can't take another fare's code" {
 
 test "a record outlasts the fares in it, and a reload" {
   var desk = stocked()
-  desk.approve(round_trip("NEW", 300), signed("Ada", "Launch"))
+  desk.approve(round_trip("NEW", 300), signed("Ada", "Launch"), summarize)
   desk.withdraw("OLD")
   desk.withdraw("NEW")
   expect desk.approvals[0].existing == [round_trip("OLD", 500)]
@@ -51,7 +52,11 @@ test "a record outlasts the fares in it, and a reload" {
 
 test "a saved approval of an unusable fare isn't loaded" {
   var desk = stocked()
-  desk.approve(Fare { ..round_trip("NEW", 300), advance_days: 21 }, signed("Ada", "Launch"))
+  desk.approve(
+    Fare { ..round_trip("NEW", 300), advance_days: 21 },
+    signed("Ada", "Launch"),
+    summarize,
+  )
   tampered = json.encode(desk).replace(`"advance_days":21`, `"advance_days":300`)
   expect json.try_decode<Desk>(tampered) is none
 }
@@ -61,8 +66,8 @@ test "a fare is reviewed with the desk's travelers, and its record keeps them" {
   fare = Fare { ..round_trip("NEW", 300), advance_days: 21, stay: Stay { needs_saturday: true } }
   desk.roster.add(Traveler { ..named("Family"), name: "Crew", purpose: :business })
   signed_with = copy desk.roster.travelers
-  expect desk.approve(fare, signed("Ada", "")) fails Refusal.no_reason
-  desk.approve(fare, signed("Ada", "Launch"))
+  expect desk.approve(fare, signed("Ada", ""), summarize) fails Refusal.no_reason
+  desk.approve(fare, signed("Ada", "Launch"), summarize)
   desk.roster = first_roster
   expect desk.approvals[0].travelers == signed_with
   expect json.try_decode<Desk>(json.encode(desk)) == desk
@@ -70,7 +75,7 @@ test "a fare is reviewed with the desk's travelers, and its record keeps them" {
 
 test "a record with a longer name and reason than could be signed still loads, and restores" {
   var desk = stocked()
-  desk.approve(round_trip("NEW", 300), signed("Ada", "Launch"))
+  desk.approve(round_trip("NEW", 300), signed("Ada", "Launch"), summarize)
   (name, reason) = ("A".repeat(61), "x".repeat(501))
   saved = json.encode(desk).replace("Ada", name).replace("Launch", reason)
   expect json.decode<Desk>(saved).approvals[0].signature == signed(name, reason)

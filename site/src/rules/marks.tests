@@ -1,3 +1,4 @@
+import ../words/summary { summarize }
 import ./days { Weekdays }
 import ./desk { Signature }
 import ./fares { Stay }
@@ -8,7 +9,7 @@ fn signed_fare() -> Fare {
 }
 
 fn sign(edit desk: Desk, fare: Fare) {
-  desk.approve(fare, Signature { by: "Ada", reason: "Launch", on: march(0) })
+  desk.approve(fare, Signature { by: "Ada", reason: "Launch", on: march(0) }, summarize)
 }
 
 // The marks of the fare and of its record, once it has been edited.

@@ -6,7 +6,7 @@ import ../rules/offers { Offer }
 import ../rules/review { Review }
 import ../rules/switching { Response }
 import ../rules/travelers { Traveler }
-import ../words/summary { Summary }
+import ../rules/record_text { Summary }
 import ../words/wording { money }
 import ./comparisons { Comparisons }
 import ./takings { Net }

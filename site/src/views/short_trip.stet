@@ -1,6 +1,6 @@
 // The finding that a fare is open to short weekday trips, as the verdict and the record show it.
 import icons { Icon }
-import ../words/summary { ShortTrip }
+import ../rules/record_text { ShortTrip }
 import ./ticket { PrintedTicket }
 
 pub view ShortTripNote(found: ShortTrip) {

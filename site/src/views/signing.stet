@@ -3,7 +3,7 @@ import widgets/dialog
 import ../words/refusals
 import ../rules/review { Review }
 import ../state
-import ../words/summary { Summary }
+import ../words/summary { summarize }
 import ./record { RecordSheet }
 import ./verdict { Stamp }
 
@@ -12,7 +12,7 @@ var signed_by = ""
 
 pub view SigningDialog(review: Review, edit reason: Text, on.close, on.approve) {
   var refusal: Text? = none
-  live summary = Summary.of(review)
+  live summary = summarize(review)
 
   fn approve() {
     state.approve(review.fare, @signed_by, @reason) catch refused {

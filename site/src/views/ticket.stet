@@ -1,7 +1,8 @@
 // An example trip, drawn like a boarding pass. Its stub has the price of each fare that allows it.
 import icons { Icon }
 import ../rules/examples { Example }
-import ../words/wording { TicketText }
+import ../rules/record_text { TicketText }
+import ../words/wording
 
 pub view Ticket(example: Example) {
   <PrintedTicket text={wording.ticket(example)}/>

@@ -8,7 +8,7 @@ import ../rules/restrictions { without }
 import ../rules/review { Review, Verdict }
 import ../rules/switching { Share }
 import ../rules/travelers { Purpose }
-import ../words/summary { ShortTrip }
+import ../words/summary { short_trip_of }
 import ./takings { Money, Net }
 import ./short_trip { ShortTripNote }
 
@@ -56,7 +56,7 @@ pub view VerdictPanel(
         <Gauge purpose={:business} share={review.business}/>
       </div>
       <Money review={review}/>
-      if ShortTrip.of(review) is some(found) { <ShortTripNote found={found}/> }
+      if short_trip_of(review) is some(found) { <ShortTripNote found={found}/> }
       <Notes review={review}/>
       if not suggestions.is_empty() {
         <Advice review={review} suggestions={suggestions} on.revise={on.revise(value)}/>

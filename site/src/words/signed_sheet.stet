@@ -10,9 +10,9 @@
 // each kind, the comparisons and the examples are worked out afresh from what was kept.
 import ./findings
 import ../rules/desk { Approval }
+import ../rules/record_text { Summary }
 import ../rules/review { Concern, Review, review }
 import ../rules/travelers { first_ten }
-import ./summary { Summary }
 
 // `shows_travelers` is for the list of them, and for each one's reaction and net.
 pub data SignedSheet { review: Review, summary: Summary, shows_travelers: Bool }

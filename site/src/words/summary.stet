@@ -1,29 +1,31 @@
-// A record's "Finding" and "Contradictory restrictions". They're saved when it's signed, and they
-// hold only words, so that no later version of the rules or the wording can change them.
-import json { Json }
+// Words the summary that a record keeps when it's signed.
+import ../rules/desk { Desk, Signature }
+import ../rules/fares { Fare }
+import ../rules/record_text { ShortTrip, Summary }
+import ../rules/review { Review, review }
 import ./findings
-import ../rules/review { Review }
-import ./wording { TicketText }
+import ./wording
 
-pub data ShortTrip is Json { sentence: Text, ticket: TicketText }
-
-pub data Summary is Json {
-  headline: Text,
-  points: List<Text>,
-  short_trip: ShortTrip? = none,
-  contradictions: List<Text>,
-}
-
-pub fn ShortTrip.of(review: Review) -> ShortTrip? {
-  ticket = wording.ticket(try review.short_trip)
-  ShortTrip { sentence: findings.concern(review, :short_trips), ticket }
-}
-
-pub fn Summary.of(review: Review) -> Summary {
+pub fn summarize(found: Review) -> Summary {
   Summary {
-    headline: findings.headline(review),
-    points: findings.points(review, review.concerns()),
-    short_trip: ShortTrip.of(review),
-    contradictions: findings.contradictions(review),
+    headline: findings.headline(found),
+    points: findings.points(found, found.concerns()),
+    short_trip: short_trip_of(found),
+    contradictions: findings.contradictions(found),
   }
+}
+
+pub fn short_trip_of(found: Review) -> ShortTrip? {
+  ticket = wording.ticket(try found.short_trip)
+  ShortTrip { sentence: findings.concern(found, :short_trips), ticket }
+}
+
+// The desk has no words of its own, so this is how the page approves a fare.
+pub fn approve_with_summary(edit desk: Desk, fare: Fare, signature: Signature) {
+  claim if succeeds {
+    desk.approvals.last()?.summary
+      == summarize(review(fare, old desk.fares, old desk.roster.travelers, signature.on))
+  }
+
+  desk.approve(fare, signature, summarize)
 }

@@ -1,11 +1,11 @@
 // Puts dates, money and a fare's terms into words. The proved sentences of comparing.stet use
 // `money`, `and_list`, `refund`, `label` and `code`, so run `stet prove` after rewording those.
-import json { Json }
 import time { Date }
 import ../rules/days { Day, Span, Trip, Weekdays, weekday }
 import ../rules/examples { Example }
 import ../rules/fares { Fare, Refund, Stay, Usd }
 import ../rules/offers { Offer }
+import ../rules/record_text { TicketText }
 import ../rules/restrictions { Restriction }
 
 pub fn money(amount: Usd) -> Text {
@@ -125,14 +125,6 @@ pub fn name(offer: Offer) -> Text {
     :single(fare) => if fare.name.is_empty() { "Round trip" } else { fare.name }
     :pair(_, _) => "Two one-way tickets"
   }
-}
-
-// What's printed on an example's ticket. `prices` has the code and price of each offer.
-pub data TicketText is Json {
-  leaves: Text,
-  returns: Text,
-  details: Text,
-  prices: List<(Text, Text)>,
 }
 
 pub fn ticket(example: Example) -> TicketText {
