@@ -3,7 +3,7 @@ import widgets/dialog
 import widgets/tabs
 import widgets/toasts
 import widgets/tooltips
-import ./rules/backup { Backup }
+import ./rules/backup { read_backup }
 import ./state { Screen }
 import ./views/existing { ExistingScreen }
 import ./views/proposal { ProposalScreen }
@@ -13,7 +13,7 @@ import ./views/travelers { TravelersScreen }
 
 // A restore has no Undo, so it's only made of a file that was accepted, and only after a yes.
 claim before state.restore(restored) {
-  any Backup.read(_) returned found { found == restored }
+  any read_backup(_) returned found { found == restored }
 }
 
 claim before state.restore(_) { dialog.confirm returned true }

@@ -4,9 +4,8 @@ import locale
 import storage
 import time
 import unicode
-import ./rules/backup { Backup }
 import ./rules/days { Day }
-import ./rules/desk { Signature }
+import ./rules/desk { Desk, Signature }
 import ./rules/fares { Fare }
 import ./rules/travelers { Traveler }
 import ./samples
@@ -62,7 +61,7 @@ pub fn put_back(fare: Fare) { @saved.change(it => it.put_back(fare)) }
 
 pub fn rename_route(route: Str) { @saved.change(it => it.route = route) }
 
-pub fn restore(backup: Backup) {
+pub fn restore(backup: Desk) {
   @saved.change(it => it.restore(backup))
 
   // The slot only saves over text that can't be read if its value changes, and a backup may be just

@@ -15,21 +15,19 @@ fn signed_sample() -> Desk {
 
 test "a backup's file holds the whole desk" {
   desk = signed_sample()
-  backup = Backup.read(Backup.of(desk).text()) else panic("it was just written")
-  expect backup.route == desk.route and backup.fares == desk.fares
-  expect backup.roster == desk.roster and backup.approvals == desk.approvals
+  expect read_backup(write_backup(desk)) == desk
 }
 
 test "a file that's cut short anywhere is refused" {
-  text = Backup.of(signed_sample()).text()
-  for size in 0..text.size { expect Backup.read(text.first_bytes(size)) is none }
+  text = write_backup(signed_sample())
+  for size in 0..text.size { expect read_backup(text.first_bytes(size)) is none }
 }
 
 test "a file that lacks a part is refused, even one that saved data may lack" {
   part = each("route", "fares", "approvals", "roster")
-  text = Backup.of(samples.desk(march(1))).text()
-  expect Backup.read(text.replace("\"{part}\":", `"other":`)) is none
-  expect Backup.read(text.replace("\"{part}\":", "\"{part}\":null,\"other\":")) is none
+  text = write_backup(samples.desk(march(1)))
+  expect read_backup(text.replace("\"{part}\":", `"other":`)) is none
+  expect read_backup(text.replace("\"{part}\":", "\"{part}\":null,\"other\":")) is none
 }
 
 test "a file that wouldn't be accepted as saved data is refused" {
@@ -41,10 +39,10 @@ test "a file that wouldn't be accepted as saved data is refused" {
     (`"on":20878`, `"on":21878`),
   )
 
-  text = Backup.of(signed_sample()).text()
+  text = write_backup(signed_sample())
   expect json.try_decode<Desk>(text) is not none
   expect json.try_decode<Desk>(text.replace(written, edited)) is none
-  expect Backup.read(text.replace(written, edited)) is none
+  expect read_backup(text.replace(written, edited)) is none
 }
 
 test "a restore replaces the lists, and keeps a record that was signed since" {
@@ -53,7 +51,7 @@ test "a restore replaces the lists, and keeps a record that was signed since" {
   desk.route = "Elsewhere"
   desk.withdraw("STAY")
   _ = desk.roster.remove(desk.roster.travelers[0])
-  desk.restore(Backup.of(earlier))
+  desk.restore(earlier)
   expect desk.route == earlier.route and desk.fares == earlier.fares
   expect desk.roster == earlier.roster and desk.approvals == signed_sample().approvals
 }
@@ -85,7 +83,7 @@ test "a restore adds just the records that are missing, even ones that are alike
   for (here, kept, expected) in cases {
     var desk = signed_by(here)
     for _ in 0..2 {
-      desk.restore(Backup.of(signed_by(kept)))
+      desk.restore(signed_by(kept))
       expect desk.approvals.map(it => it.signature.by).join(" ") == expected
     }
   }

@@ -1,6 +1,5 @@
 // The fares that are on sale on one route, its travelers, and the record of what was approved here.
 import json { Json }
-import ./backup { Backup }
 import ./days { Day, Trip }
 import ./fares { Fare }
 import ./record_text { Summary }
@@ -52,7 +51,7 @@ pub type Desk {
   // Fares that were saved with no travelers get the ones that they were reviewed with.
   pub roster: Roster = first_roster,
 }
-  // allow(slow-guard): a route has tens of fares, and they're only read from this browser's storage.
+  // allow(slow-guard): a route has tens of fares, and they're only checked as saved data is read.
   claim every later in 0..@fares.size {
     every earlier in 0..later { @fares[earlier].code != @fares[later].code }
   }
@@ -64,6 +63,20 @@ pub type Desk {
 pub Desk is Json
 
 pub fn Desk.new(route: Str) -> Desk { Desk { route, fares: [], approvals: [] } }
+
+// It's none if two of the fares share a code.
+pub fn Desk.of(
+  take route: Text,
+  take fares: List<Fare>,
+  take approvals: List<Approval>,
+  take roster: Roster,
+) -> Desk? {
+  for at, fare in fares {
+    if fares[..at].any(earlier => earlier.code == fare.code) { return none }
+  }
+
+  Desk { route, fares, approvals, roster }
+}
 
 pub fn Desk.has_code(self, code: Str) -> Bool {
   claim result == is_taken(code, @fares)
@@ -208,7 +221,7 @@ pub fn Desk.approve(
 
 // The lists become the backup's, but a record is never lost, so its records join those that are
 // here.
-pub fn Desk.restore(edit self, backup: Backup) {
+pub fn Desk.restore(edit self, backup: Desk) {
   claim @route == backup.route and @fares == backup.fares and @roster == backup.roster
   claim every approval in backup.approvals { @approvals.has(approval) }
   claim if (old @approvals).is_empty() { @approvals == backup.approvals }

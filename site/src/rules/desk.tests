@@ -1,4 +1,5 @@
 import ../words/summary { summarize }
+import ./backup { read_backup }
 import ./fares { Stay }
 import ./helpers { march, named, round_trip }
 
@@ -79,5 +80,5 @@ test "a record with a longer name and reason than could be signed still loads, a
   (name, reason) = ("A".repeat(61), "x".repeat(501))
   saved = json.encode(desk).replace("Ada", name).replace("Launch", reason)
   expect json.decode<Desk>(saved).approvals[0].signature == signed(name, reason)
-  expect Backup.read(saved)?.approvals == json.decode<Desk>(saved).approvals
+  expect read_backup(saved)?.approvals == json.decode<Desk>(saved).approvals
 }

@@ -4,7 +4,8 @@ import time { Date }
 import uploads
 import widgets/dialog
 import widgets/toasts
-import ../rules/backup { Backup }
+import ../rules/backup { read_backup, write_backup }
+import ../rules/desk { Desk }
 import ../state
 import ../words/wording
 import ./existing
@@ -12,7 +13,7 @@ import ./travelers
 
 fn download() {
   name = "airfare-backup-{Date.from_day_number(state.read_today())}.json"
-  Files.download(Files.from_bytes(name, "application/json", Backup.of(state.desk).text()))
+  Files.download(Files.from_bytes(name, "application/json", write_backup(state.desk)))
 }
 
 action ask_to_restore(file: File) {
@@ -21,7 +22,7 @@ action ask_to_restore(file: File) {
   // With the claims in app.stet, a restore that's refused or canceled saves nothing.
   claim never uses Storage.set except [state.restore]
 
-  backup = Backup.read(await Files.read_text(file) else "") else {
+  backup = read_backup(await Files.read_text(file) else "") else {
     toasts.show(
       "That file isn't a whole backup, or it's damaged. Nothing was changed.",
       kind: :error,
@@ -50,7 +51,7 @@ action ask_to_restore(file: File) {
   }
 }
 
-fn contents(backup: Backup) -> Text {
+fn contents(backup: Desk) -> Text {
   route = if backup.route.is_blank() { "a route with no name" } else { backup.route }
   counts = [
     counted(backup.fares.size, "fare", "fares"),

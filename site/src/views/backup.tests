@@ -30,7 +30,7 @@ test "a backup has what the page shows, even if that couldn't be saved" {
   tab.set_storage_full(true)
   tab.click("Existing fares")
   tab.type("Route", "Oslo ⇄ Rome")
-  expect Backup.read(downloaded(tab))?.route == "Oslo ⇄ Rome"
+  expect read_backup(downloaded(tab))?.route == "Oslo ⇄ Rome"
 }
 
 fn choose(tab: BrowserTab, contents: [u8]) {
