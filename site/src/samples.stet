@@ -10,7 +10,7 @@ import ./rules/travelers { Traveler, first_ten }
 pub fn desk(today: Day) -> Desk {
   var sample = Desk("Chicago ⇄ San Diego")
   for fare in fares(today) {
-    sample.file(fare, today) catch _ { panic("each sample is usable, and has its own code") }
+    sample.add(fare, today) catch _ { panic("each sample is usable, and has its own code") }
   }
 
   sample.roster = Roster.of(first_ten.map(with_figures)) catch _ { panic("figures break no rule") }

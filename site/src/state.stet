@@ -50,9 +50,14 @@ pub fn approve(fare: Fare, by: Str, reason: Str) {
   @saved.change(it => approve_with_summary(edit it, fare, signature))
 }
 
-pub fn file(fare: Fare, replacing: Fare?) {
+pub fn add_fare(fare: Fare) {
   day = read_today()
-  @saved.change(it => it.file(fare, day, replacing: replacing))
+  @saved.change(it => it.add(fare, day))
+}
+
+pub fn change_fare(opened: Fare, fare: Fare) {
+  day = read_today()
+  @saved.change(it => it.change(opened, fare, day))
 }
 
 pub fn withdraw(code: Str) { @saved.change(it => it.withdraw(code)) }

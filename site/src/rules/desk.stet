@@ -33,16 +33,13 @@ pub type Approval {
 
 pub Approval is Json
 
-pub type Refusal =
-  | no_code
-  | code_taken
-  | changed_meanwhile
-  | no_longer_listed
-  | blocked
-  | no_name
-  | no_reason
-  | long_name(length: Int)
-  | long_reason(length: Int)
+// These keep a fare off sale, whether it's added, edited or approved.
+pub type FareRefusal = no_code | code_taken | blocked
+
+// The fare isn't listed as it was when its edit was opened.
+pub type EditRefusal = changed_meanwhile | no_longer_listed
+
+pub type SignatureRefusal = no_name | no_reason | long_name(length: Int) | long_reason(length: Int)
 
 pub type Desk {
   pub route: Text,
@@ -88,48 +85,59 @@ spec fn is_taken(code: Str, fares: [Fare]) -> Bool {
   any fare in fares { fare.code == code }
 }
 
-// Puts a fare on sale. For an edit, `replacing` is the fare as it was when that was opened.
-pub fn Desk.file(edit self, fare: Fare, today: Day, replacing: Fare? = none) {
-  spec is_code_free = fare.code == replacing?.code or not is_taken(fare.code, old @fares)
-  spec is_current = if replacing is some(opened) { (old @fares).has(opened) }
+pub fn Desk.add(edit self, fare: Fare, today: Day) fails FareRefusal {
+  claim succeeds
+    == (can_be_used(fare, today) and fare.code != "" and not is_taken(fare.code, old @fares))
+  claim if fails { identical(self, old self) } else { @fares == old @fares + [fare] }
+  claim identical(@approvals, old @approvals) and identical(@roster, old @roster)
+
+  check_fare(fare, today, is_code_taken: @has_code(fare.code))
+  @fares.push(fare)
+}
+
+// `opened` is the fare as it was when the edit began.
+pub fn Desk.change(edit self, opened: Fare, fare: Fare, today: Day)
+    fails EditRefusal | FareRefusal {
+  spec is_code_free = fare.code == opened.code or not is_taken(fare.code, old @fares)
+  spec is_current = (old @fares).has(opened)
+  spec is_listed = is_taken(opened.code, old @fares)
 
   claim succeeds == (can_be_used(fare, today) and fare.code != "" and is_code_free and is_current)
-  claim if succeeds { @fares.has(fare) }
-  claim if succeeds and replacing is none { @fares == old @fares + [fare] }
   claim if fails { identical(self, old self) }
   claim identical(@approvals, old @approvals) and identical(@roster, old @roster)
 
   // An edit of a fare that isn't listed as it was is refused for that, before any other cause.
-  claim if fails refusal {
-    is_listed = any other in old @fares { other.code == replacing?.code }
-    (refusal == :changed_meanwhile) == (not is_current and is_listed)
-      and (refusal == :no_longer_listed) == (not is_current and not is_listed)
-  }
+  claim (fails EditRefusal.changed_meanwhile) == (not is_current and is_listed)
+  claim (fails EditRefusal.no_longer_listed) == (not is_current and not is_listed)
 
   // An edit only ever takes the place of a fare that's on sale.
-  claim if succeeds and replacing is some(opened) {
-    (old @fares).has(opened) and @fares.size == old @fares.size
+  claim if succeeds {
+    is_current and @fares.has(fare) and @fares.size == old @fares.size
   }
 
   // No fare is lost, apart from the very one that was opened to be changed.
-  claim every other in old @fares { other == replacing or @fares.has(other) }
+  claim every other in old @fares { other == opened or @fares.has(other) }
   claim if succeeds {
     every kept in @fares {
-      kept == fare or (kept.code != replacing?.code and (old @fares).has(kept))
+      kept == fare or (kept.code != opened.code and (old @fares).has(kept))
     }
   }
 
-  if replacing is some(opened) and not @fares.has(opened) {
-    fail if @has_code(opened.code) { Refusal.changed_meanwhile } else { Refusal.no_longer_listed }
-  }
+  at = @fares.find(opened)
+    else fail if @has_code(opened.code) {
+      EditRefusal.changed_meanwhile
+    } else {
+      EditRefusal.no_longer_listed
+    }
 
-  if fare.code.is_empty() { fail Refusal.no_code }
-  if fare.code != replacing?.code and @has_code(fare.code) { fail Refusal.code_taken }
-  if not is_usable(fare, today) { fail Refusal.blocked }
-  match @fares.find_where(other => other == replacing) {
-    some(at) => @fares[at] = fare
-    none => @fares.push(fare)
-  }
+  check_fare(fare, today, is_code_taken: fare.code != opened.code and @has_code(fare.code))
+  @fares[at] = fare
+}
+
+fn check_fare(fare: Fare, today: Day, is_code_taken: Bool) {
+  if fare.code.is_empty() { fail FareRefusal.no_code }
+  if is_code_taken { fail FareRefusal.code_taken }
+  if not is_usable(fare, today) { fail FareRefusal.blocked }
 }
 
 pub fn Desk.withdraw(edit self, code: Str) {
@@ -149,7 +157,7 @@ pub fn Desk.put_back(edit self, fare: Fare) {
   claim if fails { identical(self, old self) } else { @fares == old @fares + [fare] }
   claim identical(@approvals, old @approvals) and identical(@roster, old @roster)
 
-  if @has_code(fare.code) { fail Refusal.code_taken }
+  if @has_code(fare.code) { fail FareRefusal.code_taken }
   @fares.push(fare)
 }
 
@@ -159,13 +167,21 @@ pub fn Desk.approve(
   fare: Fare,
   signature: Signature,
   summarize: pure fn(Review) -> Summary,
-) {
+) fails FareRefusal | SignatureRefusal {
   spec travelers = old @roster.travelers
-  claim succeeds == every refusal: Refusal {
-    not is_ground(refusal, fare, old @fares, travelers, signature)
+  spec is_fare_fit = every refusal: FareRefusal {
+    not refusal.stands(fare, old @fares, signature.on)
   }
 
-  claim if fails refusal { is_ground(refusal, fare, old @fares, travelers, signature) }
+  spec is_signature_fit = every refusal: SignatureRefusal {
+    not refusal.stands(signature, fare, old @fares, travelers)
+  }
+
+  claim succeeds == (is_fare_fit and is_signature_fit)
+  claim if fails FareRefusal(refusal) { refusal.stands(fare, old @fares, signature.on) }
+  claim if fails SignatureRefusal(refusal) {
+    refusal.stands(signature, fare, old @fares, travelers)
+  }
 
   // These are the harms that the form is there to stop, whatever the grounds come to be.
   claim if not can_be_used(fare, signature.on) { fails }
@@ -201,11 +217,11 @@ pub fn Desk.approve(
   found = review(fare, @fares, @roster.travelers, signature.on)
   verdict = found.verdict()
   (name_length, reason_length) = (signature.by.char_count(), signature.reason.char_count())
-  if verdict == :blocked { fail Refusal.blocked }
-  if signature.by.is_blank() { fail Refusal.no_name }
-  if name_length > longest_name { fail Refusal.long_name(name_length) }
-  if verdict == :needs_reason and signature.reason.is_blank() { fail Refusal.no_reason }
-  if reason_length > longest_reason { fail Refusal.long_reason(reason_length) }
+  if verdict == :blocked { fail FareRefusal.blocked }
+  if signature.by.is_blank() { fail SignatureRefusal.no_name }
+  if name_length > longest_name { fail SignatureRefusal.long_name(name_length) }
+  if verdict == :needs_reason and signature.reason.is_blank() { fail SignatureRefusal.no_reason }
+  if reason_length > longest_reason { fail SignatureRefusal.long_reason(reason_length) }
   approval = Approval {
     route: @route,
     fare,
@@ -215,8 +231,32 @@ pub fn Desk.approve(
     travelers: found.travelers,
   }
 
-  @file(fare, signature.on)
+  @add(fare, signature.on)
   @approvals.push(approval)
+}
+
+spec fn FareRefusal.stands(self, fare: Fare, existing: [Fare], today: Day) -> Bool {
+  match self {
+    :no_code => fare.code == ""
+    :code_taken => is_taken(fare.code, existing)
+    :blocked => not can_be_used(fare, today)
+  }
+}
+
+spec fn SignatureRefusal.stands(
+  self,
+  signature: Signature,
+  fare: Fare,
+  existing: [Fare],
+  travelers: [Traveler],
+) -> Bool {
+  match self {
+    :no_name => signature.by.is_blank()
+    :no_reason =>
+      signature.reason.is_blank() and takes_a_reason(fare, existing, travelers, signature.on)
+    :long_name(length) => length == signature.by.char_count() and length > 60
+    :long_reason(length) => length == signature.reason.char_count() and length > 500
+  }
 }
 
 // The lists become the backup's, but a record is never lost, so its records join those that are
@@ -246,23 +286,3 @@ pub fn Desk.restore(edit self, backup: Desk) {
 }
 
 fn copies(approval: Approval, among: [Approval]) -> Int { among.count(it => it == approval) }
-
-spec fn is_ground(
-  refusal: Refusal,
-  fare: Fare,
-  existing: [Fare],
-  travelers: [Traveler],
-  signature: Signature,
-) -> Bool {
-  match refusal {
-    :no_code => fare.code == ""
-    :code_taken => is_taken(fare.code, existing)
-    :changed_meanwhile | :no_longer_listed => false
-    :blocked => not can_be_used(fare, signature.on)
-    :no_name => signature.by.is_blank()
-    :no_reason =>
-      signature.reason.is_blank() and takes_a_reason(fare, existing, travelers, signature.on)
-    :long_name(length) => length == signature.by.char_count() and length > 60
-    :long_reason(length) => length == signature.reason.char_count() and length > 500
-  }
-}

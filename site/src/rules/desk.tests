@@ -5,7 +5,7 @@ import ./helpers { march, named, round_trip }
 
 fn stocked() -> Desk {
   var desk = Desk("Here ⇄ There")
-  desk.file(round_trip("OLD", 500), march(-90)) catch _ { panic("the desk is empty") }
+  desk.add(round_trip("OLD", 500), march(-90)) catch _ { panic("the desk is empty") }
   desk
 }
 
@@ -14,10 +14,10 @@ fn signed(by: Str, reason: Str) -> Signature { Signature { by, reason, on: march
 test "a fare with concerns needs a name and a reason, and is approved only once" {
   var desk = stocked()
   fare = round_trip("NEW", 300)
-  expect desk.approve(fare, signed(" ", "Launch"), summarize) fails Refusal.no_name
-  expect desk.approve(fare, signed("Ada", " "), summarize) fails Refusal.no_reason
+  expect desk.approve(fare, signed(" ", "Launch"), summarize) fails SignatureRefusal.no_name
+  expect desk.approve(fare, signed("Ada", " "), summarize) fails SignatureRefusal.no_reason
   desk.approve(fare, signed("Ada", "Launch"), summarize)
-  expect desk.approve(fare, signed("Ada", "Launch"), summarize) fails Refusal.code_taken
+  expect desk.approve(fare, signed("Ada", "Launch"), summarize) fails FareRefusal.code_taken
   expect desk.fares.map(it => it.code) == ["OLD", "NEW"] and desk.approvals.size == 1
 }
 
@@ -25,20 +25,17 @@ test "a clear fare needs no reason, and no reason lets a blocked one through" {
   var desk = stocked()
   fare = Fare { ..round_trip("NEW", 300), advance_days: 21, stay: Stay { needs_saturday: true } }
   impossible = Fare { ..fare, stay: Stay { min_nights: 28 } }
-  expect desk.approve(impossible, signed("Ada", "Please"), summarize) fails Refusal.blocked
-  expect desk.file(impossible, march(-90)) fails Refusal.blocked
+  expect desk.approve(impossible, signed("Ada", "Please"), summarize) fails FareRefusal.blocked
+  expect desk.add(impossible, march(-90)) fails FareRefusal.blocked
   desk.approve(fare, signed("Ada", ""), summarize)
 }
 
 test "an edit keeps its place, and can't take another fare's code" {
   var desk = stocked()
-  desk.file(round_trip("B", 100), march(0))
-  expect desk.file(
-    round_trip("B", 1),
-    march(0),
-    replacing: round_trip("OLD", 500),
-  ) fails Refusal.code_taken
-  desk.file(round_trip("A", 450), march(0), replacing: round_trip("OLD", 500))
+  desk.add(round_trip("B", 100), march(0))
+  opened = round_trip("OLD", 500)
+  expect desk.change(opened, round_trip("B", 1), march(0)) fails FareRefusal.code_taken
+  desk.change(opened, round_trip("A", 450), march(0))
   expect desk.fares == [round_trip("A", 450), round_trip("B", 100)]
 }
 
@@ -67,7 +64,7 @@ test "a fare is reviewed with the desk's travelers, and its record keeps them" {
   fare = Fare { ..round_trip("NEW", 300), advance_days: 21, stay: Stay { needs_saturday: true } }
   desk.roster.add(Traveler { ..named("Family"), name: "Crew", purpose: :business })
   signed_with = copy desk.roster.travelers
-  expect desk.approve(fare, signed("Ada", ""), summarize) fails Refusal.no_reason
+  expect desk.approve(fare, signed("Ada", ""), summarize) fails SignatureRefusal.no_reason
   desk.approve(fare, signed("Ada", "Launch"), summarize)
   desk.roster = first_roster
   expect desk.approvals[0].travelers == signed_with

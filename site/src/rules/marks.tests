@@ -16,7 +16,7 @@ fn sign(edit desk: Desk, fare: Fare) {
 fn marks_after(edited: Fare) -> (FareMark?, RecordMark) {
   var desk = Desk("Here ⇄ There")
   sign(edit desk, signed_fare())
-  desk.file(edited, march(0), replacing: signed_fare())
+  desk.change(signed_fare(), edited, march(0))
   (fare_mark(desk, edited), record_mark(desk, signed_fare()))
 }
 

@@ -40,13 +40,13 @@ fn row_of(fare: Fare, desk: Desk) -> Row {
   }
 }
 
-data Editing { start: Draft, replacing: Fare? }
+data Editing { start: Draft, opened: Fare? }
 
 var editing: Editing? = none
 
 fn add_fare() {
   season = Dates { first: Date.from_day_number(state.today) }
-  @editing = Editing { start: Draft { season }, replacing: none }
+  @editing = Editing { start: Draft { season }, opened: none }
 }
 
 action withdraw(take fare: Fare) {
@@ -114,7 +114,7 @@ pub view ExistingScreen() {
     if @table.page_count > 1 { <data_table.Footer table={@table}/> }
   </section>
   if @editing is some(open) {
-    <FareEditor start={open.start} replacing={open.replacing} on.close={@editing = none}/>
+    <FareEditor start={open.start} opened={open.opened} on.close={@editing = none}/>
   }
 }
 
@@ -136,7 +136,7 @@ view Actions(code: Str) {
       class="ghost icon small"
       aria-label="Edit {code}"
       data-tip="Edit"
-      on.click={@editing = Editing { start: Draft.of(fare), replacing: fare }}
+      on.click={@editing = Editing { start: Draft.of(fare), opened: fare }}
     >
       <Icon name={icons.pencil}/>
     </button>

@@ -4,37 +4,45 @@ import widgets/dialog
 import ../words/findings
 import ../words/refusals
 import ../rules/contradictions { deadlocks }
+import ../rules/desk { EditRefusal, FareRefusal }
 import ../rules/draft { Draft }
 import ../rules/fares { Fare }
 import ../state
 import ./fare_form { FareFields }
 
-// `replacing` is the fare that's being changed, as it was when this opened.
-pub view FareEditor(start: Draft, replacing: Fare?, on.close) {
+// `opened` is the fare that's being changed, as it was when this opened.
+pub view FareEditor(start: Draft, opened: Fare?, on.close) {
   var draft = start
-  var refusals: List<Text> = []
-  live title = if replacing is some(opened) { "Edit {opened.code}" } else { "Add an existing fare" }
+  var messages: List<Text> = []
+  live title = if opened is some(fare) { "Edit {fare.code}" } else { "Add an existing fare" }
 
   fn save() {
     fare = @draft.fare() else {
-      @refusals = @draft.problems().map(problem => "{problem.advice}")
+      @messages = @draft.problems().map(problem => "{problem.advice}")
       return
     }
 
-    state.file(fare, replacing) catch refused {
+    {
+      if opened is some(was) { state.change_fare(was, fare) } else { state.add_fare(fare) }
+    } catch refused {
+      message = match refused {
+        EditRefusal(why) => refusals.of_edit(why)
+        FareRefusal(why) => refusals.of_fare(why, fare)
+      }
+
       causes =
         deadlocks(fare, state.today).map(cause => findings.deadlock(fare, state.today, cause))
-      @refusals = [refusals.refusal(refused, fare)] + causes
+      @messages = [message] + causes
       return
     }
 
     on.close()
   }
 
-  task forget_refusals {
+  task forget_refusal {
     restart on @draft
 
-    @refusals = []
+    @messages = []
   }
 
   <dialog.AlertDialog class="sheet-dialog narrow" aria-label={@title} on.close={on.close()}>
@@ -55,7 +63,7 @@ pub view FareEditor(start: Draft, replacing: Fare?, on.close) {
       <FareFields draft={edit @draft}/>
     </form>
     <div class="sheet-foot">
-      if not @refusals.is_empty() { <p class="refusal" role="alert">{@refusals.join(" ")}</p> }
+      if not @messages.is_empty() { <p class="refusal" role="alert">{@messages.join(" ")}</p> }
       <button on.click={on.close()}>"Cancel"</button>
       <button class="primary" form="fare-editor">"Save fare"</button>
     </div>

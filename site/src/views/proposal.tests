@@ -285,7 +285,7 @@ fn open_crowded_year(roster: Roster = first_roster) -> BrowserTab {
   crowded.roster = roster
   for number in 1..=20 {
     fare = Fare { ..one_way("OW{number}", Usd.units(20_000 + number)), season: span(1, 366) }
-    crowded.file(fare, march(1)) catch _ { panic("each is usable, and has its own code") }
+    crowded.add(fare, march(1)) catch _ { panic("each is usable, and has its own code") }
   }
 
   tab = open_tab("/")

@@ -1,6 +1,7 @@
 // Shows a proposal's record, and takes the signature that puts the fare on sale.
 import widgets/dialog
 import ../words/refusals
+import ../rules/desk { FareRefusal, SignatureRefusal }
 import ../rules/review { Review }
 import ../state
 import ../words/summary { summarize }
@@ -16,7 +17,11 @@ pub view SigningDialog(review: Review, edit reason: Text, on.close, on.approve) 
 
   fn approve() {
     state.approve(review.fare, @signed_by, @reason) catch refused {
-      @refusal = refusals.refusal(refused, review.fare)
+      @refusal = match refused {
+        FareRefusal(why) => refusals.of_fare(why, review.fare)
+        SignatureRefusal(why) => refusals.of_signature(why)
+      }
+
       return
     }
 

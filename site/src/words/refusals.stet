@@ -1,14 +1,24 @@
 // Says why a change was refused.
-import ../rules/desk { Refusal, longest_name, longest_reason }
+import ../rules/desk { EditRefusal, FareRefusal, SignatureRefusal, longest_name, longest_reason }
 import ../rules/fares { Fare }
 
-pub fn refusal(refused: Refusal, fare: Fare) -> Text {
+pub fn of_fare(refused: FareRefusal, fare: Fare) -> Text {
   match refused {
     :no_code => "Give the fare a code in its form."
     :code_taken => "A fare with the code {fare.code} is already on sale. Choose another code."
+    :blocked => "No trip can use this fare, so it can't go on sale."
+  }
+}
+
+pub fn of_edit(refused: EditRefusal) -> Text {
+  match refused {
     :changed_meanwhile => "This fare has changed since it was opened here, perhaps in another tab. Cancel, and edit it again."
     :no_longer_listed => "This fare has been withdrawn or given another code since it was opened here, so the edit can't be saved."
-    :blocked => "No trip can use this fare, so it can't go on sale."
+  }
+}
+
+pub fn of_signature(refused: SignatureRefusal) -> Text {
+  match refused {
     :no_name => "Enter the name of whoever approves it."
     :no_reason => "Say why it should be approved in spite of the findings."
     :long_name(length) => too_long("The signer's name", longest_name, length)
