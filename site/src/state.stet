@@ -22,7 +22,11 @@ pub var screen = Screen.proposal
 
 pub var today = read_today()
 
-live saved = storage.slot("desk", samples.desk(@today))
+// The sample stands in while nothing that can be read is saved. Only `restore` swaps it for
+// another.
+var stand_in: Desk? = none
+
+live saved = storage.slot("desk", @stand_in else samples.desk(@today))
 
 pub live desk = @saved.value
 pub live travelers = @desk.roster.travelers
@@ -66,15 +70,12 @@ pub fn put_back(fare: Fare) { @saved.change(it => it.put_back(fare)) }
 
 pub fn rename_route(route: Str) { @saved.change(it => it.route = route) }
 
+// A slot never saves its stand-in over text that can't be read, even by `set`, and a backup may be
+// just like the sample. So for that moment, the stand-in is an empty desk that's unlike the backup.
 pub fn restore(backup: Desk) {
+  @stand_in = Desk("Not {backup.route}")
   @saved.change(it => it.restore(backup))
-
-  // The slot only saves over text that can't be read if its value changes, and a backup may be just
-  // like the sample that stands in for that text.
-  if @saved.is_unreadable {
-    rename_route("")
-    rename_route(backup.route)
-  }
+  @stand_in = none
 }
 
 pub fn add_traveler(traveler: Traveler) { @saved.change(it => it.roster.add(traveler)) }

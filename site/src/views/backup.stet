@@ -8,8 +8,7 @@ import ../rules/backup { read_backup, write_backup }
 import ../rules/desk { Desk }
 import ../state
 import ../words/wording
-import ./existing
-import ./travelers
+import ./undo
 
 fn download() {
   name = "airfare-backup-{Date.from_day_number(state.read_today())}.json"
@@ -42,8 +41,7 @@ action ask_to_restore(file: File) {
   state.restore(backup)
 
   // An earlier Undo would put something from the old lists into the restored ones.
-  existing.drop_undo()
-  travelers.drop_undo()
+  undo.end_offers()
   if state.is_unsaved {
     toasts.show("The backup is restored, but that couldn't be saved.", kind: :warning)
   } else {

@@ -262,6 +262,19 @@ test "a backup that's the same as the sample also replaces saved data that can't
   expect tab.stored(:local, "desk.unread") == `{"route":"Nowhere"`
 }
 
+test "if storage is full too, that restore says that it isn't saved, and leaves the data as it is" {
+  (backup, tab) = (downloaded(open_tab("/")), open_unreadable())
+  tab.set_storage_full(true)
+  restore(tab, backup)
+  expect tab.is_visible("The backup is restored, but that couldn't be saved.")
+  expect tab.count(css(".alert.danger")) == 1 and lists(tab) == lists(open_tab("/"))
+  expect tab.stored(:local, "desk") == `{"route":"Nowhere"`
+  tab.set_storage_full(false)
+  restore(tab, backup)
+  expect tab.count(css(".alert")) == 0
+  expect tab.stored(:local, "desk.unread") == `{"route":"Nowhere"`
+}
+
 test "a backup with no route and no fares also replaces saved data that can't be read" {
   first = open_tab("/")
   first.click("Existing fares")

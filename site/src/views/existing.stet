@@ -3,7 +3,6 @@ import fields
 import icons { Icon }
 import time { Date }
 import extra/data_table
-import widgets/toasts
 import ../rules/desk { Desk }
 import ../rules/draft { Dates, Draft }
 import ../rules/fares { Fare, Usd }
@@ -12,6 +11,7 @@ import ../state
 import ../words/wording
 import ./fare_editor { FareEditor }
 import ./proposal
+import ./undo
 
 pub data Row {
   code: Text,
@@ -49,18 +49,10 @@ fn add_fare() {
   @editing = Editing { start: Draft { season }, opened: none }
 }
 
-action withdraw(take fare: Fare) {
-  overlap if running
-
+fn withdraw(fare: Fare) {
   state.withdraw(fare.code)
-  if await toasts.show_with_button("{fare.code} is withdrawn.", "Undo") {
-    state.put_back(fare) catch _ {
-      toasts.show("{fare.code} can't come back, since another fare has its code.", kind: :error)
-    }
-  }
+  undo.offer(:fare(fare))
 }
-
-pub fn drop_undo() { withdraw.stop() }
 
 pub view ExistingScreen() {
   live columns = [

@@ -9,6 +9,7 @@ import ../rules/travelers { Traveler }
 import ../state
 import ../words/wording
 import ./traveler_editor { TravelerEditor }
+import ./undo
 
 pub data Row { name: Text, purpose: Text, habits: Text, passengers: Int, limit: Usd? }
 
@@ -29,22 +30,14 @@ data Editing { opened: Traveler? }
 
 var editing: Editing? = none
 
-action remove(take traveler: Traveler) {
-  overlap if running
-
+fn remove(traveler: Traveler) {
   place = state.remove_traveler(traveler) catch objection {
     toasts.show("{traveler.name} can't be removed. {objection.advice}", kind: :error)
     return
   }
 
-  if await toasts.show_with_button("{traveler.name} is removed.", "Undo") {
-    state.put_traveler_back(place, traveler) catch objection {
-      toasts.show("{traveler.name} can't come back. {objection.advice}", kind: :error)
-    }
-  }
+  undo.offer(:traveler(place, traveler))
 }
-
-pub fn drop_undo() { remove.stop() }
 
 pub view TravelersScreen() {
   live columns = [
