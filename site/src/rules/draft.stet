@@ -3,7 +3,8 @@ import json { Json }
 import time { Date }
 import unicode
 import ./days { Span, Weekdays, every_day }
-import ./fares { Amount, DayCount, Fare, Kind, Refund, Season, Stay, Usd, is_in_capitals }
+import ./fares { DayCount, Fare, Kind, Refund, Season, Stay, is_in_capitals }
+import ./typed { as_shown, read_amount, read_day_count, says_count, write_amount }
 
 pub table RefundChoice | title: Str {
   nonrefundable        | "Nonrefundable"
@@ -50,9 +51,9 @@ pub fn Draft.problems(self) -> List<Problem> {
     :season => @season.span() is none
     :long_season => @season.span() is some(span) and Season.of(span) is none
     :blackout => @blackouts.any(dates => dates.blackout() is none)
-    :advance_days => read_count(@advance_days) is none
-    :min_nights => @kind == :round_trip and read_count(@min_nights) is none
-    :max_nights => @kind == :round_trip and read_count(@max_nights) is none
+    :advance_days => read_day_count(@advance_days) is none
+    :min_nights => @kind == :round_trip and read_day_count(@min_nights) is none
+    :max_nights => @kind == :round_trip and read_day_count(@max_nights) is none
     :fee => @read_refund() is none
   })
 }
@@ -77,7 +78,7 @@ pub fn Draft.fare(self) -> Fare? {
     blackouts,
     out_days: @out_days,
     home_days: @home_days,
-    advance_days: try read_count(@advance_days),
+    advance_days: try read_day_count(@advance_days),
     stay: try @read_stay(),
     refund: try @read_refund(),
   }
@@ -112,10 +113,6 @@ spec fn Draft.says_stay(self, stay: Stay) -> Bool {
     }
 }
 
-pub spec fn says_count(typed: Str, count: Int) -> Bool {
-  if typed.is_blank() { count == 0 } else { parsed_int(typed.trim()) == count }
-}
-
 spec fn Dates.say(self, span: Span) -> Bool {
   @first == Date.from_day_number(span.first) and @last == Date.from_day_number(span.last)
 }
@@ -128,21 +125,11 @@ fn read_code(typed: Str) -> Text {
   unicode.nfc(unicode.upper(as_shown(typed))).upper_ascii()
 }
 
-// Leaves out invisible characters, and any spaces that a page wouldn't show.
-pub fn as_shown(typed: Str) -> Text {
-  var visible = ""
-  for letter in typed.chars {
-    if not unicode.is_default_ignorable(letter) { visible.push_char(letter) }
-  }
-
-  unicode.words(visible).join(" ")
-}
-
 fn Draft.read_stay(self) -> Stay? {
   if @kind == :one_way { return Stay {} }
   Stay {
-    min_nights: try read_count(@min_nights),
-    max_nights: if @max_nights.is_blank() { none } else { try read_count(@max_nights) },
+    min_nights: try read_day_count(@min_nights),
+    max_nights: if @max_nights.is_blank() { none } else { try read_day_count(@max_nights) },
     needs_saturday: @needs_saturday,
   }
 }
@@ -153,26 +140,6 @@ fn Draft.read_refund(self) -> Refund? {
     :less_fee => Refund.less_fee(try read_amount(@fee))
     :in_full => Refund.in_full
   }
-}
-
-// A comma may only mark the thousands, so "289,50" is refused and not read as $28,950. Nor is "2e2"
-// read as $200.
-pub fn read_amount(typed: Str) -> Amount? {
-  claim every amount: Amount {
-    if typed == "{amount}" { result == amount }
-  }
-
-  number = typed.trim().strip_prefix("$") else typed.trim()
-  if number.has('e') or number.has('E') { return none }
-  if number.cut(',') is (thousands, some(rest)) {
-    if (try thousands.to_int()) < 1 or rest.cut('.').0.size != 3 or rest.has(',') { return none }
-  }
-
-  Amount.of(try Usd.read(number.replace(",", "")))
-}
-
-pub fn read_count(typed: Str) -> DayCount? {
-  if typed.is_blank() { 0 } else { DayCount.of(try typed.trim().to_int()) }
 }
 
 fn Dates.span(self) -> Span? {
@@ -215,8 +182,6 @@ pub fn Draft.of(fare: Fare) -> Draft {
     fee: if fare.refund is :less_fee(fee) { write_amount(fee) } else { "" },
   }
 }
-
-pub fn write_amount(amount: Amount) -> Text { "{amount}".replace(".00", "") }
 
 fn write_count(count: DayCount) -> Text {
   claim says_count(result, count)

@@ -30,32 +30,15 @@ test "a draft gives a fare exactly when it has no problems" {
   expect (draft.fare() is none) == not draft.problems().is_empty()
 }
 
-test "prices are read as people write them" {
-  expect read_amount(" $1,180.50 ") == 1180.50 and read_amount("289") == 289
-  expect read_amount(each("289,50", "1,000,", "0", "-5", "1.005", "100000", "abc", "")) is none
-}
-
 test "a blank maximum stay is no limit, but 0 is a day trip" {
   expect filled().fare()?.stay == Stay {}
   expect Draft { ..filled(), max_nights: "0" }.fare()?.stay == Stay { max_nights: 0 }
   expect Draft { ..filled(), max_nights: "1.5" }.problems() == [:max_nights]
 }
 
-test "a stray letter or comma in a price is refused, and not read as another price" {
-  expect read_amount(each("2e2", "2E2", "2,5e1", "0,500", ",289", "1.5,000", "1.,000")) is none
-}
-
 test "a code that's pasted with a no-break space is the same code" {
   expect Draft { ..filled(), code: "\u{a0}flex\u{a0}" }.fare()?.code == "FLEX"
   expect Draft { ..filled(), code: "\u{a0}" }.fare()?.code == ""
-}
-
-test "every price in whole dollars is read as it's written, and comes back from its form" {
-  for dollars in 1..=99_999 {
-    amount = Usd.units(100 * dollars)
-    expect read_amount("{dollars}") == amount and read_amount("${dollars.with_commas()}") == amount
-    expect write_amount(amount) == "{dollars}"
-  }
 }
 
 test "codes that look the same in the form are the same code" {

@@ -1,8 +1,8 @@
 // The list of travelers, and the changes that may be made to it.
 import json { Json }
 import unicode
-import ./draft { as_shown }
 import ./travelers { Traveler, first_ten }
+import ./typed { as_shown }
 
 pub table Objection | advice: Str {
   too_many          | "There can be at most 20 travelers."

@@ -1,8 +1,8 @@
 // What has been typed into a traveler's form so far, and how it's read as a traveler.
 import unicode
 import ./days { Weekdays }
-import ./draft { as_shown, read_amount, read_count, says_count, write_amount }
 import ./travelers { Nights, Passengers, Purpose, Traveler }
+import ./typed { as_shown, read_amount, read_count, read_day_count, says_count, write_amount }
 
 // As in a fare's form, numbers are kept as they were typed.
 pub data TravelerDraft {
@@ -36,7 +36,7 @@ pub fn TravelerDraft.mistakes(self) -> List<Mistake> {
     :min_nights => least is none
     :max_nights => most is none
     :stay_order => least is some(shortest) and most is some(longest) and shortest > longest
-    :days_ahead => read_count(@days_ahead) is none
+    :days_ahead => read_day_count(@days_ahead) is none
     :passengers => @party() is none
     :limit => not @limit.is_blank() and read_amount(@limit) is none
   })
@@ -54,7 +54,7 @@ pub fn TravelerDraft.traveler(self) -> Traveler? {
     leaves: @leaves,
     min_nights,
     max_nights,
-    days_ahead: try read_count(@days_ahead),
+    days_ahead: try read_day_count(@days_ahead),
     needs_refund: @needs_refund,
     passengers: try @party(),
     limit: if @limit.is_blank() { none } else { try read_amount(@limit) },
@@ -89,9 +89,7 @@ fn TravelerDraft.longest(self) -> Nights? {
   if @max_nights.is_blank() { none } else { Nights.of(try read_count(@max_nights)) }
 }
 
-fn TravelerDraft.party(self) -> Passengers? {
-  if @passengers.is_blank() { 0 } else { Passengers.of(try @passengers.trim().to_int()) }
-}
+fn TravelerDraft.party(self) -> Passengers? { Passengers.of(try read_count(@passengers)) }
 
 pub fn TravelerDraft.of(traveler: Traveler) -> TravelerDraft {
   TravelerDraft {

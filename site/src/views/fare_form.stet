@@ -1,7 +1,7 @@
 // The fields of a fare. Both the proposal and the existing fares are entered with these.
 import icons { Icon }
-import ../rules/days { Weekday, Weekdays }
 import ../rules/draft { Dates, Draft, Problem, RefundChoice }
+import ./inputs { DayPicker, Number }
 
 pub view FareFields(edit draft: Draft) {
   // A new form has no price yet, which isn't a mistake to mark in red.
@@ -96,46 +96,10 @@ view Refunds(edit draft: Draft, problems: [Problem]) {
   </fieldset>
 }
 
-pub view Number(
-  label: Str,
-  edit text: Text,
-  is_wrong: Bool,
-  blank: Str = "",
-  mode: Literal = "numeric",
-) {
-  <label>
-    {label}
-    <input
-      inputmode={mode}
-      autocomplete="off"
-      placeholder={blank}
-      aria-invalid={is_wrong}
-      value={edit @text}
-    />
-  </label>
-}
-
 view Mistakes(found: [Problem], among: [Problem]) {
   for problem in found if among.has(problem) {
     <p class="mistake">{problem.advice}</p>
   }
-}
-
-pub view DayPicker(verb: Str, edit days: Weekdays) {
-  <div class="day-picker" role="group" aria-label="Days to {verb.lower_ascii()} on">
-    <span>{verb}</span>
-    for day in Weekday.all {
-      <button
-        type="button"
-        class="plain"
-        aria-label="{verb} on {day.title}"
-        aria-pressed={@days.has(day)}
-        on.click={@days.ticked[Int(day)] = not @days.has(day)}
-      >
-        {day.short.first_bytes(2)}
-      </button>
-    }
-  </div>
 }
 
 // A browser doesn't count two quick clicks together if the pointer slips between them. A key has a

@@ -3,7 +3,7 @@ import widgets/dialog
 import ../rules/traveler_draft { Mistake, TravelerDraft }
 import ../rules/travelers { Traveler }
 import ../state
-import ./fare_form { DayPicker, Number }
+import ./inputs { DayPicker, Number }
 
 // `opened` is the traveler who's being changed, as they were when this opened.
 pub view TravelerEditor(opened: Traveler?, on.close) {
