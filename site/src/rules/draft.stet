@@ -34,7 +34,7 @@ pub data Draft is Json {
   fee: Text = "",
 }
 
-pub table Problem | advice: Str {
+pub table Mistake | advice: Str {
   price           | "Enter a price from $0.01 to $99,999."
   season          | "Enter the season's first and last days."
   long_season     | "A season can last at most 366 days."
@@ -45,8 +45,8 @@ pub table Problem | advice: Str {
   fee             | "Enter a refund fee from $0.01 to $99,999."
 }
 
-pub fn Draft.problems(self) -> List<Problem> {
-  Problem.all.filter(problem => match problem {
+pub fn Draft.mistakes(self) -> List<Mistake> {
+  Mistake.all.filter(mistake => match mistake {
     :price => read_amount(@price) is none
     :season => @season.span() is none
     :long_season => @season.span() is some(span) and Season.of(span) is none
@@ -58,10 +58,10 @@ pub fn Draft.problems(self) -> List<Problem> {
   })
 }
 
-// It's none if there are problems. Restrictions that contradict each other aren't among those,
+// It's none if there are mistakes. Restrictions that contradict each other aren't among those,
 // since explaining them is the review's job.
 pub fn Draft.fare(self) -> Fare? {
-  claim (result is none) == not @problems().is_empty()
+  claim (result is none) == not @mistakes().is_empty()
   claim if result is some(fare) { @says(fare) and is_in_capitals(fare.code) }
   claim every fare: Fare {
     if @says(fare) { result is not none }

@@ -14,7 +14,7 @@ test "a fare comes back from its form unchanged" (any_fare: Fare) {
   expect Draft.of(fare).fare() == fare
 }
 
-test "a draft gives a fare exactly when it has no problems" {
+test "a draft gives a fare exactly when it has no mistakes" {
   draft = Draft {
     ..filled(),
     kind: each(Kind.round_trip, Kind.one_way),
@@ -27,13 +27,13 @@ test "a draft gives a fare exactly when it has no problems" {
     refund: each(RefundChoice.less_fee, RefundChoice.in_full),
   }
 
-  expect (draft.fare() is none) == not draft.problems().is_empty()
+  expect (draft.fare() is none) == not draft.mistakes().is_empty()
 }
 
 test "a blank maximum stay is no limit, but 0 is a day trip" {
   expect filled().fare()?.stay == Stay {}
   expect Draft { ..filled(), max_nights: "0" }.fare()?.stay == Stay { max_nights: 0 }
-  expect Draft { ..filled(), max_nights: "1.5" }.problems() == [:max_nights]
+  expect Draft { ..filled(), max_nights: "1.5" }.mistakes() == [:max_nights]
 }
 
 test "a code that's pasted with a no-break space is the same code" {

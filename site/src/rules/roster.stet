@@ -4,13 +4,7 @@ import unicode
 import ./travelers { Traveler, first_ten }
 import ./typed { as_shown }
 
-pub table Objection | advice: Str {
-  too_many          | "There can be at most 20 travelers."
-  name_taken        | "Another traveler has that name."
-  no_business       | "There has to be at least one business traveler."
-  no_vacationer     | "There has to be at least one vacationer."
-  changed_meanwhile | "Another tab has changed or removed this traveler since they were opened here."
-}
+pub type RosterRefusal = too_many | name_taken | no_business | no_vacationer | changed_meanwhile
 
 pub type Roster { pub readonly travelers: List<Traveler> }
   claim @travelers.size <= 20
@@ -31,9 +25,9 @@ pub Roster is Json
 // Two names are the same if they look it, whatever their capitals.
 fn name_key(traveler: Traveler) -> Text { unicode.name_key(as_shown(traveler.name)) }
 
-// The objection is true of a list of these travelers.
-spec fn stands(objection: Objection, travelers: [Traveler]) -> Bool {
-  match objection {
+// The refusal's cause is true of a list of these travelers.
+spec fn stands(refusal: RosterRefusal, travelers: [Traveler]) -> Bool {
+  match refusal {
     :too_many => travelers.size > 20
     :name_taken => any later in 0..travelers.size {
       any earlier in 0..later { name_key(travelers[earlier]) == name_key(travelers[later]) }
@@ -45,22 +39,22 @@ spec fn stands(objection: Objection, travelers: [Traveler]) -> Bool {
 }
 
 spec fn is_allowed(travelers: [Traveler]) -> Bool {
-  every objection: Objection { not stands(objection, travelers) }
+  every refusal: RosterRefusal { not stands(refusal, travelers) }
 }
 
 pub fn Roster.of(take travelers: List<Traveler>) -> Roster {
   claim succeeds == is_allowed(travelers)
   claim if succeeds { result.travelers == travelers }
-  claim if fails objection { stands(objection, travelers) }
+  claim if fails refusal { stands(refusal, travelers) }
 
-  if travelers.size > 20 { fail Objection.too_many }
+  if travelers.size > 20 { fail RosterRefusal.too_many }
   keys = travelers.map(name_key)
   for at, key in keys {
-    if keys[..at].has(key) { fail Objection.name_taken }
+    if keys[..at].has(key) { fail RosterRefusal.name_taken }
   }
 
-  if not travelers.any(it => it.purpose == :business) { fail Objection.no_business }
-  if not travelers.any(it => it.purpose == :vacation) { fail Objection.no_vacationer }
+  if not travelers.any(it => it.purpose == :business) { fail RosterRefusal.no_business }
+  if not travelers.any(it => it.purpose == :vacation) { fail RosterRefusal.no_vacationer }
   Roster { travelers }
 }
 
@@ -96,7 +90,7 @@ pub fn Roster.change(edit self, opened: Traveler, traveler: Traveler) {
     @travelers == (old @travelers).map(it => if it == opened { traveler } else { it })
   }
 
-  at = @travelers.find(opened) else fail Objection.changed_meanwhile
+  at = @travelers.find(opened) else fail RosterRefusal.changed_meanwhile
   var changed = copy @travelers
   changed[at] = traveler
   self = Roster.of(changed)
@@ -112,9 +106,13 @@ pub fn Roster.remove(edit self, traveler: Traveler) -> Size {
     (old @travelers).get(result) == traveler and @travelers == (old @travelers).without(result)
   }
 
-  at = @travelers.find(traveler) else fail Objection.changed_meanwhile
+  at = @travelers.find(traveler) else fail RosterRefusal.changed_meanwhile
   if not @travelers.any(other => other != traveler and other.purpose == traveler.purpose) {
-    fail if traveler.purpose == :business { Objection.no_business } else { Objection.no_vacationer }
+    fail if traveler.purpose == :business {
+      RosterRefusal.no_business
+    } else {
+      RosterRefusal.no_vacationer
+    }
   }
 
   _ = @travelers.remove(at)

@@ -5,35 +5,35 @@ fn called(name: Str) -> Traveler { Traveler { ..named("Student"), name } }
 test "a name that only looks different is taken" {
   var roster = first_roster
   name = each("student", "SALES  REP", "Stu\u{200b}dent")
-  expect roster.add(called(name)) fails Objection.name_taken
-  expect roster.change(named("Family"), called(name)) fails Objection.name_taken
+  expect roster.add(called(name)) fails RosterRefusal.name_taken
+  expect roster.change(named("Family"), called(name)) fails RosterRefusal.name_taken
   roster.add(called("Élève"))
-  expect roster.add(called("éLÈVE")) fails Objection.name_taken
+  expect roster.add(called("éLÈVE")) fails RosterRefusal.name_taken
 }
 
 test "a traveler can change the capitals of their own name, and keeps their place" {
   var roster = first_roster
   roster.change(named("Student"), called("STUDENT"))
   expect roster.travelers[7].name == "STUDENT" and roster.travelers.size == 10
-  expect roster.change(named("Student"), called("Pupil")) fails Objection.changed_meanwhile
+  expect roster.change(named("Student"), called("Pupil")) fails RosterRefusal.changed_meanwhile
 }
 
 test "there's room for 20, who can still be changed" {
   var roster = first_roster
   for number in 11..=20 { roster.add(called("{number}")) }
-  expect roster.add(called("21")) fails Objection.too_many
+  expect roster.add(called("21")) fails RosterRefusal.too_many
   roster.change(called("20"), called("21"))
 }
 
 test "the last of a purpose can't be removed, or given the other" {
   (executive, student) = (named("Executive"), named("Student"))
   var roster = Roster.of([executive, student])
-  expect roster.remove(executive) fails Objection.no_business
-  expect roster.remove(student) fails Objection.no_vacationer
+  expect roster.remove(executive) fails RosterRefusal.no_business
+  expect roster.remove(student) fails RosterRefusal.no_vacationer
   expect roster.change(student, Traveler {
     ..student,
     purpose: :business,
-  }) fails Objection.no_vacationer
+  }) fails RosterRefusal.no_vacationer
 
   expect roster.travelers == [executive, student]
 }

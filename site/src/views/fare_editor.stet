@@ -18,7 +18,7 @@ pub view FareEditor(start: Draft, opened: Fare?, on.close) {
 
   fn save() {
     fare = @draft.fare() else {
-      @messages = @draft.problems().map(problem => "{problem.advice}")
+      @messages = @draft.mistakes().map(mistake => "{mistake.advice}")
       return
     }
 

@@ -1,12 +1,12 @@
 // The fields of a fare. Both the proposal and the existing fares are entered with these.
 import icons { Icon }
-import ../rules/draft { Dates, Draft, Problem, RefundChoice }
+import ../rules/draft { Dates, Draft, Mistake, RefundChoice }
 import ./inputs { DayPicker, Number }
 
 pub view FareFields(edit draft: Draft) {
-  // A new form has no price yet, which isn't a mistake to mark in red.
-  live problems =
-    @draft.problems().filter(problem => problem != :price or not @draft.price.is_blank())
+  // A new form has no price yet, and that isn't marked in red.
+  live mistakes =
+    @draft.mistakes().filter(mistake => mistake != :price or not @draft.price.is_blank())
 
   <div class="fields">
     <div class="field-row identity">
@@ -18,28 +18,28 @@ pub view FareFields(edit draft: Draft) {
         label="Price, $"
         mode="decimal"
         text={edit @draft.price}
-        is_wrong={@problems.has(:price)}
+        is_wrong={@mistakes.has(:price)}
       />
     </div>
-    <Mistakes found={@problems} among={[:price]}/>
+    <Mistakes found={@mistakes} among={[:price]}/>
     <fieldset>
       <legend>"When it flies"</legend>
       <div class="field-row">
         <label>"Season starts" <input type="date" value={edit @draft.season.first}/></label>
         <label>"Season ends" <input type="date" value={edit @draft.season.last}/></label>
       </div>
-      <Mistakes found={@problems} among={[:season, :long_season]}/>
+      <Mistakes found={@mistakes} among={[:season, :long_season]}/>
       <DayPicker verb="Leave" days={edit @draft.out_days}/>
       <DayPicker verb="Return" days={edit @draft.home_days}/>
       <Blackouts blackouts={edit @draft.blackouts} season={@draft.season}/>
-      <Mistakes found={@problems} among={[:blackout]}/>
+      <Mistakes found={@mistakes} among={[:blackout]}/>
     </fieldset>
-    <Conditions draft={edit @draft} problems={@problems}/>
-    <Refunds draft={edit @draft} problems={@problems}/>
+    <Conditions draft={edit @draft} mistakes={@mistakes}/>
+    <Refunds draft={edit @draft} mistakes={@mistakes}/>
   </div>
 }
 
-view Conditions(edit draft: Draft, problems: [Problem]) {
+view Conditions(edit draft: Draft, mistakes: [Mistake]) {
   live has_stay = @draft.kind == :round_trip
 
   <fieldset>
@@ -51,24 +51,24 @@ view Conditions(edit draft: Draft, problems: [Problem]) {
         label="Days ahead"
         blank="0"
         text={edit @draft.advance_days}
-        is_wrong={problems.has(:advance_days)}
+        is_wrong={mistakes.has(:advance_days)}
       />
       if @has_stay {
         <Number
           label="Min. nights"
           blank="0"
           text={edit @draft.min_nights}
-          is_wrong={problems.has(:min_nights)}
+          is_wrong={mistakes.has(:min_nights)}
         />
         <Number
           label="Max. nights"
           blank="No limit"
           text={edit @draft.max_nights}
-          is_wrong={problems.has(:max_nights)}
+          is_wrong={mistakes.has(:max_nights)}
         />
       }
     </div>
-    <Mistakes found={problems} among={[:advance_days, :min_nights, :max_nights]}/>
+    <Mistakes found={mistakes} among={[:advance_days, :min_nights, :max_nights]}/>
     if @has_stay {
       <label>
         <input type="checkbox" role="switch" checked={edit @draft.needs_saturday}/>
@@ -78,7 +78,7 @@ view Conditions(edit draft: Draft, problems: [Problem]) {
   </fieldset>
 }
 
-view Refunds(edit draft: Draft, problems: [Problem]) {
+view Refunds(edit draft: Draft, mistakes: [Mistake]) {
   <fieldset>
     <legend>"If the trip is canceled"</legend>
     <div class="field-row refund">
@@ -89,16 +89,16 @@ view Refunds(edit draft: Draft, problems: [Problem]) {
         </select>
       </label>
       if @draft.refund == :less_fee {
-        <Number label="Fee, $" mode="decimal" text={edit @draft.fee} is_wrong={problems.has(:fee)}/>
+        <Number label="Fee, $" mode="decimal" text={edit @draft.fee} is_wrong={mistakes.has(:fee)}/>
       }
     </div>
-    <Mistakes found={problems} among={[:fee]}/>
+    <Mistakes found={mistakes} among={[:fee]}/>
   </fieldset>
 }
 
-view Mistakes(found: [Problem], among: [Problem]) {
-  for problem in found if among.has(problem) {
-    <p class="mistake">{problem.advice}</p>
+view Mistakes(found: [Mistake], among: [Mistake]) {
+  for mistake in found if among.has(mistake) {
+    <p class="mistake">{mistake.advice}</p>
   }
 }
 

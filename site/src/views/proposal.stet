@@ -132,6 +132,6 @@ view Unfinished() {
   <section class="panel unfinished">
     <Icon name={icons.tickets_plane}/>
     <h2>"Finish the form to try this fare"</h2>
-    for problem in @draft.problems() { <p>{problem.advice}</p> }
+    for mistake in @draft.mistakes() { <p>{mistake.advice}</p> }
   </section>
 }

@@ -3,6 +3,7 @@ import widgets/dialog
 import ../rules/traveler_draft { Mistake, TravelerDraft }
 import ../rules/travelers { Traveler }
 import ../state
+import ../words/refusals
 import ./inputs { DayPicker, Number }
 
 // `opened` is the traveler who's being changed, as they were when this opened.
@@ -25,8 +26,8 @@ pub view TravelerEditor(opened: Traveler?, on.close) {
       } else {
         state.add_traveler(traveler)
       }
-    } catch objection {
-      @refusal = "{objection.advice}"
+    } catch refused {
+      @refusal = refusals.of_roster(refused)
       return
     }
 

@@ -4,6 +4,7 @@ import icons { Icon }
 import extra/data_table
 import widgets/toasts
 import ../words/habits
+import ../words/refusals
 import ../rules/fares { Usd }
 import ../rules/travelers { Traveler }
 import ../state
@@ -31,8 +32,8 @@ data Editing { opened: Traveler? }
 var editing: Editing? = none
 
 fn remove(traveler: Traveler) {
-  place = state.remove_traveler(traveler) catch objection {
-    toasts.show("{traveler.name} can't be removed. {objection.advice}", kind: :error)
+  place = state.remove_traveler(traveler) catch refused {
+    toasts.show("{traveler.name} can't be removed. {refusals.of_roster(refused)}", kind: :error)
     return
   }
 

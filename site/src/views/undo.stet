@@ -4,6 +4,7 @@ import widgets/toasts
 import ../rules/fares { Fare }
 import ../rules/travelers { Traveler }
 import ../state
+import ../words/refusals
 
 pub type Removed = fare(Fare) | traveler(place: Size, traveler: Traveler)
 
@@ -20,8 +21,8 @@ pub action offer(take removed: Removed) {
       "{traveler.name} is removed.",
       "Undo",
     ) {
-      state.put_traveler_back(place, traveler) catch objection {
-        toasts.show("{traveler.name} can't come back. {objection.advice}", kind: :error)
+      state.put_traveler_back(place, traveler) catch refused {
+        toasts.show("{traveler.name} can't come back. {refusals.of_roster(refused)}", kind: :error)
       }
     }
   }

@@ -1,6 +1,7 @@
 // Says why a change was refused.
 import ../rules/desk { EditRefusal, FareRefusal, SignatureRefusal, longest_name, longest_reason }
 import ../rules/fares { Fare }
+import ../rules/roster { RosterRefusal }
 
 pub fn of_fare(refused: FareRefusal, fare: Fare) -> Text {
   match refused {
@@ -28,4 +29,15 @@ pub fn of_signature(refused: SignatureRefusal) -> Text {
 
 fn too_long(what: Str, limit: Int, length: Int) -> Text {
   "{what} can have at most {limit} characters, and this one has {length.with_commas()}."
+}
+
+pub fn of_roster(refused: RosterRefusal) -> Text {
+  match refused {
+    :too_many => "There can be at most 20 travelers."
+    :name_taken => "Another traveler has that name."
+    :no_business => "There has to be at least one business traveler."
+    :no_vacationer => "There has to be at least one vacationer."
+    :changed_meanwhile =>
+      "Another tab has changed or removed this traveler since they were opened here."
+  }
 }
