@@ -1,10 +1,11 @@
 // Suggests one change at a time that would keep business travelers off a fare.
 import ./days { Day, Trip, Weekday }
+import ./diaries { Diary, diaries }
 import ./fares { DayCount, Fare, Usd }
 import ./offers { Offer, on_sale }
 import ./rulebook { satisfies }
 import ./search { Window }
-import ./switching { Diary, Share, diaries, share }
+import ./switching { Share, share }
 import ./takings { Takings }
 import ./travelers { Traveler }
 

@@ -61,9 +61,9 @@ pub fn Offer.labeled(self, code: Str, name: Str) -> Offer {
 }
 
 // Gives the trip on these dates, booked as late as the offer allows. It's none if the dates don't
-// suit the offer, or if that deadline has passed.
+// fit the offer, or if that deadline has passed.
 pub fn Offer.last_chance(self, leaves_on: Day, returns_on: Day, today: Day) -> Trip? {
-  if leaves_on > returns_on or not @suits(leaves_on, returns_on) { return none }
+  if leaves_on > returns_on or not @fits_dates(leaves_on, returns_on) { return none }
   booked_on = @deadline(leaves_on, returns_on)
   if booked_on < today { return none }
   Trip { booked_on, leaves_on, returns_on }
@@ -73,7 +73,7 @@ pub fn Offer.allows(self, trip: Trip) -> Bool {
   claim result == satisfies(trip, self)
 
   trip.booked_on <= @deadline(trip.leaves_on, trip.returns_on)
-    and @suits(trip.leaves_on, trip.returns_on)
+    and @fits_dates(trip.leaves_on, trip.returns_on)
 }
 
 // The offer has this flight, and it's not too late to book it.
@@ -89,7 +89,7 @@ pub fn Offer.stay(self) -> Stay {
   if self is :single(fare) { fare.stay } else { Stay {} }
 }
 
-fn Offer.suits(self, leaves_on: Day, returns_on: Day) -> Bool {
+fn Offer.fits_dates(self, leaves_on: Day, returns_on: Day) -> Bool {
   match self {
     :single(fare) => fare.stay.allows(leaves_on, returns_on)
       and fare.flies(:out, leaves_on)

@@ -4,17 +4,17 @@ import ./contradictions {
   Deadlock, EmptyTerm, deadlocks, empty_terms, has_an_empty_term, is_deadlock, is_empty_term,
 }
 import ./days { Day, Trip }
+import ./diaries { diaries }
 import ./examples { Example }
 import ./fares { Fare }
 import ./offers { Offer, cheapest_first, is_made_from }
+import ./responses { Response, response }
 import ./rulebook { cents_paid, refund_terms_are_no_worse, satisfies }
 import ./search { Window, can_be_used }
 import ./seasons { are_unspanned_days, is_unspanned, unspanned_days }
+import ./shopping { suits }
 import ./short_trips { first_short_trip, is_open_to, is_the_example }
-import ./switching {
-  Response, Share, attracts, response, diaries, diaries_tell_who_switches, share, suits, switches,
-  would_buy,
-}
+import ./switching { Share, attracts, diaries_tell_who_switches, share, switches, would_buy }
 import ./takings {
   Takings, a_label_changes_no_money, cents_gained, cents_gained_from, diaries_tell_the_net,
 }

@@ -5,7 +5,7 @@ import ./examples { Example }
 import ./fares { Fare }
 import ./offers { Offer, cheapest_first, is_made_from }
 import ./rulebook { cents_paid, day_of_week, satisfies }
-import ./switching { cheapest }
+import ./shopping { cheapest }
 
 const most_days_ahead = 14
 

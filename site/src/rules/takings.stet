@@ -1,10 +1,12 @@
 // What putting a fare on sale would gain and lose in ticket revenue.
 import ./days { Day, Trip }
+import ./diaries { Diary, Sample, are_the_diaries, is_priced }
 import ./fares { Fare, Usd }
 import ./offers { Offer, is_made_from }
 import ./rulebook { cents_paid }
 import ./search { Window }
-import ./switching { Diary, Sample, are_the_diaries, buys, is_priced, suits }
+import ./shopping { suits }
+import ./switching { buys }
 import ./travelers { Traveler }
 
 // What the travelers would pay with the fare on sale, less what they'd pay without it, in cents.

@@ -1,7 +1,7 @@
 import ./days { every_day }
+import ./diaries { diaries }
 import ./helpers { march, named, one_way, round_trip, span }
 import ./offers { on_sale }
-import ./switching { diaries }
 
 fn takings_of(fare: Fare, existing: [Fare], travelers: [Traveler]) -> Takings {
   window = Window { season: fare.season, today: march(-90) }

@@ -1,10 +1,12 @@
 // Lays a season's trips out in a grid, with a column for each departure and a row for each length
 // of stay, and sorts the squares by what the proposed fare would do there.
 import ./days { Day, Trip }
+import ./diaries { diaries }
 import ./fares { DayCount, Fare, Season, Usd }
 import ./offers { Offer }
 import ./search { Window }
-import ./switching { buys, cheapest, diaries }
+import ./shopping { cheapest }
+import ./switching { buys }
 import ./travelers { Traveler }
 
 const usual_rows = 22

@@ -1,10 +1,10 @@
 // The approval record. The same sheet is shown before it's signed and afterward.
+import ../rules/responses { Response }
 import ../words/findings
 import ../words/habits
 import ../rules/fares { Fare }
 import ../rules/offers { Offer }
 import ../rules/review { Review }
-import ../rules/switching { Response }
 import ../rules/travelers { Traveler }
 import ../rules/record_text { Summary }
 import ../words/wording { money }

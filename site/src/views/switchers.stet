@@ -2,7 +2,7 @@
 import icons { Icon }
 import ../words/findings
 import ../words/habits
-import ../rules/switching { Response }
+import ../rules/responses { Response }
 import ../rules/travelers { Purpose }
 import ./takings { Net }
 import ./ticket { Ticket }

@@ -4,10 +4,11 @@ import ../rules/advice { Change }
 import ../rules/contradictions { Deadlock, EmptyTerm }
 import ../rules/days { Day }
 import ../rules/fares { Fare, Usd }
+import ../rules/responses { Response }
 import ../rules/restrictions { Restriction }
 import ../rules/review { Concern, Review, Verdict, applies, takes_a_reason }
 import ../rules/search { can_be_used }
-import ../rules/switching { Response, Share }
+import ../rules/switching { Share }
 import ../rules/takings { Takings }
 import ../rules/travelers { Purpose, Traveler }
 import ./comparing

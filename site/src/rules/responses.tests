@@ -1,17 +1,13 @@
+import ./diaries { diaries }
 import ./fares { Amount, Fare, Stay }
 import ./helpers { march, named, one_way, round_trip, span, trip }
 import ./offers { on_sale }
+import ./search { Window }
 
 fn respond(traveler: Traveler, fare: Fare, existing: [Fare], today: Int = -90) -> Response {
   rivals = on_sale(existing)
   all = diaries([traveler], rivals, Window { season: fare.season, today: march(today) })
   response(all[0], :single(fare), rivals)
-}
-
-test "a traveler's trips stay in the season, and are booked from today on" {
-  window = Window { season: span(1, 25), today: march(-6) }
-  expect named("Consultant").trips(window)
-    == [trip(-6, 8, 11), trip(-6, 8, 12), trip(1, 15, 18), trip(1, 15, 19), trip(8, 22, 25)]
 }
 
 test "a Saturday night keeps out the consultant, but not the engineer" {
