@@ -1,293 +1,273 @@
 # New Airfare Approval
 
-A form for an airline analyst who wants a cheap fare for vacationers, without giving it to business
-travelers. It tries every departure and return date in the season against the existing fares,
-including pairs of one-way tickets, and shows who could switch. It runs in the browser, with no
-server, and saves its data there. It's written in Stet, whose pages are experimental.
+This page is for an airline analyst who wants a cheap fare for vacationers, without giving it to
+business travelers. She fills in a proposed fare, and the page tries every departure and return date
+in its season against the fares on sale. It shows who could switch and what that would gain or lose,
+and gives her an approval record to sign.
+
+It runs in the browser with no server, and saves its data there. It's written in Stet, whose pages
+are experimental.
 
     stet run --watch    # serves it at http://127.0.0.1:8080 (needs Node 22.15 or later)
     stet test           # runs the tests, a few of them in Chromium; --scripts adds test/
     stet prove          # proves the claims
     stet release        # writes the site to site/dist
 
-## Using it
+## Try a fare, and approve it
 
-- **Proposal.** Fill in a round-trip fare, and the verdict follows each change. The sample starts out
-  too loose and loses money, so try the suggestions under the verdict. Below that are a map of the
-  season's trips, which prices any square that you pick, the travelers who could switch, and each
-  existing fare.
-- **Open the approval record** to see the undercut fares, contradictory restrictions and example
-  trips on one sheet. Signing it puts the fare on sale, so later proposals are compared with it.
-- **Existing fares** starts with a made-up route, which you can replace with your own fares. It marks
-  those that were approved here.
-- **Travelers** has the people whose trips are counted, with their habits, their passengers and the
-  most that they'd pay. It starts with ten who are made up, which you can replace with your own.
-- **Records** has each signed record, to reread or print, and says whether its fare has changed.
-  It's also where you download a backup, or restore one.
+Open the page in a browser that has nothing saved. It starts with a made-up route and a proposal
+called SUNNY. Their dates and figures move with the month, but these steps always go the same way.
 
-A reason belongs to its form. It stays while you edit the form, is emptied when the form is filled in
-afresh, and comes back with Undo.
+1. The verdict is stamped "Needs a reason", and says "Business travelers would buy this fare". Below
+   it are suggestions, a map of the season's trips, the travelers who could switch, and a comparison
+   with each existing fare.
+2. Turn on **Must stay a Saturday night**. Fewer business trips would use the fare, but some still
+   would.
+3. In the **Leave** row, click **Mo** to close Monday departures. The stamp is now "Clear", and the
+   fare has a net gain.
+4. Click **Open the approval record**. It lists the undercut fares, any contradictory restrictions,
+   and example trips.
+5. Type your name, and click **Approve and put on sale**. The record is stamped "Approved".
+6. Close it, and go to **Existing fares**. SUNNY is on sale there, so the next proposal is compared
+   with it too.
 
-Each browser tab keeps its own proposal through a reload, whether or not you've typed in it. A new
-tab starts from the one that was changed last, and only that one outlasts its tab. Opening or
-reloading a tab isn't a change. A reason, an existing fare or a traveler that's half typed isn't
-saved. A warning stays up while a change couldn't be saved, or the saved fares, travelers and records
-can't be read. The next change moves any that can't be read to the key "desk.unread" in the browser's
-storage.
+Replace the made-up fares under **Existing fares**, and the ten made-up people under **Travelers**.
+**Records** is where you reread or print a record, and download or restore a backup.
 
-A double click on a blackout's × removes just that one. A second click in the same place is ignored
-if it comes within half a second.
+## The rules
 
-From 360 pixels up, all three lists show every column and button, and long text wraps. Where a table
-wouldn't fit, its rows become cards.
+**A rule that's marked ✓ is proved,** for all fares, travelers and dates. The others are only
+tested, or say what a word means.
 
-## The rules, and what's proved
+### Trips and fares
 
-site/src/rules/rulebook.stet says what it means for a trip to satisfy a fare, and shares no helper
-with the code that checks it. Its days of the week are proved to be the calendar's. These are proved
-against it, for all fares, travelers and dates. An *offer* is a round trip or a pair of one-way
-tickets. One side *covers* another if it allows every trip of the proposed season that the other
-does, booked from today on, and its refund terms are no worse. The *sample* travelers are the ones on
-the Travelers screen.
+An *offer* is a round trip, or a pair of one-way tickets. Only round trips can be proposed. A season
+lasts at most 366 days, and both flights have to be in it. A blackout stops flights, but not a stay
+across it. A pair is bought at once, each ticket counts its advance purchase from its own flight, and
+neither has stay rules. Trips are booked from today on.
 
-1. **Every example trip satisfies all the restrictions of the fares being compared,** and is booked
-   from today on. An existing offer gets a comparison, with an example, just when some such trip
-   satisfies both it and the proposal. Nothing else gets one.
-2. **A fare that no trip in its season can use is blocked,** and no other fare is. A blocked fare
-   can't be approved, or entered as an existing fare, though one that expires stays in the list, and
-   Undo or a restore can bring it back. The restrictions that are named as a cause really do rule out
-   every trip, and each of them is needed for that.
-3. **A cheaper fare is called better in every way only if its refund terms are no worse,** and it
-   allows every trip of the season that the other does. Canceling it never costs more than canceling
-   the other, and it gives money back if the other does. This is proved of the words themselves: a
-   comparison's sentence has "better in every way" just when one side is cheaper and covers the
-   other. If the prices differ, it opens with the cheaper side's code, and has "no worse" just when
-   that side's refund terms are. The verdict's "better in every way than" is only given fares that
-   it's true of.
-4. **A proposal that covers an existing offer, shares a trip with it and costs no more can't be
-   approved without a written reason.** An existing offer that shares a trip has the badge "Makes the
-   new fare pointless" just when it costs no more and covers the proposal. Failing that, it has "Made
-   pointless" just when the proposal costs no more and covers it. The other badges are proved too.
-5. **Nothing is found pointless on account of a dearer fare, or one with worse refund terms.** A
-   proposal is found pointless just when each of its trips can be had from an existing offer for no
-   more, with refund terms that are no worse. No sample traveler would switch to it.
-6. **A fare that a sample business traveler would buy can't be approved without a written reason.**
-   A traveler would buy it if it suits one of their trips, it's within their limit, and each existing
-   offer that suits costs more. They get an example just when that's so. It's one of those trips,
-   beside the cheapest existing offer that suits it, even one that's over their limit.
-7. **An approval takes a reason just when one of the eight findings under Decisions applies,** and
-   the headline never states one that doesn't. It's accepted just when the fare isn't blocked, its
-   code is given and free, the signer has given their name and any reason that it takes, and neither
-   is too long. It then adds that fare and its record. A refused one changes nothing, and is refused
-   for a true cause.
-8. **The form is read as the fare that it describes,** with each restriction that's filled in and no
-   other, and gives no fare just when it has a problem to show. No restriction is lost when a
-   suggestion is followed, or when a fare goes back into the form. Dropping one leaves the others,
-   but all the blackouts count as one.
-9. **A fare that's cheaper than every other way to make some short weekday trip can't be approved
-   without a written reason.** It gets an example just when there's such a trip. That's the first of
-   them, beside the cheapest existing offer that allows it. It's the headline unless a sample business
-   traveler would buy the fare.
-10. **A fare is marked "Approved" only on terms that were signed,** and always on those. It then
-    allows the very trips that a signed fare did, at the signed price. Any record here counts, even
-    one that was signed for another route. The other marks of both lists are proved too.
-11. **The findings in a newly signed record never change.** It keeps the words of its "Finding" and
-    "Contradictory restrictions", and the fares and travelers of that day, and no later change alters
-    those. The rest of the sheet is worked out from them each time it's opened. That the page shows
-    what the record kept is only tested.
-12. **The net is what the travelers would pay with the fare on sale, less what they'd pay without it,
-    to the cent.** So is each traveler's own. With no passengers, it's $0. How it's split into gains
-    and losses, the numbers of passengers, and a suggestion's net are only tested.
-13. **A fare that loses money can't be approved without a written reason.** That's the headline unless
-    one of the three findings that rank above it applies.
-14. **There are at most 20 travelers, with at least one of each purpose,** and no change gives two the
-    same name. Adding, changing or putting back a traveler is refused just when the list would break
-    one of those rules, or another tab has changed the one who was being edited. The last of a purpose
-    can't be removed. A refusal changes nothing, and no change touches the other travelers. A
-    traveler's form gives the habits and figures that were filled in, or else has a mistake to show.
-    A backup that's edited by hand can bring in names that differ only in capitals or spacing.
-15. **A backup restored in a fresh browser gives the same route, fares, travelers and records.** Any
-    backup that the page wrote is accepted, on any day. In any browser, the route, the fares and the
-    travelers become the backup's, and each of its records is there. No record is lost, made up or
-    repeated. Downloading the file and reading it back are only tested.
-16. **A restore that's refused or canceled saves nothing.** One is only made of a file that was read
-    as a backup, and only after a yes. Which files are refused, and that the lists on screen stay as
-    they were, is only tested.
-17. **Saving an edit never puts a fare on sale in place of one that's no longer listed.** It's
-    refused unless the fare is listed just as it was when it was opened, and nothing changes. The
-    refusal tells a fare that has changed from one whose code is gone, though its words are only
-    tested. An edit leaves the other fares and the records alone, and no two fares on sale share a
-    code.
-18. **A term that's listed as contradicted really is,** and the restrictions that a trip is said to
-    break are just the ones that it does. For a trip that's out of season, only the season is named.
-19. **A fare can't be approved without a written reason if there are existing fares, and none is in
-    season on some remaining day of its own.** The days that are found are just those, each once and
-    in order. It's the headline just when the fare isn't blocked and no other finding applies. The
-    sentence that counts the days and names the first is only tested.
-20. **A record has the whole reason and the whole name that its signer gave.** That's proved of the
-    signature that the page hands to the rules. That the fields keep all that's typed or pasted, and
-    hand it on, is only tested.
+- ✓ Every example trip satisfies all the restrictions of the fares being compared. An existing offer
+  gets a comparison, with an example, just when it shares a trip with the proposal.
+- ✓ A fare is *blocked* just when no trip in its season can use it, and then it can't be approved or
+  entered. The restrictions that are named as a cause do rule out every trip, and each is needed for
+  that. A fare that expires stays listed, and Undo or a restore can bring it back.
+- ✓ The restrictions that a trip is said to break are just those that it does. If it's out of
+  season, only the season is named.
+- The map prices any trip that you pick. Its colors ignore the travelers' limits, and it has more
+  than its usual 22 rows if a business traveler would switch on a longer stay.
 
-**Where the proofs stop.** They're about the data in one tab, and none says that it's still there
-after a reload. A new record or a restore that doesn't fit in the browser's 5 MB is shown with a
-warning, but isn't kept. If two tabs save at the same instant, one's change can be lost with no
-warning.
+### Comparing two offers
 
-The proofs also say nothing of a call that panics or never ends, and take these as given:
+Refund terms are *no worse* if the other side refunds nothing. Otherwise every ticket has to be
+refundable, with no more in fees. A pair pays both its fees, and a ticket whose fee takes its whole
+price counts as nonrefundable. Fees are compared and losses aren't, so a $10 fee falls short of a
+pair that has one nonrefundable ticket and no fee.
 
-- The first ten travelers, which older records go by. A test pins those.
-- The date, the fares, the travelers and the forms that the page hands to the rules.
-- When two names count as the same. That's tested.
-- For the words in rule 3, how an offer's code is written, and that it has no small letters from a
-  to z. The form is proved to give only such codes, but saved data or a backup could be edited
-  by hand.
-- How a price or a fee is spelled. One such as "289.50" is proved to be read exactly. Every price in
-  whole dollars is tested, with and without "$" and commas, as is writing a price and refund terms
-  back into the form.
+One offer *covers* another if its refund terms are no worse, and it allows every trip of the proposed
+season that the other does. Only that season counts, however short it is.
 
-**These are only tested,** the first three against a slow model: the counts of dates and of sample
-trips, apart from whether a count of trips taken is 0; what a traveler saves; the gains, the losses
-and their passengers; what keeps a traveler out; which suggestions are made, and their figures; that
-a block lists each of its separate causes, and a record each contradicted term; that following a
-suggestion keeps the price; how a code is read; the map; saving and Undo; that a reason stays with
-its form; that an older record reads as it did; that typing a code or a name runs no search; that a
-double click removes one row; every other word and figure in a sentence; and that the page draws each
-badge, mark, sentence and example in its place.
+- ✓ A comparison says "better in every way" just when one side is cheaper and covers the other, and
+  the verdict says it of no other fares. Canceling that side never costs more, and gives money back
+  if the other does. If the prices differ, the sentence opens with the cheaper side's code, and says
+  "no worse" just when that side's refund terms are.
+- ✓ An existing offer has the badge "Makes the new fare pointless" just when it costs no more and
+  covers the proposal. Failing that, it has "Made pointless" just when the proposal costs no more and
+  covers it. The other badges are proved too.
+- A record lists an offer at the same price under "Fares that cost no more", even if it's made
+  pointless.
 
-**These are checked as it runs:** any index, sum or range that the compiler couldn't prove safe, and
-three things about saved data or a backup. No two fares on sale share a code, the list of travelers
-keeps rule 14, and no record is of a fare that was blocked when it was signed. Nothing shows whether
-a backup has been edited by hand, so a record that's restored from one may never have been signed.
+### Travelers and money
 
-## Decisions
+The page's *sample* travelers are the ones on the Travelers screen. Each keeps their dates, and buys
+the cheapest offer that suits, keeping an existing one on a tie. If nothing suits within their limit,
+they stay home. Counts are of trips, whatever the passengers.
 
-The owner settled these:
+- ✓ A traveler gets an example just when they'd buy the fare. It's one of those trips, beside the
+  cheapest existing offer that suits it, even one that's over their limit.
+- ✓ The net is what the travelers would pay with the fare on sale, less what they'd pay without it,
+  to the cent. So is each traveler's own. It has no costs or seat limits, and with no passengers
+  it's $0.
+- Passengers who'd have stayed home are *new*, and each gains the fare's price. The rest *trade
+  down*, and each loses the difference. If no traveler has passengers, no money is shown.
+- A saving is only claimed on a trip that would have been flown anyway. A limit is said to keep
+  someone out if the fare otherwise suits and they stay home. If they fly on an existing fare, they
+  "already pay no more". A record lists those whom a limit keeps out, and those who switch.
+- ✓ There are at most 20 travelers, with at least one of each purpose, and no change gives two the
+  same name. A change is refused just when it would break one of those, or that traveler has changed
+  meanwhile. A refusal changes nothing, and no change touches the other travelers.
+- Names are the same if they differ only in capitals, spacing or invisible characters. Undo puts a
+  removed traveler back in their place, if the list's rules allow.
 
-- **The travelers are yours to change,** and are saved with the fares. There are at most 20, with at
-  least one of each purpose, and no two share a name, whatever its capitals. A browser whose fares
-  were saved before this gets the ten with no passengers or limits, so its verdicts stay the same.
-- **A traveler never pays more than their limit.** They keep their dates and buy the cheapest ticket
-  that suits, keeping an existing one on a tie. If nothing suits within the limit, they stay home. A
-  saving is only claimed on a trip that they'd have flown anyway. Counts are of trips, whatever the
-  passengers.
-- **The net is ticket revenue on your own figures, with no costs or seat limits.** Passengers who'd
-  have stayed home are *new*, and each gains the fare's price. The rest *trade down*, and each loses
-  the difference. The net is the gains less the losses, which has to be what the travelers would pay
-  with the fare on sale, less what they'd pay without it. A fare whose net is below zero can't be
-  approved without a written reason. If no traveler has passengers, there are no figures.
-- **A season that the existing fares don't span takes a reason.** That's when any of its days, from
-  today on, is in no existing fare's season. Only seasons count, of any kind of fare, whatever its
-  weekdays or blackouts. So **a single fare that runs on is enough to silence this finding,**
-  however few trips it allows. It doesn't apply if there are no existing fares, and a blocked fare is
-  just blocked. Under any headline, the verdict and a new record's "Finding" count the days, name the
-  first, and warn that the figures assume nothing else is on sale then.
-- **Changing the travelers never changes a signed record.** A record keeps and lists those that it was
-  signed with, and its "Finding" has the money. An older record has no list and no money, and goes by
-  the first ten.
-- **"Clear" also rules out short weekday trips.** One of those leaves and returns between Monday and
-  Friday of one week, and is booked from today on, at most 14 days ahead. A fare is *open* to it if
-  it allows the trip, and every existing offer that does costs more, or none does. Refund terms and
-  the sample travelers play no part, and the counts and suggestions ignore it. The example is the
-  trip that leaves first, then returns first, then is booked first.
-- **An approved fare may be edited, but that shows.** Every term and the price are compared, but not
-  the name. Existing fares marks a fare "Approved" if some record has its code and terms, and "Changed
-  since approval" if records have its code only with other terms. Records marks a record "Unchanged"
-  if a listed fare has its code and terms, "Changed" if that fare has other terms, and "Withdrawn" if
-  none has its code.
-- **A record's findings are frozen.** Its "Finding" and "Contradictory restrictions" are saved word
-  for word when it's signed. The rest is worked out from the fares and travelers that it kept. So is
-  all of a record from before findings were saved, which never shows short weekday trips or
-  days that the existing fares don't span.
-- **A name can have 60 characters, and a reason or a note 500.** A longer one stays whole in its
-  field, and signing is refused. Saved records and backups aren't held to these limits.
-- **"Made pointless" speaks of the proposed season,** however short. A cheap, fully refundable
-  three-day fare gives that badge to the year-round FLEX.
-- **Refund terms compare fees, not losses.** A $10 fee "falls short" of a pair with one nonrefundable
-  ticket and no fee, though canceling that pair loses $265.
-- **A ticket whose fee takes its whole price counts as nonrefundable.**
-- **A backup is one file, named for the day,** with the route, the existing fares, the travelers and
-  the records as the page shows them. The proposal's form is no part of it. It stays good after its
-  fares' seasons have ended, and in a fresh browser it gives just what the first browser had.
-- **A restore asks first, and has no Undo.** The route, the fares and the travelers become the
-  backup's, and its records are back in Records. That works while the saved data can't be read. A
-  file is refused if it isn't a whole backup, or wouldn't be accepted as saved data. A restore that's
-  refused or canceled changes nothing.
-- **No record can be deleted.** A browser has about 5 MB for them, and each keeps a copy of the fares
-  then on sale and of the travelers. With 40 fares and ten travelers, that's room for some 310 records.
+### Findings
 
-These fill in what the brief and the owner left open:
+✓ A fare that isn't blocked takes a written reason just when one of these eight applies. The headline
+never states one that doesn't.
 
-- A restore keeps the records that are already here, even those signed since the backup, and adds the
-  ones that are missing. A later record is then marked "Withdrawn" if the backup has no fare with its
-  code. Two records are the same only if they're alike in everything, and a backup that holds two
-  such brings back both. Records lists them by the day that they were signed, newest first.
-- Restoring over saved data that can't be read moves that to "desk.unread", as any change does. If the
-  two don't fit in the 5 MB together, that data is left as it is, and the page says that the restore
-  couldn't be saved. Another browser will take the backup, as will this one once its storage is cleared.
-- A restore ends any Undo that its tab still offers for a fare or a traveler, since that belongs to
-  the lists that were replaced. The form's Undo stays.
-- For the marks, terms are compared as they're written, apart from the order of the blackouts. So
-  splitting a blackout in two is a change. A fare that's given a new code has no mark, and its record
-  is "Withdrawn". One whose season has ended is still listed, so its record isn't.
-- Both flights have to be in the season, which is at most 366 days. A blackout stops flights, but not
-  a stay across it. Trips are booked from today on, so a fare can become blocked as time passes.
-- A pair of one-way tickets is bought at once, and each counts its advance purchase from its own
-  flight. A one-way fare has no stay rules. Only round trips can be proposed.
-- Refund terms are no worse if the other side refunds nothing. Otherwise every ticket has to be
-  refundable, with no more in fees. A pair pays both its fees.
-- "Better in every way" and "covers" speak of the trips within the proposed season, and of no others.
-  Only a cheaper fare is called better in every way. A record lists one at the same price under
-  "Fares that cost no more", even if it's made pointless.
-- Eight findings don't block a fare, but make approving it take a written reason: that it's pointless
-  (rule 5), that a sample business traveler would buy it, that it's open to short weekday trips, that
-  it loses money, that no sample vacationer would buy it, that it makes another pointless, that it
-  has a term which the others contradict, and that the existing fares don't span its season. The
-  headline is the first of those that applies.
-- A term is contradicted if it's a travel day that's still to come in the season but that no trip can
-  use, a blackout outside the season, or a refund whose fee takes the whole price.
-- Two travelers' names are also the same if they differ only in spacing or invisible characters. In a
-  traveler's form, a blank count is 0, but the longest stay has to be given. Undo puts a traveler
-  back in their place, unless their name has been used again or there are 20 by then.
-- A limit is said to keep someone out on a trip that the fare otherwise suits, and on which they stay
-  home. If they fly on an existing fare, they "already pay no more". A record lists those whom a limit
-  keeps out, as well as those who switch.
-- The map has more than its usual 22 rows if a business traveler would switch on a longer stay. Its
-  colors compare fares, so they ignore limits.
-- A code is read in capitals, without invisible characters. It may be in any alphabet, so a Cyrillic
-  letter that looks like a Latin one makes another code.
-- A signature's characters are counted as Unicode code points, once any spaces at either end are
-  dropped. Its fields have one line, so a line break that's pasted becomes a space.
-- Prices are in dollars, and a comma in one may only mark the thousands. Nothing checks the name on a
-  signature.
+1. **It's pointless.** Each of its trips can be had from an existing offer for no more, with refund
+   terms that are no worse. No traveler would switch to such a fare.
+2. **A business traveler would buy it.**
+3. **It's open to short weekday trips.** Such a trip leaves and returns between Monday and Friday of
+   one week, and is booked at most 14 days ahead. The fare allows it, and every existing offer that
+   does costs more, whatever the refund terms. The example is the one that leaves first, then returns
+   first, then is booked first, beside the cheapest existing offer that allows it.
+4. **It loses money,** since its net is below zero.
+5. **No vacationer would buy it.**
+6. **It makes another pointless,** which gives that offer the badge "Made pointless". A fare that
+   covers an offer, shares a trip with it and costs no more always has this finding or the first.
+7. **It has a term that the others contradict.** That's a travel day which is still to come but that
+   no trip can use, a blackout outside the season, or a fee that takes the whole price. A term that's
+   listed really is contradicted.
+8. **The existing fares don't span its season.** There are some, and a day of its season from today
+   on is in none of theirs. Only seasons count, so one fare that runs on silences this finding,
+   however few trips it allows.
 
-## How long a key takes
+The headline is the first that applies. That order is proved for findings 2, 3, 4 and 8, and only
+tested for the rest. Under any headline, the verdict and a new record count the days of finding 8,
+name the first, and warn that the figures assume nothing else is on sale then. The counts of trips
+and the suggestions ignore finding 3.
 
-A key in Code or Name runs no search, and only redraws. A change to a term searches again. These
-are from `stet profile` in Chromium, with layout and painting:
+### Forms and edits
 
-| The proposal, and the fares on sale | Name | Code | Price |
-|-|-:|-:|-:|
-| The sample | 30 ms | 30 ms | 40 ms |
-| A year with no restrictions, and 20 one-way fares, which make 400 pairs | 60 ms | 100 ms | 200 ms |
-| That year, and 40 one-way fares, which make 1,600 pairs | 110 ms | 350 ms | 600 ms |
+- ✓ A fare's form is read as the fare that it describes, and a traveler's as the traveler. Each gives
+  nothing just when it has a mistake to show. No restriction is lost when a suggestion is followed, or
+  when a fare goes back into the form. Dropping one restriction leaves the others, though all the
+  blackouts count as one.
+- Prices are in dollars, and a comma may only mark the thousands. A code is read in capitals, without
+  invisible characters. In a traveler's form, a blank count is 0, but the longest stay has to be given.
+- ✓ An edit is refused, and changes nothing, unless its fare is listed just as it was opened. The
+  refusal tells a fare that has changed from one whose code is gone. An edit leaves the other fares
+  and the records alone, and no two fares on sale share a code.
+- A reason belongs to its form. It stays through edits, is emptied when the form is filled in afresh,
+  and comes back with Undo.
+- A second click on a blackout's × is ignored if it comes in the same place within half a second.
+- From 360 pixels up, every list shows all its columns and buttons, and long text wraps. Where a
+  table wouldn't fit, its rows become cards.
 
-A code takes longer than a name because every comparison shows it.
+### Approvals and records
 
-Those are with the first ten travelers. Twenty who each take every trip of 0 to 30 nights make 217,620
-trips in a year. A key in Price then takes 350 ms with 400 pairs, and 700 ms with 1,600. If no pair
-allows any of those trips, every pair is tried on each, and it takes 1.2 and 4.7 seconds.
+- ✓ An approval is accepted just when the fare isn't blocked, its code is given and free, and the
+  signer has given a name of at most 60 characters and any reason that it takes, of at most 500. It
+  then adds the fare, and a record with the whole signature. A refusal has a true cause, and changes
+  nothing.
+- Characters are Unicode code points, counted once spaces at either end are dropped. A note has a
+  reason's limit. Text that's too long stays whole in its field, and a pasted line break becomes a
+  space. Records that are already saved aren't held to these limits. Nothing checks who signs.
+- ✓ No record is ever changed or deleted. It keeps the words of its "Finding" and "Contradictory
+  restrictions", and the fares and travelers of its day. The rest of the sheet is worked out from
+  those, and drawing it is only tested.
+- A record from an earlier version reads as it did. If it kept no travelers, it goes by the first ten,
+  and shows no list of them and no money. If it kept no findings, they're worked out again, but never
+  finding 3 or 8. Fares that were saved with no travelers get those ten, with no passengers or limits.
+- ✓ A listed fare is marked "Approved" just when some record has its code and terms, and it then sells
+  the very trips that were signed, at that price. It's "Changed since approval" if records have its
+  code only with other terms. A record is "Unchanged", "Changed" or "Withdrawn", as a listed fare has
+  its code and terms, its code alone, or none has its code.
+- For those marks, the price and every term are compared as they're written, but not the name or the
+  order of the blackouts. So splitting a blackout is a change, and a new code makes another fare.
+- Records are listed by the day that they were signed, newest first.
 
-A backup of 300 records and 40 fares is 5 MB. It takes 0.1 seconds to download, 0.2 to check and 0.5
-to restore.
+### Saving and backups
+
+- Each tab keeps its own proposal through a reload. A new tab starts from the one that was changed
+  last, and only that one outlasts its tab. Opening or reloading a tab isn't a change. A reason, or a
+  half-typed existing fare or traveler, isn't saved.
+- A warning stays up while a change couldn't be saved, or the saved data can't be read. The next
+  change or restore moves unreadable data to the key "desk.unread" in the browser's storage.
+- A backup is one file, named for the day. It has the route, fares, travelers and records as the page
+  shows them, and not the proposal. A file is refused if it isn't a whole backup, or wouldn't be
+  accepted as saved data.
+- ✓ Any backup that the page wrote is accepted on any day, and gives a fresh browser just what the
+  first had. In any browser, the route, fares and travelers become the backup's, and its records join
+  those that are there. No record is lost, made up or repeated. Two are the same only if they're alike
+  in everything, and a backup that holds two such brings back both.
+- ✓ A restore is only made of a file that was accepted, and only after a yes. Otherwise nothing is
+  saved.
+- A restore has no Undo. It ends its tab's Undo for fares and travelers, but not the form's.
+
+## Where the proofs stop
+
+The proofs are about the data in one tab. They don't say that it's still there after a reload, and
+say nothing of a call that panics or never ends. They take as given the date, the forms and the
+signature that the page hands to the rules. The proof of "better in every way" takes as given how a
+code is written, and that it has no letters from a to z. The form is proved to give only such codes,
+but a file that's edited by hand might not.
+
+These are only tested:
+
+- A slow model checks the counts of dates and trips, what a traveler saves, and the gains, losses and
+  passengers. Only whether a count of trips taken is 0 is proved.
+- Tests check what keeps a traveler out, the suggestions and their figures, and that a block lists
+  every separate cause and a record every contradicted term.
+- Tests check how prices, codes and names are read and written back. A price such as "289.50" is
+  proved to be read exactly.
+- Tests check downloading and choosing a file, the first ten travelers, every other word and figure in
+  a sentence, and that the page draws each thing in its place.
+
+Any index, sum or range that the compiler couldn't prove safe is checked as the page runs. Saved data
+and backups are checked as they're read: no two fares share a code, the travelers keep their list's
+rules with names compared exactly, and no record is of a fare that was blocked when it was signed.
+
+## Known limits
+
+**Storage**
+
+- A browser holds about 5 MB, which is some 310 records with 40 fares and ten travelers. A record or a
+  restore that doesn't fit is shown with a warning, and is gone after a reload. Download a backup
+  first, though one that's over 5 MB can't be kept even in a fresh browser.
+- A restore can't be saved if it and the unreadable data don't fit together. That data is left as it
+  is, and its warning still says that the sample is shown. Use another browser, or clear the storage.
+- A backup that's downloaded while the saved data can't be read holds only the sample. To keep that
+  data, copy the key "desk" out of the browser's storage before you clear it.
+- A tab whose save failed never saves again once another tab has saved, and doesn't show that tab's
+  changes. Download a backup in it, reload, and restore the backup.
+- If two tabs save at the same instant, one's change or record can be lost with no warning. Sign in
+  one tab at a time.
+
+**Backups**
+
+- Records from different routes mix for good, and the list shows no route. Any of them can mark a fare
+  "Approved". Use a separate browser profile for each route.
+- Nothing shows that a backup has been edited or damaged, if it can still be read. An edit can pass
+  for a signature, and one wrong letter can drop a restriction. Only restore files that you trust, and
+  look over the fares afterward.
+- Another tab's Undo outlasts a restore, and can put an old fare or traveler into the restored lists.
+  Close other tabs first.
+
+**Forms**
+
+- A long paste is cut short with no message, at 8 characters in a fare's code, 40 in its name and 60
+  in the route. Read those before you sign.
+- "Drop the blackout dates" removes every blackout, with no Undo. To remove just one, use its ×.
+- A fare that's too late to book can't be edited, even to rename it. Withdraw it, or give it terms
+  that some trip can use.
+- While nothing is saved, the sample moves on at a month's end. An edit that's open then is refused as
+  changed, "perhaps in another tab". Cancel, and edit it again.
+- The map of a season that's about to start can open with every square "Too late to book". Move its
+  slider to fewer days ahead.
+- A blank character such as U+3164 passes for a reason, and a Cyrillic letter that looks like a Latin
+  one makes another code. Type those in yourself, if you doubt a paste.
+
+**Speed**
+
+- A change to a term searches the season again, but a key in Code or Name doesn't. A key in Price
+  takes about 40 ms with the sample, and 0.6 seconds for a year against 40 one-way fares, which make
+  1,600 pairs. With 20 travelers whose trips no pair allows, it takes 5 seconds or more. Withdrawing
+  one-way fares helps most.
 
 ## The code
 
-site/src/rules/ has the rules, with no state or markup, and site/src/views/ has the screens.
-wording.stet and findings.stet turn one into words for the other, summary.stet has the words that a
-record keeps, and state.stet saves the data.
+It's all in site/src/, and each file's tests are beside it.
+
+- **rules/** has the rules and their claims, with no state or markup. rulebook.stet says what it means
+  for a trip to satisfy a fare, with weekdays that are proved to be the calendar's. The rest is proved
+  against it. Keep it, the other spec functions and the slow model in review.tests apart from the code
+  that they check.
+- **words/** puts what the rules find into sentences. comparing.stet has those that the proof of
+  "better in every way" covers, and signed_sheet.stet says how each kind of signed record is shown.
+- **views/** has the screens, and helpers.tests there has the steps that their tests share.
+- **state.stet** saves the data, and **samples.stet** has the made-up route.
 
 The page uses Stet's look, data table, tabs, dialogs, toasts, tooltips, icons and the file button of
-uploads, whose queue isn't needed since nothing is sent. The comparisons are a plain list and not a
-data table, since each is a sentence with a ticket, and a record has to print all of them with no
-pages. So is a record's list of travelers. The data table only makes cards up to 768 pixels, so
-style.css makes them for Existing fares and Records from there to 1024.
+uploads, whose queue isn't needed since nothing is sent. The comparisons and a record's travelers
+aren't data tables, since they're sentences that a record has to print with no pages. The data table
+only makes cards up to 768 pixels, so style.css makes them for two lists from there to 1024.

@@ -1,8 +1,27 @@
 // These are about the page as a whole. Each screen's own tests are beside it, in views/.
 import test_tabs { BrowserTab, css, open_tab }
-import ./views/helpers { approve, edit_traveler, fence, start_signing }
+import ./views/helpers {
+  approve, approve_with_no_reason, clear, edit_traveler, fence, net, start_signing, verdict,
+  wait_days,
+}
 
 with test_tabs
+
+test "README.md's example runs as shown, in every month" {
+  set_time_limit(120s)
+  wait_days(each(0..12) * 31)
+  tab = open_tab("/")
+  expect verdict(tab) == ["Needs a reason", "Business travelers would buy this fare"]
+  tab.click("Must stay a Saturday night")
+  expect verdict(tab) == ["Needs a reason", "Business travelers would buy this fare"]
+  tab.click("Leave on Monday")
+  expect verdict(tab) == clear and net(tab).starts_with("Net gain")
+  approve_with_no_reason(tab)
+  expect tab.texts(css(".record .stamp")) == ["Approved"]
+  tab.click("Close")
+  tab.click("Existing fares")
+  expect tab.texts(css("tbody tr:has([aria-label='Edit SUNNY']) .badge")) == ["Approved"]
+}
 
 test "random use never panics" {
   set_time_limit(120s)

@@ -28,10 +28,12 @@ pub fn open_with_bare_record(fare: Fare) -> BrowserTab {
 }
 
 // A wait that comes before any tab has been opened is counted twice.
-pub fn wait_until_march_31() {
+pub fn wait_days(count: Int) {
   open_tab("/").close()
-  wait(24h * 30)
+  wait(24h * count)
 }
+
+pub fn wait_until_march_31() { wait_days(30) }
 
 // Gives the sample proposal a Saturday night, and no Monday departures.
 pub fn fence(tab: BrowserTab) {
