@@ -123,13 +123,8 @@ pub fn Desk.change(edit self, opened: Fare, fare: Fare, today: Day)
     }
   }
 
-  at = @fares.find(opened)
-    else fail if @has_code(opened.code) {
-      EditRefusal.changed_meanwhile
-    } else {
-      EditRefusal.no_longer_listed
-    }
-
+  if not @has_code(opened.code) { fail EditRefusal.no_longer_listed }
+  at = @fares.find(opened) else fail EditRefusal.changed_meanwhile
   check_fare(fare, today, is_code_taken: fare.code != opened.code and @has_code(fare.code))
   @fares[at] = fare
 }
@@ -151,7 +146,7 @@ pub fn Desk.withdraw(edit self, code: Str) {
   if @fares.find_where(fare => fare.code == code) is some(at) { _ = @fares.remove(at) }
 }
 
-// Undoes a withdrawal, even of a fare whose season has ended since it was filed.
+// Undoes a withdrawal, even of a fare whose season has ended since it was added.
 pub fn Desk.put_back(edit self, fare: Fare) {
   claim fails == is_taken(fare.code, old @fares)
   claim if fails { identical(self, old self) } else { @fares == old @fares + [fare] }
